@@ -1,0 +1,49 @@
+// Checks that the built server keeps what it has acknowledged when it's killed, and stops cleanly.
+import exec
+import json { Json }
+import settings
+import unix
+import web
+
+data Login is Json { name: Text, password: Text }
+data Joined is Json { token: Text }
+data Subject is Json { title: Text }
+data Subjects is Json { subjects: List<Subject> }
+
+// Starts the server, and waits until it says that it's ready.
+fn start() -> exec.Child {
+  program = settings.program("PROGRAM") else panic("PROGRAM isn't set")
+  options = exec.Start {
+    output: :pipe,
+    error: :inherit,
+    overrides: exec.any_environment(),
+    settings: [
+      exec.EnvVar { name: "ADMIN_NAME", value: "boss" },
+      exec.EnvVar { name: "ADMIN_PASSWORD", value: "a long password" },
+    ],
+  }
+
+  :started(server) = exec.start(program, options) else panic("the server didn't start")
+  if Exec.stream(server, :output)?.next() is none { panic("the server didn't start") }
+  server
+}
+
+fn main() {
+  url = settings.url("URL") else panic("URL isn't set")
+  var api = web.Client { site: web.site(url) }, server = start()
+  login = Login { name: "boss", password: "a long password" }
+  token = api.post_json<Joined>("/login", json.encode(login)).token
+  api.auth = web.bearer_from_secret(copy token, url)
+  subject = web.Request { method: "PUT", body: :json(`{"title":"Forms","urgency":1}`) }
+  _ = api.request("/subjects/forms", subject)
+
+  _ = exec.stop(server, :kill, 0s)
+  server = start()
+  if api.get_json<Subjects>("/subjects").subjects.size != 1 { panic("the subject is lost") }
+
+  // On Windows, :term is a kill.
+  stopped = exec.stop(server, :term, 10s)
+  if stopped is not :exited(0) and Process.system() is not :windows {
+    panic("the server didn't stop cleanly")
+  }
+}
