@@ -28,6 +28,21 @@ test "an old session needs the password to delete the account" with scenarios {
   })
 }
 
+test "only the admin appoints and dismisses supervisors" with scenarios {
+  with_server(() => {
+    (boss, sue, _) = (log_in("boss"), sign_up("sue"), sign_up("ann"))
+    forms = `{"title":"Forms","urgency":1}`
+    expect sue.put("/supervisors/sue", "").status() == 403
+    expect boss.put("/supervisors/nobody", "").status() == 404
+    expect boss.put("/supervisors/sue", "").status() == 204
+    expect sue.put("/subjects/forms", forms).status() == 204
+    expect sue.put("/supervisors/ann", "").status() == 403
+    expect boss.delete("/supervisors/boss").status() == 403
+    expect boss.delete("/supervisors/sue").status() == 204
+    expect sue.put("/subjects/forms", forms).status() == 403
+  })
+}
+
 // ## The office's data
 
 test "a supervisor's subjects are listed for claimants, and survive a crash" with scenarios {
@@ -53,7 +68,7 @@ fn set_up_customer(name: Str) -> Customer {
   Customer {
     people: [claimant],
     staff: [boss],
-    staff_only: ["PUT /subjects/:subject"],
+    staff_only: ["PUT /subjects/:subject", "/supervisors/*"],
     leavers: [(spare, spare.new_request("POST", "/logout", ""))],
   }
 }
