@@ -1,0 +1,68 @@
+// Half hours on the office's own clock. Shifts, call counts and appointments all follow that clock,
+// so Monday at nine is the same half hour of the week in summer and in winter.
+import error
+import time
+import zone { LocalTime, Zone }
+
+pub const per_day = 48
+pub const per_week = 7 * per_day
+
+const length_ms = 1_800_000
+
+// `number` counts from the start of 1970.
+pub data HalfHour { number: Int }
+pub HalfHour is Ordered
+
+pub HalfHour is Shown {
+  fn text(self) -> Text {
+    zone.format("%Y-%m-%dT%H:%M", Moment.from_ms(@number * length_ms))
+  }
+}
+
+pub HalfHour is FromText {
+  misfit = "must be the start of a half hour on the office's clock, such as 2027-03-01T09:30"
+
+  // A date alone stands for the midnight that it begins with.
+  fn read(text: Str) -> HalfHour? {
+    (date, rest) = text.cut('T')
+    time_of_day = try time.TimeOfDay.parse(rest else "00:00")
+    if time_of_day.ms_since_midnight() % length_ms != 0 { return none }
+    containing(LocalTime { date: try time.Date.parse(date), time: time_of_day })
+  }
+}
+
+fn containing(local: LocalTime) -> HalfHour {
+  HalfHour {
+    number: local.date.day_number() * per_day + local.time.ms_since_midnight() / length_ms,
+  }
+}
+
+// Returns the half hour that's running at `moment`.
+pub fn running_at(moment: Moment, office_zone: Zone) -> HalfHour {
+  containing(office_zone.to_local(moment))
+}
+
+pub fn HalfHour.plus(self, count: Int) -> HalfHour { HalfHour { number: @number + count } }
+
+// This is the same for half hours that have the same weekday and time of day.
+pub fn HalfHour.place_in_week(self) -> Int { @number.floor_mod(per_week) }
+
+// The half hours from `from` up to `to`, which isn't included.
+pub data Period { from: HalfHour, to: HalfHour }
+
+pub const max_period_days = 31
+
+// Checks a period that a request names.
+pub fn period(from: HalfHour, to: HalfHour) -> Period {
+  error.check(
+    from < to <= from.plus(max_period_days * per_day),
+    "`to` must be after `from`, by at most 31 days",
+    code: "bad_period",
+  )
+
+  Period { from, to }
+}
+
+pub fn Period.half_hours(self) -> List<HalfHour> {
+  List.filled_by(@to.number - @from.number, count => @from.plus(count))
+}
