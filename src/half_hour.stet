@@ -3,6 +3,7 @@
 import error
 import time
 import zone { LocalTime, Zone }
+import server/http
 
 pub const per_day = 48
 pub const per_week = 7 * per_day
@@ -66,3 +67,8 @@ pub fn period(from: HalfHour, to: HalfHour) -> Period {
 pub fn Period.half_hours(self) -> List<HalfHour> {
   List.filled_by(@to.number - @from.number, count => @from.plus(count))
 }
+
+// A period as it's given in a query string.
+pub data PeriodQuery is http.Query { from: HalfHour, to: HalfHour }
+
+pub fn PeriodQuery.checked(self) -> Period { period(@from, @to) }

@@ -11,12 +11,14 @@ import server/members
 import server/saved_state
 import ./access
 import ./accounts
+import ./forecast_routes
 import ./state { database }
 import ./subject_routes
 
 fn add_routes(edit router: http.Router<Text>) {
   accounts.add_routes(edit router)
   subject_routes.add_routes(edit router)
+  forecast_routes.add_routes(edit router)
   router.health("/healthz", () => true)
 }
 

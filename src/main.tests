@@ -1,5 +1,6 @@
 // These tests run the real server on a simulated network, disk and clock. Each starts on Monday
 // 2027-03-01, just after 09:00 UTC.
+import json
 import server/access_test { Customer }
 import server/request_search
 import server/scenarios { Reply, TestClient, anonymous, as_user, day, kill, start, wait }
@@ -60,15 +61,82 @@ test "a supervisor's subjects are listed for claimants, and survive a crash" wit
   })
 }
 
+// Each call takes three minutes, so 100 of them need 14 agents, and 1 needs one.
+fn upload_count(boss: TestClient, start: Str, calls: Int) -> Reply {
+  count = json.object().put("start", start).put("calls", calls).put("handle_seconds", 180).finish()
+  boss.post("/call-counts", "\{\"counts\":[{count}]}")
+}
+
+const tuesday_at_ten = "from=2027-03-02T10:00&to=2027-03-02T10:30"
+
+test "a half hour is forecast from the latest eight weeks at the same weekday and time"
+    with scenarios {
+  with_server(() => {
+    boss = log_in("boss")
+    expect upload_count(boss, "2026-12-29T10:00", 900).status() == 204
+    for date in ["01-05", "01-12", "01-19", "01-26", "02-02", "02-09", "02-16", "02-23"] {
+      expect upload_count(boss, "2027-{date}T10:00", 100).status() == 204
+    }
+
+    expect upload_count(boss, "2027-02-24T10:00", 900).status() == 204
+    expect boss.get("/forecast?from=2027-03-02&to=2027-03-03").json_at("half_hours")
+      == `[{"start":"2027-03-02T10:00","calls":100,"handle_seconds":180,"need":14}]`
+
+    // Without February, the busy week in December is one of five, and weighs a fifteenth.
+    expect boss.delete("/call-counts?from=2027-02-01&to=2027-03-01").status() == 204
+    expect boss.get("/forecast?{tuesday_at_ten}").json_at("half_hours.0.calls") == "153.3"
+  })
+}
+
+fn set_policy(boss: TestClient, time_zone: Str, percent: Int) -> Reply {
+  policy = json.object().put("time_zone", time_zone).put("answer_percent", percent)
+  boss.put("/policy", policy.put("within_seconds", 20).finish())
+}
+
+test "a stricter target raises the need" with scenarios {
+  with_server(() => {
+    boss = log_in("boss")
+    expect upload_count(boss, "2027-02-23T10:00", 100).status() == 204
+    expect set_policy(boss, "UTC", 100).status() == 400
+    expect set_policy(boss, "Mars/Olympus", 90).status() == 400
+    expect set_policy(boss, "UTC", 90).status() == 204
+    expect boss.get("/policy").int_at("answer_percent") == 90
+    expect boss.get("/forecast?{tuesday_at_ten}").int_at("half_hours.0.need") == 15
+  })
+}
+
+test "a count has to be whole, single, and for a half hour that's over at the office"
+    with scenarios {
+  with_server(() => {
+    boss = log_in("boss")
+    count = `{"start":"2027-02-23T10:00","calls":5,"handle_seconds":60}`
+    for counts in [count.replace(":60", ":0"), "{count},{count}"] {
+      expect boss.post("/call-counts", "\{\"counts\":[{counts}]}").status() == 400
+    }
+
+    expect upload_count(boss, "2027-03-01T09:00", 5).text_at("error") == "not_over"
+    expect set_policy(boss, "Europe/Berlin", 80).status() == 204
+    expect upload_count(boss, "2027-03-01T09:30", 5).status() == 204
+  })
+}
+
 // ## Every route
 
 fn set_up_customer(name: Str) -> Customer {
   (boss, claimant, spare) = (log_in("boss"), sign_up(name), log_in(name))
   expect boss.put("/subjects/payment", `{"title":"Payment","urgency":5}`).status() == 204
+  expect set_policy(boss, "UTC", 80).status() == 204
+  expect upload_count(boss, "2027-02-23T10:00", 1).status() == 204
   Customer {
     people: [claimant],
     staff: [boss],
-    staff_only: ["PUT /subjects/:subject", "/supervisors/*"],
+    staff_only: [
+      "PUT /subjects/:subject",
+      "/supervisors/*",
+      "/policy",
+      "/call-counts",
+      "/forecast",
+    ],
     leavers: [(spare, spare.new_request("POST", "/logout", ""))],
   }
 }

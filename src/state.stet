@@ -4,7 +4,7 @@ import server/store
 import ./access
 import ./office { Office }
 
-pub type State { pub office: Office = Office {} }
+pub type State { pub office: Office = Office() }
 pub State is store.Tables
 
 pub const database = saved_state.Database<State>.new()

@@ -1,0 +1,87 @@
+// The past call counts and the target that supervisors upload, and the forecast that follows.
+import error
+import json { Json }
+import tzdata
+import server/http { Request, Response, Staff }
+import server/verbs { Verbs }
+import ./erlang { Target, TargetPercent, TargetSeconds }
+import ./forecast { CallCount, Calls, Forecast, HandleSeconds }
+import ./half_hour { HalfHour, PeriodQuery }
+import ./office { Policy }
+import ./state { database }
+
+pub fn add_routes(edit router: http.Router<Text>) {
+  router.read("GET /policy", show_policy)
+  router.write("PUT /policy", set_policy)
+  router.write("POST /call-counts", add_counts)
+  router.write("DELETE /call-counts", remove_counts)
+  router.read("GET /forecast", show_forecast)
+}
+
+data PolicyForm is Json {
+  time_zone: Text,
+  answer_percent: TargetPercent,
+  within_seconds: TargetSeconds,
+}
+
+fn show_policy(_: Staff<Text>) -> PolicyForm {
+  Policy { time_zone, target } = database.state().office.policy
+  PolicyForm { time_zone, answer_percent: target.percent, within_seconds: target.seconds }
+}
+
+fn set_policy(caller: Staff<Text>, request: Request, form: PolicyForm) -> Response {
+  _ = error.check_field("time_zone", tzdata.load(form.time_zone), "must be an IANA zone's name")
+  target = Target { percent: form.answer_percent, seconds: form.within_seconds }
+  database.write(request, caller, (state, _) => {
+    state.office.set_policy(Policy { time_zone: form.time_zone, target })
+    http.empty(204)
+  })
+}
+
+data CountForm is Json { start: HalfHour, calls: Calls, handle_seconds: HandleSeconds }
+  where calls == 0 or handle_seconds > 0, "must have a handling time if it has calls"
+
+data CountUpload is Json { counts: List<CountForm> }
+
+fn add_counts(caller: Staff<Text>, request: Request, upload: CountUpload) -> Response {
+  // Two rows for one half hour may be for two queues, and keeping one would understate the need.
+  starts = Set.of(upload.counts.map(row => row.start))
+  error.check(starts.size == upload.counts.size, "a half hour is listed twice", code: "duplicate")
+
+  counts = upload.counts.map(row => {
+    (row.start, CallCount { calls: row.calls, handle_seconds: row.handle_seconds })
+  })
+
+  database.write(request, caller, (state, tx) => {
+    now = state.office.half_hour_at(tx.now)
+    error.check(starts.all(start => start < now), "a half hour isn't over yet", code: "not_over")
+    state.office.add_counts(counts)
+    http.empty(204)
+  })
+}
+
+fn remove_counts(caller: Staff<Text>, request: Request, query: PeriodQuery) -> Response {
+  period = query.checked()
+  database.write(request, caller, (state, _) => {
+    state.office.remove_counts(period)
+    http.empty(204)
+  })
+}
+
+data ForecastView is Json { start: HalfHour, calls: F64, handle_seconds: F64, need: Int }
+data ForecastList is Json { half_hours: List<ForecastView> }
+
+fn show_forecast(_: Staff<Text>, request: Request, query: PeriodQuery) -> ForecastList {
+  period = query.checked()
+  database.read(request, state => {
+    half_hours = period.half_hours().filter_map(start => {
+      Forecast { traffic, need } = try state.office.forecast(start)
+      (calls, handle_seconds) = (to_tenths(traffic.calls), to_tenths(traffic.handle_seconds))
+      ForecastView { start, calls, handle_seconds, need }
+    })
+
+    ForecastList { half_hours }
+  })
+}
+
+fn to_tenths(number: F64) -> F64 { (number * 10.0).round() / 10.0 }
