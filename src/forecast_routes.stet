@@ -7,13 +7,15 @@ import server/verbs { Verbs }
 import ./erlang { Target, TargetPercent, TargetSeconds }
 import ./forecast { CallCount, Calls, Forecast, HandleSeconds }
 import ./half_hour { HalfHour, PeriodQuery }
+import ./limits { uploads }
 import ./office { Policy }
 import ./state { database }
+import ./views { to_tenths }
 
 pub fn add_routes(edit router: http.Router<Text>) {
   router.read("GET /policy", show_policy)
   router.write("PUT /policy", set_policy)
-  router.write("POST /call-counts", add_counts)
+  router.with(uploads, group => group.write("POST /call-counts", add_counts))
   router.write("DELETE /call-counts", remove_counts)
   router.read("GET /forecast", show_forecast)
 }
@@ -83,5 +85,3 @@ fn show_forecast(_: Staff<Text>, request: Request, query: PeriodQuery) -> Foreca
     ForecastList { half_hours }
   })
 }
-
-fn to_tenths(number: F64) -> F64 { (number * 10.0).round() / 10.0 }

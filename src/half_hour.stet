@@ -15,9 +15,7 @@ pub data HalfHour { number: Int }
 pub HalfHour is Ordered
 
 pub HalfHour is Shown {
-  fn text(self) -> Text {
-    zone.format("%Y-%m-%dT%H:%M", Moment.from_ms(@number * length_ms))
-  }
+  fn text(self) -> Text { zone.format("%Y-%m-%dT%H:%M", @as_utc()) }
 }
 
 pub HalfHour is FromText {
@@ -48,6 +46,14 @@ pub fn HalfHour.plus(self, count: Int) -> HalfHour { HalfHour { number: @number 
 // This is the same for half hours that have the same weekday and time of day.
 pub fn HalfHour.place_in_week(self) -> Int { @number.floor_mod(per_week) }
 
+// Returns true if the clocks jump over this half hour's start, as they do one night in spring.
+pub fn HalfHour.is_skipped_in(self, office_zone: Zone) -> Bool {
+  office_zone.to_moment(Zone.new_utc().to_local(@as_utc())) is :skipped(_, _)
+}
+
+// The moment at which a clock in UTC shows the same date and time.
+fn HalfHour.as_utc(self) -> Moment { Moment.from_ms(@number * length_ms) }
+
 // The half hours from `from` up to `to`, which isn't included.
 pub data Period { from: HalfHour, to: HalfHour }
 
@@ -63,6 +69,8 @@ pub fn period(from: HalfHour, to: HalfHour) -> Period {
 
   Period { from, to }
 }
+
+pub fn Period.covers(self, part: Period) -> Bool { @from <= part.from and part.to <= @to }
 
 pub fn Period.half_hours(self) -> List<HalfHour> {
   List.filled_by(@to.number - @from.number, count => @from.plus(count))

@@ -12,6 +12,7 @@ import server/saved_state
 import ./access
 import ./accounts
 import ./forecast_routes
+import ./staff_routes
 import ./state { database }
 import ./subject_routes
 
@@ -19,6 +20,7 @@ fn add_routes(edit router: http.Router<Text>) {
   accounts.add_routes(edit router)
   subject_routes.add_routes(edit router)
   forecast_routes.add_routes(edit router)
+  staff_routes.add_routes(edit router)
   router.health("/healthz", () => true)
 }
 

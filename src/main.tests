@@ -67,8 +67,6 @@ fn upload_count(boss: TestClient, start: Str, calls: Int) -> Reply {
   boss.post("/call-counts", "\{\"counts\":[{count}]}")
 }
 
-const tuesday_at_ten = "from=2027-03-02T10:00&to=2027-03-02T10:30"
-
 test "a half hour is forecast from the latest eight weeks at the same weekday and time"
     with scenarios {
   with_server(() => {
@@ -84,7 +82,8 @@ test "a half hour is forecast from the latest eight weeks at the same weekday an
 
     // Without February, the busy week in December is one of five, and weighs a fifteenth.
     expect boss.delete("/call-counts?from=2027-02-01&to=2027-03-01").status() == 204
-    expect boss.get("/forecast?{tuesday_at_ten}").json_at("half_hours.0.calls") == "153.3"
+    expect boss.get("/forecast?{tuesday("10:00", "10:30")}").json_at("half_hours.0.calls")
+      == "153.3"
   })
 }
 
@@ -101,7 +100,7 @@ test "a stricter target raises the need" with scenarios {
     expect set_policy(boss, "Mars/Olympus", 90).status() == 400
     expect set_policy(boss, "UTC", 90).status() == 204
     expect boss.get("/policy").int_at("answer_percent") == 90
-    expect boss.get("/forecast?{tuesday_at_ten}").int_at("half_hours.0.need") == 15
+    expect boss.get("/forecast?{tuesday("10:00", "10:30")}").int_at("half_hours.0.need") == 15
   })
 }
 
@@ -120,13 +119,100 @@ test "a count has to be whole, single, and for a half hour that's over at the of
   })
 }
 
+// ## Staff
+
+// Times are on Tuesday 2027-03-02.
+fn tuesday(from: Str, to: Str) -> Text { "from=2027-03-02T{from}&to=2027-03-02T{to}" }
+
+// Replaces Tuesday's shifts. Each is an agent, a start and an end.
+fn upload_shifts(boss: TestClient, shifts: [(Str, Str, Str)]) -> Reply {
+  rows = shifts.map(((agent, from, to)) => {
+    shift = json.object().put("agent", agent).put("from", "2027-03-02T{from}")
+    shift.put("to", "2027-03-02T{to}").finish()
+  })
+
+  boss.put("/shifts?from=2027-03-02&to=2027-03-03", "\{\"shifts\":[{rows.join(",")}]}")
+}
+
+const three_agents = `{"agents":[{"agent":"al","skills":["forms","payment"]},`
+  + `{"agent":"bea","skills":["forms"]},{"agent":"cy","skills":[]}]}`
+
+// Three agents work from 10:00 to 11:00 on Tuesday, and the line needs one of them. So each half
+// hour has room for two callbacks, of which one can be about a payment.
+fn open_office() -> TestClient {
+  boss = log_in("boss")
+  expect boss.put("/subjects/payment", `{"title":"Payment","urgency":5}`).status() == 204
+  expect boss.put("/subjects/forms", `{"title":"Forms","urgency":1}`).status() == 204
+  for start in ["10:00", "10:30", "11:00"] {
+    expect upload_count(boss, "2027-02-23T{start}", 1).status() == 204
+  }
+
+  expect boss.post("/agents", three_agents).status() == 204
+  expect upload_shifts(boss, all_until("11:00")).status() == 204
+  boss
+}
+
+fn all_until(end: Str) -> List<(Str, Str, Str)> {
+  [("al", "10:00", end), ("bea", "10:00", end), ("cy", "10:00", end)]
+}
+
+test "the plan opens what's left once the line's need is met" with scenarios {
+  with_server(() => {
+    boss = open_office()
+    expect boss.get("/agents").body == three_agents
+
+    // Shifts that overlap count once, and with no forecast nothing is opened.
+    shifts = all_until("10:30") + [("al", "10:00", "11:00"), ("al", "11:30", "12:00")]
+    expect upload_shifts(boss, shifts).status() == 204
+    plan = boss.get("/plan?{tuesday("09:00", "13:00")}")
+    expect plan.int_at("half_hours.size") == 4
+    for row, (on_duty, open, shortfall) in [(3, 2, 0), (1, 0, 0), (0, 0, 1), (1, 0, 0)] {
+      expect plan.int_at("half_hours.{row}.on_duty") == on_duty
+      expect plan.int_at("half_hours.{row}.open") == open
+      expect plan.int_at("half_hours.{row}.shortfall") == shortfall
+    }
+
+    expect plan.json_at("half_hours.1.line")
+      == `{"agents":1,"is_overloaded":false,"mean_wait_seconds":20,"percent_in_target":91}`
+    expect plan.json_at("half_hours.2.line")
+      == `{"agents":0,"is_overloaded":true,"mean_wait_seconds":null,"percent_in_target":0}`
+    expect plan.json_at("half_hours.3.need") == "null"
+  })
+}
+
+test "an upload with an unknown name or a stray shift is refused whole" with scenarios {
+  with_server(() => {
+    boss = open_office()
+    (agents, plan) = (boss.get("/agents").body, boss.get("/plan?{tuesday("10:00", "12:00")}").body)
+    unknown_skill = `{"agents":[{"agent":"al","skills":[]},{"agent":"di","skills":["tax"]}]}`
+    expect boss.post("/agents", unknown_skill).text_at("error") == "unknown_subject"
+    expect boss.post("/agents", unknown_skill.replace("di", "al")).text_at("error") == "duplicate"
+    expect upload_shifts(boss, [("di", "10:00", "11:00")]).text_at("error") == "unknown_agent"
+    expect upload_shifts(boss, [("al", "11:00", "10:00")]).text_at("error") == "bad_shift"
+    stray = `{"shifts":[{"agent":"al","from":"2027-03-02T10:00","to":"2027-03-02T12:00"}]}`
+    expect boss.put("/shifts?{tuesday("10:00", "11:00")}", stray).text_at("error") == "bad_shift"
+    expect boss.get("/agents").body == agents
+    expect boss.get("/plan?{tuesday("10:00", "12:00")}").body == plan
+  })
+}
+
+test "nobody works in the hour that the clocks skip" with scenarios {
+  with_server(() => {
+    boss = open_office()
+    expect set_policy(boss, "America/New_York", 80).status() == 204
+    night = `{"shifts":[{"agent":"al","from":"2027-03-14T01:30","to":"2027-03-14T03:30"}]}`
+    expect boss.put("/shifts?from=2027-03-14&to=2027-03-15", night).status() == 204
+    plan = boss.get("/plan?from=2027-03-14&to=2027-03-15")
+    expect plan.int_at("half_hours.size") == 2
+    expect plan.text_at("half_hours.1.start") == "2027-03-14T03:00"
+  })
+}
+
 // ## Every route
 
 fn set_up_customer(name: Str) -> Customer {
-  (boss, claimant, spare) = (log_in("boss"), sign_up(name), log_in(name))
-  expect boss.put("/subjects/payment", `{"title":"Payment","urgency":5}`).status() == 204
+  (boss, claimant, spare) = (open_office(), sign_up(name), log_in(name))
   expect set_policy(boss, "UTC", 80).status() == 204
-  expect upload_count(boss, "2027-02-23T10:00", 1).status() == 204
   Customer {
     people: [claimant],
     staff: [boss],
@@ -136,6 +222,9 @@ fn set_up_customer(name: Str) -> Customer {
       "/policy",
       "/call-counts",
       "/forecast",
+      "/agents",
+      "/shifts",
+      "/plan",
     ],
     leavers: [(spare, spare.new_request("POST", "/logout", ""))],
   }

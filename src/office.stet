@@ -1,5 +1,6 @@
 // What supervisors tell the service about the office.
 import tzdata
+import zone { Zone }
 import server/store
 import ./erlang { Target }
 import ./forecast { CallCount, Forecast }
@@ -17,12 +18,19 @@ pub type Urgency = Int where 1 <= it <= 5
 
 pub data Subject { title: Title, urgency: Urgency }
 
+// The subjects that an agent can take callbacks about. Every agent can answer the line.
+pub type Skills = Frozen<Set<Text>>
+
+pub data Shift { agent: Text, period: Period }
+
 pub data Policy { time_zone: Text = "UTC", target: Target = Target {} }
 
 // The forecasts are worked out from the policy and the counts. Those fields can only be changed
 // here, by methods that end by working the forecasts out again.
 pub type Office {
   pub subjects: store.Table<Text, Subject> = store.Table(),
+  pub skills: store.Table<Text, Skills> = store.Table(),                  // by agent
+  pub rosters: store.Table<HalfHour, Frozen<Set<Text>>> = store.Table(),  // who has a shift then
   pub readonly policy: Policy = Policy {},
   counts: store.Table<(Int, HalfHour), CallCount> = store.Table(),  // by place in the week first
   forecasts: store.Table<Int, Forecast> = store.Table(),            // by place in the week
@@ -34,16 +42,56 @@ pub fn Office.new() -> Office { Office {} }
 
 pub fn Office.is_same_as(self, before: Office) -> Bool {
   // A new table won't compile until it's listed here.
-  Office { subjects, policy, counts, forecasts } = self
+  Office { subjects, skills, rosters, policy, counts, forecasts } = self
   policy == before.policy
     and subjects.all_changes(before.subjects, (_, _, _) => false)
+    and skills.all_changes(before.skills, (_, _, _) => false)
+    and rosters.all_changes(before.rosters, (_, _, _) => false)
     and counts.all_changes(before.counts, (_, _, _) => false)
     and forecasts.all_changes(before.forecasts, (_, _, _) => false)
 }
 
+fn Office.time_zone(self) -> Zone {
+  tzdata.load(@policy.time_zone) else panic("the zone was checked when it was set")
+}
+
 pub fn Office.half_hour_at(self, moment: Moment) -> HalfHour {
-  office_zone = tzdata.load(@policy.time_zone) else panic("the zone was checked when it was set")
-  half_hour.running_at(moment, office_zone)
+  half_hour.running_at(moment, @time_zone())
+}
+
+// ## Staff
+
+// Replaces the shifts in `period`. Half hours that are over aren't kept.
+pub fn Office.set_shifts(edit self, period: Period, shifts: [Shift], now: HalfHour) {
+  require shifts.all(shift => period.covers(shift.period))
+
+  var rosters = period.half_hours().map(_ => Set<Text>())
+  for shift in shifts {
+    for start in shift.period.half_hours() {
+      rosters[start.number - period.from.number].add(shift.agent)
+    }
+  }
+
+  office_zone = @time_zone()
+  for count, roster in take rosters {
+    start = period.from.plus(count)
+    if roster.is_empty() or start.is_skipped_in(office_zone) {
+      @rosters.remove(start)
+    } else {
+      @rosters.put(start, Frozen.of(roster))
+    }
+  }
+
+  _ = @rosters.remove_range(:before(now))
+}
+
+pub fn Office.headcount(self, start: HalfHour) -> Int { @rosters.get(start)?.size else 0 }
+
+// How many callbacks the line can spare agents for. With no forecast, nobody knows that it can
+// spare any.
+pub fn Office.spare(self, start: HalfHour) -> Int {
+  need = @forecast(start)?.need else return 0
+  max(@headcount(start) - need, 0)
 }
 
 // ## Forecasts

@@ -1,0 +1,111 @@
+// The skills and shifts that supervisors upload, and the plan that follows.
+import error
+import json { Json }
+import server/http { Request, Response, Staff }
+import server/verbs { Verbs }
+import ./half_hour { HalfHour, Period, PeriodQuery }
+import ./limits { uploads }
+import ./office { Name, Office, Shift }
+import ./state { State, database }
+import ./views { LineView }
+
+pub fn add_routes(edit router: http.Router<Text>) {
+  router.read("GET /agents", list_agents)
+  router.read("GET /plan", show_plan)
+  router.with(uploads, group => {
+    group.write("POST /agents", save_agents)
+    group.write("PUT /shifts", set_shifts)
+  })
+}
+
+data AgentForm is Json { agent: Name, skills: List<Text> }
+data AgentList is Json { agents: List<AgentForm> }
+
+fn list_agents(_: Staff<Text>, request: Request) -> AgentList {
+  database.read(request, state => {
+    rows = state.office.skills.all().to_list()
+    AgentList { agents: rows.map(((agent, skills)) => AgentForm { agent, skills: skills.keys() }) }
+  })
+}
+
+// Adds these agents, or replaces their skills. Those who aren't listed stay as they are.
+fn save_agents(caller: Staff<Text>, request: Request, upload: AgentList) -> Response {
+  names = Set.of(upload.agents.map(row => row.agent))
+  error.check(names.size == upload.agents.size, "an agent is listed twice", code: "duplicate")
+  database.write(request, caller, (state, _) => {
+    for row in upload.agents {
+      are_known = row.skills.all(skill => state.office.subjects.has(skill))
+      error.check(are_known, "a skill isn't one of the subjects", code: "unknown_subject")
+      state.office.skills.put(row.agent, Frozen.of(Set.of(row.skills)))
+    }
+
+    http.empty(204)
+  })
+}
+
+data ShiftForm is Json { agent: Name, from: HalfHour, to: HalfHour }
+data ShiftUpload is Json { shifts: List<ShiftForm> }
+
+fn set_shifts(
+  caller: Staff<Text>,
+  request: Request,
+  query: PeriodQuery,
+  upload: ShiftUpload,
+) -> Response {
+  period = query.checked()
+  shifts = upload.shifts.map(form => {
+    Shift { agent: form.agent, period: Period { from: form.from, to: form.to } }
+  })
+
+  error.check(
+    shifts.all(shift => shift.period.from < shift.period.to and period.covers(shift.period)),
+    "a shift must end after it starts, and lie inside the period",
+    code: "bad_shift",
+  )
+
+  database.write(request, caller, (state, tx) => {
+    are_known = shifts.all(shift => state.office.skills.has(shift.agent))
+    error.check(are_known, "a shift's agent hasn't been added", code: "unknown_agent")
+    state.office.set_shifts(period, shifts, state.office.half_hour_at(tx.now))
+    http.empty(204)
+  })
+}
+
+// `open` is how many more callbacks the line can spare agents for, and `shortfall` is how many
+// agents it lacks.
+data PlanRow {
+  start: HalfHour,
+  on_duty: Int,
+  need: Int?,
+  open: Int,
+  shortfall: Int,
+  line: LineView?,
+}
+
+PlanRow is Json { writes_null = true }
+
+data Plan is Json { half_hours: List<PlanRow> }
+
+fn show_plan(_: Staff<Text>, request: Request, query: PeriodQuery) -> Plan {
+  (period, moment) = (query.checked(), Clock.now())
+  database.read(request, state => {
+    now = state.office.half_hour_at(moment)
+    not_over = period.half_hours().filter(start => start >= now)
+    Plan { half_hours: not_over.filter_map(start => plan_row(state, start)) }
+  })
+}
+
+// Returns none for a half hour with neither staff nor calls, when the office is closed.
+fn plan_row(state: State, start: HalfHour) -> PlanRow? {
+  (on_duty, need) = (state.office.headcount(start), state.office.forecast(start)?.need)
+  if on_duty == 0 and (need else 0) == 0 { return none }
+
+  PlanRow {
+    start,
+    on_duty,
+    need,
+    open: state.office.spare(start),
+    shortfall: max((need else 0) - on_duty, 0),
+    line: views.line(state.office, start, on_duty),
+  }
+}
