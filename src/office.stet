@@ -85,6 +85,12 @@ pub fn Office.set_shifts(edit self, period: Period, shifts: [Shift], now: HalfHo
   _ = @rosters.remove_range(:before(now))
 }
 
+pub fn Office.on_duty(self, start: HalfHour) -> List<Text> { @rosters.get(start)?.keys() else [] }
+
+pub fn Office.can_call(self, agent: Str, subject: Str, start: HalfHour) -> Bool {
+  @rosters.get(start)?.has(agent) == true and @skills.get(agent)?.has(subject) == true
+}
+
 pub fn Office.headcount(self, start: HalfHour) -> Int { @rosters.get(start)?.size else 0 }
 
 // How many callbacks the line can spare agents for. With no forecast, nobody knows that it can

@@ -2,23 +2,46 @@
 import server/saved_state { Tx }
 import server/store
 import ./access
+import ./appointment { Appointments }
+import ./half_hour { HalfHour }
 import ./office { Office }
 
-pub type State { pub office: Office = Office() }
+pub type State { pub office: Office = Office(), pub appointments: Appointments = store.Table() }
+
 pub State is store.Tables
 
 pub const database = saved_state.Database<State>.new()
+
+pub fn State.callback_count(self, start: HalfHour) -> Int {
+  @appointments.count_by(it => it.start, start)
+}
 
 pub State is saved_state.Stored {
   keeps_members = true
 
   fn rules(before: State, after: State, edit tx: Tx) {
-    State { office } = after  // A new table won't compile until it's listed here.
+    State { office, appointments } = after  // A new table won't compile until it's listed here.
 
     by_supervisor = access.is_by_supervisor(tx)
     tx.guard_rule(
       "only a supervisor changes the office's data",
       by_supervisor or office.is_same_as(before.office),
     )
+
+    line_is_staffed = appointments.all_changes(before.appointments, (_, old_row, new_row) => {
+      start = new_row?.start() else return true
+      if old_row?.start() == start { return true }
+      need = office.forecast(start)?.need else return false
+      office.headcount(start) - after.callback_count(start) >= need
+    })
+
+    tx.guard_rule("a new callback leaves the line the agents that it needs", line_is_staffed)
+
+    has_agents = appointments.all_changes(before.appointments, ((_, subject), _, new_row) => {
+      slot = new_row?.slot else return true
+      office.can_call(slot.agent, subject, slot.start)
+    })
+
+    tx.guard_rule("a callback goes to an agent who is on duty and has the skill", has_agents)
   }
 }

@@ -1,10 +1,13 @@
 // These tests break each rule in `State.rules` on purpose. The routes never do, so nothing else
 // would notice if a rule were weakened or removed.
+import server/private_rows { Private }
+import ./appointment { Appointment, Slot }
 import ./office { Subject }
+import ./sample { at, moment, office_with }
 
 // Returns the name of the rule that refuses this edit, or "" if it's allowed.
 fn broken_rule(before: State, user_id: Str, role: Int, make_edit: fn(edit State)) -> Text {
-  var after = copy before, tx = saved_state.fake_tx(user_id, Moment.epoch(), role: role)
+  var after = copy before, tx = saved_state.fake_tx(user_id, moment("08:00"), role: role)
   make_edit(edit after)
   saved_state.run_rules(before, after, edit tx)
   if tx.broken_rule is some(broken) { "{broken.text()}" } else { "" }
@@ -15,4 +18,32 @@ test "only a supervisor changes the office's data" {
   expect broken_rule(State {}, "sue", 1, state => state.office.subjects.put("forms", subject)) == ""
   expect broken_rule(State {}, "ann", 0, state => state.office.subjects.put("forms", subject))
     == "only a supervisor changes the office's data"
+}
+
+fn put(edit state: State, claimant: Str, start: Str, agent: Str) {
+  state.appointments.put((claimant, "forms"), Appointment {
+    phone: Private(claimant, "555 0100"),
+    booked_at: moment("07:00"),
+    slot: Slot { start: at(start), agent },
+  })
+}
+
+// Ann has the only callback that the line can spare at 10:00.
+fn with_ann() -> State {
+  var state = office_with([("al", "forms"), ("bea", "forms")])
+  put(edit state, "ann", "10:00", "al")
+  state
+}
+
+test "a new callback leaves the line the agents that it needs" {
+  expect broken_rule(with_ann(), "bo", 0, state => put(edit state, "bo", "10:30", "bea")) == ""
+  expect broken_rule(with_ann(), "bo", 0, state => put(edit state, "bo", "10:00", "bea"))
+    == "a new callback leaves the line the agents that it needs"
+}
+
+test "a callback goes to an agent who is on duty and has the skill" {
+  var before = office_with([("al", "forms"), ("bea", "payment")])
+  before.office.skills.put("cy", Frozen.of(Set.of(["forms"])))
+  expect broken_rule(before, "bo", 0, state => put(edit state, "bo", "10:00", each("bea", "cy")))
+    == "a callback goes to an agent who is on duty and has the skill"
 }

@@ -1,0 +1,47 @@
+// A claimant's appointment, and the indexes that it's found by.
+import server/private_rows { Private }
+import server/store
+import ./half_hour { HalfHour }
+
+// A claimant's id and a subject. It's an appointment's key, so there can't be two for one issue.
+pub type Issue = (Text, Text)
+
+pub type Phone = Text where is_phone_number(it), "must be a phone number, with 3 to 20 digits"
+
+fn is_phone_number(text: Str) -> Bool {
+  text.size <= 40
+    and 3 <= text.bytes.count(byte => byte.is_digit()) <= 20
+    and text.bytes.all(byte => byte is '0'..='9' | '+' | '-' | '(' | ')' | '.' | ' ')
+}
+
+// One agent, for one half hour.
+pub data Slot { start: HalfHour, agent: Text }
+
+// `slot` is none while the appointment has yet to be given a time.
+pub data Appointment { phone: Private<Text>, booked_at: Moment, slot: Slot? = none }
+
+pub fn Appointment.start(self) -> HalfHour? { @slot?.start }
+
+// An appointment is held until its half hour is over.
+pub fn Appointment.is_held(self, now: HalfHour) -> Bool {
+  if @start() is some(start) { start >= now } else { true }
+}
+
+pub data AppointmentIndexes {
+  start: store.Index<HalfHour>,
+
+  // Neither an agent nor a claimant can be on two calls at once.
+  agent: store.Index<(Text, HalfHour)>,
+  claimant: store.Index<(Text, HalfHour)>,
+}
+
+pub AppointmentIndexes is store.Indexes<Issue, Appointment> {
+  fn add_keys(edit self, issue: Issue, appointment: Appointment) {
+    Slot { start, agent } = appointment.slot else return
+    @start.add(start)
+    @agent.add_unique((agent, start))
+    @claimant.add_unique((issue.0, start))
+  }
+}
+
+pub type Appointments = store.Table<Issue, Appointment, store.InMemory, AppointmentIndexes>

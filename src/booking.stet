@@ -1,0 +1,43 @@
+// What claimants can do with their appointments.
+import server/private_rows { Private }
+import ./appointment { Appointment, Issue, Slot }
+import ./diary
+import ./half_hour { HalfHour, Period }
+import ./sheet { Callback, Sheet }
+import ./state { State }
+
+pub type Refusal = unknown_subject | already_booked | too_late | clash | not_open
+
+// Returns the half hour's sheet with this issue's callback added.
+fn sheet_with(state: State, issue: Issue, start: HalfHour, now: HalfHour) -> Sheet {
+  (claimant, subject) = issue
+  if start <= now { fail Refusal.too_late }
+  if diary.is_on_a_call(state, claimant, start) { fail Refusal.clash }
+  if diary.room(state, start) <= 0 { fail Refusal.not_open }
+
+  var sheet = diary.load_sheet(state, start)
+  if not sheet.add(Callback { claimant, subject }) { fail Refusal.not_open }
+  sheet
+}
+
+// Returns the half hours in which this issue could have its callback.
+pub fn openings(state: State, issue: Issue, period: Period, now: HalfHour) -> List<HalfHour> {
+  if not state.office.subjects.has(issue.1) { fail Refusal.unknown_subject }
+
+  period.half_hours().filter(start => {
+    _ = sheet_with(state, issue, start, now) catch _ { return false }
+    true
+  })
+}
+
+pub fn book(edit state: State, issue: Issue, start: HalfHour, phone: Str, moment: Moment) {
+  now = state.office.half_hour_at(moment)
+  if not state.office.subjects.has(issue.1) { fail Refusal.unknown_subject }
+  if state.appointments.get(issue) is some(earlier) and earlier.is_held(now) {
+    fail Refusal.already_booked
+  }
+
+  sheet = sheet_with(state, issue, start, now)
+  state.appointments.put(issue, Appointment { phone: Private(issue.0, phone), booked_at: moment })
+  diary.save_sheet(edit state, start, sheet)
+}
