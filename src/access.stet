@@ -1,7 +1,9 @@
 // Who may do what. Everyone who signs up is a claimant, and each higher role includes the lower.
 import error
-import server/http { Staff }
+import server/http { SignedIn, Staff }
+import server/private_rows
 import server/saved_state { Tx }
+import ./appointment { Appointment }
 
 pub const claimant_role = 0
 pub const supervisor_role = 1
@@ -11,4 +13,16 @@ pub fn is_by_supervisor(tx: Tx) -> Bool { tx.role >= supervisor_role }
 
 pub fn require_admin(caller: Staff<Text>) {
   if caller.role < admin_role { fail error.forbidden(code: "admin_only") }
+}
+
+// Returns none for someone else's appointment.
+pub fn own_phone(caller: SignedIn<Text>, appointment: Appointment) -> Text? {
+  claim if result is not none { appointment.phone.owner == caller.id }
+
+  appointment.phone.read(private_rows.read_as(caller.id))
+}
+
+pub fn any_phone(_: Staff<Text>, appointment: Appointment) -> Text {
+  appointment.phone.read(private_rows.read_as(appointment.phone.owner))
+    else panic("it's read as its owner")
 }

@@ -8,19 +8,25 @@ import server/auth
 import server/config
 import server/http
 import server/members
+import server/private_rows
 import server/saved_state
 import ./access
 import ./accounts
+import ./appointment_routes
 import ./forecast_routes
 import ./staff_routes
 import ./state { database }
 import ./subject_routes
+
+// A phone number can only be read for its owner or for a supervisor.
+claim never uses private_rows.read_as except [access.own_phone, access.any_phone]
 
 fn add_routes(edit router: http.Router<Text>) {
   accounts.add_routes(edit router)
   subject_routes.add_routes(edit router)
   forecast_routes.add_routes(edit router)
   staff_routes.add_routes(edit router)
+  appointment_routes.add_routes(edit router)
   router.health("/healthz", () => true)
 }
 

@@ -1,6 +1,7 @@
 // These tests run the real server on a simulated network, disk and clock. Each starts on Monday
 // 2027-03-01, just after 09:00 UTC.
 import json
+import tasks
 import server/access_test { Customer }
 import server/request_search
 import server/scenarios { Reply, TestClient, anonymous, as_user, day, kill, start, wait }
@@ -208,11 +209,77 @@ test "nobody works in the hour that the clocks skip" with scenarios {
   })
 }
 
+// ## Booking
+
+fn book(claimant: TestClient, subject: Str, start: Str) -> Reply {
+  form = json.object().put("subject", subject).put("start", "2027-03-02T{start}")
+  claimant.post("/appointments", form.put("phone", "555 0100").finish())
+}
+
+fn openings(claimant: TestClient, subject: Str) -> Text {
+  claimant.get("/subjects/{subject}/openings?{tuesday("00:00", "23:30")}").json_at("openings")
+}
+
+test "a claimant books an opening, which a supervisor then finds on the agent's list"
+    with scenarios {
+  with_server(() => {
+    (boss, ann, bo) = (open_office(), sign_up("ann"), sign_up("bo"))
+    expect openings(ann, "payment") == `["2027-03-02T10:00","2027-03-02T10:30"]`
+    expect book(ann, "payment", "10:00").status() == 201
+    expect book(ann, "payment", "10:30").text_at("error") == "already_booked"
+    expect book(ann, "forms", "10:00").text_at("error") == "clash"
+    expect book(ann, "tax", "10:30").text_at("error") == "unknown_subject"
+    expect book(ann, "forms", "10:15").status() == 400
+    expect book(bo, "payment", "10:00").text_at("error") == "not_open"
+    expect openings(bo, "payment") == `["2027-03-02T10:30"]`
+    expect book(bo, "forms", "10:00").status() == 201
+
+    expect ann.get("/appointments").int_at("appointments.size") == 1
+    expect ann.get("/appointments").text_at("appointments.0.status") == "booked"
+    callbacks = boss.get("/callbacks?{tuesday("10:00", "11:00")}&agent=al")
+    expect callbacks.int_at("callbacks.size") == 1
+    expect callbacks.text_at("callbacks.0.subject") == "payment"
+    expect callbacks.text_at("callbacks.0.phone") == "555 0100"
+    plan = boss.get("/plan?{tuesday("10:00", "10:30")}")
+    expect plan.int_at("half_hours.0.callbacks") == 2 and plan.int_at("half_hours.0.open") == 0
+    expect plan.int_at("half_hours.0.line.agents") == 1
+
+    wait(2 * day)
+    expect ann.get("/appointments").text_at("appointments.0.status") == "past"
+  })
+}
+
+test "claimants who book at the same time get only what the line can spare" with scenarios {
+  with_server(() => {
+    boss = open_office()
+    expect upload_count(boss, "2027-02-23T10:00", 4).status() == 204  // These need two agents.
+    claimants = [sign_up("ann"), sign_up("bo"), sign_up("col")]
+    statuses = simulate(only: [], () => {
+      tasks.map_index(3, i => book(claimants[i], "forms", "10:00").status())
+    })
+
+    expect statuses.sorted() == [201, 409, 409]
+  })
+}
+
+test "two bookings for one issue at the same time give one appointment" with scenarios {
+  with_server(() => {
+    (_, ann) = (open_office(), sign_up("ann"))
+    statuses = simulate(only: [], () => {
+      tasks.map_index(2, i => book(ann, "forms", ["10:00", "10:30"][i]).status())
+    })
+
+    expect statuses.sorted() == [201, 409]
+  })
+}
+
 // ## Every route
 
 fn set_up_customer(name: Str) -> Customer {
   (boss, claimant, spare) = (open_office(), sign_up(name), log_in(name))
   expect set_policy(boss, "UTC", 80).status() == 204
+  start = if name == access_test.names[0] { "10:00" } else { "10:30" }
+  expect book(claimant, "forms", start).status() == 201
   Customer {
     people: [claimant],
     staff: [boss],
@@ -225,6 +292,7 @@ fn set_up_customer(name: Str) -> Customer {
       "/agents",
       "/shifts",
       "/plan",
+      "/callbacks",
     ],
     leavers: [(spare, spare.new_request("POST", "/logout", ""))],
   }

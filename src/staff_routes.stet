@@ -3,6 +3,9 @@ import error
 import json { Json }
 import server/http { Request, Response, Staff }
 import server/verbs { Verbs }
+import ./access
+import ./appointment { Slot }
+import ./diary
 import ./half_hour { HalfHour, Period, PeriodQuery }
 import ./limits { uploads }
 import ./office { Name, Office, Shift }
@@ -12,6 +15,7 @@ import ./views { LineView }
 pub fn add_routes(edit router: http.Router<Text>) {
   router.read("GET /agents", list_agents)
   router.read("GET /plan", show_plan)
+  router.read("GET /callbacks", list_callbacks)
   router.with(uploads, group => {
     group.write("POST /agents", save_agents)
     group.write("PUT /shifts", set_shifts)
@@ -77,6 +81,7 @@ data PlanRow {
   start: HalfHour,
   on_duty: Int,
   need: Int?,
+  callbacks: Int,
   open: Int,
   shortfall: Int,
   line: LineView?,
@@ -98,14 +103,47 @@ fn show_plan(_: Staff<Text>, request: Request, query: PeriodQuery) -> Plan {
 // Returns none for a half hour with neither staff nor calls, when the office is closed.
 fn plan_row(state: State, start: HalfHour) -> PlanRow? {
   (on_duty, need) = (state.office.headcount(start), state.office.forecast(start)?.need)
-  if on_duty == 0 and (need else 0) == 0 { return none }
+  callbacks = state.callback_count(start)
+  if on_duty == 0 and callbacks == 0 and (need else 0) == 0 { return none }
 
+  on_line = max(on_duty - callbacks, 0)
   PlanRow {
     start,
     on_duty,
     need,
-    open: state.office.spare(start),
-    shortfall: max((need else 0) - on_duty, 0),
-    line: views.line(state.office, start, on_duty),
+    callbacks,
+    open: max(diary.room(state, start), 0),
+    shortfall: max((need else 0) - on_line, 0),
+    line: views.line(state.office, start, on_line),
   }
+}
+
+data CallbackQuery is http.Query { from: HalfHour, to: HalfHour, agent: Name?, cursor: Text = "" }
+
+data CallbackRow is Json {
+  start: HalfHour,
+  agent: Text,
+  claimant: Text,
+  subject: Text,
+  phone: Text,
+}
+
+data CallbackPage { callbacks: List<CallbackRow>, next: Text? }
+CallbackPage is Json { writes_null = true }
+
+const page_size = 1_000
+
+// Lists who is to call whom, in order of time.
+fn list_callbacks(caller: Staff<Text>, request: Request, query: CallbackQuery) -> CallbackPage {
+  period = half_hour.period(query.from, query.to)
+  database.read(request, state => {
+    rows = state.appointments.all_by(it => it.start).from(period.from).before(period.to)
+    page = rows.page(query.cursor, page_size, ((claimant, subject), row) => {
+      Slot { start, agent } = try row.slot
+      if query.agent is some(wanted) and wanted != agent { return none }
+      CallbackRow { start, agent, claimant, subject, phone: access.any_phone(caller, row) }
+    })
+
+    CallbackPage { callbacks: page.items, next: page.next }
+  })
 }

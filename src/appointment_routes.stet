@@ -1,0 +1,86 @@
+// A claimant's own appointments. Each is found by its subject, under the caller's id.
+import error
+import json { Json }
+import server/http { Created, Reply, Request, Response, SignedIn }
+import server/verbs { Verbs }
+import ./access
+import ./appointment { Appointment, Issue, Phone }
+import ./booking { Refusal }
+import ./half_hour { HalfHour, PeriodQuery }
+import ./office { Name }
+import ./state { database }
+
+pub fn add_routes(edit router: http.Router<Text>) {
+  router.read("GET /subjects/:subject/openings", list_openings)
+  router.read("GET /appointments", list)
+  router.write("POST /appointments", book)
+}
+
+fn refused(refusal: Refusal) -> error.Error {
+  match refusal {
+    :unknown_subject => error.new(404, "there's no such subject", code: "unknown_subject")
+    :already_booked =>
+      error.conflict("you already have an appointment for that", code: "already_booked")
+    :too_late => error.conflict("that half hour has begun", code: "too_late")
+    :clash => error.conflict("you already have a callback then", code: "clash")
+    :not_open => error.conflict("nobody is free to call about that then", code: "not_open")
+  }
+}
+
+data Openings is Json { time_zone: Text, openings: List<HalfHour> }
+
+fn list_openings(
+  caller: SignedIn<Text>,
+  request: Request,
+  subject: Name,
+  query: PeriodQuery,
+) -> Openings {
+  (period, moment) = (query.checked(), Clock.now())
+  database.read(request, state => {
+    now = state.office.half_hour_at(moment)
+    openings = booking.openings(state, (caller.id, subject), period, now) catch e {
+      fail refused(e)
+    }
+
+    Openings { time_zone: state.office.policy.time_zone, openings }
+  })
+}
+
+type Status = booked | past
+
+data AppointmentView { subject: Text, status: Status, start: HalfHour?, phone: Text }
+AppointmentView is Json { writes_null = true }
+
+fn view(caller: SignedIn<Text>, subject: Str, row: Appointment, now: HalfHour) -> AppointmentView {
+  AppointmentView {
+    subject,
+    status: if row.is_held(now) { :booked } else { :past },
+    start: row.start(),
+    phone: access.own_phone(caller, row) else panic("an appointment is kept under its owner"),
+  }
+}
+
+data AppointmentList is Json { time_zone: Text, appointments: List<AppointmentView> }
+
+fn list(caller: SignedIn<Text>, request: Request) -> AppointmentList {
+  moment = Clock.now()
+  database.read(request, state => {
+    now = state.office.half_hour_at(moment)
+    rows = state.appointments.all().under(caller.id).to_list()
+    AppointmentList {
+      time_zone: state.office.policy.time_zone,
+      appointments: rows.map(((issue, row)) => view(caller, issue.1, row, now)),
+    }
+  })
+}
+
+data BookingForm is Json { subject: Name, start: HalfHour, phone: Phone }
+
+fn book(caller: SignedIn<Text>, request: Request, form: BookingForm) -> Response {
+  database.write(request, caller, (state, tx) => {
+    issue: Issue = (tx.user_id, form.subject)
+    booking.book(edit state, issue, form.start, form.phone, tx.now) catch e { fail refused(e) }
+    row = state.appointments.get(issue) else panic("it has just been booked")
+    Created(view(caller, form.subject, row, state.office.half_hour_at(tx.now))).respond()
+  })
+}
