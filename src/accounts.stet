@@ -5,6 +5,7 @@ import server/http { Anyone, NoLimit, Request, Response, SignedIn, Staff }
 import server/members
 import server/verbs { Verbs }
 import ./access
+import ./booking
 import ./state { database }
 
 pub fn add_routes(edit router: http.Router<Text>) {
@@ -18,6 +19,8 @@ pub fn add_routes(edit router: http.Router<Text>) {
     group.write("POST /login", log_in)
     group.write("DELETE /me", leave)
   })
+
+  members.on_removed(edit router, database, booking.remove_claimant)
 }
 
 // server/members limits the rate of these two itself.

@@ -14,11 +14,14 @@ pub fn add_routes(edit router: http.Router<Text>) {
   router.read("GET /subjects/:subject/openings", list_openings)
   router.read("GET /appointments", list)
   router.write("POST /appointments", book)
+  router.write("PATCH /appointments/:subject", reschedule)
+  router.write("DELETE /appointments/:subject", cancel)
 }
 
 fn refused(refusal: Refusal) -> error.Error {
   match refusal {
     :unknown_subject => error.new(404, "there's no such subject", code: "unknown_subject")
+    :no_appointment => error.new(404, "you have no such appointment", code: "no_appointment")
     :already_booked =>
       error.conflict("you already have an appointment for that", code: "already_booked")
     :too_late => error.conflict("that half hour has begun", code: "too_late")
@@ -82,5 +85,24 @@ fn book(caller: SignedIn<Text>, request: Request, form: BookingForm) -> Response
     booking.book(edit state, issue, form.start, form.phone, tx.now) catch e { fail refused(e) }
     row = state.appointments.get(issue) else panic("it has just been booked")
     Created(view(caller, form.subject, row, state.office.half_hour_at(tx.now))).respond()
+  })
+}
+
+data NewTime is Json { start: HalfHour }
+
+fn reschedule(caller: SignedIn<Text>, request: Request, subject: Name, form: NewTime) -> Response {
+  database.write(request, caller, (state, tx) => {
+    issue: Issue = (tx.user_id, subject)
+    now = state.office.half_hour_at(tx.now)
+    booking.reschedule(edit state, issue, form.start, now) catch e { fail refused(e) }
+    row = state.appointments.get(issue) else panic("it has just been rescheduled")
+    http.json_of(200, view(caller, subject, row, now))
+  })
+}
+
+fn cancel(caller: SignedIn<Text>, request: Request, subject: Name) -> Response {
+  database.write(request, caller, (state, tx) => {
+    booking.cancel(edit state, (tx.user_id, subject)) catch e { fail refused(e) }
+    http.empty(204)
   })
 }

@@ -1,12 +1,13 @@
 // What claimants can do with their appointments.
 import server/private_rows { Private }
+import server/saved_state { Tx }
 import ./appointment { Appointment, Issue, Slot }
 import ./diary
 import ./half_hour { HalfHour, Period }
 import ./sheet { Callback, Sheet }
 import ./state { State }
 
-pub type Refusal = unknown_subject | already_booked | too_late | clash | not_open
+pub type Refusal = unknown_subject | no_appointment | already_booked | too_late | clash | not_open
 
 // Returns the half hour's sheet with this issue's callback added.
 fn sheet_with(state: State, issue: Issue, start: HalfHour, now: HalfHour) -> Sheet {
@@ -40,4 +41,26 @@ pub fn book(edit state: State, issue: Issue, start: HalfHour, phone: Str, moment
   sheet = sheet_with(state, issue, start, now)
   state.appointments.put(issue, Appointment { phone: Private(issue.0, phone), booked_at: moment })
   diary.save_sheet(edit state, start, sheet)
+}
+
+// The claimant keeps the time that they have unless they get the new one.
+pub fn reschedule(edit state: State, issue: Issue, start: HalfHour, now: HalfHour) {
+  held = state.appointments.get(issue) else fail Refusal.no_appointment
+  if not held.is_held(now) { fail Refusal.no_appointment }
+  if held.start() == start { return }
+
+  sheet = sheet_with(state, issue, start, now)
+  diary.save_sheet(edit state, start, sheet)
+}
+
+// This also removes one that's past.
+pub fn cancel(edit state: State, issue: Issue) {
+  if not state.appointments.has(issue) { fail Refusal.no_appointment }
+  state.appointments.remove(issue)
+}
+
+// Deletes what's kept about someone who has closed their account. The library calls it as them.
+pub fn remove_claimant(edit state: State, edit tx: Tx, _member_id: Str) {
+  State { office: _, appointments: _ } = state  // A new table won't compile until it's listed here.
+  _ = state.appointments.remove_range(:under(tx.user_id))
 }

@@ -4,7 +4,9 @@ import json
 import tasks
 import server/access_test { Customer }
 import server/request_search
-import server/scenarios { Reply, TestClient, anonymous, as_user, day, kill, start, wait }
+import server/scenarios {
+  Reply, TestClient, anonymous, as_user, becomes_true, day, kill, start, wait,
+}
 
 fn with_server(scene: fn()) {
   scenarios.run(main, settings: ["ADMIN_NAME=boss", "ADMIN_PASSWORD=boss password"], scene)
@@ -273,6 +275,42 @@ test "two bookings for one issue at the same time give one appointment" with sce
   })
 }
 
+fn reschedule(claimant: TestClient, subject: Str, start: Str) -> Reply {
+  claimant.patch(
+    "/appointments/{subject}",
+    json.object().put("start", "2027-03-02T{start}").finish(),
+  )
+}
+
+fn first_start(claimant: TestClient) -> Text {
+  claimant.get("/appointments").text_at("appointments.0.start")
+}
+
+test "rescheduling frees the old time, unless the new one is refused" with scenarios {
+  with_server(() => {
+    (_, ann, bo) = (open_office(), sign_up("ann"), sign_up("bo"))
+    expect book(ann, "payment", "10:00").status() == 201
+    expect reschedule(bo, "payment", "10:30").text_at("error") == "no_appointment"
+    expect reschedule(ann, "payment", "10:00").status() == 200
+    expect reschedule(ann, "payment", "10:30").text_at("start") == "2027-03-02T10:30"
+    expect book(bo, "payment", "10:00").status() == 201
+    expect reschedule(ann, "payment", "10:00").text_at("error") == "not_open"
+    expect first_start(ann) == "2027-03-02T10:30"
+  })
+}
+
+test "canceling or closing the account frees the time" with scenarios {
+  with_server(() => {
+    (_, ann, bo) = (open_office(), sign_up("ann"), sign_up("bo"))
+    expect book(ann, "payment", "10:00").status() == 201
+    expect bo.delete("/appointments/payment").status() == 404
+    expect ann.delete("/appointments/payment").status() == 204
+    expect book(bo, "payment", "10:00").status() == 201
+    expect bo.delete("/me").status() == 204
+    expect becomes_true(1m, () => openings(ann, "payment").contains("T10:00"))
+  })
+}
+
 // ## Every route
 
 fn set_up_customer(name: Str) -> Customer {
@@ -300,7 +338,11 @@ fn set_up_customer(name: Str) -> Customer {
 
 test "each route keeps claimants apart" with scenarios {
   set_time_limit(5m)
-  access_test.run(with_server, set_up_customer)
+
+  // A half hour looks like an id to this test, but it isn't one claimant's.
+  access_test.run(with_server, set_up_customer, [
+    :shared_input("PATCH /appointments/:subject", "start"),
+  ])
 }
 
 test "no sequence of requests breaks a rule" (seed: request_search.Seed) with scenarios {

@@ -28,6 +28,20 @@ pub State is saved_state.Stored {
       by_supervisor or office.is_same_as(before.office),
     )
 
+    only_by_holder = appointments.all_changes(
+      before.appointments,
+      ((claimant, _), old_row, new_row) => {
+        if claimant == tx.user_id {
+          return new_row is not some(row) or row.phone.owner == claimant
+        }
+
+        (some(was), some(now)) = (old_row, new_row) else return false
+        now.phone == was.phone and now.booked_at == was.booked_at and now.start() == was.start()
+      },
+    )
+
+    tx.guard_rule("only its holder books, reschedules or cancels an appointment", only_by_holder)
+
     line_is_staffed = appointments.all_changes(before.appointments, (_, old_row, new_row) => {
       start = new_row?.start() else return true
       if old_row?.start() == start { return true }

@@ -47,3 +47,13 @@ test "a callback goes to an agent who is on duty and has the skill" {
   expect broken_rule(before, "bo", 0, state => put(edit state, "bo", "10:00", each("bea", "cy")))
     == "a callback goes to an agent who is on duty and has the skill"
 }
+
+test "only its holder books, reschedules or cancels an appointment" {
+  rule = "only its holder books, reschedules or cancels an appointment"
+  role = each(0, 2)
+  expect broken_rule(with_ann(), "ann", role, state => state.appointments.clear()) == ""
+  expect broken_rule(with_ann(), "bo", role, state => put(edit state, "ann", "10:00", "bea")) == ""
+  expect broken_rule(with_ann(), "bo", role, state => state.appointments.clear()) == rule
+  expect broken_rule(with_ann(), "bo", role, state => put(edit state, "ann", "11:00", "al")) == rule
+  expect broken_rule(with_ann(), "bo", role, state => put(edit state, "col", "11:00", "al")) == rule
+}
