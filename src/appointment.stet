@@ -17,8 +17,13 @@ fn is_phone_number(text: Str) -> Bool {
 // One agent, for one half hour.
 pub data Slot { start: HalfHour, agent: Text }
 
-// `slot` is none while the appointment has yet to be given a time.
-pub data Appointment { phone: Private<Text>, booked_at: Moment, slot: Slot? = none }
+pub data Appointment {
+  phone: Private<Text>,
+  booked_at: Moment,
+  slot: Slot? = none,            // none while it's waiting for a time
+  moved_from: HalfHour? = none,  // the last time that the office took, until its holder picks one
+  moves: Size = 0,               // how often the office has moved it
+}
 
 pub fn Appointment.start(self) -> HalfHour? { @slot?.start }
 
@@ -29,6 +34,7 @@ pub fn Appointment.is_held(self, now: HalfHour) -> Bool {
 
 pub data AppointmentIndexes {
   start: store.Index<HalfHour>,
+  waiting: store.Index<HalfHour>,  // by the time that was lost
 
   // Neither an agent nor a claimant can be on two calls at once.
   agent: store.Index<(Text, HalfHour)>,
@@ -37,7 +43,11 @@ pub data AppointmentIndexes {
 
 pub AppointmentIndexes is store.Indexes<Issue, Appointment> {
   fn add_keys(edit self, issue: Issue, appointment: Appointment) {
-    Slot { start, agent } = appointment.slot else return
+    Slot { start, agent } = appointment.slot else {
+      if appointment.moved_from is some(lost) { @waiting.add(lost) }
+      return
+    }
+
     @start.add(start)
     @agent.add_unique((agent, start))
     @claimant.add_unique((issue.0, start))

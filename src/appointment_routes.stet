@@ -49,17 +49,27 @@ fn list_openings(
   })
 }
 
-type Status = booked | past
+type Status = booked | waiting | past
 
-data AppointmentView { subject: Text, status: Status, start: HalfHour?, phone: Text }
+data AppointmentView {
+  subject: Text,
+  status: Status,
+  start: HalfHour?,
+  phone: Text,
+  moved_from: HalfHour?,
+  times_moved: Int,
+}
+
 AppointmentView is Json { writes_null = true }
 
 fn view(caller: SignedIn<Text>, subject: Str, row: Appointment, now: HalfHour) -> AppointmentView {
   AppointmentView {
     subject,
-    status: if row.is_held(now) { :booked } else { :past },
+    status: if row.slot is none { :waiting } else if row.is_held(now) { :booked } else { :past },
     start: row.start(),
     phone: access.own_phone(caller, row) else panic("an appointment is kept under its owner"),
+    moved_from: row.moved_from,
+    times_moved: row.moves,
   }
 }
 
@@ -102,7 +112,8 @@ fn reschedule(caller: SignedIn<Text>, request: Request, subject: Name, form: New
 
 fn cancel(caller: SignedIn<Text>, request: Request, subject: Name) -> Response {
   database.write(request, caller, (state, tx) => {
-    booking.cancel(edit state, (tx.user_id, subject)) catch e { fail refused(e) }
+    now = state.office.half_hour_at(tx.now)
+    booking.cancel(edit state, (tx.user_id, subject), now) catch e { fail refused(e) }
     http.empty(204)
   })
 }

@@ -4,6 +4,7 @@ import server/saved_state { Tx }
 import ./appointment { Appointment, Issue, Slot }
 import ./diary
 import ./half_hour { HalfHour, Period }
+import ./moves
 import ./sheet { Callback, Sheet }
 import ./state { State }
 
@@ -16,7 +17,7 @@ fn sheet_with(state: State, issue: Issue, start: HalfHour, now: HalfHour) -> She
   if diary.is_on_a_call(state, claimant, start) { fail Refusal.clash }
   if diary.room(state, start) <= 0 { fail Refusal.not_open }
 
-  var sheet = diary.load_sheet(state, start)
+  var sheet = diary.load_sheet(state, start) else fail Refusal.not_open
   if not sheet.add(Callback { claimant, subject }) { fail Refusal.not_open }
   sheet
 }
@@ -51,16 +52,23 @@ pub fn reschedule(edit state: State, issue: Issue, start: HalfHour, now: HalfHou
 
   sheet = sheet_with(state, issue, start, now)
   diary.save_sheet(edit state, start, sheet)
+  _ = state.appointments.update(issue, row => { row.moved_from = none })
+  if held.start() is some(freed) { moves.place_waiting(edit state, [freed], now) }
 }
 
 // This also removes one that's past.
-pub fn cancel(edit state: State, issue: Issue) {
-  if not state.appointments.has(issue) { fail Refusal.no_appointment }
+pub fn cancel(edit state: State, issue: Issue, now: HalfHour) {
+  held = state.appointments.get(issue) else fail Refusal.no_appointment
   state.appointments.remove(issue)
+  if held.start() is some(freed) { moves.place_waiting(edit state, [freed], now) }
 }
 
 // Deletes what's kept about someone who has closed their account. The library calls it as them.
 pub fn remove_claimant(edit state: State, edit tx: Tx, _member_id: Str) {
-  State { office: _, appointments: _ } = state  // A new table won't compile until it's listed here.
-  _ = state.appointments.remove_range(:under(tx.user_id))
+  // A new table won't compile until it's listed here.
+  State { office: _, appointments: _, claimant_moves: _ } = state
+  state.claimant_moves.remove(tx.user_id)
+  removed = state.appointments.remove_range(:under(tx.user_id))
+  freed = removed.filter_map(((_, row)) => row.start())
+  moves.place_waiting(edit state, freed, state.office.half_hour_at(tx.now))
 }

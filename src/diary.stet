@@ -20,13 +20,13 @@ pub fn agents_on_duty(office: Office, start: HalfHour) -> List<Agent> {
   })
 }
 
-// Returns the sheet of a half hour that hasn't begun.
-pub fn load_sheet(state: State, start: HalfHour) -> Sheet {
+// Returns none if a callback has lost its agent. That's only left unmended in a half hour that's
+// over, but one comes round again when the clocks go back.
+pub fn load_sheet(state: State, start: HalfHour) -> Sheet? {
   var sheet = Sheet(agents_on_duty(state.office, start))
   for row in state.appointments.all_with_key(it => it.start, start) {
     (claimant, subject) = row.key()
-    is_added = sheet.add(Callback { claimant, subject, agent: row.value().slot?.agent })
-    if not is_added { panic("every callback has an agent on duty") }
+    if not sheet.add(Callback { claimant, subject, agent: row.value().slot?.agent }) { return none }
   }
 
   sheet

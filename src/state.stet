@@ -2,11 +2,16 @@
 import server/saved_state { Tx }
 import server/store
 import ./access
-import ./appointment { Appointments }
+import ./appointment { Appointment, Appointments }
 import ./half_hour { HalfHour }
 import ./office { Office }
 
-pub type State { pub office: Office = Office(), pub appointments: Appointments = store.Table() }
+pub type State {
+  pub office: Office = Office(),
+  pub appointments: Appointments = store.Table(),
+  // How often the office has moved each claimant. It outlasts their appointments.
+  pub claimant_moves: store.Table<Text, Size> = store.Table(),
+}
 
 pub State is store.Tables
 
@@ -20,7 +25,8 @@ pub State is saved_state.Stored {
   keeps_members = true
 
   fn rules(before: State, after: State, edit tx: Tx) {
-    State { office, appointments } = after  // A new table won't compile until it's listed here.
+    // A new table won't compile until it's listed here.
+    State { office, appointments, claimant_moves: _ } = after
 
     by_supervisor = access.is_by_supervisor(tx)
     tx.guard_rule(
@@ -28,19 +34,23 @@ pub State is saved_state.Stored {
       by_supervisor or office.is_same_as(before.office),
     )
 
-    only_by_holder = appointments.all_changes(
-      before.appointments,
-      ((claimant, _), old_row, new_row) => {
-        if claimant == tx.user_id {
-          return new_row is not some(row) or row.phone.owner == claimant
-        }
+    only_by_holder = appointments.all_changes(before.appointments, (issue, old_row, new_row) => {
+      if issue.0 == tx.user_id {
+        return new_row is not some(row) or row.phone.owner == issue.0
+      }
 
-        (some(was), some(now)) = (old_row, new_row) else return false
-        now.phone == was.phone and now.booked_at == was.booked_at and now.start() == was.start()
-      },
-    )
+      (some(was), some(now)) = (old_row, new_row) else return false
+      now.phone == was.phone and now.booked_at == was.booked_at
+    })
 
-    tx.guard_rule("only its holder books, reschedules or cancels an appointment", only_by_holder)
+    tx.guard_rule("only its holder books or cancels an appointment", only_by_holder)
+
+    are_proper = appointments.all_changes(before.appointments, (issue, old_row, new_row) => {
+      (some(was), some(now)) = (old_row, new_row) else return true
+      issue.0 == tx.user_id or keeps_time_or_is_postponed(was, now, by_supervisor)
+    })
+
+    tx.guard_rule("the office only postpones an appointment, and counts each move", are_proper)
 
     line_is_staffed = appointments.all_changes(before.appointments, (_, old_row, new_row) => {
       start = new_row?.start() else return true
@@ -57,5 +67,18 @@ pub State is saved_state.Stored {
     })
 
     tx.guard_rule("a callback goes to an agent who is on duty and has the skill", has_agents)
+  }
+}
+
+// Anyone's change may free a time for an appointment that's waiting, but only a supervisor's may
+// take one away.
+fn keeps_time_or_is_postponed(was: Appointment, now: Appointment, by_supervisor: Bool) -> Bool {
+  earliest = was.start() else was.moved_from else return false
+  if now.start() is some(start) and start < earliest { return false }
+
+  if was.slot is none or now.start() == was.start() {
+    now.moves == was.moves and now.moved_from == was.moved_from
+  } else {
+    by_supervisor and now.moves == was.moves + 1 and now.moved_from == was.start()
   }
 }

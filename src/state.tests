@@ -48,12 +48,32 @@ test "a callback goes to an agent who is on duty and has the skill" {
     == "a callback goes to an agent who is on duty and has the skill"
 }
 
-test "only its holder books, reschedules or cancels an appointment" {
-  rule = "only its holder books, reschedules or cancels an appointment"
+test "only its holder books or cancels an appointment" {
+  rule = "only its holder books or cancels an appointment"
   role = each(0, 2)
   expect broken_rule(with_ann(), "ann", role, state => state.appointments.clear()) == ""
   expect broken_rule(with_ann(), "bo", role, state => put(edit state, "ann", "10:00", "bea")) == ""
   expect broken_rule(with_ann(), "bo", role, state => state.appointments.clear()) == rule
-  expect broken_rule(with_ann(), "bo", role, state => put(edit state, "ann", "11:00", "al")) == rule
   expect broken_rule(with_ann(), "bo", role, state => put(edit state, "col", "11:00", "al")) == rule
+}
+
+fn move_ann(edit state: State, start: Str, moves: Size) {
+  row = state.appointments.get(("ann", "forms")) else panic("she has one")
+  slot = Slot { start: at(start), agent: "al" }
+  state.appointments.put(("ann", "forms"), Appointment {
+    ..row,
+    slot,
+    moves,
+    moved_from: row.start(),
+  })
+}
+
+test "the office only postpones an appointment, and counts each move" {
+  rule = "the office only postpones an appointment, and counts each move"
+  var before = with_ann()
+  put(edit before, "ann", "11:00", "al")
+  expect broken_rule(before, "sue", 1, state => move_ann(edit state, "11:30", 1)) == ""
+  expect broken_rule(before, "bo", 0, state => move_ann(edit state, "11:30", 1)) == rule
+  expect broken_rule(before, "sue", 1, state => move_ann(edit state, "10:30", 1)) == rule
+  expect broken_rule(before, "sue", 1, state => move_ann(edit state, "11:30", 0)) == rule
 }
