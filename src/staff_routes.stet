@@ -114,7 +114,7 @@ fn plan_row(state: State, start: HalfHour) -> PlanRow? {
     callbacks,
     open: max(diary.room(state, start), 0),
     shortfall: max((need else 0) - on_line, 0),
-    line: views.line(state.office, start, on_line),
+    line: views.line(state.office, start, callbacks),
   }
 }
 

@@ -17,9 +17,11 @@ pub data LineView {
 
 pub LineView is Json { writes_null = true }
 
-// Returns none if the half hour has no forecast.
-pub fn line(office: Office, start: HalfHour, agents: Size) -> LineView? {
+// Describes the line while that many callbacks are being made. Returns none if the half hour has no
+// forecast.
+pub fn line(office: Office, start: HalfHour, callbacks: Int) -> LineView? {
   traffic = try office.forecast(start)?.traffic
+  agents = max(office.headcount(start) - callbacks, 0)
   waiting = erlang.expected_waiting(traffic, agents, office.policy.target)
   LineView {
     agents,

@@ -1,0 +1,79 @@
+// Tells a supervisor whom their change moved, and what it's expected to do to waiting.
+import json { Json }
+import ./appointment { Appointment, Issue }
+import ./half_hour { HalfHour }
+import ./state { State }
+import ./views { LineView }
+
+// `to` and `delay_minutes` are none if the callback is waiting for a time.
+pub data Move {
+  claimant: Text,
+  subject: Text,
+  phone: Text,
+  from: HalfHour,
+  to: HalfHour?,
+  delay_minutes: Int?,
+}
+
+pub Move is Json { writes_null = true }
+
+// The line before the change, as it would be if every callback had stayed, and as it is now.
+pub data Effect {
+  start: HalfHour,
+  need: Int?,
+  before: LineView?,
+  without_moves: LineView?,
+  after: LineView?,
+}
+
+pub Effect is Json { writes_null = true }
+
+// `waiting` counts all who have no time, whichever change took it.
+pub data Report { moves: List<Move>, waiting: Int, half_hours: List<Effect> }
+pub Report is Json
+
+// Covers the half hours in `starts`, and those that a callback was moved into.
+pub fn compare(
+  before: State,
+  after: State,
+  starts: [HalfHour],
+  phone_of: fn(Appointment) -> Text,
+) -> Report {
+  var moves = List<Move>()
+  _ = after.appointments.all_changes(before.appointments, (issue, old_row, new_row) => {
+    if new_row is some(row) and row.start() != old_row?.start() {
+      moves.push(move_of(issue, row, phone_of(row)))
+    }
+
+    true
+  })
+
+  touched = Set.of(starts + moves.filter_map(move => move.to)).keys().sorted()
+  Report {
+    moves: moves.sorted_by(move => move.from),
+    waiting: after.appointments.all_by(it => it.waiting).count(),
+    half_hours: touched.map(start => effect_on(before, after, start)),
+  }
+}
+
+pub fn move_of(issue: Issue, row: Appointment, phone: Str) -> Move {
+  from = row.moved_from else panic("only an appointment that was moved is reported")
+  Move {
+    claimant: issue.0,
+    subject: issue.1,
+    phone,
+    from,
+    to: row.start(),
+    delay_minutes: row.start().map(to => 30 * (to.number - from.number)),
+  }
+}
+
+fn effect_on(before: State, after: State, start: HalfHour) -> Effect {
+  Effect {
+    start,
+    need: after.office.forecast(start)?.need,
+    before: views.line(before.office, start, before.callback_count(start)),
+    without_moves: views.line(after.office, start, before.callback_count(start)),
+    after: views.line(after.office, start, after.callback_count(start)),
+  }
+}
