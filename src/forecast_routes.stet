@@ -9,6 +9,7 @@ import ./forecast { CallCount, Calls, Forecast, HandleSeconds }
 import ./half_hour { HalfHour, PeriodQuery }
 import ./limits { uploads }
 import ./office { Policy }
+import ./office_change
 import ./state { database }
 import ./views { to_tenths }
 
@@ -34,9 +35,8 @@ fn show_policy(_: Staff<Text>) -> PolicyForm {
 fn set_policy(caller: Staff<Text>, request: Request, form: PolicyForm) -> Response {
   _ = error.check_field("time_zone", tzdata.load(form.time_zone), "must be an IANA zone's name")
   target = Target { percent: form.answer_percent, seconds: form.within_seconds }
-  database.write(request, caller, (state, _) => {
-    state.office.set_policy(Policy { time_zone: form.time_zone, target })
-    http.empty(204)
+  office_change.write(caller, request, (office, _) => {
+    office.set_policy(Policy { time_zone: form.time_zone, target })
   })
 }
 
@@ -54,20 +54,15 @@ fn add_counts(caller: Staff<Text>, request: Request, upload: CountUpload) -> Res
     (row.start, CallCount { calls: row.calls, handle_seconds: row.handle_seconds })
   })
 
-  database.write(request, caller, (state, tx) => {
-    now = state.office.half_hour_at(tx.now)
+  office_change.write(caller, request, (office, now) => {
     error.check(starts.all(start => start < now), "a half hour isn't over yet", code: "not_over")
-    state.office.add_counts(counts)
-    http.empty(204)
+    office.add_counts(counts)
   })
 }
 
 fn remove_counts(caller: Staff<Text>, request: Request, query: PeriodQuery) -> Response {
   period = query.checked()
-  database.write(request, caller, (state, _) => {
-    state.office.remove_counts(period)
-    http.empty(204)
-  })
+  office_change.write(caller, request, (office, _) => { office.remove_counts(period) })
 }
 
 data ForecastView is Json { start: HalfHour, calls: F64, handle_seconds: F64, need: Int }

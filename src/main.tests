@@ -74,17 +74,17 @@ test "a half hour is forecast from the latest eight weeks at the same weekday an
     with scenarios {
   with_server(() => {
     boss = log_in("boss")
-    expect upload_count(boss, "2026-12-29T10:00", 900).status() == 204
+    expect upload_count(boss, "2026-12-29T10:00", 900).status() == 200
     for date in ["01-05", "01-12", "01-19", "01-26", "02-02", "02-09", "02-16", "02-23"] {
-      expect upload_count(boss, "2027-{date}T10:00", 100).status() == 204
+      expect upload_count(boss, "2027-{date}T10:00", 100).status() == 200
     }
 
-    expect upload_count(boss, "2027-02-24T10:00", 900).status() == 204
+    expect upload_count(boss, "2027-02-24T10:00", 900).status() == 200
     expect boss.get("/forecast?from=2027-03-02&to=2027-03-03").json_at("half_hours")
       == `[{"start":"2027-03-02T10:00","calls":100,"handle_seconds":180,"need":14}]`
 
     // Without February, the busy week in December is one of five, and weighs a fifteenth.
-    expect boss.delete("/call-counts?from=2027-02-01&to=2027-03-01").status() == 204
+    expect boss.delete("/call-counts?from=2027-02-01&to=2027-03-01").status() == 200
     expect boss.get("/forecast?{tuesday("10:00", "10:30")}").json_at("half_hours.0.calls")
       == "153.3"
   })
@@ -98,10 +98,10 @@ fn set_policy(boss: TestClient, time_zone: Str, percent: Int) -> Reply {
 test "a stricter target raises the need" with scenarios {
   with_server(() => {
     boss = log_in("boss")
-    expect upload_count(boss, "2027-02-23T10:00", 100).status() == 204
+    expect upload_count(boss, "2027-02-23T10:00", 100).status() == 200
     expect set_policy(boss, "UTC", 100).status() == 400
     expect set_policy(boss, "Mars/Olympus", 90).status() == 400
-    expect set_policy(boss, "UTC", 90).status() == 204
+    expect set_policy(boss, "UTC", 90).status() == 200
     expect boss.get("/policy").int_at("answer_percent") == 90
     expect boss.get("/forecast?{tuesday("10:00", "10:30")}").int_at("half_hours.0.need") == 15
   })
@@ -117,8 +117,8 @@ test "a count has to be whole, single, and for a half hour that's over at the of
     }
 
     expect upload_count(boss, "2027-03-01T09:00", 5).text_at("error") == "not_over"
-    expect set_policy(boss, "Europe/Berlin", 80).status() == 204
-    expect upload_count(boss, "2027-03-01T09:30", 5).status() == 204
+    expect set_policy(boss, "Europe/Berlin", 80).status() == 200
+    expect upload_count(boss, "2027-03-01T09:30", 5).status() == 200
   })
 }
 
@@ -147,11 +147,11 @@ fn open_office() -> TestClient {
   expect boss.put("/subjects/payment", `{"title":"Payment","urgency":5}`).status() == 204
   expect boss.put("/subjects/forms", `{"title":"Forms","urgency":1}`).status() == 204
   for start in ["10:00", "10:30", "11:00"] {
-    expect upload_count(boss, "2027-02-23T{start}", 1).status() == 204
+    expect upload_count(boss, "2027-02-23T{start}", 1).status() == 200
   }
 
-  expect boss.post("/agents", three_agents).status() == 204
-  expect upload_shifts(boss, all_until("11:00")).status() == 204
+  expect boss.post("/agents", three_agents).status() == 200
+  expect upload_shifts(boss, all_until("11:00")).status() == 200
   boss
 }
 
@@ -166,7 +166,7 @@ test "the plan opens what's left once the line's need is met" with scenarios {
 
     // Shifts that overlap count once, and with no forecast nothing is opened.
     shifts = all_until("10:30") + [("al", "10:00", "11:00"), ("al", "11:30", "12:00")]
-    expect upload_shifts(boss, shifts).status() == 204
+    expect upload_shifts(boss, shifts).status() == 200
     plan = boss.get("/plan?{tuesday("09:00", "13:00")}")
     expect plan.int_at("half_hours.size") == 4
     for row, (on_duty, open, shortfall) in [(3, 2, 0), (1, 0, 0), (0, 0, 1), (1, 0, 0)] {
@@ -202,9 +202,9 @@ test "an upload with an unknown name or a stray shift is refused whole" with sce
 test "nobody works in the hour that the clocks skip" with scenarios {
   with_server(() => {
     boss = open_office()
-    expect set_policy(boss, "America/New_York", 80).status() == 204
+    expect set_policy(boss, "America/New_York", 80).status() == 200
     night = `{"shifts":[{"agent":"al","from":"2027-03-14T01:30","to":"2027-03-14T03:30"}]}`
-    expect boss.put("/shifts?from=2027-03-14&to=2027-03-15", night).status() == 204
+    expect boss.put("/shifts?from=2027-03-14&to=2027-03-15", night).status() == 200
     plan = boss.get("/plan?from=2027-03-14&to=2027-03-15")
     expect plan.int_at("half_hours.size") == 2
     expect plan.text_at("half_hours.1.start") == "2027-03-14T03:00"
@@ -254,7 +254,7 @@ test "a claimant books an opening, which a supervisor then finds on the agent's 
 test "claimants who book at the same time get only what the line can spare" with scenarios {
   with_server(() => {
     boss = open_office()
-    expect upload_count(boss, "2027-02-23T10:00", 4).status() == 204  // These need two agents.
+    expect upload_count(boss, "2027-02-23T10:00", 4).status() == 200  // These need two agents.
     claimants = [sign_up("ann"), sign_up("bo"), sign_up("col")]
     statuses = simulate(only: [], () => {
       tasks.map_index(3, i => book(claimants[i], "forms", "10:00").status())
@@ -311,11 +311,52 @@ test "canceling or closing the account frees the time" with scenarios {
   })
 }
 
+// ## Moves
+
+test "new shifts move the callbacks that they leave no room for, and later give them a time"
+    with scenarios {
+  with_server(() => {
+    (boss, ann) = (open_office(), sign_up("ann"))
+    expect book(ann, "payment", "10:30").status() == 201
+    expect upload_shifts(boss, all_until("11:00")).body
+      == `{"moves":[],"waiting":0,"half_hours":[]}`
+
+    shorter = upload_shifts(boss, all_until("10:30"))
+    expect shorter.json_at("moves.0.to") == "null" and shorter.int_at("waiting") == 1
+    expect ann.get("/appointments").text_at("appointments.0.status") == "waiting"
+
+    longer = upload_shifts(boss, all_until("11:30"))
+    expect longer.int_at("moves.0.delay_minutes") == 0 and longer.int_at("waiting") == 0
+    expect first_start(ann) == "2027-03-02T10:30"
+  })
+}
+
+test "when an agent loses a skill, a colleague takes the callback or it's moved" with scenarios {
+  with_server(() => {
+    (boss, ann, bo) = (open_office(), sign_up("ann"), sign_up("bo"))
+    expect book(ann, "forms", "10:00").status() == 201
+    expect book(bo, "payment", "10:30").status() == 201
+    report = boss.post("/agents", `{"agents":[{"agent":"al","skills":[]}]}`)
+    expect report.int_at("moves.size") == 1 and report.text_at("moves.0.subject") == "payment"
+    expect boss.get("/callbacks?{tuesday("10:00", "11:00")}").text_at("callbacks.0.agent") == "bea"
+  })
+}
+
+test "a new time zone that brings a half hour back mends its callbacks" with scenarios {
+  with_server(() => {
+    (boss, ann) = (open_office(), sign_up("ann"))
+    expect book(ann, "payment", "10:00").status() == 201
+    wait(26h)
+    expect upload_shifts(boss, [("bea", "10:00", "11:00")]).int_at("moves.size") == 0
+    expect set_policy(boss, "America/New_York", 80).int_at("waiting") == 1
+  })
+}
+
 // ## Every route
 
 fn set_up_customer(name: Str) -> Customer {
   (boss, claimant, spare) = (open_office(), sign_up(name), log_in(name))
-  expect set_policy(boss, "UTC", 80).status() == 204
+  expect set_policy(boss, "UTC", 80).status() == 200
   start = if name == access_test.names[0] { "10:00" } else { "10:30" }
   expect book(claimant, "forms", start).status() == 201
   Customer {

@@ -61,7 +61,10 @@ pub fn Office.half_hour_at(self, moment: Moment) -> HalfHour {
 
 // ## Staff
 
-// Replaces the shifts in `period`. Half hours that are over aren't kept.
+// How far back shifts are kept. That's more than a change of time zone can set the clock back.
+const half_hours_kept = 2 * half_hour.per_day
+
+// Replaces the shifts in `period`. It also forgets those of earlier days.
 pub fn Office.set_shifts(edit self, period: Period, shifts: [Shift], now: HalfHour) {
   require shifts.all(shift => period.covers(shift.period))
 
@@ -82,7 +85,7 @@ pub fn Office.set_shifts(edit self, period: Period, shifts: [Shift], now: HalfHo
     }
   }
 
-  _ = @rosters.remove_range(:before(now))
+  _ = @rosters.remove_range(:before(now.plus(-half_hours_kept)))
 }
 
 pub fn Office.on_duty(self, start: HalfHour) -> List<Text> { @rosters.get(start)?.keys() else [] }
@@ -92,6 +95,26 @@ pub fn Office.can_call(self, agent: Str, subject: Str, start: HalfHour) -> Bool 
 }
 
 pub fn Office.headcount(self, start: HalfHour) -> Int { @rosters.get(start)?.size else 0 }
+
+pub fn Office.half_hours_that_lost_staff(self, before: Office) -> Set<HalfHour> {
+  var starts = Set<HalfHour>()
+  _ = @rosters.all_changes(before.rosters, (start, _, _) => {
+    if not Set.of(@on_duty(start)).has_all(Set.of(before.on_duty(start))) { starts.add(start) }
+    true
+  })
+
+  starts
+}
+
+pub fn Office.agents_with_new_skills(self, before: Office) -> List<Text> {
+  var agents = List<Text>()
+  _ = @skills.all_changes(before.skills, (agent, _, _) => {
+    agents.push(agent)
+    true
+  })
+
+  agents
+}
 
 // How many callbacks the line can spare agents for. With no forecast, nobody knows that it can
 // spare any.

@@ -9,6 +9,7 @@ import ./diary
 import ./half_hour { HalfHour, Period, PeriodQuery }
 import ./limits { uploads }
 import ./office { Name, Office, Shift }
+import ./office_change
 import ./state { State, database }
 import ./views { LineView }
 
@@ -36,14 +37,12 @@ fn list_agents(_: Staff<Text>, request: Request) -> AgentList {
 fn save_agents(caller: Staff<Text>, request: Request, upload: AgentList) -> Response {
   names = Set.of(upload.agents.map(row => row.agent))
   error.check(names.size == upload.agents.size, "an agent is listed twice", code: "duplicate")
-  database.write(request, caller, (state, _) => {
+  office_change.write(caller, request, (office, _) => {
     for row in upload.agents {
-      are_known = row.skills.all(skill => state.office.subjects.has(skill))
+      are_known = row.skills.all(skill => office.subjects.has(skill))
       error.check(are_known, "a skill isn't one of the subjects", code: "unknown_subject")
-      state.office.skills.put(row.agent, Frozen.of(Set.of(row.skills)))
+      office.skills.put(row.agent, Frozen.of(Set.of(row.skills)))
     }
-
-    http.empty(204)
   })
 }
 
@@ -67,11 +66,10 @@ fn set_shifts(
     code: "bad_shift",
   )
 
-  database.write(request, caller, (state, tx) => {
-    are_known = shifts.all(shift => state.office.skills.has(shift.agent))
+  office_change.write(caller, request, (office, now) => {
+    are_known = shifts.all(shift => office.skills.has(shift.agent))
     error.check(are_known, "a shift's agent hasn't been added", code: "unknown_agent")
-    state.office.set_shifts(period, shifts, state.office.half_hour_at(tx.now))
-    http.empty(204)
+    office.set_shifts(period, shifts, now)
   })
 }
 

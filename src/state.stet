@@ -2,7 +2,7 @@
 import server/saved_state { Tx }
 import server/store
 import ./access
-import ./appointment { Appointment, Appointments }
+import ./appointment { Appointment, Appointments, Issue, Slot }
 import ./half_hour { HalfHour }
 import ./office { Office }
 
@@ -19,6 +19,10 @@ pub const database = saved_state.Database<State>.new()
 
 pub fn State.callback_count(self, start: HalfHour) -> Int {
   @appointments.count_by(it => it.start, start)
+}
+
+pub fn State.callbacks_of(self, agent: Str, from: HalfHour) -> List<(Issue, Appointment)> {
+  @appointments.all_by(it => it.agent).under(agent).from((agent, from)).to_list()
 }
 
 pub State is saved_state.Stored {
@@ -67,6 +71,10 @@ pub State is saved_state.Stored {
     })
 
     tx.guard_rule("a callback goes to an agent who is on duty and has the skill", has_agents)
+    tx.guard_rule(
+      "a change of staff leaves no callback without its agent",
+      not by_supervisor or strands_nobody(before, after, office.half_hour_at(tx.now)),
+    )
   }
 }
 
@@ -81,4 +89,26 @@ fn keeps_time_or_is_postponed(was: Appointment, now: Appointment, by_supervisor:
   } else {
     by_supervisor and now.moves == was.moves + 1 and now.moved_from == was.start()
   }
+}
+
+fn strands_nobody(before: State, after: State, now: HalfHour) -> Bool {
+  State { office, appointments, .. } = after
+  office.rosters.all_changes(before.office.rosters, (start, _, _) => {
+    start < now
+      or none_stranded(
+        before.office,
+        office,
+        appointments.all_with_key(it => it.start, start).to_list(),
+      )
+  })
+    and office.skills.all_changes(before.office.skills, (agent, _, _) => {
+      none_stranded(before.office, office, after.callbacks_of(agent, now))
+    })
+}
+
+fn none_stranded(before: Office, after: Office, callbacks: [(Issue, Appointment)]) -> Bool {
+  callbacks.all((((_, subject), row)) => {
+    Slot { start, agent } = row.slot else return true
+    after.can_call(agent, subject, start) or not before.can_call(agent, subject, start)
+  })
 }

@@ -77,3 +77,12 @@ test "the office only postpones an appointment, and counts each move" {
   expect broken_rule(before, "sue", 1, state => move_ann(edit state, "10:30", 1)) == rule
   expect broken_rule(before, "sue", 1, state => move_ann(edit state, "11:30", 0)) == rule
 }
+
+test "a change of staff leaves no callback without its agent" {
+  rule = "a change of staff leaves no callback without its agent"
+  nothing = Frozen.of(Set<Text>())
+  expect broken_rule(with_ann(), "sue", 1, state => state.office.skills.put("bea", nothing)) == ""
+  expect broken_rule(with_ann(), "sue", 1, state => state.office.skills.put("al", nothing)) == rule
+  expect broken_rule(with_ann(), "sue", 1, state => state.office.rosters.remove(at("10:00")))
+    == rule
+}
