@@ -10,6 +10,7 @@ import server/http
 import server/members
 import server/private_rows
 import server/saved_state
+import ./absence_routes
 import ./access
 import ./accounts
 import ./appointment_routes
@@ -26,6 +27,7 @@ fn add_routes(edit router: http.Router<Text>) {
   subject_routes.add_routes(edit router)
   forecast_routes.add_routes(edit router)
   staff_routes.add_routes(edit router)
+  absence_routes.add_routes(edit router)
   appointment_routes.add_routes(edit router)
   router.health("/healthz", () => true)
 }

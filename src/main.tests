@@ -352,13 +352,109 @@ test "a new time zone that brings a half hour back mends its callbacks" with sce
   })
 }
 
+test "a sick call moves the least urgent callback, and reports the effect on waiting"
+    with scenarios {
+  with_server(() => {
+    (boss, ann, bo) = (open_office(), sign_up("ann"), sign_up("bo"))
+    expect book(ann, "forms", "10:00").status() == 201
+    expect book(bo, "payment", "10:00").status() == 201
+    expect boss.put("/absences/nobody?{tuesday("09:00", "10:30")}", "").status() == 404
+
+    report = boss.put("/absences/cy?{tuesday("09:00", "10:30")}", "")
+    expect report.int_at("moves.size") == 1 and report.text_at("moves.0.subject") == "forms"
+    expect report.text_at("moves.0.phone") == "555 0100"
+    expect report.int_at("moves.0.delay_minutes") == 30
+    expect report.json_at("half_hours.0.without_moves.is_overloaded") == "true"
+    expect report.int_at("half_hours.0.after.mean_wait_seconds") == 20
+    expect first_start(bo) == "2027-03-02T10:00"
+    expect ann.get("/appointments").json_at("appointments.0")
+      == `{"subject":"forms","status":"booked","start":"2027-03-02T10:30","phone":"555 0100",`
+        + `"moved_from":"2027-03-02T10:00","times_moved":1}`
+
+    // Neither a repeat nor new shifts undo it, or move anyone else.
+    expect boss.put("/absences/cy?{tuesday("09:00", "10:30")}", "").int_at("moves.size") == 0
+    expect upload_shifts(boss, all_until("11:00")).int_at("moves.size") == 0
+    plan = boss.get("/plan?{tuesday("10:00", "10:30")}")
+    expect plan.json_at("half_hours.0.absent") == `["cy"]`
+    expect plan.int_at("half_hours.0.on_duty") == 2
+  })
+}
+
+test "a callback that nobody can make waits until its agent is back" with scenarios {
+  with_server(() => {
+    (boss, ann) = (open_office(), sign_up("ann"))
+    expect book(ann, "payment", "10:00").status() == 201
+    expect boss.put("/absences/al?{tuesday("10:00", "11:00")}", "").int_at("waiting") == 1
+    expect boss.get("/waiting").text_at("waiting.0.from") == "2027-03-02T10:00"
+    expect boss.delete("/absences/al?{tuesday("10:30", "11:00")}").int_at("moves.size") == 1
+    expect first_start(ann) == "2027-03-02T10:30"
+    expect boss.get("/waiting").int_at("waiting.size") == 0
+  })
+}
+
+test "a higher forecast shows a shortfall, and moves callbacks only when a supervisor asks"
+    with scenarios {
+  with_server(() => {
+    (boss, ann) = (open_office(), sign_up("ann"))
+    expect book(ann, "forms", "10:00").status() == 201
+    expect upload_count(boss, "2027-02-23T10:00", 10).int_at("moves.size") == 0
+    expect boss.get("/plan?{tuesday("10:00", "10:30")}").int_at("half_hours.0.shortfall") == 1
+    expect boss.post("/rebalance?{tuesday("09:00", "12:00")}", "").int_at("moves.size") == 1
+    expect boss.get("/plan?{tuesday("10:00", "10:30")}").int_at("half_hours.0.shortfall") == 0
+  })
+}
+
+test "a booking that races with a sick call never leaves the line short" with scenarios {
+  with_server(() => {
+    (boss, ann, bo) = (open_office(), sign_up("ann"), sign_up("bo"))
+    expect book(ann, "forms", "10:00").status() == 201
+    statuses = simulate(only: [], () => tasks.map_index(2, i => {
+      if i == 0 { return book(bo, "payment", "10:00").status() }
+      boss.put("/absences/bea?{tuesday("10:00", "10:30")}", "").status()
+    }))
+
+    expect statuses == [201, 200] or statuses == [409, 200]
+    expect boss.get("/plan?{tuesday("10:00", "10:30")}").int_at("half_hours.0.callbacks") == 1
+    expect first_start(ann) == "2027-03-02T{if statuses[0] == 201 { "10:30" } else { "10:00" }}"
+  })
+}
+
+test "whatever fails, a sick call is saved with its moves, and a retry moves nobody twice"
+    with scenarios {
+  with_server(() => {
+    (boss, ann, bo) = (open_office(), sign_up("ann"), sign_up("bo"))
+    expect book(ann, "payment", "10:00").status() == 201
+    absence = "/absences/al?{tuesday("10:00", "10:30")}"
+    (booked, reported) = simulate(() => (book(bo, "forms", "10:30"), boss.put(absence, "")))
+
+    if booked.end is :status(201) { expect first_start(bo) == "2027-03-02T10:30" }
+    is_absent = boss.get("/plan?{tuesday("10:00", "10:30")}").int_at("half_hours.0.on_duty") == 2
+    if reported.end is :status(200) { expect is_absent }
+    expect is_absent == (first_start(ann) == "2027-03-02T10:30")
+
+    expect boss.put(absence, "").status() == 200
+    expect ann.get("/appointments").int_at("appointments.0.times_moved") == 1
+  })
+}
+
 // ## Every route
 
 fn set_up_customer(name: Str) -> Customer {
   (boss, claimant, spare) = (open_office(), sign_up(name), log_in(name))
   expect set_policy(boss, "UTC", 80).status() == 200
-  start = if name == access_test.names[0] { "10:00" } else { "10:30" }
+  expect boss.put("/supervisors/{name}", "").status() == 204
+  expect boss.delete("/supervisors/{name}").status() == 204
+
+  // The first books later, so that the second's set-up doesn't move their appointment.
+  (start, end) = if name == access_test.names[0] { ("10:30", "11:00") } else { ("10:00", "10:30") }
   expect book(claimant, "forms", start).status() == 201
+
+  // The searches copy these, which pass through a sick call and a shortfall.
+  expect boss.put("/absences/al?{tuesday(start, end)}", "").status() == 200
+  expect boss.delete("/absences/al?{tuesday(start, end)}").status() == 200
+  expect upload_count(boss, "2027-02-23T{start}", 10).status() == 200
+  expect boss.post("/rebalance?{tuesday(start, end)}", "").status() == 200
+  expect upload_count(boss, "2027-02-23T{start}", 1).status() == 200
   Customer {
     people: [claimant],
     staff: [boss],
@@ -372,6 +468,9 @@ fn set_up_customer(name: Str) -> Customer {
       "/shifts",
       "/plan",
       "/callbacks",
+      "/absences/*",
+      "/rebalance",
+      "/waiting",
     ],
     leavers: [(spare, spare.new_request("POST", "/logout", ""))],
   }

@@ -21,6 +21,7 @@ pub data Subject { title: Title, urgency: Urgency }
 // The subjects that an agent can take callbacks about. Every agent can answer the line.
 pub type Skills = Frozen<Set<Text>>
 
+pub data Absence {}
 pub data Shift { agent: Text, period: Period }
 
 pub data Policy { time_zone: Text = "UTC", target: Target = Target {} }
@@ -31,6 +32,9 @@ pub type Office {
   pub subjects: store.Table<Text, Subject> = store.Table(),
   pub skills: store.Table<Text, Skills> = store.Table(),                  // by agent
   pub rosters: store.Table<HalfHour, Frozen<Set<Text>>> = store.Table(),  // who has a shift then
+
+  // These are apart from the rosters, so that new shifts don't put a sick agent back on duty.
+  pub absences: store.Table<(HalfHour, Text), Absence> = store.Table(),
   pub readonly policy: Policy = Policy {},
   counts: store.Table<(Int, HalfHour), CallCount> = store.Table(),  // by place in the week first
   forecasts: store.Table<Int, Forecast> = store.Table(),            // by place in the week
@@ -42,11 +46,12 @@ pub fn Office.new() -> Office { Office {} }
 
 pub fn Office.is_same_as(self, before: Office) -> Bool {
   // A new table won't compile until it's listed here.
-  Office { subjects, skills, rosters, policy, counts, forecasts } = self
+  Office { subjects, skills, rosters, absences, policy, counts, forecasts } = self
   policy == before.policy
     and subjects.all_changes(before.subjects, (_, _, _) => false)
     and skills.all_changes(before.skills, (_, _, _) => false)
     and rosters.all_changes(before.rosters, (_, _, _) => false)
+    and absences.all_changes(before.absences, (_, _, _) => false)
     and counts.all_changes(before.counts, (_, _, _) => false)
     and forecasts.all_changes(before.forecasts, (_, _, _) => false)
 }
@@ -86,20 +91,50 @@ pub fn Office.set_shifts(edit self, period: Period, shifts: [Shift], now: HalfHo
   }
 
   _ = @rosters.remove_range(:before(now.plus(-half_hours_kept)))
+  _ = @absences.remove_range(:before(now.plus(-half_hours_kept)))
 }
 
-pub fn Office.on_duty(self, start: HalfHour) -> List<Text> { @rosters.get(start)?.keys() else [] }
+pub fn Office.add_absence(edit self, agent: Str, period: Period) {
+  for start in period.half_hours() { @absences.put((start, agent), Absence {}) }
+}
+
+pub fn Office.withdraw_absence(edit self, agent: Str, period: Period) {
+  for start in period.half_hours() { @absences.remove((start, agent)) }
+}
+
+// Returns those who have a shift then, but are off sick.
+pub fn Office.absent(self, start: HalfHour) -> List<Text> {
+  roster = @rosters.get(start) else return []
+  @absences.all().under(start).keys().map(key => key.1).filter(agent => roster.has(agent))
+}
+
+pub fn Office.on_duty(self, start: HalfHour) -> List<Text> {
+  roster = @rosters.get(start) else return []
+  roster.difference(Set.of(@absent(start))).keys()
+}
+
+// This is the size of `on_duty`, without making the list.
+pub fn Office.headcount(self, start: HalfHour) -> Int {
+  (@rosters.get(start)?.size else 0) - @absent(start).size
+}
+
+fn Office.is_on_duty(self, agent: Str, start: HalfHour) -> Bool {
+  @rosters.get(start)?.has(agent) == true and not @absences.has((start, agent))
+}
 
 pub fn Office.can_call(self, agent: Str, subject: Str, start: HalfHour) -> Bool {
-  @rosters.get(start)?.has(agent) == true and @skills.get(agent)?.has(subject) == true
+  @is_on_duty(agent, start) and @skills.get(agent)?.has(subject) == true
 }
-
-pub fn Office.headcount(self, start: HalfHour) -> Int { @rosters.get(start)?.size else 0 }
 
 pub fn Office.half_hours_that_lost_staff(self, before: Office) -> Set<HalfHour> {
   var starts = Set<HalfHour>()
   _ = @rosters.all_changes(before.rosters, (start, _, _) => {
     if not Set.of(@on_duty(start)).has_all(Set.of(before.on_duty(start))) { starts.add(start) }
+    true
+  })
+
+  _ = @absences.all_changes(before.absences, ((start, agent), _, _) => {
+    if before.is_on_duty(agent, start) and not @is_on_duty(agent, start) { starts.add(start) }
     true
   })
 

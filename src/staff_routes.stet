@@ -7,7 +7,7 @@ import ./access
 import ./appointment { Slot }
 import ./diary
 import ./half_hour { HalfHour, Period, PeriodQuery }
-import ./limits { uploads }
+import ./limits { page_size, uploads }
 import ./office { Name, Office, Shift }
 import ./office_change
 import ./state { State, database }
@@ -78,6 +78,7 @@ fn set_shifts(
 data PlanRow {
   start: HalfHour,
   on_duty: Int,
+  absent: List<Text>,
   need: Int?,
   callbacks: Int,
   open: Int,
@@ -101,13 +102,14 @@ fn show_plan(_: Staff<Text>, request: Request, query: PeriodQuery) -> Plan {
 // Returns none for a half hour with neither staff nor calls, when the office is closed.
 fn plan_row(state: State, start: HalfHour) -> PlanRow? {
   (on_duty, need) = (state.office.headcount(start), state.office.forecast(start)?.need)
-  callbacks = state.callback_count(start)
-  if on_duty == 0 and callbacks == 0 and (need else 0) == 0 { return none }
+  (callbacks, absent) = (state.callback_count(start), state.office.absent(start))
+  if on_duty == 0 and absent.is_empty() and callbacks == 0 and (need else 0) == 0 { return none }
 
   on_line = max(on_duty - callbacks, 0)
   PlanRow {
     start,
     on_duty,
+    absent,
     need,
     callbacks,
     open: max(diary.room(state, start), 0),
@@ -128,8 +130,6 @@ data CallbackRow is Json {
 
 data CallbackPage { callbacks: List<CallbackRow>, next: Text? }
 CallbackPage is Json { writes_null = true }
-
-const page_size = 1_000
 
 // Lists who is to call whom, in order of time.
 fn list_callbacks(caller: Staff<Text>, request: Request, query: CallbackQuery) -> CallbackPage {

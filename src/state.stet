@@ -93,17 +93,21 @@ fn keeps_time_or_is_postponed(was: Appointment, now: Appointment, by_supervisor:
 
 fn strands_nobody(before: State, after: State, now: HalfHour) -> Bool {
   State { office, appointments, .. } = after
-  office.rosters.all_changes(before.office.rosters, (start, _, _) => {
-    start < now
-      or none_stranded(
-        before.office,
-        office,
-        appointments.all_with_key(it => it.start, start).to_list(),
-      )
+  by_shifts = office.rosters.all_changes(before.office.rosters, (start, _, _) => {
+    callbacks = appointments.all_with_key(it => it.start, start).to_list()
+    start < now or none_stranded(before.office, office, callbacks)
   })
-    and office.skills.all_changes(before.office.skills, (agent, _, _) => {
-      none_stranded(before.office, office, after.callbacks_of(agent, now))
-    })
+
+  by_absences = office.absences.all_changes(before.office.absences, ((start, agent), _, _) => {
+    callbacks = appointments.all_with_key(it => it.agent, (agent, start)).to_list()
+    start < now or none_stranded(before.office, office, callbacks)
+  })
+
+  by_skills = office.skills.all_changes(before.office.skills, (agent, _, _) => {
+    none_stranded(before.office, office, after.callbacks_of(agent, now))
+  })
+
+  by_shifts and by_absences and by_skills
 }
 
 fn none_stranded(before: Office, after: Office, callbacks: [(Issue, Appointment)]) -> Bool {

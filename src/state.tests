@@ -3,7 +3,7 @@
 import server/private_rows { Private }
 import ./appointment { Appointment, Slot }
 import ./office { Subject }
-import ./sample { at, moment, office_with }
+import ./sample { at, between, moment, office_with }
 
 // Returns the name of the rule that refuses this edit, or "" if it's allowed.
 fn broken_rule(before: State, user_id: Str, role: Int, make_edit: fn(edit State)) -> Text {
@@ -80,6 +80,8 @@ test "the office only postpones an appointment, and counts each move" {
 
 test "a change of staff leaves no callback without its agent" {
   rule = "a change of staff leaves no callback without its agent"
+  morning = between("09:00", "12:00")
+  expect broken_rule(with_ann(), "sue", 1, state => state.office.add_absence("al", morning)) == rule
   nothing = Frozen.of(Set<Text>())
   expect broken_rule(with_ann(), "sue", 1, state => state.office.skills.put("bea", nothing)) == ""
   expect broken_rule(with_ann(), "sue", 1, state => state.office.skills.put("al", nothing)) == rule

@@ -1,0 +1,70 @@
+// Staff who call in sick, and the callbacks that are left waiting.
+import error
+import json { Json }
+import server/http { Request, Response, Staff }
+import server/verbs { Verbs }
+import ./access
+import ./diary
+import ./half_hour { PeriodQuery }
+import ./limits
+import ./moves
+import ./office { Name }
+import ./office_change
+import ./report { Move }
+import ./state { database }
+
+pub fn add_routes(edit router: http.Router<Text>) {
+  router.write("PUT /absences/:agent", add_absence)
+  router.write("DELETE /absences/:agent", withdraw_absence)
+  router.write("POST /rebalance", rebalance)
+  router.read("GET /waiting", list_waiting)
+}
+
+fn add_absence(caller: Staff<Text>, request: Request, agent: Name, query: PeriodQuery) -> Response {
+  period = query.checked()
+  office_change.write(caller, request, (office, _) => {
+    _ = error.found(office.skills.get(agent))
+    office.add_absence(agent, period)
+  })
+}
+
+fn withdraw_absence(
+  caller: Staff<Text>,
+  request: Request,
+  agent: Name,
+  query: PeriodQuery,
+) -> Response {
+  period = query.checked()
+  office_change.write(caller, request, (office, _) => {
+    _ = error.found(office.skills.get(agent))
+    office.withdraw_absence(agent, period)
+  })
+}
+
+// Gives the line back the agents that it lacks after the forecast has risen.
+fn rebalance(caller: Staff<Text>, request: Request, query: PeriodQuery) -> Response {
+  period = query.checked()
+  database.write(request, caller, (state, tx) => {
+    before = copy state
+    now = state.office.half_hour_at(tx.now)
+    starts = period.half_hours().filter(start => start > now and diary.room(state, start) < 0)
+    moves.rebalance(edit state, starts, now)
+    http.json_of(200, report.compare(before, state, starts, row => access.any_phone(caller, row)))
+  })
+}
+
+data PageQuery is http.Query { cursor: Text = "" }
+
+data WaitingPage { waiting: List<Move>, next: Text? }
+WaitingPage is Json { writes_null = true }
+
+fn list_waiting(caller: Staff<Text>, request: Request, query: PageQuery) -> WaitingPage {
+  database.read(request, state => {
+    rows = state.appointments.all_by(it => it.waiting)
+    page = rows.page(query.cursor, limits.page_size, (issue, row) => {
+      report.move_of(issue, row, access.any_phone(caller, row))
+    })
+
+    WaitingPage { waiting: page.items, next: page.next }
+  })
+}
