@@ -83,16 +83,18 @@ pub fn place_waiting(edit state: State, starts: [HalfHour], now: HalfHour) {
   waiting.sort_by(((one, _)) => one.rank())
   for start in starts.sorted() {
     if waiting.is_empty() { return }
-    var room = diary.room(state, start)
+    room = diary.room(state, start)
     if start < now.plus(notice) or room <= 0 { continue }
 
     var sheet = diary.load_sheet(state, start) else continue
+    var placed = Set<Text>()  // claimants, whom the table won't show here until the sheet is saved
     waiting.retain(((Candidate { callback, .. }, lost)) => {
-      is_placed = room > 0
+      is_placed = placed.size < room
         and start >= lost
+        and not placed.has(callback.claimant)
         and not diary.is_on_a_call(state, callback.claimant, start)
         and sheet.add(callback)
-      if is_placed { room -= 1 }
+      if is_placed { placed.add(callback.claimant) }
       not is_placed
     })
 

@@ -72,6 +72,13 @@ test "a new time gives an hour's notice, and isn't during the claimant's other c
   expect time_of(state, "ann", "forms") == "11:00" and time_of(state, "bo", "forms") == "11:30"
 }
 
+test "two of one claimant's callbacks aren't moved into the same half hour" {
+  var state = three_all_rounders()
+  book_all(edit state, [("ann", "forms", "10:00"), ("ann", "payment", "10:30")])
+  leave_only(edit state, [], "10:00", "11:00")
+  expect time_of(state, "ann", "payment") == "11:00" and time_of(state, "ann", "forms") == "11:30"
+}
+
 test "a call that may be under way stays, and one that's over is left alone" {
   var state = three_all_rounders()
   book_all(edit state, [("ann", "forms", "10:00"), ("bo", "payment", "10:00")])
