@@ -14,10 +14,12 @@ import ./report { Move }
 import ./state { database }
 
 pub fn add_routes(edit router: http.Router<Text>) {
-  router.write("PUT /absences/:agent", add_absence)
-  router.write("DELETE /absences/:agent", withdraw_absence)
-  router.write("POST /rebalance", rebalance)
   router.read("GET /waiting", list_waiting)
+  router.with(limits.office_changes, group => {
+    group.write("PUT /absences/:agent", add_absence)
+    group.write("DELETE /absences/:agent", withdraw_absence)
+    group.write("POST /rebalance", rebalance)
+  })
 }
 
 fn add_absence(caller: Staff<Text>, request: Request, agent: Name, query: PeriodQuery) -> Response {

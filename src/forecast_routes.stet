@@ -7,7 +7,7 @@ import server/verbs { Verbs }
 import ./erlang { Target, TargetPercent, TargetSeconds }
 import ./forecast { CallCount, Calls, Forecast, HandleSeconds }
 import ./half_hour { HalfHour, PeriodQuery }
-import ./limits { uploads }
+import ./limits
 import ./office { Policy }
 import ./office_change
 import ./state { database }
@@ -15,10 +15,12 @@ import ./views { to_tenths }
 
 pub fn add_routes(edit router: http.Router<Text>) {
   router.read("GET /policy", show_policy)
-  router.write("PUT /policy", set_policy)
-  router.with(uploads, group => group.write("POST /call-counts", add_counts))
-  router.write("DELETE /call-counts", remove_counts)
   router.read("GET /forecast", show_forecast)
+  router.with(limits.office_changes, group => {
+    group.write("PUT /policy", set_policy)
+    group.write("POST /call-counts", add_counts)
+    group.write("DELETE /call-counts", remove_counts)
+  })
 }
 
 data PolicyForm is Json {

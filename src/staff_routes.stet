@@ -7,7 +7,7 @@ import ./access
 import ./appointment { Slot }
 import ./diary
 import ./half_hour { HalfHour, Period, PeriodQuery }
-import ./limits { page_size, uploads }
+import ./limits
 import ./office { Name, Office, Shift }
 import ./office_change
 import ./state { State, database }
@@ -17,7 +17,7 @@ pub fn add_routes(edit router: http.Router<Text>) {
   router.read("GET /agents", list_agents)
   router.read("GET /plan", show_plan)
   router.read("GET /callbacks", list_callbacks)
-  router.with(uploads, group => {
+  router.with(limits.office_changes, group => {
     group.write("POST /agents", save_agents)
     group.write("PUT /shifts", set_shifts)
   })
@@ -136,7 +136,7 @@ fn list_callbacks(caller: Staff<Text>, request: Request, query: CallbackQuery) -
   period = half_hour.period(query.from, query.to)
   database.read(request, state => {
     rows = state.appointments.all_by(it => it.start).from(period.from).before(period.to)
-    page = rows.page(query.cursor, page_size, ((claimant, subject), row) => {
+    page = rows.page(query.cursor, limits.page_size, ((claimant, subject), row) => {
       Slot { start, agent } = try row.slot
       if query.agent is some(wanted) and wanted != agent { return none }
       CallbackRow { start, agent, claimant, subject, phone: access.any_phone(caller, row) }
