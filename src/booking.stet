@@ -1,7 +1,7 @@
 // What claimants can do with their appointments.
 import server/private_rows { Private }
 import server/saved_state { Tx }
-import ./appointment { Appointment, Issue, Slot }
+import ./appointment { Appointment, Issue }
 import ./diary
 import ./half_hour { HalfHour, Period }
 import ./moves
@@ -12,6 +12,8 @@ pub type Refusal = unknown_subject | no_appointment | already_booked | too_late 
 
 // Returns the half hour's sheet with this issue's callback added.
 fn sheet_with(state: State, issue: Issue, start: HalfHour, now: HalfHour) -> Sheet {
+  claim if succeeds { diary.booked(state, start) < state.office.spare(start) }
+
   (claimant, subject) = issue
   if start <= now { fail Refusal.too_late }
   if diary.is_on_a_call(state, claimant, start) { fail Refusal.clash }
@@ -33,6 +35,8 @@ pub fn openings(state: State, issue: Issue, period: Period, now: HalfHour) -> Li
 }
 
 pub fn book(edit state: State, issue: Issue, start: HalfHour, phone: Str, moment: Moment) {
+  claim diary.spares_the_line(old state, state)
+
   now = state.office.half_hour_at(moment)
   if not state.office.subjects.has(issue.1) { fail Refusal.unknown_subject }
   if state.appointments.get(issue) is some(earlier) and earlier.is_held(now) {
@@ -41,23 +45,29 @@ pub fn book(edit state: State, issue: Issue, start: HalfHour, phone: Str, moment
 
   sheet = sheet_with(state, issue, start, now)
   state.appointments.put(issue, Appointment { phone: Private(issue.0, phone), booked_at: moment })
-  diary.save_sheet(edit state, start, sheet)
+  diary.give_time(edit state, issue, start, sheet)
+  diary.save_agents(edit state, sheet)
 }
 
 // The claimant keeps the time that they have unless they get the new one.
 pub fn reschedule(edit state: State, issue: Issue, start: HalfHour, now: HalfHour) {
+  claim diary.spares_the_line(old state, state)
+
   held = state.appointments.get(issue) else fail Refusal.no_appointment
   if not held.is_held(now) { fail Refusal.no_appointment }
   if held.start() == start { return }
 
   sheet = sheet_with(state, issue, start, now)
-  diary.save_sheet(edit state, start, sheet)
-  _ = state.appointments.update(issue, row => { row.moved_from = none })
+  state.appointments.put(issue, Appointment { ..held, moved_from: none })
+  diary.give_time(edit state, issue, start, sheet)
+  diary.save_agents(edit state, sheet)
   if held.start() is some(freed) { moves.place_waiting(edit state, [freed], now) }
 }
 
 // This also removes one that's past.
 pub fn cancel(edit state: State, issue: Issue, now: HalfHour) {
+  claim diary.spares_the_line(old state, state)
+
   held = state.appointments.get(issue) else fail Refusal.no_appointment
   state.appointments.remove(issue)
   if held.start() is some(freed) { moves.place_waiting(edit state, [freed], now) }

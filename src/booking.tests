@@ -1,3 +1,4 @@
+import ./appointment { Slot }
 import ./sample { at, between, moment, office_with }
 
 fn book_at(edit state: State, claimant: Str, subject: Str, start: Str, now: Str = "08:00") {

@@ -1,5 +1,5 @@
 // Fits callbacks into half hours. Both claimants' bookings and the office's moves go through here.
-import ./appointment { Issue, Slot }
+import ./appointment { Appointment, Issue, Slot }
 import ./half_hour { HalfHour }
 import ./office { Office }
 import ./sheet { Agent, Callback, Sheet }
@@ -7,6 +7,8 @@ import ./state { State }
 
 // How many more callbacks the line can spare agents for. It's negative if there are too many.
 pub fn room(state: State, start: HalfHour) -> Int {
+  claim result == state.office.spare(start) - booked(state, start)
+
   state.office.spare(start) - state.callback_count(start)
 }
 
@@ -32,13 +34,60 @@ pub fn load_sheet(state: State, start: HalfHour) -> Sheet? {
   sheet
 }
 
-// Gives each of the sheet's callbacks the slot that it has there.
-pub fn save_sheet(edit state: State, start: HalfHour, sheet: Sheet) {
+// The only way that an appointment gets a time. Its callback has just been added to `sheet`, which
+// may have given others new agents, so call `save_agents` afterward.
+pub fn give_time(edit state: State, issue: Issue, start: HalfHour, sheet: Sheet) {
+  proved require booked(state, start) < state.office.spare(start)
+  claim spares_the_line(old state, state)
+
+  at = sheet.calls.find(Callback { claimant: issue.0, subject: issue.1 })
+    else panic("the callback has just been added")
+  row = state.appointments.get(issue) else panic("every callback is an appointment")
+  slot = Slot { start, agent: sheet.agents[at].name }
+  state.appointments.put(issue, Appointment { ..row, slot })
+}
+
+// Gives each of the sheet's callbacks the agent that it has there.
+pub fn save_agents(edit state: State, sheet: Sheet) {
+  claim spares_the_line(old state, state)
+
   for at, call in sheet.calls {
-    Callback { claimant, subject, agent } = call else continue
-    slot = Slot { start, agent: sheet.agents[at].name }
-    if agent == slot.agent { continue }
-    is_found = state.appointments.update((claimant, subject), row => { row.slot = slot })
-    if not is_found { panic("every callback is an appointment") }
+    invariant spares_the_line(old state, state)
+
+    callback = call else continue
+    agent = sheet.agents[at].name
+    if callback.agent != agent { set_agent(edit state, callback.issue(), agent) }
   }
+}
+
+fn set_agent(edit state: State, issue: Issue, agent: Str) {
+  claim spares_the_line(old state, state)
+
+  row = state.appointments.get(issue) else panic("every callback is an appointment")
+  Slot { start, .. } = row.slot else panic("a callback on a sheet has a time")
+
+  // This shows the prover that the half hour's count already includes the row.
+  listed = state.appointments.all_with_key(it => it.start, start).from(issue).through(issue)
+  if not listed.keys().has(issue) { panic("the store indexes every row") }
+
+  state.appointments.put(issue, Appointment { ..row, slot: Slot { start, agent } })
+}
+
+// The line has its agents in each half hour that has gained a callback between these two states.
+pub spec fn spares_the_line(before: State, after: State) -> Bool {
+  identical(after.office, before.office)
+    and every issue: Issue {
+      if after.appointments.row(issue)?.slot is some(slot) {
+        before.appointments.row(issue)?.slot?.start == slot.start
+          or max(booked(after, slot.start), 1) <= after.office.spare(slot.start)
+      }
+    }
+    and every start: HalfHour {
+      booked(after, start) <= max(booked(before, start), after.office.spare(start))
+    }
+}
+
+// This is what `callback_count` returns, as the store's proofs put it.
+pub spec fn booked(state: State, start: HalfHour) -> Int {
+  min(state.appointments.rows_with(it => it.start, start).size(), 1 << 50)
 }

@@ -1,6 +1,6 @@
 // Moves callbacks out of half hours that can no longer make them, and finds them new times.
 import ./appointment { Appointment, Issue }
-import ./diary
+import ./diary { spares_the_line }
 import ./half_hour { HalfHour }
 import ./sheet { Callback }
 import ./state { State }
@@ -12,7 +12,11 @@ const notice = 3
 // Moves what can't stay in `starts`, and then gives new times to all who are waiting. No time is
 // given until every half hour has been relieved, so one change doesn't move a callback twice.
 pub fn rebalance(edit state: State, starts: [HalfHour], now: HalfHour) {
+  claim spares_the_line(old state, state)
+
   for start in starts.sorted() {
+    invariant spares_the_line(old state, state)
+
     if start >= now { relieve(edit state, start, now) }
   }
 
@@ -32,6 +36,8 @@ fn candidate(state: State, issue: Issue, row: Appointment) -> Candidate {
 
 // Leaves the callbacks that can't stay in this half hour waiting for a new time.
 fn relieve(edit state: State, start: HalfHour, now: HalfHour) {
+  claim spares_the_line(old state, state)
+
   if state.callback_count(start) == 0 { return }
 
   // In the running half hour, an agent who is still there may be on the call already.
@@ -54,12 +60,18 @@ fn relieve(edit state: State, start: HalfHour, now: HalfHour) {
   // If the counts have been removed, nothing says that the line needs these agents.
   need = state.office.forecast(start)?.need else 0
   Outcome { sheet, moved } = triage.choose(agents, candidates, max(agents.size - need, 0))
-  for loser in moved { take_time_from(edit state, loser.callback, start) }
+  for loser in moved {
+    invariant spares_the_line(old state, state)
 
-  diary.save_sheet(edit state, start, sheet)
+    take_time_from(edit state, loser.callback, start)
+  }
+
+  diary.save_agents(edit state, sheet)
 }
 
 fn take_time_from(edit state: State, callback: Callback, start: HalfHour) {
+  claim spares_the_line(old state, state)
+
   Callback { claimant, subject, .. } = callback
   state.claimant_moves.put(claimant, (state.claimant_moves.get(claimant) else 0) + 1)
   is_found = state.appointments.update((claimant, subject), row => {
@@ -74,6 +86,8 @@ fn take_time_from(edit state: State, callback: Callback, start: HalfHour) {
 // Offers the room in `starts`, earliest first, to those who are waiting, in the order of their
 // rank. Nobody gets a time before the one that they lost, and no other callback is moved for them.
 pub fn place_waiting(edit state: State, starts: [HalfHour], now: HalfHour) {
+  claim spares_the_line(old state, state)
+
   var waiting = List<(Candidate, HalfHour)>()
   for (issue, row) in state.appointments.all_by(it => it.waiting).to_list() {
     lost = row.moved_from else panic("the index has only those that were moved")
@@ -82,22 +96,31 @@ pub fn place_waiting(edit state: State, starts: [HalfHour], now: HalfHour) {
 
   waiting.sort_by(((one, _)) => one.rank())
   for start in starts.sorted() {
+    invariant spares_the_line(old state, state)
+
     if waiting.is_empty() { return }
-    room = diary.room(state, start)
-    if start < now.plus(notice) or room <= 0 { continue }
-
-    var sheet = diary.load_sheet(state, start) else continue
-    var placed = Set<Text>()  // claimants, whom the table won't show here until the sheet is saved
-    waiting.retain(((Candidate { callback, .. }, lost)) => {
-      is_placed = placed.size < room
-        and start >= lost
-        and not placed.has(callback.claimant)
-        and not diary.is_on_a_call(state, callback.claimant, start)
-        and sheet.add(callback)
-      if is_placed { placed.add(callback.claimant) }
-      not is_placed
-    })
-
-    diary.save_sheet(edit state, start, sheet)
+    if start >= now.plus(notice) { fill(edit state, start, edit waiting) }
   }
+}
+
+// Gives this half hour to as many of `waiting` as it has room for, and takes them off the list.
+fn fill(edit state: State, start: HalfHour, edit waiting: List<(Candidate, HalfHour)>) {
+  claim spares_the_line(old state, state)
+
+  if diary.room(state, start) <= 0 { return }
+
+  var sheet = diary.load_sheet(state, start) else return
+  var placed = Set<Issue>()
+  for (Candidate { callback, .. }, lost) in waiting {
+    invariant spares_the_line(old state, state)
+
+    if start < lost or sheet.full.has(callback.subject) { continue }
+    if diary.room(state, start) <= 0 { break }
+    if diary.is_on_a_call(state, callback.claimant, start) or not sheet.add(callback) { continue }
+    diary.give_time(edit state, callback.issue(), start, sheet)
+    placed.add(callback.issue())
+  }
+
+  diary.save_agents(edit state, sheet)
+  waiting.retain(((Candidate { callback, .. }, _)) => not placed.has(callback.issue()))
 }

@@ -21,7 +21,6 @@ pub data Subject { title: Title, urgency: Urgency }
 // The subjects that an agent can take callbacks about. Every agent can answer the line.
 pub type Skills = Frozen<Set<Text>>
 
-pub data Absence {}
 pub data Shift { agent: Text, period: Period }
 
 pub data Policy { time_zone: Text = "UTC", target: Target = Target {} }
@@ -34,7 +33,7 @@ pub type Office {
   pub rosters: store.Table<HalfHour, Frozen<Set<Text>>> = store.Table(),  // who has a shift then
 
   // These are apart from the rosters, so that new shifts don't put a sick agent back on duty.
-  pub absences: store.Table<(HalfHour, Text), Absence> = store.Table(),
+  pub absences: store.Table<HalfHour, Frozen<Set<Text>>> = store.Table(),
   pub readonly policy: Policy = Policy {},
   counts: store.Table<(Int, HalfHour), CallCount> = store.Table(),  // by place in the week first
   forecasts: store.Table<Int, Forecast> = store.Table(),            // by place in the week
@@ -95,31 +94,47 @@ pub fn Office.set_shifts(edit self, period: Period, shifts: [Shift], now: HalfHo
 }
 
 pub fn Office.add_absence(edit self, agent: Str, period: Period) {
-  for start in period.half_hours() { @absences.put((start, agent), Absence {}) }
+  for start in period.half_hours() {
+    @absences.put(start, Frozen.of(@off_sick(start).union(Set.of(["{agent}"]))))
+  }
 }
 
 pub fn Office.withdraw_absence(edit self, agent: Str, period: Period) {
-  for start in period.half_hours() { @absences.remove((start, agent)) }
+  for start in period.half_hours() {
+    others = @off_sick(start).difference(Set.of(["{agent}"]))
+    if others.is_empty() {
+      @absences.remove(start)
+    } else {
+      @absences.put(start, Frozen.of(others))
+    }
+  }
+}
+
+// Returns those who are off sick, whether or not they have a shift.
+pub fn Office.off_sick(self, start: HalfHour) -> Frozen<Set<Text>> {
+  @absences.get(start) else Frozen.of(Set<Text>())
 }
 
 // Returns those who have a shift then, but are off sick.
 pub fn Office.absent(self, start: HalfHour) -> List<Text> {
   roster = @rosters.get(start) else return []
-  @absences.all().under(start).keys().map(key => key.1).filter(agent => roster.has(agent))
+  @off_sick(start).filter(agent => roster.has(agent)).keys()
 }
 
 pub fn Office.on_duty(self, start: HalfHour) -> List<Text> {
   roster = @rosters.get(start) else return []
-  roster.difference(Set.of(@absent(start))).keys()
+  roster.difference(@off_sick(start)).keys()
 }
 
 // This is the size of `on_duty`, without making the list.
 pub fn Office.headcount(self, start: HalfHour) -> Int {
-  (@rosters.get(start)?.size else 0) - @absent(start).size
+  roster = @rosters.get(start) else return 0
+  sick = @absences.get(start) else return roster.size
+  roster.size - sick.count(agent => roster.has(agent))
 }
 
 fn Office.is_on_duty(self, agent: Str, start: HalfHour) -> Bool {
-  @rosters.get(start)?.has(agent) == true and not @absences.has((start, agent))
+  @rosters.get(start)?.has(agent) == true and @absences.get(start)?.has(agent) != true
 }
 
 pub fn Office.can_call(self, agent: Str, subject: Str, start: HalfHour) -> Bool {
@@ -133,8 +148,8 @@ pub fn Office.half_hours_that_lost_staff(self, before: Office) -> Set<HalfHour> 
     true
   })
 
-  _ = @absences.all_changes(before.absences, ((start, agent), _, _) => {
-    if before.is_on_duty(agent, start) and not @is_on_duty(agent, start) { starts.add(start) }
+  _ = @absences.all_changes(before.absences, (start, _, _) => {
+    if @off_sick(start).any(agent => before.is_on_duty(agent, start)) { starts.add(start) }
     true
   })
 

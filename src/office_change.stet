@@ -2,6 +2,7 @@
 import error
 import server/http { Request, Response, Staff }
 import ./access
+import ./diary
 import ./half_hour { HalfHour }
 import ./moves
 import ./office { Office }
@@ -25,6 +26,8 @@ pub inline fn write(
 // Brings the appointments into line with an office that has changed, and returns the half hours
 // that lost staff. A higher forecast alone moves nobody, but a lower one may place those who wait.
 pub fn follow_office(edit state: State, before: Office, moment: Moment) -> List<HalfHour> {
+  claim diary.spares_the_line(old state, state)
+
   now = state.office.half_hour_at(moment)
   var starts = state.office.half_hours_that_lost_staff(before)
   for agent in state.office.agents_with_new_skills(before) {

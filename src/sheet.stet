@@ -6,6 +6,8 @@ pub data Agent { name: Text, skills: Skills }
 // `agent` is who has had the callback so far, and keeps it where that's possible.
 pub data Callback { claimant: Text, subject: Text, agent: Text? = none }
 
+pub fn Callback.issue(self) -> (Text, Text) { (@claimant, @subject) }
+
 pub type Sheet {
   pub readonly agents: List<Agent>,
   pub readonly calls: List<Callback?>,  // one for each agent

@@ -63,7 +63,9 @@ pub State is saved_state.Stored {
       office.headcount(start) - after.callback_count(start) >= need
     })
 
-    tx.guard_rule("a new callback leaves the line the agents that it needs", line_is_staffed)
+    kept_line_is_staffed =
+      tx.keeps_rule("a new callback leaves the line the agents that it needs", line_is_staffed)
+    proved require kept_line_is_staffed
 
     has_agents = appointments.all_changes(before.appointments, ((_, subject), _, new_row) => {
       slot = new_row?.slot else return true
@@ -98,9 +100,11 @@ fn strands_nobody(before: State, after: State, now: HalfHour) -> Bool {
     start < now or none_stranded(before.office, office, callbacks)
   })
 
-  by_absences = office.absences.all_changes(before.office.absences, ((start, agent), _, _) => {
-    callbacks = appointments.all_with_key(it => it.agent, (agent, start)).to_list()
-    start < now or none_stranded(before.office, office, callbacks)
+  by_absences = office.absences.all_changes(before.office.absences, (start, _, _) => {
+    start < now or office.off_sick(start).all(agent => {
+      callbacks = appointments.all_with_key(it => it.agent, (agent, start)).to_list()
+      none_stranded(before.office, office, callbacks)
+    })
   })
 
   by_skills = office.skills.all_changes(before.office.skills, (agent, _, _) => {
