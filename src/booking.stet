@@ -37,6 +37,11 @@ pub fn openings(state: State, issue: Issue, period: Period, now: HalfHour) -> Li
 pub fn book(edit state: State, issue: Issue, start: HalfHour, phone: Str, moment: Moment) {
   claim diary.spares_the_line(old state, state)
 
+  // A booking never replaces an appointment that's still to come, or one that's waiting for a time.
+  claim if succeeds and (old state).appointments.row(issue) is some(earlier) {
+    earlier.slot is some(slot) and slot.start < (old state).office.half_hour_at(moment)
+  }
+
   now = state.office.half_hour_at(moment)
   if not state.office.subjects.has(issue.1) { fail Refusal.unknown_subject }
   if state.appointments.get(issue) is some(earlier) and earlier.is_held(now) {
