@@ -52,8 +52,6 @@ pub fn save_agents(edit state: State, sheet: Sheet) {
   claim spares_the_line(old state, state)
 
   for at, call in sheet.calls {
-    invariant spares_the_line(old state, state)
-
     callback = call else continue
     agent = sheet.agents[at].name
     if callback.agent != agent { set_agent(edit state, callback.issue(), agent) }

@@ -15,8 +15,6 @@ pub fn rebalance(edit state: State, starts: [HalfHour], now: HalfHour) {
   claim spares_the_line(old state, state)
 
   for start in starts.sorted() {
-    invariant spares_the_line(old state, state)
-
     if start >= now { relieve(edit state, start, now) }
   }
 
@@ -60,11 +58,7 @@ fn relieve(edit state: State, start: HalfHour, now: HalfHour) {
   // If the counts have been removed, nothing says that the line needs these agents.
   need = state.office.forecast(start)?.need else 0
   Outcome { sheet, moved } = triage.choose(agents, candidates, max(agents.size - need, 0))
-  for loser in moved {
-    invariant spares_the_line(old state, state)
-
-    take_time_from(edit state, loser.callback, start)
-  }
+  for loser in moved { take_time_from(edit state, loser.callback, start) }
 
   diary.save_agents(edit state, sheet)
 }
@@ -96,8 +90,6 @@ pub fn place_waiting(edit state: State, starts: [HalfHour], now: HalfHour) {
 
   waiting.sort_by(((one, _)) => one.rank())
   for start in starts.sorted() {
-    invariant spares_the_line(old state, state)
-
     if waiting.is_empty() { return }
     if start >= now.plus(notice) { fill(edit state, start, edit waiting) }
   }
@@ -112,8 +104,6 @@ fn fill(edit state: State, start: HalfHour, edit waiting: List<(Candidate, HalfH
   var sheet = diary.load_sheet(state, start) else return
   var placed = Set<Issue>()
   for (Candidate { callback, .. }, lost) in waiting {
-    invariant spares_the_line(old state, state)
-
     if start < lost or sheet.full.has(callback.subject) { continue }
     if diary.room(state, start) <= 0 { break }
     if diary.is_on_a_call(state, callback.claimant, start) or not sheet.add(callback) { continue }

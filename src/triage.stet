@@ -58,10 +58,7 @@ pub fn choose(take agents: List<Agent>, candidates: [Candidate], limit: Size) ->
 
   var sheet = Sheet(agents), moved = List<Candidate>(), kept = 0
   for done, candidate in ranked {
-    invariant identical(sheet.agents, old agents)
     invariant kept == sheet.calls.count(call => call is not none) and kept <= limit
-    invariant kept + moved.size == done
-    invariant every one in ranked[..done] { sheet.calls.has(some(one.callback)) or moved.has(one) }
     invariant every call in sheet.calls {
       if call is some(held) {
         any one in ranked[..done] { one.callback == held }
