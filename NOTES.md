@@ -23,3 +23,36 @@ The spec leaves these open. Each has the answer that the service gives today.
 5. My appointment is never lost. Only I can cancel it, and the office never makes it earlier.
 6. Whoever is to call me is at work, knows my subject, and has no other callback then.
 7. Other claimants can't see my appointments, and only supervisors can change the office's data.
+
+## Other rules
+**Forecasts**
+- A half hour is forecast from the latest eight counts for its weekday and time, however old they
+  are. Of n counts, the newest weighs n and the oldest 1. Holidays aren't known, so leave them out.
+- A half hour with no counts offers no callbacks. Upload zeros for one in which the line is closed.
+- A count is for a half hour that's over, and replaces an earlier one for it. It has at most 20,000
+  calls, which take at most an hour each on average.
+- Erlang C assumes that nobody hangs up, and that agents take no breaks, so leave breaks out of the
+  shifts. Every agent can answer the line, and skills only matter for callbacks.
+
+**Booking**
+- A callback takes one agent for one half hour. It can be booked until that begins, and is held until
+  it ends. The service doesn't record whether the call was made.
+- Which agent calls may change at any time before the half hour. That isn't a move.
+- A past appointment is kept until its issue is booked again, its holder deletes it or they leave.
+- Shifts in the hour that the clocks skip are dropped. The hour that they repeat counts once. A new
+  time zone leaves every time as it reads on the clock.
+
+**Moves**
+- Callbacks are moved from a half hour that loses an agent, by a sick call or new shifts, or in which
+  one loses the skill for their callback. A higher forecast moves nobody until a supervisor asks.
+- Among equally urgent callbacks, the one moved least often goes first, then the one whose claimant
+  has been moved least often, then the one booked last. A claimant's count lasts as long as their
+  account, even if they cancel and book again.
+- In the running half hour, a callback whose agent is still there may be under way, so it stays and
+  isn't comparable. One whose agent has gone is given to a spare colleague, or else moved.
+- A moved callback gets the earliest opening from the time that it lost, with at least an hour's
+  notice. The most urgent are placed first, and none displaces another.
+- With no such opening it waits, still counts as the issue's appointment, and takes the first that
+  appears, ahead of new bookings. Its holder may also pick a time, or cancel.
+- A sick call outlasts new shifts. Withdrawing it doesn't move back callbacks that have a new time.
+- Subjects and agents aren't removed. An agent with no shifts has no effect.

@@ -1,4 +1,106 @@
 # Callbacks between incoming calls
 
 An HTTP service that offers unemployment claimants telephone appointments, using only the staff time
-that's left once the expected incoming calls are provided for. SPEC.md has the brief.
+that's left once the expected incoming calls are provided for. Supervisors upload skills, shifts and
+past call counts. The service forecasts each half hour, works out by Erlang C how many agents must
+stay on the line, and opens the rest for callbacks. When staff call in sick, it moves the least
+urgent callbacks and reports the effect on waiting. NOTES.md has the rules and the open questions.
+
+## Running it
+
+    stet build
+    ADMIN_NAME=boss ADMIN_PASSWORD='a long password' tmp/main
+
+It listens on 127.0.0.1:8080 and keeps its data in data/. HOST, PORT and DATA change those, and
+HOSTS lists the names that it answers to. In another shell, set up an office for the day after
+tomorrow, book a callback, and report a sick agent:
+
+    call() { curl -s -X "$2" "127.0.0.1:8080$3" -H "Authorization: Bearer $1" ${4:+--json} ${4:+"$4"}; echo; }
+    token() { curl -s "127.0.0.1:8080$1" -d "name=$2&password=a long password" | sed 's/.*"token":"\([^"]*\)".*/\1/'; }
+    boss=$(token /login boss); ann=$(token /join ann)
+    day=$(date -d '2 days' +%F); week_before=$(date -d '5 days ago' +%F)
+    hour="from=${day}T10:00&to=${day}T11:00"
+
+    call $boss PUT /policy '{"time_zone":"America/Chicago","answer_percent":80,"within_seconds":20}'
+    call $boss PUT /subjects/payment '{"title":"A missing payment","urgency":5}'
+    call $boss POST /agents '{"agents":[{"agent":"al","skills":["payment"]},{"agent":"bea","skills":[]}]}'
+    call $boss POST /call-counts '{"counts":[
+      {"start":"'$week_before'T10:00","calls":1,"handle_seconds":180},
+      {"start":"'$week_before'T10:30","calls":1,"handle_seconds":180}]}'
+    call $boss PUT "/shifts?$hour" '{"shifts":[
+      {"agent":"al","from":"'$day'T10:00","to":"'$day'T11:00"},
+      {"agent":"bea","from":"'$day'T10:00","to":"'$day'T11:00"}]}'
+
+    call $ann GET "/subjects/payment/openings?$hour"
+    call $ann POST /appointments '{"subject":"payment","start":"'$day'T10:00","phone":"555 0100"}'
+    call $boss PUT "/absences/bea?from=${day}T10:00&to=${day}T10:30"
+    call $ann GET /appointments     # It's now at 10:30.
+
+## Routes
+
+Times are half hours on the office's clock, such as `2027-03-01T09:30`, so set the time zone first.
+PERIOD is `from=…&to=…`. It leaves out `to`, spans up to 31 days, and takes a date for its midnight.
+A refusal has a code in `error`. A write may carry an `Idempotency-Key`.
+
+| Who | Route | |
+|-|-|-|
+| Anyone | `POST /join`, `POST /login` | Take `name` and `password`, and give a bearer `token` |
+| | `GET /healthz` | |
+| Claimant | `POST /logout`, `DELETE /me` | |
+| | `GET /subjects` | |
+| | `GET /subjects/:subject/openings?PERIOD` | The half hours that they could book |
+| | `POST /appointments` | Takes `subject`, `start` and `phone` |
+| | `GET /appointments` | Their own, each `booked`, `waiting` or `past` |
+| | `PATCH`, `DELETE /appointments/:subject` | Take a new `start`, or cancel |
+| Supervisor | `PUT /subjects/:subject` | Takes `title` and `urgency`, from 1 to 5, the most urgent |
+| | `GET`, `PUT /policy` ¹ | The time zone and the line's target. At first it's UTC, and 80% in 20 s |
+| | `GET`, `POST /agents` ¹ | Adds agents, or replaces their skills |
+| | `PUT /shifts?PERIOD` ¹ | Replaces all the shifts in the period |
+| | `POST /call-counts` ¹, `DELETE /call-counts?PERIOD` ¹ | Calls that came in, and their mean handling time |
+| | `PUT`, `DELETE /absences/:agent?PERIOD` ¹ | Report or withdraw a sick call |
+| | `POST /rebalance?PERIOD` ¹ | Moves callbacks out of half hours that have a shortfall |
+| | `GET /forecast?PERIOD` | Expected calls, and the agents that they need |
+| | `GET /plan?PERIOD` | Staff, need, callbacks, room, shortfall and expected waiting |
+| | `GET /callbacks?PERIOD&agent=…` ² | Who is to call whom. `agent` is optional |
+| | `GET /waiting` ² | Callbacks that were moved and have no time yet |
+| Admin | `PUT`, `DELETE /supervisors/:name` | Appoint or dismiss someone who has joined |
+
+¹ The write answers with a report. `moves` has each callback that it moved or placed, with its delay,
+and `waiting` counts those with no time. `half_hours` has the line's mean wait and the share of calls
+answered within the target, `before` the change, `without_moves` and `after` it.
+
+² A page has up to 1,000 rows. Pass its `next` as `cursor` to get the following one.
+
+## How sure it is
+
+**Proved**
+- No route gives a callback a new time, by booking, rescheduling or moving it, unless that half hour
+  has a forecast and still has its calculated need on the line. Calculating the need and counting
+  who is on duty are only tested.
+- Appointments are stored by claimant and subject, so there can't be two for one issue, and a booking
+  never replaces one that's still held.
+- When a half hour's callbacks are chosen among, each either stays or is moved, and those that stay
+  have an agent with the skill. An agent who could have made a moved callback isn't left with a less
+  urgent one. Nor are they left with an equally urgent one that has been moved less often, or whose
+  claimant has never been moved while the other's has. Gathering the callbacks, their counts and the
+  number that may stay is only tested, and so are swaps that take several agents.
+- A phone number is read only for its owner or for a supervisor.
+
+**Checked on every change,** which is refused if it fails (src/state.stet)
+- Only supervisors change the office's data, and only its holder books or cancels an appointment.
+- The office only postpones an appointment, and counts each move of it.
+- A callback's agent is on duty and has the skill. No agent or claimant has two at once.
+
+**Only tested**
+- The forecast, the report, and Erlang C, which is compared with the textbook's formula.
+- That no more callbacks are moved than have to be, that no possible booking is refused, and that
+  nobody waits while there's a time for them. Generated days compare these with a plain model.
+- Races, crashes and disk faults, and that claimants can't see each other's appointments.
+- Size. test/largest.stet runs 1,000 agents with 31 days of shifts. With 90,000 callbacks booked in
+  that office, a booking took under 1 ms, and a month's absence 0.3 s.
+
+## The code
+
+Start at src/state.stet, which has the stored data and its rules. erlang, forecast and office work
+out what can be spared. sheet matches callbacks to agents, triage chooses who is moved, and booking
+and moves save the results through diary. The files named `…_routes` are the HTTP layer.
