@@ -72,8 +72,12 @@ pub fn period(from: HalfHour, to: HalfHour) -> Period {
 
 pub fn Period.covers(self, part: Period) -> Bool { @from <= part.from and part.to <= @to }
 
+// Like any range, a period that ends before it begins is empty.
 pub fn Period.half_hours(self) -> List<HalfHour> {
-  List.filled_by(@to.number - @from.number, count => @from.plus(count))
+  var starts = List<HalfHour>()
+  for number in @from.number..@to.number { starts.push(HalfHour { number }) }
+
+  starts
 }
 
 // A period as it's given in a query string.

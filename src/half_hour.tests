@@ -26,5 +26,6 @@ test "a period runs forward, for up to 31 days" {
   march = at("2027-03-01")
   expect period(march, march.plus(2)).half_hours() == [march, march.plus(1)]
   expect period(march, at("2027-04-01")).half_hours().size == 31 * 48
+  expect Period { from: march.plus(1), to: march }.half_hours().is_empty()
   expect period(march, march.plus(each(-1, 0, 31 * 48 + 1))) fails error.Error { status: 400, .. }
 }
