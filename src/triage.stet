@@ -16,10 +16,23 @@ pub fn Candidate.rank(self) -> (Int, Int, Int, Moment) {
   (-@urgency, -@moves, -@claimant_moves, @booked_at)
 }
 
-// It's fair to keep `kept` and move `moved`. This is from the spec's words, and not from `rank`.
+// It's fair to keep `kept` and move `moved`. This is from NOTES.md's words, and not from `rank`.
 pub spec fn is_fair(kept: Candidate, moved: Candidate) -> Bool {
   if kept.urgency != moved.urgency { return kept.urgency > moved.urgency }
-  kept.moves >= moved.moves and (moved.claimant_moves == 0 or kept.claimant_moves > 0)
+  if kept.moves != moved.moves { return kept.moves > moved.moves }
+  if kept.claimant_moves != moved.claimant_moves {
+    return kept.claimant_moves > moved.claimant_moves
+  }
+
+  kept.booked_at <= moved.booked_at
+}
+
+// The harm that the spec rules out, whatever the order of the tie-breaks: someone who was moved
+// before is moved again, while an equally urgent claimant who never was keeps their time.
+pub proof fn nobody_is_moved_twice_first(kept: Candidate, moved: Candidate) {
+  require is_fair(kept, moved)
+  claim kept.urgency >= moved.urgency
+  claim if kept.urgency == moved.urgency and moved.claimant_moves > 0 { kept.claimant_moves > 0 }
 }
 
 pub spec fn stays_fairly(candidates: [Candidate], callback: Callback, moved: Candidate) -> Bool {

@@ -23,6 +23,10 @@ test "urgency comes first, then earlier moves, and then who booked first" {
   // A move for another issue protects them too, but less than one of this appointment.
   expect loser(ann, Candidate { ..bo, claimant_moves: 1 }) == "ann"
   expect loser(Candidate { ..ann, claimant_moves: 3 }, moved_once) == "ann"
+
+  // Of two claimants who have both been moved, the one who has been moved less often goes.
+  expect loser(Candidate { ..ann, claimant_moves: 1 }, Candidate { ..bo, claimant_moves: 2 })
+    == "ann"
 }
 
 test "a routine callback stays if moving it wouldn't help an urgent one" {
@@ -84,6 +88,7 @@ test "as few as possible are moved, and none in place of one that should have go
         if gone.urgency == stays.urgency {
           expect gone.moves <= stays.moves
           expect gone.claimant_moves == 0 or stays.claimant_moves > 0
+          expect gone.moves < stays.moves or gone.claimant_moves <= stays.claimant_moves
         }
       }
     }
