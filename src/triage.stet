@@ -39,6 +39,31 @@ pub spec fn stays_fairly(candidates: [Candidate], callback: Callback, moved: Can
   any kept in candidates { kept.callback == callback and is_fair(kept, moved) }
 }
 
+// Every agent who knows one of `subjects` has a callback about one of them, which it's fair to keep
+// and move `moved`. However those are passed around, another can only be made in place of one.
+pub spec fn are_all_taken_fairly(
+  sheet: Sheet,
+  subjects: Set<Text>,
+  candidates: [Candidate],
+  moved: Candidate,
+) -> Bool {
+  every subject in subjects {
+    every at in 0..sheet.agents.size {
+      if sheet.agents[at].skills.has(subject) {
+        sheet.calls[at] is some(call)
+          and subjects.has(call.subject)
+          and stays_fairly(candidates, call, moved)
+      }
+    }
+  }
+}
+
+pub spec fn all_stay_fairly(sheet: Sheet, candidates: [Candidate], moved: Candidate) -> Bool {
+  every call in sheet.calls {
+    if call is some(kept) { stays_fairly(candidates, kept, moved) }
+  }
+}
+
 pub data Outcome { sheet: Sheet, moved: List<Candidate> }
 
 // Keeps at most `limit` callbacks. Each stays if it can be made along with those that rank ahead of
@@ -67,11 +92,23 @@ pub fn choose(take agents: List<Agent>, candidates: [Candidate], limit: Size) ->
     }
   }
 
+  // Nor would passing callbacks between agents help. Either the line can spare nobody else and
+  // every callback that stays was fair to keep, or those that are in the way were.
+  claim every loser in losers {
+    (staying == limit and all_stay_fairly(made, candidates, loser)) or any subjects: Set<Text> {
+      subjects.has(loser.callback.subject)
+        and are_all_taken_fairly(made, subjects, candidates, loser)
+    }
+  }
+
   ranked = candidates.sorted_by(candidate => candidate.rank())
 
   var sheet = Sheet(agents), moved = List<Candidate>(), kept = 0
+  spec var full_when_moved = List<Set<Text>>()
   for done, candidate in ranked {
     invariant kept == sheet.calls.count(call => call is not none) and kept <= limit
+    invariant kept + moved.size == done
+    invariant every one in ranked[..done] { sheet.calls.has(some(one.callback)) or moved.has(one) }
     invariant every call in sheet.calls {
       if call is some(held) {
         any one in ranked[..done] { one.callback == held }
@@ -87,8 +124,48 @@ pub fn choose(take agents: List<Agent>, candidates: [Candidate], limit: Size) ->
       }
     }
 
-    if kept < limit and sheet.add(candidate.callback) { kept += 1 } else { moved.push(candidate) }
+    invariant full_when_moved.size == moved.size
+    invariant every nth in 0..moved.size { sheet.full.has_all(full_when_moved[nth]) }
+    invariant every nth in 0..moved.size {
+      if full_when_moved[nth].has(moved[nth].callback.subject) {
+        are_all_taken_fairly(sheet, full_when_moved[nth], candidates, moved[nth])
+      } else {
+        kept == limit and all_stay_fairly(sheet, candidates, moved[nth])
+      }
+    }
+
+    spec earlier = sheet
+    is_kept = kept < limit and sheet.add(candidate.callback)
+    prove every nth in 0..moved.size {
+      if full_when_moved[nth].has(moved[nth].callback.subject) {
+        are_all_taken_fairly(sheet, full_when_moved[nth], candidates, moved[nth])
+      }
+    } by {
+      stay_taken(earlier, sheet, full_when_moved[nth], candidates, moved[nth])
+    }
+
+    if is_kept {
+      kept += 1
+    } else {
+      prove all_stay_fairly(sheet, candidates, candidate)
+      prove are_all_taken_fairly(sheet, sheet.full, candidates, candidate)
+      moved.push(candidate)
+      spec full_when_moved = full_when_moved + [sheet.full]
+    }
   }
 
   Outcome { sheet, moved }
+}
+
+proof fn stay_taken(
+  before: Sheet,
+  after: Sheet,
+  subjects: Set<Text>,
+  candidates: [Candidate],
+  moved: Candidate,
+) {
+  require identical(after.agents, before.agents) and before.full.has_all(subjects)
+  require sheet.are_unmoved(before.calls, after.calls, before.full)
+  require are_all_taken_fairly(before, subjects, candidates, moved)
+  claim are_all_taken_fairly(after, subjects, candidates, moved)
 }
