@@ -121,13 +121,28 @@ pub fn Office.absent(self, start: HalfHour) -> List<Text> {
   @off_sick(start).filter(agent => roster.has(agent)).keys()
 }
 
+// The agent has a shift then, and isn't off sick. The functions below are each proved to agree with
+// this, so don't have it call them.
+pub spec fn Office.is_at_work(self, agent: Text, start: HalfHour) -> Bool {
+  @rosters.row(start) is some(roster)
+    and roster.has(agent)
+    and not (@absences.row(start) is some(sick) and sick.has(agent))
+}
+
+// Lists each agent who is at work once.
 pub fn Office.on_duty(self, start: HalfHour) -> List<Text> {
+  claim every agent: Text {
+    result.count(listed => listed == agent) == if @is_at_work(agent, start) { 1 } else { 0 }
+  }
+
   roster = @rosters.get(start) else return []
   roster.difference(@off_sick(start)).keys()
 }
 
 // This is the size of `on_duty`, without making the list.
 pub fn Office.headcount(self, start: HalfHour) -> Int {
+  claim result == @on_duty(start).size
+
   roster = @rosters.get(start) else return 0
   sick = @absences.get(start) else return roster.size
   roster.size - sick.count(agent => roster.has(agent))
@@ -138,6 +153,9 @@ fn Office.is_on_duty(self, agent: Str, start: HalfHour) -> Bool {
 }
 
 pub fn Office.can_call(self, agent: Str, subject: Str, start: HalfHour) -> Bool {
+  claim result
+    == (@is_at_work(agent, start) and @skills.row(agent) is some(known) and known.has(subject))
+
   @is_on_duty(agent, start) and @skills.get(agent)?.has(subject) == true
 }
 
