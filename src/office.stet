@@ -193,7 +193,13 @@ pub fn Office.spare(self, start: HalfHour) -> Int {
 
 // ## Forecasts
 
-pub fn Office.forecast(self, start: HalfHour) -> Forecast? { @forecasts.get(start.place_in_week()) }
+pub fn Office.forecast(self, start: HalfHour) -> Forecast? {
+  claim if @has_current_needs() returns true {
+    result?.need == work_out_forecast(@counts, @policy.target, start.place_in_week())?.need
+  }
+
+  @forecasts.get(start.place_in_week())
+}
 
 pub fn Office.set_policy(edit self, take policy: Policy) {
   @policy = policy
@@ -214,11 +220,43 @@ pub fn Office.remove_counts(edit self, period: Period) {
 }
 
 fn Office.update_forecasts(edit self) {
+  claim if @has_current_needs() returns is_current { is_current }
+
   for place in 0..half_hour.per_week {
-    latest = @counts.all().under(place).reversed().limit(forecast.weeks_used).values()
-    match forecast.from_counts(latest, @policy.target) {
+    invariant every done in 0..place {
+      identical(@forecasts.row(done), work_out_forecast(@counts, @policy.target, done))
+    }
+
+    match work_out_forecast(@counts, @policy.target, place) {
       some(made) => @forecasts.put(place, made)
       none => @forecasts.remove(place)
     }
   }
+}
+
+fn work_out_forecast(
+  counts: store.Table<(Int, HalfHour), CallCount>,
+  target: Target,
+  place: Int,
+) -> Forecast? {
+  latest = counts.all().under(place).reversed().limit(forecast.weeks_used).values()
+  forecast.from_counts(latest, target)
+}
+
+// Returns false if the counts, the target or the forecasts have changed, and a stored need isn't
+// the one that they now give.
+pub fn Office.keeps_needs_current(self, before: Office) -> Bool {
+  is_unchanged = @policy.target == before.policy.target
+    and @counts.all_changes(before.counts, (_, _, _) => false)
+    and @forecasts.all_changes(before.forecasts, (_, _, _) => false)
+  is_unchanged or @has_current_needs()
+}
+
+fn Office.has_current_needs(self) -> Bool {
+  for place in 0..half_hour.per_week {
+    due = work_out_forecast(@counts, @policy.target, place)
+    if @forecasts.get(place)?.need != due?.need { return false }
+  }
+
+  true
 }

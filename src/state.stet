@@ -67,6 +67,11 @@ pub State is saved_state.Stored {
       tx.keeps_rule("a new callback leaves the line the agents that it needs", line_is_staffed)
     proved require kept_line_is_staffed
 
+    needs_are_current = office.keeps_needs_current(before.office)
+    kept_needs_are_current =
+      tx.keeps_rule("the need follows from the present counts and target", needs_are_current)
+    proved require kept_needs_are_current
+
     has_agents = appointments.all_changes(before.appointments, ((_, subject), _, new_row) => {
       slot = new_row?.slot else return true
       office.can_call(slot.agent, subject, slot.start)

@@ -1,0 +1,65 @@
+import server/saved_state
+import ./sample { at, moment, office_with }
+
+// This is here, and not with the other rules' tests, since only this module can break the rule.
+test "the need follows from the present counts and target" {
+  before = office_with([("al", "forms")])
+  (place, last_week) = (at("10:00").place_in_week(), at("10:00").plus(-half_hour.per_week))
+  var after = copy before, tx = saved_state.fake_tx("sue", moment("08:00"), role: 1)
+  match each(0..4) {
+    0 => after.office.counts.put((place, last_week), CallCount { calls: 100, handle_seconds: 180 })
+    1 => after.office.counts.remove((place, last_week))
+    2 => after.office.policy.target.percent = 99
+    else => _ = after.office.forecasts.update(place, made => { made.need = 0 })
+  }
+
+  saved_state.run_rules(before, after, edit tx)
+  expect tx.broken_rule is some(broken)
+    and "{broken.text()}" == "the need follows from the present counts and target"
+}
+
+// ## Against a plain list of counts
+
+type Week = Int where 0 <= it < 12
+
+// Times are up to twelve weeks before Tuesday at 10:00, at 10:30, or Wednesday at 10:00.
+type Place = Int where 0 <= it < 3
+type Calls = Int where 0 <= it <= 300
+
+type Upload = add(Place, Week, Calls) | remove(Place, Week) | set_target(Target)
+
+fn start_of(place: Int, weeks_ago: Int) -> HalfHour {
+  at("10:00").plus([0, 1, 48][place] - 7 * 48 * weeks_ago)
+}
+
+test "a half hour's forecast is always that of its latest eight counts" (
+  first_calls: [Calls; 10],
+  uploads: [Upload; 8],
+) {
+  var office = Office(), target = Target {}, model: [[CallCount?; 12]; 3] = [[none; 12]; 3]
+  first = List.filled_by(10, week => Upload.add(0, week, first_calls[week]))
+  for upload in first + uploads {
+    match upload {
+      :add(place, week, calls) => {
+        count = CallCount { calls, handle_seconds: 100 + week }
+        model[place][week] = count
+        office.add_counts([(start_of(place, week + 1), count)])
+      }
+      :remove(place, week) => {
+        model[place][week] = none
+        from = start_of(place, week + 1)
+        office.remove_counts(Period { from, to: from.plus(1) })
+      }
+      :set_target(new_target) => {
+        target = new_target
+        office.set_policy(Policy { target })
+      }
+    }
+
+    for place, counts in model {
+      latest = counts.filter_map(count => count)
+      expect office.forecast(start_of(place, 0))
+        == forecast.from_counts(latest.first_items(8), target)
+    }
+  }
+}
