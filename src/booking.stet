@@ -82,6 +82,8 @@ pub fn cancel(edit state: State, issue: Issue, now: HalfHour) {
 pub fn remove_claimant(edit state: State, edit tx: Tx, _member_id: Str) {
   // A new table won't compile until it's listed here.
   State { office: _, appointments: _, claimant_moves: _ } = state
+  if tx.members.get(tx.user_id) is not none { panic("the account is removed before its rows") }
+
   state.claimant_moves.remove(tx.user_id)
   removed = state.appointments.remove_range(:under(tx.user_id))
   freed = removed.filter_map(((_, row)) => row.start())

@@ -39,6 +39,7 @@ pub fn load_sheet(state: State, start: HalfHour) -> Sheet? {
 pub fn give_time(edit state: State, issue: Issue, start: HalfHour, sheet: Sheet) {
   proved require booked(state, start) < state.office.spare(start)
   claim spares_the_line(old state, state)
+  claim keeps_records(old state, state)
 
   at = sheet.calls.find(Callback { claimant: issue.0, subject: issue.1 })
     else panic("the callback has just been added")
@@ -50,6 +51,7 @@ pub fn give_time(edit state: State, issue: Issue, start: HalfHour, sheet: Sheet)
 // Gives each of the sheet's callbacks the agent that it has there.
 pub fn save_agents(edit state: State, sheet: Sheet) {
   claim spares_the_line(old state, state)
+  claim keeps_records(old state, state)
 
   for at, call in sheet.calls {
     callback = call else continue
@@ -60,6 +62,7 @@ pub fn save_agents(edit state: State, sheet: Sheet) {
 
 fn set_agent(edit state: State, issue: Issue, agent: Str) {
   claim spares_the_line(old state, state)
+  claim keeps_records(old state, state)
 
   row = state.appointments.get(issue) else panic("every callback is an appointment")
   Slot { start, .. } = row.slot else panic("a callback on a sheet has a time")
@@ -83,6 +86,11 @@ pub spec fn spares_the_line(before: State, after: State) -> Bool {
     and every start: HalfHour {
       booked(after, start) <= max(booked(before, start), after.office.spare(start))
     }
+}
+
+// No claimant's count of moves is lower than it was.
+pub spec fn keeps_records(before: State, after: State) -> Bool {
+  every claimant: Text { after.times_moved(claimant) >= before.times_moved(claimant) }
 }
 
 // This is what `callback_count` returns, as the store's proofs put it.

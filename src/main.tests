@@ -380,6 +380,21 @@ test "a sick call moves the least urgent callback, and reports the effect on wai
   })
 }
 
+test "a claimant who has been moved can close their account, and one who waits gets the time"
+    with scenarios {
+  with_server(() => {
+    (boss, ann, bo) = (open_office(), sign_up("ann"), sign_up("bo"))
+    expect book(ann, "payment", "10:00").status() == 201
+    expect book(bo, "payment", "10:30").status() == 201
+    expect boss.put("/absences/al?{tuesday("10:00", "11:00")}", "").int_at("waiting") == 2
+    expect boss.delete("/absences/al?{tuesday("10:30", "11:00")}").int_at("waiting") == 1
+    expect first_start(ann) == "2027-03-02T10:30"
+    expect ann.delete("/me").status() == 204
+    expect becomes_true(1m, () => boss.get("/waiting").int_at("waiting.size") == 0)
+    expect first_start(bo) == "2027-03-02T10:30"
+  })
+}
+
 test "a callback that nobody can make waits until its agent is back" with scenarios {
   with_server(() => {
     (boss, ann) = (open_office(), sign_up("ann"))

@@ -1,6 +1,6 @@
 // Moves callbacks out of half hours that can no longer make them, and finds them new times.
 import ./appointment { Appointment, Issue }
-import ./diary { spares_the_line }
+import ./diary { keeps_records, spares_the_line }
 import ./half_hour { HalfHour }
 import ./sheet { Callback }
 import ./state { State }
@@ -13,6 +13,7 @@ const notice = 3
 // given until every half hour has been relieved, so one change doesn't move a callback twice.
 pub fn rebalance(edit state: State, starts: [HalfHour], now: HalfHour) {
   claim spares_the_line(old state, state)
+  claim keeps_records(old state, state)
 
   for start in starts.sorted() {
     if start >= now { relieve(edit state, start, now) }
@@ -27,7 +28,7 @@ fn candidate(state: State, issue: Issue, row: Appointment) -> Candidate {
     callback: Callback { claimant, subject, agent: row.slot?.agent },
     urgency: state.office.subjects.get(subject)?.urgency else panic("subjects are never removed"),
     moves: row.moves,
-    claimant_moves: state.claimant_moves.get(claimant) else 0,
+    claimant_moves: state.times_moved(claimant),
     booked_at: row.booked_at,
   }
 }
@@ -35,6 +36,7 @@ fn candidate(state: State, issue: Issue, row: Appointment) -> Candidate {
 // Leaves the callbacks that can't stay in this half hour waiting for a new time.
 fn relieve(edit state: State, start: HalfHour, now: HalfHour) {
   claim spares_the_line(old state, state)
+  claim keeps_records(old state, state)
 
   if state.callback_count(start) == 0 { return }
 
@@ -65,9 +67,10 @@ fn relieve(edit state: State, start: HalfHour, now: HalfHour) {
 
 fn take_time_from(edit state: State, callback: Callback, start: HalfHour) {
   claim spares_the_line(old state, state)
+  claim keeps_records(old state, state)
 
   Callback { claimant, subject, .. } = callback
-  state.claimant_moves.put(claimant, (state.claimant_moves.get(claimant) else 0) + 1)
+  state.claimant_moves.put(claimant, state.times_moved(claimant) + 1)
   is_found = state.appointments.update((claimant, subject), row => {
     row.slot = none
     row.moved_from = start
@@ -81,6 +84,7 @@ fn take_time_from(edit state: State, callback: Callback, start: HalfHour) {
 // rank. Nobody gets a time before the one that they lost, and no other callback is moved for them.
 pub fn place_waiting(edit state: State, starts: [HalfHour], now: HalfHour) {
   claim spares_the_line(old state, state)
+  claim keeps_records(old state, state)
 
   var waiting = List<(Candidate, HalfHour)>()
   for (issue, row) in state.appointments.all_by(it => it.waiting).to_list() {
@@ -98,6 +102,7 @@ pub fn place_waiting(edit state: State, starts: [HalfHour], now: HalfHour) {
 // Gives this half hour to as many of `waiting` as it has room for, and takes them off the list.
 fn fill(edit state: State, start: HalfHour, edit waiting: List<(Candidate, HalfHour)>) {
   claim spares_the_line(old state, state)
+  claim keeps_records(old state, state)
 
   if diary.room(state, start) <= 0 { return }
 

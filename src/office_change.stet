@@ -27,6 +27,7 @@ pub inline fn write(
 // that lost staff. A higher forecast alone moves nobody, but a lower one may place those who wait.
 pub fn follow_office(edit state: State, before: Office, moment: Moment) -> List<HalfHour> {
   claim diary.spares_the_line(old state, state)
+  claim diary.keeps_records(old state, state)
 
   now = state.office.half_hour_at(moment)
   var starts = state.office.half_hours_that_lost_staff(before)

@@ -21,6 +21,8 @@ pub fn State.callback_count(self, start: HalfHour) -> Int {
   @appointments.count_by(it => it.start, start)
 }
 
+pub fn State.times_moved(self, claimant: Str) -> Size { @claimant_moves.get(claimant) else 0 }
+
 pub fn State.callbacks_of(self, agent: Str, from: HalfHour) -> List<(Issue, Appointment)> {
   @appointments.all_by(it => it.agent).under(agent).from((agent, from)).to_list()
 }
@@ -30,7 +32,7 @@ pub State is saved_state.Stored {
 
   fn rules(before: State, after: State, edit tx: Tx) {
     // A new table won't compile until it's listed here.
-    State { office, appointments, claimant_moves: _ } = after
+    State { office, appointments, claimant_moves } = after
 
     by_supervisor = access.is_by_supervisor(tx)
     tx.guard_rule(
@@ -55,6 +57,16 @@ pub State is saved_state.Stored {
     })
 
     tx.guard_rule("the office only postpones an appointment, and counts each move", are_proper)
+
+    counts_last = claimant_moves.all_changes(before.claimant_moves, (claimant, _, _) => {
+      has_left = claimant == tx.user_id and tx.members.get(claimant) is none
+      after.times_moved(claimant) >= before.times_moved(claimant) or has_left
+    })
+
+    kept_counts_last =
+      tx.keeps_rule("a claimant's count of moves lasts as long as their account", counts_last)
+    proved require kept_counts_last
+    tx.guard_rule("a claimant's count goes up by their moves", counts_each_move(before, after))
 
     line_is_staffed = appointments.all_changes(before.appointments, (_, old_row, new_row) => {
       start = new_row?.start() else return true
@@ -96,6 +108,23 @@ fn keeps_time_or_is_postponed(was: Appointment, now: Appointment, by_supervisor:
   } else {
     by_supervisor and now.moves == was.moves + 1 and now.moved_from == was.start()
   }
+}
+
+fn counts_each_move(before: State, after: State) -> Bool {
+  var new_moves = Map<Text, Int>()
+  _ = after.appointments.all_changes(before.appointments, ((claimant, _), old_row, new_row) => {
+    added = (new_row?.moves else 0) - (old_row?.moves else 0)
+    if added > 0 { new_moves.get_or_insert(claimant, 0) += added }
+    true
+  })
+
+  are_added = new_moves.all((claimant, added) => {
+    after.times_moved(claimant) == before.times_moved(claimant) + added
+  })
+
+  are_added and after.claimant_moves.all_changes(before.claimant_moves, (claimant, _, count) => {
+    count is none or new_moves.has(claimant)
+  })
 }
 
 fn strands_nobody(before: State, after: State, now: HalfHour) -> Bool {

@@ -1,5 +1,6 @@
 // These tests break each rule in `State.rules` on purpose. The routes never do, so nothing else
 // would notice if a rule were weakened or removed.
+import server/members
 import server/private_rows { Private }
 import ./appointment { Appointment, Slot }
 import ./office { Subject }
@@ -66,6 +67,8 @@ fn move_ann(edit state: State, start: Str, moves: Size) {
     moves,
     moved_from: row.start(),
   })
+
+  if moves > 0 { state.claimant_moves.put("ann", moves) }
 }
 
 test "the office only postpones an appointment, and counts each move" {
@@ -76,6 +79,35 @@ test "the office only postpones an appointment, and counts each move" {
   expect broken_rule(before, "bo", 0, state => move_ann(edit state, "11:30", 1)) == rule
   expect broken_rule(before, "sue", 1, state => move_ann(edit state, "10:30", 1)) == rule
   expect broken_rule(before, "sue", 1, state => move_ann(edit state, "11:30", 0)) == rule
+}
+
+test "a claimant's count of moves lasts as long as their account" {
+  rule = "a claimant's count of moves lasts as long as their account"
+  var signing_up = saved_state.fake_tx("", moment("07:00"))
+  ann = members.add_account(edit signing_up, "ann", members.no_password(), database).to_member().id
+  var before = State {}
+  before.claimant_moves.put(ann, 2)
+  expect broken_rule(before, "sue", 2, state => state.claimant_moves.put(ann, 1)) == rule
+  expect broken_rule(before, "sue", 2, state => state.claimant_moves.remove(ann)) == rule
+
+  // `broken_rule` has no members, so there she has left. Here she hasn't.
+  expect broken_rule(before, ann, 0, state => state.claimant_moves.remove(ann)) == ""
+  var after = copy before, tx = saved_state.fake_tx(ann, moment("08:00"))
+  tx.members = copy signing_up.members
+  after.claimant_moves.remove(ann)
+  saved_state.run_rules(before, after, edit tx)
+  expect tx.broken_rule is some(broken) and "{broken.text()}" == rule
+}
+
+test "a claimant's count goes up by their moves" {
+  rule = "a claimant's count goes up by their moves"
+  expect broken_rule(with_ann(), "sue", 1, state => state.claimant_moves.put("ann", 1)) == rule
+  expect broken_rule(with_ann(), "ann", 0, state => state.claimant_moves.put("ann", 1)) == rule
+  count = each(0, 2)
+  expect rule == broken_rule(with_ann(), "sue", 1, state => {
+    move_ann(edit state, "11:30", 1)
+    state.claimant_moves.put("ann", count)
+  })
 }
 
 test "a change of staff leaves no callback without its agent" {
