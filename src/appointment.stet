@@ -32,6 +32,11 @@ pub fn Appointment.is_held(self, now: HalfHour) -> Bool {
   if @start() is some(start) { start >= now } else { true }
 }
 
+// It's still the booking that `earlier` was, and none of its moves has been forgotten.
+pub fn Appointment.continues(self, earlier: Appointment) -> Bool {
+  @phone == earlier.phone and @booked_at == earlier.booked_at and @moves >= earlier.moves
+}
+
 pub data AppointmentIndexes {
   start: store.Index<HalfHour>,
   waiting: store.Index<HalfHour>,  // by the time that was lost

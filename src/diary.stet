@@ -88,9 +88,16 @@ pub spec fn spares_the_line(before: State, after: State) -> Bool {
     }
 }
 
-// No claimant's count of moves is lower than it was.
+// The same appointments are there, and no count of moves is lower than it was.
 pub spec fn keeps_records(before: State, after: State) -> Bool {
   every claimant: Text { after.times_moved(claimant) >= before.times_moved(claimant) }
+    and every issue: Issue {
+      if before.appointments.row(issue) is some(was) {
+        after.appointments.row(issue) is some(now) and now.continues(was)
+      } else {
+        after.appointments.row(issue) is none
+      }
+    }
 }
 
 // This is what `callback_count` returns, as the store's proofs put it.

@@ -51,6 +51,19 @@ pub State is saved_state.Stored {
 
     tx.guard_rule("only its holder books or cancels an appointment", only_by_holder)
 
+    none_is_lost = appointments.all_changes(before.appointments, (issue, old_row, new_row) => {
+      was = old_row else return true
+      now = new_row else return issue.0 == tx.user_id
+      now.continues(was)
+        or (issue.0 == tx.user_id and not was.is_held(before.office.half_hour_at(tx.now)))
+    })
+
+    kept_none_is_lost = tx.keeps_rule(
+      "an appointment and its moves are kept until it's over or canceled",
+      none_is_lost,
+    )
+    proved require kept_none_is_lost
+
     are_proper = appointments.all_changes(before.appointments, (issue, old_row, new_row) => {
       (some(was), some(now)) = (old_row, new_row) else return true
       issue.0 == tx.user_id or keeps_time_or_is_postponed(was, now, by_supervisor)

@@ -58,6 +58,20 @@ test "only its holder books or cancels an appointment" {
   expect broken_rule(with_ann(), "bo", role, state => put(edit state, "col", "11:00", "al")) == rule
 }
 
+test "an appointment and its moves are kept until it's over or canceled" {
+  rule = "an appointment and its moves are kept until it's over or canceled"
+  var moved = with_ann()
+  move_ann(edit moved, "11:00", 1)
+  expect broken_rule(moved, "ann", 0, state => move_ann(edit state, "11:30", 0)) == rule
+  expect rule == broken_rule(with_ann(), "ann", 0, state => {
+    _ = state.appointments.update(("ann", "forms"), row => { row.booked_at = moment("08:00") })
+  })
+
+  var over = with_ann()
+  move_ann(edit over, "07:30", 1)
+  expect broken_rule(over, "ann", 0, state => put(edit state, "ann", "11:00", "al")) == ""
+}
+
 fn move_ann(edit state: State, start: Str, moves: Size) {
   row = state.appointments.get(("ann", "forms")) else panic("she has one")
   slot = Slot { start: at(start), agent: "al" }
