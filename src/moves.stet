@@ -1,8 +1,9 @@
 // Moves callbacks out of half hours that can no longer make them, and finds them new times.
-import ./appointment { Appointment, Issue }
+import ./appointment { Issue }
 import ./diary { keeps_records, spares_the_line }
 import ./half_hour { HalfHour }
 import ./sheet { Callback }
+import ./shortage { Shortage }
 import ./state { State }
 import ./triage { Candidate, Outcome }
 
@@ -22,17 +23,6 @@ pub fn rebalance(edit state: State, starts: [HalfHour], now: HalfHour) {
   place_waiting(edit state, state.office.rosters.all().from(now).keys(), now)
 }
 
-fn candidate(state: State, issue: Issue, row: Appointment) -> Candidate {
-  (claimant, subject) = issue
-  Candidate {
-    callback: Callback { claimant, subject, agent: row.slot?.agent },
-    urgency: state.office.subjects.get(subject)?.urgency else panic("subjects are never removed"),
-    moves: row.moves,
-    claimant_moves: state.times_moved(claimant),
-    booked_at: row.booked_at,
-  }
-}
-
 // Leaves the callbacks that can't stay in this half hour waiting for a new time.
 fn relieve(edit state: State, start: HalfHour, now: HalfHour) {
   claim spares_the_line(old state, state)
@@ -40,26 +30,8 @@ fn relieve(edit state: State, start: HalfHour, now: HalfHour) {
 
   if state.callback_count(start) == 0 { return }
 
-  // In the running half hour, an agent who is still there may be on the call already.
-  var candidates = List<Candidate>(), booked = Set<Text>(), on_a_call = Set<Text>()
-  for (issue, row) in state.appointments.all_with_key(it => it.start, start).to_list() {
-    agent = row.slot?.agent else panic("the index has only those with a slot")
-    booked.add(agent)
-    if start == now and state.office.can_call(agent, issue.1, start) {
-      on_a_call.add(agent)
-    } else {
-      candidates.push(candidate(state, issue, row))
-    }
-  }
-
-  // Those with no callback go first, so that the others mostly keep the ones that they have.
-  var agents = diary.agents_on_duty(state.office, start)
-  agents.retain(agent => not on_a_call.has(agent.name))
-  agents.sort_by(agent => booked.has(agent.name))
-
-  // If the counts have been removed, nothing says that the line needs these agents.
-  need = state.office.forecast(start)?.need else 0
-  Outcome { sheet, moved } = triage.choose(agents, candidates, max(agents.size - need, 0))
+  Shortage { agents, candidates, limit } = shortage.gather(state, start, now)
+  Outcome { sheet, moved } = triage.choose(agents, candidates, limit)
   for loser in moved { take_time_from(edit state, loser.callback, start) }
 
   diary.save_agents(edit state, sheet)
@@ -89,7 +61,7 @@ pub fn place_waiting(edit state: State, starts: [HalfHour], now: HalfHour) {
   var waiting = List<(Candidate, HalfHour)>()
   for (issue, row) in state.appointments.all_by(it => it.waiting).to_list() {
     lost = row.moved_from else panic("the index has only those that were moved")
-    waiting.push((candidate(state, issue, row), lost))
+    waiting.push((shortage.candidate(state, issue, row), lost))
   }
 
   waiting.sort_by(((one, _)) => one.rank())

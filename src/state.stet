@@ -21,6 +21,23 @@ pub fn State.callback_count(self, start: HalfHour) -> Int {
   @appointments.count_by(it => it.start, start)
 }
 
+// The claims say that the index misses no callback, and that `callback_count` counts just these.
+pub fn State.callbacks_in(self, start: HalfHour) -> List<(Issue, Appointment)> {
+  claim every entry in result {
+    @appointments.row(entry.0) is some(row) and identical(row, entry.1)
+  }
+
+  claim every entry in result { entry.1.slot?.start == start }
+  claim every issue: Issue {
+    if @appointments.row(issue)?.slot?.start == start { result.any(entry => entry.0 == issue) }
+  }
+
+  claim result.all_distinct(entry => entry.0)
+  claim result.size == @callback_count(start)
+
+  @appointments.all_with_key(it => it.start, start).to_list()
+}
+
 pub fn State.times_moved(self, claimant: Str) -> Size { @claimant_moves.get(claimant) else 0 }
 
 pub fn State.callbacks_of(self, agent: Str, from: HalfHour) -> List<(Issue, Appointment)> {
