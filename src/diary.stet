@@ -52,8 +52,36 @@ pub fn give_time(edit state: State, issue: Issue, start: HalfHour, sheet: Sheet)
 pub fn save_agents(edit state: State, sheet: Sheet) {
   claim spares_the_line(old state, state)
   claim keeps_records(old state, state)
+  claim every issue: Issue {
+    slot_of(state, issue)?.start == slot_of(old state, issue)?.start
+  }
+
+  claim every issue: Issue {
+    slot_of(state, issue) == slot_of(old state, issue) or is_as_on_sheet(state, issue, sheet)
+  }
+
+  claim every call in sheet.calls {
+    if call is some(callback) and callback.agent == slot_of(old state, callback.issue())?.agent {
+      is_as_on_sheet(state, callback.issue(), sheet)
+    }
+  }
 
   for at, call in sheet.calls {
+    invariant every issue: Issue {
+      slot_of(state, issue)?.start == slot_of(old state, issue)?.start
+    }
+
+    invariant every issue: Issue {
+      slot_of(state, issue) == slot_of(old state, issue) or is_as_on_sheet(state, issue, sheet)
+    }
+
+    invariant every done in 0..at {
+      if sheet.calls[done] is some(earlier)
+          and earlier.agent == slot_of(old state, earlier.issue())?.agent {
+        is_as_on_sheet(state, earlier.issue(), sheet)
+      }
+    }
+
     callback = call else continue
     agent = sheet.agents[at].name
     if callback.agent != agent { set_agent(edit state, callback.issue(), agent) }
@@ -63,6 +91,9 @@ pub fn save_agents(edit state: State, sheet: Sheet) {
 fn set_agent(edit state: State, issue: Issue, agent: Str) {
   claim spares_the_line(old state, state)
   claim keeps_records(old state, state)
+  claim slot_of(state, issue)?.start == slot_of(old state, issue)?.start
+  claim slot_of(state, issue) is some(slot) and slot.agent == agent
+  claim state.appointments.differs_only_at(old state.appointments, issue)
 
   row = state.appointments.get(issue) else panic("every callback is an appointment")
   Slot { start, .. } = row.slot else panic("a callback on a sheet has a time")
@@ -72,6 +103,17 @@ fn set_agent(edit state: State, issue: Issue, agent: Str) {
   if not listed.keys().has(issue) { panic("the store indexes every row") }
 
   state.appointments.put(issue, Appointment { ..row, slot: Slot { start, agent } })
+}
+
+pub spec fn slot_of(state: State, issue: Issue) -> Slot? { state.appointments.row(issue)?.slot }
+
+// The stored callback has the agent who makes it on `sheet`.
+pub spec fn is_as_on_sheet(state: State, issue: Issue, sheet: Sheet) -> Bool {
+  any at in 0..sheet.agents.size {
+    sheet.calls[at] is some(call)
+      and call.issue() == issue
+      and slot_of(state, issue)?.agent == sheet.agents[at].name
+  }
 }
 
 // The line has its agents in each half hour that has gained a callback between these two states.

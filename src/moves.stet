@@ -1,9 +1,9 @@
 // Moves callbacks out of half hours that can no longer make them, and finds them new times.
 import ./appointment { Issue }
-import ./diary { keeps_records, spares_the_line }
+import ./diary { keeps_records, slot_of, spares_the_line }
 import ./half_hour { HalfHour }
 import ./sheet { Callback }
-import ./shortage { Shortage }
+import ./shortage { Shortage, is_movable }
 import ./state { State }
 import ./triage { Candidate, Outcome }
 
@@ -28,18 +28,68 @@ fn relieve(edit state: State, start: HalfHour, now: HalfHour) {
   claim spares_the_line(old state, state)
   claim keeps_records(old state, state)
 
-  if state.callback_count(start) == 0 { return }
+  // Only a callback in this half hour loses its time, and not one that may be under way.
+  claim every issue: Issue {
+    slot_of(state, issue)?.start == slot_of(old state, issue)?.start or any one: Candidate {
+      one.callback.issue() == issue and is_movable(old state, one, start, now)
+    }
+  }
+
+  // By the stored urgencies and counts, a callback is only moved if it's fair to keep each one
+  // whose agent could have made it.
+  claim every kept: Candidate {
+    every gone: Candidate {
+      if is_movable(old state, kept, start, now)
+          and is_movable(old state, gone, start, now)
+          and slot_of(state, gone.callback.issue()) is none
+          and slot_of(state, kept.callback.issue()) is some(slot)
+          and state.office.can_call(slot.agent, gone.callback.subject, start) {
+        triage.is_fair(kept, gone)
+      }
+    }
+  }
+
+  if state.callback_count(start) == 0 {
+    prove state.callbacks_in(start).is_empty()
+    return
+  }
 
   Shortage { agents, candidates, limit } = shortage.gather(state, start, now)
   Outcome { sheet, moved } = triage.choose(agents, candidates, limit)
-  for loser in moved { take_time_from(edit state, loser.callback, start) }
+  for done, loser in moved {
+    invariant every nth in 0..done { slot_of(state, moved[nth].callback.issue()) is none }
+    invariant every issue: Issue {
+      slot_of(state, issue) == slot_of(old state, issue)
+        or (slot_of(state, issue) is none and moved.any(one => one.callback.issue() == issue))
+    }
+
+    take_time_from(edit state, loser.callback, start)
+  }
 
   diary.save_agents(edit state, sheet)
+  prove every gone: Candidate {
+    if is_movable(old state, gone, start, now) and slot_of(state, gone.callback.issue()) is none {
+      moved.has(gone)
+    }
+  }
+
+  prove every kept: Candidate {
+    if is_movable(old state, kept, start, now)
+        and slot_of(state, kept.callback.issue()) is some(slot) {
+      any at in 0..sheet.agents.size {
+        sheet.agents[at].name == slot.agent
+          and sheet.calls[at] is some(call)
+          and call.issue() == kept.callback.issue()
+      }
+    }
+  }
 }
 
 fn take_time_from(edit state: State, callback: Callback, start: HalfHour) {
   claim spares_the_line(old state, state)
   claim keeps_records(old state, state)
+  claim slot_of(state, callback.issue()) is none
+  claim state.appointments.differs_only_at(old state.appointments, callback.issue())
 
   Callback { claimant, subject, .. } = callback
   state.claimant_moves.put(claimant, state.times_moved(claimant) + 1)

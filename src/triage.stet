@@ -77,6 +77,7 @@ pub fn choose(take agents: List<Agent>, candidates: [Candidate], limit: Size) ->
   // Each callback either stays or is moved.
   claim staying + losers.size == candidates.size
   claim every one in candidates { made.calls.has(some(one.callback)) or losers.has(one) }
+  claim every loser in losers { candidates.has(loser) }
 
   // An agent who could have made a moved callback has one that it was fair to keep, or is needed on
   // the line.
