@@ -3,6 +3,7 @@ import server/saved_state { Tx }
 import server/store
 import ./access
 import ./appointment { Appointment, Appointments, Issue, Slot }
+import ./audit
 import ./half_hour { HalfHour }
 import ./office { Office }
 
@@ -123,6 +124,11 @@ pub State is saved_state.Stored {
     tx.guard_rule(
       "a change of staff leaves no callback without its agent",
       not by_supervisor or strands_nobody(before, after, office.half_hour_at(tx.now)),
+    )
+
+    tx.guard_rule(
+      "a callback is moved only if one has to be, and after those that should go first",
+      audit.are_moves_fair(before, after, office.half_hour_at(tx.now)),
     )
   }
 }

@@ -89,6 +89,7 @@ test "the office only postpones an appointment, and counts each move" {
   rule = "the office only postpones an appointment, and counts each move"
   var before = with_ann()
   put(edit before, "ann", "11:00", "al")
+  before.office.add_absence("bea", between("11:00", "11:30"))
   expect broken_rule(before, "sue", 1, state => move_ann(edit state, "11:30", 1)) == ""
   expect broken_rule(before, "bo", 0, state => move_ann(edit state, "11:30", 1)) == rule
   expect broken_rule(before, "sue", 1, state => move_ann(edit state, "10:30", 1)) == rule
@@ -133,4 +134,9 @@ test "a change of staff leaves no callback without its agent" {
   expect broken_rule(with_ann(), "sue", 1, state => state.office.skills.put("al", nothing)) == rule
   expect broken_rule(with_ann(), "sue", 1, state => state.office.rosters.remove(at("10:00")))
     == rule
+}
+
+test "a callback is moved only if one has to be, and after those that should go first" {
+  expect broken_rule(with_ann(), "sue", 1, state => move_ann(edit state, "11:30", 1))
+    == "a callback is moved only if one has to be, and after those that should go first"
 }

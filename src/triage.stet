@@ -16,6 +16,12 @@ pub fn Candidate.rank(self) -> (Int, Int, Int, Moment) {
   (-@urgency, -@moves, -@claimant_moves, @booked_at)
 }
 
+pub fn Candidate.may_stay_before(self, other: Candidate) -> Bool {
+  claim result == is_fair(self, other)
+
+  @rank() <= other.rank()
+}
+
 // It's fair to keep `kept` and move `moved`. This is from NOTES.md's words, and not from `rank`.
 pub spec fn is_fair(kept: Candidate, moved: Candidate) -> Bool {
   if kept.urgency != moved.urgency { return kept.urgency > moved.urgency }

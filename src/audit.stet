@@ -1,0 +1,103 @@
+// Judges a change's moves from the saved data before and after it, whichever route made them. It's
+// a second opinion on shortage, triage and moves, so it doesn't call their searches.
+import ./appointment { Appointment, Issue }
+import ./diary
+import ./half_hour { HalfHour }
+import ./sheet { Callback }
+import ./state { State }
+import ./triage { Candidate }
+
+// Returns true if each callback that the office moved had to be, and none was moved in place of one
+// that should have gone first. A move counts for its claimant in the change's later half hours.
+pub fn are_moves_fair(before: State, after: State, now: HalfHour) -> Bool {
+  var lost = Map<HalfHour, List<(Issue, Appointment)>>()
+  _ = after.appointments.all_changes(before.appointments, (issue, old_row, new_row) => {
+    (some(was), some(row)) = (old_row, new_row) else return true
+    start = was.start() else return true
+    if row.moves > was.moves { lost.get_or_insert(start, []).push((issue, was)) }
+    true
+  })
+
+  var new_moves = Map<Text, Int>()
+  for start in lost.keys().sorted() {
+    if not is_fair_in(before, after, start, now, lost[start], new_moves) { return false }
+    for ((claimant, _), _) in lost[start] { new_moves.increment(claimant) }
+  }
+
+  true
+}
+
+fn is_fair_in(
+  before: State,
+  after: State,
+  start: HalfHour,
+  now: HalfHour,
+  lost: [(Issue, Appointment)],
+  new_moves: Map<Text, Int>,
+) -> Bool {
+  if start < now { return false }
+  if start == now and lost.any(((issue, was)) => has_agent(after, issue, was)) { return false }
+
+  // Those that the change placed here came afterward, so their agents count as free.
+  var kept = Map<Text, Candidate>(), on_a_call = Set<Text>()  // by agent
+  for (issue, row) in after.callbacks_in(start) {
+    was = before.appointments.get(issue) else continue
+    if was.start() != start { continue }
+    agent = row.slot?.agent else panic("the index has only those with a slot")
+    if start == now and has_agent(after, issue, was) {
+      on_a_call.add(agent)
+    } else {
+      kept[agent] = standing(before, after, issue, was, new_moves)
+    }
+  }
+
+  agents = diary.agents_on_duty(after.office, start).filter(agent => not on_a_call.has(agent.name))
+  has_room = agents.size - kept.size > (after.office.forecast(start)?.need else 0)
+  moved = lost.map(((issue, was)) => standing(before, after, issue, was, new_moves))
+
+  // Follow each moved callback to the agents who could have made it, then their callbacks to the
+  // agents who could have made those, and so on. What's fair to the one that ranks first is fair to
+  // the rest, so a subject is only followed once.
+  var followed = Set<Text>()
+  for gone in moved.sorted_by(one => one.rank()) {
+    if followed.has(gone.callback.subject) { continue }
+    followed.add(gone.callback.subject)
+    var subjects: List<Text> = [gone.callback.subject]
+    while subjects.pop() is some(subject) {
+      for agent in agents {
+        if not agent.skills.has(subject) { continue }
+
+        // With a free agent, only the line's need was in the way, and moving any other would do.
+        one = kept.get(agent.name)
+          else return not has_room and kept.all((_, other) => other.may_stay_before(gone))
+        if not one.may_stay_before(gone) { return false }
+        if followed.has(one.callback.subject) { continue }
+        followed.add(one.callback.subject)
+        subjects.push(one.callback.subject)
+      }
+    }
+  }
+
+  true
+}
+
+fn has_agent(after: State, issue: Issue, was: Appointment) -> Bool {
+  was.slot is some(slot) and after.office.can_call(slot.agent, issue.1, slot.start)
+}
+
+fn standing(
+  before: State,
+  after: State,
+  issue: Issue,
+  was: Appointment,
+  new_moves: Map<Text, Int>,
+) -> Candidate {
+  (claimant, subject) = issue
+  Candidate {
+    callback: Callback { claimant, subject },
+    urgency: after.office.subjects.get(subject)?.urgency else panic("subjects are never removed"),
+    moves: was.moves,
+    claimant_moves: before.times_moved(claimant) + (new_moves.get(claimant) else 0),
+    booked_at: was.booked_at,
+  }
+}
