@@ -4,7 +4,6 @@ import json { Json }
 import server/http { Request, Response, Staff }
 import server/verbs { Verbs }
 import ./access
-import ./diary
 import ./half_hour { PeriodQuery }
 import ./limits
 import ./moves
@@ -43,14 +42,11 @@ fn withdraw_absence(
   })
 }
 
-// Gives the line back the agents that it lacks after the forecast has risen.
 fn rebalance(caller: Staff<Text>, request: Request, query: PeriodQuery) -> Response {
   period = query.checked()
   database.write(request, caller, (state, tx) => {
     before = copy state
-    now = state.office.half_hour_at(tx.now)
-    starts = period.half_hours().filter(start => start > now and diary.room(state, start) < 0)
-    moves.rebalance(edit state, starts, now)
+    starts = moves.relieve_shortfalls(edit state, period, state.office.half_hour_at(tx.now))
     http.json_of(200, report.compare(before, state, starts, row => access.any_phone(caller, row)))
   })
 }

@@ -1,7 +1,7 @@
 // Moves callbacks out of half hours that can no longer make them, and finds them new times.
 import ./appointment { Issue }
 import ./diary { keeps_records, slot_of, spares_the_line }
-import ./half_hour { HalfHour }
+import ./half_hour { HalfHour, Period }
 import ./sheet { Callback }
 import ./shortage { Shortage, is_movable }
 import ./state { State }
@@ -21,6 +21,17 @@ pub fn rebalance(edit state: State, starts: [HalfHour], now: HalfHour) {
   }
 
   place_waiting(edit state, state.office.rosters.all().from(now).keys(), now)
+}
+
+// Gives the line back the agents that it lacks after the forecast has risen, and returns the half
+// hours in which it lacked any.
+pub fn relieve_shortfalls(edit state: State, period: Period, now: HalfHour) -> List<HalfHour> {
+  claim spares_the_line(old state, state)
+  claim keeps_records(old state, state)
+
+  starts = period.half_hours().filter(start => start > now and diary.room(state, start) < 0)
+  rebalance(edit state, starts, now)
+  starts
 }
 
 // Leaves the callbacks that can't stay in this half hour waiting for a new time.

@@ -4,7 +4,7 @@ import server/saved_state
 import ./booking
 import ./forecast { CallCount }
 import ./half_hour { Period }
-import ./office { Shift }
+import ./office { Policy, Shift, Subject }
 import ./sample { at, moment, office_with }
 
 type OneOfFour = Int where 0 <= it < 4
@@ -12,67 +12,105 @@ type OneOfThree = Int where 0 <= it < 3
 
 const agents: List<Text> = ["al", "bea", "cy", "di"]
 const subjects: List<Text> = ["forms", "address", "payment"]
-const urgencies = [1, 1, 5]
 
 // These many calls of three minutes need no agent, one and two.
 const calls_for_need = [0, 1, 4]
 
-// Hours are the four half hours from 10:00, and it's always 08:00.
+// Hours are the four half hours from 10:00, so 08:00 is hour -4.
 type Step =
   | book(claimant: OneOfFour, subject: OneOfThree, hour: OneOfFour)
   | cancel(claimant: OneOfFour, subject: OneOfThree)
   | reschedule(claimant: OneOfFour, subject: OneOfThree, hour: OneOfFour)
+  | leave(claimant: OneOfFour)
   | set_sick(agent: OneOfFour, hour: OneOfFour, is_sick: Bool)
   | set_shifts(hour: OneOfFour, works: [Bool; 4])
   | set_skills(agent: OneOfFour, skills: [Bool; 3])
   | set_need(hour: OneOfFour, need: OneOfThree)
+  | remove_counts(hour: OneOfFour)
+  | set_urgency(subject: OneOfThree, urgency: OneOfThree)
+  | rebalance(from: OneOfFour)
+  | set_zone(is_an_hour_behind: Bool)
+  | wait_half_an_hour
 
 data Model {
   works: [[Bool; 4]; 4] = [[true; 4]; 4],  // by hour and agent
   sick: [[Bool; 4]; 4] = [[false; 4]; 4],
   skills: [[Bool; 3]; 4] = [[true; 3]; 4],
-  need: [Int; 4] = [1; 4],
+  need: [Int?; 4] = [some(1); 4],
+  urgencies: [Int; 3] = [1, 1, 5],
   times_moved: [Int; 4] = [0; 4],  // by claimant
+  clock: Moment = moment("08:00"),
+  is_an_hour_behind: Bool = false,
+}
+
+// The hour that's running.
+fn Model.now(self) -> Int {
+  (@clock - moment("08:00")).seconds() / 1_800 - 4 - if @is_an_hour_behind { 2 } else { 0 }
 }
 
 fn Model.at_work(self, hour: Int) -> List<Int> {
   [0, 1, 2, 3].filter(agent => @works[hour][agent] and not @sick[hour][agent])
 }
 
+fn Model.has_its_agent(self, one: Held) -> Bool {
+  (some(hour), some(agent)) = (one.hour, one.agent) else return false
+  @at_work(hour).has(agent) and @skills[agent][one.subject]
+}
+
+fn Model.is_under_way(self, one: Held) -> Bool { one.hour == @now() and @has_its_agent(one) }
+
 fn Model.can_match(self, free: [Int], calls: [Held]) -> Bool {
   first = calls.first() else return true
   free.any(agent => {
-    @skills[agent][first.subject] and @can_match(free.filter(other => other != agent), calls[1..])
+    @skills[agent][first.subject]
+      and (not @is_under_way(first) or first.agent == agent)
+      and @can_match(free.filter(other => other != agent), calls[1..])
   })
 }
 
 fn Model.fits(self, hour: Int, calls: [Held]) -> Bool {
-  @at_work(hour).size - calls.size >= @need[hour] and @can_match(@at_work(hour), calls)
+  @at_work(hour).size - calls.size >= (@need[hour] else 0) and @can_match(@at_work(hour), calls)
 }
 
 fn Model.can_add(self, all: [Held], call: Held, hour: Int) -> Bool {
   others = all.filter(other => other.hour == hour)
-  others.all(other => other.claimant != call.claimant) and @fits(hour, others + [call])
+  hour > @now()
+    and @need[hour] is not none
+    and others.all(other => other.claimant != call.claimant)
+    and @fits(hour, others + [Held { ..call, hour, agent: none }])
+}
+
+// Of two callbacks, the one with the lower of these is moved first and placed last.
+fn Model.standing(self, one: Held) -> (Int, Int, Int, Int) {
+  (@urgencies[one.subject], one.moves, @times_moved[one.claimant], -one.booked_ms)
 }
 
 // An appointment, as it's read back from the State.
-data Held { claimant: Int, subject: Int, hour: Int? = none, lost: Int? = none, moves: Int = 0 }
+data Held {
+  claimant: Int,
+  subject: Int,
+  hour: Int? = none,
+  agent: Int? = none,
+  lost: Int? = none,
+  moves: Int = 0,
+  booked_ms: Int = 0,
+}
 
 fn start_of(hour: Int) -> HalfHour { at("10:00").plus(hour) }
 fn hour_of(start: HalfHour) -> Int { start.number - at("10:00").number }
-fn only(hour: Int) -> Period { Period { from: start_of(hour), to: start_of(hour + 1) } }
+fn hours(from: Int, to: Int) -> Period { Period { from: start_of(from), to: start_of(to) } }
+fn only(hour: Int) -> Period { hours(hour, hour + 1) }
+fn issue(claimant: Int, subject: Int) -> (Text, Text) { ("{claimant}", subjects[subject]) }
 
-fn read_back(state: State, model: Model) -> List<Held> {
-  state.appointments.all().to_list().map((((name, topic), row)) => {
-    claimant = name.to_int() else panic("claimants are numbered")
-    subject = subjects.find(topic) else panic("it's one of the subjects")
-    if row.slot is some(slot) {
-      agent = agents.find(slot.agent) else panic("it's one of the agents")
-      expect model.at_work(hour_of(slot.start)).has(agent) and model.skills[agent][subject]
-    }
-
-    (hour, lost) = (row.start().map(hour_of), row.moved_from.map(hour_of))
-    Held { claimant, subject, hour, lost, moves: row.moves }
+fn read_back(state: State) -> List<Held> {
+  state.appointments.all().to_list().map((((name, topic), row)) => Held {
+    claimant: name.to_int() else panic("claimants are numbered"),
+    subject: subjects.find(topic) else panic("it's one of the subjects"),
+    hour: row.start().map(hour_of),
+    agent: row.slot.map(slot => agents.find(slot.agent) else panic("it's one of the agents")),
+    lost: row.moved_from.map(hour_of),
+    moves: row.moves,
+    booked_ms: row.booked_at.ms(),
   })
 }
 
@@ -80,50 +118,66 @@ fn find(all: [Held], claimant: Int, subject: Int) -> Held? {
   all.first_where(one => one.claimant == claimant and one.subject == subject)
 }
 
+// Returns the appointment, unless it's over.
+fn Model.find_held(self, all: [Held], claimant: Int, subject: Int) -> Held? {
+  one = try find(all, claimant, subject)
+  if one.hour is some(hour) and hour < @now() { none } else { one }
+}
+
 // Takes a claimant's step, checks its answer, and returns their name. Returns none for other steps.
-fn act_as_claimant(edit state: State, model: Model, step: Step) -> Text? {
-  all = read_back(state, model)
+fn act_as_claimant(edit state: State, edit model: Model, step: Step) -> Text? {
+  (all, now) = (read_back(state), start_of(model.now()))
   match step {
     :book(claimant, subject, hour) => {
-      may = find(all, claimant, subject) is none
-        and model.can_add(all, Held { claimant, subject }, hour)
-      did = succeeds_at(
-        () => booking.book(
-          edit state,
-          ("{claimant}", subjects[subject]),
-          start_of(hour),
-          "555",
-          moment("08:00"),
-        )
-      )
+      open = [0, 1, 2, 3].filter(other => model.can_add(all, Held { claimant, subject }, other))
+      expect booking.openings(state, issue(claimant, subject), hours(-1, 5), now)
+        == open.map(start_of)
+
+      may = model.find_held(all, claimant, subject) is none and open.has(hour)
+      did = succeeds_at(() => {
+        booking.book(edit state, issue(claimant, subject), start_of(hour), "555", model.clock)
+      })
+
       expect did == may
-      expect not did or find(read_back(state, model), claimant, subject)?.hour == hour
+      expect not did or find(read_back(state), claimant, subject)?.hour == hour
+      expect did or read_back(state) == all
       "{claimant}"
     }
     :cancel(claimant, subject) => {
-      did = succeeds_at(
-        () => booking.cancel(edit state, ("{claimant}", subjects[subject]), at("08:00"))
-      )
+      did = succeeds_at(() => booking.cancel(edit state, issue(claimant, subject), now))
       expect did == (find(all, claimant, subject) is not none)
-      expect find(read_back(state, model), claimant, subject) is none
+      expect find(read_back(state), claimant, subject) is none
       "{claimant}"
     }
     :reschedule(claimant, subject, hour) => {
-      held = find(all, claimant, subject)
-      did = succeeds_at(
-        () => booking.reschedule(
-          edit state,
-          ("{claimant}", subjects[subject]),
-          start_of(hour),
-          at("08:00"),
-        )
-      )
+      held = model.find_held(all, claimant, subject)
+      did = succeeds_at(() => {
+        booking.reschedule(edit state, issue(claimant, subject), start_of(hour), now)
+      })
+
       expect did == (held is some(one) and (one.hour == hour or model.can_add(all, one, hour)))
-      expect find(read_back(state, model), claimant, subject)?.hour
-        == if did { some(hour) } else { held?.hour }
+      expect not did or find(read_back(state), claimant, subject)?.hour == hour
+      expect did or read_back(state) == all
+      "{claimant}"
+    }
+    :leave(claimant) => {
+      var tx = saved_state.fake_tx("{claimant}", model.clock)
+      booking.remove_claimant(edit state, edit tx, "{claimant}")
+      model.times_moved[claimant] = 0
+      expect read_back(state).all(one => one.claimant != claimant)
       "{claimant}"
     }
     else => none
+  }
+}
+
+// The step is this appointment's holder booking, changing or removing it.
+fn Step.is_holders_own(self, one: Held) -> Bool {
+  match self {
+    :book(claimant, subject, _) | :cancel(claimant, subject) | :reschedule(claimant, subject, _) =>
+      one.claimant == claimant and one.subject == subject
+    :leave(claimant) => one.claimant == claimant
+    else => false
   }
 }
 
@@ -133,7 +187,7 @@ fn succeeds_at(action: fn() fails booking.Refusal) -> Bool {
 }
 
 fn act_as_supervisor(edit state: State, edit model: Model, step: Step) {
-  before = copy state.office
+  (before, now) = (copy state.office, start_of(model.now()))
   match step {
     :set_sick(agent, hour, is_sick) => {
       model.sick[hour][agent] = is_sick
@@ -147,7 +201,7 @@ fn act_as_supervisor(edit state: State, edit model: Model, step: Step) {
       model.works[hour] = works
       working = [0, 1, 2, 3].filter(agent => works[agent])
       shifts = working.map(agent => Shift { agent: agents[agent], period: only(hour) })
-      state.office.set_shifts(only(hour), shifts, at("08:00"))
+      state.office.set_shifts(only(hour), shifts, now)
     }
     :set_skills(agent, skills) => {
       model.skills[agent] = skills
@@ -157,30 +211,75 @@ fn act_as_supervisor(edit state: State, edit model: Model, step: Step) {
     :set_need(hour, need) => {
       model.need[hour] = need
       count = CallCount { calls: calls_for_need[need], handle_seconds: 180 }
-      state.office.add_counts([(start_of(hour).plus(-half_hour.per_week), count)])
+      state.office.add_counts([(start_of(hour - half_hour.per_week), count)])
     }
-    else => panic("that's a claimant's step")
+    :remove_counts(hour) => {
+      model.need[hour] = none
+      state.office.remove_counts(only(hour - half_hour.per_week))
+    }
+    :set_zone(is_an_hour_behind) => {
+      model.is_an_hour_behind = is_an_hour_behind
+      time_zone = if is_an_hour_behind { "Atlantic/Cape_Verde" } else { "UTC" }
+      state.office.set_policy(Policy { time_zone })
+    }
+
+    // The routes for these two don't go through `follow_office`.
+    :set_urgency(subject, urgency) => {
+      model.urgencies[subject] = 1 + 2 * urgency
+      state.office.subjects.put(subjects[subject], Subject { title: "a", urgency: 1 + 2 * urgency })
+      return
+    }
+    :rebalance(from) => {
+      _ = moves.relieve_shortfalls(edit state, hours(from, 4), now)
+      return
+    }
+    else => panic("that isn't a supervisor's step")
   }
 
-  _ = follow_office(edit state, before, moment("08:00"))
+  _ = follow_office(edit state, before, model.clock)
 }
 
-// Checks what a supervisor's step did to one half hour, and counts its moves in the model.
-fn check_moves(edit model: Model, earlier: Model, before: [Held], after: [Held], hour: Int) {
-  were_here = before.filter(one => one.hour == hour)
+// Returns true if the step is a reason to move callbacks out of this half hour.
+fn Model.is_reason(self, earlier: Model, step: Step, were_here: [Held], hour: Int) -> Bool {
+  if hour < @now() { return false }
+  if step is :rebalance(from) { return hour >= from and hour > @now() }
+
+  hour < earlier.now()
+    or earlier.at_work(hour).any(agent => not @at_work(hour).has(agent))
+    or were_here.any(one => not @has_its_agent(one))
+}
+
+// Checks what a step did to other people's callbacks in one half hour, and counts its moves.
+fn check_moves(
+  edit model: Model,
+  earlier: Model,
+  step: Step,
+  were_here: [Held],
+  after: [Held],
+  hour: Int,
+) {
   kept = were_here.filter(one => find(after, one.claimant, one.subject)?.hour == hour)
   moved = were_here.filter(one => not kept.has(one))
-  if earlier.at_work(hour).any(agent => not model.at_work(hour).has(agent)) {
-    expect kept.is_empty() or model.fits(hour, kept)
+  if model.is_reason(earlier, step, were_here, hour) {
+    expect kept.all(one => model.is_under_way(one)) or model.fits(hour, kept)
+  } else {
+    expect moved.is_empty()
+  }
+
+  for one in were_here {
+    now = find(after, one.claimant, one.subject) else panic("the appointment is lost")
+    expect now.moves == one.moves + if moved.has(one) { 1 } else { 0 }
+    if hour < model.now() or model.is_under_way(one) { expect now == one }
   }
 
   for gone in moved {
+    expect find(after, gone.claimant, gone.subject)?.lost == hour
     expect not model.fits(hour, kept + [gone])
     for stays in kept {
+      if model.is_under_way(stays) { continue }
       if not model.fits(hour, kept.filter(one => one != stays) + [gone]) { continue }
-      expect urgencies[gone.subject] <= urgencies[stays.subject]
-      if urgencies[gone.subject] == urgencies[stays.subject] {
-        expect gone.moves <= stays.moves
+      expect model.standing(gone) < model.standing(stays)
+      if model.urgencies[gone.subject] == model.urgencies[stays.subject] {
         expect model.times_moved[gone.claimant] == 0 or model.times_moved[stays.claimant] > 0
       }
     }
@@ -189,43 +288,82 @@ fn check_moves(edit model: Model, earlier: Model, before: [Held], after: [Held],
   for gone in moved { model.times_moved[gone.claimant] += 1 }
 }
 
+// Checks an appointment that's waiting, or to which the office has just given a time.
+fn check_new_time(model: Model, all: [Held], placed: [Held], one: Held) {
+  lost = one.lost else panic("it wasn't moved")
+  earliest = max(lost, model.now() + 3)  // That's an hour after the running half hour has ended.
+  if one.hour is some(hour) { expect hour >= earliest }
+
+  // It couldn't have had an earlier time, even in place of one who should have been placed later.
+  ahead = all.filter(other => {
+    not placed.has(other) or model.standing(other) > model.standing(one)
+  })
+
+  for hour in earliest..(one.hour else 4) { expect not model.can_add(ahead, one, hour) }
+}
+
 fn play(edit state: State, edit model: Model, step: Step) {
-  (before, earlier, held_before) = (copy state, model, read_back(state, model))
-  claimant = act_as_claimant(edit state, model, step)
+  if step is :wait_half_an_hour {
+    model.clock += 30m
+    return
+  }
+
+  model.clock += 1s  // so that no two bookings tie
+  (before, earlier, held_before) = (copy state, model, read_back(state))
+  claimant = act_as_claimant(edit state, edit model, step)
   if claimant is none { act_as_supervisor(edit state, edit model, step) }
 
   var tx =
-    saved_state.fake_tx(claimant else "sue", moment("08:00"), if claimant is none { 1 } else { 0 })
+    saved_state.fake_tx(claimant else "sue", model.clock, if claimant is none { 1 } else { 0 })
   saved_state.run_rules(before, state, edit tx)
   expect tx.broken_rule is none
 
-  held = read_back(state, model)
-  if claimant is none {
-    expect held.size == held_before.size
-    for hour in 0..4 { check_moves(edit model, earlier, held_before, held, hour) }
+  held = read_back(state)
+  others_before = held_before.filter(one => not step.is_holders_own(one))
+  others = held.filter(one => not step.is_holders_own(one))
+  expect others.size == others_before.size
+  for hour in 0..4 {
+    were_here = others_before.filter(one => one.hour == hour)
+    check_moves(edit model, earlier, step, were_here, held, hour)
   }
 
+  for number, count in model.times_moved { expect state.times_moved("{number}") == count }
+
+  arrived = held.filter(one => {
+    one.hour is not none and find(held_before, one.claimant, one.subject)?.hour != one.hour
+  })
+
+  placed = arrived.filter(one => others.has(one))
   for one in held {
-    if one.hour is some(hour) {
-      is_new = find(held_before, one.claimant, one.subject)?.hour != hour
-      expect not is_new or model.fits(hour, held.filter(other => other.hour == hour))
-      expect held.count(other => other.claimant == one.claimant and other.hour == hour) == 1
-    } else {
-      // Nobody waits while there's a time that they could have.
-      lost = one.lost else panic("it's waiting, but wasn't moved")
-      for hour in lost..4 { expect not model.can_add(held, one, hour) }
-    }
+    if one.hour is none or placed.has(one) { check_new_time(model, held, placed, one) }
+    hour = one.hour else continue
+    here = held.filter(other => other.hour == hour)
+    expect hour < model.now() or model.has_its_agent(one)
+    expect not arrived.has(one) or (model.need[hour] is not none and model.fits(hour, here))
+    expect here.count(other => other.claimant == one.claimant) == 1
+    expect here.count(other => other.agent == one.agent) == 1
   }
 }
 
+// The bookings are made at 08:00, and the other steps begin up to two hours later.
+type Delay = Int where 0 <= it <= 4
+
 test "the rules hold through any day" (
   bookings: [(OneOfFour, OneOfThree, OneOfFour); 10],
-  steps: [Step; 24],
+  earlier_moves: [OneOfThree; 4],
+  delay: Delay,
+  steps: [Step; 44],
 ) {
   var state = office_with(agents.map(name => (name[..], "forms address payment"))), model = Model {}
+  for claimant, count in earlier_moves {
+    model.times_moved[claimant] = count
+    if count > 0 { state.claimant_moves.put("{claimant}", count) }
+  }
+
   for (claimant, subject, hour) in bookings {
     play(edit state, edit model, :book(claimant, subject, hour))
   }
 
+  model.clock += 30m * delay
   for step in steps { play(edit state, edit model, step) }
 }
