@@ -3,11 +3,11 @@ import error
 import json { Json }
 import server/http { Created, Reply, Request, Response, SignedIn }
 import server/verbs { Verbs }
-import ./access
-import ./appointment { Appointment, Issue, Phone }
+import ./appointment { Issue, Phone }
 import ./booking { Refusal }
 import ./half_hour { HalfHour, PeriodQuery }
 import ./office { Name }
+import ./own_views
 import ./state { database }
 
 pub fn add_routes(edit router: http.Router<Text>) {
@@ -49,42 +49,9 @@ fn list_openings(
   })
 }
 
-type Status = booked | waiting | past
-
-data AppointmentView {
-  subject: Text,
-  status: Status,
-  start: HalfHour?,
-  phone: Text,
-  moved_from: HalfHour?,
-  times_moved: Int,
-}
-
-AppointmentView is Json { writes_null = true }
-
-fn view(caller: SignedIn<Text>, subject: Str, row: Appointment, now: HalfHour) -> AppointmentView {
-  AppointmentView {
-    subject,
-    status: if row.slot is none { :waiting } else if row.is_held(now) { :booked } else { :past },
-    start: row.start(),
-    phone: access.own_phone(caller, row) else panic("an appointment is kept under its owner"),
-    moved_from: row.moved_from,
-    times_moved: row.moves,
-  }
-}
-
-data AppointmentList is Json { time_zone: Text, appointments: List<AppointmentView> }
-
-fn list(caller: SignedIn<Text>, request: Request) -> AppointmentList {
+fn list(caller: SignedIn<Text>, request: Request) -> own_views.AppointmentList {
   moment = Clock.now()
-  database.read(request, state => {
-    now = state.office.half_hour_at(moment)
-    rows = state.appointments.all().under(caller.id).to_list()
-    AppointmentList {
-      time_zone: state.office.policy.time_zone,
-      appointments: rows.map(((issue, row)) => view(caller, issue.1, row, now)),
-    }
-  })
+  database.read(request, state => own_views.list(state, caller, moment))
 }
 
 data BookingForm is Json { subject: Name, start: HalfHour, phone: Phone }
@@ -93,8 +60,7 @@ fn book(caller: SignedIn<Text>, request: Request, form: BookingForm) -> Response
   database.write(request, caller, (state, tx) => {
     issue: Issue = (tx.user_id, form.subject)
     booking.book(edit state, issue, form.start, form.phone, tx.now) catch e { fail refused(e) }
-    row = state.appointments.get(issue) else panic("it has just been booked")
-    Created(view(caller, form.subject, row, state.office.half_hour_at(tx.now))).respond()
+    Created(own_views.one(state, caller, form.subject, tx.now)).respond()
   })
 }
 
@@ -105,8 +71,7 @@ fn reschedule(caller: SignedIn<Text>, request: Request, subject: Name, form: New
     issue: Issue = (tx.user_id, subject)
     now = state.office.half_hour_at(tx.now)
     booking.reschedule(edit state, issue, form.start, now) catch e { fail refused(e) }
-    row = state.appointments.get(issue) else panic("it has just been rescheduled")
-    http.json_of(200, view(caller, subject, row, now))
+    http.json_of(200, own_views.one(state, caller, subject, tx.now))
   })
 }
 

@@ -57,6 +57,7 @@ pub fn book(edit state: State, issue: Issue, start: HalfHour, phone: Str, moment
 // The claimant keeps the time that they have unless they get the new one.
 pub fn reschedule(edit state: State, issue: Issue, start: HalfHour, now: HalfHour) {
   claim diary.spares_the_line(old state, state)
+  claim diary.keeps_records(old state, state)
 
   held = state.appointments.get(issue) else fail Refusal.no_appointment
   if not held.is_held(now) { fail Refusal.no_appointment }

@@ -15,6 +15,7 @@ import ./access
 import ./accounts
 import ./appointment_routes
 import ./forecast_routes
+import ./privacy
 import ./staff_routes
 import ./state { database }
 import ./subject_routes
@@ -22,7 +23,26 @@ import ./subject_routes
 // A phone number can only be read for its owner or for a supervisor.
 claim never uses private_rows.read_as except [access.own_phone, access.any_phone]
 
+const claimants_routes: List<Text> = [
+  "GET /healthz",
+  "POST /join",
+  "POST /login",
+  "POST /logout",
+  "DELETE /me",
+  "GET /subjects",
+  "GET /subjects/:subject/openings",
+  "GET /appointments",
+  "POST /appointments",
+  "PATCH /appointments/:subject",
+  "DELETE /appointments/:subject",
+]
+
 fn add_routes(edit router: http.Router<Text>) {
+  // Every other route is for supervisors. Before you add one here, see that privacy.stet covers it.
+  claim before http.Router.adds(_, route, _) {
+    route.entry is :staff or claimants_routes.has(route.text)
+  }
+
   accounts.add_routes(edit router)
   subject_routes.add_routes(edit router)
   forecast_routes.add_routes(edit router)

@@ -7,6 +7,7 @@ import server/request_search
 import server/scenarios {
   Reply, TestClient, anonymous, as_user, becomes_true, day, kill, start, wait,
 }
+import server/two_worlds
 
 fn with_server(scene: fn()) {
   scenarios.run(main, settings: ["ADMIN_NAME=boss", "ADMIN_PASSWORD=boss password"], scene)
@@ -449,6 +450,50 @@ test "whatever fails, a sick call is saved with its moves, and a retry moves nob
 
     expect boss.put(absence, "").status() == 200
     expect ann.get("/appointments").int_at("appointments.0.times_moved") == 1
+  })
+}
+
+// ## Privacy
+
+// Bo has a callback of his own, so that he can try every route.
+fn with_outsider() -> TestClient {
+  bo = sign_up("bo")
+  expect book(bo, "forms", "10:30").status() == 201
+  bo
+}
+
+const all_openings: List<Text> = [
+  "/subjects/forms/openings?from=2027-03-02&to=2027-03-03",
+  "/subjects/payment/openings?from=2027-03-02&to=2027-03-03",
+]
+
+test "Bo can see that a time is taken, but not who has it or their number" with scenarios {
+  set_time_limit(5m)
+  two_worlds.run(with_server, worlds => {
+    (_, ann, col, bo) = (open_office(), sign_up("ann"), sign_up("col"), with_outsider())
+    cols_form = `{"subject":"payment","start":"2027-03-02T10:00","phone":"555 0199"}`
+    _ = worlds.secretly_either(
+      owner: ann,
+      outsiders: [bo],
+      () => book(ann, "payment", "10:00"),
+      () => col.post("/appointments", cols_form),
+    )
+
+    expect book(bo, "payment", "10:00").text_at("error") == "not_open"
+    expect reschedule(bo, "payment", "10:00").text_at("error") == "no_appointment"
+    expect reschedule(bo, "forms", "10:00").status() == 200
+    worlds.also_get(all_openings)
+  })
+}
+
+test "Bo can't tell that Ann has been moved and is waiting" with scenarios {
+  set_time_limit(5m)
+  two_worlds.run(with_server, worlds => {
+    (boss, ann, bo) = (open_office(), sign_up("ann"), with_outsider())
+    _ = worlds.secretly(owner: ann, outsiders: [bo], () => book(ann, "payment", "10:00"))
+    expect boss.put("/absences/al?{tuesday("10:00", "11:00")}", "").status() == 200
+    expect book(bo, "payment", "10:00").text_at("error") == "not_open"
+    worlds.also_get(all_openings)
   })
 }
 

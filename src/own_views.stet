@@ -1,0 +1,63 @@
+// What claimants are shown of appointments. privacy.stet proves that it's only their own.
+import json { Json }
+import server/http { SignedIn }
+import ./access
+import ./appointment { Appointment, Issue }
+import ./half_hour { HalfHour }
+import ./state { State }
+
+pub type Status = booked | waiting | past
+
+pub data AppointmentView {
+  subject: Text,
+  status: Status,
+  start: HalfHour?,
+  phone: Text,
+  moved_from: HalfHour?,
+  times_moved: Int,
+}
+
+pub AppointmentView is Json { writes_null = true }
+
+fn view(caller: SignedIn<Text>, subject: Str, row: Appointment, now: HalfHour) -> AppointmentView {
+  AppointmentView {
+    subject,
+    status: if row.slot is none { :waiting } else if row.is_held(now) { :booked } else { :past },
+    start: row.start(),
+    phone: access.own_phone(caller, row) else panic("an appointment is kept under its owner"),
+    moved_from: row.moved_from,
+    times_moved: row.moves,
+  }
+}
+
+pub data AppointmentList is Json { time_zone: Text, appointments: List<AppointmentView> }
+
+pub fn list(state: State, caller: SignedIn<Text>, moment: Moment) -> AppointmentList {
+  now = state.office.half_hour_at(moment)
+  rows = rows_of(state, caller.id)
+  AppointmentList {
+    time_zone: state.office.policy.time_zone,
+    appointments: rows.map(((issue, row)) => view(caller, issue.1, row, now)),
+  }
+}
+
+pub fn one(state: State, caller: SignedIn<Text>, subject: Str, moment: Moment) -> AppointmentView {
+  row = state.appointments.get((caller.id, subject)) else panic("it has just been saved")
+  view(caller, subject, row, state.office.half_hour_at(moment))
+}
+
+pub fn rows_of(state: State, claimant: Str) -> List<(Issue, Appointment)> {
+  claim every entry in result {
+    entry.0.0 == claimant and identical(state.appointments.row(entry.0), some(entry.1))
+  }
+
+  claim every issue: Issue {
+    if issue.0 == claimant and state.appointments.row(issue) is not none {
+      result.any(entry => entry.0 == issue)
+    }
+  }
+
+  claim every at in 1..result.size { result[at - 1].0 < result[at].0 }
+
+  state.appointments.all().under(claimant).to_list()
+}

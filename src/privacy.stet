@@ -1,0 +1,63 @@
+// Proves that what a claimant is shown of appointments doesn't depend on anyone else's. Nothing
+// calls this code.
+import server/http { SignedIn }
+import ./appointment { Appointment, Issue }
+import ./own_views
+import ./state { State }
+
+// Adds, replaces or removes an appointment, and sets its claimant's count of moves.
+fn change(edit state: State, issue: Issue, row: Appointment?, times_moved: Size) {
+  if row is some(new) {
+    state.appointments.put(issue, new)
+  } else {
+    state.appointments.remove(issue)
+  }
+
+  state.claimant_moves.put(issue.0, times_moved)
+}
+
+pub fn list_hides_others(
+  edit state: State,
+  caller: SignedIn<Text>,
+  moment: Moment,
+  issue: Issue,
+  row: Appointment?,
+  times_moved: Size,
+) -> ProofOnly<Bool> fails nothing {
+  claim result
+
+  if issue.0 == caller.id { return proof_only(true) }
+  (rows_before, before) =
+    (own_views.rows_of(state, caller.id), own_views.list(state, caller, moment))
+  change(edit state, issue, row, times_moved)
+  (rows_after, after) = (own_views.rows_of(state, caller.id), own_views.list(state, caller, moment))
+  prove every entry in rows_before { identical(state.appointments.row(entry.0), some(entry.1)) }
+  prove every entry in rows_before {
+    any other in rows_after { identical(entry, other) }
+  }
+
+  prove every entry in rows_after {
+    any other in rows_before { identical(entry, other) }
+  }
+
+  proof same_members_sorted(rows_before, rows_after, (a, b) => a.0 < b.0)
+  proof_only(identical(before, after))
+}
+
+pub fn confirmation_hides_others(
+  edit state: State,
+  caller: SignedIn<Text>,
+  subject: Str,
+  moment: Moment,
+  issue: Issue,
+  row: Appointment?,
+  times_moved: Size,
+) -> ProofOnly<Bool> fails nothing {
+  claim result
+
+  if issue.0 == caller.id { return proof_only(true) }
+  before = own_views.one(state, caller, subject, moment)
+  change(edit state, issue, row, times_moved)
+  after = own_views.one(state, caller, subject, moment)
+  proof_only(identical(before, after))
+}
