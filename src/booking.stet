@@ -10,9 +10,31 @@ import ./state { State }
 
 pub type Refusal = unknown_subject | no_appointment | already_booked | too_late | clash | not_open
 
+// These refusals depend on nobody's appointments but the claimant's own. The claims below say that
+// all that other people's can do is turn a success into `not_open`.
+pub spec fn refusal_of_time(
+  state: State,
+  issue: Issue,
+  start: HalfHour,
+  now: HalfHour,
+) -> Refusal? {
+  if start <= now { return :too_late }
+  if diary.has_callback(state, issue.0, start) { :clash } else { none }
+}
+
+pub spec fn holds(state: State, issue: Issue, now: HalfHour) -> Bool {
+  state.appointments.row(issue) is some(row) and not (row.slot is some(slot) and slot.start < now)
+}
+
 // Returns the half hour's sheet with this issue's callback added.
 fn sheet_with(state: State, issue: Issue, start: HalfHour, now: HalfHour) -> Sheet {
   claim if succeeds { diary.booked(state, start) < state.office.spare(start) }
+
+  claim if refusal_of_time(state, issue, start, now) is some(refusal) {
+    fails refusal
+  } else {
+    succeeds or fails Refusal.not_open
+  }
 
   (claimant, subject) = issue
   if start <= now { fail Refusal.too_late }
@@ -42,6 +64,19 @@ pub fn book(edit state: State, issue: Issue, start: HalfHour, phone: Str, moment
     earlier.slot is some(slot) and slot.start < (old state).office.half_hour_at(moment)
   }
 
+  claim if succeeds { diary.slot_of(state, issue)?.start == start }
+
+  spec running = (old state).office.half_hour_at(moment)
+  claim if (old state).office.subjects.row(issue.1) is none {
+    fails Refusal.unknown_subject
+  } else if holds(old state, issue, running) {
+    fails Refusal.already_booked
+  } else if refusal_of_time(old state, issue, start, running) is some(refusal) {
+    fails refusal
+  } else {
+    succeeds or fails Refusal.not_open
+  }
+
   now = state.office.half_hour_at(moment)
   if not state.office.subjects.has(issue.1) { fail Refusal.unknown_subject }
   if state.appointments.get(issue) is some(earlier) and earlier.is_held(now) {
@@ -58,6 +93,15 @@ pub fn book(edit state: State, issue: Issue, start: HalfHour, phone: Str, moment
 pub fn reschedule(edit state: State, issue: Issue, start: HalfHour, now: HalfHour) {
   claim diary.spares_the_line(old state, state)
   claim diary.keeps_records(old state, state)
+  claim if not holds(old state, issue, now) {
+    fails Refusal.no_appointment
+  } else if diary.slot_of(old state, issue)?.start == start {
+    succeeds
+  } else if refusal_of_time(old state, issue, start, now) is some(refusal) {
+    fails refusal
+  } else {
+    succeeds or fails Refusal.not_open
+  }
 
   held = state.appointments.get(issue) else fail Refusal.no_appointment
   if not held.is_held(now) { fail Refusal.no_appointment }
@@ -73,6 +117,11 @@ pub fn reschedule(edit state: State, issue: Issue, start: HalfHour, now: HalfHou
 // This also removes one that's past.
 pub fn cancel(edit state: State, issue: Issue, now: HalfHour) {
   claim diary.spares_the_line(old state, state)
+  claim if (old state).appointments.row(issue) is none {
+    fails Refusal.no_appointment
+  } else {
+    succeeds and state.appointments.row(issue) is none
+  }
 
   held = state.appointments.get(issue) else fail Refusal.no_appointment
   state.appointments.remove(issue)

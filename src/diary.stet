@@ -13,6 +13,8 @@ pub fn room(state: State, start: HalfHour) -> Int {
 }
 
 pub fn is_on_a_call(state: State, claimant: Str, start: HalfHour) -> Bool {
+  claim result == has_callback(state, claimant, start)
+
   state.appointments.count_by(it => it.claimant, (claimant, start)) > 0
 }
 
@@ -40,6 +42,7 @@ pub fn give_time(edit state: State, issue: Issue, start: HalfHour, sheet: Sheet)
   proved require booked(state, start) < state.office.spare(start)
   claim spares_the_line(old state, state)
   claim keeps_records(old state, state)
+  claim slot_of(state, issue)?.start == start
 
   at = sheet.calls.find(Callback { claimant: issue.0, subject: issue.1 })
     else panic("the callback has just been added")
@@ -106,6 +109,12 @@ fn set_agent(edit state: State, issue: Issue, agent: Str) {
 }
 
 pub spec fn slot_of(state: State, issue: Issue) -> Slot? { state.appointments.row(issue)?.slot }
+
+pub spec fn has_callback(state: State, claimant: Text, start: HalfHour) -> Bool {
+  any issue: Issue {
+    issue.0 == claimant and slot_of(state, issue)?.start == start
+  }
+}
 
 // The stored callback has the agent who makes it on `sheet`.
 pub spec fn is_as_on_sheet(state: State, issue: Issue, sheet: Sheet) -> Bool {
