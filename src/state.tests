@@ -49,6 +49,15 @@ test "a callback goes to an agent who is on duty and has the skill" {
     == "a callback goes to an agent who is on duty and has the skill"
 }
 
+test "the store refuses two callbacks at once for an agent or for a claimant" {
+  appointments = with_ann().appointments
+  anns = appointments.get(("ann", "forms")) else panic("she has one")
+  with_bea = Appointment { ..anns, slot: Slot { start: at("10:00"), agent: "bea" } }
+  expect appointments.has_conflict(("bo", "forms"), anns)
+  expect appointments.has_conflict(("ann", "payment"), with_bea)
+  expect not appointments.has_conflict(("bo", "forms"), with_bea)
+}
+
 test "only its holder books or cancels an appointment" {
   rule = "only its holder books or cancels an appointment"
   role = each(0, 2)
