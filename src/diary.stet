@@ -74,17 +74,6 @@ pub fn save_agents(edit state: State, sheet: Sheet) {
       slot_of(state, issue)?.start == slot_of(old state, issue)?.start
     }
 
-    invariant every issue: Issue {
-      slot_of(state, issue) == slot_of(old state, issue) or is_as_on_sheet(state, issue, sheet)
-    }
-
-    invariant every done in 0..at {
-      if sheet.calls[done] is some(earlier)
-          and earlier.agent == slot_of(old state, earlier.issue())?.agent {
-        is_as_on_sheet(state, earlier.issue(), sheet)
-      }
-    }
-
     callback = call else continue
     agent = sheet.agents[at].name
     if callback.agent != agent { set_agent(edit state, callback.issue(), agent) }

@@ -60,10 +60,7 @@ fn relieve(edit state: State, start: HalfHour, now: HalfHour) {
     }
   }
 
-  if state.callback_count(start) == 0 {
-    prove state.callbacks_in(start).is_empty()
-    return
-  }
+  if state.callback_count(start) == 0 { return }
 
   Shortage { agents, candidates, limit } = shortage.gather(state, start, now)
   Outcome { sheet, moved } = triage.choose(agents, candidates, limit)

@@ -16,6 +16,7 @@ fn change(edit state: State, issue: Issue, row: Appointment?, times_moved: Size)
   state.claimant_moves.put(issue.0, times_moved)
 }
 
+// The reply to GET /appointments is the same after any change to someone else's appointment.
 pub fn list_hides_others(
   edit state: State,
   caller: SignedIn<Text>,
@@ -31,19 +32,13 @@ pub fn list_hides_others(
     (own_views.rows_of(state, caller.id), own_views.list(state, caller, moment))
   change(edit state, issue, row, times_moved)
   (rows_after, after) = (own_views.rows_of(state, caller.id), own_views.list(state, caller, moment))
-  prove every entry in rows_before { identical(state.appointments.row(entry.0), some(entry.1)) }
-  prove every entry in rows_before {
-    any other in rows_after { identical(entry, other) }
-  }
-
-  prove every entry in rows_after {
-    any other in rows_before { identical(entry, other) }
-  }
 
   proof same_members_sorted(rows_before, rows_after, (a, b) => a.0 < b.0)
   proof_only(identical(before, after))
 }
 
+// So is the reply to a booking, or a new time, that has been accepted. The claims in booking.stet
+// cover the refusals.
 pub fn confirmation_hides_others(
   edit state: State,
   caller: SignedIn<Text>,

@@ -68,8 +68,6 @@ pub fn gather(state: State, start: HalfHour, now: HalfHour) -> Shortage {
   rows = state.callbacks_in(start)
   for done, (issue, row) in rows {
     invariant start == now or on_a_call.is_empty()
-    invariant every one in candidates { is_movable(state, one, start, now) }
-    invariant candidates.all_distinct(one => one.callback.issue())
     invariant every one in candidates { rows[..done].any(entry => entry.0 == one.callback.issue()) }
     invariant every one: Candidate {
       if is_movable(state, one, start, now)

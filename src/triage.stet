@@ -111,10 +111,12 @@ pub fn choose(take agents: List<Agent>, candidates: [Candidate], limit: Size) ->
   ranked = candidates.sorted_by(candidate => candidate.rank())
 
   var sheet = Sheet(agents), moved = List<Candidate>(), kept = 0
+
+  // For each of `moved`, the subjects that were full by its turn. Their callbacks rank ahead of it,
+  // and stay with their agents from then on, so they're the `subjects` of the last claim.
   spec var full_when_moved = List<Set<Text>>()
   for done, candidate in ranked {
     invariant kept == sheet.calls.count(call => call is not none) and kept <= limit
-    invariant kept + moved.size == done
     invariant every one in ranked[..done] { sheet.calls.has(some(one.callback)) or moved.has(one) }
     invariant every call in sheet.calls {
       if call is some(held) {
@@ -122,7 +124,6 @@ pub fn choose(take agents: List<Agent>, candidates: [Candidate], limit: Size) ->
       }
     }
 
-    invariant every loser in moved { kept == limit or sheet.full.has(loser.callback.subject) }
     invariant every loser in moved {
       every at in 0..sheet.agents.size {
         if sheet.agents[at].skills.has(loser.callback.subject) and sheet.calls[at] is some(call) {
@@ -155,7 +156,6 @@ pub fn choose(take agents: List<Agent>, candidates: [Candidate], limit: Size) ->
       kept += 1
     } else {
       prove all_stay_fairly(sheet, candidates, candidate)
-      prove are_all_taken_fairly(sheet, sheet.full, candidates, candidate)
       moved.push(candidate)
       spec full_when_moved = full_when_moved + [sheet.full]
     }
