@@ -11,6 +11,8 @@ The spec leaves these open. Each has the answer that the service gives today.
   whose move would make room for the other. So urgency comes first: a routine callback is moved a
   second time before an urgent one is moved once.
 - **Who says what's urgent?** Supervisors, for each subject. Claimants can't rank themselves.
+- **What may a claimant learn about others?** Only whether a half hour is open for a subject. In a
+  small office that can show that somebody has booked it, and about what, but not who.
 - **How does someone hear that they were moved?** They see it in their appointments, and the
   supervisor's report has their phone number. The service sends no messages.
 
@@ -45,9 +47,11 @@ The spec leaves these open. Each has the answer that the service gives today.
 **Moves**
 - Callbacks are moved from a half hour that loses an agent, by a sick call or new shifts, or in which
   one loses the skill for their callback. A higher forecast moves nobody until a supervisor asks.
+- A new time zone that brings back a half hour that was over treats it as one that has lost an agent.
 - Among equally urgent callbacks, the one moved least often goes first, then the one whose claimant
   has been moved least often, then the one booked last. A claimant's count lasts as long as their
   account, even if they cancel and book again.
+- A change deals with its earliest half hour first, and a move there already counts in the next.
 - In the running half hour, a callback whose agent is still there may be under way, so it stays and
   isn't comparable. One whose agent has gone is given to a spare colleague, or else moved.
 - A moved callback gets the earliest opening from the time that it lost, with at least an hour's

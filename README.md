@@ -73,34 +73,61 @@ answered within the target, `before` the change, `without_moves` and `after` it.
 
 ## How sure it is
 
-**Proved**
-- No route gives a callback a new time, by booking, rescheduling or moving it, unless that half hour
-  has a forecast and still has its calculated need on the line. Calculating the need and counting
-  who is on duty are only tested.
-- Appointments are stored by claimant and subject, so there can't be two for one issue, and a booking
-  never replaces one that's still held.
-- When a half hour's callbacks are chosen among, each either stays or is moved, and those that stay
-  have an agent with the skill. An agent who could have made a moved callback isn't left with a less
-  urgent one. Nor are they left with an equally urgent one that has been moved less often, or whose
-  claimant has never been moved while the other's has. Gathering the callbacks, their counts and the
-  number that may stay is only tested, and so are swaps that take several agents.
-- A phone number is read only for its owner or for a supervisor.
+The numbers are those of the rules in NOTES.md.
+
+**Proved for every route** (src/state.stet)
+- (1) No callback gets a new time, by booking, rescheduling or moving it, unless that half hour has a
+  forecast and still has its need on the line. The headcount is the number of agents who have a shift
+  and aren't off sick, and every callback in the half hour is counted.
+- (1) After any change to the counts or the target, each stored need is the one that the forecast's
+  code gives for them. That code is only tested. A release that changes it leaves the old needs until
+  the next upload of counts or `PUT /policy`.
+- (2, 5) Appointments are stored by claimant and subject, so there can't be two for one issue. Only
+  its holder removes one, and one that's still held is never replaced or has its moves reset.
+- (3) A claimant's count of moves is never lowered or dropped while they have their account.
+- (7) A phone number is read only for its owner or for a supervisor. Only the routes that are listed
+  in src/main.stet are open to anyone but supervisors.
+
+**Proved of one function**
+- (3, 4) When a half hour is short of agents, a callback is only moved if each one that stays with an
+  agent who could have made it comes ahead of it. That goes by the stored urgencies, then the
+  appointments' moves, then their claimants' moves, and then who booked first. Calls that may be
+  under way stay, and aren't compared (`moves.relieve`).
+- (3, 4) The choice is given every callback that could be moved, once and as it's stored
+  (`shortage.gather`). For the agents that it's given, no swap among several of them would be fairer
+  (`triage.choose`). Which half hours are found to be short is only tested.
+- (7) A claimant's list, and the reply to a booking or a new time that's accepted, are the same
+  whatever is stored for anyone else (src/privacy.stet). Other people's appointments can only affect
+  a refusal by turning a success into `not_open` (src/booking.stet). These proofs trust the handlers
+  to pass the real caller and to send just that, and they say nothing of timing.
+
+The proofs take the store's library on trust, and cover the calls that don't panic.
 
 **Checked on every change,** which is refused if it fails (src/state.stet)
-- Only supervisors change the office's data, and only its holder books or cancels an appointment.
-- The office only postpones an appointment, and counts each move of it.
-- A callback's agent is on duty and has the skill. No agent or claimant has two at once.
+- (3, 4) Each move was needed, and no callback stayed that should have gone in its place, even by a
+  swap among several agents (src/audit.stet). A claimant's count goes up by exactly their moves.
+- (5, 7) Only supervisors change the office's data, and only its holder books an appointment.
+- (5) The office only postpones an appointment, and counts each move of it. For a supervisor's own
+  appointment, a change that they make isn't checked for that.
+- (6) A callback's agent is on duty and has the skill. No agent or claimant has two at once.
 
 **Only tested**
-- The forecast, the report, and Erlang C, which is compared with the textbook's formula.
-- That no more callbacks are moved than have to be, that no possible booking is refused, and that
-  nobody waits while there's a time for them. Generated days compare these with a plain model.
-- Races, crashes and disk faults, and that claimants can't see each other's appointments.
+- The forecast and which counts it uses, the report, and Erlang C, which is compared with the
+  textbook's formula.
+- That callbacks are moved when there's a reason and only then, that no possible booking is refused,
+  and that those who wait get the earliest time in their turn, with an hour's notice. Generated days,
+  in which time passes, compare these with a plain model.
+- (7) That the openings and `not_open` don't tell who has a time, and that the handlers keep claimants
+  apart. Two scenes are each run with different secrets, and an outsider's replies are compared.
+- Races, crashes and disk faults.
 - Size. test/largest.stet runs 1,000 agents with 31 days of shifts. With 90,000 callbacks booked in
-  that office, a booking took under 1 ms, and a month's absence 0.3 s.
+  that office, a booking took under 1 ms, and a month's absence 0.3 s. Checking that a change's moves
+  are fair adds up to 0.14 s there.
 
 ## The code
 
 Start at src/state.stet, which has the stored data and its rules. erlang, forecast and office work
-out what can be spared. sheet matches callbacks to agents, triage chooses who is moved, and booking
-and moves save the results through diary. The files named `…_routes` are the HTTP layer.
+out what can be spared. sheet matches callbacks to agents, shortage gathers a half hour's, triage
+chooses who is moved, and booking and moves save the results through diary. audit checks each
+change's moves. own_views has what claimants are shown, and the files named `…_routes` are the HTTP
+layer.
