@@ -353,6 +353,20 @@ test "a new time zone that brings a half hour back mends its callbacks" with sce
   })
 }
 
+test "a new time zone is refused while it would pass over a callback" with scenarios {
+  with_server(() => {
+    (boss, ann) = (open_office(), sign_up("ann"))
+    expect book(ann, "payment", "10:30").status() == 201
+    wait(day)  // It's now 09:00 in UTC, and 11:00 in Athens.
+    refusal = set_policy(boss, "Europe/Athens", 80)
+    expect ann.get("/appointments").text_at("appointments.0.status") == "booked"
+    expect refusal.status() == 409
+
+    wait(2h)
+    expect set_policy(boss, "Europe/Athens", 80).status() == 200
+  })
+}
+
 test "a sick call moves the least urgent callback, and reports the effect on waiting"
     with scenarios {
   with_server(() => {
