@@ -13,6 +13,9 @@ type OneOfThree = Int where 0 <= it < 3
 const agents: List<Text> = ["al", "bea", "cy", "di"]
 const subjects: List<Text> = ["forms", "address", "payment"]
 
+// These are an hour apart.
+const zones: List<Text> = ["Atlantic/Cape_Verde", "UTC", "Africa/Lagos"]
+
 // These many calls of three minutes need no agent, one and two.
 const calls_for_need = [0, 1, 4]
 
@@ -29,7 +32,7 @@ type Step =
   | remove_counts(hour: OneOfFour)
   | set_urgency(subject: OneOfThree, urgency: OneOfThree)
   | rebalance(from: OneOfFour)
-  | set_zone(is_an_hour_behind: Bool)
+  | set_zone(zone: OneOfThree)
   | wait_half_an_hour
 
 data Model {
@@ -40,12 +43,12 @@ data Model {
   urgencies: [Int; 3] = [1, 1, 5],
   times_moved: [Int; 4] = [0; 4],  // by claimant
   clock: Moment = moment("08:00"),
-  is_an_hour_behind: Bool = false,
+  hours_ahead: Int = 0,
 }
 
 // The hour that's running.
 fn Model.now(self) -> Int {
-  (@clock - moment("08:00")).seconds() / 1_800 - 4 - if @is_an_hour_behind { 2 } else { 0 }
+  (@clock - moment("08:00")).seconds() / 1_800 - 4 + 2 * @hours_ahead
 }
 
 fn Model.at_work(self, hour: Int) -> List<Int> {
@@ -217,10 +220,9 @@ fn act_as_supervisor(edit state: State, edit model: Model, step: Step) {
       model.need[hour] = none
       state.office.remove_counts(only(hour - half_hour.per_week))
     }
-    :set_zone(is_an_hour_behind) => {
-      model.is_an_hour_behind = is_an_hour_behind
-      time_zone = if is_an_hour_behind { "Atlantic/Cape_Verde" } else { "UTC" }
-      state.office.set_policy(Policy { time_zone })
+    :set_zone(zone) => {
+      model.hours_ahead = zone - 1
+      state.office.set_policy(Policy { time_zone: zones[zone] })
     }
 
     // The routes for these two don't go through `follow_office`.
@@ -322,6 +324,13 @@ fn play(edit state: State, edit model: Model, step: Step) {
   others_before = held_before.filter(one => not step.is_holders_own(one))
   others = held.filter(one => not step.is_holders_own(one))
   expect others.size == others_before.size
+
+  // Only the passing of time ends an appointment, and no step here takes any.
+  for one in others_before {
+    was_held = earlier.find_held(held_before, one.claimant, one.subject) is not none
+    expect not was_held or model.find_held(held, one.claimant, one.subject) is not none
+  }
+
   for hour in 0..4 {
     were_here = others_before.filter(one => one.hour == hour)
     check_moves(edit model, earlier, step, were_here, held, hour)
