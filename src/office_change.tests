@@ -318,6 +318,16 @@ fn play(edit state: State, edit model: Model, step: Step) {
   var tx =
     saved_state.fake_tx(claimant else "sue", model.clock, if claimant is none { 1 } else { 0 })
   saved_state.run_rules(before, state, edit tx)
+  is_refused = model.now() > earlier.now()
+    and held_before.any(one => one.hour is some(hour) and earlier.now() <= hour <= model.now())
+  if is_refused {
+    expect tx.broken_rule is some(broken)
+      and "{broken.text()}"
+        == "that time zone would put the clock past a callback, so set it when none is due"
+    (state, model) = (before, earlier)
+    return
+  }
+
   expect tx.broken_rule is none
 
   held = read_back(state)

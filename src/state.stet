@@ -82,6 +82,12 @@ pub State is saved_state.Stored {
     )
     proved require kept_none_is_lost
 
+    tx.guard_rule(
+      "a new time zone passes over no callback",
+      passes_over_nobody(before, office, tx.now),
+      message: "that time zone would put the clock past a callback, so set it when none is due",
+    )
+
     are_proper = appointments.all_changes(before.appointments, (issue, old_row, new_row) => {
       (some(was), some(now)) = (old_row, new_row) else return true
       issue.0 == tx.user_id or keeps_time_or_is_postponed(was, now, by_supervisor)
@@ -131,6 +137,12 @@ pub State is saved_state.Stored {
       audit.are_moves_fair(before, after, office.half_hour_at(tx.now)),
     )
   }
+}
+
+// A clock that's put forward ends the half hours on its way, and lands partway through the last.
+fn passes_over_nobody(before: State, office: Office, moment: Moment) -> Bool {
+  (was, now) = (before.office.half_hour_at(moment), office.half_hour_at(moment))
+  now <= was or before.appointments.all_by(it => it.start).from(was).through(now).count() == 0
 }
 
 // Anyone's change may free a time for an appointment that's waiting, but only a supervisor's may

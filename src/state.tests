@@ -3,7 +3,7 @@
 import server/members
 import server/private_rows { Private }
 import ./appointment { Appointment, Slot }
-import ./office { Subject }
+import ./office { Policy, Subject }
 import ./sample { at, between, moment, office_with }
 
 // Returns the name of the rule that refuses this edit, or "" if it's allowed.
@@ -79,6 +79,21 @@ test "an appointment and its moves are kept until it's over or canceled" {
   var over = with_ann()
   move_ann(edit over, "07:30", 1)
   expect broken_rule(over, "ann", 0, state => put(edit state, "ann", "11:00", "al")) == ""
+}
+
+test "a new time zone passes over no callback" {
+  refusal = "that time zone would put the clock past a callback, so set it when none is due"
+
+  // These put the clock from 08:00 to 07:00, 09:00, 10:00 and 11:00.
+  (time_zone, expected) = each(
+    ("Atlantic/Cape_Verde", ""),
+    ("Africa/Lagos", ""),
+    ("Africa/Maputo", refusal),
+    ("Africa/Nairobi", refusal),
+  )
+
+  expect broken_rule(with_ann(), "sue", 1, state => state.office.set_policy(Policy { time_zone }))
+    == expected
 }
 
 fn move_ann(edit state: State, start: Str, moves: Size) {
