@@ -214,8 +214,12 @@ test "nobody works in the hour that the clocks skip" with scenarios {
 
 // ## Booking
 
-fn book(claimant: TestClient, subject: Str, start: Str) -> Reply {
-  form = json.object().put("subject", subject).put("start", "2027-03-02T{start}")
+fn book(claimant: TestClient, subject: Str, time_of_day: Str) -> Reply {
+  book_at(claimant, subject, "2027-03-02T{time_of_day}")
+}
+
+fn book_at(claimant: TestClient, subject: Str, start: Str) -> Reply {
+  form = json.object().put("subject", subject).put("start", start)
   claimant.post("/appointments", form.put("phone", "555 0100").finish())
 }
 
@@ -364,6 +368,31 @@ test "a new time zone is refused while it would pass over a callback" with scena
 
     wait(2h)
     expect set_policy(boss, "Europe/Athens", 80).status() == 200
+  })
+}
+
+// Al and Cy work through the night of this date, and the line needs one of them.
+fn open_night(boss: TestClient, date: Str, earlier_week: Str) {
+  for start in ["01:00", "01:30", "02:00", "02:30", "03:00", "03:30", "04:00"] {
+    expect upload_count(boss, "{earlier_week}T{start}", 1).status() == 200
+  }
+
+  (from, to) = ("{date}T01:00", "{date}T04:30")
+  rows = ["al", "cy"].map(agent => {
+    json.object().put("agent", agent).put("from", from).put("to", to).finish()
+  })
+
+  expect boss.put("/shifts?from={from}&to={to}", "\{\"shifts\":[{rows.join(",")}]}").status() == 200
+}
+
+test "a new time zone moves the callbacks in the hour that its clocks skip" with scenarios {
+  with_server(() => {
+    (boss, ann, bo) = (open_office(), sign_up("ann"), sign_up("bo"))
+    open_night(boss, "2027-03-14", "2027-02-28")
+    expect book_at(ann, "forms", "2027-03-14T02:00").status() == 201
+    expect set_policy(boss, "America/New_York", 80).status() == 200
+    expect first_start(ann) == "2027-03-14T03:00"
+    expect book_at(bo, "forms", "2027-03-14T02:30").text_at("error") == "not_open"
   })
 }
 
