@@ -1,5 +1,5 @@
 import server/saved_state
-import ./sample { at, moment, office_with }
+import ./sample { at, clock_changes, moment, office_with }
 
 // This is here, and not with the other rules' tests, since only this module can break the rule.
 test "the need follows from the present counts and target" {
@@ -16,6 +16,17 @@ test "the need follows from the present counts and target" {
   saved_state.run_rules(before, after, edit tx)
   expect tx.broken_rule is some(broken)
     and "{broken.text()}" == "the need follows from the present counts and target"
+}
+
+test "agents work just the half hours that the clock shows, whenever the zone was set" {
+  change = each(clock_changes())
+  (period, starts, is_zone_first) = (change.period(), change.starts(), each(true, false))
+  var office = Office()
+  if is_zone_first { office.set_policy(Policy { time_zone: change.time_zone }) }
+  office.set_shifts(period, [Shift { agent: "al", period }], at("00:00"))
+  if not is_zone_first { office.set_policy(Policy { time_zone: change.time_zone }) }
+
+  expect period.half_hours().filter(start => office.headcount(start) > 0) == starts.keys()
 }
 
 // ## Against a plain list of counts

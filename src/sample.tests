@@ -1,5 +1,7 @@
 // A small office for tests that need no server. Its times are on Tuesday 2027-03-02.
 import time
+import tzdata
+import zone { Zone }
 import ./forecast { CallCount }
 import ./half_hour { HalfHour, Period }
 import ./office { Shift, Subject }
@@ -35,4 +37,41 @@ pub fn office_with(agents: [(Str, Str)]) -> State {
   shifts = agents.map(((agent, _)) => Shift { agent, period: hours })
   state.office.set_shifts(hours, shifts, at("00:00"))
   state
+}
+
+pub data ClockChange { time_zone: Text, clock: Zone, moment: Moment }
+
+// A year's changes, forward and back, in zones that change by an hour, at midnight, by half an
+// hour, at a quarter to, and by two hours.
+pub fn clock_changes() -> List<ClockChange> {
+  names =
+    ["America/New_York", "America/Santiago", "Australia/Lord_Howe", "Pacific/Chatham", "Antarctica/Troll"]
+  var changes = List<ClockChange>()
+  for time_zone in names {
+    clock = tzdata.load(time_zone) else panic("that's a zone")
+    first = clock.next_change(moment("00:00")) else panic("its clocks change")
+    second = clock.next_change(first) else panic("they change back")
+    for when in [first, second] { changes.push(ClockChange { time_zone, clock, moment: when }) }
+  }
+
+  changes
+}
+
+// Returns the half hours that begin within twelve hours of the change, each with the moment at
+// which the clock first shows it. It just watches the clock, so it's a model for half_hour.stet.
+pub fn ClockChange.starts(self) -> Map<HalfHour, Moment> {
+  var starts = Map<HalfHour, Moment>()
+  for quarter in -48..48 {
+    when = @moment + 15m * quarter
+    start = HalfHour.read(@clock.format("%Y-%m-%dT%H:%M", when)) else continue
+    _ = starts.get_or_insert(start, when)
+  }
+
+  starts
+}
+
+// The period that those half hours span.
+pub fn ClockChange.period(self) -> Period {
+  starts = @starts().keys()
+  Period { from: starts[0], to: starts[starts.size - 1].plus(1) }
 }
