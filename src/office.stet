@@ -79,18 +79,22 @@ pub fn Office.set_shifts(edit self, period: Period, shifts: [Shift], now: HalfHo
     }
   }
 
-  office_zone = @time_zone()
   for count, roster in take rosters {
     start = period.from.plus(count)
-    if roster.is_empty() or start.is_skipped_in(office_zone) {
-      @rosters.remove(start)
-    } else {
-      @rosters.put(start, Frozen.of(roster))
-    }
+    if roster.is_empty() { @rosters.remove(start) } else { @rosters.put(start, Frozen.of(roster)) }
   }
 
+  @drop_skipped_shifts(period.half_hours())
   _ = @rosters.remove_range(:before(now.plus(-half_hours_kept)))
   _ = @absences.remove_range(:before(now.plus(-half_hours_kept)))
+}
+
+// Nobody works in a half hour that the office's clock jumps over.
+fn Office.drop_skipped_shifts(edit self, starts: [HalfHour]) {
+  office_zone = @time_zone()
+  for start in starts {
+    if start.is_skipped_in(office_zone) { @rosters.remove(start) }
+  }
 }
 
 pub fn Office.add_absence(edit self, agent: Str, period: Period) {
@@ -203,6 +207,7 @@ pub fn Office.forecast(self, start: HalfHour) -> Forecast? {
 
 pub fn Office.set_policy(edit self, take policy: Policy) {
   @policy = policy
+  @drop_skipped_shifts(@rosters.all().keys())
   @update_forecasts()
 }
 

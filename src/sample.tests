@@ -44,8 +44,10 @@ pub data ClockChange { time_zone: Text, clock: Zone, moment: Moment }
 // A year's changes, forward and back, in zones that change by an hour, at midnight, by half an
 // hour, at a quarter to, and by two hours.
 pub fn clock_changes() -> List<ClockChange> {
-  names =
-    ["America/New_York", "America/Santiago", "Australia/Lord_Howe", "Pacific/Chatham", "Antarctica/Troll"]
+  names = [
+    "America/New_York", "America/Santiago", "Australia/Lord_Howe", "Pacific/Chatham",
+    "Antarctica/Troll",
+  ]
   var changes = List<ClockChange>()
   for time_zone in names {
     clock = tzdata.load(time_zone) else panic("that's a zone")
