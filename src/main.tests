@@ -5,7 +5,7 @@ import tasks
 import server/access_test { Customer }
 import server/request_search
 import server/scenarios {
-  Reply, TestClient, anonymous, as_user, becomes_true, day, kill, start, wait,
+  Reply, TestClient, anonymous, as_user, becomes_true, day, kill, move_clock, start, wait,
 }
 import server/two_worlds
 
@@ -393,6 +393,25 @@ test "a new time zone moves the callbacks in the hour that its clocks skip" with
     expect set_policy(boss, "America/New_York", 80).status() == 200
     expect first_start(ann) == "2027-03-14T03:00"
     expect book_at(bo, "forms", "2027-03-14T02:30").text_at("error") == "not_open"
+  })
+}
+
+test "a callback that's over stays over when the clocks go back" with scenarios {
+  with_server(() => {
+    (boss, ann, _) = (open_office(), sign_up("ann"), sign_up("bo"))
+    expect set_policy(boss, "America/Santiago", 80).status() == 200
+    night = `{"shifts":[{"agent":"al","from":"2027-04-03T23:00","to":"2027-04-04T02:00"}]}`
+    expect boss.put("/shifts?from=2027-04-03&to=2027-04-05", night).status() == 200
+    for start in ["23:00", "23:30"] {
+      expect upload_count(boss, "2027-02-27T{start}", 0).status() == 200
+    }
+
+    expect book_at(ann, "forms", "2027-04-03T23:00").status() == 201
+    move_clock(33 * day + 18h)  // It's 23:00 again, an hour after Ann's call.
+    sick_call = log_in("boss").put("/absences/al?from=2027-04-03&to=2027-04-03T23:30", "")
+    expect sick_call.int_at("moves.size") == 0
+    expect log_in("ann").get("/appointments").text_at("appointments.0.status") == "past"
+    expect book_at(log_in("bo"), "forms", "2027-04-03T23:30").text_at("error") == "too_late"
   })
 }
 
