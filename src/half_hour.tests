@@ -1,4 +1,5 @@
 import tzdata
+import ./sample { clock_changes }
 
 fn at(text: Str) -> HalfHour { HalfHour.read(text) else panic("that isn't a half hour") }
 
@@ -20,6 +21,19 @@ test "the running half hour follows the office's clock through the year" {
   expect running_at(winter + 1s, new_york) == at("2027-03-08T09:30")
   expect running_at(winter + 168h, new_york) == at("2027-03-15T10:00")
   expect at("2027-03-08T09:00").place_in_week() == at("2027-03-15T09:00").place_in_week()
+}
+
+test "the running half hour never goes back, and each begins when the clock first shows it" {
+  change = each(clock_changes())
+  for minute in -300..300 {
+    moment = change.moment + 1m * minute
+    expect running_at(moment - 1ms, change.clock) <= running_at(moment, change.clock)
+  }
+
+  for start, moment in change.starts() {
+    expect running_at(moment - 1ms, change.clock) < start
+    expect running_at(moment, change.clock) == start
+  }
 }
 
 test "a period runs forward, for up to 31 days" {
