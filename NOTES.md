@@ -42,7 +42,8 @@ The spec leaves these open. Each has the answer that the service gives today.
 - Which agent calls may change at any time before the half hour. That isn't a move.
 - A past appointment is kept until its issue is booked again, its holder deletes it or they leave.
 - Shifts in the hour that the clocks skip are dropped, on upload or when the time zone is set.
-- The hour that the clocks repeat counts once.
+- The hour that the clocks repeat counts once. Its callbacks are made the first time round, and its
+  last half hour runs on until the clocks have caught up.
 - A new time zone leaves every time as it reads on the clock. It's refused with 409 while it would
   put the clock forward into or past a half hour that has a callback.
 

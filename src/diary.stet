@@ -25,7 +25,7 @@ pub fn agents_on_duty(office: Office, start: HalfHour) -> List<Agent> {
 }
 
 // Returns none if a callback has lost its agent. That's only left unmended in a half hour that's
-// over, but one comes round again when the clocks go back.
+// over, but one comes round again if the machine's clock is set back.
 pub fn load_sheet(state: State, start: HalfHour) -> Sheet? {
   var sheet = Sheet(agents_on_duty(state.office, start))
   for row in state.appointments.all_with_key(it => it.start, start) {

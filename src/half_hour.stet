@@ -36,9 +36,13 @@ fn containing(local: LocalTime) -> HalfHour {
   }
 }
 
-// Returns the half hour that's running at `moment`.
+// Returns the half hour that's running at `moment`. When the clocks go back, the last one that they
+// showed runs on until they have caught up, so none comes round twice.
 pub fn running_at(moment: Moment, office_zone: Zone) -> HalfHour {
-  containing(office_zone.to_local(moment))
+  shown = containing(office_zone.to_local(moment))
+  changed_at = office_zone.previous_change(moment + 1ms) else return shown
+  reached = containing(office_zone.to_local(changed_at - 1ms))
+  if reached > shown { reached } else { shown }
 }
 
 pub fn HalfHour.plus(self, count: Int) -> HalfHour { HalfHour { number: @number + count } }
