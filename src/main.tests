@@ -396,6 +396,19 @@ test "a new time zone moves the callbacks in the hour that its clocks skip" with
   })
 }
 
+test "a move's notice and its delay leave out the hour that the clocks skip" with scenarios {
+  with_server(() => {
+    (boss, ann) = (open_office(), sign_up("ann"))
+    expect set_policy(boss, "America/New_York", 80).status() == 200
+    open_night(boss, "2027-03-14", "2027-02-28")
+    expect book_at(ann, "forms", "2027-03-14T01:30").status() == 201
+    move_clock(12 * day + 21h + 55m)  // It's 01:55, and in five minutes it will be 03:00.
+    sick_call = boss.put("/absences/al?from=2027-03-14&to=2027-03-14T02:00", "")
+    expect sick_call.text_at("moves.0.to") == "2027-03-14T04:00"
+    expect sick_call.int_at("moves.0.delay_minutes") == 90
+  })
+}
+
 test "a callback that's over stays over when the clocks go back" with scenarios {
   with_server(() => {
     (boss, ann, _) = (open_office(), sign_up("ann"), sign_up("bo"))
