@@ -1,7 +1,9 @@
 import ./booking
 import ./forecast { CallCount }
 import ./moves
-import ./sample { at, moment, office_with }
+import ./office { Policy, Shift }
+import ./office_change
+import ./sample { at, clock_changes, moment, office_with }
 
 test "the report has each move, and the wait with and without it" {
   // The line needs 14 of these 16 agents at 10:00.
@@ -29,4 +31,32 @@ test "the report has each move, and the wait with and without it" {
   expect without_moves?.agents == 13 and without_moves?.mean_wait_seconds == 17.1
   expect now == was
   expect report.half_hours[1].before?.agents == 16 and report.half_hours[1].after?.agents == 15
+}
+
+test "around any clock change, a move's notice and its delay are in real time" {
+  change = each(clock_changes())
+  (period, starts) = (change.period(), change.starts())
+  var empty = office_with([("al", "forms")])
+  empty.office.set_policy(Policy { time_zone: change.time_zone })
+  empty.office.set_shifts(period, [Shift { agent: "al", period }], at("00:00"))
+  no_calls = CallCount { calls: 0, handle_seconds: 0 }
+  empty.office.add_counts(starts.keys().map(start => (start.plus(-half_hour.per_week), no_calls)))
+
+  // Al goes off sick as Ann's half hour begins.
+  for start, began in starts {
+    if not (change.moment - 4h <= began <= change.moment + 4h) { continue }
+    var before = copy empty
+    booking.book(edit before, ("ann", "forms"), start, "555", began - 24h)
+    var after = copy before
+    after.office.add_absence("al", half_hour.period(start, start.plus(1)))
+    lost_staff = office_change.follow_office(edit after, before.office, began)
+    [move] = compare(before, after, lost_staff, _ => "555").moves else panic("Ann is moved")
+
+    var ended = began
+    while half_hour.running_at(ended, change.clock) == start { ended += 15m }
+
+    due = starts.keys().first_where(later => starts[later] >= ended + 1h) else panic("there is one")
+    expect move.to == due
+    expect move.delay_minutes == (starts[due] - began).seconds() / 60
+  }
 }
