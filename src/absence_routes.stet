@@ -58,9 +58,10 @@ WaitingPage is Json { writes_null = true }
 
 fn list_waiting(caller: Staff<Text>, request: Request, query: PageQuery) -> WaitingPage {
   database.read(request, state => {
+    office_zone = state.office.time_zone()
     rows = state.appointments.all_by(it => it.waiting)
     page = rows.page(query.cursor, limits.page_size, (issue, row) => {
-      report.move_of(issue, row, access.any_phone(caller, row))
+      report.move_of(issue, row, access.any_phone(caller, row), office_zone)
     })
 
     WaitingPage { waiting: page.items, next: page.next }

@@ -52,8 +52,19 @@ pub fn HalfHour.place_in_week(self) -> Int { @number.floor_mod(per_week) }
 
 // Returns true if the clocks jump over this half hour's start, as they do one night in spring.
 pub fn HalfHour.is_skipped_in(self, office_zone: Zone) -> Bool {
-  office_zone.to_moment(Zone.new_utc().to_local(@as_utc())) is :skipped(_, _)
+  office_zone.to_moment(@local_time()) is :skipped(_, _)
 }
+
+// Returns when the clock first reaches this half hour, or jumps over its start. Use it to measure
+// time, since the clocks may change between two half hours.
+pub fn HalfHour.begins_at(self, office_zone: Zone) -> Moment {
+  match office_zone.to_moment(@local_time()) {
+    :unique(moment) | :ambiguous(moment, _) => moment
+    :skipped(before_jump, _) => office_zone.next_change(before_jump) else panic("the clocks jump")
+  }
+}
+
+fn HalfHour.local_time(self) -> LocalTime { Zone.new_utc().to_local(@as_utc()) }
 
 // The moment at which a clock in UTC shows the same date and time.
 fn HalfHour.as_utc(self) -> Moment { Moment.from_ms(@number * length_ms) }

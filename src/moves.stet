@@ -7,8 +7,8 @@ import ./shortage { Shortage, is_movable }
 import ./state { State }
 import ./triage { Candidate, Outcome }
 
-// A new time is at least this many half hours after the running one, which gives an hour's notice.
-const notice = 3
+// A new time begins at least this long after the running half hour has ended.
+const notice = 1h
 
 // Moves what can't stay in `starts`, and then gives new times to all who are waiting. No time is
 // given until every half hour has been relieved, so one change doesn't move a callback twice.
@@ -123,9 +123,11 @@ pub fn place_waiting(edit state: State, starts: [HalfHour], now: HalfHour) {
   }
 
   waiting.sort_by(((one, _)) => one.rank())
+  office_zone = state.office.time_zone()
+  earliest = now.plus(1).begins_at(office_zone) + notice
   for start in starts.sorted() {
     if waiting.is_empty() { return }
-    if start >= now.plus(notice) { fill(edit state, start, edit waiting) }
+    if start.begins_at(office_zone) >= earliest { fill(edit state, start, edit waiting) }
   }
 }
 

@@ -55,7 +55,7 @@ pub fn Office.is_same_as(self, before: Office) -> Bool {
     and forecasts.all_changes(before.forecasts, (_, _, _) => false)
 }
 
-fn Office.time_zone(self) -> Zone {
+pub fn Office.time_zone(self) -> Zone {
   tzdata.load(@policy.time_zone) else panic("the zone was checked when it was set")
 }
 

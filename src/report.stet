@@ -1,5 +1,6 @@
 // Tells a supervisor whom their change moved, and what it's expected to do to waiting.
 import json { Json }
+import zone { Zone }
 import ./appointment { Appointment, Issue }
 import ./half_hour { HalfHour }
 import ./state { State }
@@ -39,10 +40,11 @@ pub fn compare(
   starts: [HalfHour],
   phone_of: fn(Appointment) -> Text,
 ) -> Report {
+  office_zone = after.office.time_zone()
   var moves = List<Move>()
   _ = after.appointments.all_changes(before.appointments, (issue, old_row, new_row) => {
     if new_row is some(row) and row.start() != old_row?.start() {
-      moves.push(move_of(issue, row, phone_of(row)))
+      moves.push(move_of(issue, row, phone_of(row), office_zone))
     }
 
     true
@@ -56,15 +58,16 @@ pub fn compare(
   }
 }
 
-pub fn move_of(issue: Issue, row: Appointment, phone: Str) -> Move {
+pub fn move_of(issue: Issue, row: Appointment, phone: Str, office_zone: Zone) -> Move {
   from = row.moved_from else panic("only an appointment that was moved is reported")
+  delay = row.start().map(to => to.begins_at(office_zone) - from.begins_at(office_zone))
   Move {
     claimant: issue.0,
     subject: issue.1,
     phone,
     from,
     to: row.start(),
-    delay_minutes: row.start().map(to => 30 * (to.number - from.number)),
+    delay_minutes: delay.map(known => known.seconds() / 60),
   }
 }
 
