@@ -316,6 +316,19 @@ test "canceling or closing the account frees the time" with scenarios {
   })
 }
 
+test "one claimant can't fill the store with replies that are kept for retries" with scenarios {
+  with_server(() => {
+    (_, eve, ann) = (open_office(), sign_up("eve"), sign_up("ann"))
+    expect book(eve, "forms", "10:00").status() == 201
+    statuses = List.filled_by(300, nth => {
+      reschedule(eve.with_header("idempotency-key", "key-{nth}"), "forms", "10:00").status()
+    })
+
+    expect statuses.last() == 429
+    expect book(ann, "forms", "10:00").status() == 201
+  })
+}
+
 // ## Moves
 
 test "new shifts move the callbacks that they leave no room for, and later give them a time"
