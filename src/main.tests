@@ -329,6 +329,36 @@ test "one claimant can't fill the store with replies that are kept for retries" 
   })
 }
 
+test "however a claimant keeps changing an appointment, they get 200 times and then ten an hour"
+    with scenarios {
+  // Each is sent over and over. A time is a booking, or a new time if there's an appointment.
+  cycle = each("10:00", "10:00 10:30", "10:00 cancel", "10:00 10:30 cancel").words().list()
+  with_server(() => {
+    (_, eve) = (open_office(), sign_up("eve"))
+    var is_booked = false
+    for allowed in [200, 10] {
+      var accepted = 0
+      for nth in 0..2 * allowed + 20 {
+        step = cycle[nth % cycle.size]
+        if step == "cancel" {
+          // This is never refused, and there can't be more of these than bookings.
+          expect eve.delete("/appointments/forms").status() == if is_booked { 204 } else { 404 }
+          is_booked = false
+          continue
+        }
+
+        reply = if is_booked { reschedule(eve, "forms", step) } else { book(eve, "forms", step) }
+        if reply.status() == 429 { continue }
+        expect reply.status() == if is_booked { 200 } else { 201 }
+        (is_booked, accepted) = (true, accepted + 1)
+      }
+
+      expect accepted == allowed
+      wait(1h)
+    }
+  })
+}
+
 // ## Moves
 
 test "new shifts move the callbacks that they leave no room for, and later give them a time"
