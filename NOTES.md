@@ -39,6 +39,8 @@ The spec leaves these open. Each has the answer that the service gives today.
 **Booking**
 - A callback takes one agent for one half hour. It can be booked until that begins, and is held until
   it ends. The service doesn't record whether the call was made.
+- A claimant may try to book or pick a new time 200 times at once, and gets ten tries back each hour.
+  Past that they get 429. Canceling isn't limited.
 - Which agent calls may change at any time before the half hour. That isn't a move.
 - A past appointment is kept until its issue is booked again, its holder deletes it or they leave.
 - Shifts in the hour that the clocks skip are dropped, on upload or when the time zone is set.

@@ -2,10 +2,12 @@
 import error
 import json { Json }
 import server/http { Created, Reply, Request, Response, SignedIn }
+import server/rate
 import server/verbs { Verbs }
 import ./appointment { Issue, Phone }
 import ./booking { Refusal }
 import ./half_hour { HalfHour, PeriodQuery }
+import ./limits
 import ./office { Name }
 import ./own_views
 import ./state { database }
@@ -57,6 +59,7 @@ fn list(caller: SignedIn<Text>, request: Request) -> own_views.AppointmentList {
 data BookingForm is Json { subject: Name, start: HalfHour, phone: Phone }
 
 fn book(caller: SignedIn<Text>, request: Request, form: BookingForm) -> Response {
+  rate.enforce(limits.bookings, caller.id)
   database.write(request, caller, (state, tx) => {
     issue: Issue = (tx.user_id, form.subject)
     booking.book(edit state, issue, form.start, form.phone, tx.now) catch e { fail refused(e) }
@@ -67,6 +70,7 @@ fn book(caller: SignedIn<Text>, request: Request, form: BookingForm) -> Response
 data NewTime is Json { start: HalfHour }
 
 fn reschedule(caller: SignedIn<Text>, request: Request, subject: Name, form: NewTime) -> Response {
+  rate.enforce(limits.bookings, caller.id)
   database.write(request, caller, (state, tx) => {
     issue: Issue = (tx.user_id, subject)
     now = state.office.half_hour_at(tx.now)
