@@ -107,8 +107,9 @@ The proofs take the store's library on trust, and cover the calls that don't pan
 - (3, 4) Each move was needed, and no callback stayed that should have gone in its place, even by a
   swap among several agents (src/audit.stet). A claimant's count goes up by exactly their moves.
 - (5, 7) Only supervisors change the office's data, and only its holder books an appointment.
-- (5) The office only postpones an appointment, and counts each move of it. For a supervisor's own
-  appointment, a change that they make isn't checked for that.
+- (5) The office only postpones an appointment, and counts each move of it. That includes a
+  supervisor's own, unless their change looks just like picking a new time for it.
+- (5) A new time zone doesn't put the clock forward into or past a callback.
 - (6) A callback's agent is on duty and has the skill. No agent or claimant has two at once.
 
 **Only tested**

@@ -499,6 +499,18 @@ test "a sick call moves the least urgent callback, and reports the effect on wai
   })
 }
 
+test "a supervisor's own appointment is moved like anyone's, and they can then pick a time"
+    with scenarios {
+  with_server(() => {
+    boss = open_office()
+    expect book(boss, "payment", "10:00").status() == 201
+    expect boss.put("/absences/al?{tuesday("10:00", "10:30")}", "").int_at("moves.size") == 1
+    expect first_start(boss) == "2027-03-02T10:30"
+    expect boss.delete("/absences/al?{tuesday("10:00", "10:30")}").status() == 200
+    expect reschedule(boss, "payment", "10:00").int_at("times_moved") == 1
+  })
+}
+
 test "a claimant who has been moved can close their account, and one who waits gets the time"
     with scenarios {
   with_server(() => {

@@ -53,10 +53,8 @@ pub State is saved_state.Stored {
     State { office, appointments, claimant_moves } = after
 
     by_supervisor = access.is_by_supervisor(tx)
-    tx.guard_rule(
-      "only a supervisor changes the office's data",
-      by_supervisor or office.is_same_as(before.office),
-    )
+    is_same_office = office.is_same_as(before.office)
+    tx.guard_rule("only a supervisor changes the office's data", by_supervisor or is_same_office)
 
     only_by_holder = appointments.all_changes(before.appointments, (issue, old_row, new_row) => {
       if issue.0 == tx.user_id {
@@ -90,7 +88,8 @@ pub State is saved_state.Stored {
 
     are_proper = appointments.all_changes(before.appointments, (issue, old_row, new_row) => {
       (some(was), some(now)) = (old_row, new_row) else return true
-      issue.0 == tx.user_id or keeps_time_or_is_postponed(was, now, by_supervisor)
+      (issue.0 == tx.user_id and is_same_office and is_picked_by_holder(was, now))
+        or keeps_time_or_is_postponed(was, now, by_supervisor)
     })
 
     tx.guard_rule("the office only postpones an appointment, and counts each move", are_proper)
@@ -143,6 +142,11 @@ pub State is saved_state.Stored {
 fn passes_over_nobody(before: State, office: Office, moment: Moment) -> Bool {
   (was, now) = (before.office.half_hour_at(moment), office.half_hour_at(moment))
   now <= was or before.appointments.all_by(it => it.start).from(was).through(now).count() == 0
+}
+
+// A supervisor may hold an appointment, so who made a change doesn't say whether it's a move.
+fn is_picked_by_holder(was: Appointment, now: Appointment) -> Bool {
+  now.slot is not none and now.moved_from is none and now.moves <= was.moves
 }
 
 // Anyone's change may free a time for an appointment that's waiting, but only a supervisor's may

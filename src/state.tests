@@ -120,6 +120,23 @@ test "the office only postpones an appointment, and counts each move" {
   expect broken_rule(before, "sue", 1, state => move_ann(edit state, "11:30", 0)) == rule
 }
 
+test "that goes for a supervisor's own appointment too" {
+  rule = "the office only postpones an appointment, and counts each move"
+  var before = with_ann()
+  put(edit before, "ann", "11:00", "al")
+  before.office.add_absence("bea", between("11:00", "11:30"))
+  expect broken_rule(before, "ann", 1, state => move_ann(edit state, "11:30", 1)) == ""
+  expect broken_rule(before, "ann", 1, state => move_ann(edit state, "10:30", 1)) == rule
+  expect broken_rule(before, "ann", 1, state => move_ann(edit state, "11:30", 0)) == rule
+
+  // She may pick an earlier time herself, but that isn't part of a change to the office.
+  expect broken_rule(before, "ann", 1, state => put(edit state, "ann", "10:30", "al")) == ""
+  expect rule == broken_rule(before, "ann", 1, state => {
+    state.office.add_absence("al", between("11:00", "11:30"))
+    put(edit state, "ann", "10:30", "al")
+  })
+}
+
 test "a claimant's count of moves lasts as long as their account" {
   rule = "a claimant's count of moves lasts as long as their account"
   var signing_up = saved_state.fake_tx("", moment("07:00"))
