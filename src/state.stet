@@ -128,7 +128,7 @@ pub State is saved_state.Stored {
     tx.guard_rule("a callback goes to an agent who is on duty and has the skill", has_agents)
     tx.guard_rule(
       "a change of staff leaves no callback without its agent",
-      not by_supervisor or strands_nobody(before, after, office.half_hour_at(tx.now)),
+      not by_supervisor or strands_nobody(before, after, tx.now),
     )
 
     tx.guard_rule(
@@ -179,8 +179,9 @@ fn counts_each_move(before: State, after: State) -> Bool {
   })
 }
 
-fn strands_nobody(before: State, after: State, now: HalfHour) -> Bool {
+fn strands_nobody(before: State, after: State, moment: Moment) -> Bool {
   State { office, appointments, .. } = after
+  (was, now) = (before.office.half_hour_at(moment), office.half_hour_at(moment))
   by_shifts = office.rosters.all_changes(before.office.rosters, (start, _, _) => {
     callbacks = appointments.all_with_key(it => it.start, start).to_list()
     start < now or none_stranded(before.office, office, callbacks)
@@ -197,7 +198,13 @@ fn strands_nobody(before: State, after: State, now: HalfHour) -> Bool {
     none_stranded(before.office, office, after.callbacks_of(agent, now))
   })
 
-  by_shifts and by_absences and by_skills
+  // A new time zone may bring back half hours whose agents went once they were over.
+  brought_back = appointments.all_by(it => it.start).from(now).before(was).to_list()
+  by_zone = brought_back.all((((_, subject), row)) => {
+    row.slot is some(slot) and office.can_call(slot.agent, subject, slot.start)
+  })
+
+  by_shifts and by_absences and by_skills and by_zone
 }
 
 fn none_stranded(before: Office, after: Office, callbacks: [(Issue, Appointment)]) -> Bool {

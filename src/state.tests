@@ -177,6 +177,17 @@ test "a change of staff leaves no callback without its agent" {
     == rule
 }
 
+test "nor does a time zone bring back a callback that has lost its agent" {
+  var before = office_with([("al", "forms"), ("bea", "forms")])
+  before.office.set_policy(Policy { time_zone: "Africa/Nairobi" })  // It's 11:00 there.
+  put(edit before, "ann", "10:00", "al")
+  expect broken_rule(before, "sue", 1, state => state.office.set_policy(Policy {})) == ""
+
+  before.office.add_absence("al", between("10:00", "10:30"))
+  expect broken_rule(before, "sue", 1, state => state.office.set_policy(Policy {}))
+    == "a change of staff leaves no callback without its agent"
+}
+
 test "a callback is moved only if one has to be, and after those that should go first" {
   expect broken_rule(with_ann(), "sue", 1, state => move_ann(edit state, "11:30", 1))
     == "a callback is moved only if one has to be, and after those that should go first"
