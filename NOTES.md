@@ -10,6 +10,14 @@ The spec leaves these open. Each has the answer that the service gives today.
 - **Which appointments are comparable?** Those in the same half hour that are equally urgent, and
   whose move would make room for the other. So urgency comes first: a routine callback is moved a
   second time before an urgent one is moved once.
+- **Whose moves count first?** The appointment's, and then its claimant's. So someone who has been
+  moved five times on other issues is moved before someone whose one move was of this appointment.
+  The other order would protect people rather than appointments.
+- **What if a sick call is entered late?** Callbacks in half hours that are over aren't moved or
+  reported, and show as `past`, since the service doesn't know which calls were made. It could move
+  those that the absence covers, at the risk of calling someone twice.
+- **Should a higher forecast warn anyone?** Today only `GET /plan` shows the shortfall that it causes.
+  The upload's report could list those half hours, or it could move callbacks at once.
 - **Who says what's urgent?** Supervisors, for each subject. Claimants can't rank themselves.
 - **What may a claimant learn about others?** Only whether a half hour is open for a subject. In a
   small office that can show that somebody has booked it, and about what, but not who.
@@ -65,3 +73,7 @@ The spec leaves these open. Each has the answer that the service gives today.
   appears, ahead of new bookings. Its holder may also pick a time, or cancel.
 - A sick call outlasts new shifts. Withdrawing it doesn't move back callbacks that have a new time.
 - Subjects and agents aren't removed. An agent with no shifts has no effect.
+- Notice and delays are in real time, even if the clocks change in between.
+
+**Accounts**
+- The admin may close their own account. To get another, restart with a new ADMIN_NAME.

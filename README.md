@@ -84,6 +84,7 @@ The numbers are those of the rules in NOTES.md.
   the next upload of counts or `PUT /policy`.
 - (2, 5) Appointments are stored by claimant and subject, so there can't be two for one issue. Only
   its holder removes one, and one that's still held is never replaced or has its moves reset.
+  Working out which half hour is running, and so what's still held, is only tested.
 - (3) A claimant's count of moves is never lowered or dropped while they have their account.
 - (7) A phone number is read only for its owner or for a supervisor. Only the routes that are listed
   in src/main.stet are open to anyone but supervisors.
@@ -120,10 +121,15 @@ The proofs take the store's library on trust, and cover the calls that don't pan
   in which time passes, compare these with a plain model.
 - (7) That the openings and `not_open` don't tell who has a time, and that the handlers keep claimants
   apart. Two scenes are each run with different secrets, and an outsider's replies are compared.
+- Nights on which the clocks change, in five kinds of zone: which half hour is running, which shifts
+  are dropped, and a move's notice and delay.
+- The limit on how often a claimant can book.
 - Races, crashes and disk faults.
 - Size. test/largest.stet runs 1,000 agents with 31 days of shifts. With 90,000 callbacks booked in
   that office, a booking took under 1 ms, and a month's absence 0.3 s. Checking that a change's moves
-  are fair adds up to 0.14 s there.
+  are fair adds up to 0.14 s there. Moving 43,000 at once took 2 to 5 s, and other writes wait for
+  that. A change that needs over 5 s is refused with 422, so split its period. While 80,000 were
+  waiting for a time, a cancellation took up to 0.2 s, and a sick call up to 2 s.
 
 ## The code
 
