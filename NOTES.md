@@ -1,28 +1,7 @@
 # Notes
 
 ## Open questions
-The spec leaves these open. Each has the answer that the service gives today.
-
-- **What is an issue?** A subject, for one claimant. If claimants could name their own issues, they
-  could hold any number of appointments by inventing names.
-- **Who is a claimant?** Anyone who signs up. Nothing ties an account to a claim, so one person with
-  two accounts counts as two claimants. A real office should put its own sign-in here.
-- **Which appointments are comparable?** Those in the same half hour that are equally urgent, and
-  whose move would make room for the other. So urgency comes first: a routine callback is moved a
-  second time before an urgent one is moved once.
-- **Whose moves count first?** The appointment's, and then its claimant's. So someone who has been
-  moved five times on other issues is moved before someone whose one move was of this appointment.
-  The other order would protect people rather than appointments.
-- **What if a sick call is entered late?** Callbacks in half hours that are over aren't moved or
-  reported, and show as `past`, since the service doesn't know which calls were made. It could move
-  those that the absence covers, at the risk of calling someone twice.
-- **Should a higher forecast warn anyone?** Today only `GET /plan` shows the shortfall that it causes.
-  The upload's report could list those half hours, or it could move callbacks at once.
-- **Who says what's urgent?** Supervisors, for each subject. Claimants can't rank themselves.
-- **What may a claimant learn about others?** Only whether a half hour is open for a subject. In a
-  small office that can show that somebody has booked it, and about what, but not who.
-- **How does someone hear that they were moved?** They see it in their appointments, and the
-  supervisor's report has their phone number. The service sends no messages.
+None.
 
 ## Rules that must always hold
 1. A new callback never takes the phone line below the staff that it needs. That includes one that
@@ -33,6 +12,11 @@ The spec leaves these open. Each has the answer that the service gives today.
 5. My appointment is never lost. Only I can cancel it, and the office never makes it earlier.
 6. Whoever is to call me is at work, knows my subject, and has no other callback then.
 7. Other claimants can't see my appointments, and only supervisors can change the office's data.
+8. If my agent is reported sick for my callback's half hour, today or yesterday, I get a new time or
+   wait for one, unless that half hour isn't over and a colleague can make the call. Nothing else
+   moves a callback that's over.
+9. A change to the counts or the target never raises the shortfall of a half hour that isn't over and
+   has a callback, without its report saying so.
 
 ## Other rules
 **Forecasts**
@@ -45,6 +29,10 @@ The spec leaves these open. Each has the answer that the service gives today.
   shifts. Every agent can answer the line, and skills only matter for callbacks.
 
 **Booking**
+- An issue is a subject, for one claimant. Claimants can't name their own issues.
+- Supervisors say how urgent each subject is. Claimants can't rank themselves.
+- All that a claimant may learn about others is whether a half hour is open for a subject. In a small
+  office that can show that somebody has booked it, and about what, but not who.
 - A callback takes one agent for one half hour. It can be booked until that begins, and is held until
   it ends. The service doesn't record whether the call was made.
 - A claimant may try to book or pick a new time 200 times at once, and gets ten tries back each hour.
@@ -61,9 +49,11 @@ The spec leaves these open. Each has the answer that the service gives today.
 - Callbacks are moved from a half hour that loses an agent, by a sick call or new shifts, or in which
   one loses the skill for their callback. A higher forecast moves nobody until a supervisor asks.
 - A new time zone that brings back a half hour that was over treats it as one that has lost an agent.
+- Appointments are comparable if they're in the same half hour, are equally urgent, and moving one
+  would make room for the other. So a routine callback is moved twice before an urgent one is once.
 - Among equally urgent callbacks, the one moved least often goes first, then the one whose claimant
-  has been moved least often, then the one booked last. A claimant's count lasts as long as their
-  account, even if they cancel and book again.
+  has been moved least often, then the one booked last. So the appointment's moves count before its
+  claimant's. A claimant's count lasts as long as their account, even if they cancel and book again.
 - A change deals with its earliest half hour first, and a move there already counts in the next.
 - In the running half hour, a callback whose agent is still there may be under way, so it stays and
   isn't comparable. One whose agent has gone is given to a spare colleague, or else moved.
@@ -74,6 +64,27 @@ The spec leaves these open. Each has the answer that the service gives today.
 - A sick call outlasts new shifts. Withdrawing it doesn't move back callbacks that have a new time.
 - Subjects and agents aren't removed. An agent with no shifts has no effect.
 - Notice and delays are in real time, even if the clocks change in between.
+- The service sends no messages. Someone who was moved sees it in their appointments, and the
+  supervisor's report has their phone number.
+
+**Late sick calls**
+- A sick call's period is taken at its word. Each callback that the agent was to make in it, in a half
+  hour that's over, wasn't made and is moved, even if their shifts or skills have changed since.
+- That reaches back to the start of yesterday, by the office's clock. An older part of the period is
+  accepted and moves nobody.
+- It's an ordinary move, which is counted, reported and placed like any other, and the appointment is
+  held again. No spare colleague can take over a call whose time has gone.
+- Other agents' callbacks in that half hour count as made. They stay `past` and aren't comparable.
+- If the claimant has since booked that issue again, deleted it or left, there's nothing to move.
+- Repeating a sick call moves nobody twice, and withdrawing it doesn't make a callback `past` again.
+
+**Reports**
+- `half_hours` has each half hour once, in order of time, and none that's over. Each row's `shortfall`
+  is the one that `GET /plan` gives after the change.
+- After a change to the counts or the policy, it also lists each half hour that has a callback and a
+  greater shortfall than it had before, however far ahead it is.
 
 **Accounts**
+- A claimant is anyone who signs up. Nothing ties an account to a claim, so one person with two
+  accounts counts as two claimants.
 - The admin may close their own account. To get another, restart with a new ADMIN_NAME.
