@@ -67,7 +67,8 @@ A refusal has a code in `error`. A write may carry an `Idempotency-Key`.
 
 ¹ The write answers with a report. `moves` has each callback that it moved or placed, with its delay,
 and `waiting` counts those with no time. `half_hours` has the line's mean wait and the share of calls
-answered within the target, `before` the change, `without_moves` and `after` it.
+answered within the target, `before` the change, `without_moves` and `after` it. Each row also has
+the `need` and the `shortfall` that `GET /plan` now gives.
 
 ² A page has up to 1,000 rows. Pass its `next` as `cursor` to get the following one.
 

@@ -12,6 +12,12 @@ pub fn room(state: State, start: HalfHour) -> Int {
   state.office.spare(start) - state.callback_count(start)
 }
 
+// How many agents the line lacks while the half hour's callbacks are being made.
+pub fn shortfall(state: State, start: HalfHour) -> Int {
+  on_line = max(state.office.headcount(start) - state.callback_count(start), 0)
+  max((state.office.forecast(start)?.need else 0) - on_line, 0)
+}
+
 pub fn is_on_a_call(state: State, claimant: Str, start: HalfHour) -> Bool {
   claim result == has_callback(state, claimant, start)
 

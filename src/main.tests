@@ -550,6 +550,21 @@ test "a higher forecast shows a shortfall, and moves callbacks only when a super
   })
 }
 
+test "each row of a report has the shortfall that the plan gives afterward" with scenarios {
+  with_server(() => {
+    (boss, ann) = (open_office(), sign_up("ann"))
+    expect upload_count(boss, "2027-02-23T10:00", 4).status() == 200  // These need two agents.
+    expect book(ann, "forms", "10:00").status() == 201
+    for (agent, shortfall) in [("cy", 0), ("bea", 1), ("al", 2)] {
+      report = boss.put("/absences/{agent}?{tuesday("10:00", "10:30")}", "")
+      expect report.text_at("half_hours.0.start") == "2027-03-02T10:00"
+      expect report.int_at("half_hours.0.shortfall") == shortfall
+      plan = boss.get("/plan?{tuesday("10:00", "10:30")}")
+      expect plan.int_at("half_hours.0.shortfall") == shortfall
+    }
+  })
+}
+
 test "a booking that races with a sick call never leaves the line short" with scenarios {
   with_server(() => {
     (boss, ann, bo) = (open_office(), sign_up("ann"), sign_up("bo"))

@@ -2,6 +2,7 @@
 import json { Json }
 import zone { Zone }
 import ./appointment { Appointment, Issue }
+import ./diary
 import ./half_hour { HalfHour }
 import ./state { State }
 import ./views { LineView }
@@ -19,9 +20,11 @@ pub data Move {
 pub Move is Json { writes_null = true }
 
 // The line before the change, as it would be if every callback had stayed, and as it is now.
+// `need` and `shortfall` are the plan's, after the change.
 pub data Effect {
   start: HalfHour,
   need: Int?,
+  shortfall: Int,
   before: LineView?,
   without_moves: LineView?,
   after: LineView?,
@@ -75,6 +78,7 @@ fn effect_on(before: State, after: State, start: HalfHour) -> Effect {
   Effect {
     start,
     need: after.office.forecast(start)?.need,
+    shortfall: diary.shortfall(after, start),
     before: views.line(before.office, start, before.callback_count(start)),
     without_moves: views.line(after.office, start, before.callback_count(start)),
     after: views.line(after.office, start, after.callback_count(start)),

@@ -105,7 +105,6 @@ fn plan_row(state: State, start: HalfHour) -> PlanRow? {
   (callbacks, absent) = (state.callback_count(start), state.office.absent(start))
   if on_duty == 0 and absent.is_empty() and callbacks == 0 and (need else 0) == 0 { return none }
 
-  on_line = max(on_duty - callbacks, 0)
   PlanRow {
     start,
     on_duty,
@@ -113,7 +112,7 @@ fn plan_row(state: State, start: HalfHour) -> PlanRow? {
     need,
     callbacks,
     open: max(diary.room(state, start), 0),
-    shortfall: max((need else 0) - on_line, 0),
+    shortfall: diary.shortfall(state, start),
     line: views.line(state.office, start, callbacks),
   }
 }
