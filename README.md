@@ -68,7 +68,9 @@ A refusal has a code in `error`. A write may carry an `Idempotency-Key`.
 ¹ The write answers with a report. `moves` has each callback that it moved or placed, with its delay,
 and `waiting` counts those with no time. `half_hours` has the line's mean wait and the share of calls
 answered within the target, `before` the change, `without_moves` and `after` it. Each row also has
-the `need` and the `shortfall` that `GET /plan` now gives.
+the `need` and the `shortfall` that `GET /plan` now gives. It lists the half hours that were relieved
+or given a callback, and those with a callback whose shortfall has grown, but none that's over. So
+read the report of new counts or a new target, and send `POST /rebalance` if callbacks should move.
 
 ² A page has up to 1,000 rows. Pass its `next` as `cursor` to get the following one.
 

@@ -45,9 +45,10 @@ fn withdraw_absence(
 fn rebalance(caller: Staff<Text>, request: Request, query: PeriodQuery) -> Response {
   period = query.checked()
   database.write(request, caller, (state, tx) => {
-    before = copy state
-    starts = moves.relieve_shortfalls(edit state, period, state.office.half_hour_at(tx.now))
-    http.json_of(200, report.compare(before, state, starts, row => access.any_phone(caller, row)))
+    (before, now) = (copy state, state.office.half_hour_at(tx.now))
+    starts = moves.relieve_shortfalls(edit state, period, now)
+    reply = report.compare(before, state, starts, now, row => access.any_phone(caller, row))
+    http.json_of(200, reply)
   })
 }
 

@@ -598,6 +598,116 @@ test "whatever fails, a sick call is saved with its moves, and a retry moves nob
   })
 }
 
+// ## Forecasts that leave the line short
+
+fn monday(from: Str, to: Str) -> Text { "from=2027-03-01T{from}&to=2027-03-01T{to}" }
+
+// Replaces Monday's shifts. These agents work from 09:00 to 17:00.
+fn staff_monday(boss: TestClient, agents: [Str]) -> Reply {
+  rows = agents.map(agent => {
+    shift = json.object().put("agent", agent).put("from", "2027-03-01T09:00")
+    shift.put("to", "2027-03-01T17:00").finish()
+  })
+
+  boss.put("/shifts?from=2027-03-01&to=2027-03-02", "\{\"shifts\":[{rows.join(",")}]}")
+}
+
+// Each count is a time of day on the Monday before, and a number of three-minute calls.
+fn upload_last_monday(boss: TestClient, counts: [(Text, Int)]) -> Reply {
+  rows = counts.map(((start, calls)) => {
+    count = json.object().put("start", "2027-02-22T{start}").put("calls", calls)
+    count.put("handle_seconds", 180).finish()
+  })
+
+  boss.post("/call-counts", "\{\"counts\":[{rows.join(",")}]}")
+}
+
+data Monday { boss: TestClient, ann: TestClient, bob: TestClient, cat: TestClient }
+
+// Al knows only payment and Bea only address, and the line needs neither of them. Ann has payment
+// at 10:00, Bob address at 10:00, and Cat payment at 10:30. It's 09:10 when this returns.
+fn open_monday() -> Monday {
+  (boss, ann, bob, cat) = (log_in("boss"), sign_up("ann"), sign_up("bob"), sign_up("cat"))
+  expect boss.put("/subjects/payment", `{"title":"Payment","urgency":5}`).status() == 204
+  expect boss.put("/subjects/address", `{"title":"Address","urgency":1}`).status() == 204
+  agents = `{"agents":[{"agent":"al","skills":["payment"]},{"agent":"bea","skills":["address"]}]}`
+  expect boss.post("/agents", agents).status() == 200
+  expect staff_monday(boss, ["al", "bea"]).status() == 200
+  quiet = List.filled_by(16, nth => ("{(9 + nth / 2).zero_pad(2)}:{nth % 2 * 3}0", 0))
+  expect upload_last_monday(boss, quiet).status() == 200
+
+  wait(5m)
+  expect book_at(ann, "payment", "2027-03-01T10:00").status() == 201
+  wait(1s)
+  expect book_at(bob, "address", "2027-03-01T10:00").status() == 201
+  wait(1s)
+  expect book_at(cat, "payment", "2027-03-01T10:30").status() == 201
+  wait(5m)
+  Monday { boss, ann, bob, cat }
+}
+
+// Returns these fields of each row in one of the reply's lists, with spaces between them. It drops
+// quotes, and the date from Monday's times.
+fn rows(reply: Reply, list: Str, fields: Str) -> List<Text> {
+  List.filled_by(reply.int_at("{list}.size"), row => {
+    values = fields.words().map(field => reply.json_at("{list}.{row}.{field}"))
+    values.join(" ").replace(`"`, "").replace("2027-03-01T", "")
+  })
+}
+
+fn moves_in(report: Reply) -> List<Text> { rows(report, "moves", "subject from to delay_minutes") }
+
+fn half_hours_in(report: Reply) -> List<Text> { rows(report, "half_hours", "start need shortfall") }
+
+fn appointments_of(claimant: TestClient) -> List<Text> {
+  rows(claimant.get("/appointments"), "appointments", "status start moved_from times_moved")
+}
+
+test "an upload reports the half hours with a callback that it leaves short, and moves nobody"
+    with scenarios {
+  with_server(() => {
+    Monday { boss, bob, .. } = open_monday()
+    counts: List<(Text, Int)> = [("10:00", 1), ("10:30", 1), ("14:00", 100)]
+    report = upload_last_monday(boss, counts)
+    expect moves_in(report) == [] and half_hours_in(report) == ["10:00 1 1"]
+    expect half_hours_in(upload_last_monday(boss, counts)) == []
+
+    rebalanced = boss.post("/rebalance?{monday("10:00", "11:00")}", "")
+    expect moves_in(rebalanced) == ["address 10:00 11:00 60"]
+    expect half_hours_in(rebalanced) == ["10:00 1 0", "11:00 0 0"]
+    expect appointments_of(bob) == ["booked 11:00 10:00 1"]
+  })
+}
+
+test "so does a stricter target" with scenarios {
+  with_server(() => {
+    Monday { boss, cat, .. } = open_monday()
+    expect half_hours_in(upload_last_monday(boss, [("10:30", 1)])) == []
+    report = set_policy(boss, "UTC", 95)
+    expect moves_in(report) == [] and half_hours_in(report) == ["10:30 2 1"]
+    expect appointments_of(cat) == ["booked 10:30 null 0"]
+  })
+}
+
+test "so does deleting a quiet week, for the running half hour and for years ahead" with scenarios {
+  with_server(() => {
+    Monday { boss, bob, .. } = open_monday()
+    later = `{"shifts":[{"agent":"al","from":"2037-03-02T10:00","to":"2037-03-02T10:30"}]}`
+    expect boss.put("/shifts?from=2037-03-02&to=2037-03-03", later).status() == 200
+    expect book_at(bob, "payment", "2037-03-02T10:00").status() == 201
+    expect half_hours_in(upload_count(boss, "2027-02-15T10:30", 4)) == []
+    expect half_hours_in(upload_count(boss, "2027-02-15T10:00", 4))
+      == ["10:00 1 1", "2037-03-02T10:00 1 1"]
+
+    wait(90m)  // It's 10:40, so 10:00 is over.
+    report = boss.delete("/call-counts?from=2027-02-22&to=2027-02-23")
+    expect moves_in(report) == [] and half_hours_in(report) == ["10:30 2 1", "2037-03-02T10:00 2 2"]
+
+    // A shortfall that shrinks isn't news.
+    expect half_hours_in(upload_last_monday(boss, [("10:00", 0)])) == []
+  })
+}
+
 // ## Privacy
 
 // Bo has a callback of his own, so that he can try every route.

@@ -19,7 +19,9 @@ pub inline fn write(
     before = copy state
     make_edit(edit state.office, before.office.half_hour_at(tx.now))
     starts = follow_office(edit state, before.office, tx.now)
-    http.json_of(200, report.compare(before, state, starts, row => access.any_phone(caller, row)))
+    now = state.office.half_hour_at(tx.now)
+    reply = report.compare(before, state, starts, now, row => access.any_phone(caller, row))
+    http.json_of(200, reply)
   })
 }
 

@@ -75,6 +75,11 @@ fn Model.fits(self, hour: Int, calls: [Held]) -> Bool {
   @at_work(hour).size - calls.size >= (@need[hour] else 0) and @can_match(@at_work(hour), calls)
 }
 
+fn Model.shortfall(self, all: [Held], hour: Int) -> Int {
+  on_line = @at_work(hour).size - all.count(one => one.hour == hour)
+  max((@need[hour] else 0) - on_line, 0)
+}
+
 fn Model.can_add(self, all: [Held], call: Held, hour: Int) -> Bool {
   others = all.filter(other => other.hour == hour)
   hour > @now()
@@ -189,7 +194,8 @@ fn succeeds_at(action: fn() fails booking.Refusal) -> Bool {
   true
 }
 
-fn act_as_supervisor(edit state: State, edit model: Model, step: Step) {
+// Returns the half hours that the step's route passes to its report.
+fn act_as_supervisor(edit state: State, edit model: Model, step: Step) -> List<HalfHour> {
   (before, now) = (copy state.office, start_of(model.now()))
   match step {
     :set_sick(agent, hour, is_sick) => {
@@ -229,16 +235,13 @@ fn act_as_supervisor(edit state: State, edit model: Model, step: Step) {
     :set_urgency(subject, urgency) => {
       model.urgencies[subject] = 1 + 2 * urgency
       state.office.subjects.put(subjects[subject], Subject { title: "a", urgency: 1 + 2 * urgency })
-      return
+      return []
     }
-    :rebalance(from) => {
-      _ = moves.relieve_shortfalls(edit state, hours(from, 4), now)
-      return
-    }
+    :rebalance(from) => return moves.relieve_shortfalls(edit state, hours(from, 4), now)
     else => panic("that isn't a supervisor's step")
   }
 
-  _ = follow_office(edit state, before, model.clock)
+  follow_office(edit state, before, model.clock)
 }
 
 // Returns true if the step is a reason to move callbacks out of this half hour.
@@ -313,7 +316,7 @@ fn play(edit state: State, edit model: Model, step: Step) {
   model.clock += 1s  // so that no two bookings tie
   (before, earlier, held_before) = (copy state, model, read_back(state))
   claimant = act_as_claimant(edit state, edit model, step)
-  if claimant is none { act_as_supervisor(edit state, edit model, step) }
+  starts = if claimant is none { act_as_supervisor(edit state, edit model, step) } else { [] }
 
   var tx =
     saved_state.fake_tx(claimant else "sue", model.clock, if claimant is none { 1 } else { 0 })
@@ -362,6 +365,22 @@ fn play(edit state: State, edit model: Model, step: Step) {
     expect here.count(other => other.claimant == one.claimant) == 1
     expect here.count(other => other.agent == one.agent) == 1
   }
+
+  if claimant is not none { return }
+  rows = report.compare(before, state, starts, start_of(model.now()), _ => "555").half_hours
+  listed = rows.map(row => hour_of(row.start))
+  for row in rows {
+    expect row.shortfall == model.shortfall(held, hour_of(row.start))
+  }
+
+  not_over = [0, 1, 2, 3].filter(hour => hour >= model.now())
+  due = not_over.filter(hour => {
+    is_shorter = model.shortfall(held, hour) > earlier.shortfall(held_before, hour)
+    placed.any(one => one.hour == hour) or (is_shorter and held.any(one => one.hour == hour))
+  })
+
+  expect listed == not_over.filter(hour => listed.has(hour) or due.has(hour))
+  if step is :set_need(_, _) | :remove_counts(_) { expect listed == due }
 }
 
 // The bookings are made at 08:00, and the other steps begin up to two hours later.

@@ -36,11 +36,13 @@ pub Effect is Json { writes_null = true }
 pub data Report { moves: List<Move>, waiting: Int, half_hours: List<Effect> }
 pub Report is Json
 
-// Covers the half hours in `starts`, and those that a callback was moved into.
+// Covers the half hours in `starts`, those that a callback was moved into, and those from `now` on
+// that have a callback and a greater shortfall than they had.
 pub fn compare(
   before: State,
   after: State,
   starts: [HalfHour],
+  now: HalfHour,
   phone_of: fn(Appointment) -> Text,
 ) -> Report {
   office_zone = after.office.time_zone()
@@ -53,7 +55,11 @@ pub fn compare(
     true
   })
 
-  touched = Set.of(starts + moves.filter_map(move => move.to)).keys().sorted()
+  left_short = after.half_hours_with_callbacks(now).filter(start => {
+    diary.shortfall(after, start) > diary.shortfall(before, start)
+  })
+
+  touched = Set.of(starts + moves.filter_map(move => move.to) + left_short).keys().sorted()
   Report {
     moves: moves.sorted_by(move => move.from),
     waiting: after.appointments.all_by(it => it.waiting).count(),

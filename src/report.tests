@@ -18,7 +18,7 @@ test "the report has each move, and the wait with and without it" {
   var after = copy before
   after.office.rosters.put(at("10:00"), Frozen.of(Set.of(names[1..])))
   moves.rebalance(edit after, [at("10:00")], at("08:00"))
-  report = compare(before, after, [at("10:00")], _ => "555")
+  report = compare(before, after, [at("10:00")], at("08:00"), _ => "555")
 
   expect json.encode(report.moves)
     == `[{"claimant":"bo","subject":"forms","phone":"555",`
@@ -50,7 +50,8 @@ test "around any clock change, a move's notice and its delay are in real time" {
     var after = copy before
     after.office.add_absence("al", half_hour.period(start, start.plus(1)))
     lost_staff = office_change.follow_office(edit after, before.office, began)
-    [move] = compare(before, after, lost_staff, _ => "555").moves else panic("Ann is moved")
+    report = compare(before, after, lost_staff, start, _ => "555")
+    [move] = report.moves else panic("Ann is moved")
 
     var ended = began
     while half_hour.running_at(ended, change.clock) == start { ended += 15m }

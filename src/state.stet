@@ -39,6 +39,18 @@ pub fn State.callbacks_in(self, start: HalfHour) -> List<(Issue, Appointment)> {
   @appointments.all_with_key(it => it.start, start).to_list()
 }
 
+// It reads one callback of each half hour, and jumps over the rest.
+pub fn State.half_hours_with_callbacks(self, from: HalfHour) -> List<HalfHour> {
+  var starts = List<HalfHour>(), next = from
+  while @appointments.all_by(it => it.start).from(next).limit(1).values().first() is some(row) {
+    start = row.start() else panic("the index has only those with a slot")
+    starts.push(start)
+    next = start.plus(1)
+  }
+
+  starts
+}
+
 pub fn State.times_moved(self, claimant: Str) -> Size { @claimant_moves.get(claimant) else 0 }
 
 pub fn State.callbacks_of(self, agent: Str, from: HalfHour) -> List<(Issue, Appointment)> {

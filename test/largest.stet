@@ -127,6 +127,9 @@ fn main() {
     ann.get("/subjects/rare/openings?from={from}&to={to}").body
   })
 
+  check("a higher forecast", "half_hours", 32, () => send(boss, "POST", "/call-counts", most_calls))
+  check("a lower one", "half_hours", 0, () => send(boss, "POST", "/call-counts", usual_calls))
+
   check("a month's absence", "moves", 1, () => {
     send(boss, "PUT", "/absences/agent-0?from={from}&to={to}")
   })
