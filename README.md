@@ -74,6 +74,11 @@ read the report of new counts or a new target, and send `POST /rebalance` if cal
 
 ² A page has up to 1,000 rows. Pass its `next` as `cursor` to get the following one.
 
+A sick call is taken at its word, even if it's entered late. That agent's callbacks in the period are
+moved although they're over, back to the start of yesterday by the office's clock. An older part of
+the period moves nobody. So for someone who goes home ill, start the period when they left, or the
+people whom they did ring will be rung again.
+
 ## How sure it is
 
 The numbers are those of the rules in NOTES.md.

@@ -6,7 +6,7 @@ import server/verbs { Verbs }
 import ./access
 import ./half_hour { PeriodQuery }
 import ./limits
-import ./moves
+import ./moves { SickCall }
 import ./office { Name }
 import ./office_change
 import ./report { Move }
@@ -23,7 +23,7 @@ pub fn add_routes(edit router: http.Router<Text>) {
 
 fn add_absence(caller: Staff<Text>, request: Request, agent: Name, query: PeriodQuery) -> Response {
   period = query.checked()
-  office_change.write(caller, request, (office, _) => {
+  office_change.write(caller, request, sick_call: SickCall { agent, period }, (office, _) => {
     _ = error.found(office.skills.get(agent))
     office.add_absence(agent, period)
   })

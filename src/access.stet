@@ -11,6 +11,9 @@ pub const admin_role = 2
 
 pub fn is_by_supervisor(tx: Tx) -> Bool { tx.role >= supervisor_role }
 
+// A closed account's appointments are removed in the background, so they outlast it by a moment.
+pub fn has_left(tx: Tx, claimant: Str) -> Bool { tx.members.get(claimant) is none }
+
 pub fn require_admin(caller: Staff<Text>) {
   if caller.role < admin_role { fail error.forbidden(code: "admin_only") }
 }

@@ -35,7 +35,13 @@ fn is_fair_in(
   lost: [(Issue, Appointment)],
   new_moves: Map<Text, Int>,
 ) -> Bool {
-  if start < now { return false }
+  // Once a half hour is over, only a sick agent's callback can go, and none is compared with it.
+  if start < now {
+    sick = after.office.off_sick(start)
+    return start >= now.start_of_yesterday()
+      and lost.all(((_, was)) => was.slot is some(slot) and sick.has(slot.agent))
+  }
+
   if start == now and lost.any(((issue, was)) => has_agent(after, issue, was)) { return false }
 
   // Those that the change placed here came afterward, so their agents count as free.

@@ -56,6 +56,23 @@ test "no more are moved than have to be, and none that's over or may be under wa
   expect not allows(one_too_many(), [("bo", "forms")], now: each("10:00", "10:30"))
 }
 
+test "one that's over can go only if its agent was off sick, today or yesterday" {
+  var state = one_too_many(first: "payment")
+  state.office.add_absence("al", between("10:00", "10:30"))
+  expect allows(state, [("ann", "payment")], now: "10:30")
+  expect not allows(state, [("bo", "forms")], now: "10:30")
+  expect not allows(state, [("ann", "payment"), ("bo", "forms")], now: "10:30")
+
+  var after = copy state
+  expect after.appointments.update(("ann", "payment"), row => {
+    row.slot = none
+    row.moves += 1
+  })
+
+  expect are_moves_fair(state, after, at("23:30").plus(48))
+  expect not are_moves_fair(state, after, at("23:30").plus(49))
+}
+
 test "a routine callback can't stay while the agent for an urgent one is put on the line" {
   var state = office_with([("al", "forms"), ("bea", "payment")])
   put_all(edit state, "10:00", [("ann", "forms", "al"), ("bo", "payment", "bea")])

@@ -47,6 +47,11 @@ pub fn running_at(moment: Moment, office_zone: Zone) -> HalfHour {
 
 pub fn HalfHour.plus(self, count: Int) -> HalfHour { HalfHour { number: @number + count } }
 
+// Returns the midnight that began the day before this half hour's.
+pub fn HalfHour.start_of_yesterday(self) -> HalfHour {
+  HalfHour { number: (@number.floor_div(per_day) - 1) * per_day }
+}
+
 // This is the same for half hours that have the same weekday and time of day.
 pub fn HalfHour.place_in_week(self) -> Int { @number.floor_mod(per_week) }
 

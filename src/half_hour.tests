@@ -36,6 +36,10 @@ test "the running half hour never goes back, and each begins when the clock firs
   }
 }
 
+test "yesterday starts at the same midnight all day" {
+  expect at("2027-03-01").plus(each(0..48)).start_of_yesterday() == at("2027-02-28")
+}
+
 test "a period runs forward, for up to 31 days" {
   march = at("2027-03-01")
   expect period(march, march.plus(2)).half_hours() == [march, march.plus(1)]

@@ -464,8 +464,9 @@ test "a callback that's over stays over when the clocks go back" with scenarios 
 
     expect book_at(ann, "forms", "2027-04-03T23:00").status() == 201
     move_clock(33 * day + 18h)  // It's 23:00 again, an hour after Ann's call.
-    sick_call = log_in("boss").put("/absences/al?from=2027-04-03&to=2027-04-03T23:30", "")
-    expect sick_call.int_at("moves.size") == 0
+    later = night.replace("03T23:00", "03T23:30")
+    shifts = log_in("boss").put("/shifts?from=2027-04-03&to=2027-04-05", later)
+    expect shifts.int_at("moves.size") == 0
     expect log_in("ann").get("/appointments").text_at("appointments.0.status") == "past"
     expect book_at(log_in("bo"), "forms", "2027-04-03T23:30").text_at("error") == "too_late"
   })
@@ -705,6 +706,110 @@ test "so does deleting a quiet week, for the running half hour and for years ahe
 
     // A shortfall that shrinks isn't news.
     expect half_hours_in(upload_last_monday(boss, [("10:00", 0)])) == []
+  })
+}
+
+// ## Late sick calls
+
+fn report_al_sick(boss: TestClient, from: Str, to: Str) -> Reply {
+  boss.put("/absences/al?{monday(from, to)}", "")
+}
+
+test "a late sick call moves that agent's callbacks, and only once" with scenarios {
+  with_server(() => {
+    Monday { boss, ann, bob, .. } = open_monday()
+    wait(2h)
+    report = report_al_sick(boss, "10:00", "11:00")
+    expect moves_in(report) == ["payment 10:00 12:30 150", "payment 10:30 13:00 150"]
+    expect half_hours_in(report) == ["12:30 0 0", "13:00 0 0"]
+    expect moves_in(report_al_sick(boss, "10:00", "11:00")) == []
+    expect appointments_of(ann) == ["booked 12:30 10:00 1"]
+    expect appointments_of(bob) == ["past 10:00 null 0"]
+  })
+}
+
+test "with no opening they're held and wait, and withdrawing it gives them new times"
+    with scenarios {
+  with_server(() => {
+    Monday { boss, ann, cat, .. } = open_monday()
+    wait(2h)
+    report = report_al_sick(boss, "10:00", "17:00")
+    expect moves_in(report) == ["payment 10:00 null null", "payment 10:30 null null"]
+    expect report.int_at("waiting") == 2
+    again = book_at(ann, "payment", "2027-03-01T15:00")
+    expect again.status() == 409 and again.text_at("error") == "already_booked"
+
+    expect boss.delete("/absences/al?{monday("10:00", "17:00")}").status() == 200
+    expect appointments_of(ann) == ["booked 12:30 10:00 1"]
+    expect appointments_of(cat) == ["booked 13:00 10:30 1"]
+  })
+}
+
+test "there's nothing to move for someone who has booked again, deleted it or left" with scenarios {
+  with_server(() => {
+    Monday { boss, ann, bob, cat } = open_monday()
+    wait(115m)
+    expect book_at(ann, "payment", "2027-03-01T15:00").status() == 201
+    expect cat.delete("/appointments/payment").status() == 204
+    wait(5m)
+    expect moves_in(report_al_sick(boss, "10:00", "11:00")) == []
+    expect appointments_of(ann) == ["booked 15:00 null 0"] and appointments_of(cat) == []
+
+    // This sick call comes before the background task has removed Bob's appointment.
+    expect bob.call("DELETE", "/me", `{"password":"bob password"}`).status() == 204
+    expect moves_in(boss.put("/absences/bea?{monday("10:00", "11:00")}", "")) == []
+  })
+}
+
+test "a sick call reaches back to the start of yesterday" with scenarios {
+  // These are Tuesday at 23:50, and Wednesday at 00:10.
+  (later, anns, cats) = each(
+    (day + 14h + 40m, "waiting null 10:00 1", "waiting null 10:30 1"),
+    (day + 15h, "past 10:00 null 0", "past 10:30 null 0"),
+  )
+
+  with_server(() => {
+    Monday { boss, ann, cat, .. } = open_monday()
+    wait(later)
+    expect report_al_sick(boss, "10:00", "11:00").status() == 200
+    expect appointments_of(ann) == [anns] and appointments_of(cat) == [cats]
+  })
+}
+
+test "new shifts, skills and a rebalance move nothing that's over, but a sick call still does"
+    with scenarios {
+  with_server(() => {
+    Monday { boss, ann, cat, .. } = open_monday()
+    wait(2h)
+    expect moves_in(staff_monday(boss, ["bea"])) == []
+    expect moves_in(boss.post("/agents", `{"agents":[{"agent":"al","skills":[]}]}`)) == []
+    expect moves_in(boss.post("/rebalance?from=2027-03-01&to=2027-03-02", "")) == []
+    expect appointments_of(ann) == ["past 10:00 null 0"]
+    expect appointments_of(cat) == ["past 10:30 null 0"]
+
+    expect moves_in(report_al_sick(boss, "10:30", "11:00")) == ["payment 10:30 null null"]
+  })
+}
+
+test "late sick calls that race with a new booking move each callback at most once" with scenarios {
+  with_server(() => {
+    Monday { boss, ann, cat, .. } = open_monday()
+    wait(2h)
+    replies = simulate(only: [], () => tasks.map_index(3, i => {
+      if i == 0 { return book_at(ann, "payment", "2027-03-01T15:00") }
+      report_al_sick(boss, "10:00", "11:00")
+    }))
+
+    reported = moves_in(replies[1]) + moves_in(replies[2])
+    if replies[0].status() == 201 {
+      expect reported == ["payment 10:30 12:30 120"]
+      expect appointments_of(ann) == ["booked 15:00 null 0"]
+    } else {
+      expect replies[0].text_at("error") == "already_booked"
+      expect reported == ["payment 10:00 12:30 150", "payment 10:30 13:00 150"]
+    }
+
+    expect cat.get("/appointments").int_at("appointments.0.times_moved") == 1
   })
 }
 

@@ -34,6 +34,28 @@ pub fn relieve_shortfalls(edit state: State, period: Period, now: HalfHour) -> L
   starts
 }
 
+pub data SickCall { agent: Text, period: Period }
+
+// Leaves waiting the callbacks that the agent was to make in the half hours of a sick call that are
+// over, back to the start of yesterday. It goes by whose they were, whatever the shifts now say.
+pub fn take_missed(
+  edit state: State,
+  sick_call: SickCall,
+  now: HalfHour,
+  has_left: pure fn(Str) -> Bool,
+) {
+  claim spares_the_line(old state, state)
+  claim keeps_records(old state, state)
+
+  SickCall { agent, period } = sick_call
+  for ((claimant, subject), row) in state.callbacks_of(agent, now.start_of_yesterday()) {
+    start = row.start() else panic("the index has only those with a slot")
+    if start < now and period.from <= start < period.to and not has_left(claimant) {
+      take_time_from(edit state, Callback { claimant, subject }, start)
+    }
+  }
+}
+
 // Leaves the callbacks that can't stay in this half hour waiting for a new time.
 fn relieve(edit state: State, start: HalfHour, now: HalfHour) {
   claim spares_the_line(old state, state)

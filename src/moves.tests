@@ -1,5 +1,9 @@
+import server/saved_state
 import ./booking
-import ./sample { at, between, moment, office_with }
+import ./forecast { CallCount }
+import ./office { Policy, Shift }
+import ./office_change
+import ./sample { at, between, clock_changes, moment, office_with }
 
 // Each booking is a claimant, a subject and a time. They're made a second apart, in this order.
 fn book_all(edit state: State, bookings: [(Str, Str, Str)]) {
@@ -87,4 +91,66 @@ test "a call that may be under way stays, and one that's over is left alone" {
   expect time_of(state, "ann", "forms") == "10:00" and time_of(state, "bo", "payment") == "11:30"
   leave_only(edit later, [], "10:00", "10:30", now: "10:30")
   expect time_of(later, "ann", "forms") == "10:00" and time_of(later, "bo", "payment") == "10:00"
+}
+
+// ## Late sick calls
+
+// Enters a sick call as its route does, and checks the change against the rules.
+fn report_sick(edit state: State, agent: Str, period: Period, clock: Moment) {
+  before = copy state
+  state.office.add_absence(agent, period)
+  take_missed(edit state, SickCall { agent, period }, state.office.half_hour_at(clock), _ => false)
+  _ = office_change.follow_office(edit state, before.office, clock)
+  var tx = saved_state.fake_tx("sue", clock, role: 1)
+  saved_state.run_rules(before, state, edit tx)
+  expect tx.broken_rule is none
+}
+
+test "a missed call counts for its claimant in the same change's later half hours" {
+  var state = three_all_rounders()
+  book_all(edit state, [("ann", "payment", "10:00"), ("bo", "forms", "11:00")])
+  book_all(edit state, [("col", "forms", "10:00"), ("ann", "forms", "11:00")])
+  expect state.appointments.update(("ann", "forms"), row => { row.booked_at = moment("07:30") })
+
+  // Cy was spare at 10:00, and Col's call was less urgent. At 11:00 Ann was the last to book.
+  report_sick(edit state, "al", between("10:00", "11:30"), moment("10:30"))
+  expect time_of(state, "ann", "payment") == "waiting" and time_of(state, "col", "forms") == "10:00"
+  expect time_of(state, "ann", "forms") == "11:00" and time_of(state, "bo", "forms") == "waiting"
+  expect state.times_moved("ann") == 1
+}
+
+// Earlier releases saved a late sick call, and left its callbacks where they were.
+test "an absence that's already saved moves a callback that's over only when it's sent again" {
+  var state = three_all_rounders()
+  book_all(edit state, [("ann", "forms", "10:00")])
+  state.office.add_absence("al", between("10:00", "10:30"))
+  report_sick(edit state, "bea", between("10:00", "10:30"), moment("11:00"))
+  report_sick(edit state, "al", between("10:30", "11:00"), moment("11:00"))
+  expect time_of(state, "ann", "forms") == "10:00"
+  report_sick(edit state, "al", between("10:00", "10:30"), moment("11:00"))
+  expect time_of(state, "ann", "forms") == "waiting"
+}
+
+test "around any clock change, a sick call reaches the callbacks of the clock's today and yesterday" {
+  change = each(clock_changes())
+  (period, starts) = (change.period(), change.starts())
+  var booked = office_with([("al", "forms")])
+  booked.office.set_policy(Policy { time_zone: change.time_zone })
+  booked.office.set_shifts(period, [Shift { agent: "al", period }], at("00:00"))
+  no_calls = CallCount { calls: 0, handle_seconds: 0 }
+  booked.office.add_counts(starts.keys().map(start => (start.plus(-half_hour.per_week), no_calls)))
+  for start, began in starts {
+    booking.book(edit booked, ("{start}", "forms"), start, "555", began - 24h)
+  }
+
+  for hours in 0..64 {
+    var state = copy booked
+    clock = change.moment + 1h * hours
+    report_sick(edit state, "al", period, clock)
+    today = change.clock.to_local(clock).date.day_number()
+    for start, began in starts {
+      is_reached = change.clock.to_local(began).date.day_number() >= today - 1
+      expect (time_of(state, "{start}", "forms") == "waiting") == is_reached
+    }
+  }
 }

@@ -4,22 +4,28 @@ import server/http { Request, Response, Staff }
 import ./access
 import ./diary
 import ./half_hour { HalfHour }
-import ./moves
+import ./moves { SickCall }
 import ./office { Office }
 import ./report
 import ./state { State, database }
 
-// Makes the edit, moves the callbacks that have to move, and responds with a report.
+// Makes the edit, moves the callbacks that have to move, and responds with a report. If the edit
+// records a sick call, pass that too, since nothing else moves a callback that's over.
 pub inline fn write(
   caller: Staff<Text>,
   request: Request,
+  sick_call: SickCall? = none,
   make_edit: pure fn(edit Office, HalfHour) fails error.Error,
 ) -> Response {
   database.write(request, caller, (state, tx) => {
     before = copy state
     make_edit(edit state.office, before.office.half_hour_at(tx.now))
-    starts = follow_office(edit state, before.office, tx.now)
     now = state.office.half_hour_at(tx.now)
+    if sick_call is some(reported) {
+      moves.take_missed(edit state, reported, now, claimant => access.has_left(tx, claimant))
+    }
+
+    starts = follow_office(edit state, before.office, tx.now)
     reply = report.compare(before, state, starts, now, row => access.any_phone(caller, row))
     http.json_of(200, reply)
   })

@@ -26,6 +26,7 @@ type Step =
   | reschedule(claimant: OneOfFour, subject: OneOfThree, hour: OneOfFour)
   | leave(claimant: OneOfFour)
   | set_sick(agent: OneOfFour, hour: OneOfFour, is_sick: Bool)
+  | go_home_sick(agent: OneOfFour, from: OneOfFour)
   | set_shifts(hour: OneOfFour, works: [Bool; 4])
   | set_skills(agent: OneOfFour, skills: [Bool; 3])
   | set_need(hour: OneOfFour, need: OneOfThree)
@@ -194,6 +195,11 @@ fn succeeds_at(action: fn() fails booking.Refusal) -> Bool {
   true
 }
 
+fn report_sick(edit state: State, agent: Str, period: Period, now: HalfHour) {
+  state.office.add_absence(agent, period)
+  moves.take_missed(edit state, SickCall { agent, period }, now, _ => false)
+}
+
 // Returns the half hours that the step's route passes to its report.
 fn act_as_supervisor(edit state: State, edit model: Model, step: Step) -> List<HalfHour> {
   (before, now) = (copy state.office, start_of(model.now()))
@@ -201,10 +207,15 @@ fn act_as_supervisor(edit state: State, edit model: Model, step: Step) -> List<H
     :set_sick(agent, hour, is_sick) => {
       model.sick[hour][agent] = is_sick
       if is_sick {
-        state.office.add_absence(agents[agent], only(hour))
+        report_sick(edit state, agents[agent], only(hour), now)
       } else {
         state.office.withdraw_absence(agents[agent], only(hour))
       }
+    }
+    :go_home_sick(agent, from) => {
+      for hour in from..4 { model.sick[hour][agent] = true }
+
+      report_sick(edit state, agents[agent], hours(from, 4), now)
     }
     :set_shifts(hour, works) => {
       model.works[hour] = works
@@ -244,14 +255,23 @@ fn act_as_supervisor(edit state: State, edit model: Model, step: Step) -> List<H
   follow_office(edit state, before, model.clock)
 }
 
-// Returns true if the step is a reason to move callbacks out of this half hour.
+// Returns true if the step is a reason to move callbacks out of this half hour, which isn't over.
 fn Model.is_reason(self, earlier: Model, step: Step, were_here: [Held], hour: Int) -> Bool {
-  if hour < @now() { return false }
   if step is :rebalance(from) { return hour >= from and hour > @now() }
 
   hour < earlier.now()
     or earlier.at_work(hour).any(agent => not @at_work(hour).has(agent))
     or were_here.any(one => not @has_its_agent(one))
+}
+
+// The step reports this callback's agent sick for its half hour. No generated day runs for long
+// enough to put that before yesterday.
+fn Step.reports_agent_of(self, one: Held) -> Bool {
+  match self {
+    :set_sick(agent, hour, is_sick) => is_sick and one.agent == agent and one.hour == hour
+    :go_home_sick(agent, from) => one.agent == agent and one.hour is some(hour) and hour >= from
+    else => false
+  }
 }
 
 // Checks what a step did to other people's callbacks in one half hour, and counts its moves.
@@ -265,7 +285,10 @@ fn check_moves(
 ) {
   kept = were_here.filter(one => find(after, one.claimant, one.subject)?.hour == hour)
   moved = were_here.filter(one => not kept.has(one))
-  if model.is_reason(earlier, step, were_here, hour) {
+  is_over = hour < model.now()
+  if is_over {
+    expect moved == were_here.filter(one => step.reports_agent_of(one))
+  } else if model.is_reason(earlier, step, were_here, hour) {
     expect kept.all(one => model.is_under_way(one)) or model.fits(hour, kept)
   } else {
     expect moved.is_empty()
@@ -274,11 +297,12 @@ fn check_moves(
   for one in were_here {
     now = find(after, one.claimant, one.subject) else panic("the appointment is lost")
     expect now.moves == one.moves + if moved.has(one) { 1 } else { 0 }
-    if hour < model.now() or model.is_under_way(one) { expect now == one }
+    if (is_over and kept.has(one)) or model.is_under_way(one) { expect now == one }
   }
 
   for gone in moved {
     expect find(after, gone.claimant, gone.subject)?.lost == hour
+    if is_over { continue }
     expect not model.fits(hour, kept + [gone])
     for stays in kept {
       if model.is_under_way(stays) { continue }
