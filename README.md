@@ -120,6 +120,9 @@ The proofs take the store's library on trust, and cover the calls that don't pan
   supervisor's own, unless their change looks just like picking a new time for it.
 - (5) A new time zone doesn't put the clock forward into or past a callback.
 - (6) A callback's agent is on duty and has the skill. No agent or claimant has two at once.
+- (8) When an agent is first reported sick for a half hour of today or yesterday that's over, their
+  callback in it is moved, unless its claimant has left. A callback that's over is only moved if its
+  agent is off sick then, and it's from today or yesterday (src/audit.stet).
 
 **Only tested**
 - The forecast and which counts it uses, the report, and Erlang C, which is compared with the

@@ -144,6 +144,11 @@ pub State is saved_state.Stored {
     )
 
     tx.guard_rule(
+      "a late sick call moves the callbacks that were missed",
+      not by_supervisor or moves_missed_callbacks(before, after, tx),
+    )
+
+    tx.guard_rule(
       "a callback is moved only if one has to be, and after those that should go first",
       audit.are_moves_fair(before, after, office.half_hour_at(tx.now)),
     )
@@ -223,5 +228,20 @@ fn none_stranded(before: Office, after: Office, callbacks: [(Issue, Appointment)
   callbacks.all((((_, subject), row)) => {
     Slot { start, agent } = row.slot else return true
     after.can_call(agent, subject, start) or not before.can_call(agent, subject, start)
+  })
+}
+
+// It looks up the callbacks as they were, so giving one to a colleague doesn't count.
+fn moves_missed_callbacks(before: State, after: State, tx: Tx) -> Bool {
+  now = after.office.half_hour_at(tx.now)
+  after.office.absences.all_changes(before.office.absences, (start, _, _) => {
+    if start >= now or start < now.start_of_yesterday() { return true }
+
+    after.office.off_sick(start).difference(before.office.off_sick(start)).all(agent => {
+      missed = before.appointments.all_with_key(it => it.agent, (agent, start)).keys()
+      missed.all(issue => {
+        after.appointments.get(issue)?.start() != start or access.has_left(tx, issue.0)
+      })
+    })
   })
 }

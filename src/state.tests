@@ -3,6 +3,7 @@
 import server/members
 import server/private_rows { Private }
 import ./appointment { Appointment, Slot }
+import ./moves { SickCall }
 import ./office { Policy, Subject }
 import ./sample { at, between, moment, office_with }
 
@@ -186,6 +187,35 @@ test "nor does a time zone bring back a callback that has lost its agent" {
   before.office.add_absence("al", between("10:00", "10:30"))
   expect broken_rule(before, "sue", 1, state => state.office.set_policy(Policy {}))
     == "a change of staff leaves no callback without its agent"
+}
+
+test "a late sick call moves the callbacks that were missed" {
+  rule = "a late sick call moves the callbacks that were missed"
+
+  // Al is reported sick for 10:00. Ann's callback is left with him, given to Bea, or moved.
+  (later, agent, expected) = each(
+    (30m, "al", rule),
+    (30m, "bea", rule),
+    (30m, "", ""),
+    (38h - 1ms, "al", rule),
+    (38h, "al", ""),
+  )
+
+  var tx = saved_state.fake_tx("sue", moment("10:00") + later, role: 1)
+  ann = members.add_account(edit tx, "ann", members.no_password(), database).to_member().id
+  var before = office_with([("al", "forms"), ("bea", "forms")])
+  put(edit before, ann, "10:00", "al")
+  var after = copy before
+  sick_call = SickCall { agent: "al", period: between("10:00", "10:30") }
+  after.office.add_absence("al", sick_call.period)
+  if agent == "" {
+    moves.take_missed(edit after, sick_call, at("10:30"), _ => false)
+  } else {
+    put(edit after, ann, "10:00", agent)
+  }
+
+  saved_state.run_rules(before, after, edit tx)
+  expect expected == if tx.broken_rule is some(broken) { "{broken.text()}" } else { "" }
 }
 
 test "a callback is moved only if one has to be, and after those that should go first" {
