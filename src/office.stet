@@ -205,6 +205,10 @@ pub fn Office.forecast(self, start: HalfHour) -> Forecast? {
   @forecasts.get(start.place_in_week())
 }
 
+pub fn Office.has_same_needs_as(self, before: Office) -> Bool {
+  @forecasts.all_changes(before.forecasts, (_, was, now) => was?.need == now?.need)
+}
+
 pub fn Office.set_policy(edit self, take policy: Policy) {
   @policy = policy
   @drop_skipped_shifts(@rosters.all().keys())

@@ -37,7 +37,7 @@ pub data Report { moves: List<Move>, waiting: Int, half_hours: List<Effect> }
 pub Report is Json
 
 // Covers the half hours in `starts`, those that a callback was moved into, and those from `now` on
-// that have a callback and a greater shortfall than they had.
+// in which a new forecast or target leaves the line shorter while there's a callback.
 pub fn compare(
   before: State,
   after: State,
@@ -55,16 +55,21 @@ pub fn compare(
     true
   })
 
-  left_short = after.half_hours_with_callbacks(now).filter(start => {
-    diary.shortfall(after, start) > diary.shortfall(before, start)
-  })
-
+  left_short = left_short_by_forecast(before, after, now)
   touched = Set.of(starts + moves.filter_map(move => move.to) + left_short).keys().sorted()
   Report {
     moves: moves.sorted_by(move => move.from),
     waiting: after.appointments.all_by(it => it.waiting).count(),
     half_hours: touched.map(start => effect_on(before, after, start)),
   }
+}
+
+fn left_short_by_forecast(before: State, after: State, now: HalfHour) -> List<HalfHour> {
+  if after.office.has_same_needs_as(before.office) { return [] }
+
+  after.half_hours_with_callbacks(now).filter(start => {
+    diary.shortfall(after, start) > diary.shortfall(before, start)
+  })
 }
 
 pub fn move_of(issue: Issue, row: Appointment, phone: Str, office_zone: Zone) -> Move {
