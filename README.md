@@ -77,7 +77,8 @@ read the report of new counts or a new target, and send `POST /rebalance` if cal
 A sick call is taken at its word, even if it's entered late. That agent's callbacks in the period are
 moved although they're over, back to the start of yesterday by the office's clock. An older part of
 the period moves nobody. So for someone who goes home ill, start the period when they left, or the
-people whom they did ring will be rung again.
+people whom they did ring will be rung again. If an earlier release took a late sick call without
+moving anyone, send it again.
 
 ## How sure it is
 
@@ -105,6 +106,13 @@ The numbers are those of the rules in NOTES.md.
 - (3, 4) The choice is given every callback that could be moved, once and as it's stored
   (`shortage.gather`). For the agents that it's given, no swap among several of them would be fairer
   (`triage.choose`). Which half hours are found to be short is only tested.
+- (8) Each callback that a sick agent was to make in the period, today or yesterday, in a half hour
+  that's over, is left waiting and has that move counted, unless its claimant has left. That step
+  touches no other appointment (`moves.take_missed`). That the route takes this step, who has left,
+  and which day it is at the office, are only tested.
+- (9) A report lists each half hour that isn't over, and has a callback, a new need and a greater
+  shortfall than before. Each row has the shortfall after the change (`report.compare`). The sum that
+  gives a shortfall is shared with `GET /plan` and only tested, as is that the routes send this report.
 - (7) A claimant's list, and the reply to a booking or a new time that's accepted, are the same
   whatever is stored for anyone else (src/privacy.stet). Other people's appointments can only affect
   a refusal by turning a success into `not_open` (src/booking.stet). These proofs trust the handlers
@@ -113,8 +121,9 @@ The numbers are those of the rules in NOTES.md.
 The proofs take the store's library on trust, and cover the calls that don't panic.
 
 **Checked on every change,** which is refused if it fails (src/state.stet)
-- (3, 4) Each move was needed, and no callback stayed that should have gone in its place, even by a
-  swap among several agents (src/audit.stet). A claimant's count goes up by exactly their moves.
+- (3, 4) Each move from a half hour that isn't over was needed, and no callback stayed that should
+  have gone in its place, even by a swap among several agents (src/audit.stet). A claimant's count
+  goes up by exactly their moves.
 - (5, 7) Only supervisors change the office's data, and only its holder books an appointment.
 - (5) The office only postpones an appointment, and counts each move of it. That includes a
   supervisor's own, unless their change looks just like picking a new time for it.
@@ -125,15 +134,15 @@ The proofs take the store's library on trust, and cover the calls that don't pan
   agent is off sick then, and it's from today or yesterday (src/audit.stet).
 
 **Only tested**
-- The forecast and which counts it uses, the report, and Erlang C, which is compared with the
-  textbook's formula.
+- The forecast and which counts it uses, the rest of the report, and Erlang C, which is compared with
+  the textbook's formula.
 - That callbacks are moved when there's a reason and only then, that no possible booking is refused,
   and that those who wait get the earliest time in their turn, with an hour's notice. Generated days,
   in which time passes, compare these with a plain model.
 - (7) That the openings and `not_open` don't tell who has a time, and that the handlers keep claimants
   apart. Two scenes are each run with different secrets, and an outsider's replies are compared.
 - Nights on which the clocks change, in five kinds of zone: which half hour is running, which shifts
-  are dropped, and a move's notice and delay.
+  are dropped, a move's notice and delay, and how far back a sick call reaches.
 - The limit on how often a claimant can book.
 - Races, crashes and disk faults.
 - Size. test/largest.stet runs 1,000 agents with 31 days of shifts. With 90,000 callbacks booked in

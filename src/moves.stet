@@ -1,5 +1,5 @@
 // Moves callbacks out of half hours that can no longer make them, and finds them new times.
-import ./appointment { Issue }
+import ./appointment { Issue, Slot }
 import ./diary { keeps_records, slot_of, spares_the_line }
 import ./half_hour { HalfHour, Period }
 import ./sheet { Callback }
@@ -36,6 +36,23 @@ pub fn relieve_shortfalls(edit state: State, period: Period, now: HalfHour) -> L
 
 pub data SickCall { agent: Text, period: Period }
 
+// The sick agent was to make this callback in the period, today or yesterday, and it's over.
+spec fn is_missed(slot: Slot?, sick_call: SickCall, now: HalfHour) -> Bool {
+  slot is some(due)
+    and due.agent == sick_call.agent
+    and sick_call.period.from <= due.start < sick_call.period.to
+    and due.start < now
+    and now.number.floor_div(48) - due.start.number.floor_div(48) <= 1
+}
+
+spec fn has_lost_its_time(before: State, after: State, issue: Issue) -> Bool {
+  before.appointments.row(issue) is some(was)
+    and after.appointments.row(issue) is some(row)
+    and row.slot is none
+    and row.moved_from == was.slot?.start
+    and row.moves == was.moves + 1
+}
+
 // Leaves waiting the callbacks that the agent was to make in the half hours of a sick call that are
 // over, back to the start of yesterday. It goes by whose they were, whatever the shifts now say.
 pub fn take_missed(
@@ -47,10 +64,32 @@ pub fn take_missed(
   claim spares_the_line(old state, state)
   claim keeps_records(old state, state)
 
+  // Each missed callback waits for a new time and has the move counted, and no other is touched.
+  claim every issue: Issue {
+    if is_missed(slot_of(old state, issue), sick_call, now) and not has_left(issue.0) {
+      has_lost_its_time(old state, state, issue)
+    } else {
+      identical(state.appointments.row(issue), (old state).appointments.row(issue))
+    }
+  }
+
   SickCall { agent, period } = sick_call
-  for ((claimant, subject), row) in state.callbacks_of(agent, now.start_of_yesterday()) {
-    start = row.start() else panic("the index has only those with a slot")
-    if start < now and period.from <= start < period.to and not has_left(claimant) {
+  first = max(period.from.number, now.start_of_yesterday().number)
+  for number in first..min(period.to.number, now.number) {
+    invariant every issue: Issue {
+      if is_missed(slot_of(old state, issue), sick_call, now)
+          and not has_left(issue.0)
+          and slot_of(old state, issue) is some(slot)
+          and slot.start.number < number {
+        has_lost_its_time(old state, state, issue)
+      } else {
+        identical(state.appointments.row(issue), (old state).appointments.row(issue))
+      }
+    }
+
+    start = HalfHour { number }
+    ((claimant, subject), _) = state.appointments.find(it => it.agent, (agent, start)) else continue
+    if not has_left(claimant) {
       take_time_from(edit state, Callback { claimant, subject }, start)
     }
   }

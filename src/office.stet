@@ -206,7 +206,15 @@ pub fn Office.forecast(self, start: HalfHour) -> Forecast? {
 }
 
 pub fn Office.has_same_needs_as(self, before: Office) -> Bool {
-  @forecasts.all_changes(before.forecasts, (_, was, now) => was?.need == now?.need)
+  claim if result {
+    every start: HalfHour { @forecast(start)?.need == before.forecast(start)?.need }
+  }
+
+  for place in 0..half_hour.per_week {
+    if @forecasts.get(place)?.need != before.forecasts.get(place)?.need { return false }
+  }
+
+  true
 }
 
 pub fn Office.set_policy(edit self, take policy: Policy) {

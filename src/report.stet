@@ -36,6 +36,13 @@ pub Effect is Json { writes_null = true }
 pub data Report { moves: List<Move>, waiting: Int, half_hours: List<Effect> }
 pub Report is Json
 
+// The half hour has a callback, a new need, and a greater shortfall than it had.
+spec fn is_left_short(before: State, after: State, start: HalfHour) -> Bool {
+  any issue: Issue { diary.slot_of(after, issue)?.start == start }
+    and after.office.forecast(start)?.need != before.office.forecast(start)?.need
+    and diary.shortfall(after, start) > diary.shortfall(before, start)
+}
+
 // Covers the half hours in `starts`, those that a callback was moved into, and those from `now` on
 // in which a new forecast or target leaves the line shorter while there's a callback.
 pub fn compare(
@@ -45,6 +52,14 @@ pub fn compare(
   now: HalfHour,
   phone_of: fn(Appointment) -> Text,
 ) -> Report {
+  claim every start: HalfHour {
+    if start >= now and is_left_short(before, after, start) {
+      result.half_hours.any(row => row.start == start)
+    }
+  }
+
+  claim every row in result.half_hours { row.shortfall == diary.shortfall(after, row.start) }
+
   office_zone = after.office.time_zone()
   var moves = List<Move>()
   _ = after.appointments.all_changes(before.appointments, (issue, old_row, new_row) => {
@@ -65,6 +80,10 @@ pub fn compare(
 }
 
 fn left_short_by_forecast(before: State, after: State, now: HalfHour) -> List<HalfHour> {
+  claim every start: HalfHour {
+    if start >= now and is_left_short(before, after, start) { result.has(start) }
+  }
+
   if after.office.has_same_needs_as(before.office) { return [] }
 
   after.half_hours_with_callbacks(now).filter(start => {
@@ -86,6 +105,8 @@ pub fn move_of(issue: Issue, row: Appointment, phone: Str, office_zone: Zone) ->
 }
 
 fn effect_on(before: State, after: State, start: HalfHour) -> Effect {
+  claim result.start == start and result.shortfall == diary.shortfall(after, start)
+
   Effect {
     start,
     need: after.office.forecast(start)?.need,

@@ -41,8 +41,20 @@ pub fn State.callbacks_in(self, start: HalfHour) -> List<(Issue, Appointment)> {
 
 // It reads one callback of each half hour, and jumps over the rest.
 pub fn State.half_hours_with_callbacks(self, from: HalfHour) -> List<HalfHour> {
+  claim every issue: Issue {
+    if @appointments.row(issue)?.slot is some(slot) and slot.start >= from {
+      result.has(slot.start)
+    }
+  }
+
   var starts = List<HalfHour>(), next = from
   while @appointments.all_by(it => it.start).from(next).limit(1).values().first() is some(row) {
+    invariant every issue: Issue {
+      if @appointments.row(issue)?.slot is some(slot) and from <= slot.start < next {
+        starts.has(slot.start)
+      }
+    }
+
     start = row.start() else panic("the index has only those with a slot")
     starts.push(start)
     next = start.plus(1)
