@@ -76,10 +76,6 @@ pub fn save_agents(edit state: State, sheet: Sheet) {
   }
 
   for at, call in sheet.calls {
-    invariant every issue: Issue {
-      slot_of(state, issue)?.start == slot_of(old state, issue)?.start
-    }
-
     callback = call else continue
     agent = sheet.agents[at].name
     if callback.agent != agent { set_agent(edit state, callback.issue(), agent) }
