@@ -112,7 +112,8 @@ The numbers are those of the rules in NOTES.md.
   and which day it is at the office, are only tested.
 - (9) A report lists each half hour that isn't over, and has a callback, a new need and a greater
   shortfall than before. Each row has the shortfall after the change (`report.compare`). The sum that
-  gives a shortfall is shared with `GET /plan` and only tested, as is that the routes send this report.
+  gives a shortfall is shared with `GET /plan`. That sum, and that the routes send this report, are
+  only tested.
 - (7) A claimant's list, and the reply to a booking or a new time that's accepted, are the same
   whatever is stored for anyone else (src/privacy.stet). Other people's appointments can only affect
   a refusal by turning a success into `not_open` (src/booking.stet). These proofs trust the handlers
@@ -149,7 +150,8 @@ The proofs take the store's library on trust, and cover the calls that don't pan
   that office, a booking took under 1 ms, and a month's absence 0.3 s. Checking that a change's moves
   are fair adds up to 0.14 s there. Moving 43,000 at once took 2 to 5 s, and other writes wait for
   that. A change that needs over 5 s is refused with 422, so split its period. While 80,000 were
-  waiting for a time, a cancellation took up to 0.2 s, and a sick call up to 2 s.
+  waiting for a time, a cancellation took up to 0.2 s, and a sick call up to 2 s. A year of counts
+  that left all 31 days short took 0.25 s, with its report.
 
 ## The code
 

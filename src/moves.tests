@@ -131,7 +131,7 @@ test "an absence that's already saved moves a callback that's over only when it'
   expect time_of(state, "ann", "forms") == "waiting"
 }
 
-test "around any clock change, a sick call reaches the callbacks of the clock's today and yesterday" {
+test "around any clock change, a sick call reaches today and yesterday by the office's clock" {
   change = each(clock_changes())
   (period, starts) = (change.period(), change.starts())
   var booked = office_with([("al", "forms")])
