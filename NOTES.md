@@ -5,18 +5,23 @@ None.
 
 ## Rules that must always hold
 1. A new callback never takes the phone line below the staff that it needs. That includes one that
-   is moved into a half hour.
-2. I hold at most one appointment for each issue.
+   is moved into a half hour, and a retry.
+2. I hold at most one appointment for each issue, and a retry is that same appointment.
 3. If the office has moved me, it moves me again only after all comparable appointments.
 4. When staff are short, the least urgent callbacks are moved, and no more than have to be.
 5. My appointment is never lost. Only I can cancel it, and the office never makes it earlier.
 6. Whoever is to call me is at work, knows my subject, and has no other callback then.
-7. Other claimants can't see my appointments, and only supervisors can change the office's data.
+7. Other claimants can't see my appointments, and only supervisors can change the office's data or
+   link an agent to an account.
 8. If my agent is reported sick for my callback's half hour, today or yesterday, I get a new time or
-   wait for one, unless that half hour isn't over and a colleague can make the call. Nothing else
-   moves a callback that's over.
+   wait for one, unless the call has an outcome, or that half hour isn't over and a colleague can
+   make it. Nothing else moves a callback that's over, except its own outcome.
 9. A change to the counts or the target never raises the shortfall of a half hour that isn't over and
    has a callback, without its report saying so.
+10. Each call has at most one outcome, which never changes, and is kept until I close my account.
+11. My appointment is only `missed` after two different calls went unanswered, and once I'm reached
+    it's never moved or rung again.
+12. An agent sees and records only their own callbacks.
 
 ## Other rules
 **Forecasts**
@@ -34,11 +39,12 @@ None.
 - All that a claimant may learn about others is whether a half hour is open for a subject. In a small
   office that can show that somebody has booked it, and about what, but not who.
 - A callback takes one agent for one half hour. It can be booked until that begins, and is held until
-  it ends. The service doesn't record whether the call was made.
+  it ends or has an outcome.
 - A claimant may try to book or pick a new time 200 times at once, and gets ten tries back each hour.
   Past that they get 429. Canceling isn't limited.
 - Which agent calls may change at any time before the half hour. That isn't a move.
-- A past appointment is kept until its issue is booked again, its holder deletes it or they leave.
+- A `past`, `done` or `missed` appointment can't be rescheduled. It's kept until its issue is booked
+  again, its holder deletes it or they leave.
 - Shifts in the hour that the clocks skip are dropped, on upload or when the time zone is set.
 - The hour that the clocks repeat counts once. Its callbacks are made the first time round, and its
   last half hour runs on until the clocks have caught up.
@@ -69,7 +75,8 @@ None.
 
 **Late sick calls**
 - A sick call's period is taken at its word. Each callback that the agent was to make in it, in a half
-  hour that's over, wasn't made and is moved, even if their shifts or skills have changed since.
+  hour that's over, wasn't made and is moved, even if their shifts or skills have changed since. A
+  call that has an outcome is left as it was recorded.
 - That reaches back to the start of yesterday, by the office's clock. An older part of the period is
   accepted and moves nobody.
 - It's an ordinary move, which is counted, reported and placed like any other, and the appointment is
@@ -77,6 +84,25 @@ None.
 - Other agents' callbacks in that half hour count as made. They stay `past` and aren't comparable.
 - If the claimant has since booked that issue again, deleted it or left, there's nothing to move.
 - Repeating a sick call moves nobody twice, and withdrawing it doesn't make a callback `past` again.
+
+**Outcomes**
+- A call is one issue's callback in one half hour. Its agent or any supervisor records its outcome,
+  from when that half hour begins until the end of the next day, by the office's clock.
+- `reached` makes the appointment `done`. The first `no_answer` earns a retry, and the second makes it
+  `missed`. Either way an appointment that has ended shows its last `start`, and nothing moves it.
+- A retry is held, placed and listed like a moved callback, and its `moved_from` is the unanswered
+  time. It counts as no move, for the appointment or its claimant.
+- `not_made` is an ordinary, counted move, even in the running half hour. No colleague takes the call
+  over, and no other callback is comparable.
+- Moves and picking a new time keep `unanswered`, and a new booking starts at 0.
+- A call that has an outcome no longer takes its agent, counts in its half hour or is listed as a
+  callback. One with none turns `past`.
+- An outcome belongs to the agent who had the callback, whoever recorded it. It outlasts canceling and
+  booking again.
+- A callback that was moved, rescheduled, deleted or booked again before it had an outcome can't be
+  given one.
+- If a new time zone brings back a half hour in which an issue has an outcome, that issue can't have
+  a callback in it again. Booking it gets `too_late`, and a move or a retry passes over it.
 
 **Reports**
 - `half_hours` has each half hour once, in order of time, and none that's over. Each row's `shortfall`
@@ -88,3 +114,8 @@ None.
 - A claimant is anyone who signs up. Nothing ties an account to a claim, so one person with two
   accounts counts as two claimants.
 - The admin may close their own account. To get another, restart with a new ADMIN_NAME.
+- An agent has at most one account, and an account at most one agent. A link lets it list that agent's
+  callbacks and record their outcomes, including those from before the link, and nothing more.
+- Closing an account ends its link, and whoever next takes the name doesn't get it. Unlinking an
+  agent who has no account changes nothing.
+- A closed account's appointments and outcomes linger for a moment, and their `name` is then null.
