@@ -47,7 +47,8 @@ fn rebalance(caller: Staff<Text>, request: Request, query: PeriodQuery) -> Respo
   database.write(request, caller, (state, tx) => {
     (before, now) = (copy state, state.office.half_hour_at(tx.now))
     starts = moves.relieve_shortfalls(edit state, period, now)
-    reply = report.compare(before, state, starts, now, row => access.any_phone(caller, row))
+    reply =
+      report.compare(before, state, starts, now, tx.members, row => access.any_phone(caller, row))
     http.json_of(200, reply)
   })
 }
@@ -58,13 +59,18 @@ data WaitingPage { waiting: List<Move>, next: Text? }
 WaitingPage is Json { writes_null = true }
 
 fn list_waiting(caller: Staff<Text>, request: Request, query: PageQuery) -> WaitingPage {
-  database.read(request, state => {
-    office_zone = state.office.time_zone()
+  (page, office_zone) = database.read(request, state => {
     rows = state.appointments.all_by(it => it.waiting)
-    page = rows.page(query.cursor, limits.page_size, (issue, row) => {
-      report.move_of(issue, row, access.any_phone(caller, row), office_zone)
-    })
-
-    WaitingPage { waiting: page.items, next: page.next }
+    (
+      rows.page(query.cursor, limits.page_size, (issue, row) => (issue, row)),
+      state.office.time_zone(),
+    )
   })
+
+  accounts = database.members()
+  waiting = page.items.map(((issue, row)) => {
+    report.move_of(issue, row, accounts, access.any_phone(caller, row), office_zone)
+  })
+
+  WaitingPage { waiting, next: page.next }
 }

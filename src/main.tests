@@ -813,6 +813,37 @@ test "late sick calls that race with a new booking move each callback at most on
   })
 }
 
+// ## Names
+
+test "each list and report names its claimants" with scenarios {
+  with_server(() => {
+    Monday { boss, .. } = open_monday()
+    callbacks = boss.get("/callbacks?{monday("10:00", "11:00")}")
+    expect rows(callbacks, "callbacks", "start name subject").sorted()
+      == ["10:00 ann payment", "10:00 bob address", "10:30 cat payment"]
+
+    expect upload_last_monday(boss, [("10:00", 1)]).status() == 200
+    expect rows(boss.post("/rebalance?{monday("10:00", "11:00")}", ""), "moves", "name") == ["bob"]
+    expect rows(report_al_sick(boss, "10:00", "17:00"), "moves", "name") == ["ann", "cat"]
+    expect rows(boss.get("/waiting"), "waiting", "name") == ["ann", "cat"]
+  })
+}
+
+fn close_account(name: Str, client: TestClient) {
+  password = json.object().put("password", "{name} password").finish()
+  expect client.call("DELETE", "/me", password).status() == 204
+}
+
+test "a closed account's row has no name while it lingers" with scenarios {
+  with_server(() => {
+    Monday { boss, cat, .. } = open_monday()
+    close_account("cat", cat)
+    late = "/callbacks?{monday("10:30", "11:00")}"
+    expect rows(boss.get(late), "callbacks", "subject name") == ["payment null"]
+    expect becomes_true(1m, () => boss.get(late).int_at("callbacks.size") == 0)
+  })
+}
+
 // ## Privacy
 
 // Bo has a callback of his own, so that he can try every route.

@@ -26,7 +26,8 @@ pub inline fn write(
     }
 
     starts = follow_office(edit state, before.office, tx.now)
-    reply = report.compare(before, state, starts, now, row => access.any_phone(caller, row))
+    reply =
+      report.compare(before, state, starts, now, tx.members, row => access.any_phone(caller, row))
     http.json_of(200, reply)
   })
 }

@@ -391,7 +391,8 @@ fn play(edit state: State, edit model: Model, step: Step) {
   }
 
   if claimant is not none { return }
-  rows = report.compare(before, state, starts, start_of(model.now()), _ => "555").half_hours
+  rows =
+    report.compare(before, state, starts, start_of(model.now()), tx.members, _ => "555").half_hours
   listed = rows.map(row => hour_of(row.start))
   for row in rows {
     expect row.shortfall == model.shortfall(held, hour_of(row.start))

@@ -1,6 +1,7 @@
 // Tells a supervisor whom their change moved, and what it's expected to do to waiting.
 import json { Json }
 import zone { Zone }
+import server/members { Members }
 import ./appointment { Appointment, Issue }
 import ./diary
 import ./half_hour { HalfHour }
@@ -10,6 +11,7 @@ import ./views { LineView }
 // `to` and `delay_minutes` are none if the callback is waiting for a time.
 pub data Move {
   claimant: Text,
+  name: Text?,
   subject: Text,
   phone: Text,
   from: HalfHour,
@@ -50,6 +52,7 @@ pub fn compare(
   after: State,
   starts: [HalfHour],
   now: HalfHour,
+  accounts: Members,
   phone_of: fn(Appointment) -> Text,
 ) -> Report {
   claim every start: HalfHour {
@@ -64,7 +67,7 @@ pub fn compare(
   var moves = List<Move>()
   _ = after.appointments.all_changes(before.appointments, (issue, old_row, new_row) => {
     if new_row is some(row) and row.start() != old_row?.start() {
-      moves.push(move_of(issue, row, phone_of(row), office_zone))
+      moves.push(move_of(issue, row, accounts, phone_of(row), office_zone))
     }
 
     true
@@ -91,11 +94,18 @@ fn left_short_by_forecast(before: State, after: State, now: HalfHour) -> List<Ha
   })
 }
 
-pub fn move_of(issue: Issue, row: Appointment, phone: Str, office_zone: Zone) -> Move {
+pub fn move_of(
+  issue: Issue,
+  row: Appointment,
+  accounts: Members,
+  phone: Str,
+  office_zone: Zone,
+) -> Move {
   from = row.moved_from else panic("only an appointment that was moved is reported")
   delay = row.start().map(to => to.begins_at(office_zone) - from.begins_at(office_zone))
   Move {
     claimant: issue.0,
+    name: views.name_of(accounts, issue.0),
     subject: issue.1,
     phone,
     from,

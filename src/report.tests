@@ -3,7 +3,7 @@ import ./forecast { CallCount }
 import ./moves
 import ./office { Policy, Shift }
 import ./office_change
-import ./sample { at, clock_changes, moment, office_with }
+import ./sample { at, clock_changes, moment, no_accounts, office_with }
 
 test "the report has each move, and the wait with and without it" {
   // The line needs 14 of these 16 agents at 10:00.
@@ -18,10 +18,10 @@ test "the report has each move, and the wait with and without it" {
   var after = copy before
   after.office.rosters.put(at("10:00"), Frozen.of(Set.of(names[1..])))
   moves.rebalance(edit after, [at("10:00")], at("08:00"))
-  report = compare(before, after, [at("10:00")], at("08:00"), _ => "555")
+  report = compare(before, after, [at("10:00")], at("08:00"), no_accounts(), _ => "555")
 
   expect json.encode(report.moves)
-    == `[{"claimant":"bo","subject":"forms","phone":"555",`
+    == `[{"claimant":"bo","name":null,"subject":"forms","phone":"555",`
       + `"from":"2027-03-02T10:00","to":"2027-03-02T10:30","delay_minutes":30}]`
   expect report.waiting == 0
   expect report.half_hours.map(effect => effect.start) == [at("10:00"), at("10:30")]
@@ -50,7 +50,7 @@ test "around any clock change, a move's notice and its delay are in real time" {
     var after = copy before
     after.office.add_absence("al", half_hour.period(start, start.plus(1)))
     lost_staff = office_change.follow_office(edit after, before.office, began)
-    report = compare(before, after, lost_staff, start, _ => "555")
+    report = compare(before, after, lost_staff, start, no_accounts(), _ => "555")
     [move] = report.moves else panic("Ann is moved")
 
     var ended = began

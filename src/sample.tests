@@ -2,6 +2,8 @@
 import time
 import tzdata
 import zone { Zone }
+import server/members { Members }
+import server/saved_state
 import ./forecast { CallCount }
 import ./half_hour { HalfHour, Period }
 import ./office { Shift, Subject }
@@ -16,6 +18,8 @@ pub fn moment(time_of_day: Str) -> Moment {
 }
 
 pub fn between(from: Str, to: Str) -> Period { Period { from: at(from), to: at(to) } }
+
+pub fn no_accounts() -> Members { saved_state.fake_tx("", moment("00:00")).members }
 
 // The agents are on duty from 10:00 to 12:00, and the line needs one of them. Each has a name, and
 // skills with spaces between them.

@@ -2,9 +2,10 @@
 import error
 import json { Json }
 import server/http { Request, Response, Staff }
+import server/store { Page }
 import server/verbs { Verbs }
 import ./access
-import ./appointment { Slot }
+import ./appointment { Issue, Slot }
 import ./diary
 import ./half_hour { HalfHour, Period, PeriodQuery }
 import ./limits
@@ -119,13 +120,16 @@ fn plan_row(state: State, start: HalfHour) -> PlanRow? {
 
 data CallbackQuery is http.Query { from: HalfHour, to: HalfHour, agent: Name?, cursor: Text = "" }
 
-data CallbackRow is Json {
+data CallbackRow {
   start: HalfHour,
   agent: Text,
   claimant: Text,
+  name: Text? = none,
   subject: Text,
   phone: Text,
 }
+
+CallbackRow is Json { writes_null = true }
 
 data CallbackPage { callbacks: List<CallbackRow>, next: Text? }
 CallbackPage is Json { writes_null = true }
@@ -133,14 +137,24 @@ CallbackPage is Json { writes_null = true }
 // Lists who is to call whom, in order of time.
 fn list_callbacks(caller: Staff<Text>, request: Request, query: CallbackQuery) -> CallbackPage {
   period = half_hour.period(query.from, query.to)
-  database.read(request, state => {
+  page = database.read(request, state => {
     rows = state.appointments.all_by(it => it.start).from(period.from).before(period.to)
-    page = rows.page(query.cursor, limits.page_size, ((claimant, subject), row) => {
-      Slot { start, agent } = try row.slot
-      if query.agent is some(wanted) and wanted != agent { return none }
-      CallbackRow { start, agent, claimant, subject, phone: access.any_phone(caller, row) }
+    rows.page(query.cursor, limits.page_size, (issue, row) => {
+      slot = try row.slot
+      if query.agent is some(wanted) and wanted != slot.agent { return none }
+      callback_row(issue, slot, access.any_phone(caller, row))
     })
-
-    CallbackPage { callbacks: page.items, next: page.next }
   })
+
+  with_names(page)
+}
+
+fn callback_row(issue: Issue, slot: Slot, phone: Str) -> CallbackRow {
+  CallbackRow { start: slot.start, agent: slot.agent, claimant: issue.0, subject: issue.1, phone }
+}
+
+fn with_names(page: Page<CallbackRow>) -> CallbackPage {
+  accounts = database.members()
+  rows = page.items.map(row => CallbackRow { ..row, name: views.name_of(accounts, row.claimant) })
+  CallbackPage { callbacks: rows, next: page.next }
 }

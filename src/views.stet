@@ -1,10 +1,15 @@
 // The parts of replies that several routes share.
 import json { Json }
+import server/members { Members }
 import ./erlang
 import ./half_hour { HalfHour }
 import ./office { Office }
 
 pub fn to_tenths(number: F64) -> F64 { (number * 10.0).round() / 10.0 }
+
+// Returns none for a closed account, whose rows outlast it by a moment. In a read, get `accounts`
+// after the rows, so that none of the rows is newer.
+pub fn name_of(accounts: Members, id: Str) -> Text? { accounts.get(id)?.name }
 
 // What callers to the line can expect. An overloaded line has no mean wait, since its queue keeps
 // growing.
