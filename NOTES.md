@@ -1,7 +1,9 @@
 # Notes
 
 ## Open questions
-None.
+- Should someone who joined under an email address be linkable? The service can't confirm an address,
+  so a stranger could take an agent's and be shown claimants' numbers. For now such a name gets 404,
+  as it does when appointing a supervisor, so agents should join under a plain name.
 
 ## Rules that must always hold
 1. A new callback never takes the phone line below the staff that it needs. That includes one that

@@ -44,3 +44,11 @@ test "a booking needs a known subject, a half hour that hasn't begun, and a free
   book_at(edit state, "ann", "forms", "10:00", now: "09:59")
   expect book_at(edit state, "ann", "payment", "10:00") fails :clash
 }
+
+test "closing an account removes its link, and no other" {
+  var state = State {}, tx = saved_state.fake_tx("alan", moment("08:00"))
+  state.agent_accounts.put("al", "alan")
+  state.agent_accounts.put("bea", "beatrice")
+  remove_claimant(edit state, edit tx, "alan")
+  expect state.agent_accounts.all().keys() == ["bea"]
+}

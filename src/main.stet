@@ -13,6 +13,7 @@ import server/saved_state
 import ./absence_routes
 import ./access
 import ./accounts
+import ./agent_routes
 import ./appointment_routes
 import ./forecast_routes
 import ./privacy
@@ -49,6 +50,7 @@ fn add_routes(edit router: http.Router<Text>) {
   staff_routes.add_routes(edit router)
   absence_routes.add_routes(edit router)
   appointment_routes.add_routes(edit router)
+  agent_routes.add_routes(edit router)
   router.health("/healthz", () => true)
 }
 

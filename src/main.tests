@@ -844,6 +844,55 @@ test "a closed account's row has no name while it lingers" with scenarios {
   })
 }
 
+// ## Agents' accounts
+
+fn link(boss: TestClient, agent: Str, name: Str) -> Reply {
+  boss.put("/agent-accounts/{agent}", json.object().put("name", name).finish())
+}
+
+fn links(boss: TestClient) -> List<Text> {
+  rows(boss.get("/agent-accounts"), "accounts", "agent name")
+}
+
+// Returns a refusal's status and code.
+fn refusal(reply: Reply) -> Text { "{reply.status()} {reply.text_at("error")}" }
+
+test "a supervisor links each agent to one account, and each account to one agent" with scenarios {
+  with_server(() => {
+    (boss, alan, _) = (open_office(), sign_up("alan"), sign_up("ann"))
+    expect link(alan, "al", "alan").status() == 403
+    expect link(boss, "nobody", "alan").status() == 404
+      and link(boss, "al", "nobody").status() == 404
+    for _ in 0..2 { expect link(boss, "al", "alan").status() == 204 }
+
+    expect refusal(link(boss, "bea", "alan")) == "409 already_linked"
+    expect links(boss) == ["al alan"]
+
+    expect link(boss, "al", "ann").status() == 204 and link(boss, "bea", "alan").status() == 204
+    expect links(boss) == ["al ann", "bea alan"]
+    expect boss.delete("/agent-accounts/nobody").status() == 404
+    for _ in 0..2 { expect boss.delete("/agent-accounts/al").status() == 204 }
+
+    expect links(boss) == ["bea alan"]
+    close_account("alan", alan)
+    expect links(boss) == []
+
+    // Anyone could have typed this address, and nothing here confirms it.
+    _ = sign_up("al@example.org")
+    expect link(boss, "al", "al@example.org").status() == 404
+  })
+}
+
+test "of two links to one account at the same time, one is refused" with scenarios {
+  with_server(() => {
+    (boss, _) = (open_office(), sign_up("alan"))
+    replies =
+      simulate(only: [], () => tasks.map_index(2, i => link(boss, ["al", "bea"][i], "alan")))
+    refused = replies.filter(reply => reply.status() != 204)
+    expect refused.map(refusal) == ["409 already_linked"] and links(boss).size == 1
+  })
+}
+
 // ## Privacy
 
 // Bo has a callback of his own, so that he can try every route.
@@ -922,6 +971,7 @@ fn set_up_customer(name: Str) -> Customer {
       "/absences/*",
       "/rebalance",
       "/waiting",
+      "/agent-accounts/*",
     ],
     leavers: [(spare, spare.new_request("POST", "/logout", ""))],
   }

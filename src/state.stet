@@ -2,6 +2,7 @@
 import server/saved_state { Tx }
 import server/store
 import ./access
+import ./agent_account { AgentAccounts }
 import ./appointment { Appointment, Appointments, Issue, Slot }
 import ./audit
 import ./half_hour { HalfHour }
@@ -12,6 +13,7 @@ pub type State {
   pub appointments: Appointments = store.Table(),
   // How often the office has moved each claimant. It outlasts their appointments.
   pub claimant_moves: store.Table<Text, Size> = store.Table(),
+  pub agent_accounts: AgentAccounts = store.Table(),
 }
 
 pub State is store.Tables
@@ -65,6 +67,12 @@ pub fn State.half_hours_with_callbacks(self, from: HalfHour) -> List<HalfHour> {
 
 pub fn State.times_moved(self, claimant: Str) -> Size { @claimant_moves.get(claimant) else 0 }
 
+// Returns the agent whom this account is linked to.
+pub fn State.agent_of(self, account: Str) -> Text? {
+  (agent, _) = try @agent_accounts.find(it => it.account, account)
+  agent
+}
+
 pub fn State.callbacks_of(self, agent: Str, from: HalfHour) -> List<(Issue, Appointment)> {
   @appointments.all_by(it => it.agent).under(agent).from((agent, from)).to_list()
 }
@@ -74,11 +82,17 @@ pub State is saved_state.Stored {
 
   fn rules(before: State, after: State, edit tx: Tx) {
     // A new table won't compile until it's listed here.
-    State { office, appointments, claimant_moves } = after
+    State { office, appointments, claimant_moves, agent_accounts } = after
 
     by_supervisor = access.is_by_supervisor(tx)
     is_same_office = office.is_same_as(before.office)
     tx.guard_rule("only a supervisor changes the office's data", by_supervisor or is_same_office)
+
+    are_links_allowed = agent_accounts.all_changes(before.agent_accounts, (_, was, now) => {
+      by_supervisor or (now is none and was == tx.user_id and access.has_left(tx, tx.user_id))
+    })
+
+    tx.guard_rule("only a supervisor links or unlinks an account that's open", are_links_allowed)
 
     only_by_holder = appointments.all_changes(before.appointments, (issue, old_row, new_row) => {
       if issue.0 == tx.user_id {

@@ -22,6 +22,19 @@ test "only a supervisor changes the office's data" {
     == "only a supervisor changes the office's data"
 }
 
+test "only a supervisor links or unlinks an account that's open" {
+  rule = "only a supervisor links or unlinks an account that's open"
+  var linked = State {}
+  linked.agent_accounts.put("al", "alan")
+  expect broken_rule(linked, "sue", 1, state => state.agent_accounts.put("al", "ann")) == ""
+  expect broken_rule(linked, "ann", 0, state => state.agent_accounts.put("bea", "ann")) == rule
+  expect broken_rule(linked, "alan", 0, state => state.agent_accounts.put("al", "ann")) == rule
+  expect broken_rule(linked, "ann", 0, state => state.agent_accounts.clear()) == rule
+
+  // `broken_rule` has no members, so Alan has left.
+  expect broken_rule(linked, "alan", 0, state => state.agent_accounts.clear()) == ""
+}
+
 fn put(edit state: State, claimant: Str, start: Str, agent: Str) {
   state.appointments.put((claimant, "forms"), Appointment {
     phone: Private(claimant, "555 0100"),
