@@ -4,6 +4,7 @@ import server/http { SignedIn, Staff }
 import server/private_rows
 import server/saved_state { Tx }
 import ./appointment { Appointment }
+import ./state { State }
 
 pub const claimant_role = 0
 pub const supervisor_role = 1
@@ -18,11 +19,26 @@ pub fn require_admin(caller: Staff<Text>) {
   if caller.role < admin_role { fail error.forbidden(code: "admin_only") }
 }
 
+// Returns the agent whom the caller's account is linked to.
+pub fn require_agent(state: State, caller: SignedIn<Text>) -> Text {
+  state.agent_of(caller.id) else fail error.forbidden()
+}
+
 // Returns none for someone else's appointment.
 pub fn own_phone(caller: SignedIn<Text>, appointment: Appointment) -> Text? {
   claim if result is not none { appointment.phone.owner == caller.id }
 
   appointment.phone.read(private_rows.read_as(caller.id))
+}
+
+// Returns none unless the caller is the agent who has this callback.
+pub fn phone_to_ring(state: State, caller: SignedIn<Text>, appointment: Appointment) -> Text? {
+  claim if result is not none {
+    appointment.slot is some(slot) and state.agent_accounts.row(slot.agent) == caller.id
+  }
+
+  if state.agent_accounts.get(try appointment.slot?.agent) != caller.id { return none }
+  appointment.phone.read(private_rows.read_as(appointment.phone.owner))
 }
 
 pub fn any_phone(_: Staff<Text>, appointment: Appointment) -> Text {

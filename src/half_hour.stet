@@ -104,3 +104,6 @@ pub fn Period.half_hours(self) -> List<HalfHour> {
 pub data PeriodQuery is http.Query { from: HalfHour, to: HalfHour }
 
 pub fn PeriodQuery.checked(self) -> Period { period(@from, @to) }
+
+// The same, for a list that comes in pages.
+pub data PagedPeriod is http.Query { from: HalfHour, to: HalfHour, cursor: Text = "" }

@@ -21,8 +21,12 @@ import ./staff_routes
 import ./state { database }
 import ./subject_routes
 
-// A phone number can only be read for its owner or for a supervisor.
-claim never uses private_rows.read_as except [access.own_phone, access.any_phone]
+// A phone number can only be read for its owner, the agent who is to ring it, or a supervisor.
+claim never uses private_rows.read_as except [
+  access.own_phone,
+  access.phone_to_ring,
+  access.any_phone,
+]
 
 const claimants_routes: List<Text> = [
   "GET /healthz",
@@ -38,10 +42,14 @@ const claimants_routes: List<Text> = [
   "DELETE /appointments/:subject",
 ]
 
+// Any account can reach these, so each handler asks access.stet whether the caller is an agent.
+const agents_routes: List<Text> = ["GET /my-callbacks"]
+
 fn add_routes(edit router: http.Router<Text>) {
-  // Every other route is for supervisors. Before you add one here, see that privacy.stet covers it.
+  // Every other route is for supervisors.
+  // Before you add a claimant's, see that privacy.stet covers it.
   claim before http.Router.adds(_, route, _) {
-    route.entry is :staff or claimants_routes.has(route.text)
+    route.entry is :staff or claimants_routes.has(route.text) or agents_routes.has(route.text)
   }
 
   accounts.add_routes(edit router)

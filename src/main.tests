@@ -893,6 +893,58 @@ test "of two links to one account at the same time, one is refused" with scenari
   })
 }
 
+fn link_alan(boss: TestClient) -> TestClient {
+  alan = sign_up("alan")
+  expect link(boss, "al", "alan").status() == 204
+  alan
+}
+
+const all_monday = "from=2027-03-01&to=2027-03-02"
+
+fn own_callbacks(agent: TestClient) -> List<Text> {
+  rows(agent.get("/my-callbacks?{all_monday}"), "callbacks", "start name")
+}
+
+test "an agent's list has their own rows of the supervisors' list" with scenarios {
+  with_server(() => {
+    Monday { boss, ann, .. } = open_monday()
+    alan = link_alan(boss)
+    own = alan.get("/my-callbacks?{all_monday}&agent=bea")
+    expect rows(own, "callbacks", "name phone") == ["ann 555 0100", "cat 555 0100"]
+    expect own.body == boss.get("/callbacks?{all_monday}&agent=al").body
+    for (from, to, name) in [("10:00", "10:30", "ann"), ("10:30", "11:00", "cat")] {
+      expect rows(alan.get("/my-callbacks?{monday(from, to)}"), "callbacks", "name") == [name]
+    }
+
+    expect refusal(alan.get("/my-callbacks?{monday("11:00", "10:00")}")) == "400 bad_period"
+    expect alan.get("/callbacks?{all_monday}").status() == 403
+    for other in [ann, boss] {
+      expect other.get("/my-callbacks?{all_monday}").status() == 403
+      expect other.get("/my-callbacks").status() == 403
+    }
+  })
+}
+
+test "an account loses the list with its link, and whoever takes its name doesn't get it"
+    with scenarios {
+  way = each("unlinked", "replaced", "closed")
+  with_server(() => {
+    Monday { boss, .. } = open_monday()
+    var alan = link_alan(boss)
+    expect own_callbacks(alan) == ["10:00 ann", "10:30 cat"]
+    match way {
+      "unlinked" => expect boss.delete("/agent-accounts/al").status() == 204
+      "replaced" => expect link(boss, "al", "bob").status() == 204
+      else => {
+        close_account("alan", alan)
+        alan = sign_up("alan")
+      }
+    }
+
+    expect alan.get("/my-callbacks?{all_monday}").status() == 403
+  })
+}
+
 // ## Privacy
 
 // Bo has a callback of his own, so that he can try every route.
@@ -955,6 +1007,9 @@ fn set_up_customer(name: Str) -> Customer {
   expect upload_count(boss, "2027-02-23T{start}", 10).status() == 200
   expect boss.post("/rebalance?{tuesday(start, end)}", "").status() == 200
   expect upload_count(boss, "2027-02-23T{start}", 1).status() == 200
+
+  // The admin is Al too, so that the agents' routes have a caller.
+  expect link(boss, "al", "boss").status() == 204
   Customer {
     people: [claimant],
     staff: [boss],
@@ -972,6 +1027,7 @@ fn set_up_customer(name: Str) -> Customer {
       "/rebalance",
       "/waiting",
       "/agent-accounts/*",
+      "/my-callbacks",
     ],
     leavers: [(spare, spare.new_request("POST", "/logout", ""))],
   }

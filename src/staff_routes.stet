@@ -1,13 +1,13 @@
 // The skills and shifts that supervisors upload, and the plan that follows.
 import error
 import json { Json }
-import server/http { Request, Response, Staff }
+import server/http { Request, Response, SignedIn, Staff }
 import server/store { Page }
 import server/verbs { Verbs }
 import ./access
 import ./appointment { Issue, Slot }
 import ./diary
-import ./half_hour { HalfHour, Period, PeriodQuery }
+import ./half_hour { HalfHour, PagedPeriod, Period, PeriodQuery }
 import ./limits
 import ./office { Name, Office, Shift }
 import ./office_change
@@ -18,6 +18,7 @@ pub fn add_routes(edit router: http.Router<Text>) {
   router.read("GET /agents", list_agents)
   router.read("GET /plan", show_plan)
   router.read("GET /callbacks", list_callbacks)
+  router.read("GET /my-callbacks", list_own_callbacks)
   router.with(limits.office_changes, group => {
     group.write("POST /agents", save_agents)
     group.write("PUT /shifts", set_shifts)
@@ -147,6 +148,34 @@ fn list_callbacks(caller: Staff<Text>, request: Request, query: CallbackQuery) -
   })
 
   with_names(page)
+}
+
+// The query is read late, so that other accounts get 403 whatever they send.
+fn list_own_callbacks(
+  caller: SignedIn<Text>,
+  request: Request,
+  later: http.Later<PagedPeriod>,
+) -> CallbackPage {
+  _ = access.require_agent(database.state(), caller)
+  query = later.read()
+  period = half_hour.period(query.from, query.to)
+  with_names(database.read(request, state => own_callbacks(state, caller, period, query.cursor)))
+}
+
+fn own_callbacks(
+  state: State,
+  caller: SignedIn<Text>,
+  period: Period,
+  cursor: Str,
+) -> Page<CallbackRow> {
+  agent = access.require_agent(state, caller)
+  own = state.appointments.all_by(it => it.agent).under(agent)
+  own.from((agent, period.from))
+    .before((agent, period.to))
+    .page(cursor, limits.page_size, (issue, row) => {
+      phone = access.phone_to_ring(state, caller, row) else panic("the index has only this agent's")
+      callback_row(issue, try row.slot, phone)
+    })
 }
 
 fn callback_row(issue: Issue, slot: Slot, phone: Str) -> CallbackRow {
