@@ -24,6 +24,21 @@ pub fn require_agent(state: State, caller: SignedIn<Text>) -> Text {
   state.agent_of(caller.id) else fail error.forbidden()
 }
 
+// Someone who may record outcomes.
+pub type Recorder = supervisor | agent(Text)
+
+pub fn require_recorder(state: State, account: Str, role: Int) -> Recorder {
+  if role >= supervisor_role { return :supervisor }
+  :agent(state.agent_of(account) else fail error.forbidden())
+}
+
+pub fn Recorder.may_record_for(self, agent: Str) -> Bool {
+  match self {
+    :supervisor => true
+    :agent(own) => own == agent
+  }
+}
+
 // Returns none for someone else's appointment.
 pub fn own_phone(caller: SignedIn<Text>, appointment: Appointment) -> Text? {
   claim if result is not none { appointment.phone.owner == caller.id }

@@ -20,16 +20,17 @@ pub data Slot { start: HalfHour, agent: Text }
 pub data Appointment {
   phone: Private<Text>,
   booked_at: Moment,
-  slot: Slot? = none,            // none while it's waiting for a time
+  slot: Slot? = none,            // none while it's waiting for a time, and once it has ended
   moved_from: HalfHour? = none,  // the last time that the office took, until its holder picks one
   moves: Size = 0,               // how often the office has moved it
-}
+  ended_at: HalfHour? = none,    // the start of the call whose outcome ended it
+} where ended_at is none or slot is none
 
 pub fn Appointment.start(self) -> HalfHour? { @slot?.start }
 
-// An appointment is held until its half hour is over.
+// An appointment is held until its half hour is over, or an outcome ends it.
 pub fn Appointment.is_held(self, now: HalfHour) -> Bool {
-  if @start() is some(start) { start >= now } else { true }
+  if @start() is some(start) { start >= now } else { @ended_at is none }
 }
 
 // It's still the booking that `earlier` was, and none of its moves has been forgotten.
@@ -49,7 +50,10 @@ pub data AppointmentIndexes {
 pub AppointmentIndexes is store.Indexes<Issue, Appointment> {
   fn add_keys(edit self, issue: Issue, appointment: Appointment) {
     Slot { start, agent } = appointment.slot else {
-      if appointment.moved_from is some(lost) { @waiting.add(lost) }
+      if appointment.ended_at is none and appointment.moved_from is some(lost) {
+        @waiting.add(lost)
+      }
+
       return
     }
 

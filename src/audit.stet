@@ -1,8 +1,10 @@
-// Judges a change's moves from the saved data before and after it, whichever route made them. It's
-// a second opinion on shortage, triage and moves, so it doesn't call their searches.
+// Judges a change's moves and outcomes from the saved data before and after it, whichever route
+// made them. It's a second opinion on shortage, triage, moves and recording, so it doesn't call
+// their searches.
 import ./appointment { Appointment, Issue }
 import ./diary
 import ./half_hour { HalfHour }
+import ./outcome { Outcome }
 import ./sheet { Callback }
 import ./state { State }
 import ./triage { Candidate }
@@ -105,5 +107,40 @@ fn standing(
     moves: was.moves,
     claimant_moves: before.times_moved(claimant) + (new_moves.get(claimant) else 0),
     booked_at: was.booked_at,
+  }
+}
+
+// ## Outcomes
+
+// Returns the outcome that the change gave to the callback which `was` had.
+pub fn new_outcome(before: State, after: State, issue: Issue, was: Appointment) -> Outcome? {
+  start = try was.start()
+  if before.outcome_of(issue, start) is none { after.outcome_of(issue, start) } else { none }
+}
+
+// Returns true if each new outcome has had its effect on its appointment, and no other appointment
+// has changed as only an outcome may change it.
+pub fn are_outcomes_followed(before: State, after: State) -> Bool {
+  are_off_the_list = after.outcomes.all_changes(before.outcomes, (call, _, new_row) => {
+    (claimant, subject, start) = call
+    new_row is none
+      or (after.appointments.get((claimant, subject)) is some(row) and row.start() != start)
+  })
+
+  are_off_the_list
+    and after.appointments.all_changes(before.appointments, (issue, old_row, new_row) => {
+      row = new_row else return true
+      if old_row is some(was) and new_outcome(before, after, issue, was) is some(outcome) {
+        return follows(outcome, was, row)
+      }
+
+      // Any change to one that has ended has to be a new booking.
+      row.ended_at is none
+    })
+}
+
+fn follows(outcome: Outcome, was: Appointment, now: Appointment) -> Bool {
+  match outcome {
+    :reached => now == Appointment { ..was, slot: none, ended_at: was.start() }
   }
 }

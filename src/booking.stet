@@ -114,7 +114,7 @@ pub fn reschedule(edit state: State, issue: Issue, start: HalfHour, now: HalfHou
   if held.start() is some(freed) { moves.place_waiting(edit state, [freed], now) }
 }
 
-// This also removes one that's past.
+// This also removes one that's past, or has ended.
 pub fn cancel(edit state: State, issue: Issue, now: HalfHour) {
   claim diary.spares_the_line(old state, state)
   claim if (old state).appointments.row(issue) is none {
@@ -131,11 +131,12 @@ pub fn cancel(edit state: State, issue: Issue, now: HalfHour) {
 // Deletes what's kept about someone who has closed their account. The library calls it as them.
 pub fn remove_claimant(edit state: State, edit tx: Tx, _member_id: Str) {
   // A new table won't compile until it's listed here.
-  State { office: _, appointments: _, claimant_moves: _, agent_accounts: _ } = state
+  State { office: _, appointments: _, claimant_moves: _, agent_accounts: _, outcomes: _ } = state
   if tx.members.get(tx.user_id) is not none { panic("the account is removed before its rows") }
 
   if state.agent_of(tx.user_id) is some(agent) { state.agent_accounts.remove(agent) }
   state.claimant_moves.remove(tx.user_id)
+  _ = state.outcomes.remove_range(:under(tx.user_id))
   removed = state.appointments.remove_range(:under(tx.user_id))
   freed = removed.filter_map(((_, row)) => row.start())
   moves.place_waiting(edit state, freed, state.office.half_hour_at(tx.now))

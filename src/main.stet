@@ -16,6 +16,7 @@ import ./accounts
 import ./agent_routes
 import ./appointment_routes
 import ./forecast_routes
+import ./outcome_routes
 import ./privacy
 import ./staff_routes
 import ./state { database }
@@ -43,7 +44,7 @@ const claimants_routes: List<Text> = [
 ]
 
 // Any account can reach these, so each handler asks access.stet whether the caller is an agent.
-const agents_routes: List<Text> = ["GET /my-callbacks"]
+const agents_routes: List<Text> = ["GET /my-callbacks", "POST /outcomes"]
 
 fn add_routes(edit router: http.Router<Text>) {
   // Every other route is for supervisors.
@@ -59,6 +60,7 @@ fn add_routes(edit router: http.Router<Text>) {
   absence_routes.add_routes(edit router)
   appointment_routes.add_routes(edit router)
   agent_routes.add_routes(edit router)
+  outcome_routes.add_routes(edit router)
   router.health("/healthz", () => true)
 }
 

@@ -945,6 +945,150 @@ test "an account loses the list with its link, and whoever takes its name doesn'
   })
 }
 
+// ## Outcomes
+
+// Alan is linked to Al. The ids are those that the lists give as `claimant`.
+data Calls {
+  boss: TestClient,
+  alan: TestClient,
+  ann: TestClient,
+  bob: TestClient,
+  cat: TestClient,
+  ids: Map<Text, Text>,
+}
+
+// It's 09:10 when this returns.
+fn open_calls() -> Calls {
+  Monday { boss, ann, bob, cat } = open_monday()
+  listed = boss.get("/callbacks?{all_monday}")
+  ids = Map.of([0, 1, 2], row => {
+    (listed.text_at("callbacks.{row}.name"), listed.text_at("callbacks.{row}.claimant"))
+  })
+
+  Calls { boss, alan: link_alan(boss), ann, bob, cat, ids }
+}
+
+fn post_outcome(by: TestClient, claimant: Str, subject: Str, start: Str, outcome: Str) -> Reply {
+  form = json.object().put("claimant", claimant).put("subject", subject).put("start", start)
+  by.post("/outcomes", form.put("outcome", outcome).finish())
+}
+
+// Records an outcome on Monday, for the subject that this claimant booked.
+fn Calls.record_as(self, by: TestClient, name: Str, start: Str, outcome: Str) -> Reply {
+  subject = if name == "bob" { "address" } else { "payment" }
+  post_outcome(by, @ids[name], subject, "2027-03-01T{start}", outcome)
+}
+
+fn Calls.record(self, name: Str, start: Str, outcome: Str) -> Reply {
+  @record_as(@alan, name, start, outcome)
+}
+
+fn Calls.outcomes(self) -> List<Text> {
+  rows(@boss.get("/outcomes?{all_monday}"), "outcomes", "start agent name subject outcome")
+}
+
+test "an agent records only their own calls, once they have begun" with scenarios {
+  with_server(() => {
+    calls = open_calls()
+    expect calls.record_as(calls.ann, "ann", "10:00", "reached").status() == 403
+    expect calls.ann.post("/outcomes", "\{}").status() == 403
+    expect calls.alan.get("/outcomes?{all_monday}").status() == 403
+
+    // Bob's call is hidden before it begins, while it runs and once it has an outcome.
+    missing = calls.record("ann", "14:00", "reached")
+    expect refusal(missing) == "404 no_callback"
+    expect calls.record("bob", "10:00", "reached").body == missing.body
+    wait(1h)
+    expect calls.record("bob", "10:00", "reached").body == missing.body
+    expect calls.record("ann", "14:00", "reached").body == missing.body
+    expect calls.record_as(calls.boss, "bob", "10:00", "reached").status() == 204
+    expect calls.record("bob", "10:00", "reached").body == missing.body
+    for claimant in ["", "ann", "x".repeat(60_000)] {
+      expect post_outcome(calls.alan, claimant, "payment", "2027-03-01T10:00", "reached").body
+        == missing.body
+    }
+
+    expect refusal(calls.record("cat", "10:30", "reached")) == "409 too_early"
+    expect calls.record("ann", "10:00", "busy").status() == 400
+    expect calls.outcomes() == ["10:00 bea bob address reached"]
+  })
+}
+
+test "an account that has lost its link can't even repeat an outcome" with scenarios {
+  with_server(() => {
+    calls = open_calls()
+    wait(1h)
+    keyed = calls.alan.with_header("idempotency-key", "first-call")
+    expect calls.record_as(keyed, "ann", "10:00", "reached").status() == 204
+    expect calls.boss.delete("/agent-accounts/al").status() == 204
+    expect calls.record_as(keyed, "ann", "10:00", "reached").status() == 403
+  })
+}
+
+test "someone who was reached is done, and the outcome lasts until they leave" with scenarios {
+  with_server(() => {
+    calls = open_calls()
+    Calls { boss, ann, .. } = calls
+    wait(1h)
+    for _ in 0..2 {
+      expect calls.record("ann", "10:00", "reached").status() == 204
+    }
+
+    expect appointments_of(ann) == ["done 10:00 null 0"]
+    expect boss.get("/plan?{monday("10:00", "10:30")}").int_at("half_hours.0.callbacks") == 1
+    expect own_callbacks(calls.alan) == ["10:30 cat"]
+
+    wait(1h)
+    expect moves_in(report_al_sick(boss, "10:00", "11:00")) == ["payment 10:30 12:30 120"]
+    expect refusal(calls.record("cat", "10:30", "reached")) == "404 no_callback"
+    expect book_at(ann, "payment", "2027-03-01T15:00").status() == 201
+    expect calls.outcomes() == ["10:00 al ann payment reached"]
+    expect ann.delete("/appointments/payment").status() == 204
+    expect calls.record("ann", "10:00", "reached").status() == 204
+    expect calls.outcomes() == ["10:00 al ann payment reached"]
+    close_account("ann", ann)
+    expect becomes_true(1m, () => calls.outcomes() == [])
+  })
+}
+
+fn pick(claimant: TestClient, start: Str) -> Reply {
+  claimant.patch("/appointments/payment", json.object().put("start", "2027-03-01T{start}").finish())
+}
+
+test "one that was moved and is then done isn't waiting, and can only be deleted" with scenarios {
+  with_server(() => {
+    calls = open_calls()
+    Calls { boss, cat, .. } = calls
+    expect moves_in(report_al_sick(boss, "10:30", "11:00")) == ["payment 10:30 11:00 30"]
+    wait(2h)
+    expect calls.record("cat", "11:00", "reached").status() == 204
+    expect staff_monday(boss, ["al", "bea"]).body == `{"moves":[],"waiting":0,"half_hours":[]}`
+    expect refusal(pick(cat, "15:00")) == "404 no_appointment"
+    expect appointments_of(cat) == ["done 11:00 10:30 1"]
+    expect cat.delete("/appointments/payment").status() == 204 and appointments_of(cat) == []
+  })
+}
+
+fn learn_both(boss: TestClient, agent: Str) {
+  skills = `{"agents":[{"agent":"AGENT","skills":["payment","address"]}]}`
+  expect boss.post("/agents", skills.replace("AGENT", agent)).status() == 200
+}
+
+test "an agent whose call has an outcome is free for another in that half hour" with scenarios {
+  with_server(() => {
+    calls = open_calls()
+    Calls { boss, ann, .. } = calls
+    wait(55m)
+    learn_both(boss, "al")
+    wait(5m)
+    expect calls.record("ann", "10:00", "reached").status() == 204
+    expect moves_in(boss.put("/absences/bea?{monday("10:00", "10:30")}", "")) == []
+    expect own_callbacks(calls.alan) == ["10:00 bob", "10:30 cat"]
+    expect moves_in(report_al_sick(boss, "10:00", "10:30")) == ["address 10:00 11:30 90"]
+    expect appointments_of(ann) == ["done 10:00 null 0"]
+  })
+}
+
 // ## Privacy
 
 // Bo has a callback of his own, so that he can try every route.
@@ -991,6 +1135,24 @@ test "Bo can't tell that Ann has been moved and is waiting" with scenarios {
 
 // ## Every route
 
+// Two people are rung at 09:30, and one of the calls is left without an outcome. This isn't part of
+// a customer's set-up, since closing an account needs a session that's under ten minutes old.
+fn with_calls_running(scene: fn()) {
+  with_server(() => {
+    boss = open_office()
+    expect staff_monday(boss, ["al", "bea"]).status() == 200
+    expect upload_count(boss, "2027-02-22T09:30", 0).status() == 200
+    for name in ["dot", "flo"] {
+      expect book_at(sign_up(name), "forms", "2027-03-01T09:30").status() == 201
+    }
+
+    wait(30m)
+    id = boss.get("/callbacks?{all_monday}").text_at("callbacks.0.claimant")
+    expect post_outcome(boss, id, "forms", "2027-03-01T09:30", "reached").status() == 204
+    scene()
+  })
+}
+
 fn set_up_customer(name: Str) -> Customer {
   (boss, claimant, spare) = (open_office(), sign_up(name), log_in(name))
   expect set_policy(boss, "UTC", 80).status() == 200
@@ -1010,6 +1172,8 @@ fn set_up_customer(name: Str) -> Customer {
 
   // The admin is Al too, so that the agents' routes have a caller.
   expect link(boss, "al", "boss").status() == 204
+  rung = boss.get("/outcomes?{all_monday}").text_at("outcomes.0.claimant")
+  expect post_outcome(boss, rung, "forms", "2027-03-01T09:30", "reached").status() == 204
   Customer {
     people: [claimant],
     staff: [boss],
@@ -1028,6 +1192,7 @@ fn set_up_customer(name: Str) -> Customer {
       "/waiting",
       "/agent-accounts/*",
       "/my-callbacks",
+      "/outcomes",
     ],
     leavers: [(spare, spare.new_request("POST", "/logout", ""))],
   }
@@ -1037,12 +1202,12 @@ test "each route keeps claimants apart" with scenarios {
   set_time_limit(5m)
 
   // A half hour looks like an id to this test, but it isn't one claimant's.
-  access_test.run(with_server, set_up_customer, [
+  access_test.run(with_calls_running, set_up_customer, [
     :shared_input("PATCH /appointments/:subject", "start"),
   ])
 }
 
 test "no sequence of requests breaks a rule" (seed: request_search.Seed) with scenarios {
   set_time_limit(120s)
-  request_search.run(with_server, seed, set_up_customer)
+  request_search.run(with_calls_running, seed, set_up_customer)
 }

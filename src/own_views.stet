@@ -6,7 +6,7 @@ import ./appointment { Appointment, Issue }
 import ./half_hour { HalfHour }
 import ./state { State }
 
-pub type Status = booked | waiting | past
+pub type Status = booked | waiting | past | done
 
 pub data AppointmentView {
   subject: Text,
@@ -19,11 +19,16 @@ pub data AppointmentView {
 
 pub AppointmentView is Json { writes_null = true }
 
+fn status(row: Appointment, now: HalfHour) -> Status {
+  if row.ended_at is not none { return :done }
+  if row.slot is none { :waiting } else if row.is_held(now) { :booked } else { :past }
+}
+
 fn view(caller: SignedIn<Text>, subject: Str, row: Appointment, now: HalfHour) -> AppointmentView {
   AppointmentView {
     subject,
-    status: if row.slot is none { :waiting } else if row.is_held(now) { :booked } else { :past },
-    start: row.start(),
+    status: status(row, now),
+    start: row.start() else row.ended_at,
     phone: access.own_phone(caller, row) else panic("an appointment is kept under its owner"),
     moved_from: row.moved_from,
     times_moved: row.moves,

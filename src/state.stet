@@ -7,6 +7,7 @@ import ./appointment { Appointment, Appointments, Issue, Slot }
 import ./audit
 import ./half_hour { HalfHour }
 import ./office { Office }
+import ./outcome { Outcome, Outcomes }
 
 pub type State {
   pub office: Office = Office(),
@@ -14,6 +15,7 @@ pub type State {
   // How often the office has moved each claimant. It outlasts their appointments.
   pub claimant_moves: store.Table<Text, Size> = store.Table(),
   pub agent_accounts: AgentAccounts = store.Table(),
+  pub outcomes: Outcomes = store.Table(),
 }
 
 pub State is store.Tables
@@ -73,6 +75,10 @@ pub fn State.agent_of(self, account: Str) -> Text? {
   agent
 }
 
+pub fn State.outcome_of(self, issue: Issue, start: HalfHour) -> Outcome? {
+  @outcomes.get((issue.0, issue.1, start))?.outcome
+}
+
 pub fn State.callbacks_of(self, agent: Str, from: HalfHour) -> List<(Issue, Appointment)> {
   @appointments.all_by(it => it.agent).under(agent).from((agent, from)).to_list()
 }
@@ -82,7 +88,7 @@ pub State is saved_state.Stored {
 
   fn rules(before: State, after: State, edit tx: Tx) {
     // A new table won't compile until it's listed here.
-    State { office, appointments, claimant_moves, agent_accounts } = after
+    State { office, appointments, claimant_moves, agent_accounts, outcomes } = after
 
     by_supervisor = access.is_by_supervisor(tx)
     is_same_office = office.is_same_as(before.office)
@@ -126,11 +132,38 @@ pub State is saved_state.Stored {
 
     are_proper = appointments.all_changes(before.appointments, (issue, old_row, new_row) => {
       (some(was), some(now)) = (old_row, new_row) else return true
-      (issue.0 == tx.user_id and is_same_office and is_picked_by_holder(was, now))
+      audit.new_outcome(before, after, issue, was) is not none
+        or (issue.0 == tx.user_id and is_same_office and is_picked_by_holder(was, now))
         or keeps_time_or_is_postponed(was, now, by_supervisor)
     })
 
     tx.guard_rule("the office only postpones an appointment, and counts each move", are_proper)
+
+    are_final = outcomes.all_changes(before.outcomes, ((claimant, _, _), was, now) => {
+      was is none or (now is none and claimant == tx.user_id and access.has_left(tx, claimant))
+    })
+
+    tx.guard_rule(
+      "an outcome never changes, and lasts as long as its claimant's account",
+      are_final,
+    )
+
+    are_recorded_properly = outcomes.all_changes(
+      before.outcomes,
+      ((claimant, subject, start), _, new_row) => {
+        agent = new_row?.agent else return true
+        now = before.office.half_hour_at(tx.now)
+        before.appointments.get((claimant, subject))?.slot == Slot { start, agent }
+          and now.start_of_yesterday() <= start <= now
+          and (by_supervisor or before.agent_accounts.get(agent) == tx.user_id)
+      },
+    )
+
+    tx.guard_rule(
+      "a call's agent or a supervisor records its outcome, in time",
+      are_recorded_properly,
+    )
+    tx.guard_rule("an appointment follows its outcomes", audit.are_outcomes_followed(before, after))
 
     counts_last = claimant_moves.all_changes(before.claimant_moves, (claimant, _, _) => {
       has_left = claimant == tx.user_id and tx.members.get(claimant) is none

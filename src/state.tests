@@ -5,6 +5,7 @@ import server/private_rows { Private }
 import ./appointment { Appointment, Slot }
 import ./moves { SickCall }
 import ./office { Policy, Subject }
+import ./outcome { Recorded }
 import ./sample { at, between, moment, office_with }
 
 // Returns the name of the rule that refuses this edit, or "" if it's allowed.
@@ -234,4 +235,71 @@ test "a late sick call moves the callbacks that were missed" {
 test "a callback is moved only if one has to be, and after those that should go first" {
   expect broken_rule(with_ann(), "sue", 1, state => move_ann(edit state, "11:30", 1))
     == "a callback is moved only if one has to be, and after those that should go first"
+}
+
+// ## Outcomes
+
+// It's 08:00, and Al is ringing Ann. His account is alan, and Bea's is beatrice.
+fn ringing(start: Str = "08:00") -> State {
+  var state = office_with([("al", "forms"), ("bea", "forms")])
+  put(edit state, "ann", start, "al")
+  state.agent_accounts.put("al", "alan")
+  state.agent_accounts.put("bea", "beatrice")
+  state
+}
+
+fn add_outcome(edit state: State, outcome: Outcome, start: Str = "08:00", agent: Str = "al") {
+  state.outcomes.put(("ann", "forms", at(start)), Recorded { agent, outcome })
+}
+
+fn edit_ann(edit state: State, make_edit: fn(Appointment) -> Appointment) {
+  row = state.appointments.get(("ann", "forms")) else panic("she has one")
+  state.appointments.put(("ann", "forms"), make_edit(row))
+}
+
+fn end_ann(edit state: State) {
+  edit_ann(edit state, row => Appointment { ..row, slot: none, ended_at: row.start() })
+}
+
+fn reach_ann(edit state: State, start: Str = "08:00", agent: Str = "al") {
+  add_outcome(edit state, :reached, start, agent)
+  end_ann(edit state)
+}
+
+test "a call's agent or a supervisor records its outcome, in time" {
+  rule = "a call's agent or a supervisor records its outcome, in time"
+  expect broken_rule(ringing(), "alan", 0, state => reach_ann(edit state)) == ""
+  expect broken_rule(ringing(), "sue", 1, state => reach_ann(edit state)) == ""
+  expect broken_rule(ringing(), each("ann", "beatrice"), 0, state => reach_ann(edit state)) == rule
+  expect broken_rule(ringing(), "beatrice", 0, state => reach_ann(edit state, agent: "bea")) == rule
+  expect broken_rule(ringing(), "sue", 1, state => add_outcome(edit state, :reached, "07:30"))
+    == rule
+  expect broken_rule(ringing("08:30"), "sue", 1, state => reach_ann(edit state, "08:30")) == rule
+}
+
+test "an outcome never changes, and lasts as long as its claimant's account" {
+  rule = "an outcome never changes, and lasts as long as its claimant's account"
+  var done = ringing()
+  reach_ann(edit done)
+  expect broken_rule(done, "sue", 2, state => add_outcome(edit state, :reached, agent: "bea"))
+    == rule
+  expect broken_rule(done, "sue", 2, state => state.outcomes.clear()) == rule
+
+  // `broken_rule` has no members, so Ann has left.
+  expect broken_rule(done, "ann", 0, state => state.outcomes.clear()) == ""
+}
+
+test "an appointment follows its outcomes" {
+  rule = "an appointment follows its outcomes"
+  expect broken_rule(ringing(), "alan", 0, state => add_outcome(edit state, :reached)) == rule
+  expect rule == broken_rule(ringing(), "alan", 0, state => {
+    add_outcome(edit state, :reached)
+    move_ann(edit state, "11:00", 0)
+  })
+
+  var waiting = ringing()
+  edit_ann(edit waiting, row => Appointment { ..row, slot: none, moved_from: row.start() })
+  expect rule == broken_rule(waiting, "sue", 1, state => {
+    edit_ann(edit state, row => Appointment { ..row, ended_at: at("08:00") })
+  })
 }
