@@ -17,13 +17,19 @@ fn is_phone_number(text: Str) -> Bool {
 // One agent, for one half hour.
 pub data Slot { start: HalfHour, agent: Text }
 
+// An appointment is missed once this many of its calls have gone unanswered.
+pub const max_unanswered = 2
+
+pub type Unanswered = Int where 0 <= it <= max_unanswered
+
 pub data Appointment {
   phone: Private<Text>,
   booked_at: Moment,
   slot: Slot? = none,            // none while it's waiting for a time, and once it has ended
-  moved_from: HalfHour? = none,  // the last time that the office took, until its holder picks one
+  moved_from: HalfHour? = none,  // the last time that it lost, until its holder picks one
   moves: Size = 0,               // how often the office has moved it
-  ended_at: HalfHour? = none,    // the start of the call whose outcome ended it
+  unanswered: Unanswered = 0,
+  ended_at: HalfHour? = none,  // the start of the call whose outcome ended it
 } where ended_at is none or slot is none
 
 pub fn Appointment.start(self) -> HalfHour? { @slot?.start }

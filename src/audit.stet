@@ -134,13 +134,22 @@ pub fn are_outcomes_followed(before: State, after: State) -> Bool {
         return follows(outcome, was, row)
       }
 
-      // Any change to one that has ended has to be a new booking.
-      row.ended_at is none
+      if old_row is some(was) and was.booked_at == row.booked_at {
+        return was.ended_at is none and row.ended_at is none and row.unanswered == was.unanswered
+      }
+
+      row.ended_at is none and row.unanswered == 0  // It's a new booking.
     })
 }
 
 fn follows(outcome: Outcome, was: Appointment, now: Appointment) -> Bool {
-  match outcome {
-    :reached => now == Appointment { ..was, slot: none, ended_at: was.start() }
+  if now.start() is some(start) and was.start() is some(lost) and start < lost { return false }
+
+  ended = Appointment { ..was, slot: none, ended_at: was.start() }
+  postponed = Appointment { ..was, slot: now.slot, moved_from: was.start() }
+  now == match outcome {
+    :reached => ended
+    :no_answer if was.unanswered == 0 => Appointment { ..postponed, unanswered: 1 }
+    :no_answer => Appointment { ..ended, unanswered: 2 }
   }
 }

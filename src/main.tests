@@ -489,7 +489,7 @@ test "a sick call moves the least urgent callback, and reports the effect on wai
     expect first_start(bo) == "2027-03-02T10:00"
     expect ann.get("/appointments").json_at("appointments.0")
       == `{"subject":"forms","status":"booked","start":"2027-03-02T10:30","phone":"555 0100",`
-        + `"moved_from":"2027-03-02T10:00","times_moved":1}`
+        + `"moved_from":"2027-03-02T10:00","times_moved":1,"unanswered":0}`
 
     // Neither a repeat nor new shifts undo it, or move anyone else.
     expect boss.put("/absences/cy?{tuesday("09:00", "10:30")}", "").int_at("moves.size") == 0
@@ -1037,6 +1037,7 @@ test "someone who was reached is done, and the outcome lasts until they leave" w
     expect appointments_of(ann) == ["done 10:00 null 0"]
     expect boss.get("/plan?{monday("10:00", "10:30")}").int_at("half_hours.0.callbacks") == 1
     expect own_callbacks(calls.alan) == ["10:30 cat"]
+    expect refusal(calls.record("ann", "10:00", "no_answer")) == "409 already_recorded"
 
     wait(1h)
     expect moves_in(report_al_sick(boss, "10:00", "11:00")) == ["payment 10:30 12:30 120"]
@@ -1086,6 +1087,77 @@ test "an agent whose call has an outcome is free for another in that half hour" 
     expect own_callbacks(calls.alan) == ["10:00 bob", "10:30 cat"]
     expect moves_in(report_al_sick(boss, "10:00", "10:30")) == ["address 10:00 11:30 90"]
     expect appointments_of(ann) == ["done 10:00 null 0"]
+  })
+}
+
+fn tries_of(claimant: TestClient) -> List<Text> {
+  fields = "status start moved_from times_moved unanswered"
+  rows(claimant.get("/appointments"), "appointments", fields)
+}
+
+test "one unanswered call is tried again, and after two the appointment is missed" with scenarios {
+  with_server(() => {
+    calls = open_calls()
+    ann = calls.ann
+    wait(1h)
+    for _ in 0..2 {
+      expect calls.record("ann", "10:00", "no_answer").status() == 204
+    }
+
+    expect tries_of(ann) == ["booked 11:30 10:00 0 1"]
+    expect refusal(book_at(ann, "payment", "2027-03-01T15:00")) == "409 already_booked"
+    expect pick(ann, "14:00").int_at("unanswered") == 1
+
+    wait(3h + 55m)
+    expect calls.record("ann", "14:00", "no_answer").status() == 204
+    expect tries_of(ann) == ["missed 14:00 null 0 2"]
+    expect refusal(pick(ann, "15:00")) == "404 no_appointment"
+    expect book_at(ann, "payment", "2027-03-01T15:00").int_at("unanswered") == 0
+    expect calls.outcomes() == ["10:00 al ann payment no_answer", "14:00 al ann payment no_answer"]
+  })
+}
+
+test "a retry that ends either way stays ended through a sick call" with scenarios {
+  (outcome, expected) =
+    each(("reached", "done 11:30 10:00 0 1"), ("no_answer", "missed 11:30 10:00 0 2"))
+  with_server(() => {
+    calls = open_calls()
+    wait(1h)
+    expect calls.record("ann", "10:00", "no_answer").status() == 204
+    wait(2h)
+    expect calls.record("ann", "11:30", outcome).status() == 204
+    expect rows(report_al_sick(calls.boss, "09:00", "17:00"), "moves", "name") == ["cat"]
+    expect rows(calls.boss.get("/waiting"), "waiting", "name") == ["cat"]
+    expect tries_of(calls.ann) == [expected]
+  })
+}
+
+test "a late sick call moves a retry that has no outcome, and keeps its count" with scenarios {
+  with_server(() => {
+    calls = open_calls()
+    wait(1h)
+    expect calls.record("ann", "10:00", "no_answer").status() == 204
+    expect moves_in(report_al_sick(calls.boss, "10:00", "10:30")) == []
+    wait(2h)
+    expect tries_of(calls.ann) == ["past 11:30 10:00 0 1"]
+    expect moves_in(report_al_sick(calls.boss, "11:30", "12:00")) == ["payment 11:30 13:30 120"]
+    expect tries_of(calls.ann) == ["booked 13:30 11:30 1 1"]
+  })
+}
+
+test "an outcome can be recorded until the end of the next day, and repeated after" with scenarios {
+  with_server(() => {
+    calls = open_calls()
+    wait(day + 14h + 40m)  // It's Tuesday at 23:50.
+    expect calls.record("ann", "10:00", "no_answer").status() == 204
+    expect tries_of(calls.ann) == ["waiting null 10:00 0 1"]
+    wait(20m)
+    expect calls.record("ann", "10:00", "no_answer").status() == 204
+    expect refusal(calls.record("ann", "10:00", "reached")) == "409 already_recorded"
+    expect tries_of(calls.ann) == ["waiting null 10:00 0 1"]
+    expect refusal(calls.record("cat", "10:30", "no_answer")) == "409 too_late"
+    expect refusal(calls.record("bob", "10:00", "no_answer")) == "404 no_callback"
+    expect tries_of(calls.cat) == ["past 10:30 null 0 0"]
   })
 }
 

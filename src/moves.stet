@@ -20,6 +20,13 @@ pub fn rebalance(edit state: State, starts: [HalfHour], now: HalfHour) {
     if start >= now { relieve(edit state, start, now) }
   }
 
+  place_all_waiting(edit state, now)
+}
+
+pub fn place_all_waiting(edit state: State, now: HalfHour) {
+  claim spares_the_line(old state, state)
+  claim keeps_records(old state, state)
+
   place_waiting(edit state, state.office.rosters.all().from(now).keys(), now)
 }
 

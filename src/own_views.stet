@@ -2,11 +2,11 @@
 import json { Json }
 import server/http { SignedIn }
 import ./access
-import ./appointment { Appointment, Issue }
+import ./appointment { Appointment, Issue, max_unanswered }
 import ./half_hour { HalfHour }
 import ./state { State }
 
-pub type Status = booked | waiting | past | done
+pub type Status = booked | waiting | past | done | missed
 
 pub data AppointmentView {
   subject: Text,
@@ -15,12 +15,16 @@ pub data AppointmentView {
   phone: Text,
   moved_from: HalfHour?,
   times_moved: Int,
+  unanswered: Int,
 }
 
 pub AppointmentView is Json { writes_null = true }
 
 fn status(row: Appointment, now: HalfHour) -> Status {
-  if row.ended_at is not none { return :done }
+  if row.ended_at is not none {
+    return if row.unanswered == max_unanswered { :missed } else { :done }
+  }
+
   if row.slot is none { :waiting } else if row.is_held(now) { :booked } else { :past }
 }
 
@@ -32,6 +36,7 @@ fn view(caller: SignedIn<Text>, subject: Str, row: Appointment, now: HalfHour) -
     phone: access.own_phone(caller, row) else panic("an appointment is kept under its owner"),
     moved_from: row.moved_from,
     times_moved: row.moves,
+    unanswered: row.unanswered,
   }
 }
 

@@ -1,7 +1,8 @@
 // Records how a call went, and what follows from that for its appointment.
 import ./access { Recorder }
-import ./appointment { Appointment }
+import ./appointment { Appointment, Issue, max_unanswered }
 import ./half_hour { HalfHour }
+import ./moves
 import ./outcome { Call, Outcome, Recorded }
 import ./state { State }
 
@@ -16,12 +17,29 @@ pub fn record(edit state: State, by: Recorder, call: Call, outcome: Outcome, now
     return
   }
 
-  row = state.appointments.get((claimant, subject)) else fail Refusal.no_callback
+  issue: Issue = (claimant, subject)
+  row = state.appointments.get(issue) else fail Refusal.no_callback
   slot = row.slot else fail Refusal.no_callback
   if slot.start != start or not by.may_record_for(slot.agent) { fail Refusal.no_callback }
   if start > now { fail Refusal.too_early }
   if start < now.start_of_yesterday() { fail Refusal.too_late }
 
   state.outcomes.insert(call, Recorded { agent: slot.agent, outcome })
-  state.appointments.put((claimant, subject), Appointment { ..row, slot: none, ended_at: start })
+  match outcome {
+    :reached => state.appointments.put(issue, Appointment { ..row, slot: none, ended_at: start })
+    :no_answer => state.appointments.put(issue, after_no_answer(row, start))
+  }
+
+  // The room that an outcome frees is too soon for anyone who was already waiting.
+  if state.appointments.get(issue)?.ended_at is none { moves.place_all_waiting(edit state, now) }
+}
+
+// A retry waits for a time as a moved callback does, but no move is counted.
+fn after_no_answer(row: Appointment, start: HalfHour) -> Appointment {
+  unanswered = row.unanswered + 1
+  if unanswered < max_unanswered {
+    Appointment { ..row, slot: none, unanswered, moved_from: start }
+  } else {
+    Appointment { ..row, slot: none, unanswered, ended_at: start }
+  }
 }

@@ -2,7 +2,7 @@
 // would notice if a rule were weakened or removed.
 import server/members
 import server/private_rows { Private }
-import ./appointment { Appointment, Slot }
+import ./appointment { Appointment, Slot, Unanswered }
 import ./moves { SickCall }
 import ./office { Policy, Subject }
 import ./outcome { Recorded }
@@ -301,5 +301,41 @@ test "an appointment follows its outcomes" {
   edit_ann(edit waiting, row => Appointment { ..row, slot: none, moved_from: row.start() })
   expect rule == broken_rule(waiting, "sue", 1, state => {
     edit_ann(edit state, row => Appointment { ..row, ended_at: at("08:00") })
+  })
+}
+
+fn retry_ann(edit state: State, unanswered: Unanswered) {
+  edit_ann(edit state, row => Appointment {
+    ..row,
+    slot: none,
+    moved_from: row.start(),
+    unanswered,
+  })
+}
+
+test "only a first unanswered call earns a retry, and only a second ends the appointment" {
+  rule = "an appointment follows its outcomes"
+  (earlier, unanswered, ends) = (each(0, 1), each(0, 1, 2), each(false, true))
+  var before = ringing()
+  edit_ann(edit before, row => Appointment { ..row, unanswered: earlier })
+  verdict = broken_rule(before, "alan", 0, state => {
+    add_outcome(edit state, :no_answer)
+    if ends {
+      end_ann(edit state)
+      edit_ann(edit state, row => Appointment { ..row, unanswered })
+    } else {
+      retry_ann(edit state, unanswered)
+    }
+  })
+
+  expect verdict == if unanswered == earlier + 1 and ends == (earlier == 1) { "" } else { rule }
+}
+
+test "nothing but an outcome changes the count of unanswered calls" {
+  (earlier, unanswered) = each((0, 1), (1, 0))
+  var before = ringing("10:00")
+  edit_ann(edit before, row => Appointment { ..row, unanswered: earlier })
+  expect "an appointment follows its outcomes" == broken_rule(before, "ann", 0, state => {
+    edit_ann(edit state, row => Appointment { ..row, unanswered })
   })
 }
