@@ -16,7 +16,12 @@ pub fn are_moves_fair(before: State, after: State, now: HalfHour) -> Bool {
   _ = after.appointments.all_changes(before.appointments, (issue, old_row, new_row) => {
     (some(was), some(row)) = (old_row, new_row) else return true
     start = was.start() else return true
-    if row.moves > was.moves { lost.get_or_insert(start, []).push((issue, was)) }
+
+    // A call that's recorded as not made has to be moved, and none is compared with it.
+    if row.moves > was.moves and new_outcome(before, after, issue, was) != :not_made {
+      lost.get_or_insert(start, []).push((issue, was))
+    }
+
     true
   })
 
@@ -151,5 +156,6 @@ fn follows(outcome: Outcome, was: Appointment, now: Appointment) -> Bool {
     :reached => ended
     :no_answer if was.unanswered == 0 => Appointment { ..postponed, unanswered: 1 }
     :no_answer => Appointment { ..ended, unanswered: 2 }
+    :not_made => Appointment { ..postponed, moves: was.moves + 1 }
   }
 }

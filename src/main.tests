@@ -1161,6 +1161,64 @@ test "an outcome can be recorded until the end of the next day, and repeated aft
   })
 }
 
+test "a call that wasn't made is a counted move, and a retry isn't" with scenarios {
+  with_server(() => {
+    calls = open_calls()
+    Calls { boss, ann, bob, cat, .. } = calls
+    wait(2h)
+    expect [ann, bob, cat].flat_map(tries_of)
+      == ["past 10:00 null 0 0", "past 10:00 null 0 0", "past 10:30 null 0 0"]
+    expect calls.record_as(boss, "ann", "10:00", "not_made").status() == 204
+    expect calls.record("cat", "10:30", "no_answer").status() == 204
+    expect [ann, bob, cat].flat_map(tries_of)
+      == ["booked 12:30 10:00 1 0", "past 10:00 null 0 0", "booked 13:00 10:30 0 1"]
+    expect rows(boss.get("/callbacks?{monday("09:00", "11:00")}"), "callbacks", "name") == ["bob"]
+  })
+}
+
+test "no colleague takes over a call that wasn't made, even in the running half hour"
+    with scenarios {
+  with_server(() => {
+    calls = open_calls()
+    learn_both(calls.boss, "bea")
+    wait(90m)
+    expect calls.record("cat", "10:30", "not_made").status() == 204
+    expect tries_of(calls.cat) == ["booked 12:00 10:30 1 0"]
+  })
+}
+
+test "a retry waits behind someone who has been moved" with scenarios {
+  with_server(() => {
+    calls = open_calls()
+    Calls { boss, ann, cat, .. } = calls
+    wait(7h)
+    expect calls.record("ann", "10:00", "no_answer").status() == 204
+    expect calls.record("cat", "10:30", "not_made").status() == 204
+    expect [ann, cat].flat_map(tries_of) == ["waiting null 10:00 0 1", "waiting null 10:30 1 0"]
+    expect rows(boss.get("/waiting"), "waiting", "name from") == ["ann 10:00", "cat 10:30"]
+
+    expect upload_count(boss, "2027-02-23T09:00", 0).status() == 200
+    report = upload_shifts(boss, [("al", "09:00", "09:30")])
+    expect rows(report, "moves", "name to") == ["cat 2027-03-02T09:00"]
+    expect report.int_at("waiting") == 1 and tries_of(ann) == ["waiting null 10:00 0 1"]
+  })
+}
+
+test "a retry is moved before someone who has been, and keeps its count" with scenarios {
+  with_server(() => {
+    calls = open_calls()
+    Calls { boss, ann, cat, .. } = calls
+    wait(115m)
+    learn_both(boss, "bea")
+    wait(5m)
+    expect calls.record("ann", "10:00", "no_answer").status() == 204
+    expect calls.record("cat", "10:30", "not_made").status() == 204
+    expect [ann, cat].flat_map(tries_of) == ["booked 12:30 10:00 0 1", "booked 12:30 10:30 1 0"]
+    expect boss.put("/absences/bea?{monday("12:30", "13:00")}", "").status() == 200
+    expect [ann, cat].flat_map(tries_of) == ["booked 13:00 12:30 1 1", "booked 12:30 10:30 1 0"]
+  })
+}
+
 // ## Privacy
 
 // Bo has a callback of his own, so that he can try every route.
@@ -1207,22 +1265,31 @@ test "Bo can't tell that Ann has been moved and is waiting" with scenarios {
 
 // ## Every route
 
-// Two people are rung at 09:30, and one of the calls is left without an outcome. This isn't part of
-// a customer's set-up, since closing an account needs a session that's under ten minutes old.
+// Four people have calls by 10:00. Three get an outcome each, and one is left for the searches.
+// This isn't in a customer's set-up, since closing an account needs a session under ten minutes
+// old.
 fn with_calls_running(scene: fn()) {
   with_server(() => {
     boss = open_office()
     expect staff_monday(boss, ["al", "bea"]).status() == 200
-    expect upload_count(boss, "2027-02-22T09:30", 0).status() == 200
-    for name in ["dot", "flo"] {
-      expect book_at(sign_up(name), "forms", "2027-03-01T09:30").status() == 201
+    expect upload_last_monday(boss, [("09:30", 0), ("10:00", 0), ("16:00", 0)]).status() == 200
+    for (name, start) in [("dot", "09:30"), ("flo", "09:30"), ("gus", "10:00"), ("hal", "10:00")] {
+      expect book_at(sign_up(name), "forms", "2027-03-01T{start}").status() == 201
     }
 
-    wait(30m)
-    id = boss.get("/callbacks?{all_monday}").text_at("callbacks.0.claimant")
-    expect post_outcome(boss, id, "forms", "2027-03-01T09:30", "reached").status() == 204
+    wait(1h)
+    listed = boss.get("/callbacks?{all_monday}")
+    for row, outcome in ["reached", "no_answer", "not_made"] {
+      post_for_row(boss, listed, "callbacks.{row}", outcome)
+    }
+
     scene()
   })
+}
+
+fn post_for_row(boss: TestClient, list: Reply, row: Str, outcome: Str) {
+  (claimant, start) = (list.text_at("{row}.claimant"), list.text_at("{row}.start"))
+  expect post_outcome(boss, claimant, "forms", start, outcome).status() == 204
 }
 
 fn set_up_customer(name: Str) -> Customer {
@@ -1244,8 +1311,11 @@ fn set_up_customer(name: Str) -> Customer {
 
   // The admin is Al too, so that the agents' routes have a caller.
   expect link(boss, "al", "boss").status() == 204
-  rung = boss.get("/outcomes?{all_monday}").text_at("outcomes.0.claimant")
-  expect post_outcome(boss, rung, "forms", "2027-03-01T09:30", "reached").status() == 204
+  rung = boss.get("/outcomes?{all_monday}")
+  for row in 0..3 {
+    post_for_row(boss, rung, "outcomes.{row}", rung.text_at("outcomes.{row}.outcome"))
+  }
+
   Customer {
     people: [claimant],
     staff: [boss],

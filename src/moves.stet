@@ -161,7 +161,8 @@ fn relieve(edit state: State, start: HalfHour, now: HalfHour) {
   }
 }
 
-fn take_time_from(edit state: State, callback: Callback, start: HalfHour) {
+// Leaves the callback waiting for a new time, and counts the move.
+pub fn take_time_from(edit state: State, callback: Callback, start: HalfHour) {
   claim spares_the_line(old state, state)
   claim keeps_records(old state, state)
   claim slot_of(state, callback.issue()) is none

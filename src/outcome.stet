@@ -2,7 +2,7 @@
 import server/store
 import ./half_hour { HalfHour }
 
-pub type Outcome = reached | no_answer
+pub type Outcome = reached | no_answer | not_made
 
 // A claimant's id, a subject and a time. It's an outcome's key, so a call can't have two.
 pub type Call = (Text, Text, HalfHour)

@@ -7,6 +7,7 @@ import ./moves { SickCall }
 import ./office { Policy, Subject }
 import ./outcome { Recorded }
 import ./sample { at, between, moment, office_with }
+import ./sheet { Callback }
 
 // Returns the name of the rule that refuses this edit, or "" if it's allowed.
 fn broken_rule(before: State, user_id: Str, role: Int, make_edit: fn(edit State)) -> Text {
@@ -338,4 +339,26 @@ test "nothing but an outcome changes the count of unanswered calls" {
   expect "an appointment follows its outcomes" == broken_rule(before, "ann", 0, state => {
     edit_ann(edit state, row => Appointment { ..row, unanswered })
   })
+}
+
+test "a call that wasn't made is one move, which nobody else's outcome excuses" {
+  (count, expected) = each(
+    (0, "an appointment follows its outcomes"),
+    (1, ""),
+    (2, "an appointment follows its outcomes"),
+  )
+  expect expected == broken_rule(ringing(), "alan", 0, state => {
+    add_outcome(edit state, :not_made)
+    move_ann(edit state, "11:00", count)
+  })
+
+  var before = ringing()
+  put(edit before, "bo", "10:00", "al")
+  verdict = broken_rule(before, "alan", 0, state => {
+    add_outcome(edit state, :not_made)
+    move_ann(edit state, "11:00", 1)
+    moves.take_time_from(edit state, Callback { claimant: "bo", subject: "forms" }, at("10:00"))
+  })
+
+  expect verdict == "the office only postpones an appointment, and counts each move"
 }
