@@ -123,8 +123,8 @@ pub fn new_outcome(before: State, after: State, issue: Issue, was: Appointment) 
   if before.outcome_of(issue, start) is none { after.outcome_of(issue, start) } else { none }
 }
 
-// Returns true if each new outcome has had its effect on its appointment, and no other appointment
-// has changed as only an outcome may change it.
+// Returns true if each new outcome has had its effect on its appointment, no other appointment has
+// changed as only an outcome may change it, and no call that has one is to be made again.
 pub fn are_outcomes_followed(before: State, after: State) -> Bool {
   are_off_the_list = after.outcomes.all_changes(before.outcomes, (call, _, new_row) => {
     (claimant, subject, start) = call
@@ -135,6 +135,7 @@ pub fn are_outcomes_followed(before: State, after: State) -> Bool {
   are_off_the_list
     and after.appointments.all_changes(before.appointments, (issue, old_row, new_row) => {
       row = new_row else return true
+      if row.start() is some(start) and after.outcome_of(issue, start) is not none { return false }
       if old_row is some(was) and new_outcome(before, after, issue, was) is some(outcome) {
         return follows(outcome, was, row)
       }

@@ -10,15 +10,15 @@ import ./state { State }
 
 pub type Refusal = unknown_subject | no_appointment | already_booked | too_late | clash | not_open
 
-// These refusals depend on nobody's appointments but the claimant's own. The claims below say that
-// all that other people's can do is turn a success into `not_open`.
+// These refusals depend on nobody's appointments and outcomes but the claimant's own. The claims
+// below say that all that other people's can do is turn a success into `not_open`.
 pub spec fn refusal_of_time(
   state: State,
   issue: Issue,
   start: HalfHour,
   now: HalfHour,
 ) -> Refusal? {
-  if start <= now { return :too_late }
+  if start <= now or state.outcomes.row((issue.0, issue.1, start)) is not none { return :too_late }
   if diary.has_callback(state, issue.0, start) { :clash } else { none }
 }
 
@@ -37,7 +37,7 @@ fn sheet_with(state: State, issue: Issue, start: HalfHour, now: HalfHour) -> She
   }
 
   (claimant, subject) = issue
-  if start <= now { fail Refusal.too_late }
+  if start <= now or diary.has_had_call(state, issue, start) { fail Refusal.too_late }
   if diary.is_on_a_call(state, claimant, start) { fail Refusal.clash }
   if diary.room(state, start) <= 0 { fail Refusal.not_open }
 

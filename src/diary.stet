@@ -24,6 +24,12 @@ pub fn is_on_a_call(state: State, claimant: Str, start: HalfHour) -> Bool {
   state.appointments.count_by(it => it.claimant, (claimant, start)) > 0
 }
 
+// A new time zone can bring back a half hour in which the issue has an outcome. A second callback
+// there could never be given one.
+pub fn has_had_call(state: State, issue: Issue, start: HalfHour) -> Bool {
+  state.outcome_of(issue, start) is not none
+}
+
 pub fn agents_on_duty(office: Office, start: HalfHour) -> List<Agent> {
   office.on_duty(start).map(name => {
     Agent { name, skills: office.skills.get(name) else panic("agents are never removed") }

@@ -1219,6 +1219,23 @@ test "a retry is moved before someone who has been, and keeps its count" with sc
   })
 }
 
+test "a new time zone that brings a half hour back doesn't repeat a call in it" with scenarios {
+  with_server(() => {
+    calls = open_calls()
+    Calls { boss, ann, cat, .. } = calls
+    wait(7h)
+    expect calls.record("ann", "10:00", "no_answer").status() == 204
+    expect calls.record("cat", "10:30", "reached").status() == 204
+
+    // It's 06:10 in Honolulu.
+    expect moves_in(set_policy(boss, "Pacific/Honolulu", 80)) == ["payment 10:00 10:30 30"]
+    expect refusal(pick(ann, "10:00")) == "409 too_late"
+    expect tries_of(cat) == ["done 10:30 null 0 0"]
+    expect refusal(book_at(cat, "payment", "2027-03-01T10:30")) == "409 too_late"
+    expect book_at(cat, "payment", "2027-03-01T10:00").status() == 201
+  })
+}
+
 // ## Privacy
 
 // Bo has a callback of his own, so that he can try every route.

@@ -212,6 +212,7 @@ fn fill(edit state: State, start: HalfHour, edit waiting: List<(Candidate, HalfH
   for (Candidate { callback, .. }, lost) in waiting {
     if start < lost or sheet.full.has(callback.subject) { continue }
     if diary.room(state, start) <= 0 { break }
+    if diary.has_had_call(state, callback.issue(), start) { continue }
     if diary.is_on_a_call(state, callback.claimant, start) or not sheet.add(callback) { continue }
     diary.give_time(edit state, callback.issue(), start, sheet)
     placed.add(callback.issue())

@@ -362,3 +362,11 @@ test "a call that wasn't made is one move, which nobody else's outcome excuses" 
 
   expect verdict == "the office only postpones an appointment, and counts each move"
 }
+
+test "a call that has an outcome can't be booked again" {
+  var before = office_with([("al", "forms"), ("bea", "forms")])
+  add_outcome(edit before, :reached, "10:00")
+  expect broken_rule(before, "ann", 0, state => put(edit state, "ann", "10:30", "al")) == ""
+  expect broken_rule(before, "ann", 0, state => put(edit state, "ann", "10:00", "al"))
+    == "an appointment follows its outcomes"
+}
