@@ -1236,6 +1236,59 @@ test "a new time zone that brings a half hour back doesn't repeat a call in it" 
   })
 }
 
+test "of different outcomes sent at the same time, one is recorded" with scenarios {
+  with_server(() => {
+    calls = open_calls()
+    wait(1h)
+    sent = ["reached", "no_answer", "not_made"]
+    replies = simulate(only: [], () => tasks.map_index(3, i => {
+      calls.record_as(if i == 0 { calls.boss } else { calls.alan }, "ann", "10:00", sent[i])
+    }))
+
+    won = replies.find_where(reply => reply.status() == 204) else panic("one is accepted")
+    expect replies.filter(reply => reply.status() != 204).map(refusal)
+      == ["409 already_recorded", "409 already_recorded"]
+    expect calls.outcomes() == ["10:00 al ann payment {sent[won]}"]
+    expect tries_of(calls.ann)
+      == [["done 10:00 null 0 0", "booked 11:30 10:00 0 1", "booked 11:30 10:00 1 0"][won]]
+  })
+}
+
+test "an outcome that races with a sick call and a booking gives one new time" with scenarios {
+  with_server(() => {
+    calls = open_calls()
+    wait(2h)
+    statuses = simulate(only: [], () => tasks.map_index(3, i => match i {
+      0 => calls.record("ann", "10:00", "no_answer").status()
+      1 => report_al_sick(calls.boss, "10:00", "10:30").status()
+      else => book_at(calls.ann, "payment", "2027-03-01T15:00").status()
+    }))
+
+    expect [
+      ([204, 200, 409], "booked 12:30 10:00 0 1", 1),
+      ([404, 200, 409], "booked 12:30 10:00 1 0", 0),
+      ([404, 200, 201], "booked 15:00 null 0 0", 0),
+    ].any(((due, row, recorded)) => {
+      statuses == due and tries_of(calls.ann) == [row] and calls.outcomes().size == recorded
+    })
+  })
+}
+
+test "whatever fails, an outcome is saved with its retry, and sending it again earns no second"
+    with scenarios {
+  with_server(() => {
+    calls = open_calls()
+    wait(1h)
+    reply = simulate(() => calls.record("ann", "10:00", "no_answer"))
+    is_saved = calls.outcomes().size == 1
+    if reply.end is :status(204) { expect is_saved }
+    expect is_saved == (calls.ann.get("/appointments").int_at("appointments.0.unanswered") == 1)
+
+    expect calls.record("ann", "10:00", "no_answer").status() == 204
+    expect tries_of(calls.ann) == ["booked 11:30 10:00 0 1"]
+  })
+}
+
 // ## Privacy
 
 // Bo has a callback of his own, so that he can try every route.

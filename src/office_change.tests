@@ -1,10 +1,13 @@
 // Plays generated days against a plain model of the office, and checks NOTES.md's rules after each
 // step. The model is written from the spec, and calls nothing of the scheduler's.
 import server/saved_state
+import ./access { Recorder }
 import ./booking
 import ./forecast { CallCount }
 import ./half_hour { Period }
 import ./office { Policy, Shift, Subject }
+import ./outcome { Outcome }
+import ./recording
 import ./sample { at, moment, office_with }
 
 type OneOfFour = Int where 0 <= it < 4
@@ -25,6 +28,7 @@ type Step =
   | cancel(claimant: OneOfFour, subject: OneOfThree)
   | reschedule(claimant: OneOfFour, subject: OneOfThree, hour: OneOfFour)
   | leave(claimant: OneOfFour)
+  | record(claimant: OneOfFour, subject: OneOfThree, outcome: Outcome, agent: OneOfFour?)
   | set_sick(agent: OneOfFour, hour: OneOfFour, is_sick: Bool)
   | go_home_sick(agent: OneOfFour, from: OneOfFour)
   | set_shifts(hour: OneOfFour, works: [Bool; 4])
@@ -45,6 +49,16 @@ data Model {
   times_moved: [Int; 4] = [0; 4],  // by claimant
   clock: Moment = moment("08:00"),
   hours_ahead: Int = 0,
+  rung: List<Rung> = [],
+}
+
+// A call that has an outcome.
+data Rung { claimant: Int, subject: Int, hour: Int, agent: Int, outcome: Outcome }
+
+fn Model.find_rung(self, call: Held, hour: Int) -> Rung? {
+  @rung.first_where(
+    one => (one.claimant, one.subject, one.hour) == (call.claimant, call.subject, hour)
+  )
 }
 
 // The hour that's running.
@@ -85,6 +99,7 @@ fn Model.can_add(self, all: [Held], call: Held, hour: Int) -> Bool {
   others = all.filter(other => other.hour == hour)
   hour > @now()
     and @need[hour] is not none
+    and @find_rung(call, hour) is none
     and others.all(other => other.claimant != call.claimant)
     and @fits(hour, others + [Held { ..call, hour, agent: none }])
 }
@@ -103,6 +118,8 @@ data Held {
   lost: Int? = none,
   moves: Int = 0,
   booked_ms: Int = 0,
+  unanswered: Int = 0,
+  ended: Int? = none,
 }
 
 fn start_of(hour: Int) -> HalfHour { at("10:00").plus(hour) }
@@ -120,6 +137,8 @@ fn read_back(state: State) -> List<Held> {
     lost: row.moved_from.map(hour_of),
     moves: row.moves,
     booked_ms: row.booked_at.ms(),
+    unanswered: row.unanswered,
+    ended: row.ended_at.map(hour_of),
   })
 }
 
@@ -127,10 +146,10 @@ fn find(all: [Held], claimant: Int, subject: Int) -> Held? {
   all.first_where(one => one.claimant == claimant and one.subject == subject)
 }
 
-// Returns the appointment, unless it's over.
+// Returns the appointment, unless it's over or has ended.
 fn Model.find_held(self, all: [Held], claimant: Int, subject: Int) -> Held? {
   one = try find(all, claimant, subject)
-  if one.hour is some(hour) and hour < @now() { none } else { one }
+  if one.ended is not none or (one.hour is some(hour) and hour < @now()) { none } else { one }
 }
 
 // Takes a claimant's step, checks its answer, and returns their name. Returns none for other steps.
@@ -148,6 +167,7 @@ fn act_as_claimant(edit state: State, edit model: Model, step: Step) -> Text? {
       })
 
       expect did == may
+      expect not did or find(read_back(state), claimant, subject)?.unanswered == 0
       expect not did or find(read_back(state), claimant, subject)?.hour == hour
       expect did or read_back(state) == all
       "{claimant}"
@@ -165,6 +185,7 @@ fn act_as_claimant(edit state: State, edit model: Model, step: Step) -> Text? {
       })
 
       expect did == (held is some(one) and (one.hour == hour or model.can_add(all, one, hour)))
+      expect not did or find(read_back(state), claimant, subject)?.unanswered == held?.unanswered
       expect not did or find(read_back(state), claimant, subject)?.hour == hour
       expect did or read_back(state) == all
       "{claimant}"
@@ -173,6 +194,7 @@ fn act_as_claimant(edit state: State, edit model: Model, step: Step) -> Text? {
       var tx = saved_state.fake_tx("{claimant}", model.clock)
       booking.remove_claimant(edit state, edit tx, "{claimant}")
       model.times_moved[claimant] = 0
+      model.rung.retain(one => one.claimant != claimant)
       expect read_back(state).all(one => one.claimant != claimant)
       "{claimant}"
     }
@@ -180,11 +202,58 @@ fn act_as_claimant(edit state: State, edit model: Model, step: Step) -> Text? {
   }
 }
 
-// The step is this appointment's holder booking, changing or removing it.
-fn Step.is_holders_own(self, one: Held) -> Bool {
+// Records an outcome for the appointment's time, or else for the last that it had. It checks the
+// answer, and returns the account that sent it. With no agent, that's a supervisor's.
+fn act_as_recorder(edit state: State, edit model: Model, step: Step) -> Text? {
+  :record(claimant, subject, outcome, agent) = step else return none
+  all = read_back(state)
+  one = find(all, claimant, subject) else Held { claimant, subject }
+  hour = one.hour else one.ended else one.lost else 0
+  earlier = model.find_rung(one, hour)
+  owner = earlier?.agent else one.agent
+  due: recording.Refusal? = if owner is none or (agent is not none and agent != owner) {
+    :no_callback
+  } else if earlier is some(first) {
+    if first.outcome == outcome { none } else { :already_recorded }
+  } else if hour > model.now() {
+    :too_early
+  } else {
+    none
+  }
+
+  by: Recorder = if agent is some(number) { :agent(agents[number]) } else { :supervisor }
+  call = ("{claimant}", subjects[subject], start_of(hour))
+  var refusal: recording.Refusal? = none
+  recording.record(edit state, by, call, outcome, start_of(model.now())) catch e { refusal = e }
+  expect refusal == due
+
+  if due is none and earlier is none and owner is some(caller) {
+    model.rung.push(Rung { claimant, subject, hour, agent: caller, outcome })
+    if outcome is :not_made { model.times_moved[claimant] += 1 }
+    check_outcome(one, find(read_back(state), claimant, subject) else panic("it's lost"), outcome)
+  } else {
+    expect read_back(state) == all
+  }
+
+  if agent is some(number) { "account of {agents[number]}" } else { "sue" }
+}
+
+fn check_outcome(was: Held, now: Held, outcome: Outcome) {
+  expect now.unanswered == was.unanswered + if outcome is :no_answer { 1 } else { 0 }
+  expect now.moves == was.moves + if outcome is :not_made { 1 } else { 0 }
+  if outcome is :reached or now.unanswered == 2 {
+    expect now.ended == was.hour and now.hour is none
+  } else {
+    expect now.ended is none and now.lost == was.hour
+  }
+}
+
+// The step is this appointment's holder booking, changing or removing it, or its own outcome.
+fn Step.is_about(self, one: Held) -> Bool {
   match self {
     :book(claimant, subject, _) | :cancel(claimant, subject) | :reschedule(claimant, subject, _) =>
       one.claimant == claimant and one.subject == subject
+    :record(claimant, subject, _, _) => one.claimant == claimant and one.subject == subject
     :leave(claimant) => one.claimant == claimant
     else => false
   }
@@ -339,11 +408,12 @@ fn play(edit state: State, edit model: Model, step: Step) {
 
   model.clock += 1s  // so that no two bookings tie
   (before, earlier, held_before) = (copy state, model, read_back(state))
-  claimant = act_as_claimant(edit state, edit model, step)
-  starts = if claimant is none { act_as_supervisor(edit state, edit model, step) } else { [] }
+  caller =
+    act_as_claimant(edit state, edit model, step) else act_as_recorder(edit state, edit model, step)
+  starts = if caller is none { act_as_supervisor(edit state, edit model, step) } else { [] }
 
-  var tx =
-    saved_state.fake_tx(claimant else "sue", model.clock, if claimant is none { 1 } else { 0 })
+  account = caller else "sue"
+  var tx = saved_state.fake_tx(account, model.clock, if account == "sue" { 1 } else { 0 })
   saved_state.run_rules(before, state, edit tx)
   is_refused = model.now() > earlier.now()
     and held_before.any(one => one.hour is some(hour) and earlier.now() <= hour <= model.now())
@@ -358,12 +428,14 @@ fn play(edit state: State, edit model: Model, step: Step) {
   expect tx.broken_rule is none
 
   held = read_back(state)
-  others_before = held_before.filter(one => not step.is_holders_own(one))
-  others = held.filter(one => not step.is_holders_own(one))
+  others_before = held_before.filter(one => not step.is_about(one))
+  others = held.filter(one => not step.is_about(one))
   expect others.size == others_before.size
 
-  // Only the passing of time ends an appointment, and no step here takes any.
+  // Only its outcome or the passing of time ends an appointment, and no step here takes any.
   for one in others_before {
+    expect find(held, one.claimant, one.subject)?.unanswered == one.unanswered
+    expect one.ended is none or held.has(one)
     was_held = earlier.find_held(held_before, one.claimant, one.subject) is not none
     expect not was_held or model.find_held(held, one.claimant, one.subject) is not none
   }
@@ -375,22 +447,30 @@ fn play(edit state: State, edit model: Model, step: Step) {
 
   for number, count in model.times_moved { expect state.times_moved("{number}") == count }
 
+  expect state.outcomes.size() == model.rung.size
+  for one in model.rung {
+    saved = state.outcomes.get(("{one.claimant}", subjects[one.subject], start_of(one.hour)))
+    expect saved?.outcome == one.outcome and saved?.agent == agents[one.agent]
+  }
+
   arrived = held.filter(one => {
     one.hour is not none and find(held_before, one.claimant, one.subject)?.hour != one.hour
   })
 
-  placed = arrived.filter(one => others.has(one))
+  placed = arrived.filter(one => others.has(one) or step is :record(_, _, _, _))
   for one in held {
+    if one.ended is not none { continue }
     if one.hour is none or placed.has(one) { check_new_time(model, held, placed, one) }
     hour = one.hour else continue
     here = held.filter(other => other.hour == hour)
+    expect model.find_rung(one, hour) is none
     expect hour < model.now() or model.has_its_agent(one)
     expect not arrived.has(one) or (model.need[hour] is not none and model.fits(hour, here))
     expect here.count(other => other.claimant == one.claimant) == 1
     expect here.count(other => other.agent == one.agent) == 1
   }
 
-  if claimant is not none { return }
+  if caller is not none { return }
   rows =
     report.compare(before, state, starts, start_of(model.now()), tx.members, _ => "555").half_hours
   listed = rows.map(row => hour_of(row.start))
@@ -408,6 +488,13 @@ fn play(edit state: State, edit model: Model, step: Step) {
   if step is :set_need(_, _) | :remove_counts(_) { expect listed == due }
 }
 
+fn linked_office() -> State {
+  var state = office_with(agents.map(name => (name[..], "forms address payment")))
+  for agent in agents { state.agent_accounts.put(agent, "account of {agent}") }
+
+  state
+}
+
 // The bookings are made at 08:00, and the other steps begin up to two hours later.
 type Delay = Int where 0 <= it <= 4
 
@@ -415,9 +502,9 @@ test "the rules hold through any day" (
   bookings: [(OneOfFour, OneOfThree, OneOfFour); 10],
   earlier_moves: [OneOfThree; 4],
   delay: Delay,
-  steps: [Step; 44],
+  steps: [Step; 48],
 ) {
-  var state = office_with(agents.map(name => (name[..], "forms address payment"))), model = Model {}
+  var state = linked_office(), model = Model {}
   for claimant, count in earlier_moves {
     model.times_moved[claimant] = count
     if count > 0 { state.claimant_moves.put("{claimant}", count) }
@@ -429,4 +516,34 @@ test "the rules hold through any day" (
 
   model.clock += 30m * delay
   for step in steps { play(edit state, edit model, step) }
+}
+
+// The days above seldom give one appointment a second call. Here every callback that has begun gets
+// an outcome in each half hour, and its holder may pick the next one.
+test "the rules hold through a day of outcomes" (
+  bookings: [(OneOfFour, OneOfThree, OneOfFour); 10],
+  outcomes: [[(Outcome, Bool); 4]; 5],
+  steps: [[Step; 4]; 5],
+) {
+  var state = linked_office(), model = Model {}
+  for (claimant, subject, hour) in bookings {
+    play(edit state, edit model, :book(claimant, subject, hour))
+  }
+
+  model.clock += 2h
+  for round in 0..5 {
+    for one in read_back(state) {
+      if one.hour is not some(hour) or hour > model.now() { continue }
+      (outcome, picks) = outcomes[round][one.claimant]
+      agent = one.agent.map(number => OneOfFour(number))
+      play(edit state, edit model, :record(one.claimant, one.subject, outcome, agent))
+      if picks and OneOfFour.of(model.now() + 1) is some(next) {
+        play(edit state, edit model, :reschedule(one.claimant, one.subject, next))
+      }
+    }
+
+    for step in steps[round] { play(edit state, edit model, step) }
+
+    model.clock += 30m
+  }
 }
