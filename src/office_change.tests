@@ -518,32 +518,28 @@ test "the rules hold through any day" (
   for step in steps { play(edit state, edit model, step) }
 }
 
-// The days above seldom give one appointment a second call. Here every callback that has begun gets
-// an outcome in each half hour, and its holder may pick the next one.
-test "the rules hold through a day of outcomes" (
-  bookings: [(OneOfFour, OneOfThree, OneOfFour); 10],
-  outcomes: [[(Outcome, Bool); 4]; 5],
-  steps: [[Step; 4]; 5],
+// The days above seldom give one appointment a second call. Here the first has two, with each
+// pair of outcomes, unless the steps around them get in the way.
+test "the rules hold through a day with a second call" (
+  bookings: [(OneOfFour, OneOfThree, OneOfFour); 6],
+  steps: [[Step; 3]; 2],
 ) {
-  var state = linked_office(), model = Model {}
+  var booked = linked_office(), at_ten = Model {}
+  play(edit booked, edit at_ten, :book(0, 0, 0))
   for (claimant, subject, hour) in bookings {
-    play(edit state, edit model, :book(claimant, subject, hour))
+    play(edit booked, edit at_ten, :book(claimant, subject, hour))
   }
 
-  model.clock += 2h
-  for round in 0..5 {
-    for one in read_back(state) {
-      if one.hour is not some(hour) or hour > model.now() { continue }
-      (outcome, picks) = outcomes[round][one.claimant]
-      agent = one.agent.map(number => OneOfFour(number))
-      play(edit state, edit model, :record(one.claimant, one.subject, outcome, agent))
-      if picks and OneOfFour.of(model.now() + 1) is some(next) {
-        play(edit state, edit model, :reschedule(one.claimant, one.subject, next))
-      }
+  at_ten.clock += 2h
+  for first in Outcome.all {
+    for second in Outcome.all {
+      var state = copy booked, model = copy at_ten
+      play(edit state, edit model, :record(0, 0, first, none))
+      for step in steps[0] { play(edit state, edit model, step) }
+
+      model.clock += 90m
+      play(edit state, edit model, :record(0, 0, second, none))
+      for step in steps[1] { play(edit state, edit model, step) }
     }
-
-    for step in steps[round] { play(edit state, edit model, step) }
-
-    model.clock += 30m
   }
 }
