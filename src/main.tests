@@ -8,6 +8,7 @@ import server/scenarios {
   Reply, TestClient, anonymous, as_user, becomes_true, day, kill, move_clock, start, wait,
 }
 import server/two_worlds
+import ./sample
 
 fn with_server(scene: fn()) {
   scenarios.run(main, settings: ["ADMIN_NAME=boss", "ADMIN_PASSWORD=boss password"], scene)
@@ -1286,6 +1287,56 @@ test "whatever fails, an outcome is saved with its retry, and sending it again e
 
     expect calls.record("ann", "10:00", "no_answer").status() == 204
     expect tries_of(calls.ann) == ["booked 11:30 10:00 0 1"]
+  })
+}
+
+// Checks that a list has a row for each of `starts`, which are more than one page holds.
+fn expect_two_pages(client: TestClient, path: Str, list: Str, starts: [Text]) {
+  march = "{path}?from=2027-03-01&to=2027-04-01"
+  first = client.get(march)
+  second = client.get("{march}&cursor={first.text_at("next")}")
+  expect first.int_at("{list}.size") == 1_000 and second.json_at("next") == "null"
+  expect first.text_at("{list}.999.start") == starts[999]
+  expect rows(second, list, "start") == starts[1_000..]
+}
+
+test "an agent's callbacks and the outcomes come in pages" with scenarios {
+  set_time_limit(120s)
+  with_server(() => {
+    (boss, subjects) = (log_in("boss"), List.filled_by(167, nth => "s{nth}"))
+    for subject in subjects {
+      expect boss.put("/subjects/{subject}", `{"title":"A subject","urgency":1}`).status() == 204
+    }
+
+    // Al has a callback in every half hour, round the clock, from Tuesday on.
+    al = json.object().put("agent", "al").put("skills", subjects).finish()
+    expect boss.post("/agents", "\{\"agents\":[{al}]}").status() == 200
+    month = `{"shifts":[{"agent":"al","from":"2027-03-02","to":"2027-04-01"}]}`
+    expect boss.put("/shifts?from=2027-03-02&to=2027-04-01", month).status() == 200
+    counts = List.filled_by(336, nth => {
+      count = json.object().put("start", "{sample.at("00:00").plus(nth - 672)}").put("calls", 0)
+      count.put("handle_seconds", 0).finish()
+    })
+
+    expect boss.post("/call-counts", "\{\"counts\":[{counts.join(",")}]}").status() == 200
+    claimants = List.filled_by(6, nth => sign_up("claimant{nth}"))
+    starts = List.filled_by(1_002, nth => "{sample.at("00:00").plus(nth)}")
+    for nth, start in starts {
+      expect book_at(claimants[nth % 6], subjects[nth / 6], start).status() == 201
+    }
+
+    alan = link_alan(boss)
+    expect_two_pages(alan, "/my-callbacks", "callbacks", starts)
+
+    listed = alan.get("/my-callbacks?{tuesday("00:00", "03:00")}")
+    ids = rows(listed, "callbacks", "claimant")
+    wait(15h)
+    for nth, start in starts {
+      if nth % 48 == 0 { move_clock(day) }
+      expect post_outcome(alan, ids[nth % 6], subjects[nth / 6], start, "reached").status() == 204
+    }
+
+    expect_two_pages(boss, "/outcomes", "outcomes", starts)
   })
 }
 

@@ -123,6 +123,20 @@ fn main() {
 
   check("plan", "half_hours", 31 * 48, () => boss.get("/plan?from={from}&to={to}").body)
   check("callbacks", "callbacks", 1_000, () => boss.get("/callbacks?from={from}&to={to}").body)
+  for nth in 0..claimant_count {
+    link = json.object().put("name", "claimant{nth}").finish()
+    _ = send(boss, "PUT", "/agent-accounts/agent-{nth}", link)
+  }
+
+  check("links", "accounts", claimant_count, () => boss.get("/agent-accounts").body)
+  listed = boss.get("/callbacks?from={from}&to={to}&agent=agent-0").body
+  check(
+    "an agent's callbacks",
+    "callbacks",
+    json.parse(listed).at("callbacks").items().count(),
+    () => { claimants[0].get("/my-callbacks?from={from}&to={to}").body },
+  )
+
   check("openings", "openings", 31 * 18 - 1, () => {
     ann.get("/subjects/rare/openings?from={from}&to={to}").body
   })
