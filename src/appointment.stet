@@ -39,9 +39,14 @@ pub fn Appointment.is_held(self, now: HalfHour) -> Bool {
   if @start() is some(start) { start >= now } else { @ended_at is none }
 }
 
-// It's still the booking that `earlier` was, and none of its moves has been forgotten.
+// It's still the booking that `earlier` was, and none of its moves or unanswered calls has been
+// forgotten. If it had ended it still has, so it has no time.
 pub fn Appointment.continues(self, earlier: Appointment) -> Bool {
-  @phone == earlier.phone and @booked_at == earlier.booked_at and @moves >= earlier.moves
+  @phone == earlier.phone
+    and @booked_at == earlier.booked_at
+    and @moves >= earlier.moves
+    and @unanswered >= earlier.unanswered
+    and (earlier.ended_at is none or @ended_at == earlier.ended_at)
 }
 
 pub data AppointmentIndexes {

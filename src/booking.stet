@@ -23,7 +23,9 @@ pub spec fn refusal_of_time(
 }
 
 pub spec fn holds(state: State, issue: Issue, now: HalfHour) -> Bool {
-  state.appointments.row(issue) is some(row) and not (row.slot is some(slot) and slot.start < now)
+  state.appointments.row(issue) is some(row)
+    and row.ended_at is none
+    and not (row.slot is some(slot) and slot.start < now)
 }
 
 // Returns the half hour's sheet with this issue's callback added.
@@ -61,7 +63,8 @@ pub fn book(edit state: State, issue: Issue, start: HalfHour, phone: Str, moment
 
   // A booking never replaces an appointment that's still to come, or one that's waiting for a time.
   claim if succeeds and (old state).appointments.row(issue) is some(earlier) {
-    earlier.slot is some(slot) and slot.start < (old state).office.half_hour_at(moment)
+    earlier.ended_at is not none
+      or (earlier.slot is some(slot) and slot.start < (old state).office.half_hour_at(moment))
   }
 
   claim if succeeds { diary.slot_of(state, issue)?.start == start }

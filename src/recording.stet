@@ -1,6 +1,7 @@
 // Records how a call went, and what follows from that for its appointment.
 import ./access { Recorder }
 import ./appointment { Appointment, Issue, max_unanswered }
+import ./diary
 import ./half_hour { HalfHour }
 import ./moves
 import ./outcome { Call, Outcome, Recorded }
@@ -9,8 +10,44 @@ import ./state { State }
 
 pub type Refusal = no_callback | already_recorded | too_early | too_late
 
+// Who was to make the call, if it has an outcome or is still a callback.
+spec fn agent_of(state: State, call: Call) -> Text? {
+  if state.outcomes.row(call) is some(recorded) { return recorded.agent }
+  slot = try diary.slot_of(state, (call.0, call.1))
+  if slot.start == call.2 { slot.agent } else { none }
+}
+
 // Another agent's call is refused just as one that doesn't exist is.
 pub fn record(edit state: State, by: Recorder, call: Call, outcome: Outcome, now: HalfHour) {
+  claim diary.spares_the_line(old state, state)
+  claim diary.keeps_records(old state, state)
+
+  spec caller = agent_of(old state, call)
+  claim if caller is none or (by is :agent(own) and caller != own) {
+    fails Refusal.no_callback
+  } else if (old state).outcomes.row(call) is some(first) {
+    if first.outcome == outcome { succeeds } else { fails Refusal.already_recorded }
+  } else if call.2 > now {
+    fails Refusal.too_early
+  } else if now.number.floor_div(48) - call.2.number.floor_div(48) > 1 {
+    fails Refusal.too_late
+  } else {
+    succeeds
+      and state.outcomes.row(call) is some(saved)
+      and saved.outcome == outcome
+      and saved.agent == caller
+  }
+
+  // Someone who is reached has no time and waits for none.
+  claim if succeeds and outcome is :reached and (old state).outcomes.row(call) is none {
+    state.appointments.row((call.0, call.1)) is some(done)
+      and done.ended_at == call.2
+      and done.slot is none
+  }
+
+  // A refusal or a repeat changes nothing.
+  claim if fails or (old state).outcomes.row(call) is not none { identical(state, old state) }
+
   (claimant, subject, start) = call
   if state.outcomes.get(call) is some(earlier) {
     if not by.may_record_for(earlier.agent) { fail Refusal.no_callback }

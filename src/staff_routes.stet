@@ -168,14 +168,21 @@ fn own_callbacks(
   period: Period,
   cursor: Str,
 ) -> Page<CallbackRow> {
+  // Each row is a stored callback of the agent whom the caller is linked to.
+  claim if succeeds {
+    every row in result.items {
+      diary.slot_of(state, (row.claimant, row.subject)) is some(slot)
+        and slot.start == row.start
+        and state.agent_accounts.row(slot.agent) == caller.id
+    }
+  }
+
   agent = access.require_agent(state, caller)
   own = state.appointments.all_by(it => it.agent).under(agent)
-  own.from((agent, period.from))
-    .before((agent, period.to))
-    .page(cursor, limits.page_size, (issue, row) => {
-      phone = access.phone_to_ring(state, caller, row) else panic("the index has only this agent's")
-      callback_row(issue, try row.slot, phone)
-    })
+  in_period = own.from((agent, period.from)).before((agent, period.to))
+  in_period.page(cursor, limits.page_size, (issue, row) => {
+    callback_row(issue, try row.slot, try access.phone_to_ring(state, caller, row))
+  })
 }
 
 fn callback_row(issue: Issue, slot: Slot, phone: Str) -> CallbackRow {

@@ -98,7 +98,9 @@ pub State is saved_state.Stored {
       by_supervisor or (now is none and was == tx.user_id and access.has_left(tx, tx.user_id))
     })
 
-    tx.guard_rule("only a supervisor links or unlinks an account that's open", are_links_allowed)
+    kept_are_links_allowed =
+      tx.keeps_rule("only a supervisor links or unlinks an account that's open", are_links_allowed)
+    proved require kept_are_links_allowed
 
     only_by_holder = appointments.all_changes(before.appointments, (issue, old_row, new_row) => {
       if issue.0 == tx.user_id {
@@ -143,10 +145,11 @@ pub State is saved_state.Stored {
       was is none or (now is none and claimant == tx.user_id and access.has_left(tx, claimant))
     })
 
-    tx.guard_rule(
+    kept_are_final = tx.keeps_rule(
       "an outcome never changes, and lasts as long as its claimant's account",
       are_final,
     )
+    proved require kept_are_final
 
     are_recorded_properly = outcomes.all_changes(
       before.outcomes,
@@ -159,10 +162,11 @@ pub State is saved_state.Stored {
       },
     )
 
-    tx.guard_rule(
+    kept_are_recorded_properly = tx.keeps_rule(
       "a call's agent or a supervisor records its outcome, in time",
       are_recorded_properly,
     )
+    proved require kept_are_recorded_properly
     tx.guard_rule("an appointment follows its outcomes", audit.are_outcomes_followed(before, after))
 
     counts_last = claimant_moves.all_changes(before.claimant_moves, (claimant, _, _) => {

@@ -314,9 +314,18 @@ fn retry_ann(edit state: State, unanswered: Unanswered) {
   })
 }
 
+// The rule that refuses a wrong count of unanswered calls.
+fn rule_on_count(earlier: Int, unanswered: Int) -> Text {
+  if unanswered < earlier {
+    return "an appointment and its moves are kept until it's over or canceled"
+  }
+
+  "an appointment follows its outcomes"
+}
+
 test "only a first unanswered call earns a retry, and only a second ends the appointment" {
-  rule = "an appointment follows its outcomes"
   (earlier, unanswered, ends) = (each(0, 1), each(0, 1, 2), each(false, true))
+  rule = rule_on_count(earlier, unanswered)
   var before = ringing()
   edit_ann(edit before, row => Appointment { ..row, unanswered: earlier })
   verdict = broken_rule(before, "alan", 0, state => {
@@ -336,7 +345,7 @@ test "nothing but an outcome changes the count of unanswered calls" {
   (earlier, unanswered) = each((0, 1), (1, 0))
   var before = ringing("10:00")
   edit_ann(edit before, row => Appointment { ..row, unanswered: earlier })
-  expect "an appointment follows its outcomes" == broken_rule(before, "ann", 0, state => {
+  expect rule_on_count(earlier, unanswered) == broken_rule(before, "ann", 0, state => {
     edit_ann(edit state, row => Appointment { ..row, unanswered })
   })
 }
@@ -369,4 +378,24 @@ test "a call that has an outcome can't be booked again" {
   expect broken_rule(before, "ann", 0, state => put(edit state, "ann", "10:30", "al")) == ""
   expect broken_rule(before, "ann", 0, state => put(edit state, "ann", "10:00", "al"))
     == "an appointment follows its outcomes"
+}
+
+test "an appointment that has ended isn't brought back" {
+  var done = ringing()
+  reach_ann(edit done)
+  expect broken_rule(done, "sue", 1, state => put(edit state, "ann", "11:00", "al"))
+    == "an appointment and its moves are kept until it's over or canceled"
+}
+
+test "an account that's still open can't drop its own link or outcomes" {
+  var tx = saved_state.fake_tx("", moment("07:00"))
+  id = members.add_account(edit tx, "ann", members.no_password(), database).to_member().id
+  var before = State {}
+  before.agent_accounts.put("al", id)
+  before.outcomes.put((id, "forms", at("07:00")), Recorded { agent: "al", outcome: :no_answer })
+  var after = copy before, as_ann = saved_state.fake_tx(id, moment("08:00"))
+  as_ann.members = copy tx.members
+  if each(true, false) { after.agent_accounts.clear() } else { after.outcomes.clear() }
+  saved_state.run_rules(before, after, edit as_ann)
+  expect as_ann.broken_rule is not none
 }
