@@ -4,7 +4,8 @@ An HTTP service that offers unemployment claimants telephone appointments, using
 that's left once the expected incoming calls are provided for. Supervisors upload skills, shifts and
 past call counts. The service forecasts each half hour, works out by Erlang C how many agents must
 stay on the line, and opens the rest for callbacks. When staff call in sick, it moves the least
-urgent callbacks and reports the effect on waiting. NOTES.md has the rules and the open questions.
+urgent callbacks and reports the effect on waiting. Agents record how each call went, and an
+unanswered one is tried once more. NOTES.md has the rules and the open questions.
 
 ## Running it
 
@@ -50,8 +51,10 @@ A refusal has a code in `error`. A write may carry an `Idempotency-Key`.
 | | `GET /subjects` | |
 | | `GET /subjects/:subject/openings?PERIOD` | The half hours that they could book |
 | | `POST /appointments` | Takes `subject`, `start` and `phone` |
-| | `GET /appointments` | Their own, each `booked`, `waiting` or `past` |
+| | `GET /appointments` | Their own, each `booked`, `waiting`, `past`, `done` or `missed`, with how many calls went `unanswered` |
 | | `PATCH`, `DELETE /appointments/:subject` | Take a new `start`, or cancel |
+| Agent | `GET /my-callbacks?PERIOD` ² | For an account that's linked to an agent, that agent's rows of `GET /callbacks` |
+| | `POST /outcomes` ³ | Takes `claimant`, `subject`, `start` and `outcome`. A supervisor may send it for any agent |
 | Supervisor | `PUT /subjects/:subject` | Takes `title` and `urgency`, from 1 to 5, the most urgent |
 | | `GET`, `PUT /policy` ¹ | The time zone and the line's target. At first it's UTC, and 80% in 20 s |
 | | `GET`, `POST /agents` ¹ | Adds agents, or replaces their skills |
@@ -62,7 +65,10 @@ A refusal has a code in `error`. A write may carry an `Idempotency-Key`.
 | | `GET /forecast?PERIOD` | Expected calls, and the agents that they need |
 | | `GET /plan?PERIOD` | Staff, need, callbacks, room, shortfall and expected waiting |
 | | `GET /callbacks?PERIOD&agent=…` ² | Who is to call whom. `agent` is optional |
-| | `GET /waiting` ² | Callbacks that were moved and have no time yet |
+| | `GET /waiting` ² | Moved callbacks and retries that have no time yet |
+| | `GET /outcomes?PERIOD` ² | Each call that has an outcome, and whose it was |
+| | `GET /agent-accounts` | Each linked `agent`, and their account's `name` |
+| | `PUT`, `DELETE /agent-accounts/:agent` | Link an agent to the `name` of someone who has joined, or unlink them |
 | Admin | `PUT`, `DELETE /supervisors/:name` | Appoint or dismiss someone who has joined |
 
 ¹ The write answers with a report. `moves` has each callback that it moved or placed, with its delay,
@@ -72,22 +78,31 @@ the `need` and the `shortfall` that `GET /plan` now gives. It lists the half hou
 or given a callback, and those with a callback whose shortfall has grown, but none that's over. So
 read the report of new counts or a new target, and send `POST /rebalance` if callbacks should move.
 
-² A page has up to 1,000 rows. Pass its `next` as `cursor` to get the following one.
+² A page has up to 1,000 rows. Pass its `next` as `cursor` to get the following one. In any
+list or report, `claimant` is an account's id and `name` is its name.
+
+³ `reached` makes the appointment `done`. The first `no_answer` earns a retry at the earliest opening,
+and the second makes it `missed`. `not_made` moves it. An outcome is final, and can be recorded from
+the start of its half hour until the end of the next day. The refusals, in order, are 403 for other
+accounts, 404 `no_callback`, and 409 `already_recorded`, `too_early` or `too_late`.
 
 A sick call is taken at its word, even if it's entered late. That agent's callbacks in the period are
 moved although they're over, back to the start of yesterday by the office's clock. An older part of
-the period moves nobody. So for someone who goes home ill, start the period when they left, or the
-people whom they did ring will be rung again. If an earlier release took a late sick call without
-moving anyone, send it again.
+the period moves nobody, and a call that has an outcome isn't moved. So for someone who goes home
+ill, record their outcomes first or start the period when they left, or the people whom they did ring
+will be rung again. If an earlier release took a late sick call without moving anyone, send it again.
+
+This release opens the data of earlier ones. They can't open its data once it has a link or an
+outcome, so take a backup first.
 
 ## How sure it is
 
 The numbers are those of the rules in NOTES.md.
 
 **Proved for every route** (src/state.stet)
-- (1) No callback gets a new time, by booking, rescheduling or moving it, unless that half hour has a
-  forecast and still has its need on the line. The headcount is the number of agents who have a shift
-  and aren't off sick, and every callback in the half hour is counted.
+- (1) No callback gets a new time, by booking, rescheduling, moving or retrying it, unless that half
+  hour has a forecast and still has its need on the line. The headcount is the number of agents who
+  have a shift and aren't off sick, and every callback in the half hour is counted.
 - (1) After any change to the counts or the target, each stored need is the one that the forecast's
   code gives for them. That code is only tested. A release that changes it leaves the old needs until
   the next upload of counts or `PUT /policy`.
@@ -95,8 +110,14 @@ The numbers are those of the rules in NOTES.md.
   its holder removes one, and one that's still held is never replaced or has its moves reset.
   Working out which half hour is running, and so what's still held, is only tested.
 - (3) A claimant's count of moves is never lowered or dropped while they have their account.
-- (7) A phone number is read only for its owner or for a supervisor. Only the routes that are listed
-  in src/main.stet are open to anyone but supervisors.
+- (7, 12) A phone number is read only for its owner, for a supervisor, or for the account of the agent
+  who has that callback. Only the routes that are listed in src/main.stet are open to anyone but
+  supervisors. Only a supervisor makes or ends a link, unless its account has been closed.
+- (10, 12) Outcomes are stored by issue and time, so a call can't have two. One never changes, and is
+  only removed once its claimant has left. It's only added for a stored callback, under that
+  callback's agent, by their account or a supervisor.
+- (11) A `done` or `missed` appointment never gets a time again, and the count of unanswered calls is
+  never lowered, unless its holder books afresh once it's no longer held.
 
 **Proved of one function**
 - (3, 4) When a half hour is short of agents, a callback is only moved if each one that stays with an
@@ -114,6 +135,11 @@ The numbers are those of the rules in NOTES.md.
   shortfall than before. Each row has the shortfall after the change (`report.compare`). The sum that
   gives a shortfall is shared with `GET /plan`. That sum, and that the routes send this report, are
   only tested.
+- (10, 11, 12) An outcome is accepted or refused just as the order of refusals says, from the 404 on,
+  so another agent's call gets the same refusal as none. A refusal or a repeat changes nothing, and
+  `reached` ends the appointment (`recording.record`). The 403 before that is only tested.
+- (12) Each row of an agent's list is one of their stored callbacks (`staff_routes.own_callbacks`).
+  That it has them all is only tested.
 - (7) A claimant's list, and the reply to a booking or a new time that's accepted, are the same
   whatever is stored for anyone else (src/privacy.stet). Other people's appointments can only affect
   a refusal by turning a success into `not_open` (src/booking.stet). These proofs trust the handlers
@@ -123,23 +149,28 @@ The proofs take the store's library on trust, and cover the calls that don't pan
 
 **Checked on every change,** which is refused if it fails (src/state.stet)
 - (3, 4) Each move from a half hour that isn't over was needed, and no callback stayed that should
-  have gone in its place, even by a swap among several agents (src/audit.stet). A claimant's count
-  goes up by exactly their moves.
+  have gone in its place, even by a swap among several agents (src/audit.stet). A call that's recorded
+  as `not_made` is moved regardless. A claimant's count goes up by exactly their moves.
 - (5, 7) Only supervisors change the office's data, and only its holder books an appointment.
-- (5) The office only postpones an appointment, and counts each move of it. That includes a
-  supervisor's own, unless their change looks just like picking a new time for it.
+- (5) The office only postpones an appointment, and counts each move of it, which a retry isn't. That
+  includes a supervisor's own, unless their change looks just like picking a new time for it.
 - (5) A new time zone doesn't put the clock forward into or past a callback.
 - (6) A callback's agent is on duty and has the skill. No agent or claimant has two at once.
 - (8) When an agent is first reported sick for a half hour of today or yesterday that's over, their
-  callback in it is moved, unless its claimant has left. A callback that's over is only moved if its
-  agent is off sick then, and it's from today or yesterday (src/audit.stet).
+  callback in it is moved, unless its claimant has left. A callback that's over is only moved by its
+  outcome or if its agent is off sick then, and only from today or yesterday (src/audit.stet).
+- (11) Each outcome has just its stated effect on its appointment. Nothing else ends one or counts a
+  call as unanswered, so it's `missed` only after two. No issue gets a callback in a half hour in
+  which it has an outcome (src/audit.stet).
 
 **Only tested**
 - The forecast and which counts it uses, the rest of the report, and Erlang C, which is compared with
   the textbook's formula.
 - That callbacks are moved when there's a reason and only then, that no possible booking is refused,
-  and that those who wait get the earliest time in their turn, with an hour's notice. Generated days,
-  in which time passes, compare these with a plain model.
+  and that retries and those who wait get the earliest time in their turn, with an hour's notice.
+  Generated days, in which time passes, compare these with a plain model.
+- The names in lists and reports, the list of outcomes, and that a closed account's outcomes and link
+  are removed.
 - (7) That the openings and `not_open` don't tell who has a time, and that the handlers keep claimants
   apart. Two scenes are each run with different secrets, and an outsider's replies are compared.
 - Nights on which the clocks change, in five kinds of zone: which half hour is running, which shifts
@@ -157,6 +188,6 @@ The proofs take the store's library on trust, and cover the calls that don't pan
 
 Start at src/state.stet, which has the stored data and its rules. erlang, forecast and office work
 out what can be spared. sheet matches callbacks to agents, shortage gathers a half hour's, triage
-chooses who is moved, and booking and moves save the results through diary. audit checks each
-change's moves. own_views has what claimants are shown, and the files named `…_routes` are the HTTP
-layer.
+chooses who is moved, and booking and moves save the results through diary. recording saves a call's
+outcome, and audit checks each change's moves and outcomes. own_views has what claimants are shown,
+and the files named `…_routes` are the HTTP layer.
