@@ -28,6 +28,13 @@ pub fn require_agent(state: State, caller: SignedIn<Text>) -> Text {
 pub type Recorder = supervisor | agent(Text)
 
 pub fn require_recorder(state: State, account: Str, role: Int) -> Recorder {
+  claim if succeeds {
+    match result {
+      :supervisor => role >= supervisor_role
+      :agent(own) => state.agent_accounts.row(own) == account
+    }
+  }
+
   if role >= supervisor_role { return :supervisor }
   :agent(state.agent_of(account) else fail error.forbidden())
 }

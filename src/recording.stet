@@ -21,6 +21,7 @@ spec fn agent_of(state: State, call: Call) -> Text? {
 pub fn record(edit state: State, by: Recorder, call: Call, outcome: Outcome, now: HalfHour) {
   claim diary.spares_the_line(old state, state)
   claim diary.keeps_records(old state, state)
+  claim state.outcomes.differs_only_at(old state.outcomes, call)
 
   spec caller = agent_of(old state, call)
   claim if caller is none or (by is :agent(own) and caller != own) {
