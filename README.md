@@ -182,7 +182,9 @@ The proofs take the store's library on trust, and cover the calls that don't pan
   are fair adds up to 0.14 s there. Moving 43,000 at once took 2 to 5 s, and other writes wait for
   that. A change that needs over 5 s is refused with 422, so split its period. While 80,000 were
   waiting for a time, a cancellation took up to 0.2 s, and a sick call up to 2 s. A year of counts
-  that left all 31 days short took 0.25 s, with its report.
+  that left all 31 days short took 0.25 s, with its report. An agent's month of callbacks took 2 ms,
+  and an outcome that looks for a new time up to 0.3 s. Outcomes are kept in memory, and grow with
+  every call until their claimants leave.
 
 ## The code
 
