@@ -81,16 +81,17 @@ read the report of new counts or a new target, and send `POST /rebalance` if cal
 ² A page has up to 1,000 rows. Pass its `next` as `cursor` to get the following one. In any
 list or report, `claimant` is an account's id and `name` is its name.
 
-³ `reached` makes the appointment `done`. The first `no_answer` earns a retry at the earliest opening,
-and the second makes it `missed`. `not_made` moves it. An outcome is final, and can be recorded from
-the start of its half hour until the end of the next day. The refusals, in order, are 403 for other
-accounts, 404 `no_callback`, and 409 `already_recorded`, `too_early` or `too_late`.
+³ `reached` makes the appointment `done`. The first `no_answer` earns a retry at the earliest
+opening, and the second makes it `missed`. `not_made` moves it. An outcome is final, and can be
+recorded from the start of its half hour until the end of the next day. The refusals, in order, are
+403 for other accounts, 404 `no_callback`, and 409 `already_recorded`, `too_early` or `too_late`.
 
-A sick call is taken at its word, even if it's entered late. That agent's callbacks in the period are
-moved although they're over, back to the start of yesterday by the office's clock. An older part of
-the period moves nobody, and a call that has an outcome isn't moved. So for someone who goes home
-ill, record their outcomes first or start the period when they left, or the people whom they did ring
-will be rung again. If an earlier release took a late sick call without moving anyone, send it again.
+A sick call is taken at its word, even if it's entered late. That agent's callbacks in the period
+are moved although they're over, back to the start of yesterday by the office's clock. An older part
+of the period moves nobody, and a call that has an outcome isn't moved. So for someone who goes home
+ill, record their outcomes first or start the period when they left, or the people whom they did
+ring will be rung again. If an earlier release took a late sick call without moving anyone, send it
+again.
 
 This release opens the data of earlier ones. They can't open its data once it has a link or an
 outcome, so take a backup first.
