@@ -1,9 +1,9 @@
 # Notes
 
 ## Open questions
-- Should someone who joined under an email address be linkable? The service can't confirm an address,
-  so a stranger could take an agent's and be shown claimants' numbers. For now such a name gets 404,
-  as it does when appointing a supervisor, so agents should join under a plain name.
+- What should a change of subject do if the claimant already holds an appointment for the new one?
+  The ticket doesn't say. Going ahead would give them two for one issue or lose one (rules 2 and 5),
+  so for now it gets 409 `already_booked`, and they can cancel one first.
 
 ## Rules that must always hold
 1. A new callback never takes the phone line below the staff that it needs. That includes one that
@@ -24,6 +24,9 @@
 11. My appointment is only `missed` after two different calls went unanswered, and once I'm reached
     it's never moved or rung again.
 12. An agent sees and records only their own callbacks.
+13. My appointment keeps its time, its moves and its unanswered calls when I change its subject, and
+    no other claimant loses a time by it.
+14. A refused change of subject leaves everything as it was.
 
 ## Other rules
 **Forecasts**
@@ -37,13 +40,14 @@
 
 **Booking**
 - An issue is a subject, for one claimant. Claimants can't name their own issues.
-- Supervisors say how urgent each subject is. Claimants can't rank themselves.
-- All that a claimant may learn about others is whether a half hour is open for a subject. In a small
-  office that can show that somebody has booked it, and about what, but not who.
+- Supervisors say how urgent each subject is. Claimants only choose the subject.
+- All that a claimant may learn about others is whether a half hour is open for a subject, or could
+  keep their own callback under it. In a small office that can show that somebody has booked it, and
+  about what, but not who.
 - A callback takes one agent for one half hour. It can be booked until that begins, and is held until
   it ends or has an outcome.
-- A claimant may try to book or pick a new time 200 times at once, and gets ten tries back each hour.
-  Past that they get 429. Canceling isn't limited.
+- A claimant may try to book, pick a new time or change a subject 200 times at once, and gets ten
+  tries back each hour. Past that they get 429. Canceling isn't limited.
 - Which agent calls may change at any time before the half hour. That isn't a move.
 - A `past`, `done` or `missed` appointment can't be rescheduled. It's kept until its issue is booked
   again, its holder deletes it or they leave.
@@ -52,6 +56,18 @@
   last half hour runs on until the clocks have caught up.
 - A new time zone leaves every time as it reads on the clock. It's refused with 409 while it would
   put the clock forward into or past a half hour that has a callback.
+
+**Changing a subject**
+- It's still the same appointment, with the new subject's urgency. It keeps its phone number, its
+  `moved_from` and its place in the order of booking, and the old subject is free to book.
+- It's neither a move nor a new callback. So it's allowed in a half hour that's full, has a shortfall
+  or has lost its forecast, if the agents can still make all its callbacks, even by swapping them.
+- A waiting appointment has no half hour, so it's never `too_late` or `not_open`. It, and anyone else
+  who's waiting, takes an opening that the change brings, as a moved callback does.
+- It counts as booking the new subject again, so it replaces a `past`, `done` or `missed` appointment
+  there, and takes on none of that one's moves or unanswered calls.
+- Outcomes stay under the subject that they had. If a new time zone has brought back the half hour,
+  and the new issue has an outcome in it, the change gets `too_late`.
 
 **Moves**
 - Callbacks are moved from a half hour that loses an agent, by a sick call or new shifts, or in which
@@ -118,6 +134,8 @@
 - The admin may close their own account. To get another, restart with a new ADMIN_NAME.
 - An agent has at most one account, and an account at most one agent. A link lets it list that agent's
   callbacks and record their outcomes, including those from before the link, and nothing more.
+- An account that's named by an email address can't be linked, since nothing confirms the address. It
+  gets 404, as it does when appointing a supervisor.
 - Closing an account ends its link, and whoever next takes the name doesn't get it. Unlinking an
   agent who has no account changes nothing.
 - A closed account's appointments and outcomes linger for a moment, and their `name` is then null.
