@@ -1,6 +1,6 @@
-// Judges a change's moves and outcomes from the saved data before and after it, whichever route
-// made them. It's a second opinion on shortage, triage, moves and recording, so it doesn't call
-// their searches.
+// Judges a change's moves, outcomes and new subjects from the saved data before and after it,
+// whichever route made them. It's a second opinion on shortage, triage, moves and recording, so it
+// doesn't call their searches.
 import ./appointment { Appointment, Issue }
 import ./diary
 import ./half_hour { HalfHour }
@@ -13,7 +13,7 @@ import ./triage { Candidate }
 // that should have gone first. A move counts for its claimant in the change's later half hours.
 pub fn are_moves_fair(before: State, after: State, now: HalfHour) -> Bool {
   var lost = Map<HalfHour, List<(Issue, Appointment)>>()
-  _ = after.appointments.all_changes(before.appointments, (issue, old_row, new_row) => {
+  _ = all_appointment_changes(before, after, now, (issue, old_row, new_row) => {
     (some(was), some(row)) = (old_row, new_row) else return true
     start = was.start() else return true
 
@@ -125,27 +125,26 @@ pub fn new_outcome(before: State, after: State, issue: Issue, was: Appointment) 
 
 // Returns true if each new outcome has had its effect on its appointment, no other appointment has
 // changed as only an outcome may change it, and no call that has one is to be made again.
-pub fn are_outcomes_followed(before: State, after: State) -> Bool {
+pub fn are_outcomes_followed(before: State, after: State, now: HalfHour) -> Bool {
   are_off_the_list = after.outcomes.all_changes(before.outcomes, (call, _, new_row) => {
     (claimant, subject, start) = call
     new_row is none
       or (after.appointments.get((claimant, subject)) is some(row) and row.start() != start)
   })
 
-  are_off_the_list
-    and after.appointments.all_changes(before.appointments, (issue, old_row, new_row) => {
-      row = new_row else return true
-      if row.start() is some(start) and after.outcome_of(issue, start) is not none { return false }
-      if old_row is some(was) and new_outcome(before, after, issue, was) is some(outcome) {
-        return follows(outcome, was, row)
-      }
+  are_off_the_list and all_appointment_changes(before, after, now, (issue, old_row, new_row) => {
+    row = new_row else return true
+    if row.start() is some(start) and after.outcome_of(issue, start) is not none { return false }
+    if old_row is some(was) and new_outcome(before, after, issue, was) is some(outcome) {
+      return follows(outcome, was, row)
+    }
 
-      if old_row is some(was) and was.booked_at == row.booked_at {
-        return was.ended_at is none and row.ended_at is none and row.unanswered == was.unanswered
-      }
+    if old_row is some(was) and was.booked_at == row.booked_at {
+      return was.ended_at is none and row.ended_at is none and row.unanswered == was.unanswered
+    }
 
-      row.ended_at is none and row.unanswered == 0  // It's a new booking.
-    })
+    row.ended_at is none and row.unanswered == 0  // It's a new booking.
+  })
 }
 
 fn follows(outcome: Outcome, was: Appointment, now: Appointment) -> Bool {
@@ -159,4 +158,44 @@ fn follows(outcome: Outcome, was: Appointment, now: Appointment) -> Bool {
     :no_answer => Appointment { ..ended, unanswered: 2 }
     :not_made => Appointment { ..postponed, moves: was.moves + 1 }
   }
+}
+
+// ## Changes of subject
+
+// Returns the appointment as it was under its old subject, if the change gave it this issue's. It's
+// known by when it was booked, and can only have come to an issue that had none still held.
+pub fn under_old_subject(before: State, after: State, issue: Issue, now: HalfHour) -> Appointment? {
+  if before.appointments.get(issue)?.is_held(now) == true { return none }
+
+  booked_at = try after.appointments.get(issue)?.booked_at
+  old_issue = try before.appointments.keys_in(:under(issue.0)).first_where(other => {
+    not after.appointments.has(other) and before.appointments.get(other)?.booked_at == booked_at
+  })
+
+  before.appointments.get(old_issue)
+}
+
+// This is the table's `all_changes`, except that an appointment with a new subject is compared with
+// what it was under the old one, and not with a row that it replaced.
+pub fn all_appointment_changes(
+  before: State,
+  after: State,
+  now: HalfHour,
+  rule: fn(Issue, Appointment?, Appointment?) -> Bool,
+) -> Bool {
+  after.appointments.all_changes(before.appointments, (issue, old_row, new_row) => {
+    was = under_old_subject(before, after, issue, now) else return rule(issue, old_row, new_row)
+    rule(issue, was, new_row)
+  })
+}
+
+// Returns true if each appointment with a new subject was waiting or still to begin, and nothing
+// else about it has changed, except that it may have a new agent, or a time if it had none.
+pub fn are_subjects_changed_alone(before: State, after: State, now: HalfHour) -> Bool {
+  after.appointments.all_changes(before.appointments, (issue, _, new_row) => {
+    row = new_row else return true
+    was = under_old_subject(before, after, issue, now) else return true
+    if was.start() is some(start) and (start <= now or row.start() != start) { return false }
+    was.ended_at is none and row == Appointment { ..was, slot: row.slot }
+  })
 }

@@ -91,6 +91,7 @@ pub State is saved_state.Stored {
     State { office, appointments, claimant_moves, agent_accounts, outcomes } = after
 
     by_supervisor = access.is_by_supervisor(tx)
+    running = before.office.half_hour_at(tx.now)
     is_same_office = office.is_same_as(before.office)
     tx.guard_rule("only a supervisor changes the office's data", by_supervisor or is_same_office)
 
@@ -116,8 +117,7 @@ pub State is saved_state.Stored {
     none_is_lost = appointments.all_changes(before.appointments, (issue, old_row, new_row) => {
       was = old_row else return true
       now = new_row else return issue.0 == tx.user_id
-      now.continues(was)
-        or (issue.0 == tx.user_id and not was.is_held(before.office.half_hour_at(tx.now)))
+      now.continues(was) or (issue.0 == tx.user_id and not was.is_held(running))
     })
 
     kept_none_is_lost = tx.keeps_rule(
@@ -127,17 +127,27 @@ pub State is saved_state.Stored {
     proved require kept_none_is_lost
 
     tx.guard_rule(
+      "a change of subject comes in time, and keeps the rest of the appointment",
+      audit.are_subjects_changed_alone(before, after, running),
+    )
+
+    tx.guard_rule(
       "a new time zone passes over no callback",
       passes_over_nobody(before, office, tx.now),
       message: "that time zone would put the clock past a callback, so set it when none is due",
     )
 
-    are_proper = appointments.all_changes(before.appointments, (issue, old_row, new_row) => {
-      (some(was), some(now)) = (old_row, new_row) else return true
-      audit.new_outcome(before, after, issue, was) is not none
-        or (issue.0 == tx.user_id and is_same_office and is_picked_by_holder(was, now))
-        or keeps_time_or_is_postponed(was, now, by_supervisor)
-    })
+    are_proper = audit.all_appointment_changes(
+      before,
+      after,
+      running,
+      (issue, old_row, new_row) => {
+        (some(was), some(now)) = (old_row, new_row) else return true
+        audit.new_outcome(before, after, issue, was) is not none
+          or (issue.0 == tx.user_id and is_same_office and is_picked_by_holder(was, now))
+          or keeps_time_or_is_postponed(was, now, by_supervisor)
+      },
+    )
 
     tx.guard_rule("the office only postpones an appointment, and counts each move", are_proper)
 
@@ -155,9 +165,8 @@ pub State is saved_state.Stored {
       before.outcomes,
       ((claimant, subject, start), _, new_row) => {
         agent = new_row?.agent else return true
-        now = before.office.half_hour_at(tx.now)
         before.appointments.get((claimant, subject))?.slot == Slot { start, agent }
-          and now.start_of_yesterday() <= start <= now
+          and running.start_of_yesterday() <= start <= running
           and (by_supervisor or before.agent_accounts.get(agent) == tx.user_id)
       },
     )
@@ -167,7 +176,10 @@ pub State is saved_state.Stored {
       are_recorded_properly,
     )
     proved require kept_are_recorded_properly
-    tx.guard_rule("an appointment follows its outcomes", audit.are_outcomes_followed(before, after))
+    tx.guard_rule(
+      "an appointment follows its outcomes",
+      audit.are_outcomes_followed(before, after, running),
+    )
 
     counts_last = claimant_moves.all_changes(before.claimant_moves, (claimant, _, _) => {
       has_left = claimant == tx.user_id and tx.members.get(claimant) is none
@@ -177,11 +189,15 @@ pub State is saved_state.Stored {
     kept_counts_last =
       tx.keeps_rule("a claimant's count of moves lasts as long as their account", counts_last)
     proved require kept_counts_last
-    tx.guard_rule("a claimant's count goes up by their moves", counts_each_move(before, after))
+    tx.guard_rule(
+      "a claimant's count goes up by their moves",
+      counts_each_move(before, after, running),
+    )
 
-    line_is_staffed = appointments.all_changes(before.appointments, (_, old_row, new_row) => {
+    line_is_staffed = appointments.all_changes(before.appointments, (issue, old_row, new_row) => {
       start = new_row?.start() else return true
       if old_row?.start() == start { return true }
+      if audit.under_old_subject(before, after, issue, running)?.start() == start { return true }
       need = office.forecast(start)?.need else return false
       office.headcount(start) - after.callback_count(start) >= need
     })
@@ -242,9 +258,9 @@ fn keeps_time_or_is_postponed(was: Appointment, now: Appointment, by_supervisor:
   }
 }
 
-fn counts_each_move(before: State, after: State) -> Bool {
+fn counts_each_move(before: State, after: State, now: HalfHour) -> Bool {
   var new_moves = Map<Text, Int>()
-  _ = after.appointments.all_changes(before.appointments, ((claimant, _), old_row, new_row) => {
+  _ = audit.all_appointment_changes(before, after, now, ((claimant, _), old_row, new_row) => {
     added = (new_row?.moves else 0) - (old_row?.moves else 0)
     if added > 0 { new_moves.get_or_insert(claimant, 0) += added }
     true

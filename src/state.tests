@@ -399,3 +399,91 @@ test "an account that's still open can't drop its own link or outcomes" {
   saved_state.run_rules(before, after, edit as_ann)
   expect as_ann.broken_rule is not none
 }
+
+// ## Changes of subject
+
+// Ann has the only callback that the line can spare at 11:00. It has been moved, and gone
+// unanswered.
+fn with_history() -> State {
+  var state = office_with([("al", "forms payment"), ("bea", "forms payment")])
+  put(edit state, "ann", "10:00", "al")
+  move_ann(edit state, "11:00", 1)
+  edit_ann(edit state, row => Appointment { ..row, unanswered: 1 })
+  state
+}
+
+fn make_it_payment(edit state: State) {
+  row = state.appointments.get(("ann", "forms")) else panic("she has one")
+  state.appointments.remove(("ann", "forms"))
+  state.appointments.put(("ann", "payment"), row)
+}
+
+test "a change of subject comes in time, and keeps the rest of the appointment" {
+  rule = "a change of subject comes in time, and keeps the rest of the appointment"
+  expect broken_rule(with_history(), "ann", 0, state => make_it_payment(edit state)) == ""
+
+  slip = each("time", "no time", "moves", "moved_from", "unanswered", "phone")
+  expect rule == broken_rule(with_history(), "ann", 0, state => {
+    edit_ann(edit state, row => match slip {
+      "time" => Appointment { ..row, slot: Slot { start: at("11:30"), agent: "al" } }
+      "no time" => Appointment { ..row, slot: none }
+      "moves" => Appointment { ..row, moves: 0 }
+      "moved_from" => Appointment { ..row, moved_from: none }
+      "unanswered" => Appointment { ..row, unanswered: 0 }
+      else => Appointment { ..row, phone: Private("ann", "555 0199") }
+    })
+
+    make_it_payment(edit state)
+  })
+
+  var done = ringing()
+  reach_ann(edit done)
+  for before in [ringing("07:30"), ringing("08:00"), done] {
+    expect broken_rule(before, "ann", 0, state => make_it_payment(edit state)) == rule
+  }
+}
+
+test "it replaces an appointment that's over, even one that was booked at the same moment" {
+  (start, expected) = each(
+    ("07:30", ""),
+    ("08:00", "an appointment and its moves are kept until it's over or canceled"),
+  )
+  var before = with_history()
+  before.appointments.put(("ann", "payment"), Appointment {
+    phone: Private("ann", "555 0199"),
+    booked_at: moment(each("06:00", "07:00")),
+    slot: Slot { start: at(start), agent: "al" },
+  })
+
+  expect broken_rule(before, "ann", 0, state => make_it_payment(edit state)) == expected
+}
+
+test "it's no new callback for the line, unless the appointment was waiting" {
+  rule = "a new callback leaves the line the agents that it needs"
+  var short = with_history()
+  short.office.add_absence("bea", between("11:00", "11:30"))
+  expect broken_rule(short, "ann", 0, state => make_it_payment(edit state)) == ""
+
+  // This is a cancellation and a new booking.
+  expect rule == broken_rule(short, "ann", 0, state => {
+    edit_ann(edit state, row => Appointment {
+      phone: row.phone,
+      booked_at: moment("08:00"),
+      slot: row.slot,
+    })
+
+    make_it_payment(edit state)
+  })
+
+  edit_ann(edit short, row => Appointment { ..row, slot: none })
+  (start, expected) = each(
+    ("11:30", ""),
+    ("11:00", rule),
+    ("09:30", "the office only postpones an appointment, and counts each move"),
+  )
+
+  expect expected == broken_rule(short, "ann", 0, state => {
+    edit_ann(edit state, row => Appointment { ..row, slot: Slot { start: at(start), agent: "al" } })
+    make_it_payment(edit state)
+  })
+}
