@@ -18,6 +18,9 @@ pub fn add_routes(edit router: http.Router<Text>) {
   router.write("POST /appointments", book)
   router.write("PATCH /appointments/:subject", reschedule)
   router.write("DELETE /appointments/:subject", cancel)
+  router.with(limits.placements, group => {
+    group.write("POST /appointments/:subject/change-subject", change_subject)
+  })
 }
 
 fn refused(refusal: Refusal) -> error.Error {
@@ -76,6 +79,23 @@ fn reschedule(caller: SignedIn<Text>, request: Request, subject: Name, form: New
     now = state.office.half_hour_at(tx.now)
     booking.reschedule(edit state, issue, form.start, now) catch e { fail refused(e) }
     http.json_of(200, own_views.one(state, caller, subject, tx.now))
+  })
+}
+
+data NewSubject is Json { subject: Name }
+
+fn change_subject(
+  caller: SignedIn<Text>,
+  request: Request,
+  subject: Name,
+  form: NewSubject,
+) -> Response {
+  rate.enforce(limits.bookings, caller.id)
+  database.write(request, caller, (state, tx) => {
+    issue: Issue = (tx.user_id, subject)
+    now = state.office.half_hour_at(tx.now)
+    booking.change_subject(edit state, issue, form.subject, now) catch e { fail refused(e) }
+    http.json_of(200, own_views.one(state, caller, form.subject, tx.now))
   })
 }
 

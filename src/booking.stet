@@ -1,7 +1,7 @@
 // What claimants can do with their appointments.
 import server/private_rows { Private }
 import server/saved_state { Tx }
-import ./appointment { Appointment, Issue }
+import ./appointment { Appointment, Issue, Slot }
 import ./diary
 import ./half_hour { HalfHour, Period }
 import ./moves
@@ -115,6 +115,41 @@ pub fn reschedule(edit state: State, issue: Issue, start: HalfHour, now: HalfHou
   diary.give_time(edit state, issue, start, sheet)
   diary.save_agents(edit state, sheet)
   if held.start() is some(freed) { moves.place_waiting(edit state, [freed], now) }
+}
+
+// Files the appointment under `subject`, in place of any there that's past or has ended.
+pub fn change_subject(edit state: State, issue: Issue, subject: Str, now: HalfHour) {
+  if not state.office.subjects.has(subject) { fail Refusal.unknown_subject }
+  held = state.appointments.get(issue) else fail Refusal.no_appointment
+  if not held.is_held(now) { fail Refusal.no_appointment }
+  if subject == issue.1 { return }
+
+  new_issue: Issue = (issue.0, subject)
+  if held.start() is some(start) and (start <= now or diary.has_had_call(state, new_issue, start)) {
+    fail Refusal.too_late
+  }
+
+  if state.appointments.get(new_issue) is some(other) and other.is_held(now) {
+    fail Refusal.already_booked
+  }
+
+  Slot { start, agent } = held.slot else {
+    refile(edit state, issue, new_issue)
+    return moves.place_all_waiting(edit state, now)
+  }
+
+  // The half hour has as many callbacks as before, so the line isn't asked to spare anyone.
+  var sheet = diary.load_sheet(state, start, without: issue) else fail Refusal.not_open
+  if not sheet.add(Callback { claimant: issue.0, subject, agent }) { fail Refusal.not_open }
+  refile(edit state, issue, new_issue)
+  diary.save_agents(edit state, sheet)
+  moves.place_waiting(edit state, [start], now)
+}
+
+fn refile(edit state: State, from: Issue, to: Issue) {
+  row = state.appointments.get(from) else panic("it has just been read")
+  state.appointments.remove(from)
+  state.appointments.put(to, row)
 }
 
 // This also removes one that's past, or has ended.

@@ -38,9 +38,10 @@ pub fn agents_on_duty(office: Office, start: HalfHour) -> List<Agent> {
 
 // Returns none if a callback has lost its agent. That's only left unmended in a half hour that's
 // over, but one comes round again if the machine's clock is set back.
-pub fn load_sheet(state: State, start: HalfHour) -> Sheet? {
+pub fn load_sheet(state: State, start: HalfHour, without: Issue? = none) -> Sheet? {
   var sheet = Sheet(agents_on_duty(state.office, start))
   for row in state.appointments.all_with_key(it => it.start, start) {
+    if row.key() == without { continue }
     (claimant, subject) = row.key()
     if not sheet.add(Callback { claimant, subject, agent: row.value().slot?.agent }) { return none }
   }

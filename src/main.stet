@@ -41,6 +41,7 @@ const claimants_routes: List<Text> = [
   "POST /appointments",
   "PATCH /appointments/:subject",
   "DELETE /appointments/:subject",
+  "POST /appointments/:subject/change-subject",
 ]
 
 // Any account can reach these, so each handler asks access.stet whether the caller is an agent.

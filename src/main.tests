@@ -144,7 +144,7 @@ const three_agents = `{"agents":[{"agent":"al","skills":["forms","payment"]},`
 
 // Three agents work from 10:00 to 11:00 on Tuesday, and the line needs one of them. So each half
 // hour has room for two callbacks, of which one can be about a payment.
-fn open_office() -> TestClient {
+fn open_office(agents: Str = three_agents) -> TestClient {
   boss = log_in("boss")
   expect boss.put("/subjects/payment", `{"title":"Payment","urgency":5}`).status() == 204
   expect boss.put("/subjects/forms", `{"title":"Forms","urgency":1}`).status() == 204
@@ -152,7 +152,7 @@ fn open_office() -> TestClient {
     expect upload_count(boss, "2027-02-23T{start}", 1).status() == 200
   }
 
-  expect boss.post("/agents", three_agents).status() == 200
+  expect boss.post("/agents", agents).status() == 200
   expect upload_shifts(boss, all_until("11:00")).status() == 200
   boss
 }
@@ -1071,10 +1071,12 @@ test "one that was moved and is then done isn't waiting, and can only be deleted
   })
 }
 
-fn learn_both(boss: TestClient, agent: Str) {
-  skills = `{"agents":[{"agent":"AGENT","skills":["payment","address"]}]}`
-  expect boss.post("/agents", skills.replace("AGENT", agent)).status() == 200
+fn set_skills(boss: TestClient, agent: Str, skills: List<Text>) {
+  row = json.object().put("agent", agent).put("skills", skills).finish()
+  expect boss.post("/agents", "\{\"agents\":[{row}]}").status() == 200
 }
+
+fn learn_both(boss: TestClient, agent: Str) { set_skills(boss, agent, ["payment", "address"]) }
 
 test "an agent whose call has an outcome is free for another in that half hour" with scenarios {
   with_server(() => {
@@ -1340,6 +1342,146 @@ test "an agent's callbacks and the outcomes come in pages" with scenarios {
   })
 }
 
+// ## Changing a subject
+
+// This is `open_calls`, with a third subject that nobody knows.
+fn open_with_tax() -> Calls {
+  calls = open_calls()
+  expect calls.boss.put("/subjects/tax", `{"title":"Tax","urgency":1}`).status() == 204
+  calls
+}
+
+fn change_subject(claimant: TestClient, from: Str, to: Str) -> Reply {
+  claimant.post("/appointments/{from}/change-subject", json.object().put("subject", to).finish())
+}
+
+fn subjects_of(claimant: TestClient) -> List<Text> {
+  fields = "subject status start moved_from times_moved unanswered"
+  rows(claimant.get("/appointments"), "appointments", fields)
+}
+
+fn all_callbacks(boss: TestClient) -> List<Text> {
+  rows(boss.get("/callbacks?{all_monday}"), "callbacks", "start agent name subject").sorted()
+}
+
+test "an appointment keeps its time under a new subject, and the old one is free" with scenarios {
+  with_server(() => {
+    Calls { boss, alan, cat, .. } = open_with_tax()
+    changed = change_subject(cat, "payment", "address")
+    expect changed.status() == 200
+    expect changed.body
+      == `{"subject":"address","status":"booked","start":"2027-03-01T10:30","phone":"555 0100",`
+        + `"moved_from":null,"times_moved":0,"unanswered":0}`
+    expect cat.get("/appointments").json_at("appointments") == "[{changed.body}]"
+    expect all_callbacks(boss)
+      == ["10:00 al ann payment", "10:00 bea bob address", "10:30 bea cat address"]
+    expect own_callbacks(alan) == ["10:00 ann"]
+    expect book_at(cat, "payment", "2027-03-01T15:00").status() == 201
+  })
+}
+
+test "a new subject needs an agent who knows it, and no more room" with scenarios {
+  with_server(() => {
+    Calls { boss, ann, .. } = open_with_tax()
+    expect refusal(change_subject(ann, "payment", "address")) == "409 not_open"
+    expect subjects_of(ann) == ["payment booked 10:00 null 0 0"]
+    learn_both(boss, "al")
+    expect change_subject(ann, "payment", "address").status() == 200
+    expect subjects_of(ann) == ["address booked 10:00 null 0 0"]
+  })
+}
+
+test "agents swap callbacks to make a new subject work" with scenarios {
+  with_server(() => {
+    Calls { boss, ann, bob, .. } = open_with_tax()
+    learn_both(boss, "al")
+    set_skills(boss, "bea", ["address", "tax"])
+    expect change_subject(ann, "payment", "tax").status() == 200
+    expect all_callbacks(boss)
+      == ["10:00 al bob address", "10:00 bea ann tax", "10:30 al cat payment"]
+    expect [ann, bob].flat_map(subjects_of)
+      == ["tax booked 10:00 null 0 0", "address booked 10:00 null 0 0"]
+  })
+}
+
+test "a change needs a known subject, an appointment, and a half hour that hasn't begun"
+    with scenarios {
+  with_server(() => {
+    Calls { boss, ann, bob, cat, .. } = open_with_tax()
+    callbacks = all_callbacks(boss)
+    for claimant in [cat, bob] {
+      expect refusal(change_subject(claimant, "payment", "pensions")) == "404 unknown_subject"
+    }
+
+    expect change_subject(cat, "payment", "payment").status() == 200
+    for subject in ["tax", "payment"] {
+      expect refusal(change_subject(bob, "payment", subject)) == "404 no_appointment"
+    }
+
+    wait(90m)
+    for subject in ["address", "tax"] {
+      expect refusal(change_subject(cat, "payment", subject)) == "409 too_late"
+    }
+
+    expect change_subject(cat, "payment", "payment").status() == 200
+    expect refusal(change_subject(ann, "payment", "address")) == "404 no_appointment"
+    expect all_callbacks(boss) == callbacks
+  })
+}
+
+test "an unanswered call still counts under a new subject, and its outcome keeps the old one"
+    with scenarios {
+  with_server(() => {
+    calls = open_with_tax()
+    Calls { boss, ann, .. } = calls
+    wait(1h)
+    expect calls.record("ann", "10:00", "no_answer").status() == 204
+    expect change_subject(ann, "payment", "address").status() == 200
+    expect subjects_of(ann) == ["address booked 11:30 10:00 0 1"]
+
+    wait(85m)
+    second = post_outcome(boss, calls.ids["ann"], "address", "2027-03-01T11:30", "no_answer")
+    expect second.status() == 204
+    expect subjects_of(ann) == ["address missed 11:30 10:00 0 2"]
+    expect calls.outcomes() == ["10:00 al ann payment no_answer", "11:30 bea ann address no_answer"]
+    expect refusal(change_subject(ann, "address", "payment")) == "404 no_appointment"
+  })
+}
+
+test "a waiting appointment takes an opening for its new subject" with scenarios {
+  with_server(() => {
+    Calls { boss, ann, cat, .. } = open_with_tax()
+    expect report_al_sick(boss, "09:30", "17:00").int_at("waiting") == 2
+    changed = change_subject(ann, "payment", "address")
+    expect ann.get("/appointments").json_at("appointments") == "[{changed.body}]"
+    expect [ann, cat].flat_map(subjects_of)
+      == ["address booked 10:30 10:00 1 0", "payment waiting null 10:30 1 0"]
+  })
+}
+
+test "someone who waits gets the agent whom a change of subject frees" with scenarios {
+  with_server(() => {
+    Calls { boss, alan, ann, cat, .. } = open_with_tax()
+    expect report_al_sick(boss, "11:00", "17:00").int_at("waiting") == 0
+    expect report_al_sick(boss, "10:00", "10:30").int_at("waiting") == 1
+    expect change_subject(cat, "payment", "address").status() == 200
+    expect [ann, cat].flat_map(subjects_of)
+      == ["payment booked 10:30 10:00 1 0", "address booked 10:30 null 0 0"]
+    expect own_callbacks(alan) == ["10:30 ann"]
+  })
+}
+
+test "a change of subject keeps the place in the order of booking" with scenarios {
+  with_server(() => {
+    Calls { boss, ann, bob, .. } = open_with_tax()
+    learn_both(boss, "al")
+    expect change_subject(ann, "payment", "address").status() == 200
+    expect report_al_sick(boss, "10:00", "10:30").status() == 200
+    expect [ann, bob].flat_map(subjects_of)
+      == ["address booked 10:00 null 0 0", "address booked 10:30 10:00 1 0"]
+  })
+}
+
 // ## Privacy
 
 // Bo has a callback of his own, so that he can try every route.
@@ -1392,6 +1534,7 @@ test "Bo can't tell that Ann has been moved and is waiting" with scenarios {
 fn with_calls_running(scene: fn()) {
   with_server(() => {
     boss = open_office()
+    expect boss.put("/subjects/address", `{"title":"Address","urgency":1}`).status() == 204
     expect staff_monday(boss, ["al", "bea"]).status() == 200
     expect upload_last_monday(boss, [("09:30", 0), ("10:00", 0), ("16:00", 0)]).status() == 200
     for (name, start) in [("dot", "09:30"), ("flo", "09:30"), ("gus", "10:00"), ("hal", "10:00")] {
@@ -1414,7 +1557,9 @@ fn post_for_row(boss: TestClient, list: Reply, row: Str, outcome: Str) {
 }
 
 fn set_up_customer(name: Str) -> Customer {
-  (boss, claimant, spare) = (open_office(), sign_up(name), log_in(name))
+  // All who know forms know address too, so that any callback can be changed from one to the other.
+  boss = open_office(three_agents.replace(`"forms"`, `"forms","address"`))
+  (claimant, spare) = (sign_up(name), log_in(name))
   expect set_policy(boss, "UTC", 80).status() == 200
   expect boss.put("/supervisors/{name}", "").status() == 204
   expect boss.delete("/supervisors/{name}").status() == 204
@@ -1422,6 +1567,9 @@ fn set_up_customer(name: Str) -> Customer {
   // The first books later, so that the second's set-up doesn't move their appointment.
   (start, end) = if name == access_test.names[0] { ("10:30", "11:00") } else { ("10:00", "10:30") }
   expect book(claimant, "forms", start).status() == 201
+  for (from, to) in [("forms", "address"), ("address", "forms")] {
+    expect change_subject(claimant, from, to).status() == 200
+  }
 
   // The searches copy these, which pass through a sick call and a shortfall.
   expect boss.put("/absences/al?{tuesday(start, end)}", "").status() == 200

@@ -14,7 +14,7 @@ import ./views
 
 pub fn add_routes(edit router: http.Router<Text>) {
   router.read("GET /outcomes", list)
-  router.with(limits.outcomes, group => { group.write("POST /outcomes", record) })
+  router.with(limits.placements, group => { group.write("POST /outcomes", record) })
 }
 
 fn refused(refusal: Refusal) -> error.Error {
