@@ -1482,6 +1482,161 @@ test "a change of subject keeps the place in the order of booking" with scenario
   })
 }
 
+test "an appointment has the urgency of its new subject" with scenarios {
+  with_server(() => {
+    Calls { boss, ann, bob, .. } = open_with_tax()
+    for agent in ["al", "bea"] { learn_both(boss, agent) }
+
+    expect change_subject(ann, "payment", "address").status() == 200
+    expect change_subject(bob, "address", "payment").status() == 200
+    expect report_al_sick(boss, "10:00", "10:30").status() == 200
+    expect [ann, bob].flat_map(subjects_of)
+      == ["address booked 10:30 10:00 1 0", "payment booked 10:00 null 0 0"]
+  })
+}
+
+test "a change never replaces an appointment that's booked or waiting" with scenarios {
+  with_server(() => {
+    Calls { boss, ann, .. } = open_with_tax()
+    expect book_at(ann, "address", "2027-03-01T15:00").status() == 201
+    for (from, to) in [("payment", "address"), ("address", "payment")] {
+      expect refusal(change_subject(ann, from, to)) == "409 already_booked"
+    }
+
+    expect report_al_sick(boss, "09:30", "17:00").status() == 200
+    for (from, to) in [("payment", "address"), ("address", "payment")] {
+      expect refusal(change_subject(ann, from, to)) == "409 already_booked"
+    }
+
+    expect subjects_of(ann) == ["address booked 15:00 null 0 0", "payment waiting null 10:00 1 0"]
+  })
+}
+
+test "it replaces one that's past, done or missed, and keeps its own counts" with scenarios {
+  outcomes = each("", "reached", "no_answer no_answer").words().list()
+  with_server(() => {
+    calls = open_with_tax()
+    Calls { boss, ann, .. } = calls
+    expect book_at(ann, "address", "2027-03-01T15:00").status() == 201
+    expect boss.put("/absences/bea?{monday("15:00", "15:30")}", "").int_at("moves.size") == 1
+    wait(1h)
+    for nth, start in ["10:00", "11:30"] {
+      if outcomes.get(nth) is some(outcome) {
+        expect calls.record("ann", start, outcome).status() == 204
+      }
+
+      wait(90m)
+    }
+
+    recorded = calls.outcomes()
+    expect change_subject(ann, "address", "payment").status() == 200
+    expect subjects_of(ann) == ["payment booked 15:30 15:00 1 0"]
+    expect calls.outcomes() == recorded
+  })
+}
+
+test "a subject can be changed where the line is short, or has no forecast" with scenarios {
+  with_server(() => {
+    Calls { boss, cat, .. } = open_with_tax()
+    expect half_hours_in(upload_last_monday(boss, [("10:30", 4)])) == ["10:30 2 1"]
+    expect change_subject(cat, "payment", "address").status() == 200
+    expect boss.get("/plan?{monday("10:30", "11:00")}").int_at("half_hours.0.shortfall") == 1
+    expect boss.delete("/call-counts?from=2027-02-22&to=2027-02-23").status() == 200
+    expect change_subject(cat, "address", "payment").status() == 200
+    expect subjects_of(cat) == ["payment booked 10:30 null 0 0"]
+  })
+}
+
+test "a waiting one can be changed after the time that it lost, and with no opening"
+    with scenarios {
+  with_server(() => {
+    Calls { boss, ann, .. } = open_with_tax()
+    expect report_al_sick(boss, "09:30", "17:00").status() == 200
+    wait(2h)
+    expect change_subject(ann, "payment", "tax").text_at("status") == "waiting"
+    expect rows(boss.get("/waiting"), "waiting", "name subject") == ["ann tax", "cat payment"]
+    set_skills(boss, "bea", ["address", "tax"])
+    expect subjects_of(ann) == ["tax booked 12:30 10:00 1 0"]
+  })
+}
+
+test "a new subject doesn't repeat a call in a half hour that a time zone brought back"
+    with scenarios {
+  with_server(() => {
+    calls = open_with_tax()
+    Calls { boss, cat, .. } = calls
+    wait(7h)
+    expect calls.record("cat", "10:30", "reached").status() == 204
+    expect set_policy(boss, "Pacific/Honolulu", 80).status() == 200  // It's 06:10 there.
+    expect book_at(cat, "address", "2027-03-01T10:30").status() == 201
+    expect refusal(change_subject(cat, "address", "payment")) == "409 too_late"
+  })
+}
+
+test "each change of subject is one of a claimant's tries, even if it's refused" with scenarios {
+  with_server(() => {
+    (_, eve) = (open_office(), sign_up("eve"))
+    expect book(eve, "forms", "10:00").status() == 201
+    for nth in 0..199 {
+      (subject, status) = [("forms", 200), ("pensions", 404)][nth % 2]
+      expect change_subject(eve, "forms", subject).status() == status
+    }
+
+    expect change_subject(eve, "forms", "payment").status() == 429
+    expect reschedule(eve, "forms", "10:30").status() == 429
+  })
+}
+
+test "of two changes that race for one agent, one is refused" with scenarios {
+  with_server(() => {
+    (boss, ann, bo) = (open_office(), sign_up("ann"), sign_up("bo"))
+    for claimant in [ann, bo] { expect book(claimant, "forms", "10:00").status() == 201 }
+
+    replies = simulate(only: [], () => {
+      tasks.map_index(2, i => change_subject([ann, bo][i], "forms", "payment"))
+    })
+
+    expect replies.filter(reply => reply.status() != 200).map(refusal) == ["409 not_open"]
+    callbacks = boss.get("/callbacks?{tuesday("10:00", "10:30")}")
+    expect rows(callbacks, "callbacks", "agent subject").sorted() == ["al payment", "bea forms"]
+  })
+}
+
+test "a change that races with a booking of its new subject loses neither" with scenarios {
+  with_server(() => {
+    cat = open_with_tax().cat
+    statuses = simulate(only: [], () => tasks.map_index(2, i => {
+      if i == 0 { return change_subject(cat, "payment", "address").status() }
+      book_at(cat, "address", "2027-03-01T15:00").status()
+    }))
+
+    if statuses == [200, 409] {
+      expect subjects_of(cat) == ["address booked 10:30 null 0 0"]
+    } else {
+      expect statuses == [409, 201]
+      expect subjects_of(cat) == ["address booked 15:00 null 0 0", "payment booked 10:30 null 0 0"]
+    }
+  })
+}
+
+test "whatever fails, a change of subject is saved whole, and a retry with its key gets 200"
+    with scenarios {
+  with_server(() => {
+    Calls { boss, ann, cat, .. } = open_with_tax()
+    expect report_al_sick(boss, "11:00", "17:00").status() == 200
+    expect report_al_sick(boss, "10:00", "10:30").status() == 200
+    unchanged = [ann, cat].flat_map(subjects_of)
+    changed: List<Text> = ["payment booked 10:30 10:00 1 0", "address booked 10:30 null 0 0"]
+    keyed = cat.with_header("idempotency-key", "wrong-subject")
+    reply = simulate(() => change_subject(keyed, "payment", "address"))
+    saved = [ann, cat].flat_map(subjects_of)
+    expect saved == changed or (saved == unchanged and reply.end is not :status(200))
+
+    expect change_subject(keyed, "payment", "address").status() == 200
+    expect [ann, cat].flat_map(subjects_of) == changed
+  })
+}
+
 // ## Privacy
 
 // Bo has a callback of his own, so that he can try every route.
@@ -1511,6 +1666,7 @@ test "Bo can see that a time is taken, but not who has it or their number" with 
     expect book(bo, "payment", "10:00").text_at("error") == "not_open"
     expect reschedule(bo, "payment", "10:00").text_at("error") == "no_appointment"
     expect reschedule(bo, "forms", "10:00").status() == 200
+    expect change_subject(bo, "forms", "payment").text_at("error") == "not_open"
     worlds.also_get(all_openings)
   })
 }
