@@ -27,6 +27,7 @@ type Step =
   | book(claimant: OneOfFour, subject: OneOfThree, hour: OneOfFour)
   | cancel(claimant: OneOfFour, subject: OneOfThree)
   | reschedule(claimant: OneOfFour, subject: OneOfThree, hour: OneOfFour)
+  | change_subject(claimant: OneOfFour, from: OneOfThree, to: OneOfThree)
   | leave(claimant: OneOfFour)
   | record(claimant: OneOfFour, subject: OneOfThree, outcome: Outcome, agent: OneOfFour?)
   | set_sick(agent: OneOfFour, hour: OneOfFour, is_sick: Bool)
@@ -152,6 +153,38 @@ fn Model.find_held(self, all: [Held], claimant: Int, subject: Int) -> Held? {
   if one.ended is not none or (one.hour is some(hour) and hour < @now()) { none } else { one }
 }
 
+fn Model.refusal_of_subject(
+  self,
+  all: [Held],
+  claimant: Int,
+  from: Int,
+  to: Int,
+) -> booking.Refusal? {
+  one = @find_held(all, claimant, from) else return :no_appointment
+  if to == from { return none }
+
+  changed = Held { ..one, subject: to }
+  if one.hour is some(hour) and (hour <= @now() or @find_rung(changed, hour) is not none) {
+    return :too_late
+  }
+
+  if @find_held(all, claimant, to) is not none { return :already_booked }
+  hour = try one.hour
+  others = all.filter(other => other.hour == hour and other != one)
+  if @can_match(@at_work(hour), others + [changed]) { none } else { :not_open }
+}
+
+// Returns the appointments with any new subject that the step gives one. It's then checked like
+// everyone else's, which the step had no reason to move.
+fn Model.with_new_subject(self, all: [Held], step: Step) -> List<Held> {
+  :change_subject(claimant, from, to) = step else return all
+  if @refusal_of_subject(all, claimant, from, to) is not none { return all }
+
+  one = find(all, claimant, from) else panic("it would have been refused")
+  all.filter(other => other != one and other != find(all, claimant, to))
+    + [Held { ..one, subject: to }]
+}
+
 // Takes a claimant's step, checks its answer, and returns their name. Returns none for other steps.
 fn act_as_claimant(edit state: State, edit model: Model, step: Step) -> Text? {
   (all, now) = (read_back(state), start_of(model.now()))
@@ -188,6 +221,22 @@ fn act_as_claimant(edit state: State, edit model: Model, step: Step) -> Text? {
       expect not did or find(read_back(state), claimant, subject)?.unanswered == held?.unanswered
       expect not did or find(read_back(state), claimant, subject)?.hour == hour
       expect did or read_back(state) == all
+      "{claimant}"
+    }
+    :change_subject(claimant, from, to) => {
+      var refusal: booking.Refusal? = none
+      booking.change_subject(edit state, issue(claimant, from), subjects[to], now) catch e {
+        refusal = e
+      }
+
+      expect refusal == model.refusal_of_subject(all, claimant, from, to)
+      changed = read_back(state)
+      if refusal is not none or to == from { expect changed == all }
+      for was in model.with_new_subject(all, step) {
+        one = find(changed, was.claimant, was.subject) else panic("it's lost")
+        expect one == Held { ..was, hour: was.hour else one.hour, agent: one.agent }
+      }
+
       "{claimant}"
     }
     :leave(claimant) => {
@@ -407,7 +456,8 @@ fn play(edit state: State, edit model: Model, step: Step) {
   }
 
   model.clock += 1s  // so that no two bookings tie
-  (before, earlier, held_before) = (copy state, model, read_back(state))
+  (before, earlier) = (copy state, model)
+  held_before = model.with_new_subject(read_back(state), step)
   caller =
     act_as_claimant(edit state, edit model, step) else act_as_recorder(edit state, edit model, step)
   starts = if caller is none { act_as_supervisor(edit state, edit model, step) } else { [] }
@@ -541,5 +591,35 @@ test "the rules hold through a day with a second call" (
       play(edit state, edit model, :record(0, 0, second, none))
       for step in steps[1] { play(edit state, edit model, step) }
     }
+  }
+}
+
+// The days above seldom change a subject where skills are scarce and people are waiting. Here the
+// agents lose skills once the diary is booked, and then every appointment tries every subject.
+test "the rules hold through any change of subject" (
+  bookings: [(OneOfFour, OneOfThree, OneOfFour); 10],
+  skills: [[Bool; 2]; 4],
+  from_hour: OneOfFour,
+  steps: [Step; 4],
+) {
+  var state = linked_office(), model = Model {}
+  for (claimant, subject, hour) in bookings {
+    play(edit state, edit model, :book(claimant, subject, max(hour, from_hour)))
+  }
+
+  // Al alone knows payment, so that somebody usually has to wait for him.
+  for agent, known in skills {
+    play(edit state, edit model, :set_skills(agent, [known[0], known[1], agent == 0]))
+  }
+
+  for step in steps {
+    for (claimant, from, _) in bookings {
+      for to in 0..3 {
+        var tried = copy state, expected = copy model
+        play(edit tried, edit expected, :change_subject(claimant, from, to))
+      }
+    }
+
+    play(edit state, edit model, step)
   }
 }
