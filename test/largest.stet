@@ -93,11 +93,22 @@ fn book(claimant: web.Client, subject: Str, when: Str) {
   _ = send(claimant, "POST", "/appointments", form.finish())
 }
 
+// Says how long the change took, and checks the appointment's status.
+fn change_subject(claimant: web.Client, from: Str, to: Str, expected: Str) {
+  (form, began) = (json.object().put("subject", to).finish(), Clock.monotonic())
+  reply = send(claimant, "POST", "/appointments/{from}/change-subject", form)
+  Console.print("a new subject, {expected}: {(Clock.monotonic() - began).ms()} ms")
+  status = json.parse(reply).at("status").text()
+  if status != expected {
+    panic("a change of subject left it {status}, and not {expected}")
+  }
+}
+
 fn main() {
   var server = start()
   (boss, today) = (signed_in("/login", "boss"), time.date(Clock.now()))
   (from, to) = (at(today, 0), at(today, 31))
-  for subject in List.filled_by(subject_count, nth => "s{nth}") + ["rare"] {
+  for subject in List.filled_by(subject_count, nth => "s{nth}") + ["rare", "unstaffed"] {
     _ = send(boss, "PUT", "/subjects/{subject}", `{"title":"A subject","urgency":3}`)
   }
 
@@ -141,6 +152,9 @@ fn main() {
     ann.get("/subjects/rare/openings?from={from}&to={to}").body
   })
 
+  change_subject(ann, "rare", "s1", "booked")
+  change_subject(ann, "s1", "rare", "booked")
+
   check("a higher forecast", "half_hours", 32, () => send(boss, "POST", "/call-counts", most_calls))
   check("a lower one", "half_hours", 0, () => send(boss, "POST", "/call-counts", usual_calls))
 
@@ -155,5 +169,7 @@ fn main() {
   _ = exec.stop(server, :kill, 0s)
   server = start()
   check("waiting, after a restart", "waiting", 1, () => boss.get("/waiting").body)
+  change_subject(ann, "rare", "unstaffed", "waiting")
+  change_subject(ann, "unstaffed", "s1", "booked")
   _ = exec.stop(server, :term, 10s)
 }
