@@ -162,9 +162,29 @@ fn follows(outcome: Outcome, was: Appointment, now: Appointment) -> Bool {
 
 // ## Changes of subject
 
-// Returns the appointment as it was under its old subject, if the change gave it this issue's. It's
-// known by when it was booked, and can only have come to an issue that had none still held.
+// The change took a claimant's appointment from one issue to another that had none still held. It's
+// known by when it was booked.
+spec fn is_refiled(before: State, after: State, from: Issue, to: Issue, now: HalfHour) -> Bool {
+  from.0 == to.0
+    and before.appointments.row(from) is some(was)
+    and after.appointments.row(from) is none
+    and after.appointments.row(to)?.booked_at == was.booked_at
+    and before.appointments.row(to)?.is_held(now) != true
+}
+
+// Returns the appointment as it was under its old subject, if the change gave it this issue's.
 pub fn under_old_subject(before: State, after: State, issue: Issue, now: HalfHour) -> Appointment? {
+  claim every from: Issue {
+    if is_refiled(before, after, from, issue, now) { result is not none }
+  }
+
+  claim if result is not none {
+    any from: Issue {
+      is_refiled(before, after, from, issue, now)
+        and identical(result, before.appointments.row(from))
+    }
+  }
+
   if before.appointments.get(issue)?.is_held(now) == true { return none }
 
   booked_at = try after.appointments.get(issue)?.booked_at

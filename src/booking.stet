@@ -2,6 +2,7 @@
 import server/private_rows { Private }
 import server/saved_state { Tx }
 import ./appointment { Appointment, Issue, Slot }
+import ./audit
 import ./diary
 import ./half_hour { HalfHour, Period }
 import ./moves
@@ -88,6 +89,7 @@ pub fn book(edit state: State, issue: Issue, start: HalfHour, phone: Str, moment
 
   sheet = sheet_with(state, issue, start, now)
   state.appointments.put(issue, Appointment { phone: Private(issue.0, phone), booked_at: moment })
+  prove diary.spares_the_line(old state, state)
   diary.give_time(edit state, issue, start, sheet)
   diary.save_agents(edit state, sheet)
 }
@@ -112,13 +114,71 @@ pub fn reschedule(edit state: State, issue: Issue, start: HalfHour, now: HalfHou
 
   sheet = sheet_with(state, issue, start, now)
   state.appointments.put(issue, Appointment { ..held, moved_from: none })
+  prove diary.spares_the_line(old state, state)
   diary.give_time(edit state, issue, start, sheet)
   diary.save_agents(edit state, sheet)
   if held.start() is some(freed) { moves.place_waiting(edit state, [freed], now) }
 }
 
+// All but `not_open`, so these too depend only on the claimant's own appointments and outcomes.
+spec fn refusal_of_subject(state: State, issue: Issue, subject: Text, now: HalfHour) -> Refusal? {
+  if state.office.subjects.row(subject) is none { return :unknown_subject }
+  if not holds(state, issue, now) { return :no_appointment }
+  if subject == issue.1 { return none }
+  if diary.slot_of(state, issue) is some(slot)
+      and (slot.start == now or state.outcomes.row((issue.0, subject, slot.start)) is not none) {
+    return :too_late
+  }
+
+  if holds(state, (issue.0, subject), now) { :already_booked } else { none }
+}
+
 // Files the appointment under `subject`, in place of any there that's past or has ended.
 pub fn change_subject(edit state: State, issue: Issue, subject: Str, now: HalfHour) {
+  claim if refusal_of_subject(old state, issue, subject, now) is some(refusal) {
+    fails refusal
+  } else if subject == issue.1 or diary.slot_of(old state, issue) is none {
+    succeeds
+  } else {
+    succeeds or fails Refusal.not_open
+  }
+
+  claim if fails or subject == issue.1 { identical(state, old state) }
+
+  // It keeps its time and its history, and leaves the old subject free.
+  spec refiled = (issue.0, subject)
+  claim if succeeds and subject != issue.1 {
+    (old state).appointments.row(issue) is some(was)
+      and state.appointments.row(refiled) is some(row)
+      and diary.is_undisturbed(was, row)
+      and state.appointments.row(issue) is none
+  }
+
+  // Nobody loses a time or an appointment that they hold, or has a move counted or an outcome
+  // changed.
+  claim every other: Issue {
+    if (old state).appointments.row(other) is some(was)
+        and other != issue
+        and (other != refiled or holds(old state, other, now)) {
+      state.appointments.row(other) is some(row) and diary.is_undisturbed(was, row)
+    }
+  }
+
+  claim identical(state, State { ..old state, appointments: state.appointments })
+
+  // No half hour gains a callback that the line can't spare.
+  claim every start: HalfHour {
+    diary.booked(state, start) <= max(diary.booked(old state, start), state.office.spare(start))
+  }
+
+  claim every other: Issue {
+    if diary.slot_of(state, other) is some(slot) {
+      diary.slot_of(old state, other)?.start == slot.start
+        or audit.under_old_subject(old state, state, other, now)?.start() == slot.start
+        or max(diary.booked(state, slot.start), 1) <= state.office.spare(slot.start)
+    }
+  }
+
   if not state.office.subjects.has(subject) { fail Refusal.unknown_subject }
   held = state.appointments.get(issue) else fail Refusal.no_appointment
   if not held.is_held(now) { fail Refusal.no_appointment }
@@ -134,22 +194,16 @@ pub fn change_subject(edit state: State, issue: Issue, subject: Str, now: HalfHo
   }
 
   Slot { start, agent } = held.slot else {
-    refile(edit state, issue, new_issue)
+    diary.refile(edit state, issue, new_issue)
     return moves.place_all_waiting(edit state, now)
   }
 
   // The half hour has as many callbacks as before, so the line isn't asked to spare anyone.
   var sheet = diary.load_sheet(state, start, without: issue) else fail Refusal.not_open
   if not sheet.add(Callback { claimant: issue.0, subject, agent }) { fail Refusal.not_open }
-  refile(edit state, issue, new_issue)
+  diary.refile(edit state, issue, new_issue)
   diary.save_agents(edit state, sheet)
   moves.place_waiting(edit state, [start], now)
-}
-
-fn refile(edit state: State, from: Issue, to: Issue) {
-  row = state.appointments.get(from) else panic("it has just been read")
-  state.appointments.remove(from)
-  state.appointments.put(to, row)
 }
 
 // This also removes one that's past, or has ended.

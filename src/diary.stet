@@ -56,6 +56,10 @@ pub fn give_time(edit state: State, issue: Issue, start: HalfHour, sheet: Sheet)
   claim spares_the_line(old state, state)
   claim keeps_records(old state, state)
   claim slot_of(state, issue)?.start == start
+  claim state.appointments.differs_only_at(old state.appointments, issue)
+  claim (old state).appointments.row(issue) is some(was)
+    and state.appointments.row(issue) is some(now)
+    and has_same_history(was, now)
 
   at = sheet.calls.find(Callback { claimant: issue.0, subject: issue.1 })
     else panic("the callback has just been added")
@@ -68,6 +72,7 @@ pub fn give_time(edit state: State, issue: Issue, start: HalfHour, sheet: Sheet)
 pub fn save_agents(edit state: State, sheet: Sheet) {
   claim spares_the_line(old state, state)
   claim keeps_records(old state, state)
+  claim disturbs_nobody(old state, state)
   claim every issue: Issue {
     slot_of(state, issue)?.start == slot_of(old state, issue)?.start
   }
@@ -92,18 +97,39 @@ pub fn save_agents(edit state: State, sheet: Sheet) {
 fn set_agent(edit state: State, issue: Issue, agent: Str) {
   claim spares_the_line(old state, state)
   claim keeps_records(old state, state)
+  claim disturbs_nobody(old state, state)
   claim slot_of(state, issue)?.start == slot_of(old state, issue)?.start
   claim slot_of(state, issue) is some(slot) and slot.agent == agent
   claim state.appointments.differs_only_at(old state.appointments, issue)
 
   row = state.appointments.get(issue) else panic("every callback is an appointment")
   Slot { start, .. } = row.slot else panic("a callback on a sheet has a time")
+  check_is_counted(state, issue, start)
+  state.appointments.put(issue, Appointment { ..row, slot: Slot { start, agent } })
+}
 
-  // This shows the prover that the half hour's count already includes the row.
+// Keeps the appointment under `to` instead, in place of any that's there.
+pub fn refile(edit state: State, from: Issue, to: Issue) {
+  require from != to
+  claim every start: HalfHour { booked(state, start) <= booked(old state, start) }
+  claim state.appointments.row(from) is none
+  claim identical(state.appointments.row(to), (old state).appointments.row(from))
+  claim every issue: Issue {
+    issue == from
+      or issue == to
+      or identical(state.appointments.row(issue), (old state).appointments.row(issue))
+  }
+
+  row = state.appointments.get(from) else panic("it has just been read")
+  if row.start() is some(start) { check_is_counted(state, from, start) }
+  state.appointments.remove(from)
+  state.appointments.put(to, row)
+}
+
+// This shows the prover that the half hour's count already includes the row.
+inline fn check_is_counted(state: State, issue: Issue, start: HalfHour) {
   listed = state.appointments.all_with_key(it => it.start, start).from(issue).through(issue)
   if not listed.keys().has(issue) { panic("the store indexes every row") }
-
-  state.appointments.put(issue, Appointment { ..row, slot: Slot { start, agent } })
 }
 
 pub spec fn slot_of(state: State, issue: Issue) -> Slot? { state.appointments.row(issue)?.slot }
@@ -147,6 +173,29 @@ pub spec fn keeps_records(before: State, after: State) -> Bool {
         after.appointments.row(issue) is none
       }
     }
+}
+
+// They differ in nothing but their slots.
+pub spec fn has_same_history(was: Appointment, now: Appointment) -> Bool {
+  now.phone == was.phone
+    and now.booked_at == was.booked_at
+    and now.moved_from == was.moved_from
+    and now.moves == was.moves
+    and now.unanswered == was.unanswered
+    and now.ended_at == was.ended_at
+}
+
+// `now` differs from `was` by at most a new agent, or a time if that had none.
+pub spec fn is_undisturbed(was: Appointment, now: Appointment) -> Bool {
+  has_same_history(was, now) and (was.slot is none or now.slot?.start == was.slot?.start)
+}
+
+pub spec fn disturbs_nobody(before: State, after: State) -> Bool {
+  every issue: Issue {
+    if before.appointments.row(issue) is some(was) {
+      after.appointments.row(issue) is some(now) and is_undisturbed(was, now)
+    }
+  }
 }
 
 // This is what `callback_count` returns, as the store's proofs put it.

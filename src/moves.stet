@@ -1,6 +1,6 @@
 // Moves callbacks out of half hours that can no longer make them, and finds them new times.
 import ./appointment { Issue, Slot }
-import ./diary { keeps_records, slot_of, spares_the_line }
+import ./diary { disturbs_nobody, keeps_records, slot_of, spares_the_line }
 import ./half_hour { HalfHour, Period }
 import ./sheet { Callback }
 import ./shortage { Shortage, is_movable }
@@ -26,6 +26,7 @@ pub fn rebalance(edit state: State, starts: [HalfHour], now: HalfHour) {
 pub fn place_all_waiting(edit state: State, now: HalfHour) {
   claim spares_the_line(old state, state)
   claim keeps_records(old state, state)
+  claim disturbs_nobody(old state, state)
 
   place_waiting(edit state, state.office.rosters.all().from(now).keys(), now)
 }
@@ -184,6 +185,7 @@ pub fn take_time_from(edit state: State, callback: Callback, start: HalfHour) {
 pub fn place_waiting(edit state: State, starts: [HalfHour], now: HalfHour) {
   claim spares_the_line(old state, state)
   claim keeps_records(old state, state)
+  claim disturbs_nobody(old state, state)
 
   var waiting = List<(Candidate, HalfHour)>()
   for (issue, row) in state.appointments.all_by(it => it.waiting).to_list() {
@@ -195,6 +197,9 @@ pub fn place_waiting(edit state: State, starts: [HalfHour], now: HalfHour) {
   office_zone = state.office.time_zone()
   earliest = now.plus(1).begins_at(office_zone) + notice
   for start in starts.sorted() {
+    invariant disturbs_nobody(old state, state)
+    invariant every entry in waiting { slot_of(old state, entry.0.callback.issue()) is none }
+
     if waiting.is_empty() { return }
     if start.begins_at(office_zone) >= earliest { fill(edit state, start, edit waiting) }
   }
@@ -204,6 +209,15 @@ pub fn place_waiting(edit state: State, starts: [HalfHour], now: HalfHour) {
 fn fill(edit state: State, start: HalfHour, edit waiting: List<(Candidate, HalfHour)>) {
   claim spares_the_line(old state, state)
   claim keeps_records(old state, state)
+  claim every entry in waiting { (old waiting).has(entry) }
+  claim every issue: Issue {
+    if (old state).appointments.row(issue) is some(was) {
+      state.appointments.row(issue) is some(now)
+        and diary.has_same_history(was, now)
+        and (now.slot?.start == was.slot?.start
+          or (old waiting).any(entry => entry.0.callback.issue() == issue))
+    }
+  }
 
   if diary.room(state, start) <= 0 { return }
 
