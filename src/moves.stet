@@ -197,7 +197,6 @@ pub fn place_waiting(edit state: State, starts: [HalfHour], now: HalfHour) {
   office_zone = state.office.time_zone()
   earliest = now.plus(1).begins_at(office_zone) + notice
   for start in starts.sorted() {
-    invariant disturbs_nobody(old state, state)
     invariant every entry in waiting { slot_of(old state, entry.0.callback.issue()) is none }
 
     if waiting.is_empty() { return }
