@@ -4,6 +4,9 @@
 - What should a change of subject do if the claimant already holds an appointment for the new one?
   The ticket doesn't say. Going ahead would give them two for one issue or lose one (rules 2 and 5),
   so for now it gets 409 `already_booked`, and they can cancel one first.
+- Is it all right that a claimant can borrow a subject's urgency? They can change to an urgent one
+  to be moved last or placed first, and change back before the call. The ticket sets no limit but
+  their tries, so there's none.
 
 ## Rules that must always hold
 1. A new callback never takes the phone line below the staff that it needs. That includes one that

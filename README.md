@@ -53,6 +53,7 @@ A refusal has a code in `error`. A write may carry an `Idempotency-Key`.
 | | `POST /appointments` | Takes `subject`, `start` and `phone` |
 | | `GET /appointments` | Their own, each `booked`, `waiting`, `past`, `done` or `missed`, with how many calls went `unanswered` |
 | | `PATCH`, `DELETE /appointments/:subject` | Take a new `start`, or cancel |
+| | `POST /appointments/:subject/change-subject` ⁴ | Takes the new `subject` |
 | Agent | `GET /my-callbacks?PERIOD` ² | For an account that's linked to an agent, that agent's rows of `GET /callbacks` |
 | | `POST /outcomes` ³ | Takes `claimant`, `subject`, `start` and `outcome`. A supervisor may send it for any agent |
 | Supervisor | `PUT /subjects/:subject` | Takes `title` and `urgency`, from 1 to 5, the most urgent |
@@ -86,6 +87,12 @@ opening, and the second makes it `missed`. `not_made` moves it. An outcome is fi
 recorded from the start of its half hour until the end of the next day. The refusals, in order, are
 403 for other accounts, 404 `no_callback`, and 409 `already_recorded`, `too_early` or `too_late`.
 
+⁴ A `booked` or `waiting` appointment keeps its time and its counts, and has the new subject's
+urgency. The refusals, in order, are 404 `unknown_subject` and `no_appointment`, and 409 `too_late`
+once its half hour has begun, `already_booked` if they hold one for the new subject, and `not_open`
+if the agents couldn't make all that half hour's callbacks. Naming the subject that it already has
+gets 200 in place of any 409, and changes nothing.
+
 A sick call is taken at its word, even if it's entered late. That agent's callbacks in the period
 are moved although they're over, back to the start of yesterday by the office's clock. An older part
 of the period moves nobody, and a call that has an outcome isn't moved. So for someone who goes home
@@ -103,13 +110,15 @@ The numbers are those of the rules in NOTES.md.
 **Proved for every route** (src/state.stet)
 - (1) No callback gets a new time, by booking, rescheduling, moving or retrying it, unless that half
   hour has a forecast and still has its need on the line. The headcount is the number of agents who
-  have a shift and aren't off sick, and every callback in the half hour is counted.
+  have a shift and aren't off sick, and every callback in the half hour is counted. A callback that
+  only changes its subject has no new time.
 - (1) After any change to the counts or the target, each stored need is the one that the forecast's
   code gives for them. That code is only tested. A release that changes it leaves the old needs until
   the next upload of counts or `PUT /policy`.
 - (2, 5) Appointments are stored by claimant and subject, so there can't be two for one issue. Only
-  its holder removes one, and one that's still held is never replaced or has its moves reset.
-  Working out which half hour is running, and so what's still held, is only tested.
+  its holder removes one, and one that's still held is never replaced or has its moves reset under
+  its subject. What it takes to a new subject is proved of one function, below. Working out which
+  half hour is running, and so what's still held, is only tested.
 - (3) A claimant's count of moves is never lowered or dropped while they have their account.
 - (7, 12) A phone number is read only for its owner, for a supervisor, or for the account of the agent
   who has that callback. Only the routes that are listed in src/main.stet are open to anyone but
@@ -117,8 +126,9 @@ The numbers are those of the rules in NOTES.md.
 - (10, 12) Outcomes are stored by issue and time, so a call can't have two. One never changes, and is
   only removed once its claimant has left. It's only added for a stored callback, under that
   callback's agent, by their account or a supervisor.
-- (11) A `done` or `missed` appointment never gets a time again, and the count of unanswered calls is
-  never lowered, unless its holder books afresh once it's no longer held.
+- (11) Under its subject, a `done` or `missed` appointment never gets a time again, and the count of
+  unanswered calls is never lowered, unless its holder replaces it once it's no longer held, by
+  booking afresh or changing another's subject.
 
 **Proved of one function**
 - (3, 4) When a half hour is short of agents, a callback is only moved if each one that stays with an
@@ -139,12 +149,19 @@ The numbers are those of the rules in NOTES.md.
 - (10, 11, 12) An outcome is accepted or refused just as the order of refusals says, from the 404 on,
   so another agent's call gets the same refusal as none. A refusal or a repeat changes nothing, and
   `reached` ends the appointment (`recording.record`). The 403 before that is only tested.
+- (2, 11, 13, 14) A change of subject keeps the appointment's time, phone number, moves, unanswered
+  calls and place in the order of booking, and frees the old subject. Every other appointment keeps
+  those too, except the claimant's own under the new subject if it's no longer held. No outcome or
+  claimant's count changes. The refusals before `not_open` come just as listed, and a refusal changes
+  nothing (`booking.change_subject`). That `not_open` is only given when no swap of agents would do,
+  and that those who wait get the openings, are only tested.
 - (12) Each row of an agent's list is one of their stored callbacks (`staff_routes.own_callbacks`).
   That it has them all is only tested.
-- (7) A claimant's list, and the reply to a booking or a new time that's accepted, are the same
-  whatever is stored for anyone else (src/privacy.stet). Other people's appointments can only affect
-  a refusal by turning a success into `not_open` (src/booking.stet). These proofs trust the handlers
-  to pass the real caller and to send just that, and they say nothing of timing.
+- (7) A claimant's list, and the reply to a booking, a new time or a new subject that's accepted,
+  depend only on what's then stored for them, and not for anyone else (src/privacy.stet). Other
+  people's appointments can only affect a refusal by turning a success into `not_open`
+  (src/booking.stet), though they also decide which time a waiting one gets. These proofs trust the
+  handlers to pass the real caller and to send just that, and they say nothing of timing.
 
 The proofs take the store's library on trust, and cover the calls that don't panic.
 
@@ -163,6 +180,9 @@ The proofs take the store's library on trust, and cover the calls that don't pan
 - (11) Each outcome has just its stated effect on its appointment. Nothing else ends one or counts a
   call as unanswered, so it's `missed` only after two. No issue gets a callback in a half hour in
   which it has an outcome (src/audit.stet).
+- (13) An appointment that comes under a new subject was waiting or hadn't begun, and differs only in
+  its agent, or in having a time if it had none. It's recognized by when it was booked, and the other
+  checks then compare it with what it was (src/audit.stet).
 
 **Only tested**
 - The forecast and which counts it uses, the rest of the report, and Erlang C, which is compared with
@@ -176,7 +196,7 @@ The proofs take the store's library on trust, and cover the calls that don't pan
   apart. Two scenes are each run with different secrets, and an outsider's replies are compared.
 - Nights on which the clocks change, in five kinds of zone: which half hour is running, which shifts
   are dropped, a move's notice and delay, and how far back a sick call reaches.
-- The limit on how often a claimant can book.
+- The limit on how often a claimant can book, pick a time or change a subject.
 - Races, crashes and disk faults.
 - Size. test/largest.stet runs 1,000 agents with 31 days of shifts. With 90,000 callbacks booked in
   that office, a booking took under 1 ms, and a month's absence 0.3 s. Checking that a change's moves
@@ -185,12 +205,13 @@ The proofs take the store's library on trust, and cover the calls that don't pan
   waiting for a time, a cancellation took up to 0.2 s, and a sick call up to 2 s. A year of counts
   that left all 31 days short took 0.25 s, with its report. An agent's month of callbacks took 2 ms,
   and an outcome that looks for a new time up to 0.3 s. Outcomes are kept in memory, and grow with
-  every call until their claimants leave.
+  every call until their claimants leave. Changing a subject took about 10 ms for a booked
+  appointment and up to 0.3 s for a waiting one, or 0.1 s and 0.9 s while 90,000 were waiting.
 
 ## The code
 
 Start at src/state.stet, which has the stored data and its rules. erlang, forecast and office work
 out what can be spared. sheet matches callbacks to agents, shortage gathers a half hour's, triage
 chooses who is moved, and booking and moves save the results through diary. recording saves a call's
-outcome, and audit checks each change's moves and outcomes. own_views has what claimants are shown,
-and the files named `…_routes` are the HTTP layer.
+outcome, and audit checks each change's moves, outcomes and new subjects. own_views has what
+claimants are shown, and the files named `…_routes` are the HTTP layer.

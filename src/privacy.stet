@@ -49,8 +49,8 @@ pub fn list_hides_others(
   proof_only(identical(before, after))
 }
 
-// So is the reply to a booking, or a new time, that has been accepted. The claims in booking.stet
-// cover the refusals.
+// So is the reply to a booking, a new time or a new subject that has been accepted. The claims in
+// booking.stet cover the refusals.
 pub fn confirmation_hides_others(
   edit state: State,
   caller: SignedIn<Text>,
