@@ -105,65 +105,69 @@ outcome, so take a backup first.
 
 ## How sure it is
 
-The numbers are those of the rules in NOTES.md.
+The numbers are those of the rules in NOTES.md, and REVIEWS.md lists the gaps that a review found.
+
+The proofs take the store's library on trust, and cover the calls that don't panic. They also take
+the office's clock as given: working out which half hour is running, and which day it is, is only
+tested.
 
 **Proved for every route** (src/state.stet)
-- (1) No callback gets a new time, by booking, rescheduling, moving or retrying it, unless that half
-  hour has a forecast and still has its need on the line. The headcount is the number of agents who
-  have a shift and aren't off sick, and every callback in the half hour is counted. A callback that
-  only changes its subject has no new time.
+- (1) A callback is only booked, rescheduled, moved or retried into a half hour that has a forecast,
+  and whose line still has the agents that it needs. That counts everyone who has a shift and isn't
+  off sick, less one for each callback. A change of subject that keeps its time isn't a new callback.
 - (1) After any change to the counts or the target, each stored need is the one that the forecast's
   code gives for them. That code is only tested. A release that changes it leaves the old needs until
   the next upload of counts or `PUT /policy`.
-- (2, 5) Appointments are stored by claimant and subject, so there can't be two for one issue. Only
-  its holder removes one, and one that's still held is never replaced or has its moves reset under
-  its subject. What it takes to a new subject is proved of one function, below. Working out which
-  half hour is running, and so what's still held, is only tested.
+- (2, 5) A claimant can't have two appointments for one issue, and nobody else can remove theirs. One
+  that's still held is never overwritten, and its count of moves is never lowered. That booking or
+  canceling one never removes the claimant's others is only tested.
 - (3) A claimant's count of moves is never lowered or dropped while they have their account.
 - (7, 12) A phone number is read only for its owner, for a supervisor, or for the account of the agent
-  who has that callback. Only the routes that are listed in src/main.stet are open to anyone but
-  supervisors. Only a supervisor makes or ends a link, unless its account has been closed.
-- (10, 12) Outcomes are stored by issue and time, so a call can't have two. One never changes, and is
-  only removed once its claimant has left. It's only added for a stored callback, under that
-  callback's agent, by their account or a supervisor.
-- (11) Under its subject, a `done` or `missed` appointment never gets a time again, and the count of
-  unanswered calls is never lowered, unless its holder replaces it once it's no longer held, by
-  booking afresh or changing another's subject.
+  who has that callback. Every route is for supervisors alone, except those listed in src/main.stet.
+  Only a supervisor links an account to an agent, or unlinks one that's still open.
+- (10, 12) A call can't have two outcomes. An outcome never changes, and is only removed once its
+  claimant has left. It's only recorded for a stored callback, under that callback's agent, by their
+  account or a supervisor.
+- (11) A `done` or `missed` appointment never gets a time again, and no count of unanswered calls is
+  lowered. The exception is that its holder may replace an appointment that's no longer held.
+
+These follow an appointment only while it has the same subject. What it keeps when its subject
+changes is proved below.
 
 **Proved of one function**
-- (3, 4) When a half hour is short of agents, a callback is only moved if each one that stays with an
-  agent who could have made it comes ahead of it. That goes by the stored urgencies, then the
-  appointments' moves, then their claimants' moves, and then who booked first. Calls that may be
-  under way stay, and aren't compared (`moves.relieve`).
-- (3, 4) The choice is given every callback that could be moved, once and as it's stored
-  (`shortage.gather`). For the agents that it's given, no swap among several of them would be fairer
-  (`triage.choose`). Which half hours are found to be short is only tested.
-- (8) Each callback that a sick agent was to make in the period, today or yesterday, in a half hour
-  that's over, is left waiting and has that move counted, unless its claimant has left. That step
-  touches no other appointment (`moves.take_missed`). That the route takes this step, who has left,
-  and which day it is at the office, are only tested.
+
+Each of these holds for the function that's named. That the routes call it with the right caller, and
+send its answer with the right status and code, is only tested.
+- (3, 4) When a half hour is short of agents, no callback is moved while an agent who could have made
+  it keeps one that should go first. That goes by their subjects' present urgency, then the
+  appointments' moves, then their claimants' moves, and then who booked last. Calls that may be under
+  way stay, and aren't compared (`moves.relieve`). Finding the short half hours is only tested.
+- (3, 4) That choice considers every callback that could be moved, once and as it's stored
+  (`shortage.gather`). No swap among the agents that it's given would be fairer (`triage.choose`).
+- (8) After a late sick call, each callback that the agent was to make in its period, in a half hour
+  of today or yesterday that's over, loses its time and has that move counted, unless its claimant
+  has left. That step touches no other appointment (`moves.take_missed`). Telling who has left is only
+  tested.
 - (9) A report lists each half hour that isn't over, and has a callback, a new need and a greater
   shortfall than before. Each row has the shortfall after the change (`report.compare`). The sum that
-  gives a shortfall is shared with `GET /plan`. That sum, and that the routes send this report, are
-  only tested.
-- (10, 11, 12) An outcome is accepted or refused just as the order of refusals says, from the 404 on,
-  so another agent's call gets the same refusal as none. A refusal or a repeat changes nothing, and
-  `reached` ends the appointment (`recording.record`). The 403 before that is only tested.
-- (2, 11, 13, 14) A change of subject keeps the appointment's time, phone number, moves, unanswered
-  calls and place in the order of booking, and frees the old subject. Every other appointment keeps
-  those too, except the claimant's own under the new subject if it's no longer held. No outcome or
-  claimant's count changes. The refusals before `not_open` come just as listed, and a refusal changes
-  nothing (`booking.change_subject`). That `not_open` is only given when no swap of agents would do,
-  and that those who wait get the openings, are only tested.
+  gives a shortfall, here and in `GET /plan`, is only tested.
+- (10, 11, 12) An outcome is accepted or refused just as note ³ says, so another agent's call gets the
+  same refusal as one that doesn't exist. A refusal or a repeat changes nothing, and `reached` ends
+  the appointment (`recording.record`). The 403 for other accounts is only tested.
+- (2, 11, 13) A change of subject frees the old subject. The appointment keeps any time that it has,
+  and its phone number, moves, unanswered calls and place in the order of booking. So does every other
+  appointment, except that the claimant's own `past`, `done` or `missed` one under the new subject is
+  replaced. No outcome or claimant's count of moves changes (`booking.change_subject`). That those who
+  wait get any opening that it brings is only tested.
+- (14) A refused change of subject leaves the stored data as it was, and the refusals before
+  `not_open` come in the order of note ⁴. Deciding on `not_open` isn't proved. Every change is checked
+  for a callback whose agent lacks the skill, but finding a swap of agents is only tested.
 - (12) Each row of an agent's list is one of their stored callbacks (`staff_routes.own_callbacks`).
   That it has them all is only tested.
-- (7) A claimant's list, and the reply to a booking, a new time or a new subject that's accepted,
-  depend only on what's then stored for them, and not for anyone else (src/privacy.stet). Other
-  people's appointments can only affect a refusal by turning a success into `not_open`
-  (src/booking.stet), though they also decide which time a waiting one gets. These proofs trust the
-  handlers to pass the real caller and to send just that, and they say nothing of timing.
-
-The proofs take the store's library on trust, and cover the calls that don't panic.
+- (7) Nothing of other people's appointments shows in a claimant's list, or in the reply when their
+  booking, new time or new subject is accepted (src/privacy.stet). Other people's can only turn a
+  success into `not_open` (src/booking.stet), and decide which time a waiting one gets. How long a
+  reply takes isn't covered.
 
 **Checked on every change,** which is refused if it fails (src/state.stet)
 - (3, 4) Each move from a half hour that isn't over was needed, and no callback stayed that should
