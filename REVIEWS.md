@@ -40,3 +40,64 @@ I saw each of these. None breaks a rule in NOTES.md, but each could hurt someone
    hour took 0.01 s with nobody waiting, 1.2 s with one claimant waiting for a subject that nobody
    could take, and 3.5 s with 8,400. Other writes wait for that. An upload of skills that would have
    left 2,800 more waiting got 422. A shorter period doesn't save this time.
+
+## 2027-01-09, a second look at the same code (b8a36ca)
+
+**No bug found.** One sentence of README.md misleads, and it's item 7 below.
+
+### What I tried
+- 500 random runs, about 170,000 steps, each starting a few hours before the clocks change in one of
+  11 zones. They included 1,200 new time zones that moved the clock, 3,500 closed accounts whose
+  names were taken again, and 1,000 kills. Every list, refusal, opening and report agreed with a new
+  model written from NOTES.md. These ran on a copy of the server with a route added to set its
+  clock, and all that follows on the server as it's committed. America/Havana is left out (item 14).
+- Data from two earlier releases, after a kill and after a clean stop, and going back to them.
+- Each data file cut short, emptied, removed or with a bit flipped, the folder behind a link or
+  removed while in use, and a second server on it. Nothing was lost without a word. A journal that's
+  cut short after a kill is taken for a torn write, so the server starts without those writes and
+  logs it.
+- 16 claimants and two streams of sick calls at once, for 65,000 requests and 2,100 closed accounts.
+  No callback was seen to leave the line short, and no closed account still had one after a restart.
+- About 3,700 needs under 11 targets, against Erlang C to 60 digits, and malformed uploads.
+- 1,000 agents with 40 and with 300 subjects, up to 108,000 callbacks, every page of the callbacks
+  and of those who wait, and 50 accounts closed just before a kill while 64,000 waited.
+
+### For the owner to decide
+I saw each of these, and the numbers go on from the last review's. Items 1 to 6 are still open.
+
+7. **One booking rules out going back to an earlier release.** README.md says that earlier releases
+   can't open the data "once it has a link or an outcome". I ran this one on data from 708671a, made
+   one booking, with no link or outcome, and stopped it. 708671a then refused to start, with exit
+   code 2, since it "would have to drop the field ended_at". No data was lost, but someone who read
+   that sentence could put off the backup until it's too late.
+8. **A stranger can take every time, and the office can't take them back.** In an office of 20
+   agents and 8 subjects, one address made 276 accounts and booked all of a month's 2,208 callbacks
+   in 4 s. A real claimant then had no openings. NOTES.md allows several accounts, and no route lets
+   a supervisor cancel an appointment or close an account.
+9. **A leaked admin password can't be shut out.** No route changes a password, and restarting with a
+   new ADMIN_PASSWORD leaves the old one working. A second admin, made with a new ADMIN_NAME, gets
+   403 `outranked` on dismissing the first. All that's left is to log in as the first and close it.
+10. **The office can lose track of whom to tell.** The service sends no messages, and a move is only
+    in the reply to the change that made it. If that's lost, the same sick call without a key gives
+    `moves: []`, and `GET /callbacks` doesn't show who was moved. With a key, a report of 0.2 MB was
+    sent again, but one of 2.8 MB got 409 `already_done`. Someone who waits and gets a time from
+    another claimant's cancellation is in no report at all, and just drops off `GET /waiting`.
+11. **`PUT /shifts?…&agent=bea` replaces everyone's shifts.** `GET /callbacks` takes `agent`, and an
+    unknown field in a body gets 400, but here it's ignored. Sending Bea's day that way removed
+    Al's, and moved his claimant to the next day. Putting the shifts right didn't move her back or
+    undo the count.
+12. **Someone can be moved for an account that has closed.** Ann has payment and Bob has address in
+    one half hour, with two agents who know both. Ann closes her account and gets 204, and one agent
+    is then reported sick. Bob is moved, and the half hour ends up with no callback and room for
+    one. That happened 28 times in 30 with the requests back to back, though her rows lasted only
+    about 10 ms. With 64,000 waiting, 50 closed accounts took up to 3 s to clear.
+13. **A closed account's name and phone number can still be read.** After Ann had left, repeating a
+    sick call under its `Idempotency-Key` gave the supervisor the first report, with both. The
+    library keeps those replies for a day.
+14. **The zones' rules are built into the program,** and README.md doesn't say so. If a country
+    changes its clocks, the office's is wrong until the program is rebuilt with a newer toolchain.
+    The built-in rules (2026f) put Havana an hour ahead of the 2025b rules this winter. I took the
+    newer to be right, and couldn't check.
+15. **Many subjects make moves slower than README.md's figures.** With 1,000 agents who each know 4
+    of 300 subjects, closing a day of 10,800 callbacks got 422. Its two halves took about 3.5 s
+    each. With 40 subjects, a day of 16,000 took 1.3 s.
