@@ -1637,6 +1637,43 @@ test "whatever fails, a change of subject is saved whole, and a retry with its k
   })
 }
 
+// ## Admins
+
+fn restart_with_admin(name: Str) {
+  start(["ADMIN_NAME={name}", "ADMIN_PASSWORD={name} password"])
+}
+
+test "a new admin shuts out one whose password has leaked" with scenarios {
+  with_server(() => {
+    boss = open_calls().boss
+    expect boss.put("/supervisors/bob", "").status() == 204
+    restart_with_admin("chief")
+    chief = log_in("chief")
+    expect refusal(boss.delete("/supervisors/chief")) == "403 outranked"
+
+    expect chief.delete("/supervisors/boss").status() == 204
+    for _ in 0..2 {
+      for thief in [boss, log_in("boss")] {
+        expect thief.get("/callbacks?{all_monday}").status() == 403
+        expect appointments_of(thief) == []
+      }
+
+      restart_with_admin("boss")
+    }
+  })
+}
+
+test "restarting with an earlier admin's name doesn't put them back on top" with scenarios {
+  with_server(() => {
+    _ = open_calls()
+    for name in ["chief", "head", "chief"] { restart_with_admin(name) }
+
+    expect refusal(log_in("chief").delete("/supervisors/head")) == "403 outranked"
+    head = log_in("head")
+    for name in ["chief", "boss"] { expect head.delete("/supervisors/{name}").status() == 204 }
+  })
+}
+
 // ## Privacy
 
 // Bo has a callback of his own, so that he can try every route.
