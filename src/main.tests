@@ -1674,6 +1674,90 @@ test "restarting with an earlier admin's name doesn't put them back on top" with
   })
 }
 
+type OneOfFive = Int where 0 <= it < 5
+
+// Bob signs up by himself, so restarting with his name adds nobody.
+const people: List<Text> = ["boss", "chief", "head", "ace", "bob"]
+
+// `by` and `whom` count round the accounts that are open.
+type AccountStep =
+  | restart(name: OneOfFive, sets_clock_back: Bool)
+  | appoint(by: OneOfFive, whom: OneOfFive)
+  | dismiss(by: OneOfFive, whom: OneOfFive)
+  | leave(whom: OneOfFive)
+
+type Standing = claimant | supervisor | admin
+
+data Person { name: Text, client: TestClient, standing: Standing }
+
+// A plain model of who may act on whom. `open` is in the order that the accounts were made.
+data Accounts { open: List<Person>, used_names: Set<Text> }
+
+fn Accounts.place(self, drawn: Int) -> Int { drawn % @open.size }
+
+// Checks the reply to one account's attempt on another, and returns true if it was allowed.
+fn Accounts.check_attempt(self, by: Int, whom: Int, reply: Reply) -> Bool {
+  match @open[by].standing {
+    :claimant => expect reply.status() == 403
+    :supervisor => expect refusal(reply) == "403 admin_only"
+    :admin if @open[whom].standing is :admin and whom >= by =>
+      expect refusal(reply) == "403 outranked"
+    :admin => expect reply.status() == 204
+  }
+
+  reply.status() == 204
+}
+
+fn Accounts.set_standing(edit self, by: Int, whom: Int, method: Str, standing: Standing) {
+  reply = @open[by].client.call(method, "/supervisors/{@open[whom].name}", "")
+  if @check_attempt(by, whom, reply) { @open[whom].standing = standing }
+}
+
+fn Accounts.play(edit self, step: AccountStep) {
+  match step {
+    :restart(nth, sets_clock_back) => {
+      name = people[nth]
+      if sets_clock_back { move_clock(-1h) }
+      restart_with_admin(name)
+      if not @used_names.has(name) {
+        @open.push(Person { name, client: log_in(name), standing: :admin })
+        @used_names.add(name)
+      }
+    }
+    :appoint(by, whom) => @set_standing(@place(by), @place(whom), "PUT", :supervisor)
+    :dismiss(by, whom) => @set_standing(@place(by), @place(whom), "DELETE", :claimant)
+    :leave(whom) => {
+      Person { name, client, .. } = @open[@place(whom)]
+      if name != "bob" {
+        close_account(name, client)
+        _ = @open.remove(@place(whom))
+      }
+    }
+  }
+
+  for Person { client, standing, .. } in @open {
+    expect client.get("/callbacks?{all_monday}").status()
+      == if standing is :claimant { 403 } else { 200 }
+  }
+}
+
+test "whatever has happened, an admin outranks everyone but themselves and later admins" (
+  steps: [AccountStep; 12],
+) with scenarios {
+  set_time_limit(120s)
+  with_server(() => {
+    var accounts = Accounts {
+      open: [
+        Person { name: "boss", client: log_in("boss"), standing: :admin },
+        Person { name: "bob", client: sign_up("bob"), standing: :claimant },
+      ],
+      used_names: Set.of(["boss", "bob"]),
+    }
+
+    for step in steps { accounts.play(step) }
+  })
+}
+
 // ## Privacy
 
 // Bo has a callback of his own, so that he can try every route.
