@@ -30,6 +30,7 @@
 13. My appointment keeps its time, its moves and its unanswered calls when I change its subject, and
     no other claimant loses a time by it.
 14. A refused change of subject leaves everything as it was.
+15. An admin never dismisses a later admin.
 
 ## Other rules
 **Forecasts**
@@ -134,7 +135,11 @@
 **Accounts**
 - A claimant is anyone who signs up. Nothing ties an account to a claim, so one person with two
   accounts counts as two claimants.
-- The admin may close their own account. To get another, restart with a new ADMIN_NAME.
+- An admin may close their own account. To get another, restart with a new ADMIN_NAME.
+- An admin outranks every earlier one. They can dismiss one, or make them a supervisor, and nothing
+  makes that account an admin again. Admins whom an earlier release added are ranked at the next
+  start, by when the machine's clock said that they were added.
+- Restarting with an ADMIN_NAME that was used before, or that an account has, changes nothing.
 - An agent has at most one account, and an account at most one agent. A link lets it list that agent's
   callbacks and record their outcomes, including those from before the link, and nothing more.
 - An account that's named by an email address can't be linked, since nothing confirms the address. It

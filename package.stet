@@ -8,3 +8,5 @@ limits src/main.stet
   may edit ($DATA or data) including $MORE_DATA
   // A change that called this would be left out of the proofs about every route.
   nobody may use saved_state.Tx.skip_proof
+  // It overrides the accounts' ranks, so no route may have it.
+  only src/admins may use members.allowed_by_app

@@ -8,7 +8,7 @@ import ./state { State }
 
 pub const claimant_role = 0
 pub const supervisor_role = 1
-pub const admin_role = 2
+pub const admin_role = 2  // Later admins have higher ones (admins.stet).
 
 pub fn is_by_supervisor(tx: Tx) -> Bool { tx.role >= supervisor_role }
 

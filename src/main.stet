@@ -13,6 +13,7 @@ import server/saved_state
 import ./absence_routes
 import ./access
 import ./accounts
+import ./admins
 import ./agent_routes
 import ./appointment_routes
 import ./forecast_routes
@@ -78,7 +79,7 @@ fn main() {
   // Check the settings first, since opening the data may upgrade it, and that can't be undone.
   http_config.validate(host)
   with saved_state.Store = database.open() {
-    members.add_admin_from_env("ADMIN_NAME", "ADMIN_PASSWORD", database, role: access.admin_role)
+    admins.add_from_env()
     cores.each(config.core_count(port), _ => {
       http.serve(
         host,
