@@ -140,6 +140,7 @@
   makes that account an admin again. Admins whom an earlier release added are ranked at the next
   start, by when the machine's clock said that they were added.
 - Restarting with an ADMIN_NAME that was used before, or that an account has, changes nothing.
+- `GET /supervisors` sorts names by their bytes, so capitals come first.
 - An agent has at most one account, and an account at most one agent. A link lets it list that agent's
   callbacks and record their outcomes, including those from before the link, and nothing more.
 - An account that's named by an email address can't be linked, since nothing confirms the address. It

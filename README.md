@@ -37,6 +37,17 @@ tomorrow, book a callback, and report a sick agent:
     call $boss PUT "/absences/bea?from=${day}T10:00&to=${day}T10:30"
     call $ann GET /appointments     # It's now at 10:30.
 
+## If an admin's password leaks
+
+1. Restart with a new ADMIN_NAME and ADMIN_PASSWORD. The new admin outranks every earlier one.
+2. Log in as them. If you can't, or the next step gets 403, that name was used before or someone has
+   signed up with it, so restart with another.
+3. Send `DELETE /supervisors/NAME` with the old admin's name. That account is an ordinary claimant
+   from its next request, whoever is logged in to it, and restarting with its name doesn't undo that.
+4. Read `GET /supervisors`, and dismiss in the same way anyone whom the thief appointed.
+5. Read `GET /agent-accounts`, and unlink any account that you don't know, or the old admin's. A
+   link shows that agent's phone numbers, even to a claimant.
+
 ## Routes
 
 Times are half hours on the office's clock, such as `2027-03-01T09:30`, so set the time zone first.
@@ -70,7 +81,8 @@ A refusal has a code in `error`. A write may carry an `Idempotency-Key`.
 | | `GET /outcomes?PERIOD` ² | Each call that has an outcome, and whose it was |
 | | `GET /agent-accounts` | Each linked `agent`, and their account's `name` |
 | | `PUT`, `DELETE /agent-accounts/:agent` | Link an agent to the `name` of someone who has joined, or unlink them |
-| Admin | `PUT`, `DELETE /supervisors/:name` | Appoint or dismiss someone who has joined |
+| Admin | `PUT`, `DELETE /supervisors/:name` | Appoint or dismiss someone who has joined, or an earlier admin. Their own name or a later admin's gets 403 `outranked` |
+| | `GET /supervisors` | Every supervisor and admin in order of `name`, and whether each is an `admin` |
 
 ¹ The write answers with a report. `moves` has each callback that it moved or placed, with its delay,
 and `waiting` counts those with no time. `half_hours` has the line's mean wait and the share of calls

@@ -1,5 +1,6 @@
 // Signing up, logging in, leaving, and appointing supervisors.
 import error
+import json { Json }
 import server/account
 import server/http { Anyone, NoLimit, Request, Response, SignedIn, Staff }
 import server/members
@@ -10,6 +11,7 @@ import ./state { database }
 
 pub fn add_routes(edit router: http.Router<Text>) {
   router.write("POST /logout", log_out)
+  router.read("GET /supervisors", list_supervisors)
   router.write("PUT /supervisors/:name", appoint)
   router.write("DELETE /supervisors/:name", dismiss)
 
@@ -40,6 +42,19 @@ fn log_out(caller: SignedIn<Text>, request: Request) -> Response {
 fn leave(caller: SignedIn<Text>, request: Request) -> Response {
   password = account.password_if_sent(request)
   members.delete_account(request, caller, password, database, password_grace: 600s)
+}
+
+data SupervisorRow is Json { name: Text, admin: Bool }
+data SupervisorList is Json { supervisors: List<SupervisorRow> }
+
+fn list_supervisors(caller: Staff<Text>, request: Request) -> SupervisorList {
+  access.require_admin(caller)
+  accounts = database.members()
+  request.compute(() => {
+    staff = accounts.list().items.filter(member => member.role >= access.supervisor_role)
+    rows = staff.map(one => SupervisorRow { name: one.name, admin: one.role >= access.admin_role })
+    SupervisorList { supervisors: rows.sorted_by(row => row.name[..]) }
+  })
 }
 
 fn appoint(caller: Staff<Text>, request: Request, name: Str) -> Response {

@@ -1643,13 +1643,21 @@ fn restart_with_admin(name: Str) {
   start(["ADMIN_NAME={name}", "ADMIN_PASSWORD={name} password"])
 }
 
+fn supervisors(admin: TestClient) -> List<Text> {
+  rows(admin.get("/supervisors"), "supervisors", "name admin")
+}
+
 test "a new admin shuts out one whose password has leaked" with scenarios {
   with_server(() => {
-    boss = open_calls().boss
+    Calls { boss, ann, bob, .. } = open_calls()
     expect boss.put("/supervisors/bob", "").status() == 204
     restart_with_admin("chief")
     chief = log_in("chief")
     expect refusal(boss.delete("/supervisors/chief")) == "403 outranked"
+    expect chief.get("/supervisors").json_at("supervisors")
+      == `[{"name":"bob","admin":false},{"name":"boss","admin":true},{"name":"chief","admin":true}]`
+    expect refusal(bob.get("/supervisors")) == "403 admin_only"
+    expect ann.get("/supervisors").status() == 403
 
     expect chief.delete("/supervisors/boss").status() == 204
     for _ in 0..2 {
@@ -1671,6 +1679,8 @@ test "restarting with an earlier admin's name doesn't put them back on top" with
     expect refusal(log_in("chief").delete("/supervisors/head")) == "403 outranked"
     head = log_in("head")
     for name in ["chief", "boss"] { expect head.delete("/supervisors/{name}").status() == 204 }
+
+    expect supervisors(head) == ["head true"]
   })
 }
 
@@ -1735,7 +1745,10 @@ fn Accounts.play(edit self, step: AccountStep) {
     }
   }
 
+  staff = @open.filter(person => person.standing is not :claimant)
+  listed = staff.map(person => "{person.name} {person.standing is :admin}").sorted()
   for Person { client, standing, .. } in @open {
+    if standing is :admin { expect supervisors(client) == listed }
     expect client.get("/callbacks?{all_monday}").status()
       == if standing is :claimant { 403 } else { 200 }
   }
