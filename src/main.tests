@@ -1771,6 +1771,40 @@ test "whatever has happened, an admin outranks everyone but themselves and later
   })
 }
 
+// ## Closing someone else's account
+
+fn id_of(name: Str) -> Text {
+  anonymous().post("/login", "name={name}&password={name}+password", :form).text_at("id")
+}
+
+// Only Cat's 10:30 could go to Ann.
+fn leave_ann_waiting(boss: TestClient) {
+  expect report_al_sick(boss, "11:00", "17:00").int_at("waiting") == 0
+  expect report_al_sick(boss, "10:00", "10:30").int_at("waiting") == 1
+}
+
+test "an admin closes an account, and someone who waits gets its time" with scenarios {
+  with_server(() => {
+    Calls { boss, ann, bob, cat, ids, .. } = open_calls()
+    leave_ann_waiting(boss)
+    cats = "/accounts/{ids["cat"]}"
+    expect boss.put("/supervisors/bob", "").status() == 204
+    expect refusal(bob.delete(cats)) == "403 admin_only"
+    expect ann.delete(cats).status() == 403 and cat.delete(cats).status() == 403
+    expect boss.delete(cats).status() == 204
+    expect cat.get("/appointments").status() == 401
+    expect becomes_true(1m, () => appointments_of(ann) == ["booked 10:30 10:00 1"])
+    for path in [cats, "/accounts/ann", "/accounts/{"x".repeat(20_000)}"] {
+      expect boss.delete(path).status() == 404
+      expect refusal(bob.delete(path)) == "403 admin_only"
+    }
+
+    expect refusal(boss.delete("/accounts/{id_of("boss")}")) == "403 outranked"
+    restart_with_admin("chief")
+    expect refusal(boss.delete("/accounts/{id_of("chief")}")) == "403 outranked"
+  })
+}
+
 // ## Privacy
 
 // Bo has a callback of his own, so that he can try every route.
