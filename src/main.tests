@@ -1686,7 +1686,7 @@ test "restarting with an earlier admin's name doesn't put them back on top" with
 
 type OneOfFive = Int where 0 <= it < 5
 
-// Bob signs up by himself, so restarting with his name adds nobody.
+// Bob signs up by himself, so restarting with his name adds nobody while his account is open.
 const people: List<Text> = ["boss", "chief", "head", "ace", "bob"]
 
 // `by` and `whom` count round the accounts that are open.
@@ -1694,11 +1694,16 @@ type AccountStep =
   | restart(name: OneOfFive, sets_clock_back: Bool)
   | appoint(by: OneOfFive, whom: OneOfFive)
   | dismiss(by: OneOfFive, whom: OneOfFive)
+  | close(by: OneOfFive, whom: OneOfFive)
   | leave(whom: OneOfFive)
 
 type Standing = claimant | supervisor | admin
 
-data Person { name: Text, client: TestClient, standing: Standing }
+data Person { name: Text, id: Text, client: TestClient, standing: Standing }
+
+fn Person.new(name: Str, standing: Standing) -> Person {
+  Person { name, id: id_of(name), client: log_in(name), standing }
+}
 
 // A plain model of who may act on whom. `open` is in the order that the accounts were made.
 data Accounts { open: List<Person>, used_names: Set<Text> }
@@ -1729,16 +1734,24 @@ fn Accounts.play(edit self, step: AccountStep) {
       name = people[nth]
       if sets_clock_back { move_clock(-1h) }
       restart_with_admin(name)
-      if not @used_names.has(name) {
-        @open.push(Person { name, client: log_in(name), standing: :admin })
+      if not @used_names.has(name) and @open.all(person => person.name != name) {
+        @open.push(Person(name, :admin))
         @used_names.add(name)
       }
     }
     :appoint(by, whom) => @set_standing(@place(by), @place(whom), "PUT", :supervisor)
     :dismiss(by, whom) => @set_standing(@place(by), @place(whom), "DELETE", :claimant)
+    :close(by, whom) => {
+      target = @open[@place(whom)]
+      reply = @open[@place(by)].client.delete("/accounts/{target.id}")
+      if @check_attempt(@place(by), @place(whom), reply) {
+        expect target.client.get("/appointments").status() == 401
+        _ = @open.remove(@place(whom))
+      }
+    }
     :leave(whom) => {
       Person { name, client, .. } = @open[@place(whom)]
-      if name != "bob" {
+      if @open.size > 1 {
         close_account(name, client)
         _ = @open.remove(@place(whom))
       }
@@ -1759,12 +1772,10 @@ test "whatever has happened, an admin outranks everyone but themselves and later
 ) with scenarios {
   set_time_limit(120s)
   with_server(() => {
+    _ = sign_up("bob")
     var accounts = Accounts {
-      open: [
-        Person { name: "boss", client: log_in("boss"), standing: :admin },
-        Person { name: "bob", client: sign_up("bob"), standing: :claimant },
-      ],
-      used_names: Set.of(["boss", "bob"]),
+      open: [Person("boss", :admin), Person("bob", :claimant)],
+      used_names: Set.of(["boss"]),
     }
 
     for step in steps { accounts.play(step) }
@@ -1802,6 +1813,78 @@ test "an admin closes an account, and someone who waits gets its time" with scen
     expect refusal(boss.delete("/accounts/{id_of("boss")}")) == "403 outranked"
     restart_with_admin("chief")
     expect refusal(boss.delete("/accounts/{id_of("chief")}")) == "403 outranked"
+  })
+}
+
+type OneOfThree = Int where 0 <= it < 3
+
+// Half hours count from 09:30 on Monday.
+type EarlyHalfHour = Int where 0 <= it < 8
+
+fn monday_at(nth: Int) -> Text { "{sample.at("09:30").plus(nth - 48)}" }
+
+// A stranger has three accounts. Any of these may be refused.
+type StrangersStep =
+  | book(account: OneOfThree, is_payment: Bool, start: EarlyHalfHour)
+  | report_al_sick(from: EarlyHalfHour, is_all_day: Bool)
+  | record(outcome: OneOfThree)
+  | link_to_bea(account: OneOfThree)
+  | appoint(account: OneOfThree)
+  | wait_half_an_hour
+
+fn play_stranger(boss: TestClient, accounts: [TestClient], step: StrangersStep) {
+  match step {
+    :book(account, is_payment, start) => _ =
+      book_at(accounts[account], if is_payment { "payment" } else { "address" }, monday_at(start))
+    :report_al_sick(from, is_all_day) => {
+      to = monday_at(if is_all_day { 15 } else { from + 1 })
+      expect boss.put("/absences/al?from={monday_at(from)}&to={to}", "").status() == 200
+    }
+    :record(outcome) => {
+      first =
+        rows(boss.get("/callbacks?{all_monday}"), "callbacks", "claimant subject start").first()
+      [claimant, subject, start] = (first else return).words().list() else panic("it has three")
+      sent = ["reached", "no_answer", "not_made"][outcome]
+      _ = post_outcome(boss, claimant, subject, "2027-03-01T{start}", sent)
+    }
+    :link_to_bea(account) => expect link(boss, "bea", "eve{account}").status() == 204
+    :appoint(account) => expect boss.put("/supervisors/eve{account}", "").status() == 204
+    :wait_half_an_hour => move_clock(30m)
+  }
+}
+
+test "whatever a stranger holds, closing their accounts leaves the office nothing of theirs" (
+  steps: [StrangersStep; 20],
+  closes_own: [Bool; 3],
+) with scenarios {
+  set_time_limit(120s)
+  with_server(() => {
+    Monday { boss, ann, bob, cat } = open_monday()
+    for (claimant, subject) in [(ann, "payment"), (bob, "address"), (cat, "payment")] {
+      expect claimant.delete("/appointments/{subject}").status() == 204
+    }
+
+    accounts = List.filled_by(3, nth => sign_up("eve{nth}"))
+    for step in steps { play_stranger(boss, accounts, step) }
+
+    for nth, account in accounts {
+      if closes_own[nth] {
+        close_account("eve{nth}", account)
+      } else {
+        expect boss.delete("/accounts/{id_of("eve{nth}")}").status() == 204
+      }
+
+      expect account.get("/appointments").status() == 401
+    }
+
+    expect becomes_true(1m, () => {
+      ["callbacks", "waiting", "outcomes"].all(list => {
+        boss.get("/{list}?{all_monday}").int_at("{list}.size") == 0
+      })
+    })
+
+    expect links(boss) == [] and supervisors(boss) == ["boss true"]
+    expect appointments_of(sign_up("eve0")) == []
   })
 }
 
