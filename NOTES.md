@@ -14,7 +14,8 @@
 2. I hold at most one appointment for each issue, and a retry is that same appointment.
 3. If the office has moved me, it moves me again only after all comparable appointments.
 4. When staff are short, the least urgent callbacks are moved, and no more than have to be.
-5. My appointment is never lost. Only I can cancel it, and the office never makes it earlier.
+5. My appointment is never lost. Only I can cancel it, unless an admin closes my account, and the
+   office never makes it earlier.
 6. Whoever is to call me is at work, knows my subject, and has no other callback then.
 7. Other claimants can't see my appointments, and only supervisors can change the office's data or
    link an agent to an account.
@@ -23,14 +24,14 @@
    make it. Nothing else moves a callback that's over, except its own outcome.
 9. A change to the counts or the target never raises the shortfall of a half hour that isn't over and
    has a callback, without its report saying so.
-10. Each call has at most one outcome, which never changes, and is kept until I close my account.
+10. Each call has at most one outcome, which never changes, and is kept until my account is closed.
 11. My appointment is only `missed` after two different calls went unanswered, and once I'm reached
     it's never moved or rung again.
 12. An agent sees and records only their own callbacks.
 13. My appointment keeps its time, its moves and its unanswered calls when I change its subject, and
     no other claimant loses a time by it.
 14. A refused change of subject leaves everything as it was.
-15. An admin never dismisses a later admin.
+15. Only an admin can close someone else's account, and never dismisses or closes a later admin.
 
 ## Other rules
 **Forecasts**
@@ -140,11 +141,14 @@
   makes that account an admin again. Admins whom an earlier release added are ranked at the next
   start, by when the machine's clock said that they were added.
 - Restarting with an ADMIN_NAME that was used before, or that an account has, changes nothing.
+  A name that was taken when it was tried counts as used.
 - `GET /supervisors` sorts names by their bytes, so capitals come first.
 - An agent has at most one account, and an account at most one agent. A link lets it list that agent's
   callbacks and record their outcomes, including those from before the link, and nothing more.
 - An account that's named by an email address can't be linked, since nothing confirms the address. It
   gets 404, as it does when appointing a supervisor.
+- An account that an admin closes has left, just as if its holder had closed it. Its name is free
+  again, and nothing stops them from signing up anew.
 - Closing an account ends its link, and whoever next takes the name doesn't get it. Unlinking an
   agent who has no account changes nothing.
 - A closed account's appointments and outcomes linger for a moment, and their `name` is then null.

@@ -83,6 +83,7 @@ A refusal has a code in `error`. A write may carry an `Idempotency-Key`.
 | | `PUT`, `DELETE /agent-accounts/:agent` | Link an agent to the `name` of someone who has joined, or unlink them |
 | Admin | `PUT`, `DELETE /supervisors/:name` | Appoint or dismiss someone who has joined, or an earlier admin. Their own name or a later admin's gets 403 `outranked` |
 | | `GET /supervisors` | Every supervisor and admin in order of `name`, and whether each is an `admin` |
+| | `DELETE /accounts/:id` | Closes the account that lists give as `claimant`, as its holder's `DELETE /me` would. A moment later its times are free. Their own or a later admin's gets 403 `outranked` |
 
 ¹ The write answers with a report. `moves` has each callback that it moved or placed, with its delay,
 and `waiting` counts those with no time. `half_hours` has the line's mean wait and the share of calls

@@ -1,4 +1,4 @@
-// Signing up, logging in, leaving, and appointing supervisors.
+// Signing up, logging in, leaving, appointing supervisors, and closing accounts.
 import error
 import json { Json }
 import server/account
@@ -14,6 +14,7 @@ pub fn add_routes(edit router: http.Router<Text>) {
   router.read("GET /supervisors", list_supervisors)
   router.write("PUT /supervisors/:name", appoint)
   router.write("DELETE /supervisors/:name", dismiss)
+  router.write("DELETE /accounts/:id", close)
 
   // These hash a password, so they get a longer time limit.
   router.with(members.slow, group => {
@@ -39,9 +40,21 @@ fn log_out(caller: SignedIn<Text>, request: Request) -> Response {
 }
 
 // Ten minutes after logging in, a member has to send their password to do this.
-fn leave(caller: SignedIn<Text>, request: Request) -> Response {
+pub fn leave(caller: SignedIn<Text>, request: Request) -> Response {
   password = account.password_if_sent(request)
   members.delete_account(request, caller, password, database, password_grace: 600s)
+}
+
+// As with `leave`, the account's rows are then removed in the background.
+pub fn close(caller: Staff<Text>, request: Request, id: Str) -> Response {
+  claim before members.remove_account(_, _, _, _) { caller.role >= access.admin_role }
+
+  access.require_admin(caller)
+  database.write(request, caller, (_, tx) => {
+    member = error.found(tx.members.get(id))
+    members.remove_account(edit tx, member.id, members.as_staff(caller), database)
+    http.empty(204)
+  })
 }
 
 data SupervisorRow is Json { name: Text, admin: Bool }

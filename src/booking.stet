@@ -220,7 +220,8 @@ pub fn cancel(edit state: State, issue: Issue, now: HalfHour) {
   if held.start() is some(freed) { moves.place_waiting(edit state, [freed], now) }
 }
 
-// Deletes what's kept about someone who has closed their account. The library calls it as them.
+// Deletes what's kept about someone whose account is closed. The library calls it as them, even if
+// an admin closed it.
 pub fn remove_claimant(edit state: State, edit tx: Tx, _member_id: Str) {
   // A new table won't compile until it's listed here.
   State { office: _, appointments: _, claimant_moves: _, agent_accounts: _, outcomes: _ } = state

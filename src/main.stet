@@ -30,6 +30,9 @@ claim never uses private_rows.read_as except [
   access.any_phone,
 ]
 
+// An account is only closed by its holder or an admin.
+claim never uses members.remove_account except [accounts.leave, accounts.close]
+
 const claimants_routes: List<Text> = [
   "GET /healthz",
   "POST /join",

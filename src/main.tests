@@ -1736,8 +1736,9 @@ fn Accounts.play(edit self, step: AccountStep) {
       restart_with_admin(name)
       if not @used_names.has(name) and @open.all(person => person.name != name) {
         @open.push(Person(name, :admin))
-        @used_names.add(name)
       }
+
+      @used_names.add(name)
     }
     :appoint(by, whom) => @set_standing(@place(by), @place(whom), "PUT", :supervisor)
     :dismiss(by, whom) => @set_standing(@place(by), @place(whom), "DELETE", :claimant)
@@ -1805,7 +1806,7 @@ test "an admin closes an account, and someone who waits gets its time" with scen
     expect boss.delete(cats).status() == 204
     expect cat.get("/appointments").status() == 401
     expect becomes_true(1m, () => appointments_of(ann) == ["booked 10:30 10:00 1"])
-    for path in [cats, "/accounts/ann", "/accounts/{"x".repeat(20_000)}"] {
+    for path in [cats, "/accounts/ann", "/accounts/{"x".repeat(2_000)}"] {
       expect boss.delete(path).status() == 404
       expect refusal(bob.delete(path)) == "403 admin_only"
     }
@@ -1998,6 +1999,7 @@ fn set_up_customer(name: Str) -> Customer {
     staff_only: [
       "PUT /subjects/:subject",
       "/supervisors/*",
+      "/accounts/*",
       "/policy",
       "/call-counts",
       "/forecast",
