@@ -1817,6 +1817,48 @@ test "an admin closes an account, and someone who waits gets its time" with scen
   })
 }
 
+test "a booking that races with the closing of its account leaves no time taken" with scenarios {
+  with_server(() => {
+    Calls { boss, cat, ids, .. } = open_calls()
+    statuses = simulate(only: [], () => tasks.map_index(3, i => {
+      if i == 0 { return book_at(cat, "address", "2027-03-01T15:00").status() }
+      boss.delete("/accounts/{ids["cat"]}").status()
+    }))
+
+    expect statuses[0] is 201 | 401 and statuses[1..].sorted() == [204, 404]
+    expect becomes_true(1m, () => {
+      all_callbacks(boss) == ["10:00 al ann payment", "10:00 bea bob address"]
+    })
+  })
+}
+
+test "of two admins who try to close each other at once, the later one stays" with scenarios {
+  with_server(() => {
+    restart_with_admin("chief")
+    admins = [Person("boss", :admin), Person("chief", :admin)]
+    statuses = simulate(only: [], () => tasks.map_index(2, i => {
+      admins[i].client.delete("/accounts/{admins[1 - i].id}").status()
+    }))
+
+    expect statuses == [403, 204] or statuses == [401, 204]
+    expect supervisors(admins[1].client) == ["chief true"]
+  })
+}
+
+test "whatever fails, an account that an admin has closed gives up its time" with scenarios {
+  with_server(() => {
+    Calls { boss, ann, cat, ids, .. } = open_calls()
+    leave_ann_waiting(boss)
+    reply = simulate(() => boss.delete("/accounts/{ids["cat"]}"))
+    if reply.end is :status(204) or cat.get("/appointments").status() != 200 {
+      expect cat.get("/appointments").status() == 401
+      expect becomes_true(10m, () => appointments_of(ann) == ["booked 10:30 10:00 1"])
+    } else {
+      expect [ann, cat].flat_map(appointments_of) == ["waiting null 10:00 1", "booked 10:30 null 0"]
+    }
+  })
+}
+
 type OneOfThree = Int where 0 <= it < 3
 
 // Half hours count from 09:30 on Monday.
