@@ -1931,6 +1931,38 @@ test "whatever a stranger holds, closing their accounts leaves the office nothin
   })
 }
 
+// ## Unknown query parameters
+
+const beas_shift = `{"shifts":[{"agent":"bea","from":"2027-03-01T09:00","to":"2027-03-01T17:00"}]}`
+
+fn refusal_and_field(reply: Reply) -> Text { "{refusal(reply)} {reply.text_at("field")}" }
+
+// The plan, and everyone's appointments.
+fn Calls.snapshot(self) -> List<Text> {
+  [@boss.get("/plan?{all_monday}").body] + [@ann, @bob, @cat].flat_map(appointments_of)
+}
+
+test "one agent's shifts don't replace everyone's, and a preview isn't carried out" with scenarios {
+  with_server(() => {
+    calls = open_calls()
+    (boss, before) = (calls.boss, calls.snapshot())
+    expect refusal_and_field(boss.put("/shifts?{all_monday}&agent=bea", beas_shift))
+      == "400 unknown_name agent"
+    for (method, path) in [
+      ("PUT", "/absences/al"),
+      ("DELETE", "/absences/al"),
+      ("DELETE", "/call-counts"),
+      ("POST", "/rebalance"),
+    ] {
+      expect refusal_and_field(boss.call(method, "{path}?{all_monday}&preview=true", ""))
+        == "400 unknown_name preview"
+    }
+
+    expect calls.snapshot() == before
+    expect boss.get("/callbacks?{all_monday}&preview=true").status() == 200
+  })
+}
+
 // ## Privacy
 
 // Bo has a callback of his own, so that he can try every route.
