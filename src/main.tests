@@ -1963,6 +1963,70 @@ test "one agent's shifts don't replace everyone's, and a preview isn't carried o
   })
 }
 
+// Each is a method, a path, a period and a body. With just that period, each changes the snapshot.
+const writes_with_a_period: List<(Text, Text, Text, Text)> = [
+  ("PUT", "/shifts", all_monday, beas_shift),
+  ("PUT", "/absences/al", all_monday, ""),
+  ("DELETE", "/absences/al", all_monday, ""),
+  ("DELETE", "/call-counts", "from=2027-02-22&to=2027-02-23", ""),
+  ("POST", "/rebalance", all_monday, ""),
+]
+
+// This is `open_calls`, with a sick call to withdraw and a shortfall to relieve.
+fn open_for_writes() -> Calls {
+  calls = open_calls()
+  expect report_al_sick(calls.boss, "16:00", "17:00").status() == 200
+  expect half_hours_in(upload_last_monday(calls.boss, [("10:00", 1)])) == ["10:00 1 1"]
+  calls
+}
+
+// The server refuses a very long address before it looks at the route.
+type ShortText = Text where it.size <= 500
+
+test "every write with a period names any other parameter, however it's sent, and changes nothing" (
+  drawn: ShortText,
+) with scenarios {
+  set_time_limit(120s)
+  with_server(() => {
+    calls = open_for_writes()
+    (boss, before, name) = (calls.boss, calls.snapshot(), "x{drawn}")
+    as_in_a_body = boss.post("/agents", json.object().put(name, 1).finish())
+    for (method, path, period, body) in writes_with_a_period {
+      sent = name.percent_encode()
+      for query in ["{sent}=1&{period}", "{period}&{sent}=", period.replace("&", "&{sent}&")] {
+        reply = boss.call(method, "{path}?{query}", body)
+        expect reply.status() == 400 and reply.body == as_in_a_body.body
+      }
+
+      for (query, field) in [
+        ("{period}&cursor=", "cursor"),
+        ("{period}&TO=2027-03-03", "TO"),
+        (period.replace("to=", "too="), "too"),
+      ] {
+        expect refusal_and_field(boss.call(method, "{path}?{query}", body))
+          == "400 unknown_name {field}"
+      }
+
+      for odd in ["=1", "%ff=1", "%zz"] {
+        expect refusal(boss.call(method, "{path}?{period}&{odd}", body)) == "400 unknown_name"
+      }
+    }
+
+    expect calls.snapshot() == before
+  })
+}
+
+test "each of those writes takes its period however that's spelled" with scenarios {
+  (method, path, period, body) = each(writes_with_a_period)
+  with_server(() => {
+    calls = open_for_writes()
+    before = calls.snapshot()
+    query = "&{period.replace("to=", "&%74o=")}&"
+    expect calls.boss.call(method, "{path}?{query}", body).status() == 200
+    expect calls.snapshot() != before
+  })
+}
+
 // ## Privacy
 
 // Bo has a callback of his own, so that he can try every route.
