@@ -32,6 +32,7 @@
     no other claimant loses a time by it.
 14. A refused change of subject leaves everything as it was.
 15. Only an admin can close someone else's account, and never dismisses or closes a later admin.
+16. A write whose period comes with an unknown parameter changes nothing.
 
 ## Other rules
 **Forecasts**

@@ -53,6 +53,8 @@ tomorrow, book a callback, and report a sick agent:
 Times are half hours on the office's clock, such as `2027-03-01T09:30`, so set the time zone first.
 PERIOD is `from=…&to=…`. It leaves out `to`, spans up to 31 days, and takes a date for its midnight.
 A refusal has a code in `error`. A write may carry an `Idempotency-Key`.
+A write that takes a PERIOD refuses any other parameter, as it does a body's unknown field, with 400
+`unknown_name` and the name in `field`. Reads ignore one.
 
 | Who | Route | |
 |-|-|-|

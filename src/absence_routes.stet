@@ -21,8 +21,13 @@ pub fn add_routes(edit router: http.Router<Text>) {
   })
 }
 
-fn add_absence(caller: Staff<Text>, request: Request, agent: Name, query: PeriodQuery) -> Response {
-  period = query.checked()
+fn add_absence(
+  caller: Staff<Text>,
+  request: Request,
+  agent: Name,
+  later: http.Later<PeriodQuery>,
+) -> Response {
+  period = half_hour.query_of_write(request, later).checked()
   office_change.write(caller, request, sick_call: SickCall { agent, period }, (office, _) => {
     _ = error.found(office.skills.get(agent))
     office.add_absence(agent, period)
@@ -33,17 +38,17 @@ fn withdraw_absence(
   caller: Staff<Text>,
   request: Request,
   agent: Name,
-  query: PeriodQuery,
+  later: http.Later<PeriodQuery>,
 ) -> Response {
-  period = query.checked()
+  period = half_hour.query_of_write(request, later).checked()
   office_change.write(caller, request, (office, _) => {
     _ = error.found(office.skills.get(agent))
     office.withdraw_absence(agent, period)
   })
 }
 
-fn rebalance(caller: Staff<Text>, request: Request, query: PeriodQuery) -> Response {
-  period = query.checked()
+fn rebalance(caller: Staff<Text>, request: Request, later: http.Later<PeriodQuery>) -> Response {
+  period = half_hour.query_of_write(request, later).checked()
   database.write(request, caller, (state, tx) => {
     (before, now) = (copy state, state.office.half_hour_at(tx.now))
     starts = moves.relieve_shortfalls(edit state, period, now)

@@ -62,8 +62,12 @@ fn add_counts(caller: Staff<Text>, request: Request, upload: CountUpload) -> Res
   })
 }
 
-fn remove_counts(caller: Staff<Text>, request: Request, query: PeriodQuery) -> Response {
-  period = query.checked()
+fn remove_counts(
+  caller: Staff<Text>,
+  request: Request,
+  later: http.Later<PeriodQuery>,
+) -> Response {
+  period = half_hour.query_of_write(request, later).checked()
   office_change.write(caller, request, (office, _) => { office.remove_counts(period) })
 }
 

@@ -2,6 +2,7 @@
 // so Monday at nine is the same half hour of the week in summer and in winter.
 import error
 import time
+import url
 import zone { LocalTime, Zone }
 import server/http
 
@@ -107,3 +108,15 @@ pub fn PeriodQuery.checked(self) -> Period { period(@from, @to) }
 
 // The same, for a list that comes in pages.
 pub data PagedPeriod is http.Query { from: HalfHour, to: HalfHour, cursor: Text = "" }
+
+// Reads a write's period. The library ignores any other parameter, so one that was meant to narrow
+// the write would let it reach further than its sender thought.
+pub fn query_of_write(request: http.Request, later: http.Later<PeriodQuery>) -> PeriodQuery {
+  for url.Param { name, .. } in url.parse_query(request.target().cut('?').1 else "") {
+    if name is not "from" | "to" {
+      fail error.with_field(error.bad_request("isn't a known field", code: "unknown_name"), name)
+    }
+  }
+
+  later.read()
+}

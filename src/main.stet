@@ -17,6 +17,7 @@ import ./admins
 import ./agent_routes
 import ./appointment_routes
 import ./forecast_routes
+import ./half_hour
 import ./outcome_routes
 import ./privacy
 import ./staff_routes
@@ -32,6 +33,11 @@ claim never uses private_rows.read_as except [
 
 // An account is only closed by its holder or an admin.
 claim never uses members.remove_account except [accounts.leave, accounts.close]
+
+// A route that takes a period only writes once it has found no other parameter in its query.
+claim before saved_state.Database.write(_, _, _, _) inside http.run_route {
+  if half_hour.period called { half_hour.query_of_write returned _ }
+}
 
 const claimants_routes: List<Text> = [
   "GET /healthz",

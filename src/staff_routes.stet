@@ -54,9 +54,10 @@ data ShiftUpload is Json { shifts: List<ShiftForm> }
 fn set_shifts(
   caller: Staff<Text>,
   request: Request,
-  query: PeriodQuery,
-  upload: ShiftUpload,
+  later_query: http.Later<PeriodQuery>,
+  later_upload: http.Later<ShiftUpload>,
 ) -> Response {
+  (query, upload) = (half_hour.query_of_write(request, later_query), later_upload.read())
   period = query.checked()
   shifts = upload.shifts.map(form => {
     Shift { agent: form.agent, period: Period { from: form.from, to: form.to } }
