@@ -2027,6 +2027,46 @@ test "each of those writes takes its period however that's spelled" with scenari
   })
 }
 
+// ## Handing over a callback in the running half hour
+
+// Bea knows payment too, and has no callback. It's `later` than 09:10 when this returns.
+fn open_with_bea_spare(later: Duration) -> Calls {
+  calls = open_calls()
+  expect calls.bob.delete("/appointments/address").status() == 204
+  learn_both(calls.boss, "bea")
+  wait(later)
+  calls
+}
+
+test "at 10:14 a spare colleague takes over a 10:00 callback" with scenarios {
+  with_server(() => {
+    boss = open_with_bea_spare(64m).boss
+    expect moves_in(report_al_sick(boss, "10:00", "10:30")) == []
+    expect all_callbacks(boss) == ["10:00 bea ann payment", "10:30 al cat payment"]
+  })
+}
+
+test "from 10:15 it's moved instead, once" with scenarios {
+  later = each(65m, 79m + 35s)
+  with_server(() => {
+    Calls { boss, ann, cat, .. } = open_with_bea_spare(later)
+    expect moves_in(report_al_sick(boss, "10:00", "10:30")) == ["payment 10:00 11:30 90"]
+    wait(90m - later)
+    expect moves_in(report_al_sick(boss, "10:00", "10:30")) == []
+    expect [ann, cat].flat_map(appointments_of) == ["booked 11:30 10:00 1", "booked 10:30 null 0"]
+  })
+}
+
+test "so is one whose agent loses the skill then, but a later callback is handed over"
+    with scenarios {
+  with_server(() => {
+    Calls { boss, ann, cat, .. } = open_with_bea_spare(70m)
+    set_skills(boss, "al", [])
+    expect all_callbacks(boss) == ["10:30 bea cat payment", "11:30 bea ann payment"]
+    expect [ann, cat].flat_map(appointments_of) == ["booked 11:30 10:00 1", "booked 10:30 null 0"]
+  })
+}
+
 // ## Privacy
 
 // Bo has a callback of his own, so that he can try every route.
