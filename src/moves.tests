@@ -154,3 +154,30 @@ test "around any clock change, a sick call reaches today and yesterday by the of
     }
   }
 }
+
+// ## Handing over
+
+test "around any clock change, a colleague takes over only in a half hour's first 15 minutes" {
+  change = each(clock_changes())
+  (period, starts) = (change.period(), change.starts())
+  var empty = office_with([("al", "forms"), ("bea", "forms")])
+  empty.office.set_policy(Policy { time_zone: change.time_zone })
+  empty.office.set_shifts(period, ["al", "bea"].map(agent => Shift { agent, period }), at("00:00"))
+  no_calls = CallCount { calls: 0, handle_seconds: 0 }
+  empty.office.add_counts(starts.keys().map(start => (start.plus(-half_hour.per_week), no_calls)))
+
+  for start, began in starts {
+    if not (change.moment - 3h <= began <= change.moment + 3h) { continue }
+    var booked = copy empty
+    booking.book(edit booked, ("ann", "forms"), start, "555", began - 24h)
+    agent = booked.appointments.get(("ann", "forms"))?.slot?.agent else panic("she has booked")
+
+    // The later ones reach the times that the clock shows again.
+    for gone in [0s, 15m - 1ms, 15m, 30m - 1ms, 35m, 65m, 125m] {
+      var state = copy booked
+      report_sick(edit state, agent, Period { from: start, to: start.plus(1) }, began + gone)
+      row = state.appointments.get(("ann", "forms")) else panic("the appointment is lost")
+      expect (row.start() == start, row.moves) == if gone < 15m { (true, 0) } else { (false, 1) }
+    }
+  }
+}

@@ -40,6 +40,7 @@ type Step =
   | rebalance(from: OneOfFour)
   | set_zone(zone: OneOfThree)
   | wait_half_an_hour
+  | wait_a_quarter_hour
 
 data Model {
   works: [[Bool; 4]; 4] = [[true; 4]; 4],  // by hour and agent
@@ -78,11 +79,17 @@ fn Model.has_its_agent(self, one: Held) -> Bool {
 
 fn Model.is_under_way(self, one: Held) -> Bool { one.hour == @now() and @has_its_agent(one) }
 
+// Fifteen minutes of this callback's half hour have gone, so nobody else can be given it.
+fn Model.is_too_late_for_colleague(self, one: Held) -> Bool {
+  one.hour is some(hour) and @clock + 1h * @hours_ahead >= moment("10:15") + 30m * hour
+}
+
 fn Model.can_match(self, free: [Int], calls: [Held]) -> Bool {
   first = calls.first() else return true
+  is_tied = @is_under_way(first) or @is_too_late_for_colleague(first)
   free.any(agent => {
     @skills[agent][first.subject]
-      and (not @is_under_way(first) or first.agent == agent)
+      and (not is_tied or first.agent == agent)
       and @can_match(free.filter(other => other != agent), calls[1..])
   })
 }
@@ -415,7 +422,8 @@ fn check_moves(
   for one in were_here {
     now = find(after, one.claimant, one.subject) else panic("the appointment is lost")
     expect now.moves == one.moves + if moved.has(one) { 1 } else { 0 }
-    if (is_over and kept.has(one)) or model.is_under_way(one) { expect now == one }
+    if model.is_under_way(one) { expect now == one }
+    if kept.has(one) and model.is_too_late_for_colleague(one) { expect now == one }
   }
 
   for gone in moved {
@@ -450,8 +458,8 @@ fn check_new_time(model: Model, all: [Held], placed: [Held], one: Held) {
 }
 
 fn play(edit state: State, edit model: Model, step: Step) {
-  if step is :wait_half_an_hour {
-    model.clock += 30m
+  if step is :wait_half_an_hour | :wait_a_quarter_hour {
+    model.clock += if step is :wait_half_an_hour { 30m } else { 15m }
     return
   }
 
@@ -566,6 +574,24 @@ test "the rules hold through any day" (
 
   model.clock += 30m * delay
   for step in steps { play(edit state, edit model, step) }
+}
+
+// The days above seldom take an agent from a callback that's running. Here the steps come early
+// and late in the first half hour, and after it, when a new time zone may bring it back.
+test "the rules hold through any change while callbacks are running" (
+  bookings: [(OneOfFour, OneOfThree); 3],
+  steps: [Step; 12],
+) {
+  var booked = linked_office(), at_eight = Model {}
+  for (claimant, subject) in bookings {
+    play(edit booked, edit at_eight, :book(claimant, subject, 0))
+  }
+
+  // Each step takes a second, so two of these runs cross the middle and the end.
+  for gone in [0s, 15m - 6s, 20m, 30m - 6s, 80m] {
+    var state = copy booked, model = Model { ..at_eight, clock: moment("10:00") + gone }
+    for step in steps { play(edit state, edit model, step) }
+  }
 }
 
 // The days above seldom give one appointment a second call. Here the first has two, with each
