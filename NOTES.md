@@ -20,8 +20,8 @@
 7. Other claimants can't see my appointments, and only supervisors can change the office's data or
    link an agent to an account.
 8. If my agent is reported sick for my callback's half hour, today or yesterday, I get a new time or
-   wait for one, unless the call has an outcome, or that half hour isn't over and a colleague can
-   make it. Nothing else moves a callback that's over, except its own outcome.
+   wait for one, unless the call has an outcome, or a colleague can make it and is handed it in
+   time (rule 17). Nothing else moves a callback that's over, except its own outcome.
 9. A change to the counts or the target never raises the shortfall of a half hour that isn't over and
    has a callback, without its report saying so.
 10. Each call has at most one outcome, which never changes, and is kept until my account is closed.
@@ -33,6 +33,8 @@
 14. A refused change of subject leaves everything as it was.
 15. Only an admin can close someone else's account, and never dismisses or closes a later admin.
 16. A write whose period comes with an unknown parameter changes nothing.
+17. Once 15 minutes of my callback's half hour have gone, no colleague is handed it in that half
+    hour.
 
 ## Other rules
 **Forecasts**
@@ -86,7 +88,11 @@
   claimant's. A claimant's count lasts as long as their account, even if they cancel and book again.
 - A change deals with its earliest half hour first, and a move there already counts in the next.
 - In the running half hour, a callback whose agent is still there may be under way, so it stays and
-  isn't comparable. One whose agent has gone is given to a spare colleague, or else moved.
+  isn't comparable. One that loses its agent, by any change, is given to a spare colleague in the
+  first 15 minutes, or else moved. From 15 minutes in, it gets an ordinary, counted move even if a
+  colleague is spare.
+- Those 15 minutes run from when the office's clock first showed the half hour, so they don't come
+  again when the clocks go back. After a new time zone, they go by the new clock.
 - A moved callback gets the earliest opening from the time that it lost, with at least an hour's
   notice. The most urgent are placed first, and none displaces another.
 - With no such opening it waits, still counts as the issue's appointment, and takes the first that

@@ -108,6 +108,9 @@ once its half hour has begun, `already_booked` if they hold one for the new subj
 if the agents couldn't make all that half hour's callbacks. Naming the subject that it already has
 gets 200 in place of any 409, and changes nothing.
 
+A colleague can take over a callback until 15 minutes into its half hour. After that, one that loses
+its agent is moved, even if a colleague is spare.
+
 A sick call is taken at its word, even if it's entered late. That agent's callbacks in the period
 are moved although they're over, back to the start of yesterday by the office's clock. An older part
 of the period moves nobody, and a call that has an outcome isn't moved. So for someone who goes home

@@ -51,7 +51,7 @@ fn rebalance(caller: Staff<Text>, request: Request, later: http.Later<PeriodQuer
   period = half_hour.query_of_write(request, later).checked()
   database.write(request, caller, (state, tx) => {
     (before, now) = (copy state, state.office.half_hour_at(tx.now))
-    starts = moves.relieve_shortfalls(edit state, period, now)
+    starts = moves.relieve_shortfalls(edit state, period, tx.now)
     reply =
       report.compare(before, state, starts, now, tx.members, row => access.any_phone(caller, row))
     http.json_of(200, reply)

@@ -11,7 +11,8 @@ import ./triage { Candidate }
 
 // Returns true if each callback that the office moved had to be, and none was moved in place of one
 // that should have gone first. A move counts for its claimant in the change's later half hours.
-pub fn are_moves_fair(before: State, after: State, now: HalfHour) -> Bool {
+pub fn are_moves_fair(before: State, after: State, moment: Moment) -> Bool {
+  now = after.office.half_hour_at(moment)
   var lost = Map<HalfHour, List<(Issue, Appointment)>>()
   _ = all_appointment_changes(before, after, now, (issue, old_row, new_row) => {
     (some(was), some(row)) = (old_row, new_row) else return true
@@ -27,7 +28,7 @@ pub fn are_moves_fair(before: State, after: State, now: HalfHour) -> Bool {
 
   var new_moves = Map<Text, Int>()
   for start in lost.keys().sorted() {
-    if not is_fair_in(before, after, start, now, lost[start], new_moves) { return false }
+    if not is_fair_in(before, after, start, now, moment, lost[start], new_moves) { return false }
     for ((claimant, _), _) in lost[start] { new_moves.increment(claimant) }
   }
 
@@ -39,6 +40,7 @@ fn is_fair_in(
   after: State,
   start: HalfHour,
   now: HalfHour,
+  moment: Moment,
   lost: [(Issue, Appointment)],
   new_moves: Map<Text, Int>,
 ) -> Bool {
@@ -50,6 +52,9 @@ fn is_fair_in(
   }
 
   if start == now and lost.any(((issue, was)) => has_agent(after, issue, was)) { return false }
+
+  // Those that lost their agents too late for a colleague to take over all had to go.
+  if not after.office.can_hand_over(start, moment) { return true }
 
   // Those that the change placed here came afterward, so their agents count as free.
   var kept = Map<Text, Candidate>(), on_a_call = Set<Text>()  // by agent

@@ -25,7 +25,7 @@ fn allows(before: State, moved: [(Str, Str)], now: Str = "08:00") -> Bool {
     })
   }
 
-  are_moves_fair(before, after, at(now))
+  are_moves_fair(before, after, moment(now))
 }
 
 // At 10:00 the line can spare one agent, and there are two callbacks.
@@ -56,6 +56,15 @@ test "no more are moved than have to be, and none that's over or may be under wa
   expect not allows(one_too_many(), [("bo", "forms")], now: each("10:00", "10:30"))
 }
 
+test "one that has lost its agent goes past a spare colleague only from 15 minutes in" {
+  var state = office_with([("al", "forms"), ("bea", "forms"), ("cy", "forms"), ("di", "forms")])
+  put_all(edit state, "10:00", [("ann", "forms", "al"), ("bo", "forms", "bea")])
+  state.office.add_absence("al", between("10:00", "10:30"))
+  expect not allows(state, [("ann", "forms")], now: "10:14")
+  expect allows(state, [("ann", "forms")], now: "10:15")
+  expect not allows(state, [("ann", "forms"), ("bo", "forms")], now: "10:15")
+}
+
 test "one that's over can go only if its agent was off sick, today or yesterday" {
   var state = one_too_many(first: "payment")
   state.office.add_absence("al", between("10:00", "10:30"))
@@ -69,8 +78,8 @@ test "one that's over can go only if its agent was off sick, today or yesterday"
     row.moves += 1
   })
 
-  expect are_moves_fair(state, after, at("23:30").plus(48))
-  expect not are_moves_fair(state, after, at("23:30").plus(49))
+  expect are_moves_fair(state, after, moment("23:30") + 24h)
+  expect not are_moves_fair(state, after, moment("23:30") + 24h + 30m)
 }
 
 test "a routine callback can't stay while the agent for an urgent one is put on the line" {

@@ -12,12 +12,15 @@ const notice = 1h
 
 // Moves what can't stay in `starts`, and then gives new times to all who are waiting. No time is
 // given until every half hour has been relieved, so one change doesn't move a callback twice.
-pub fn rebalance(edit state: State, starts: [HalfHour], now: HalfHour) {
+pub fn rebalance(edit state: State, starts: [HalfHour], moment: Moment) {
   claim spares_the_line(old state, state)
   claim keeps_records(old state, state)
 
+  now = state.office.half_hour_at(moment)
   for start in starts.sorted() {
-    if start >= now { relieve(edit state, start, now) }
+    if start >= now {
+      relieve(edit state, start, now, state.office.can_hand_over(start, moment))
+    }
   }
 
   place_all_waiting(edit state, now)
@@ -33,12 +36,13 @@ pub fn place_all_waiting(edit state: State, now: HalfHour) {
 
 // Gives the line back the agents that it lacks after the forecast has risen, and returns the half
 // hours in which it lacked any.
-pub fn relieve_shortfalls(edit state: State, period: Period, now: HalfHour) -> List<HalfHour> {
+pub fn relieve_shortfalls(edit state: State, period: Period, moment: Moment) -> List<HalfHour> {
   claim spares_the_line(old state, state)
   claim keeps_records(old state, state)
 
+  now = state.office.half_hour_at(moment)
   starts = period.half_hours().filter(start => start > now and diary.room(state, start) < 0)
-  rebalance(edit state, starts, now)
+  rebalance(edit state, starts, moment)
   starts
 }
 
@@ -104,7 +108,7 @@ pub fn take_missed(
 }
 
 // Leaves the callbacks that can't stay in this half hour waiting for a new time.
-fn relieve(edit state: State, start: HalfHour, now: HalfHour) {
+fn relieve(edit state: State, start: HalfHour, now: HalfHour, can_hand_over: Bool) {
   claim spares_the_line(old state, state)
   claim keeps_records(old state, state)
 
@@ -129,10 +133,27 @@ fn relieve(edit state: State, start: HalfHour, now: HalfHour) {
     }
   }
 
+  // Once it's too late for a handover, nobody gets a new agent, and each that has lost theirs is
+  // moved.
+  claim if not can_hand_over {
+    every issue: Issue {
+      slot_of(state, issue) is none or slot_of(state, issue) == slot_of(old state, issue)
+    }
+  }
+
+  claim every one: Candidate {
+    if not can_hand_over and is_movable(old state, one, start, now) {
+      slot_of(state, one.callback.issue()) is none
+    }
+  }
+
   if state.callback_count(start) == 0 { return }
 
   Shortage { agents, candidates, limit } = shortage.gather(state, start, now)
-  Outcome { sheet, moved } = triage.choose(agents, candidates, limit)
+
+  // In the running half hour, every candidate has lost its agent, and could only stay with another.
+  Outcome { sheet, moved } =
+    triage.choose(agents, candidates, if can_hand_over { limit } else { 0 })
   for done, loser in moved {
     invariant every nth in 0..done { slot_of(state, moved[nth].callback.issue()) is none }
     invariant every issue: Issue {

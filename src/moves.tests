@@ -17,7 +17,7 @@ fn leave_only(edit state: State, agents: [Text], from: Str, to: Str, now: Str = 
   starts = between(from, to).half_hours()
   for start in starts { state.office.rosters.put(start, Frozen.of(Set.of(agents))) }
 
-  rebalance(edit state, starts, at(now))
+  rebalance(edit state, starts, moment(now))
 }
 
 fn time_of(state: State, claimant: Str, subject: Str) -> Text {

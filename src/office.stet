@@ -65,6 +65,14 @@ pub fn Office.half_hour_at(self, moment: Moment) -> HalfHour {
 
 // ## Staff
 
+// A colleague needs time to make a callback, so they can only be handed one this far into its half
+// hour.
+const handover_window = 15m
+
+pub fn Office.can_hand_over(self, start: HalfHour, moment: Moment) -> Bool {
+  moment < start.begins_at(@time_zone()) + handover_window
+}
+
 // How far back shifts are kept. That's more than a change of time zone can set the clock back.
 const half_hours_kept = 2 * half_hour.per_day
 

@@ -53,6 +53,6 @@ pub fn follow_office(edit state: State, before: Office, moment: Moment) -> List<
   }
 
   not_over = starts.keys().filter(start => start >= now)
-  moves.rebalance(edit state, not_over, now)
+  moves.rebalance(edit state, not_over, moment)
   not_over
 }

@@ -373,7 +373,7 @@ fn act_as_supervisor(edit state: State, edit model: Model, step: Step) -> List<H
       state.office.subjects.put(subjects[subject], Subject { title: "a", urgency: 1 + 2 * urgency })
       return []
     }
-    :rebalance(from) => return moves.relieve_shortfalls(edit state, hours(from, 4), now)
+    :rebalance(from) => return moves.relieve_shortfalls(edit state, hours(from, 4), model.clock)
     else => panic("that isn't a supervisor's step")
   }
 

@@ -17,7 +17,7 @@ test "the report has each move, and the wait with and without it" {
 
   var after = copy before
   after.office.rosters.put(at("10:00"), Frozen.of(Set.of(names[1..])))
-  moves.rebalance(edit after, [at("10:00")], at("08:00"))
+  moves.rebalance(edit after, [at("10:00")], moment("08:00"))
   report = compare(before, after, [at("10:00")], at("08:00"), no_accounts(), _ => "555")
 
   expect json.encode(report.moves)

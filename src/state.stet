@@ -228,8 +228,13 @@ pub State is saved_state.Stored {
     )
 
     tx.guard_rule(
+      "a colleague is handed a callback in time to make it",
+      hands_over_in_time(before, after, tx.now),
+    )
+
+    tx.guard_rule(
       "a callback is moved only if one has to be, and after those that should go first",
-      audit.are_moves_fair(before, after, office.half_hour_at(tx.now)),
+      audit.are_moves_fair(before, after, tx.now),
     )
   }
 }
@@ -307,6 +312,15 @@ fn none_stranded(before: Office, after: Office, callbacks: [(Issue, Appointment)
   callbacks.all((((_, subject), row)) => {
     Slot { start, agent } = row.slot else return true
     after.can_call(agent, subject, start) or not before.can_call(agent, subject, start)
+  })
+}
+
+fn hands_over_in_time(before: State, after: State, moment: Moment) -> Bool {
+  running = after.office.half_hour_at(moment)
+  after.appointments.all_changes(before.appointments, (_, old_row, new_row) => {
+    (some(was), some(now)) = (old_row?.slot, new_row?.slot) else return true
+    if now.start != was.start or now.agent == was.agent { return true }
+    now.start > running or after.office.can_hand_over(now.start, moment)
   })
 }
 

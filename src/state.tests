@@ -204,6 +204,15 @@ test "nor does a time zone bring back a callback that has lost its agent" {
     == "a change of staff leaves no callback without its agent"
 }
 
+test "a colleague is handed a callback in time to make it" {
+  rule = "a colleague is handed a callback in time to make it"
+  (later, expected) = each((-1h, ""), (15m - 1ms, ""), (15m, rule), (30m, rule))
+  var after = with_ann(), tx = saved_state.fake_tx("sue", moment("10:00") + later, role: 1)
+  put(edit after, "ann", "10:00", "bea")
+  saved_state.run_rules(with_ann(), after, edit tx)
+  expect expected == if tx.broken_rule is some(broken) { "{broken.text()}" } else { "" }
+}
+
 test "a late sick call moves the callbacks that were missed" {
   rule = "a late sick call moves the callbacks that were missed"
 
