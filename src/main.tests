@@ -2067,6 +2067,39 @@ test "so is one whose agent loses the skill then, but a later callback is handed
   })
 }
 
+// ## Moves in the call lists
+
+fn moves_listed(client: TestClient, path: Str) -> List<Text> {
+  rows(client.get("{path}?{all_monday}"), "callbacks", "start name moved_from").sorted()
+}
+
+test "the call lists show who got a time from a cancellation, until they pick their own"
+    with scenarios {
+  with_server(() => {
+    Calls { boss, alan, ann, cat, .. } = open_calls()
+    leave_ann_waiting(boss)
+    expect cat.delete("/appointments/payment").status() == 204
+    expect moves_listed(boss, "/callbacks") == ["10:00 bob null", "10:30 ann 10:00"]
+    expect alan.get("/my-callbacks?{all_monday}").json_at("callbacks")
+      == "[{boss.get("/callbacks?{all_monday}").json_at("callbacks.1")}]"
+
+    expect boss.delete("/absences/al?{all_monday}").status() == 200
+    expect pick(ann, "15:00").status() == 200
+    expect moves_listed(boss, "/callbacks") == ["10:00 bob null", "15:00 ann null"]
+  })
+}
+
+test "both lists show the time that a retry is from" with scenarios {
+  with_server(() => {
+    calls = open_calls()
+    wait(1h)
+    expect calls.record("ann", "10:00", "no_answer").status() == 204
+    als: List<Text> = ["10:30 cat null", "11:30 ann 10:00"]
+    expect moves_listed(calls.alan, "/my-callbacks") == als
+    expect moves_listed(calls.boss, "/callbacks")[1..] == als
+  })
+}
+
 // ## Privacy
 
 // Bo has a callback of his own, so that he can try every route.
