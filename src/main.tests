@@ -1866,19 +1866,25 @@ type EarlyHalfHour = Int where 0 <= it < 8
 
 fn monday_at(nth: Int) -> Text { "{sample.at("09:30").plus(nth - 48)}" }
 
-// A stranger has three accounts. Any of these may be refused.
-type StrangersStep =
+// The three accounts are named eve0 to eve2. What they try, and an outcome, may be refused.
+type DayStep =
   | book(account: OneOfThree, is_payment: Bool, start: EarlyHalfHour)
+  | pick(account: OneOfThree, start: EarlyHalfHour)
+  | cancel(account: OneOfThree)
   | report_al_sick(from: EarlyHalfHour, is_all_day: Bool)
   | record(outcome: OneOfThree)
   | link_to_bea(account: OneOfThree)
   | appoint(account: OneOfThree)
   | wait_half_an_hour
 
-fn play_stranger(boss: TestClient, accounts: [TestClient], step: StrangersStep) {
+fn play_day(boss: TestClient, accounts: [TestClient], step: DayStep) {
   match step {
-    :book(account, is_payment, start) => _ =
-      book_at(accounts[account], if is_payment { "payment" } else { "address" }, monday_at(start))
+    :book(account, is_payment, start) => {
+      subject = if is_payment { "payment" } else { "address" }
+      _ = book_at(accounts[account], subject, monday_at(start))
+    }
+    :pick(account, start) => _ = pick(accounts[account], monday_at(start).last_bytes(5))
+    :cancel(account) => _ = accounts[account].delete("/appointments/payment")
     :report_al_sick(from, is_all_day) => {
       to = monday_at(if is_all_day { 15 } else { from + 1 })
       expect boss.put("/absences/al?from={monday_at(from)}&to={to}", "").status() == 200
@@ -1897,7 +1903,7 @@ fn play_stranger(boss: TestClient, accounts: [TestClient], step: StrangersStep) 
 }
 
 test "whatever a stranger holds, closing their accounts leaves the office nothing of theirs" (
-  steps: [StrangersStep; 20],
+  steps: [DayStep; 20],
   closes_own: [Bool; 3],
 ) with scenarios {
   set_time_limit(120s)
@@ -1908,7 +1914,7 @@ test "whatever a stranger holds, closing their accounts leaves the office nothin
     }
 
     accounts = List.filled_by(3, nth => sign_up("eve{nth}"))
-    for step in steps { play_stranger(boss, accounts, step) }
+    for step in steps { play_day(boss, accounts, step) }
 
     for nth, account in accounts {
       if closes_own[nth] {
@@ -2097,6 +2103,33 @@ test "both lists show the time that a retry is from" with scenarios {
     als: List<Text> = ["10:30 cat null", "11:30 ann 10:00"]
     expect moves_listed(calls.alan, "/my-callbacks") == als
     expect moves_listed(calls.boss, "/callbacks")[1..] == als
+  })
+}
+
+test "through any day, the call lists have each time and move just as its claimant sees them" (
+  steps: [DayStep; 16],
+) with scenarios {
+  set_time_limit(120s)
+  with_server(() => {
+    Calls { boss, alan, ann, bob, cat, .. } = open_calls()
+    accounts = List.filled_by(3, nth => sign_up("eve{nth}"))
+    (names, claimants) = (["ann", "bob", "cat", "eve0", "eve1", "eve2"], [ann, bob, cat] + accounts)
+    for step in steps {
+      play_day(boss, accounts, step)
+      var seen = List<Text>()
+      for nth, claimant in claimants {
+        own = rows(claimant.get("/appointments"), "appointments", "status subject start moved_from")
+        for row in own {
+          (status, rest) = row.cut(' ')
+          if status is "booked" | "past" { seen.push("{names[nth]} {rest else ""}") }
+        }
+      }
+
+      listed = boss.get("/callbacks?{all_monday}")
+      expect rows(listed, "callbacks", "name subject start moved_from").sorted() == seen
+      expect alan.get("/my-callbacks?{all_monday}").body
+        == boss.get("/callbacks?{all_monday}&agent=al").body
+    }
   })
 }
 
