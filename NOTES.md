@@ -101,7 +101,8 @@
 - Subjects and agents aren't removed. An agent with no shifts has no effect.
 - Notice and delays are in real time, even if the clocks change in between.
 - The service sends no messages. Someone who was moved sees it in their appointments, and the
-  supervisor's report has their phone number.
+  supervisor's report has their phone number. The call lists show the same `moved_from`, whichever
+  change gave them their time. Nothing records whether they've been told.
 
 **Late sick calls**
 - A sick call's period is taken at its word. Each callback that the agent was to make in it, in a half

@@ -78,7 +78,7 @@ A write that takes a PERIOD refuses any other parameter, as it does a body's unk
 | | `POST /rebalance?PERIOD` ¹ | Moves callbacks out of half hours that have a shortfall |
 | | `GET /forecast?PERIOD` | Expected calls, and the agents that they need |
 | | `GET /plan?PERIOD` | Staff, need, callbacks, room, shortfall and expected waiting |
-| | `GET /callbacks?PERIOD&agent=…` ² | Who is to call whom. `agent` is optional |
+| | `GET /callbacks?PERIOD&agent=…` ² | Who is to call whom. `agent` is optional. `moved_from` is as its claimant sees it: the last time that they lost, or null if there's none or they've picked a time since |
 | | `GET /waiting` ² | Moved callbacks and retries that have no time yet |
 | | `GET /outcomes?PERIOD` ² | Each call that has an outcome, and whose it was |
 | | `GET /agent-accounts` | Each linked `agent`, and their account's `name` |

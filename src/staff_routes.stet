@@ -129,6 +129,7 @@ data CallbackRow {
   name: Text? = none,
   subject: Text,
   phone: Text,
+  moved_from: HalfHour?,
 }
 
 CallbackRow is Json { writes_null = true }
@@ -144,7 +145,7 @@ fn list_callbacks(caller: Staff<Text>, request: Request, query: CallbackQuery) -
     rows.page(query.cursor, limits.page_size, (issue, row) => {
       slot = try row.slot
       if query.agent is some(wanted) and wanted != slot.agent { return none }
-      callback_row(issue, slot, access.any_phone(caller, row))
+      callback_row(issue, slot, row.moved_from, access.any_phone(caller, row))
     })
   })
 
@@ -175,6 +176,7 @@ fn own_callbacks(
       diary.slot_of(state, (row.claimant, row.subject)) is some(slot)
         and slot.start == row.start
         and state.agent_accounts.row(slot.agent) == caller.id
+        and state.appointments.row((row.claimant, row.subject))?.moved_from == row.moved_from
     }
   }
 
@@ -182,12 +184,13 @@ fn own_callbacks(
   own = state.appointments.all_by(it => it.agent).under(agent)
   in_period = own.from((agent, period.from)).before((agent, period.to))
   in_period.page(cursor, limits.page_size, (issue, row) => {
-    callback_row(issue, try row.slot, try access.phone_to_ring(state, caller, row))
+    callback_row(issue, try row.slot, row.moved_from, try access.phone_to_ring(state, caller, row))
   })
 }
 
-fn callback_row(issue: Issue, slot: Slot, phone: Str) -> CallbackRow {
-  CallbackRow { start: slot.start, agent: slot.agent, claimant: issue.0, subject: issue.1, phone }
+fn callback_row(issue: Issue, slot: Slot, moved_from: HalfHour?, phone: Str) -> CallbackRow {
+  (claimant, subject) = issue
+  CallbackRow { start: slot.start, agent: slot.agent, claimant, subject, phone, moved_from }
 }
 
 fn with_names(page: Page<CallbackRow>) -> CallbackPage {
