@@ -104,6 +104,24 @@ fn change_subject(claimant: web.Client, from: Str, to: Str, expected: Str) {
   }
 }
 
+// Closes the account of everyone who has a callback, and waits until their times are free.
+fn close_all_accounts(boss: web.Client, from: Str, to: Str) {
+  began = Clock.monotonic()
+  var closed = Set<Text>()
+  loop {
+    page = json.parse(boss.get("/callbacks?from={from}&to={to}").body)
+    ids = page.at("callbacks").items().map(row => "{row.at("claimant").text()}")
+    if ids.is_empty() { break }
+    if Clock.monotonic() - began > 60s { panic("closed accounts still have callbacks") }
+    for id in ids {
+      if not closed.has(id) { _ = send(boss, "DELETE", "/accounts/{id}") }
+      closed.add(id)
+    }
+  }
+
+  Console.print("closing {closed.size} accounts: {(Clock.monotonic() - began).ms()} ms")
+}
+
 fn main() {
   var server = start()
   (boss, today) = (signed_in("/login", "boss"), time.date(Clock.now()))
@@ -171,5 +189,11 @@ fn main() {
   check("waiting, after a restart", "waiting", 1, () => boss.get("/waiting").body)
   change_subject(ann, "rare", "unstaffed", "waiting")
   change_subject(ann, "unstaffed", "s1", "booked")
+
+  for nth in 0..claimant_count { _ = send(boss, "PUT", "/supervisors/claimant{nth}") }
+
+  check("supervisors", "supervisors", claimant_count + 1, () => boss.get("/supervisors").body)
+  close_all_accounts(boss, from, to)
+  check("supervisors left", "supervisors", 1, () => boss.get("/supervisors").body)
   _ = exec.stop(server, :term, 10s)
 }
