@@ -1,12 +1,7 @@
 # Notes
 
 ## Open questions
-- What should a change of subject do if the claimant already holds an appointment for the new one?
-  The ticket doesn't say. Going ahead would give them two for one issue or lose one (rules 2 and 5),
-  so for now it gets 409 `already_booked`, and they can cancel one first.
-- Is it all right that a claimant can borrow a subject's urgency? They can change to an urgent one
-  to be moved last or placed first, and change back before the call. The ticket sets no limit but
-  their tries, so there's none.
+None.
 
 ## Rules that must always hold
 1. A new callback never takes the phone line below the staff that it needs. That includes one that
@@ -72,6 +67,8 @@
   or has lost its forecast, if the agents can still make all its callbacks, even by swapping them.
 - A waiting appointment has no half hour, so it's never `too_late` or `not_open`. It, and anyone else
   who's waiting, takes an opening that the change brings, as a moved callback does.
+- It gets 409 `already_booked` if the claimant holds an appointment under the new subject.
+- A claimant may borrow a subject's urgency, by changing to it and back. Only their tries limit that.
 - It counts as booking the new subject again, so it replaces a `past`, `done` or `missed` appointment
   there, and takes on none of that one's moves or unanswered calls.
 - Outcomes stay under the subject that they had. If a new time zone has brought back the half hour,

@@ -118,8 +118,8 @@ ill, record their outcomes first or start the period when they left, or the peop
 ring will be rung again. If an earlier release took a late sick call without moving anyone, send it
 again.
 
-This release opens the data of earlier ones. They can't open its data once it has a link or an
-outcome, so take a backup first.
+This release opens the data of earlier ones. Those from before outcomes can't open its data once it
+has so much as one booking, so take a backup first.
 
 ## How sure it is
 
@@ -129,16 +129,16 @@ The proofs take the store's library on trust, and cover the calls that don't pan
 the office's clock as given: working out which half hour is running, and which day it is, is only
 tested.
 
-**Proved for every route** (src/state.stet)
+**Proved for every route** (src/state.stet, unless another file is named)
 - (1) A callback is only booked, rescheduled, moved or retried into a half hour that has a forecast,
   and whose line still has the agents that it needs. That counts everyone who has a shift and isn't
   off sick, less one for each callback. A change of subject that keeps its time isn't a new callback.
 - (1) After any change to the counts or the target, each stored need is the one that the forecast's
   code gives for them. That code is only tested. A release that changes it leaves the old needs until
   the next upload of counts or `PUT /policy`.
-- (2, 5) A claimant can't have two appointments for one issue, and nobody else can remove theirs. One
-  that's still held is never overwritten, and its count of moves is never lowered. That booking or
-  canceling one never removes the claimant's others is only tested.
+- (2, 5) A claimant can't have two appointments for one issue, and nobody else can remove theirs,
+  except by closing their account. One that's still held is never overwritten, and its count of moves
+  is never lowered. That booking or canceling one never removes the claimant's others is only tested.
 - (3) A claimant's count of moves is never lowered or dropped while they have their account.
 - (7, 12) A phone number is read only for its owner, for a supervisor, or for the account of the agent
   who has that callback. Every route is for supervisors alone, except those listed in src/main.stet.
@@ -148,6 +148,10 @@ tested.
   account or a supervisor.
 - (11) A `done` or `missed` appointment never gets a time again, and no count of unanswered calls is
   lowered. The exception is that its holder may replace an appointment that's no longer held.
+- (15) An account is only closed by `DELETE /me`, or by `DELETE /accounts/:id` when an admin sends it
+  (src/main.stet). Refusing to act on a later admin is the library's check of roles, and only tested.
+- (16) A route that has checked a period doesn't call `database.write` until its query has passed the
+  check for unknown parameters (src/main.stet). That the check finds them is only tested.
 
 These follow an appointment only while it has the same subject. What it keeps when its subject
 changes is proved below.
@@ -162,6 +166,9 @@ send its answer with the right status and code, is only tested.
   way stay, and aren't compared (`moves.relieve`). Finding the short half hours is only tested.
 - (3, 4) That choice considers every callback that could be moved, once and as it's stored
   (`shortage.gather`). No swap among the agents that it's given would be fairer (`triage.choose`).
+- (17) When it's too late for a handover, each callback in the half hour that has lost its agent
+  loses its time, and none gets a new agent (`moves.relieve`). Telling when it's too late is only
+  tested.
 - (8) After a late sick call, each callback that the agent was to make in its period, in a half hour
   of today or yesterday that's over, loses its time and has that move counted, unless its claimant
   has left. That step touches no other appointment (`moves.take_missed`). Telling who has left is only
@@ -180,8 +187,10 @@ send its answer with the right status and code, is only tested.
 - (14) A refused change of subject leaves the stored data as it was, and the refusals before
   `not_open` come in the order of note ⁴. Deciding on `not_open` isn't proved. Every change is checked
   for a callback whose agent lacks the skill, but finding a swap of agents is only tested.
-- (12) Each row of an agent's list is one of their stored callbacks (`staff_routes.own_callbacks`).
-  That it has them all is only tested.
+- (12) Each row of an agent's list is one of their stored callbacks, with its `moved_from`
+  (`staff_routes.own_callbacks`). That it has them all is only tested.
+- (15) The role that's chosen for a new admin is higher than every account's (`admins.rank`). Ranking
+  the admins whom an earlier release added is only tested.
 - (7) Nothing of other people's appointments shows in a claimant's list, or in the reply when their
   booking, new time or new subject is accepted (src/privacy.stet). Other people's can only turn a
   success into `not_open` (src/booking.stet), and decide which time a waiting one gets. How long a
@@ -196,6 +205,7 @@ send its answer with the right status and code, is only tested.
   includes a supervisor's own, unless their change looks just like picking a new time for it.
 - (5) A new time zone doesn't put the clock forward into or past a callback.
 - (6) A callback's agent is on duty and has the skill. No agent or claimant has two at once.
+- (17) No callback gets a new agent once 15 minutes of its half hour have gone.
 - (8) When an agent is first reported sick for a half hour of today or yesterday that's over, their
   callback in it is moved, unless its claimant has left. A callback that's over is only moved by its
   outcome or if its agent is off sick then, and only from today or yesterday (src/audit.stet).
@@ -212,12 +222,15 @@ send its answer with the right status and code, is only tested.
 - That callbacks are moved when there's a reason and only then, that no possible booking is refused,
   and that retries and those who wait get the earliest time in their turn, with an hour's notice.
   Generated days, in which time passes, compare these with a plain model.
-- The names in lists and reports, the list of outcomes, and that a closed account's outcomes and link
-  are removed.
+- The names in lists and reports, the lists of outcomes and supervisors, `moved_from` in
+  `GET /callbacks`, and that a closed account's appointments, outcomes and link are removed.
+- (15) Who may dismiss whom. Generated restarts, dismissals and closings are compared with a plain
+  model.
 - (7) That the openings and `not_open` don't tell who has a time, and that the handlers keep claimants
   apart. Two scenes are each run with different secrets, and an outsider's replies are compared.
 - Nights on which the clocks change, in five kinds of zone: which half hour is running, which shifts
-  are dropped, a move's notice and delay, and how far back a sick call reaches.
+  are dropped, a move's notice and delay, the 15 minutes for a handover, and how far back a sick call
+  reaches.
 - The limit on how often a claimant can book, pick a time or change a subject.
 - Races, crashes and disk faults.
 - Size. test/largest.stet runs 1,000 agents with 31 days of shifts. With 90,000 callbacks booked in
@@ -229,11 +242,12 @@ send its answer with the right status and code, is only tested.
   and an outcome that looks for a new time up to 0.3 s. Outcomes are kept in memory, and grow with
   every call until their claimants leave. Changing a subject took about 10 ms for a booked
   appointment and up to 0.3 s for a waiting one, or 0.1 s and 0.9 s while 90,000 were waiting.
+  Closing 300 accounts that had 45,000 appointments, nearly all waiting, took 20 s in all.
 
 ## The code
 
 Start at src/state.stet, which has the stored data and its rules. erlang, forecast and office work
 out what can be spared. sheet matches callbacks to agents, shortage gathers a half hour's, triage
 chooses who is moved, and booking and moves save the results through diary. recording saves a call's
-outcome, and audit checks each change's moves, outcomes and new subjects. own_views has what
-claimants are shown, and the files named `…_routes` are the HTTP layer.
+outcome, and audit checks each change's moves, outcomes and new subjects. admins adds and ranks the
+admins, own_views has what claimants are shown, and the files named `…_routes` are the HTTP layer.

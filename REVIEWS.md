@@ -1,5 +1,8 @@
 # Reviews
 
+Each review describes the code of its day. Items 3, 7, 8, 9 and 11 have since been mended, and the
+call lists now show the moves of item 10. The owner accepts item 1, and leaves the others as they are.
+
 ## 2027-01-09, after "Let a claimant correct an appointment's subject" (8ff417d)
 
 **No bug found.**
