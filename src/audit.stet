@@ -169,7 +169,7 @@ fn follows(outcome: Outcome, was: Appointment, now: Appointment) -> Bool {
 
 // The change took a claimant's appointment from one issue to another that had none still held. It's
 // known by when it was booked.
-spec fn is_refiled(before: State, after: State, from: Issue, to: Issue, now: HalfHour) -> Bool {
+pub spec fn is_refiled(before: State, after: State, from: Issue, to: Issue, now: HalfHour) -> Bool {
   from.0 == to.0
     and before.appointments.row(from) is some(was)
     and after.appointments.row(from) is none

@@ -174,8 +174,15 @@ pub fn change_subject(edit state: State, issue: Issue, subject: Str, now: HalfHo
   claim every other: Issue {
     if diary.slot_of(state, other) is some(slot) {
       diary.slot_of(old state, other)?.start == slot.start
-        or audit.under_old_subject(old state, state, other, now)?.start() == slot.start
+        or (other == refiled and diary.slot_of(old state, issue)?.start == slot.start)
         or max(diary.booked(state, slot.start), 1) <= state.office.spare(slot.start)
+    }
+  }
+
+  // The stored rules recognize it under its new subject.
+  claim if succeeds and subject != issue.1 {
+    audit.is_refiled(old state, state, issue, refiled, now) and every from: Issue {
+      if audit.is_refiled(old state, state, from, refiled, now) { from == issue }
     }
   }
 
