@@ -1996,17 +1996,20 @@ test "every write with a period names any other parameter, however it's sent, an
   with_server(() => {
     calls = open_for_writes()
     (boss, before, name) = (calls.boss, calls.snapshot(), "x{drawn}")
-    as_in_a_body = boss.post("/agents", json.object().put(name, 1).finish())
+    as_in_a_body = boss.post("/agents", `{"extra":1}`)
     for (method, path, period, body) in writes_with_a_period {
       sent = name.percent_encode()
       for query in ["{sent}=1&{period}", "{period}&{sent}=", period.replace("&", "&{sent}&")] {
-        reply = boss.call(method, "{path}?{query}", body)
-        expect reply.status() == 400 and reply.body == as_in_a_body.body
+        expect refusal_and_field(boss.call(method, "{path}?{query}", body))
+          == "400 unknown_name {name}"
       }
+
+      expect boss.call(method, "{path}?{period}&extra=1", body).body == as_in_a_body.body
 
       for (query, field) in [
         ("{period}&cursor=", "cursor"),
         ("{period}&TO=2027-03-03", "TO"),
+        ("{period}&{"a".repeat(101)}%0A=1", "{"a".repeat(101)}\n"),
         (period.replace("to=", "too="), "too"),
       ] {
         expect refusal_and_field(boss.call(method, "{path}?{query}", body))
