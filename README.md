@@ -1,26 +1,37 @@
 # Callbacks between incoming calls
 
-An HTTP service that offers unemployment claimants telephone appointments, using only the staff time
-that's left once the expected incoming calls are provided for. Supervisors upload skills, shifts and
-past call counts. The service forecasts each half hour, works out by Erlang C how many agents must
-stay on the line, and opens the rest for callbacks. When staff call in sick, it moves the least
-urgent callbacks and reports the effect on waiting. Agents record how each call went, and an
-unanswered one is tried once more. NOTES.md has the rules and the open questions.
+An unemployment office uses the same agents for its public phone line and for calling claimants
+back. This HTTP service lets claimants book those callbacks without leaving the line short.
+
+Supervisors upload the agents' skills and shifts, and counts of past calls. The service forecasts
+each half hour, works out by the Erlang C queueing formula how many agents must stay on the line, and
+opens the rest for callbacks. When staff call in sick, it moves the least urgent callbacks and reports
+the effect on waiting. Agents record how each call went, and an unanswered one is tried once more.
+
+This page says how to run and use it. NOTES.md has the rules that must always hold, and the finer
+points.
 
 ## Running it
+
+Build the server, and start it with a name and a password for its first admin:
 
     stet build
     ADMIN_NAME=boss ADMIN_PASSWORD='a long password' tmp/main
 
-It listens on 127.0.0.1:8080 and keeps its data in data/. HOST, PORT and DATA change those, and
-HOSTS lists the names that it answers to. In another shell, set up an office for the day after
-tomorrow, book a callback, and report a sick agent:
+It listens on 127.0.0.1:8080 and keeps its data in data/. The variables HOST, PORT and DATA change
+those, and HOSTS lists the names that it answers to.
+
+Run the rest in another shell, with bash, curl and GNU date. First log in as the admin, and sign up
+a claimant called Ann:
 
     call() { curl -s -X "$2" "127.0.0.1:8080$3" -H "Authorization: Bearer $1" ${4:+--json} ${4:+"$4"}; echo; }
     token() { curl -s "127.0.0.1:8080$1" -d "name=$2&password=a long password" | sed 's/.*"token":"\([^"]*\)".*/\1/'; }
     boss=$(token /login boss); ann=$(token /join ann)
     day=$(date -d '2 days' +%F); week_before=$(date -d '5 days ago' +%F)
     hour="from=${day}T10:00&to=${day}T11:00"
+
+Then set up an office for the day after tomorrow. Al and Bea work from 10:00 to 11:00, and last week's
+calls show that the line needs one of them:
 
     call $boss PUT /policy '{"time_zone":"America/Chicago","answer_percent":80,"within_seconds":20}'
     call $boss PUT /subjects/payment '{"title":"A missing payment","urgency":5}'
@@ -32,10 +43,133 @@ tomorrow, book a callback, and report a sick agent:
       {"agent":"al","from":"'$day'T10:00","to":"'$day'T11:00"},
       {"agent":"bea","from":"'$day'T10:00","to":"'$day'T11:00"}]}'
 
+Ann is offered 10:00 and 10:30, and books 10:00:
+
     call $ann GET "/subjects/payment/openings?$hour"
     call $ann POST /appointments '{"subject":"payment","start":"'$day'T10:00","phone":"555 0100"}'
+
+Bea is then reported sick until 10:30, so Al has to stay on the line. The reply reports that Ann has
+been moved, and her own list shows the appointment at 10:30, with `times_moved` 1:
+
     call $boss PUT "/absences/bea?from=${day}T10:00&to=${day}T10:30"
-    call $ann GET /appointments     # It's now at 10:30.
+    call $ann GET /appointments
+
+## Routes
+
+Times are half hours on the office's clock, such as `2027-03-01T09:30`, so set the time zone first.
+PERIOD stands for `from=…&to=…`. It leaves out `to`, spans up to 31 days, and takes a date for its
+midnight. A write that takes a PERIOD refuses any other parameter, as it does a body's unknown field,
+with 400 `unknown_name` and the name in `field`. A read ignores one.
+
+A refusal has a code in `error`, and any write may carry an `Idempotency-Key`. In lists and reports,
+`claimant` is an account's id and `name` is its name. The lists of callbacks, of outcomes and of those
+who are waiting come in pages of up to 1,000 rows. Pass a page's `next` as `cursor` to get the
+following one.
+
+| Who | Route | What it does |
+|-|-|-|
+| Anyone | `POST /join`, `POST /login` | Take `name` and `password`, and give a bearer `token` |
+| | `GET /healthz` | Says that the server is up |
+| Claimant | `POST /logout`, `DELETE /me` | End the session, or close the account |
+| | `GET /subjects` | Lists what a callback can be about |
+| | `GET /subjects/:subject/openings?PERIOD` | Lists the half hours that they could book |
+| | `POST /appointments` | Books a callback, given `subject`, `start` and `phone` |
+| | `GET /appointments` | Lists their own appointments |
+| | `PATCH`, `DELETE /appointments/:subject` | Pick a new `start`, or cancel |
+| | `POST /appointments/:subject/change-subject` | Gives the appointment a new `subject` |
+| Agent | `GET /my-callbacks?PERIOD` | Lists the rows of `GET /callbacks` for the agent whom the account is linked to |
+| | `POST /outcomes` | Records a call's `outcome`, given its `claimant`, `subject` and `start` |
+| Supervisor | `PUT /subjects/:subject` | Sets a subject's `title` and `urgency`, from 1 to 5, the most urgent |
+| | `GET`, `PUT /policy` | Show or set the time zone and the line's target. At first they're UTC, and 80% in 20 s |
+| | `GET`, `POST /agents` | List agents, or add them and replace their skills |
+| | `PUT /shifts?PERIOD` | Replaces all the shifts in the period |
+| | `POST /call-counts`, `DELETE /call-counts?PERIOD` | Add or remove counts of the calls that came in, with their mean handling time |
+| | `PUT`, `DELETE /absences/:agent?PERIOD` | Report or withdraw a sick call |
+| | `GET /forecast?PERIOD` | Shows the expected calls, and the agents that they need |
+| | `GET /plan?PERIOD` | Shows the staff, need, callbacks, room, shortfall and expected waiting |
+| | `POST /rebalance?PERIOD` | Moves callbacks out of half hours that have a shortfall |
+| | `GET /callbacks?PERIOD&agent=…` | Lists who is to call whom. `agent` is optional |
+| | `GET /waiting` | Lists the moved callbacks and retries that have no time yet |
+| | `GET /outcomes?PERIOD` | Lists each call that has an outcome, and whose it was |
+| | `GET /agent-accounts` | Lists each linked `agent`, and their account's `name` |
+| | `PUT`, `DELETE /agent-accounts/:agent` | Link an agent to the `name` of someone who has joined, or unlink them |
+| Admin | `PUT`, `DELETE /supervisors/:name` | Appoint or dismiss someone who has joined, or an earlier admin |
+| | `GET /supervisors` | Lists every supervisor and admin in order of `name`, and whether each is an `admin` |
+| | `DELETE /accounts/:id` | Closes a `claimant`'s account, as their own `DELETE /me` would. A moment later its times are free |
+
+An admin who names their own account or a later admin's in one of those writes gets 403 `outranked`.
+
+## How it behaves
+
+### Appointments
+A claimant holds at most one appointment for each subject, and that pair is called an issue. A
+callback takes one agent for one half hour, and can be booked until that begins. An appointment has
+one of five statuses, and the first two count as held.
+
+| Status | Meaning |
+|-|-|
+| `booked` | It has a time, and that half hour isn't over. |
+| `waiting` | It has lost its time, and there's no opening for it yet. |
+| `past` | Its half hour is over, and nobody has recorded how the call went. |
+| `done` | The claimant was reached. |
+| `missed` | Two calls went unanswered. |
+
+It also shows its `times_moved`, how many of its calls went `unanswered`, and `moved_from`. That's the
+last time that it lost, or null if there's none or its holder has picked a time since. The call lists
+show the same `moved_from`.
+
+### Sick calls and other moves
+Callbacks are moved from a half hour that loses an agent, by a sick call or by new shifts, or in which
+an agent loses the skill for their callback. The least urgent go first. A moved callback gets the
+earliest opening from the time that it lost, with at least an hour's notice, or else it waits for one.
+
+A spare colleague can take over a callback until 15 minutes into its half hour. After that, one that
+loses its agent, by any change, is moved even if a colleague is spare.
+
+A sick call is taken at its word, even if it's entered late. That agent's callbacks in the period are
+moved although they're over, back to the start of yesterday by the office's clock. An older part of
+the period is accepted and moves nobody, and a call that has an outcome isn't moved. So for someone
+who goes home ill, record their outcomes first or start the period when they left, or the people whom
+they did ring will be rung again.
+
+The service sends no messages, and doesn't record who has been told of a move. A claimant sees it in
+their appointments, and the supervisor's report has their phone number.
+
+### Reports
+A change to the policy, agents, shifts, counts or absences answers with a report, and so does
+`POST /rebalance`. A report has three parts:
+- `moves` has each callback that the change moved or placed, with its delay.
+- `waiting` counts the appointments that have no time.
+- `half_hours` has the line's mean wait and the share of calls answered within the target, `before`
+  the change, `without_moves` and `after` it. Each row also has the `need` and the `shortfall` that
+  `GET /plan` now gives.
+
+The half hours are those that were relieved or given a callback, and those with a callback whose
+shortfall has grown, however far ahead. Each is listed once, in order of time, and none that's over.
+
+A higher forecast moves nobody by itself. So read the report of new counts or a new target, and send
+`POST /rebalance` if callbacks should move.
+
+### Outcomes
+A call's agent, or any supervisor, records how it went. They can do that from the start of its half
+hour until the end of the next day, by the office's clock, and the outcome is final.
+- `reached` makes the appointment `done`.
+- The first `no_answer` earns a retry at the earliest opening, and the second makes it `missed`.
+- `not_made` moves it.
+
+The refusals, in order, are 403 for an account that's neither an agent's nor a supervisor's, 404
+`no_callback`, and 409 `already_recorded`, `too_early` or `too_late`.
+
+### Changing a subject
+A claimant can change the subject of a `booked` or `waiting` appointment. It keeps its time, its
+phone number, its counts, its `moved_from` and its place in the order of booking, and has the new
+subject's urgency. The old subject is then free to book. The refusals, in order, are these:
+1. 404 `unknown_subject`, and then 404 `no_appointment`.
+2. 409 `too_late`, once its half hour has begun.
+3. 409 `already_booked`, if they hold an appointment for the new subject.
+4. 409 `not_open`, if the agents couldn't make all that half hour's callbacks, even by swapping them.
+
+Naming the subject that it already has gets 200 in place of any 409, and changes nothing.
 
 ## If an admin's password leaks
 
@@ -48,78 +182,11 @@ tomorrow, book a callback, and report a sick agent:
 5. Read `GET /agent-accounts`, and unlink any account that you don't know, or the old admin's. A
    link shows that agent's phone numbers, even to a claimant.
 
-## Routes
-
-Times are half hours on the office's clock, such as `2027-03-01T09:30`, so set the time zone first.
-PERIOD is `from=…&to=…`. It leaves out `to`, spans up to 31 days, and takes a date for its midnight.
-A refusal has a code in `error`. A write may carry an `Idempotency-Key`.
-A write that takes a PERIOD refuses any other parameter, as it does a body's unknown field, with 400
-`unknown_name` and the name in `field`. Reads ignore one.
-
-| Who | Route | |
-|-|-|-|
-| Anyone | `POST /join`, `POST /login` | Take `name` and `password`, and give a bearer `token` |
-| | `GET /healthz` | |
-| Claimant | `POST /logout`, `DELETE /me` | |
-| | `GET /subjects` | |
-| | `GET /subjects/:subject/openings?PERIOD` | The half hours that they could book |
-| | `POST /appointments` | Takes `subject`, `start` and `phone` |
-| | `GET /appointments` | Their own, each `booked`, `waiting`, `past`, `done` or `missed`, with how many calls went `unanswered` |
-| | `PATCH`, `DELETE /appointments/:subject` | Take a new `start`, or cancel |
-| | `POST /appointments/:subject/change-subject` ⁴ | Takes the new `subject` |
-| Agent | `GET /my-callbacks?PERIOD` ² | For an account that's linked to an agent, that agent's rows of `GET /callbacks` |
-| | `POST /outcomes` ³ | Takes `claimant`, `subject`, `start` and `outcome`. A supervisor may send it for any agent |
-| Supervisor | `PUT /subjects/:subject` | Takes `title` and `urgency`, from 1 to 5, the most urgent |
-| | `GET`, `PUT /policy` ¹ | The time zone and the line's target. At first it's UTC, and 80% in 20 s |
-| | `GET`, `POST /agents` ¹ | Adds agents, or replaces their skills |
-| | `PUT /shifts?PERIOD` ¹ | Replaces all the shifts in the period |
-| | `POST /call-counts` ¹, `DELETE /call-counts?PERIOD` ¹ | Calls that came in, and their mean handling time |
-| | `PUT`, `DELETE /absences/:agent?PERIOD` ¹ | Report or withdraw a sick call |
-| | `POST /rebalance?PERIOD` ¹ | Moves callbacks out of half hours that have a shortfall |
-| | `GET /forecast?PERIOD` | Expected calls, and the agents that they need |
-| | `GET /plan?PERIOD` | Staff, need, callbacks, room, shortfall and expected waiting |
-| | `GET /callbacks?PERIOD&agent=…` ² | Who is to call whom. `agent` is optional. `moved_from` is as its claimant sees it: the last time that they lost, or null if there's none or they've picked a time since |
-| | `GET /waiting` ² | Moved callbacks and retries that have no time yet |
-| | `GET /outcomes?PERIOD` ² | Each call that has an outcome, and whose it was |
-| | `GET /agent-accounts` | Each linked `agent`, and their account's `name` |
-| | `PUT`, `DELETE /agent-accounts/:agent` | Link an agent to the `name` of someone who has joined, or unlink them |
-| Admin | `PUT`, `DELETE /supervisors/:name` | Appoint or dismiss someone who has joined, or an earlier admin. Their own name or a later admin's gets 403 `outranked` |
-| | `GET /supervisors` | Every supervisor and admin in order of `name`, and whether each is an `admin` |
-| | `DELETE /accounts/:id` | Closes the account that lists give as `claimant`, as its holder's `DELETE /me` would. A moment later its times are free. Their own or a later admin's gets 403 `outranked` |
-
-¹ The write answers with a report. `moves` has each callback that it moved or placed, with its delay,
-and `waiting` counts those with no time. `half_hours` has the line's mean wait and the share of calls
-answered within the target, `before` the change, `without_moves` and `after` it. Each row also has
-the `need` and the `shortfall` that `GET /plan` now gives. It lists the half hours that were relieved
-or given a callback, and those with a callback whose shortfall has grown, but none that's over. So
-read the report of new counts or a new target, and send `POST /rebalance` if callbacks should move.
-
-² A page has up to 1,000 rows. Pass its `next` as `cursor` to get the following one. In any
-list or report, `claimant` is an account's id and `name` is its name.
-
-³ `reached` makes the appointment `done`. The first `no_answer` earns a retry at the earliest
-opening, and the second makes it `missed`. `not_made` moves it. An outcome is final, and can be
-recorded from the start of its half hour until the end of the next day. The refusals, in order, are
-403 for other accounts, 404 `no_callback`, and 409 `already_recorded`, `too_early` or `too_late`.
-
-⁴ A `booked` or `waiting` appointment keeps its time and its counts, and has the new subject's
-urgency. The refusals, in order, are 404 `unknown_subject` and `no_appointment`, and 409 `too_late`
-once its half hour has begun, `already_booked` if they hold one for the new subject, and `not_open`
-if the agents couldn't make all that half hour's callbacks. Naming the subject that it already has
-gets 200 in place of any 409, and changes nothing.
-
-A colleague can take over a callback until 15 minutes into its half hour. After that, one that loses
-its agent is moved, even if a colleague is spare.
-
-A sick call is taken at its word, even if it's entered late. That agent's callbacks in the period
-are moved although they're over, back to the start of yesterday by the office's clock. An older part
-of the period moves nobody, and a call that has an outcome isn't moved. So for someone who goes home
-ill, record their outcomes first or start the period when they left, or the people whom they did
-ring will be rung again. If an earlier release took a late sick call without moving anyone, send it
-again.
+## Upgrading
 
 This release opens the data of earlier ones. Those from before outcomes can't open its data once it
-has so much as one booking, so take a backup first.
+has so much as one booking, so take a backup first. If an earlier release took a late sick call
+without moving anyone, send it again.
 
 ## How sure it is
 
