@@ -188,128 +188,141 @@ This release opens the data of earlier ones. Those from before outcomes can't op
 has so much as one booking, so take a backup first. If an earlier release took a late sick call
 without moving anyone, send it again.
 
-## How sure it is
+## How fast it is
 
-The numbers are those of the rules in NOTES.md, and REVIEWS.md lists the gaps that a review found.
+These times are for an office of 1,000 agents, with 31 days of shifts, 32 subjects and 90,000
+callbacks booked. The tests run that office with fewer callbacks, in test/largest.stet.
 
-The proofs take the store's library on trust, and cover the calls that don't panic. They also take
-the office's clock as given: working out which half hour is running, and which day it is, is only
+| Request | Time |
+|-|-|
+| A booking | under 1 ms |
+| An agent's list of callbacks for a month | 2 ms |
+| A new subject for a booked appointment | about 10 ms, or 0.1 s while 90,000 are waiting |
+| A new subject for a waiting appointment | up to 0.3 s, or 0.9 s while 90,000 are waiting |
+| An outcome that looks for a new time | up to 0.3 s |
+| A year of counts that leaves all 31 days short, with its report | 0.25 s |
+| A month's absence | 0.3 s |
+| A cancellation while 80,000 are waiting | up to 0.2 s |
+| A sick call while 80,000 are waiting | up to 2 s |
+| A change that moves 43,000 callbacks at once | 2 to 5 s |
+| Closing 300 accounts that have 45,000 appointments, nearly all waiting | 20 s in all |
+
+Checking that a change's moves are fair adds up to 0.14 s. Other writes wait while a change runs, and
+one that needs over 5 s is refused with 422, so split its period. Outcomes are kept in memory, and
+grow with every call until their claimants leave.
+
+## What's proved and what's tested
+
+The program is checked in three ways. What's proved holds for every input, and `stet prove` checks
+that. What's checked on every change is tested by the running server, which refuses to save a change
+that fails. What's only tested has held for the cases that `stet test --scripts` tries.
+
+The proofs take the store's library on trust, and cover the requests that don't panic. They also take
+the office's clock as given, so working out which half hour is running, and which day it is, is only
 tested.
 
-**Proved for every route** (src/state.stet, unless another file is named)
-- (1) A callback is only booked, rescheduled, moved or retried into a half hour that has a forecast,
-  and whose line still has the agents that it needs. That counts everyone who has a shift and isn't
-  off sick, less one for each callback. A change of subject that keeps its time isn't a new callback.
-- (1) After any change to the counts or the target, each stored need is the one that the forecast's
-  code gives for them. That code is only tested. A release that changes it leaves the old needs until
-  the next upload of counts or `PUT /policy`.
-- (2, 5) A claimant can't have two appointments for one issue, and nobody else can remove theirs,
-  except by closing their account. One that's still held is never overwritten, and its count of moves
-  is never lowered. That booking or canceling one never removes the claimant's others is only tested.
-- (3) A claimant's count of moves is never lowered or dropped while they have their account.
-- (7, 12) A phone number is read only for its owner, for a supervisor, or for the account of the agent
-  who has that callback. Every route is for supervisors alone, except those listed in src/main.stet.
-  Only a supervisor links an account to an agent, or unlinks one that's still open.
-- (10, 12) A call can't have two outcomes. An outcome never changes, and is only removed once its
-  claimant has left. It's only recorded for a stored callback, under that callback's agent, by their
-  account or a supervisor.
-- (11) A `done` or `missed` appointment never gets a time again, and no count of unanswered calls is
-  lowered. The exception is that its holder may replace an appointment that's no longer held.
-- (15) An account is only closed by `DELETE /me`, or by `DELETE /accounts/:id` when an admin sends it
-  (src/main.stet). Refusing to act on a later admin is the library's check of roles, and only tested.
-- (16) A route that has checked a period doesn't call `database.write` until its query has passed the
-  check for unknown parameters (src/main.stet). That the check finds them is only tested.
+### Proved for every route
+These also cover any route that's added later. They follow an appointment only while it has the same
+subject. What it keeps when its subject changes is in the next list.
 
-These follow an appointment only while it has the same subject. What it keeps when its subject
-changes is proved below.
+- **The line keeps its agents.** A callback is only booked, rescheduled, moved or retried into a half
+  hour that has a forecast, and whose line still has the agents that it needs. That counts everyone
+  who has a shift and isn't off sick, less one for each callback. A change of subject that keeps its
+  time isn't a new callback.
+- **The need is up to date.** After any change to the counts or the target, each half hour's stored
+  need is the one that the forecast gives for them. The forecast itself is only tested. A release
+  that changes it leaves the old needs until the next upload of counts or `PUT /policy`.
+- **Appointments aren't doubled or lost.** A claimant can't have two for one subject, and nobody else
+  can remove theirs, except by closing their account. One that's still held is never overwritten.
+  That booking or canceling one never removes the claimant's others is only tested.
+- **Moves and unanswered calls aren't forgotten.** An appointment's counts of them are never lowered,
+  and a `done` or `missed` one never gets a time again, though its holder may replace one that's no
+  longer held. A claimant's own count of moves is never lowered while they have their account.
+- **Outcomes are final.** A call can't have two. An outcome never changes, and is only removed once
+  its claimant has left. It's only recorded for a stored callback, under that callback's agent, by
+  their account or a supervisor.
+- **Phone numbers are private.** One is read only for its owner, for a supervisor, or for the account
+  of the agent who has that callback.
+- **The office's routes are for supervisors.** That's every route which the table above doesn't give
+  to anyone, to claimants or to agents. Only a supervisor links an account to an agent, or unlinks one
+  that's still open.
+- **Only its holder or an admin closes an account.** That an admin can't close a later admin's is
+  only tested.
+- **A write with a period looks for unknown parameters before it saves anything.** That it finds them
+  is only tested.
 
-**Proved of one function**
+### Proved for one step of a request
+Each of these is proved of the function that does the job. That the routes call it for the right
+caller, and send its answer with the right status and code, is only tested.
 
-Each of these holds for the function that's named. That the routes call it with the right caller, and
-send its answer with the right status and code, is only tested.
-- (3, 4) When a half hour is short of agents, no callback is moved while an agent who could have made
-  it keeps one that should go first. That goes by their subjects' present urgency, then the
-  appointments' moves, then their claimants' moves, and then who booked last. Calls that may be under
-  way stay, and aren't compared (`moves.relieve`). Finding the short half hours is only tested.
-- (3, 4) That choice considers every callback that could be moved, once and as it's stored
-  (`shortage.gather`). No swap among the agents that it's given would be fairer (`triage.choose`).
-- (17) When it's too late for a handover, each callback in the half hour that has lost its agent
-  loses its time, and none gets a new agent (`moves.relieve`). Telling when it's too late is only
-  tested.
-- (8) After a late sick call, each callback that the agent was to make in its period, in a half hour
-  of today or yesterday that's over, loses its time and has that move counted, unless its claimant
-  has left. That step touches no other appointment (`moves.take_missed`). Telling who has left is only
-  tested.
-- (9) A report lists each half hour that isn't over, and has a callback, a new need and a greater
-  shortfall than before. Each row has the shortfall after the change (`report.compare`). The sum that
-  gives a shortfall, here and in `GET /plan`, is only tested.
-- (10, 11, 12) An outcome is accepted or refused just as note ³ says, so another agent's call gets the
-  same refusal as one that doesn't exist. A refusal or a repeat changes nothing, and `reached` ends
-  the appointment (`recording.record`). The 403 for other accounts is only tested.
-- (2, 11, 13) A change of subject frees the old subject. The appointment keeps any time that it has,
-  and its phone number, moves, unanswered calls and place in the order of booking. So does every other
-  appointment, except that the claimant's own `past`, `done` or `missed` one under the new subject is
-  replaced. No outcome or claimant's count of moves changes (`booking.change_subject`). That those who
-  wait get any opening that it brings is only tested.
-- (14) A refused change of subject leaves the stored data as it was, and the refusals before
-  `not_open` come in the order of note ⁴. Deciding on `not_open` isn't proved. Every change is checked
-  for a callback whose agent lacks the skill, but finding a swap of agents is only tested.
-- (12) Each row of an agent's list is one of their stored callbacks, with its `moved_from`
-  (`staff_routes.own_callbacks`). That it has them all is only tested.
-- (15) The role that's chosen for a new admin is higher than every account's (`admins.rank`). Ranking
-  the admins whom an earlier release added is only tested.
-- (7) Nothing of other people's appointments shows in a claimant's list, or in the reply when their
-  booking, new time or new subject is accepted (src/privacy.stet). Other people's can only turn a
-  success into `not_open` (src/booking.stet), and decide which time a waiting one gets. How long a
-  reply takes isn't covered.
+- **The right callbacks are moved.** When a half hour is short of agents, no callback is moved while
+  an agent who could have made it keeps one that should go first. That goes by their subjects' present
+  urgency, then the appointments' moves, then their claimants' moves, and then who booked last. Every
+  callback that could be moved is considered, and no swap among the available agents would be fairer.
+  Calls that may be under way stay, and aren't compared. Finding the short half hours is only tested.
+- **Nobody is handed a callback too late.** When it's too late for a handover, each callback in the
+  half hour that has lost its agent loses its time, and none gets a new agent. Telling when it's too
+  late is only tested.
+- **A late sick call moves the calls that were missed.** Each callback that the agent was to make in
+  its period, in a half hour of today or yesterday that's over, loses its time and has that move
+  counted, unless its claimant has left. That step touches no other appointment. Telling who has left
+  is only tested.
+- **A report hides no new shortfall.** It lists each half hour that isn't over, and has a callback, a
+  new need and a greater shortfall than before. Each row has the shortfall after the change. The sum
+  that gives a shortfall, here and in `GET /plan`, is only tested.
+- **An outcome is accepted or refused just as "Outcomes" says.** Another agent's call gets the same
+  refusal as one that doesn't exist. A refusal or a repeat changes nothing, and `reached` ends the
+  appointment. The 403 for other accounts is only tested.
+- **A change of subject loses nothing that's held.** It frees the old subject. The appointment keeps
+  any time that it has, and its phone number, moves, unanswered calls and place in the order of
+  booking. So does every other appointment, except that the claimant's own `past`, `done` or `missed`
+  one under the new subject is replaced. No outcome or claimant's count of moves changes. That those
+  who wait get any opening that it brings is only tested.
+- **A refused change of subject changes nothing,** and its refusals before `not_open` come in the
+  order given above. Deciding on `not_open`, which means looking for a swap of agents, is only tested.
+- **An agent's list has only their own callbacks,** each with its `moved_from`. That it has them all
+  is only tested.
+- **A new admin is given a higher role than every other account's.** Ranking the admins whom an
+  earlier release added is only tested.
+- **A claimant is shown nothing of other people's appointments,** in their list or in the reply when
+  their booking, new time or new subject is accepted. Other people's can only turn a success into
+  `not_open`, and decide which time a waiting one gets. How long a reply takes isn't covered.
 
-**Checked on every change,** which is refused if it fails (src/state.stet)
-- (3, 4) Each move from a half hour that isn't over was needed, and no callback stayed that should
-  have gone in its place, even by a swap among several agents (src/audit.stet). A call that's recorded
-  as `not_made` is moved regardless. A claimant's count goes up by exactly their moves.
-- (5, 7) Only supervisors change the office's data, and only its holder books an appointment.
-- (5) The office only postpones an appointment, and counts each move of it, which a retry isn't. That
+### Checked on every change
+- Only supervisors change the office's data, and only its holder books an appointment.
+- A new time zone doesn't put the clock forward into or past a callback.
+- The office only postpones an appointment, and counts each move of it, which a retry isn't. That
   includes a supervisor's own, unless their change looks just like picking a new time for it.
-- (5) A new time zone doesn't put the clock forward into or past a callback.
-- (6) A callback's agent is on duty and has the skill. No agent or claimant has two at once.
-- (17) No callback gets a new agent once 15 minutes of its half hour have gone.
-- (8) When an agent is first reported sick for a half hour of today or yesterday that's over, their
+- An appointment that comes under a new subject was waiting or hadn't begun. It differs only in its
+  agent, or in having a time if it had none.
+- Each outcome has just its stated effect on its appointment. Nothing else ends one or counts a call
+  as unanswered, so it's `missed` only after two. No issue gets a callback in a half hour in which it
+  has an outcome.
+- A callback's agent is on duty and has the skill, and no agent or claimant has two at once.
+- No callback gets a new agent once 15 minutes of its half hour have gone.
+- When an agent is first reported sick for a half hour of today or yesterday that's over, their
   callback in it is moved, unless its claimant has left. A callback that's over is only moved by its
-  outcome or if its agent is off sick then, and only from today or yesterday (src/audit.stet).
-- (11) Each outcome has just its stated effect on its appointment. Nothing else ends one or counts a
-  call as unanswered, so it's `missed` only after two. No issue gets a callback in a half hour in
-  which it has an outcome (src/audit.stet).
-- (13) An appointment that comes under a new subject was waiting or hadn't begun, and differs only in
-  its agent, or in having a time if it had none. It's recognized by when it was booked, and the other
-  checks then compare it with what it was (src/audit.stet).
+  outcome or if its agent is off sick then, and only from today or yesterday.
+- Each move from a half hour that isn't over was needed, and no callback stayed that should have gone
+  in its place, even by a swap among several agents. A call that's recorded as `not_made` is moved
+  regardless. A claimant's count goes up by exactly their moves.
 
-**Only tested**
-- The forecast and which counts it uses, the rest of the report, and Erlang C, which is compared with
-  the textbook's formula.
-- That callbacks are moved when there's a reason and only then, that no possible booking is refused,
-  and that retries and those who wait get the earliest time in their turn, with an hour's notice.
-  Generated days, in which time passes, compare these with a plain model.
-- The names in lists and reports, the lists of outcomes and supervisors, `moved_from` in
-  `GET /callbacks`, and that a closed account's appointments, outcomes and link are removed.
-- (15) Who may dismiss whom. Generated restarts, dismissals and closings are compared with a plain
-  model.
-- (7) That the openings and `not_open` don't tell who has a time, and that the handlers keep claimants
-  apart. Two scenes are each run with different secrets, and an outsider's replies are compared.
-- Nights on which the clocks change, in five kinds of zone: which half hour is running, which shifts
-  are dropped, a move's notice and delay, the 15 minutes for a handover, and how far back a sick call
-  reaches.
-- The limit on how often a claimant can book, pick a time or change a subject.
-- Races, crashes and disk faults.
-- Size. test/largest.stet runs 1,000 agents with 31 days of shifts. With 90,000 callbacks booked in
-  that office, a booking took under 1 ms, and a month's absence 0.3 s. Checking that a change's moves
-  are fair adds up to 0.14 s there. Moving 43,000 at once took 2 to 5 s, and other writes wait for
-  that. A change that needs over 5 s is refused with 422, so split its period. While 80,000 were
-  waiting for a time, a cancellation took up to 0.2 s, and a sick call up to 2 s. A year of counts
-  that left all 31 days short took 0.25 s, with its report. An agent's month of callbacks took 2 ms,
-  and an outcome that looks for a new time up to 0.3 s. Outcomes are kept in memory, and grow with
-  every call until their claimants leave. Changing a subject took about 10 ms for a booked
-  appointment and up to 0.3 s for a waiting one, or 0.1 s and 0.9 s while 90,000 were waiting.
-  Closing 300 accounts that had 45,000 appointments, nearly all waiting, took 20 s in all.
+### Only tested
+- Erlang C is compared with the textbook's formula. The forecast, the choice of counts for it and the
+  rest of the report have tests of their own.
+- Generated days, in which time passes, are compared with a plain model. They check that callbacks
+  are moved when there's a reason and only then, that no possible booking is refused, and that retries
+  and those who wait get the earliest time in their turn, with an hour's notice.
+- Generated restarts, dismissals and closings are compared with a plain model of who may dismiss whom.
+- Two scenes are each run with different secrets, and an outsider's replies are compared. They check
+  that the openings and `not_open` don't tell who has a time. Another test calls every route as the
+  wrong claimant.
+- Nights on which the clocks change are tried in five kinds of zone. Those tests cover which half hour
+  is running, which shifts are dropped, a move's notice and delay, the 15 minutes for a handover, and
+  how far back a sick call reaches.
+- Tests of the whole server cover the names in lists and reports, the lists of outcomes and
+  supervisors, `moved_from` in `GET /callbacks`, the removal of a closed account's rows, and the limit
+  on a claimant's tries. They also cover races, crashes and disk faults.
 
 ## The code
 
