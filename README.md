@@ -182,6 +182,19 @@ Naming the subject that it already has gets 200 in place of any 409, and changes
 5. Read `GET /agent-accounts`, and unlink any account that you don't know, or the old admin's. A
    link shows that agent's phone numbers, even to a claimant.
 
+## Known limits
+
+- The time zones' rules are built into the program. If a country changes its clocks, the office's is
+  wrong until the program is built again with a newer toolchain.
+- Where there's no forecast, a sick call keeps nobody on the line. So if a half hour's counts are
+  deleted, its callbacks can take every agent who's left, and the report shows no shortfall.
+- A change of subject can replace a `past` call that a late sick call would have restored.
+- A waiting appointment can be changed to a subject that no agent knows. It then goes on waiting.
+- A closed account's rows linger for a moment. While they do, a sick call can move someone else in
+  order to keep that account's callback.
+- A report that's repeated under its `Idempotency-Key`, which works for a day, still has the name and
+  phone number of an account that has since closed.
+
 ## Upgrading
 
 This release opens the data of earlier ones. Those from before outcomes can't open its data once it
@@ -191,7 +204,8 @@ without moving anyone, send it again.
 ## How fast it is
 
 These times are for an office of 1,000 agents, with 31 days of shifts, 32 subjects and 90,000
-callbacks booked. The tests run that office with fewer callbacks, in test/largest.stet.
+callbacks booked. More days of shifts or more subjects make it slower, above all while someone is
+waiting who can't be placed. The tests run that office with fewer callbacks, in test/largest.stet.
 
 | Request | Time |
 |-|-|
