@@ -4,23 +4,26 @@ import json
 import tasks
 import server/access_test { Customer }
 import server/request_search
-import server/scenarios {
-  Reply, TestClient, anonymous, as_user, becomes_true, day, kill, move_clock, start, wait,
-}
+import server/scenarios { Reply, TestClient, becomes_true, day, kill, move_clock, start, wait }
 import server/two_worlds
 import ./sample
+import ./scenes/days { all_monday, monday, tuesday }
+import ./scenes/offices {
+  Calls, Monday, all_until, leave_ann_waiting, link_alan, open_calls, open_monday, open_office,
+  three_agents,
+}
+import ./scenes/replies {
+  all_callbacks, appointments_of, first_start, half_hours_in, links, moves_in, own_callbacks,
+  refusal, rows, subjects_of, supervisors, tries_of,
+}
+import ./scenes/requests {
+  book, book_at, change_subject, close_account, id_of, learn_both, link, log_in, pick, post_outcome,
+  report_al_sick, reschedule, restart_with_admin, set_policy, set_skills, sign_up, staff_monday,
+  upload_count, upload_last_monday, upload_shifts,
+}
 
 fn with_server(scene: fn()) {
   scenarios.run(main, settings: ["ADMIN_NAME=boss", "ADMIN_PASSWORD=boss password"], scene)
-}
-
-fn sign_up(name: Str) -> TestClient {
-  as_user(name).with_login(anonymous().post("/join", "name={name}&password={name}+password", :form))
-}
-
-fn log_in(name: Str) -> TestClient {
-  as_user(name)
-    .with_login(anonymous().post("/login", "name={name}&password={name}+password", :form))
 }
 
 // ## Accounts
@@ -66,12 +69,6 @@ test "a supervisor's subjects are listed for claimants, and survive a crash" wit
   })
 }
 
-// Each call takes three minutes, so 100 of them need 14 agents, and 1 needs one.
-fn upload_count(boss: TestClient, start: Str, calls: Int) -> Reply {
-  count = json.object().put("start", start).put("calls", calls).put("handle_seconds", 180).finish()
-  boss.post("/call-counts", "\{\"counts\":[{count}]}")
-}
-
 test "a half hour is forecast from the latest eight weeks at the same weekday and time"
     with scenarios {
   with_server(() => {
@@ -90,11 +87,6 @@ test "a half hour is forecast from the latest eight weeks at the same weekday an
     expect boss.get("/forecast?{tuesday("10:00", "10:30")}").json_at("half_hours.0.calls")
       == "153.3"
   })
-}
-
-fn set_policy(boss: TestClient, time_zone: Str, percent: Int) -> Reply {
-  policy = json.object().put("time_zone", time_zone).put("answer_percent", percent)
-  boss.put("/policy", policy.put("within_seconds", 20).finish())
 }
 
 test "a stricter target raises the need" with scenarios {
@@ -125,41 +117,6 @@ test "a count has to be whole, single, and for a half hour that's over at the of
 }
 
 // ## Staff
-
-// Times are on Tuesday 2027-03-02.
-fn tuesday(from: Str, to: Str) -> Text { "from=2027-03-02T{from}&to=2027-03-02T{to}" }
-
-// Replaces Tuesday's shifts. Each is an agent, a start and an end.
-fn upload_shifts(boss: TestClient, shifts: [(Str, Str, Str)]) -> Reply {
-  rows = shifts.map(((agent, from, to)) => {
-    shift = json.object().put("agent", agent).put("from", "2027-03-02T{from}")
-    shift.put("to", "2027-03-02T{to}").finish()
-  })
-
-  boss.put("/shifts?from=2027-03-02&to=2027-03-03", "\{\"shifts\":[{rows.join(",")}]}")
-}
-
-const three_agents = `{"agents":[{"agent":"al","skills":["forms","payment"]},`
-  + `{"agent":"bea","skills":["forms"]},{"agent":"cy","skills":[]}]}`
-
-// Three agents work from 10:00 to 11:00 on Tuesday, and the line needs one of them. So each half
-// hour has room for two callbacks, of which one can be about a payment.
-fn open_office(agents: Str = three_agents) -> TestClient {
-  boss = log_in("boss")
-  expect boss.put("/subjects/payment", `{"title":"Payment","urgency":5}`).status() == 204
-  expect boss.put("/subjects/forms", `{"title":"Forms","urgency":1}`).status() == 204
-  for start in ["10:00", "10:30", "11:00"] {
-    expect upload_count(boss, "2027-02-23T{start}", 1).status() == 200
-  }
-
-  expect boss.post("/agents", agents).status() == 200
-  expect upload_shifts(boss, all_until("11:00")).status() == 200
-  boss
-}
-
-fn all_until(end: Str) -> List<(Str, Str, Str)> {
-  [("al", "10:00", end), ("bea", "10:00", end), ("cy", "10:00", end)]
-}
 
 test "the plan opens what's left once the line's need is met" with scenarios {
   with_server(() => {
@@ -214,15 +171,6 @@ test "nobody works in the hour that the clocks skip" with scenarios {
 }
 
 // ## Booking
-
-fn book(claimant: TestClient, subject: Str, time_of_day: Str) -> Reply {
-  book_at(claimant, subject, "2027-03-02T{time_of_day}")
-}
-
-fn book_at(claimant: TestClient, subject: Str, start: Str) -> Reply {
-  form = json.object().put("subject", subject).put("start", start)
-  claimant.post("/appointments", form.put("phone", "555 0100").finish())
-}
 
 fn openings(claimant: TestClient, subject: Str) -> Text {
   claimant.get("/subjects/{subject}/openings?{tuesday("00:00", "23:30")}").json_at("openings")
@@ -279,17 +227,6 @@ test "two bookings for one issue at the same time give one appointment" with sce
 
     expect statuses.sorted() == [201, 409]
   })
-}
-
-fn reschedule(claimant: TestClient, subject: Str, start: Str) -> Reply {
-  claimant.patch(
-    "/appointments/{subject}",
-    json.object().put("start", "2027-03-02T{start}").finish(),
-  )
-}
-
-fn first_start(claimant: TestClient) -> Text {
-  claimant.get("/appointments").text_at("appointments.0.start")
 }
 
 test "rescheduling frees the old time, unless the new one is refused" with scenarios {
@@ -602,69 +539,6 @@ test "whatever fails, a sick call is saved with its moves, and a retry moves nob
 
 // ## Forecasts that leave the line short
 
-fn monday(from: Str, to: Str) -> Text { "from=2027-03-01T{from}&to=2027-03-01T{to}" }
-
-// Replaces Monday's shifts. These agents work from 09:00 to 17:00.
-fn staff_monday(boss: TestClient, agents: [Str]) -> Reply {
-  rows = agents.map(agent => {
-    shift = json.object().put("agent", agent).put("from", "2027-03-01T09:00")
-    shift.put("to", "2027-03-01T17:00").finish()
-  })
-
-  boss.put("/shifts?from=2027-03-01&to=2027-03-02", "\{\"shifts\":[{rows.join(",")}]}")
-}
-
-// Each count is a time of day on the Monday before, and a number of three-minute calls.
-fn upload_last_monday(boss: TestClient, counts: [(Text, Int)]) -> Reply {
-  rows = counts.map(((start, calls)) => {
-    count = json.object().put("start", "2027-02-22T{start}").put("calls", calls)
-    count.put("handle_seconds", 180).finish()
-  })
-
-  boss.post("/call-counts", "\{\"counts\":[{rows.join(",")}]}")
-}
-
-data Monday { boss: TestClient, ann: TestClient, bob: TestClient, cat: TestClient }
-
-// Al knows only payment and Bea only address, and the line needs neither of them. Ann has payment
-// at 10:00, Bob address at 10:00, and Cat payment at 10:30. It's 09:10 when this returns.
-fn open_monday() -> Monday {
-  (boss, ann, bob, cat) = (log_in("boss"), sign_up("ann"), sign_up("bob"), sign_up("cat"))
-  expect boss.put("/subjects/payment", `{"title":"Payment","urgency":5}`).status() == 204
-  expect boss.put("/subjects/address", `{"title":"Address","urgency":1}`).status() == 204
-  agents = `{"agents":[{"agent":"al","skills":["payment"]},{"agent":"bea","skills":["address"]}]}`
-  expect boss.post("/agents", agents).status() == 200
-  expect staff_monday(boss, ["al", "bea"]).status() == 200
-  quiet = List.filled_by(16, nth => ("{(9 + nth / 2).zero_pad(2)}:{nth % 2 * 3}0", 0))
-  expect upload_last_monday(boss, quiet).status() == 200
-
-  wait(5m)
-  expect book_at(ann, "payment", "2027-03-01T10:00").status() == 201
-  wait(1s)
-  expect book_at(bob, "address", "2027-03-01T10:00").status() == 201
-  wait(1s)
-  expect book_at(cat, "payment", "2027-03-01T10:30").status() == 201
-  wait(5m)
-  Monday { boss, ann, bob, cat }
-}
-
-// Returns these fields of each row in one of the reply's lists, with spaces between them. It drops
-// quotes, and the date from Monday's times.
-fn rows(reply: Reply, list: Str, fields: Str) -> List<Text> {
-  List.filled_by(reply.int_at("{list}.size"), row => {
-    values = fields.words().map(field => reply.json_at("{list}.{row}.{field}"))
-    values.join(" ").replace(`"`, "").replace("2027-03-01T", "")
-  })
-}
-
-fn moves_in(report: Reply) -> List<Text> { rows(report, "moves", "subject from to delay_minutes") }
-
-fn half_hours_in(report: Reply) -> List<Text> { rows(report, "half_hours", "start need shortfall") }
-
-fn appointments_of(claimant: TestClient) -> List<Text> {
-  rows(claimant.get("/appointments"), "appointments", "status start moved_from times_moved")
-}
-
 test "an upload reports the half hours with a callback that it leaves short, and moves nobody"
     with scenarios {
   with_server(() => {
@@ -711,10 +585,6 @@ test "so does deleting a quiet week, for the running half hour and for years ahe
 }
 
 // ## Late sick calls
-
-fn report_al_sick(boss: TestClient, from: Str, to: Str) -> Reply {
-  boss.put("/absences/al?{monday(from, to)}", "")
-}
 
 test "a late sick call moves that agent's callbacks, and only once" with scenarios {
   with_server(() => {
@@ -830,11 +700,6 @@ test "each list and report names its claimants" with scenarios {
   })
 }
 
-fn close_account(name: Str, client: TestClient) {
-  password = json.object().put("password", "{name} password").finish()
-  expect client.call("DELETE", "/me", password).status() == 204
-}
-
 test "a closed account's row has no name while it lingers" with scenarios {
   with_server(() => {
     Monday { boss, cat, .. } = open_monday()
@@ -846,17 +711,6 @@ test "a closed account's row has no name while it lingers" with scenarios {
 }
 
 // ## Agents' accounts
-
-fn link(boss: TestClient, agent: Str, name: Str) -> Reply {
-  boss.put("/agent-accounts/{agent}", json.object().put("name", name).finish())
-}
-
-fn links(boss: TestClient) -> List<Text> {
-  rows(boss.get("/agent-accounts"), "accounts", "agent name")
-}
-
-// Returns a refusal's status and code.
-fn refusal(reply: Reply) -> Text { "{reply.status()} {reply.text_at("error")}" }
 
 test "a supervisor links each agent to one account, and each account to one agent" with scenarios {
   with_server(() => {
@@ -892,18 +746,6 @@ test "of two links to one account at the same time, one is refused" with scenari
     refused = replies.filter(reply => reply.status() != 204)
     expect refused.map(refusal) == ["409 already_linked"] and links(boss).size == 1
   })
-}
-
-fn link_alan(boss: TestClient) -> TestClient {
-  alan = sign_up("alan")
-  expect link(boss, "al", "alan").status() == 204
-  alan
-}
-
-const all_monday = "from=2027-03-01&to=2027-03-02"
-
-fn own_callbacks(agent: TestClient) -> List<Text> {
-  rows(agent.get("/my-callbacks?{all_monday}"), "callbacks", "start name")
 }
 
 test "an agent's list has their own rows of the supervisors' list" with scenarios {
@@ -947,46 +789,6 @@ test "an account loses the list with its link, and whoever takes its name doesn'
 }
 
 // ## Outcomes
-
-// Alan is linked to Al. The ids are those that the lists give as `claimant`.
-data Calls {
-  boss: TestClient,
-  alan: TestClient,
-  ann: TestClient,
-  bob: TestClient,
-  cat: TestClient,
-  ids: Map<Text, Text>,
-}
-
-// It's 09:10 when this returns.
-fn open_calls() -> Calls {
-  Monday { boss, ann, bob, cat } = open_monday()
-  listed = boss.get("/callbacks?{all_monday}")
-  ids = Map.of([0, 1, 2], row => {
-    (listed.text_at("callbacks.{row}.name"), listed.text_at("callbacks.{row}.claimant"))
-  })
-
-  Calls { boss, alan: link_alan(boss), ann, bob, cat, ids }
-}
-
-fn post_outcome(by: TestClient, claimant: Str, subject: Str, start: Str, outcome: Str) -> Reply {
-  form = json.object().put("claimant", claimant).put("subject", subject).put("start", start)
-  by.post("/outcomes", form.put("outcome", outcome).finish())
-}
-
-// Records an outcome on Monday, for the subject that this claimant booked.
-fn Calls.record_as(self, by: TestClient, name: Str, start: Str, outcome: Str) -> Reply {
-  subject = if name == "bob" { "address" } else { "payment" }
-  post_outcome(by, @ids[name], subject, "2027-03-01T{start}", outcome)
-}
-
-fn Calls.record(self, name: Str, start: Str, outcome: Str) -> Reply {
-  @record_as(@alan, name, start, outcome)
-}
-
-fn Calls.outcomes(self) -> List<Text> {
-  rows(@boss.get("/outcomes?{all_monday}"), "outcomes", "start agent name subject outcome")
-}
 
 test "an agent records only their own calls, once they have begun" with scenarios {
   with_server(() => {
@@ -1053,10 +855,6 @@ test "someone who was reached is done, and the outcome lasts until they leave" w
   })
 }
 
-fn pick(claimant: TestClient, start: Str) -> Reply {
-  claimant.patch("/appointments/payment", json.object().put("start", "2027-03-01T{start}").finish())
-}
-
 test "one that was moved and is then done isn't waiting, and can only be deleted" with scenarios {
   with_server(() => {
     calls = open_calls()
@@ -1071,13 +869,6 @@ test "one that was moved and is then done isn't waiting, and can only be deleted
   })
 }
 
-fn set_skills(boss: TestClient, agent: Str, skills: List<Text>) {
-  row = json.object().put("agent", agent).put("skills", skills).finish()
-  expect boss.post("/agents", "\{\"agents\":[{row}]}").status() == 200
-}
-
-fn learn_both(boss: TestClient, agent: Str) { set_skills(boss, agent, ["payment", "address"]) }
-
 test "an agent whose call has an outcome is free for another in that half hour" with scenarios {
   with_server(() => {
     calls = open_calls()
@@ -1091,11 +882,6 @@ test "an agent whose call has an outcome is free for another in that half hour" 
     expect moves_in(report_al_sick(boss, "10:00", "10:30")) == ["address 10:00 11:30 90"]
     expect appointments_of(ann) == ["done 10:00 null 0"]
   })
-}
-
-fn tries_of(claimant: TestClient) -> List<Text> {
-  fields = "status start moved_from times_moved unanswered"
-  rows(claimant.get("/appointments"), "appointments", fields)
 }
 
 test "one unanswered call is tried again, and after two the appointment is missed" with scenarios {
@@ -1349,19 +1135,6 @@ fn open_with_tax() -> Calls {
   calls = open_calls()
   expect calls.boss.put("/subjects/tax", `{"title":"Tax","urgency":1}`).status() == 204
   calls
-}
-
-fn change_subject(claimant: TestClient, from: Str, to: Str) -> Reply {
-  claimant.post("/appointments/{from}/change-subject", json.object().put("subject", to).finish())
-}
-
-fn subjects_of(claimant: TestClient) -> List<Text> {
-  fields = "subject status start moved_from times_moved unanswered"
-  rows(claimant.get("/appointments"), "appointments", fields)
-}
-
-fn all_callbacks(boss: TestClient) -> List<Text> {
-  rows(boss.get("/callbacks?{all_monday}"), "callbacks", "start agent name subject").sorted()
 }
 
 test "an appointment keeps its time under a new subject, and the old one is free" with scenarios {
@@ -1639,14 +1412,6 @@ test "whatever fails, a change of subject is saved whole, and a retry with its k
 
 // ## Admins
 
-fn restart_with_admin(name: Str) {
-  start(["ADMIN_NAME={name}", "ADMIN_PASSWORD={name} password"])
-}
-
-fn supervisors(admin: TestClient) -> List<Text> {
-  rows(admin.get("/supervisors"), "supervisors", "name admin")
-}
-
 test "a new admin shuts out one whose password has leaked" with scenarios {
   with_server(() => {
     Calls { boss, ann, bob, .. } = open_calls()
@@ -1784,16 +1549,6 @@ test "whatever has happened, an admin outranks everyone but themselves and later
 }
 
 // ## Closing someone else's account
-
-fn id_of(name: Str) -> Text {
-  anonymous().post("/login", "name={name}&password={name}+password", :form).text_at("id")
-}
-
-// Only Cat's 10:30 could go to Ann.
-fn leave_ann_waiting(boss: TestClient) {
-  expect report_al_sick(boss, "11:00", "17:00").int_at("waiting") == 0
-  expect report_al_sick(boss, "10:00", "10:30").int_at("waiting") == 1
-}
 
 test "an admin closes an account, and someone who waits gets its time" with scenarios {
   with_server(() => {

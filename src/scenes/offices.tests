@@ -1,0 +1,105 @@
+// The offices that the scenes start from.
+import server/scenarios { Reply, TestClient, wait }
+import ./days { all_monday }
+import ./replies { rows }
+import ./requests {
+  book_at, link, log_in, post_outcome, report_al_sick, sign_up, staff_monday, upload_count,
+  upload_last_monday, upload_shifts,
+}
+
+// ## Tuesday
+
+pub const three_agents = `{"agents":[{"agent":"al","skills":["forms","payment"]},`
+  + `{"agent":"bea","skills":["forms"]},{"agent":"cy","skills":[]}]}`
+
+// Three agents work from 10:00 to 11:00 on Tuesday, and the line needs one of them. So each half
+// hour has room for two callbacks, of which one can be about a payment.
+pub fn open_office(agents: Str = three_agents) -> TestClient {
+  boss = log_in("boss")
+  expect boss.put("/subjects/payment", `{"title":"Payment","urgency":5}`).status() == 204
+  expect boss.put("/subjects/forms", `{"title":"Forms","urgency":1}`).status() == 204
+  for start in ["10:00", "10:30", "11:00"] {
+    expect upload_count(boss, "2027-02-23T{start}", 1).status() == 200
+  }
+
+  expect boss.post("/agents", agents).status() == 200
+  expect upload_shifts(boss, all_until("11:00")).status() == 200
+  boss
+}
+
+pub fn all_until(end: Str) -> List<(Str, Str, Str)> {
+  [("al", "10:00", end), ("bea", "10:00", end), ("cy", "10:00", end)]
+}
+
+// ## Monday
+
+pub data Monday { boss: TestClient, ann: TestClient, bob: TestClient, cat: TestClient }
+
+// Al knows only payment and Bea only address, and the line needs neither of them. Ann has payment
+// at 10:00, Bob address at 10:00, and Cat payment at 10:30. It's 09:10 when this returns.
+pub fn open_monday() -> Monday {
+  (boss, ann, bob, cat) = (log_in("boss"), sign_up("ann"), sign_up("bob"), sign_up("cat"))
+  expect boss.put("/subjects/payment", `{"title":"Payment","urgency":5}`).status() == 204
+  expect boss.put("/subjects/address", `{"title":"Address","urgency":1}`).status() == 204
+  agents = `{"agents":[{"agent":"al","skills":["payment"]},{"agent":"bea","skills":["address"]}]}`
+  expect boss.post("/agents", agents).status() == 200
+  expect staff_monday(boss, ["al", "bea"]).status() == 200
+  quiet = List.filled_by(16, nth => ("{(9 + nth / 2).zero_pad(2)}:{nth % 2 * 3}0", 0))
+  expect upload_last_monday(boss, quiet).status() == 200
+
+  wait(5m)
+  expect book_at(ann, "payment", "2027-03-01T10:00").status() == 201
+  wait(1s)
+  expect book_at(bob, "address", "2027-03-01T10:00").status() == 201
+  wait(1s)
+  expect book_at(cat, "payment", "2027-03-01T10:30").status() == 201
+  wait(5m)
+  Monday { boss, ann, bob, cat }
+}
+
+pub fn link_alan(boss: TestClient) -> TestClient {
+  alan = sign_up("alan")
+  expect link(boss, "al", "alan").status() == 204
+  alan
+}
+
+// Alan is linked to Al. The ids are those that the lists give as `claimant`.
+pub data Calls {
+  boss: TestClient,
+  alan: TestClient,
+  ann: TestClient,
+  bob: TestClient,
+  cat: TestClient,
+  ids: Map<Text, Text>,
+}
+
+// It's 09:10 when this returns.
+pub fn open_calls() -> Calls {
+  Monday { boss, ann, bob, cat } = open_monday()
+  listed = boss.get("/callbacks?{all_monday}")
+  ids = Map.of([0, 1, 2], row => {
+    (listed.text_at("callbacks.{row}.name"), listed.text_at("callbacks.{row}.claimant"))
+  })
+
+  Calls { boss, alan: link_alan(boss), ann, bob, cat, ids }
+}
+
+// Records an outcome on Monday, for the subject that this claimant booked.
+pub fn Calls.record_as(self, by: TestClient, name: Str, start: Str, outcome: Str) -> Reply {
+  subject = if name == "bob" { "address" } else { "payment" }
+  post_outcome(by, @ids[name], subject, "2027-03-01T{start}", outcome)
+}
+
+pub fn Calls.record(self, name: Str, start: Str, outcome: Str) -> Reply {
+  @record_as(@alan, name, start, outcome)
+}
+
+pub fn Calls.outcomes(self) -> List<Text> {
+  rows(@boss.get("/outcomes?{all_monday}"), "outcomes", "start agent name subject outcome")
+}
+
+// Only Cat's 10:30 could go to Ann.
+pub fn leave_ann_waiting(boss: TestClient) {
+  expect report_al_sick(boss, "11:00", "17:00").int_at("waiting") == 0
+  expect report_al_sick(boss, "10:00", "10:30").int_at("waiting") == 1
+}
