@@ -7,7 +7,7 @@ import server/request_search
 import server/scenarios { Reply, TestClient, becomes_true, day, kill, move_clock, start, wait }
 import server/two_worlds
 import ./sample
-import ./scenes/days { all_monday, monday, tuesday }
+import ./scenes/days { Day, last_monday, last_tuesday, monday, tuesday }
 import ./scenes/offices {
   Calls, Monday, all_until, leave_ann_waiting, link_alan, open_calls, open_monday, open_office,
   three_agents,
@@ -17,9 +17,9 @@ import ./scenes/replies {
   refusal, rows, subjects_of, supervisors, tries_of,
 }
 import ./scenes/requests {
-  book, book_at, change_subject, close_account, id_of, learn_both, link, log_in, pick, post_outcome,
-  report_al_sick, reschedule, restart_with_admin, set_policy, set_skills, sign_up, staff_monday,
-  upload_count, upload_last_monday, upload_shifts,
+  book, change_subject, close_account, id_of, learn_both, link, log_in, post_outcome, report_sick,
+  reschedule, restart_with_admin, set_policy, set_skills, sign_up, upload_counts, upload_shifts,
+  working,
 }
 
 fn with_server(scene: fn()) {
@@ -73,18 +73,18 @@ test "a half hour is forecast from the latest eight weeks at the same weekday an
     with scenarios {
   with_server(() => {
     boss = log_in("boss")
-    expect upload_count(boss, "2026-12-29T10:00", 900).status() == 200
+    expect upload_counts(boss, Day("2026-12-29"), [("10:00", 900)]).status() == 200
     for date in ["01-05", "01-12", "01-19", "01-26", "02-02", "02-09", "02-16", "02-23"] {
-      expect upload_count(boss, "2027-{date}T10:00", 100).status() == 200
+      expect upload_counts(boss, Day("2027-{date}"), [("10:00", 100)]).status() == 200
     }
 
-    expect upload_count(boss, "2027-02-24T10:00", 900).status() == 200
-    expect boss.get("/forecast?from=2027-03-02&to=2027-03-03").json_at("half_hours")
+    expect upload_counts(boss, Day("2027-02-24"), [("10:00", 900)]).status() == 200
+    expect boss.get("/forecast?{tuesday.whole()}").json_at("half_hours")
       == `[{"start":"2027-03-02T10:00","calls":100,"handle_seconds":180,"need":14}]`
 
     // Without February, the busy week in December is one of five, and weighs a fifteenth.
     expect boss.delete("/call-counts?from=2027-02-01&to=2027-03-01").status() == 200
-    expect boss.get("/forecast?{tuesday("10:00", "10:30")}").json_at("half_hours.0.calls")
+    expect boss.get("/forecast?{tuesday.between("10:00", "10:30")}").json_at("half_hours.0.calls")
       == "153.3"
   })
 }
@@ -92,12 +92,13 @@ test "a half hour is forecast from the latest eight weeks at the same weekday an
 test "a stricter target raises the need" with scenarios {
   with_server(() => {
     boss = log_in("boss")
-    expect upload_count(boss, "2027-02-23T10:00", 100).status() == 200
+    expect upload_counts(boss, last_tuesday, [("10:00", 100)]).status() == 200
     expect set_policy(boss, "UTC", 100).status() == 400
     expect set_policy(boss, "Mars/Olympus", 90).status() == 400
     expect set_policy(boss, "UTC", 90).status() == 200
     expect boss.get("/policy").int_at("answer_percent") == 90
-    expect boss.get("/forecast?{tuesday("10:00", "10:30")}").int_at("half_hours.0.need") == 15
+    expect boss.get("/forecast?{tuesday.between("10:00", "10:30")}").int_at("half_hours.0.need")
+      == 15
   })
 }
 
@@ -110,9 +111,9 @@ test "a count has to be whole, single, and for a half hour that's over at the of
       expect boss.post("/call-counts", "\{\"counts\":[{counts}]}").status() == 400
     }
 
-    expect upload_count(boss, "2027-03-01T09:00", 5).text_at("error") == "not_over"
+    expect upload_counts(boss, monday, [("09:00", 5)]).text_at("error") == "not_over"
     expect set_policy(boss, "Europe/Berlin", 80).status() == 200
-    expect upload_count(boss, "2027-03-01T09:30", 5).status() == 200
+    expect upload_counts(boss, monday, [("09:30", 5)]).status() == 200
   })
 }
 
@@ -125,8 +126,8 @@ test "the plan opens what's left once the line's need is met" with scenarios {
 
     // Shifts that overlap count once, and with no forecast nothing is opened.
     shifts = all_until("10:30") + [("al", "10:00", "11:00"), ("al", "11:30", "12:00")]
-    expect upload_shifts(boss, shifts).status() == 200
-    plan = boss.get("/plan?{tuesday("09:00", "13:00")}")
+    expect upload_shifts(boss, tuesday, shifts).status() == 200
+    plan = boss.get("/plan?{tuesday.between("09:00", "13:00")}")
     expect plan.int_at("half_hours.size") == 4
     for row, (on_duty, open, shortfall) in [(3, 2, 0), (1, 0, 0), (0, 0, 1), (1, 0, 0)] {
       expect plan.int_at("half_hours.{row}.on_duty") == on_duty
@@ -145,16 +146,19 @@ test "the plan opens what's left once the line's need is met" with scenarios {
 test "an upload with an unknown name or a stray shift is refused whole" with scenarios {
   with_server(() => {
     boss = open_office()
-    (agents, plan) = (boss.get("/agents").body, boss.get("/plan?{tuesday("10:00", "12:00")}").body)
+    (agents, plan) =
+      (boss.get("/agents").body, boss.get("/plan?{tuesday.between("10:00", "12:00")}").body)
     unknown_skill = `{"agents":[{"agent":"al","skills":[]},{"agent":"di","skills":["tax"]}]}`
     expect boss.post("/agents", unknown_skill).text_at("error") == "unknown_subject"
     expect boss.post("/agents", unknown_skill.replace("di", "al")).text_at("error") == "duplicate"
-    expect upload_shifts(boss, [("di", "10:00", "11:00")]).text_at("error") == "unknown_agent"
-    expect upload_shifts(boss, [("al", "11:00", "10:00")]).text_at("error") == "bad_shift"
+    expect upload_shifts(boss, tuesday, [("di", "10:00", "11:00")]).text_at("error")
+      == "unknown_agent"
+    expect upload_shifts(boss, tuesday, [("al", "11:00", "10:00")]).text_at("error") == "bad_shift"
     stray = `{"shifts":[{"agent":"al","from":"2027-03-02T10:00","to":"2027-03-02T12:00"}]}`
-    expect boss.put("/shifts?{tuesday("10:00", "11:00")}", stray).text_at("error") == "bad_shift"
+    expect boss.put("/shifts?{tuesday.between("10:00", "11:00")}", stray).text_at("error")
+      == "bad_shift"
     expect boss.get("/agents").body == agents
-    expect boss.get("/plan?{tuesday("10:00", "12:00")}").body == plan
+    expect boss.get("/plan?{tuesday.between("10:00", "12:00")}").body == plan
   })
 }
 
@@ -162,9 +166,8 @@ test "nobody works in the hour that the clocks skip" with scenarios {
   with_server(() => {
     boss = open_office()
     expect set_policy(boss, "America/New_York", 80).status() == 200
-    night = `{"shifts":[{"agent":"al","from":"2027-03-14T01:30","to":"2027-03-14T03:30"}]}`
-    expect boss.put("/shifts?from=2027-03-14&to=2027-03-15", night).status() == 200
-    plan = boss.get("/plan?from=2027-03-14&to=2027-03-15")
+    expect upload_shifts(boss, spring_night, [("al", "01:30", "03:30")]).status() == 200
+    plan = boss.get("/plan?{spring_night.whole()}")
     expect plan.int_at("half_hours.size") == 2
     expect plan.text_at("half_hours.1.start") == "2027-03-14T03:00"
   })
@@ -173,7 +176,8 @@ test "nobody works in the hour that the clocks skip" with scenarios {
 // ## Booking
 
 fn openings(claimant: TestClient, subject: Str) -> Text {
-  claimant.get("/subjects/{subject}/openings?{tuesday("00:00", "23:30")}").json_at("openings")
+  claimant.get("/subjects/{subject}/openings?{tuesday.between("00:00", "23:30")}")
+    .json_at("openings")
 }
 
 test "a claimant books an opening, which a supervisor then finds on the agent's list"
@@ -181,22 +185,22 @@ test "a claimant books an opening, which a supervisor then finds on the agent's 
   with_server(() => {
     (boss, ann, bo) = (open_office(), sign_up("ann"), sign_up("bo"))
     expect openings(ann, "payment") == `["2027-03-02T10:00","2027-03-02T10:30"]`
-    expect book(ann, "payment", "10:00").status() == 201
-    expect book(ann, "payment", "10:30").text_at("error") == "already_booked"
-    expect book(ann, "forms", "10:00").text_at("error") == "clash"
-    expect book(ann, "tax", "10:30").text_at("error") == "unknown_subject"
-    expect book(ann, "forms", "10:15").status() == 400
-    expect book(bo, "payment", "10:00").text_at("error") == "not_open"
+    expect book(ann, "payment", tuesday.at("10:00")).status() == 201
+    expect book(ann, "payment", tuesday.at("10:30")).text_at("error") == "already_booked"
+    expect book(ann, "forms", tuesday.at("10:00")).text_at("error") == "clash"
+    expect book(ann, "tax", tuesday.at("10:30")).text_at("error") == "unknown_subject"
+    expect book(ann, "forms", tuesday.at("10:15")).status() == 400
+    expect book(bo, "payment", tuesday.at("10:00")).text_at("error") == "not_open"
     expect openings(bo, "payment") == `["2027-03-02T10:30"]`
-    expect book(bo, "forms", "10:00").status() == 201
+    expect book(bo, "forms", tuesday.at("10:00")).status() == 201
 
     expect ann.get("/appointments").int_at("appointments.size") == 1
     expect ann.get("/appointments").text_at("appointments.0.status") == "booked"
-    callbacks = boss.get("/callbacks?{tuesday("10:00", "11:00")}&agent=al")
+    callbacks = boss.get("/callbacks?{tuesday.between("10:00", "11:00")}&agent=al")
     expect callbacks.int_at("callbacks.size") == 1
     expect callbacks.text_at("callbacks.0.subject") == "payment"
     expect callbacks.text_at("callbacks.0.phone") == "555 0100"
-    plan = boss.get("/plan?{tuesday("10:00", "10:30")}")
+    plan = boss.get("/plan?{tuesday.between("10:00", "10:30")}")
     expect plan.int_at("half_hours.0.callbacks") == 2 and plan.int_at("half_hours.0.open") == 0
     expect plan.int_at("half_hours.0.line.agents") == 1
 
@@ -208,10 +212,12 @@ test "a claimant books an opening, which a supervisor then finds on the agent's 
 test "claimants who book at the same time get only what the line can spare" with scenarios {
   with_server(() => {
     boss = open_office()
-    expect upload_count(boss, "2027-02-23T10:00", 4).status() == 200  // These need two agents.
+
+    // These need two agents.
+    expect upload_counts(boss, last_tuesday, [("10:00", 4)]).status() == 200
     claimants = [sign_up("ann"), sign_up("bo"), sign_up("col")]
     statuses = simulate(only: [], () => {
-      tasks.map_index(3, i => book(claimants[i], "forms", "10:00").status())
+      tasks.map_index(3, i => book(claimants[i], "forms", tuesday.at("10:00")).status())
     })
 
     expect statuses.sorted() == [201, 409, 409]
@@ -222,7 +228,7 @@ test "two bookings for one issue at the same time give one appointment" with sce
   with_server(() => {
     (_, ann) = (open_office(), sign_up("ann"))
     statuses = simulate(only: [], () => {
-      tasks.map_index(2, i => book(ann, "forms", ["10:00", "10:30"][i]).status())
+      tasks.map_index(2, i => book(ann, "forms", tuesday.at(["10:00", "10:30"][i])).status())
     })
 
     expect statuses.sorted() == [201, 409]
@@ -232,12 +238,12 @@ test "two bookings for one issue at the same time give one appointment" with sce
 test "rescheduling frees the old time, unless the new one is refused" with scenarios {
   with_server(() => {
     (_, ann, bo) = (open_office(), sign_up("ann"), sign_up("bo"))
-    expect book(ann, "payment", "10:00").status() == 201
-    expect reschedule(bo, "payment", "10:30").text_at("error") == "no_appointment"
-    expect reschedule(ann, "payment", "10:00").status() == 200
-    expect reschedule(ann, "payment", "10:30").text_at("start") == "2027-03-02T10:30"
-    expect book(bo, "payment", "10:00").status() == 201
-    expect reschedule(ann, "payment", "10:00").text_at("error") == "not_open"
+    expect book(ann, "payment", tuesday.at("10:00")).status() == 201
+    expect reschedule(bo, "payment", tuesday.at("10:30")).text_at("error") == "no_appointment"
+    expect reschedule(ann, "payment", tuesday.at("10:00")).status() == 200
+    expect reschedule(ann, "payment", tuesday.at("10:30")).text_at("start") == "2027-03-02T10:30"
+    expect book(bo, "payment", tuesday.at("10:00")).status() == 201
+    expect reschedule(ann, "payment", tuesday.at("10:00")).text_at("error") == "not_open"
     expect first_start(ann) == "2027-03-02T10:30"
   })
 }
@@ -245,10 +251,10 @@ test "rescheduling frees the old time, unless the new one is refused" with scena
 test "canceling or closing the account frees the time" with scenarios {
   with_server(() => {
     (_, ann, bo) = (open_office(), sign_up("ann"), sign_up("bo"))
-    expect book(ann, "payment", "10:00").status() == 201
+    expect book(ann, "payment", tuesday.at("10:00")).status() == 201
     expect bo.delete("/appointments/payment").status() == 404
     expect ann.delete("/appointments/payment").status() == 204
-    expect book(bo, "payment", "10:00").status() == 201
+    expect book(bo, "payment", tuesday.at("10:00")).status() == 201
     expect bo.delete("/me").status() == 204
     expect becomes_true(1m, () => openings(ann, "payment").contains("T10:00"))
   })
@@ -257,13 +263,14 @@ test "canceling or closing the account frees the time" with scenarios {
 test "one claimant can't fill the store with replies that are kept for retries" with scenarios {
   with_server(() => {
     (_, eve, ann) = (open_office(), sign_up("eve"), sign_up("ann"))
-    expect book(eve, "forms", "10:00").status() == 201
+    expect book(eve, "forms", tuesday.at("10:00")).status() == 201
     statuses = List.filled_by(300, nth => {
-      reschedule(eve.with_header("idempotency-key", "key-{nth}"), "forms", "10:00").status()
+      keyed = eve.with_header("idempotency-key", "key-{nth}")
+      reschedule(keyed, "forms", tuesday.at("10:00")).status()
     })
 
     expect statuses.last() == 429
-    expect book(ann, "forms", "10:00").status() == 201
+    expect book(ann, "forms", tuesday.at("10:00")).status() == 201
   })
 }
 
@@ -285,7 +292,8 @@ test "however a claimant keeps changing an appointment, they get 200 times and t
           continue
         }
 
-        reply = if is_booked { reschedule(eve, "forms", step) } else { book(eve, "forms", step) }
+        when = tuesday.at(step)
+        reply = if is_booked { reschedule(eve, "forms", when) } else { book(eve, "forms", when) }
         if reply.status() == 429 { continue }
         expect reply.status() == if is_booked { 200 } else { 201 }
         (is_booked, accepted) = (true, accepted + 1)
@@ -303,15 +311,15 @@ test "new shifts move the callbacks that they leave no room for, and later give 
     with scenarios {
   with_server(() => {
     (boss, ann) = (open_office(), sign_up("ann"))
-    expect book(ann, "payment", "10:30").status() == 201
-    expect upload_shifts(boss, all_until("11:00")).body
+    expect book(ann, "payment", tuesday.at("10:30")).status() == 201
+    expect upload_shifts(boss, tuesday, all_until("11:00")).body
       == `{"moves":[],"waiting":0,"half_hours":[]}`
 
-    shorter = upload_shifts(boss, all_until("10:30"))
+    shorter = upload_shifts(boss, tuesday, all_until("10:30"))
     expect shorter.json_at("moves.0.to") == "null" and shorter.int_at("waiting") == 1
     expect ann.get("/appointments").text_at("appointments.0.status") == "waiting"
 
-    longer = upload_shifts(boss, all_until("11:30"))
+    longer = upload_shifts(boss, tuesday, all_until("11:30"))
     expect longer.int_at("moves.0.delay_minutes") == 0 and longer.int_at("waiting") == 0
     expect first_start(ann) == "2027-03-02T10:30"
   })
@@ -320,20 +328,21 @@ test "new shifts move the callbacks that they leave no room for, and later give 
 test "when an agent loses a skill, a colleague takes the callback or it's moved" with scenarios {
   with_server(() => {
     (boss, ann, bo) = (open_office(), sign_up("ann"), sign_up("bo"))
-    expect book(ann, "forms", "10:00").status() == 201
-    expect book(bo, "payment", "10:30").status() == 201
+    expect book(ann, "forms", tuesday.at("10:00")).status() == 201
+    expect book(bo, "payment", tuesday.at("10:30")).status() == 201
     report = boss.post("/agents", `{"agents":[{"agent":"al","skills":[]}]}`)
     expect report.int_at("moves.size") == 1 and report.text_at("moves.0.subject") == "payment"
-    expect boss.get("/callbacks?{tuesday("10:00", "11:00")}").text_at("callbacks.0.agent") == "bea"
+    expect boss.get("/callbacks?{tuesday.between("10:00", "11:00")}").text_at("callbacks.0.agent")
+      == "bea"
   })
 }
 
 test "a new time zone that brings a half hour back mends its callbacks" with scenarios {
   with_server(() => {
     (boss, ann) = (open_office(), sign_up("ann"))
-    expect book(ann, "payment", "10:00").status() == 201
+    expect book(ann, "payment", tuesday.at("10:00")).status() == 201
     wait(26h)
-    expect upload_shifts(boss, [("bea", "10:00", "11:00")]).int_at("moves.size") == 0
+    expect upload_shifts(boss, tuesday, [("bea", "10:00", "11:00")]).int_at("moves.size") == 0
     expect set_policy(boss, "America/New_York", 80).int_at("waiting") == 1
   })
 }
@@ -341,7 +350,7 @@ test "a new time zone that brings a half hour back mends its callbacks" with sce
 test "a new time zone is refused while it would pass over a callback" with scenarios {
   with_server(() => {
     (boss, ann) = (open_office(), sign_up("ann"))
-    expect book(ann, "payment", "10:30").status() == 201
+    expect book(ann, "payment", tuesday.at("10:30")).status() == 201
     wait(day)  // It's now 09:00 in UTC, and 11:00 in Athens.
     refusal = set_policy(boss, "Europe/Athens", 80)
     expect ann.get("/appointments").text_at("appointments.0.status") == "booked"
@@ -352,28 +361,26 @@ test "a new time zone is refused while it would pass over a callback" with scena
   })
 }
 
-// Al and Cy work through the night of this date, and the line needs one of them.
-fn open_night(boss: TestClient, date: Str, earlier_week: Str) {
-  for start in ["01:00", "01:30", "02:00", "02:30", "03:00", "03:30", "04:00"] {
-    expect upload_count(boss, "{earlier_week}T{start}", 1).status() == 200
-  }
+// New York's clocks go from 02:00 to 03:00.
+const spring_night = Day("2027-03-14")
 
-  (from, to) = ("{date}T01:00", "{date}T04:30")
-  rows = ["al", "cy"].map(agent => {
-    json.object().put("agent", agent).put("from", from).put("to", to).finish()
-  })
-
-  expect boss.put("/shifts?from={from}&to={to}", "\{\"shifts\":[{rows.join(",")}]}").status() == 200
+// Al and Cy work through that night, and the line needs one of them.
+fn open_spring_night(boss: TestClient) {
+  counts = ["01:00", "01:30", "02:00", "02:30", "03:00", "03:30", "04:00"].map(
+    time_of_day => (time_of_day, 1)
+  )
+  expect upload_counts(boss, Day("2027-02-28"), counts).status() == 200
+  expect upload_shifts(boss, spring_night, working(["al", "cy"], "01:00", "04:30")).status() == 200
 }
 
 test "a new time zone moves the callbacks in the hour that its clocks skip" with scenarios {
   with_server(() => {
     (boss, ann, bo) = (open_office(), sign_up("ann"), sign_up("bo"))
-    open_night(boss, "2027-03-14", "2027-02-28")
-    expect book_at(ann, "forms", "2027-03-14T02:00").status() == 201
+    open_spring_night(boss)
+    expect book(ann, "forms", spring_night.at("02:00")).status() == 201
     expect set_policy(boss, "America/New_York", 80).status() == 200
     expect first_start(ann) == "2027-03-14T03:00"
-    expect book_at(bo, "forms", "2027-03-14T02:30").text_at("error") == "not_open"
+    expect book(bo, "forms", spring_night.at("02:30")).text_at("error") == "not_open"
   })
 }
 
@@ -381,10 +388,10 @@ test "a move's notice and its delay leave out the hour that the clocks skip" wit
   with_server(() => {
     (boss, ann) = (open_office(), sign_up("ann"))
     expect set_policy(boss, "America/New_York", 80).status() == 200
-    open_night(boss, "2027-03-14", "2027-02-28")
-    expect book_at(ann, "forms", "2027-03-14T01:30").status() == 201
+    open_spring_night(boss)
+    expect book(ann, "forms", spring_night.at("01:30")).status() == 201
     move_clock(12 * day + 21h + 55m)  // It's 01:55, and in five minutes it will be 03:00.
-    sick_call = boss.put("/absences/al?from=2027-03-14&to=2027-03-14T02:00", "")
+    sick_call = report_sick(boss, "al", spring_night.between("00:00", "02:00"))
     expect sick_call.text_at("moves.0.to") == "2027-03-14T04:00"
     expect sick_call.int_at("moves.0.delay_minutes") == 90
   })
@@ -396,17 +403,14 @@ test "a callback that's over stays over when the clocks go back" with scenarios 
     expect set_policy(boss, "America/Santiago", 80).status() == 200
     night = `{"shifts":[{"agent":"al","from":"2027-04-03T23:00","to":"2027-04-04T02:00"}]}`
     expect boss.put("/shifts?from=2027-04-03&to=2027-04-05", night).status() == 200
-    for start in ["23:00", "23:30"] {
-      expect upload_count(boss, "2027-02-27T{start}", 0).status() == 200
-    }
-
-    expect book_at(ann, "forms", "2027-04-03T23:00").status() == 201
+    expect upload_counts(boss, Day("2027-02-27"), [("23:00", 0), ("23:30", 0)]).status() == 200
+    expect book(ann, "forms", "2027-04-03T23:00").status() == 201
     move_clock(33 * day + 18h)  // It's 23:00 again, an hour after Ann's call.
     later = night.replace("03T23:00", "03T23:30")
     shifts = log_in("boss").put("/shifts?from=2027-04-03&to=2027-04-05", later)
     expect shifts.int_at("moves.size") == 0
     expect log_in("ann").get("/appointments").text_at("appointments.0.status") == "past"
-    expect book_at(log_in("bo"), "forms", "2027-04-03T23:30").text_at("error") == "too_late"
+    expect book(log_in("bo"), "forms", "2027-04-03T23:30").text_at("error") == "too_late"
   })
 }
 
@@ -414,11 +418,11 @@ test "a sick call moves the least urgent callback, and reports the effect on wai
     with scenarios {
   with_server(() => {
     (boss, ann, bo) = (open_office(), sign_up("ann"), sign_up("bo"))
-    expect book(ann, "forms", "10:00").status() == 201
-    expect book(bo, "payment", "10:00").status() == 201
-    expect boss.put("/absences/nobody?{tuesday("09:00", "10:30")}", "").status() == 404
+    expect book(ann, "forms", tuesday.at("10:00")).status() == 201
+    expect book(bo, "payment", tuesday.at("10:00")).status() == 201
+    expect report_sick(boss, "nobody", tuesday.between("09:00", "10:30")).status() == 404
 
-    report = boss.put("/absences/cy?{tuesday("09:00", "10:30")}", "")
+    report = report_sick(boss, "cy", tuesday.between("09:00", "10:30"))
     expect report.int_at("moves.size") == 1 and report.text_at("moves.0.subject") == "forms"
     expect report.text_at("moves.0.phone") == "555 0100"
     expect report.int_at("moves.0.delay_minutes") == 30
@@ -430,9 +434,9 @@ test "a sick call moves the least urgent callback, and reports the effect on wai
         + `"moved_from":"2027-03-02T10:00","times_moved":1,"unanswered":0}`
 
     // Neither a repeat nor new shifts undo it, or move anyone else.
-    expect boss.put("/absences/cy?{tuesday("09:00", "10:30")}", "").int_at("moves.size") == 0
-    expect upload_shifts(boss, all_until("11:00")).int_at("moves.size") == 0
-    plan = boss.get("/plan?{tuesday("10:00", "10:30")}")
+    expect report_sick(boss, "cy", tuesday.between("09:00", "10:30")).int_at("moves.size") == 0
+    expect upload_shifts(boss, tuesday, all_until("11:00")).int_at("moves.size") == 0
+    plan = boss.get("/plan?{tuesday.between("10:00", "10:30")}")
     expect plan.json_at("half_hours.0.absent") == `["cy"]`
     expect plan.int_at("half_hours.0.on_duty") == 2
   })
@@ -442,11 +446,11 @@ test "a supervisor's own appointment is moved like anyone's, and they can then p
     with scenarios {
   with_server(() => {
     boss = open_office()
-    expect book(boss, "payment", "10:00").status() == 201
-    expect boss.put("/absences/al?{tuesday("10:00", "10:30")}", "").int_at("moves.size") == 1
+    expect book(boss, "payment", tuesday.at("10:00")).status() == 201
+    expect report_sick(boss, "al", tuesday.between("10:00", "10:30")).int_at("moves.size") == 1
     expect first_start(boss) == "2027-03-02T10:30"
-    expect boss.delete("/absences/al?{tuesday("10:00", "10:30")}").status() == 200
-    expect reschedule(boss, "payment", "10:00").int_at("times_moved") == 1
+    expect boss.delete("/absences/al?{tuesday.between("10:00", "10:30")}").status() == 200
+    expect reschedule(boss, "payment", tuesday.at("10:00")).int_at("times_moved") == 1
   })
 }
 
@@ -454,10 +458,10 @@ test "a claimant who has been moved can close their account, and one who waits g
     with scenarios {
   with_server(() => {
     (boss, ann, bo) = (open_office(), sign_up("ann"), sign_up("bo"))
-    expect book(ann, "payment", "10:00").status() == 201
-    expect book(bo, "payment", "10:30").status() == 201
-    expect boss.put("/absences/al?{tuesday("10:00", "11:00")}", "").int_at("waiting") == 2
-    expect boss.delete("/absences/al?{tuesday("10:30", "11:00")}").int_at("waiting") == 1
+    expect book(ann, "payment", tuesday.at("10:00")).status() == 201
+    expect book(bo, "payment", tuesday.at("10:30")).status() == 201
+    expect report_sick(boss, "al", tuesday.between("10:00", "11:00")).int_at("waiting") == 2
+    expect boss.delete("/absences/al?{tuesday.between("10:30", "11:00")}").int_at("waiting") == 1
     expect first_start(ann) == "2027-03-02T10:30"
     expect ann.delete("/me").status() == 204
     expect becomes_true(1m, () => boss.get("/waiting").int_at("waiting.size") == 0)
@@ -468,10 +472,10 @@ test "a claimant who has been moved can close their account, and one who waits g
 test "a callback that nobody can make waits until its agent is back" with scenarios {
   with_server(() => {
     (boss, ann) = (open_office(), sign_up("ann"))
-    expect book(ann, "payment", "10:00").status() == 201
-    expect boss.put("/absences/al?{tuesday("10:00", "11:00")}", "").int_at("waiting") == 1
+    expect book(ann, "payment", tuesday.at("10:00")).status() == 201
+    expect report_sick(boss, "al", tuesday.between("10:00", "11:00")).int_at("waiting") == 1
     expect boss.get("/waiting").text_at("waiting.0.from") == "2027-03-02T10:00"
-    expect boss.delete("/absences/al?{tuesday("10:30", "11:00")}").int_at("moves.size") == 1
+    expect boss.delete("/absences/al?{tuesday.between("10:30", "11:00")}").int_at("moves.size") == 1
     expect first_start(ann) == "2027-03-02T10:30"
     expect boss.get("/waiting").int_at("waiting.size") == 0
   })
@@ -481,24 +485,28 @@ test "a higher forecast shows a shortfall, and moves callbacks only when a super
     with scenarios {
   with_server(() => {
     (boss, ann) = (open_office(), sign_up("ann"))
-    expect book(ann, "forms", "10:00").status() == 201
-    expect upload_count(boss, "2027-02-23T10:00", 10).int_at("moves.size") == 0
-    expect boss.get("/plan?{tuesday("10:00", "10:30")}").int_at("half_hours.0.shortfall") == 1
-    expect boss.post("/rebalance?{tuesday("09:00", "12:00")}", "").int_at("moves.size") == 1
-    expect boss.get("/plan?{tuesday("10:00", "10:30")}").int_at("half_hours.0.shortfall") == 0
+    expect book(ann, "forms", tuesday.at("10:00")).status() == 201
+    expect upload_counts(boss, last_tuesday, [("10:00", 10)]).int_at("moves.size") == 0
+    expect boss.get("/plan?{tuesday.between("10:00", "10:30")}").int_at("half_hours.0.shortfall")
+      == 1
+    expect boss.post("/rebalance?{tuesday.between("09:00", "12:00")}", "").int_at("moves.size") == 1
+    expect boss.get("/plan?{tuesday.between("10:00", "10:30")}").int_at("half_hours.0.shortfall")
+      == 0
   })
 }
 
 test "each row of a report has the shortfall that the plan gives afterward" with scenarios {
   with_server(() => {
     (boss, ann) = (open_office(), sign_up("ann"))
-    expect upload_count(boss, "2027-02-23T10:00", 4).status() == 200  // These need two agents.
-    expect book(ann, "forms", "10:00").status() == 201
+
+    // These need two agents.
+    expect upload_counts(boss, last_tuesday, [("10:00", 4)]).status() == 200
+    expect book(ann, "forms", tuesday.at("10:00")).status() == 201
     for (agent, shortfall) in [("cy", 0), ("bea", 1), ("al", 2)] {
-      report = boss.put("/absences/{agent}?{tuesday("10:00", "10:30")}", "")
+      report = report_sick(boss, agent, tuesday.between("10:00", "10:30"))
       expect report.text_at("half_hours.0.start") == "2027-03-02T10:00"
       expect report.int_at("half_hours.0.shortfall") == shortfall
-      plan = boss.get("/plan?{tuesday("10:00", "10:30")}")
+      plan = boss.get("/plan?{tuesday.between("10:00", "10:30")}")
       expect plan.int_at("half_hours.0.shortfall") == shortfall
     }
   })
@@ -507,14 +515,15 @@ test "each row of a report has the shortfall that the plan gives afterward" with
 test "a booking that races with a sick call never leaves the line short" with scenarios {
   with_server(() => {
     (boss, ann, bo) = (open_office(), sign_up("ann"), sign_up("bo"))
-    expect book(ann, "forms", "10:00").status() == 201
+    expect book(ann, "forms", tuesday.at("10:00")).status() == 201
     statuses = simulate(only: [], () => tasks.map_index(2, i => {
-      if i == 0 { return book(bo, "payment", "10:00").status() }
-      boss.put("/absences/bea?{tuesday("10:00", "10:30")}", "").status()
+      if i == 0 { return book(bo, "payment", tuesday.at("10:00")).status() }
+      report_sick(boss, "bea", tuesday.between("10:00", "10:30")).status()
     }))
 
     expect statuses == [201, 200] or statuses == [409, 200]
-    expect boss.get("/plan?{tuesday("10:00", "10:30")}").int_at("half_hours.0.callbacks") == 1
+    expect boss.get("/plan?{tuesday.between("10:00", "10:30")}").int_at("half_hours.0.callbacks")
+      == 1
     expect first_start(ann) == "2027-03-02T{if statuses[0] == 201 { "10:30" } else { "10:00" }}"
   })
 }
@@ -523,12 +532,14 @@ test "whatever fails, a sick call is saved with its moves, and a retry moves nob
     with scenarios {
   with_server(() => {
     (boss, ann, bo) = (open_office(), sign_up("ann"), sign_up("bo"))
-    expect book(ann, "payment", "10:00").status() == 201
-    absence = "/absences/al?{tuesday("10:00", "10:30")}"
-    (booked, reported) = simulate(() => (book(bo, "forms", "10:30"), boss.put(absence, "")))
+    expect book(ann, "payment", tuesday.at("10:00")).status() == 201
+    absence = "/absences/al?{tuesday.between("10:00", "10:30")}"
+    (booked, reported) =
+      simulate(() => (book(bo, "forms", tuesday.at("10:30")), boss.put(absence, "")))
 
     if booked.end is :status(201) { expect first_start(bo) == "2027-03-02T10:30" }
-    is_absent = boss.get("/plan?{tuesday("10:00", "10:30")}").int_at("half_hours.0.on_duty") == 2
+    is_absent =
+      boss.get("/plan?{tuesday.between("10:00", "10:30")}").int_at("half_hours.0.on_duty") == 2
     if reported.end is :status(200) { expect is_absent }
     expect is_absent == (first_start(ann) == "2027-03-02T10:30")
 
@@ -543,12 +554,12 @@ test "an upload reports the half hours with a callback that it leaves short, and
     with scenarios {
   with_server(() => {
     Monday { boss, bob, .. } = open_monday()
-    counts: List<(Text, Int)> = [("10:00", 1), ("10:30", 1), ("14:00", 100)]
-    report = upload_last_monday(boss, counts)
+    counts = [("10:00", 1), ("10:30", 1), ("14:00", 100)]
+    report = upload_counts(boss, last_monday, counts)
     expect moves_in(report) == [] and half_hours_in(report) == ["10:00 1 1"]
-    expect half_hours_in(upload_last_monday(boss, counts)) == []
+    expect half_hours_in(upload_counts(boss, last_monday, counts)) == []
 
-    rebalanced = boss.post("/rebalance?{monday("10:00", "11:00")}", "")
+    rebalanced = boss.post("/rebalance?{monday.between("10:00", "11:00")}", "")
     expect moves_in(rebalanced) == ["address 10:00 11:00 60"]
     expect half_hours_in(rebalanced) == ["10:00 1 0", "11:00 0 0"]
     expect appointments_of(bob) == ["booked 11:00 10:00 1"]
@@ -558,7 +569,7 @@ test "an upload reports the half hours with a callback that it leaves short, and
 test "so does a stricter target" with scenarios {
   with_server(() => {
     Monday { boss, cat, .. } = open_monday()
-    expect half_hours_in(upload_last_monday(boss, [("10:30", 1)])) == []
+    expect half_hours_in(upload_counts(boss, last_monday, [("10:30", 1)])) == []
     report = set_policy(boss, "UTC", 95)
     expect moves_in(report) == [] and half_hours_in(report) == ["10:30 2 1"]
     expect appointments_of(cat) == ["booked 10:30 null 0"]
@@ -568,19 +579,19 @@ test "so does a stricter target" with scenarios {
 test "so does deleting a quiet week, for the running half hour and for years ahead" with scenarios {
   with_server(() => {
     Monday { boss, bob, .. } = open_monday()
-    later = `{"shifts":[{"agent":"al","from":"2037-03-02T10:00","to":"2037-03-02T10:30"}]}`
-    expect boss.put("/shifts?from=2037-03-02&to=2037-03-03", later).status() == 200
-    expect book_at(bob, "payment", "2037-03-02T10:00").status() == 201
-    expect half_hours_in(upload_count(boss, "2027-02-15T10:30", 4)) == []
-    expect half_hours_in(upload_count(boss, "2027-02-15T10:00", 4))
+    years_ahead = Day("2037-03-02")
+    expect upload_shifts(boss, years_ahead, [("al", "10:00", "10:30")]).status() == 200
+    expect book(bob, "payment", years_ahead.at("10:00")).status() == 201
+    expect half_hours_in(upload_counts(boss, Day("2027-02-15"), [("10:30", 4)])) == []
+    expect half_hours_in(upload_counts(boss, Day("2027-02-15"), [("10:00", 4)]))
       == ["10:00 1 1", "2037-03-02T10:00 1 1"]
 
     wait(90m)  // It's 10:40, so 10:00 is over.
-    report = boss.delete("/call-counts?from=2027-02-22&to=2027-02-23")
+    report = boss.delete("/call-counts?{last_monday.whole()}")
     expect moves_in(report) == [] and half_hours_in(report) == ["10:30 2 1", "2037-03-02T10:00 2 2"]
 
     // A shortfall that shrinks isn't news.
-    expect half_hours_in(upload_last_monday(boss, [("10:00", 0)])) == []
+    expect half_hours_in(upload_counts(boss, last_monday, [("10:00", 0)])) == []
   })
 }
 
@@ -590,10 +601,10 @@ test "a late sick call moves that agent's callbacks, and only once" with scenari
   with_server(() => {
     Monday { boss, ann, bob, .. } = open_monday()
     wait(2h)
-    report = report_al_sick(boss, "10:00", "11:00")
+    report = report_sick(boss, "al", monday.between("10:00", "11:00"))
     expect moves_in(report) == ["payment 10:00 12:30 150", "payment 10:30 13:00 150"]
     expect half_hours_in(report) == ["12:30 0 0", "13:00 0 0"]
-    expect moves_in(report_al_sick(boss, "10:00", "11:00")) == []
+    expect moves_in(report_sick(boss, "al", monday.between("10:00", "11:00"))) == []
     expect appointments_of(ann) == ["booked 12:30 10:00 1"]
     expect appointments_of(bob) == ["past 10:00 null 0"]
   })
@@ -604,13 +615,13 @@ test "with no opening they're held and wait, and withdrawing it gives them new t
   with_server(() => {
     Monday { boss, ann, cat, .. } = open_monday()
     wait(2h)
-    report = report_al_sick(boss, "10:00", "17:00")
+    report = report_sick(boss, "al", monday.between("10:00", "17:00"))
     expect moves_in(report) == ["payment 10:00 null null", "payment 10:30 null null"]
     expect report.int_at("waiting") == 2
-    again = book_at(ann, "payment", "2027-03-01T15:00")
+    again = book(ann, "payment", monday.at("15:00"))
     expect again.status() == 409 and again.text_at("error") == "already_booked"
 
-    expect boss.delete("/absences/al?{monday("10:00", "17:00")}").status() == 200
+    expect boss.delete("/absences/al?{monday.between("10:00", "17:00")}").status() == 200
     expect appointments_of(ann) == ["booked 12:30 10:00 1"]
     expect appointments_of(cat) == ["booked 13:00 10:30 1"]
   })
@@ -620,15 +631,15 @@ test "there's nothing to move for someone who has booked again, deleted it or le
   with_server(() => {
     Monday { boss, ann, bob, cat } = open_monday()
     wait(115m)
-    expect book_at(ann, "payment", "2027-03-01T15:00").status() == 201
+    expect book(ann, "payment", monday.at("15:00")).status() == 201
     expect cat.delete("/appointments/payment").status() == 204
     wait(5m)
-    expect moves_in(report_al_sick(boss, "10:00", "11:00")) == []
+    expect moves_in(report_sick(boss, "al", monday.between("10:00", "11:00"))) == []
     expect appointments_of(ann) == ["booked 15:00 null 0"] and appointments_of(cat) == []
 
     // This sick call comes before the background task has removed Bob's appointment.
     expect bob.call("DELETE", "/me", `{"password":"bob password"}`).status() == 204
-    expect moves_in(boss.put("/absences/bea?{monday("10:00", "11:00")}", "")) == []
+    expect moves_in(report_sick(boss, "bea", monday.between("10:00", "11:00"))) == []
   })
 }
 
@@ -642,7 +653,7 @@ test "a sick call reaches back to the start of yesterday" with scenarios {
   with_server(() => {
     Monday { boss, ann, cat, .. } = open_monday()
     wait(later)
-    expect report_al_sick(boss, "10:00", "11:00").status() == 200
+    expect report_sick(boss, "al", monday.between("10:00", "11:00")).status() == 200
     expect appointments_of(ann) == [anns] and appointments_of(cat) == [cats]
   })
 }
@@ -652,13 +663,14 @@ test "new shifts, skills and a rebalance move nothing that's over, but a sick ca
   with_server(() => {
     Monday { boss, ann, cat, .. } = open_monday()
     wait(2h)
-    expect moves_in(staff_monday(boss, ["bea"])) == []
+    expect moves_in(upload_shifts(boss, monday, working(["bea"], "09:00", "17:00"))) == []
     expect moves_in(boss.post("/agents", `{"agents":[{"agent":"al","skills":[]}]}`)) == []
-    expect moves_in(boss.post("/rebalance?from=2027-03-01&to=2027-03-02", "")) == []
+    expect moves_in(boss.post("/rebalance?{monday.whole()}", "")) == []
     expect appointments_of(ann) == ["past 10:00 null 0"]
     expect appointments_of(cat) == ["past 10:30 null 0"]
 
-    expect moves_in(report_al_sick(boss, "10:30", "11:00")) == ["payment 10:30 null null"]
+    expect moves_in(report_sick(boss, "al", monday.between("10:30", "11:00")))
+      == ["payment 10:30 null null"]
   })
 }
 
@@ -667,8 +679,8 @@ test "late sick calls that race with a new booking move each callback at most on
     Monday { boss, ann, cat, .. } = open_monday()
     wait(2h)
     replies = simulate(only: [], () => tasks.map_index(3, i => {
-      if i == 0 { return book_at(ann, "payment", "2027-03-01T15:00") }
-      report_al_sick(boss, "10:00", "11:00")
+      if i == 0 { return book(ann, "payment", monday.at("15:00")) }
+      report_sick(boss, "al", monday.between("10:00", "11:00"))
     }))
 
     reported = moves_in(replies[1]) + moves_in(replies[2])
@@ -689,13 +701,15 @@ test "late sick calls that race with a new booking move each callback at most on
 test "each list and report names its claimants" with scenarios {
   with_server(() => {
     Monday { boss, .. } = open_monday()
-    callbacks = boss.get("/callbacks?{monday("10:00", "11:00")}")
+    callbacks = boss.get("/callbacks?{monday.between("10:00", "11:00")}")
     expect rows(callbacks, "callbacks", "start name subject").sorted()
       == ["10:00 ann payment", "10:00 bob address", "10:30 cat payment"]
 
-    expect upload_last_monday(boss, [("10:00", 1)]).status() == 200
-    expect rows(boss.post("/rebalance?{monday("10:00", "11:00")}", ""), "moves", "name") == ["bob"]
-    expect rows(report_al_sick(boss, "10:00", "17:00"), "moves", "name") == ["ann", "cat"]
+    expect upload_counts(boss, last_monday, [("10:00", 1)]).status() == 200
+    expect rows(boss.post("/rebalance?{monday.between("10:00", "11:00")}", ""), "moves", "name")
+      == ["bob"]
+    expect rows(report_sick(boss, "al", monday.between("10:00", "17:00")), "moves", "name")
+      == ["ann", "cat"]
     expect rows(boss.get("/waiting"), "waiting", "name") == ["ann", "cat"]
   })
 }
@@ -704,7 +718,7 @@ test "a closed account's row has no name while it lingers" with scenarios {
   with_server(() => {
     Monday { boss, cat, .. } = open_monday()
     close_account("cat", cat)
-    late = "/callbacks?{monday("10:30", "11:00")}"
+    late = "/callbacks?{monday.between("10:30", "11:00")}"
     expect rows(boss.get(late), "callbacks", "subject name") == ["payment null"]
     expect becomes_true(1m, () => boss.get(late).int_at("callbacks.size") == 0)
   })
@@ -752,17 +766,18 @@ test "an agent's list has their own rows of the supervisors' list" with scenario
   with_server(() => {
     Monday { boss, ann, .. } = open_monday()
     alan = link_alan(boss)
-    own = alan.get("/my-callbacks?{all_monday}&agent=bea")
+    own = alan.get("/my-callbacks?{monday.whole()}&agent=bea")
     expect rows(own, "callbacks", "name phone") == ["ann 555 0100", "cat 555 0100"]
-    expect own.body == boss.get("/callbacks?{all_monday}&agent=al").body
+    expect own.body == boss.get("/callbacks?{monday.whole()}&agent=al").body
     for (from, to, name) in [("10:00", "10:30", "ann"), ("10:30", "11:00", "cat")] {
-      expect rows(alan.get("/my-callbacks?{monday(from, to)}"), "callbacks", "name") == [name]
+      expect rows(alan.get("/my-callbacks?{monday.between(from, to)}"), "callbacks", "name")
+        == [name]
     }
 
-    expect refusal(alan.get("/my-callbacks?{monday("11:00", "10:00")}")) == "400 bad_period"
-    expect alan.get("/callbacks?{all_monday}").status() == 403
+    expect refusal(alan.get("/my-callbacks?{monday.between("11:00", "10:00")}")) == "400 bad_period"
+    expect alan.get("/callbacks?{monday.whole()}").status() == 403
     for other in [ann, boss] {
-      expect other.get("/my-callbacks?{all_monday}").status() == 403
+      expect other.get("/my-callbacks?{monday.whole()}").status() == 403
       expect other.get("/my-callbacks").status() == 403
     }
   })
@@ -784,7 +799,7 @@ test "an account loses the list with its link, and whoever takes its name doesn'
       }
     }
 
-    expect alan.get("/my-callbacks?{all_monday}").status() == 403
+    expect alan.get("/my-callbacks?{monday.whole()}").status() == 403
   })
 }
 
@@ -795,7 +810,7 @@ test "an agent records only their own calls, once they have begun" with scenario
     calls = open_calls()
     expect calls.record_as(calls.ann, "ann", "10:00", "reached").status() == 403
     expect calls.ann.post("/outcomes", "\{}").status() == 403
-    expect calls.alan.get("/outcomes?{all_monday}").status() == 403
+    expect calls.alan.get("/outcomes?{monday.whole()}").status() == 403
 
     // Bob's call is hidden before it begins, while it runs and once it has an outcome.
     missing = calls.record("ann", "14:00", "reached")
@@ -807,7 +822,7 @@ test "an agent records only their own calls, once they have begun" with scenario
     expect calls.record_as(calls.boss, "bob", "10:00", "reached").status() == 204
     expect calls.record("bob", "10:00", "reached").body == missing.body
     for claimant in ["", "ann", "x".repeat(60_000)] {
-      expect post_outcome(calls.alan, claimant, "payment", "2027-03-01T10:00", "reached").body
+      expect post_outcome(calls.alan, claimant, "payment", monday.at("10:00"), "reached").body
         == missing.body
     }
 
@@ -838,14 +853,16 @@ test "someone who was reached is done, and the outcome lasts until they leave" w
     }
 
     expect appointments_of(ann) == ["done 10:00 null 0"]
-    expect boss.get("/plan?{monday("10:00", "10:30")}").int_at("half_hours.0.callbacks") == 1
+    expect boss.get("/plan?{monday.between("10:00", "10:30")}").int_at("half_hours.0.callbacks")
+      == 1
     expect own_callbacks(calls.alan) == ["10:30 cat"]
     expect refusal(calls.record("ann", "10:00", "no_answer")) == "409 already_recorded"
 
     wait(1h)
-    expect moves_in(report_al_sick(boss, "10:00", "11:00")) == ["payment 10:30 12:30 120"]
+    expect moves_in(report_sick(boss, "al", monday.between("10:00", "11:00")))
+      == ["payment 10:30 12:30 120"]
     expect refusal(calls.record("cat", "10:30", "reached")) == "404 no_callback"
-    expect book_at(ann, "payment", "2027-03-01T15:00").status() == 201
+    expect book(ann, "payment", monday.at("15:00")).status() == 201
     expect calls.outcomes() == ["10:00 al ann payment reached"]
     expect ann.delete("/appointments/payment").status() == 204
     expect calls.record("ann", "10:00", "reached").status() == 204
@@ -859,11 +876,13 @@ test "one that was moved and is then done isn't waiting, and can only be deleted
   with_server(() => {
     calls = open_calls()
     Calls { boss, cat, .. } = calls
-    expect moves_in(report_al_sick(boss, "10:30", "11:00")) == ["payment 10:30 11:00 30"]
+    expect moves_in(report_sick(boss, "al", monday.between("10:30", "11:00")))
+      == ["payment 10:30 11:00 30"]
     wait(2h)
     expect calls.record("cat", "11:00", "reached").status() == 204
-    expect staff_monday(boss, ["al", "bea"]).body == `{"moves":[],"waiting":0,"half_hours":[]}`
-    expect refusal(pick(cat, "15:00")) == "404 no_appointment"
+    expect upload_shifts(boss, monday, working(["al", "bea"], "09:00", "17:00")).body
+      == `{"moves":[],"waiting":0,"half_hours":[]}`
+    expect refusal(reschedule(cat, "payment", monday.at("15:00"))) == "404 no_appointment"
     expect appointments_of(cat) == ["done 11:00 10:30 1"]
     expect cat.delete("/appointments/payment").status() == 204 and appointments_of(cat) == []
   })
@@ -877,9 +896,10 @@ test "an agent whose call has an outcome is free for another in that half hour" 
     learn_both(boss, "al")
     wait(5m)
     expect calls.record("ann", "10:00", "reached").status() == 204
-    expect moves_in(boss.put("/absences/bea?{monday("10:00", "10:30")}", "")) == []
+    expect moves_in(report_sick(boss, "bea", monday.between("10:00", "10:30"))) == []
     expect own_callbacks(calls.alan) == ["10:00 bob", "10:30 cat"]
-    expect moves_in(report_al_sick(boss, "10:00", "10:30")) == ["address 10:00 11:30 90"]
+    expect moves_in(report_sick(boss, "al", monday.between("10:00", "10:30")))
+      == ["address 10:00 11:30 90"]
     expect appointments_of(ann) == ["done 10:00 null 0"]
   })
 }
@@ -894,14 +914,14 @@ test "one unanswered call is tried again, and after two the appointment is misse
     }
 
     expect tries_of(ann) == ["booked 11:30 10:00 0 1"]
-    expect refusal(book_at(ann, "payment", "2027-03-01T15:00")) == "409 already_booked"
-    expect pick(ann, "14:00").int_at("unanswered") == 1
+    expect refusal(book(ann, "payment", monday.at("15:00"))) == "409 already_booked"
+    expect reschedule(ann, "payment", monday.at("14:00")).int_at("unanswered") == 1
 
     wait(3h + 55m)
     expect calls.record("ann", "14:00", "no_answer").status() == 204
     expect tries_of(ann) == ["missed 14:00 null 0 2"]
-    expect refusal(pick(ann, "15:00")) == "404 no_appointment"
-    expect book_at(ann, "payment", "2027-03-01T15:00").int_at("unanswered") == 0
+    expect refusal(reschedule(ann, "payment", monday.at("15:00"))) == "404 no_appointment"
+    expect book(ann, "payment", monday.at("15:00")).int_at("unanswered") == 0
     expect calls.outcomes() == ["10:00 al ann payment no_answer", "14:00 al ann payment no_answer"]
   })
 }
@@ -915,7 +935,8 @@ test "a retry that ends either way stays ended through a sick call" with scenari
     expect calls.record("ann", "10:00", "no_answer").status() == 204
     wait(2h)
     expect calls.record("ann", "11:30", outcome).status() == 204
-    expect rows(report_al_sick(calls.boss, "09:00", "17:00"), "moves", "name") == ["cat"]
+    expect rows(report_sick(calls.boss, "al", monday.between("09:00", "17:00")), "moves", "name")
+      == ["cat"]
     expect rows(calls.boss.get("/waiting"), "waiting", "name") == ["cat"]
     expect tries_of(calls.ann) == [expected]
   })
@@ -926,10 +947,11 @@ test "a late sick call moves a retry that has no outcome, and keeps its count" w
     calls = open_calls()
     wait(1h)
     expect calls.record("ann", "10:00", "no_answer").status() == 204
-    expect moves_in(report_al_sick(calls.boss, "10:00", "10:30")) == []
+    expect moves_in(report_sick(calls.boss, "al", monday.between("10:00", "10:30"))) == []
     wait(2h)
     expect tries_of(calls.ann) == ["past 11:30 10:00 0 1"]
-    expect moves_in(report_al_sick(calls.boss, "11:30", "12:00")) == ["payment 11:30 13:30 120"]
+    expect moves_in(report_sick(calls.boss, "al", monday.between("11:30", "12:00")))
+      == ["payment 11:30 13:30 120"]
     expect tries_of(calls.ann) == ["booked 13:30 11:30 1 1"]
   })
 }
@@ -961,7 +983,8 @@ test "a call that wasn't made is a counted move, and a retry isn't" with scenari
     expect calls.record("cat", "10:30", "no_answer").status() == 204
     expect [ann, bob, cat].flat_map(tries_of)
       == ["booked 12:30 10:00 1 0", "past 10:00 null 0 0", "booked 13:00 10:30 0 1"]
-    expect rows(boss.get("/callbacks?{monday("09:00", "11:00")}"), "callbacks", "name") == ["bob"]
+    expect rows(boss.get("/callbacks?{monday.between("09:00", "11:00")}"), "callbacks", "name")
+      == ["bob"]
   })
 }
 
@@ -986,8 +1009,8 @@ test "a retry waits behind someone who has been moved" with scenarios {
     expect [ann, cat].flat_map(tries_of) == ["waiting null 10:00 0 1", "waiting null 10:30 1 0"]
     expect rows(boss.get("/waiting"), "waiting", "name from") == ["ann 10:00", "cat 10:30"]
 
-    expect upload_count(boss, "2027-02-23T09:00", 0).status() == 200
-    report = upload_shifts(boss, [("al", "09:00", "09:30")])
+    expect upload_counts(boss, last_tuesday, [("09:00", 0)]).status() == 200
+    report = upload_shifts(boss, tuesday, [("al", "09:00", "09:30")])
     expect rows(report, "moves", "name to") == ["cat 2027-03-02T09:00"]
     expect report.int_at("waiting") == 1 and tries_of(ann) == ["waiting null 10:00 0 1"]
   })
@@ -1003,7 +1026,7 @@ test "a retry is moved before someone who has been, and keeps its count" with sc
     expect calls.record("ann", "10:00", "no_answer").status() == 204
     expect calls.record("cat", "10:30", "not_made").status() == 204
     expect [ann, cat].flat_map(tries_of) == ["booked 12:30 10:00 0 1", "booked 12:30 10:30 1 0"]
-    expect boss.put("/absences/bea?{monday("12:30", "13:00")}", "").status() == 200
+    expect report_sick(boss, "bea", monday.between("12:30", "13:00")).status() == 200
     expect [ann, cat].flat_map(tries_of) == ["booked 13:00 12:30 1 1", "booked 12:30 10:30 1 0"]
   })
 }
@@ -1018,10 +1041,10 @@ test "a new time zone that brings a half hour back doesn't repeat a call in it" 
 
     // It's 06:10 in Honolulu.
     expect moves_in(set_policy(boss, "Pacific/Honolulu", 80)) == ["payment 10:00 10:30 30"]
-    expect refusal(pick(ann, "10:00")) == "409 too_late"
+    expect refusal(reschedule(ann, "payment", monday.at("10:00"))) == "409 too_late"
     expect tries_of(cat) == ["done 10:30 null 0 0"]
-    expect refusal(book_at(cat, "payment", "2027-03-01T10:30")) == "409 too_late"
-    expect book_at(cat, "payment", "2027-03-01T10:00").status() == 201
+    expect refusal(book(cat, "payment", monday.at("10:30"))) == "409 too_late"
+    expect book(cat, "payment", monday.at("10:00")).status() == 201
   })
 }
 
@@ -1049,8 +1072,8 @@ test "an outcome that races with a sick call and a booking gives one new time" w
     wait(2h)
     statuses = simulate(only: [], () => tasks.map_index(3, i => match i {
       0 => calls.record("ann", "10:00", "no_answer").status()
-      1 => report_al_sick(calls.boss, "10:00", "10:30").status()
-      else => book_at(calls.ann, "payment", "2027-03-01T15:00").status()
+      1 => report_sick(calls.boss, "al", monday.between("10:00", "10:30")).status()
+      else => book(calls.ann, "payment", monday.at("15:00")).status()
     }))
 
     expect [
@@ -1110,13 +1133,13 @@ test "an agent's callbacks and the outcomes come in pages" with scenarios {
     claimants = List.filled_by(6, nth => sign_up("claimant{nth}"))
     starts = List.filled_by(1_002, nth => "{sample.at("00:00").plus(nth)}")
     for nth, start in starts {
-      expect book_at(claimants[nth % 6], subjects[nth / 6], start).status() == 201
+      expect book(claimants[nth % 6], subjects[nth / 6], start).status() == 201
     }
 
     alan = link_alan(boss)
     expect_two_pages(alan, "/my-callbacks", "callbacks", starts)
 
-    listed = alan.get("/my-callbacks?{tuesday("00:00", "03:00")}")
+    listed = alan.get("/my-callbacks?{tuesday.between("00:00", "03:00")}")
     ids = rows(listed, "callbacks", "claimant")
     wait(15h)
     for nth, start in starts {
@@ -1149,7 +1172,7 @@ test "an appointment keeps its time under a new subject, and the old one is free
     expect all_callbacks(boss)
       == ["10:00 al ann payment", "10:00 bea bob address", "10:30 bea cat address"]
     expect own_callbacks(alan) == ["10:00 ann"]
-    expect book_at(cat, "payment", "2027-03-01T15:00").status() == 201
+    expect book(cat, "payment", monday.at("15:00")).status() == 201
   })
 }
 
@@ -1213,7 +1236,7 @@ test "an unanswered call still counts under a new subject, and its outcome keeps
     expect subjects_of(ann) == ["address booked 11:30 10:00 0 1"]
 
     wait(85m)
-    second = post_outcome(boss, calls.ids["ann"], "address", "2027-03-01T11:30", "no_answer")
+    second = post_outcome(boss, calls.ids["ann"], "address", monday.at("11:30"), "no_answer")
     expect second.status() == 204
     expect subjects_of(ann) == ["address missed 11:30 10:00 0 2"]
     expect calls.outcomes() == ["10:00 al ann payment no_answer", "11:30 bea ann address no_answer"]
@@ -1224,7 +1247,7 @@ test "an unanswered call still counts under a new subject, and its outcome keeps
 test "a waiting appointment takes an opening for its new subject" with scenarios {
   with_server(() => {
     Calls { boss, ann, cat, .. } = open_with_tax()
-    expect report_al_sick(boss, "09:30", "17:00").int_at("waiting") == 2
+    expect report_sick(boss, "al", monday.between("09:30", "17:00")).int_at("waiting") == 2
     changed = change_subject(ann, "payment", "address")
     expect ann.get("/appointments").json_at("appointments") == "[{changed.body}]"
     expect [ann, cat].flat_map(subjects_of)
@@ -1235,8 +1258,8 @@ test "a waiting appointment takes an opening for its new subject" with scenarios
 test "someone who waits gets the agent whom a change of subject frees" with scenarios {
   with_server(() => {
     Calls { boss, alan, ann, cat, .. } = open_with_tax()
-    expect report_al_sick(boss, "11:00", "17:00").int_at("waiting") == 0
-    expect report_al_sick(boss, "10:00", "10:30").int_at("waiting") == 1
+    expect report_sick(boss, "al", monday.between("11:00", "17:00")).int_at("waiting") == 0
+    expect report_sick(boss, "al", monday.between("10:00", "10:30")).int_at("waiting") == 1
     expect change_subject(cat, "payment", "address").status() == 200
     expect [ann, cat].flat_map(subjects_of)
       == ["payment booked 10:30 10:00 1 0", "address booked 10:30 null 0 0"]
@@ -1249,7 +1272,7 @@ test "a change of subject keeps the place in the order of booking" with scenario
     Calls { boss, ann, bob, .. } = open_with_tax()
     learn_both(boss, "al")
     expect change_subject(ann, "payment", "address").status() == 200
-    expect report_al_sick(boss, "10:00", "10:30").status() == 200
+    expect report_sick(boss, "al", monday.between("10:00", "10:30")).status() == 200
     expect [ann, bob].flat_map(subjects_of)
       == ["address booked 10:00 null 0 0", "address booked 10:30 10:00 1 0"]
   })
@@ -1262,7 +1285,7 @@ test "an appointment has the urgency of its new subject" with scenarios {
 
     expect change_subject(ann, "payment", "address").status() == 200
     expect change_subject(bob, "address", "payment").status() == 200
-    expect report_al_sick(boss, "10:00", "10:30").status() == 200
+    expect report_sick(boss, "al", monday.between("10:00", "10:30")).status() == 200
     expect [ann, bob].flat_map(subjects_of)
       == ["address booked 10:30 10:00 1 0", "payment booked 10:00 null 0 0"]
   })
@@ -1271,12 +1294,12 @@ test "an appointment has the urgency of its new subject" with scenarios {
 test "a change never replaces an appointment that's booked or waiting" with scenarios {
   with_server(() => {
     Calls { boss, ann, .. } = open_with_tax()
-    expect book_at(ann, "address", "2027-03-01T15:00").status() == 201
+    expect book(ann, "address", monday.at("15:00")).status() == 201
     for (from, to) in [("payment", "address"), ("address", "payment")] {
       expect refusal(change_subject(ann, from, to)) == "409 already_booked"
     }
 
-    expect report_al_sick(boss, "09:30", "17:00").status() == 200
+    expect report_sick(boss, "al", monday.between("09:30", "17:00")).status() == 200
     for (from, to) in [("payment", "address"), ("address", "payment")] {
       expect refusal(change_subject(ann, from, to)) == "409 already_booked"
     }
@@ -1290,8 +1313,8 @@ test "it replaces one that's past, done or missed, and keeps its own counts" wit
   with_server(() => {
     calls = open_with_tax()
     Calls { boss, ann, .. } = calls
-    expect book_at(ann, "address", "2027-03-01T15:00").status() == 201
-    expect boss.put("/absences/bea?{monday("15:00", "15:30")}", "").int_at("moves.size") == 1
+    expect book(ann, "address", monday.at("15:00")).status() == 201
+    expect report_sick(boss, "bea", monday.between("15:00", "15:30")).int_at("moves.size") == 1
     wait(1h)
     for nth, start in ["10:00", "11:30"] {
       if outcomes.get(nth) is some(outcome) {
@@ -1311,10 +1334,11 @@ test "it replaces one that's past, done or missed, and keeps its own counts" wit
 test "a subject can be changed where the line is short, or has no forecast" with scenarios {
   with_server(() => {
     Calls { boss, cat, .. } = open_with_tax()
-    expect half_hours_in(upload_last_monday(boss, [("10:30", 4)])) == ["10:30 2 1"]
+    expect half_hours_in(upload_counts(boss, last_monday, [("10:30", 4)])) == ["10:30 2 1"]
     expect change_subject(cat, "payment", "address").status() == 200
-    expect boss.get("/plan?{monday("10:30", "11:00")}").int_at("half_hours.0.shortfall") == 1
-    expect boss.delete("/call-counts?from=2027-02-22&to=2027-02-23").status() == 200
+    expect boss.get("/plan?{monday.between("10:30", "11:00")}").int_at("half_hours.0.shortfall")
+      == 1
+    expect boss.delete("/call-counts?{last_monday.whole()}").status() == 200
     expect change_subject(cat, "address", "payment").status() == 200
     expect subjects_of(cat) == ["payment booked 10:30 null 0 0"]
   })
@@ -1324,7 +1348,7 @@ test "a waiting one can be changed after the time that it lost, and with no open
     with scenarios {
   with_server(() => {
     Calls { boss, ann, .. } = open_with_tax()
-    expect report_al_sick(boss, "09:30", "17:00").status() == 200
+    expect report_sick(boss, "al", monday.between("09:30", "17:00")).status() == 200
     wait(2h)
     expect change_subject(ann, "payment", "tax").text_at("status") == "waiting"
     expect rows(boss.get("/waiting"), "waiting", "name subject") == ["ann tax", "cat payment"]
@@ -1341,7 +1365,7 @@ test "a new subject doesn't repeat a call in a half hour that a time zone brough
     wait(7h)
     expect calls.record("cat", "10:30", "reached").status() == 204
     expect set_policy(boss, "Pacific/Honolulu", 80).status() == 200  // It's 06:10 there.
-    expect book_at(cat, "address", "2027-03-01T10:30").status() == 201
+    expect book(cat, "address", monday.at("10:30")).status() == 201
     expect refusal(change_subject(cat, "address", "payment")) == "409 too_late"
   })
 }
@@ -1349,28 +1373,30 @@ test "a new subject doesn't repeat a call in a half hour that a time zone brough
 test "each change of subject is one of a claimant's tries, even if it's refused" with scenarios {
   with_server(() => {
     (_, eve) = (open_office(), sign_up("eve"))
-    expect book(eve, "forms", "10:00").status() == 201
+    expect book(eve, "forms", tuesday.at("10:00")).status() == 201
     for nth in 0..199 {
       (subject, status) = [("forms", 200), ("pensions", 404)][nth % 2]
       expect change_subject(eve, "forms", subject).status() == status
     }
 
     expect change_subject(eve, "forms", "payment").status() == 429
-    expect reschedule(eve, "forms", "10:30").status() == 429
+    expect reschedule(eve, "forms", tuesday.at("10:30")).status() == 429
   })
 }
 
 test "of two changes that race for one agent, one is refused" with scenarios {
   with_server(() => {
     (boss, ann, bo) = (open_office(), sign_up("ann"), sign_up("bo"))
-    for claimant in [ann, bo] { expect book(claimant, "forms", "10:00").status() == 201 }
+    for claimant in [ann, bo] {
+      expect book(claimant, "forms", tuesday.at("10:00")).status() == 201
+    }
 
     replies = simulate(only: [], () => {
       tasks.map_index(2, i => change_subject([ann, bo][i], "forms", "payment"))
     })
 
     expect replies.filter(reply => reply.status() != 200).map(refusal) == ["409 not_open"]
-    callbacks = boss.get("/callbacks?{tuesday("10:00", "10:30")}")
+    callbacks = boss.get("/callbacks?{tuesday.between("10:00", "10:30")}")
     expect rows(callbacks, "callbacks", "agent subject").sorted() == ["al payment", "bea forms"]
   })
 }
@@ -1380,7 +1406,7 @@ test "a change that races with a booking of its new subject loses neither" with 
     cat = open_with_tax().cat
     statuses = simulate(only: [], () => tasks.map_index(2, i => {
       if i == 0 { return change_subject(cat, "payment", "address").status() }
-      book_at(cat, "address", "2027-03-01T15:00").status()
+      book(cat, "address", monday.at("15:00")).status()
     }))
 
     if statuses == [200, 409] {
@@ -1396,8 +1422,8 @@ test "whatever fails, a change of subject is saved whole, and a retry with its k
     with scenarios {
   with_server(() => {
     Calls { boss, ann, cat, .. } = open_with_tax()
-    expect report_al_sick(boss, "11:00", "17:00").status() == 200
-    expect report_al_sick(boss, "10:00", "10:30").status() == 200
+    expect report_sick(boss, "al", monday.between("11:00", "17:00")).status() == 200
+    expect report_sick(boss, "al", monday.between("10:00", "10:30")).status() == 200
     unchanged = [ann, cat].flat_map(subjects_of)
     changed: List<Text> = ["payment booked 10:30 10:00 1 0", "address booked 10:30 null 0 0"]
     keyed = cat.with_header("idempotency-key", "wrong-subject")
@@ -1427,7 +1453,7 @@ test "a new admin shuts out one whose password has leaked" with scenarios {
     expect chief.delete("/supervisors/boss").status() == 204
     for _ in 0..2 {
       for thief in [boss, log_in("boss")] {
-        expect thief.get("/callbacks?{all_monday}").status() == 403
+        expect thief.get("/callbacks?{monday.whole()}").status() == 403
         expect appointments_of(thief) == []
       }
 
@@ -1528,7 +1554,7 @@ fn Accounts.play(edit self, step: AccountStep) {
   listed = staff.map(person => "{person.name} {person.standing is :admin}").sorted()
   for Person { client, standing, .. } in @open {
     if standing is :admin { expect supervisors(client) == listed }
-    expect client.get("/callbacks?{all_monday}").status()
+    expect client.get("/callbacks?{monday.whole()}").status()
       == if standing is :claimant { 403 } else { 200 }
   }
 }
@@ -1576,7 +1602,7 @@ test "a booking that races with the closing of its account leaves no time taken"
   with_server(() => {
     Calls { boss, cat, ids, .. } = open_calls()
     statuses = simulate(only: [], () => tasks.map_index(3, i => {
-      if i == 0 { return book_at(cat, "address", "2027-03-01T15:00").status() }
+      if i == 0 { return book(cat, "address", monday.at("15:00")).status() }
       boss.delete("/accounts/{ids["cat"]}").status()
     }))
 
@@ -1636,20 +1662,20 @@ fn play_day(boss: TestClient, accounts: [TestClient], step: DayStep) {
   match step {
     :book(account, is_payment, start) => {
       subject = if is_payment { "payment" } else { "address" }
-      _ = book_at(accounts[account], subject, monday_at(start))
+      _ = book(accounts[account], subject, monday_at(start))
     }
-    :pick(account, start) => _ = pick(accounts[account], monday_at(start).last_bytes(5))
+    :pick(account, start) => _ = reschedule(accounts[account], "payment", monday_at(start))
     :cancel(account) => _ = accounts[account].delete("/appointments/payment")
     :report_al_sick(from, is_all_day) => {
       to = monday_at(if is_all_day { 15 } else { from + 1 })
-      expect boss.put("/absences/al?from={monday_at(from)}&to={to}", "").status() == 200
+      expect report_sick(boss, "al", "from={monday_at(from)}&to={to}").status() == 200
     }
     :record(outcome) => {
       first =
-        rows(boss.get("/callbacks?{all_monday}"), "callbacks", "claimant subject start").first()
+        rows(boss.get("/callbacks?{monday.whole()}"), "callbacks", "claimant subject start").first()
       [claimant, subject, start] = (first else return).words().list() else panic("it has three")
       sent = ["reached", "no_answer", "not_made"][outcome]
-      _ = post_outcome(boss, claimant, subject, "2027-03-01T{start}", sent)
+      _ = post_outcome(boss, claimant, subject, monday.at(start), sent)
     }
     :link_to_bea(account) => expect link(boss, "bea", "eve{account}").status() == 204
     :appoint(account) => expect boss.put("/supervisors/eve{account}", "").status() == 204
@@ -1683,7 +1709,7 @@ test "whatever a stranger holds, closing their accounts leaves the office nothin
 
     expect becomes_true(1m, () => {
       ["callbacks", "waiting", "outcomes"].all(list => {
-        boss.get("/{list}?{all_monday}").int_at("{list}.size") == 0
+        boss.get("/{list}?{monday.whole()}").int_at("{list}.size") == 0
       })
     })
 
@@ -1700,14 +1726,14 @@ fn refusal_and_field(reply: Reply) -> Text { "{refusal(reply)} {reply.text_at("f
 
 // The plan, and everyone's appointments.
 fn Calls.snapshot(self) -> List<Text> {
-  [@boss.get("/plan?{all_monday}").body] + [@ann, @bob, @cat].flat_map(appointments_of)
+  [@boss.get("/plan?{monday.whole()}").body] + [@ann, @bob, @cat].flat_map(appointments_of)
 }
 
 test "one agent's shifts don't replace everyone's, and a preview isn't carried out" with scenarios {
   with_server(() => {
     calls = open_calls()
     (boss, before) = (calls.boss, calls.snapshot())
-    expect refusal_and_field(boss.put("/shifts?{all_monday}&agent=bea", beas_shift))
+    expect refusal_and_field(boss.put("/shifts?{monday.whole()}&agent=bea", beas_shift))
       == "400 unknown_name agent"
     for (method, path) in [
       ("PUT", "/absences/al"),
@@ -1715,29 +1741,29 @@ test "one agent's shifts don't replace everyone's, and a preview isn't carried o
       ("DELETE", "/call-counts"),
       ("POST", "/rebalance"),
     ] {
-      expect refusal_and_field(boss.call(method, "{path}?{all_monday}&preview=true", ""))
+      expect refusal_and_field(boss.call(method, "{path}?{monday.whole()}&preview=true", ""))
         == "400 unknown_name preview"
     }
 
     expect calls.snapshot() == before
-    expect boss.get("/callbacks?{all_monday}&preview=true").status() == 200
+    expect boss.get("/callbacks?{monday.whole()}&preview=true").status() == 200
   })
 }
 
 // Each is a method, a path, a period and a body. With just that period, each changes the snapshot.
 const writes_with_a_period: List<(Text, Text, Text, Text)> = [
-  ("PUT", "/shifts", all_monday, beas_shift),
-  ("PUT", "/absences/al", all_monday, ""),
-  ("DELETE", "/absences/al", all_monday, ""),
-  ("DELETE", "/call-counts", "from=2027-02-22&to=2027-02-23", ""),
-  ("POST", "/rebalance", all_monday, ""),
+  ("PUT", "/shifts", monday.whole(), beas_shift),
+  ("PUT", "/absences/al", monday.whole(), ""),
+  ("DELETE", "/absences/al", monday.whole(), ""),
+  ("DELETE", "/call-counts", last_monday.whole(), ""),
+  ("POST", "/rebalance", monday.whole(), ""),
 ]
 
 // This is `open_calls`, with a sick call to withdraw and a shortfall to relieve.
 fn open_for_writes() -> Calls {
   calls = open_calls()
-  expect report_al_sick(calls.boss, "16:00", "17:00").status() == 200
-  expect half_hours_in(upload_last_monday(calls.boss, [("10:00", 1)])) == ["10:00 1 1"]
+  expect report_sick(calls.boss, "al", monday.between("16:00", "17:00")).status() == 200
+  expect half_hours_in(upload_counts(calls.boss, last_monday, [("10:00", 1)])) == ["10:00 1 1"]
   calls
 }
 
@@ -1805,7 +1831,7 @@ fn open_with_bea_spare(later: Duration) -> Calls {
 test "at 10:14 a spare colleague takes over a 10:00 callback" with scenarios {
   with_server(() => {
     boss = open_with_bea_spare(64m).boss
-    expect moves_in(report_al_sick(boss, "10:00", "10:30")) == []
+    expect moves_in(report_sick(boss, "al", monday.between("10:00", "10:30"))) == []
     expect all_callbacks(boss) == ["10:00 bea ann payment", "10:30 al cat payment"]
   })
 }
@@ -1814,9 +1840,10 @@ test "from 10:15 it's moved instead, once" with scenarios {
   later = each(65m, 79m + 35s)
   with_server(() => {
     Calls { boss, ann, cat, .. } = open_with_bea_spare(later)
-    expect moves_in(report_al_sick(boss, "10:00", "10:30")) == ["payment 10:00 11:30 90"]
+    expect moves_in(report_sick(boss, "al", monday.between("10:00", "10:30")))
+      == ["payment 10:00 11:30 90"]
     wait(90m - later)
-    expect moves_in(report_al_sick(boss, "10:00", "10:30")) == []
+    expect moves_in(report_sick(boss, "al", monday.between("10:00", "10:30"))) == []
     expect [ann, cat].flat_map(appointments_of) == ["booked 11:30 10:00 1", "booked 10:30 null 0"]
   })
 }
@@ -1834,7 +1861,7 @@ test "so is one whose agent loses the skill then, but a later callback is handed
 // ## Moves in the call lists
 
 fn moves_listed(client: TestClient, path: Str) -> List<Text> {
-  rows(client.get("{path}?{all_monday}"), "callbacks", "start name moved_from").sorted()
+  rows(client.get("{path}?{monday.whole()}"), "callbacks", "start name moved_from").sorted()
 }
 
 test "the call lists show who got a time from a cancellation, until they pick their own"
@@ -1844,11 +1871,11 @@ test "the call lists show who got a time from a cancellation, until they pick th
     leave_ann_waiting(boss)
     expect cat.delete("/appointments/payment").status() == 204
     expect moves_listed(boss, "/callbacks") == ["10:00 bob null", "10:30 ann 10:00"]
-    expect alan.get("/my-callbacks?{all_monday}").json_at("callbacks")
-      == "[{boss.get("/callbacks?{all_monday}").json_at("callbacks.1")}]"
+    expect alan.get("/my-callbacks?{monday.whole()}").json_at("callbacks")
+      == "[{boss.get("/callbacks?{monday.whole()}").json_at("callbacks.1")}]"
 
-    expect boss.delete("/absences/al?{all_monday}").status() == 200
-    expect pick(ann, "15:00").status() == 200
+    expect boss.delete("/absences/al?{monday.whole()}").status() == 200
+    expect reschedule(ann, "payment", monday.at("15:00")).status() == 200
     expect moves_listed(boss, "/callbacks") == ["10:00 bob null", "15:00 ann null"]
   })
 }
@@ -1883,10 +1910,10 @@ test "through any day, the call lists have each time and move just as its claima
         }
       }
 
-      listed = boss.get("/callbacks?{all_monday}")
+      listed = boss.get("/callbacks?{monday.whole()}")
       expect rows(listed, "callbacks", "name subject start moved_from").sorted() == seen
-      expect alan.get("/my-callbacks?{all_monday}").body
-        == boss.get("/callbacks?{all_monday}&agent=al").body
+      expect alan.get("/my-callbacks?{monday.whole()}").body
+        == boss.get("/callbacks?{monday.whole()}&agent=al").body
     }
   })
 }
@@ -1896,7 +1923,7 @@ test "through any day, the call lists have each time and move just as its claima
 // Bo has a callback of his own, so that he can try every route.
 fn with_outsider() -> TestClient {
   bo = sign_up("bo")
-  expect book(bo, "forms", "10:30").status() == 201
+  expect book(bo, "forms", tuesday.at("10:30")).status() == 201
   bo
 }
 
@@ -1913,13 +1940,13 @@ test "Bo can see that a time is taken, but not who has it or their number" with 
     _ = worlds.secretly_either(
       owner: ann,
       outsiders: [bo],
-      () => book(ann, "payment", "10:00"),
+      () => book(ann, "payment", tuesday.at("10:00")),
       () => col.post("/appointments", cols_form),
     )
 
-    expect book(bo, "payment", "10:00").text_at("error") == "not_open"
-    expect reschedule(bo, "payment", "10:00").text_at("error") == "no_appointment"
-    expect reschedule(bo, "forms", "10:00").status() == 200
+    expect book(bo, "payment", tuesday.at("10:00")).text_at("error") == "not_open"
+    expect reschedule(bo, "payment", tuesday.at("10:00")).text_at("error") == "no_appointment"
+    expect reschedule(bo, "forms", tuesday.at("10:00")).status() == 200
     expect change_subject(bo, "forms", "payment").text_at("error") == "not_open"
     worlds.also_get(all_openings)
   })
@@ -1929,9 +1956,13 @@ test "Bo can't tell that Ann has been moved and is waiting" with scenarios {
   set_time_limit(5m)
   two_worlds.run(with_server, worlds => {
     (boss, ann, bo) = (open_office(), sign_up("ann"), with_outsider())
-    _ = worlds.secretly(owner: ann, outsiders: [bo], () => book(ann, "payment", "10:00"))
-    expect boss.put("/absences/al?{tuesday("10:00", "11:00")}", "").status() == 200
-    expect book(bo, "payment", "10:00").text_at("error") == "not_open"
+    _ = worlds.secretly(
+      owner: ann,
+      outsiders: [bo],
+      () => book(ann, "payment", tuesday.at("10:00")),
+    )
+    expect report_sick(boss, "al", tuesday.between("10:00", "11:00")).status() == 200
+    expect book(bo, "payment", tuesday.at("10:00")).text_at("error") == "not_open"
     worlds.also_get(all_openings)
   })
 }
@@ -1945,14 +1976,15 @@ fn with_calls_running(scene: fn()) {
   with_server(() => {
     boss = open_office()
     expect boss.put("/subjects/address", `{"title":"Address","urgency":1}`).status() == 204
-    expect staff_monday(boss, ["al", "bea"]).status() == 200
-    expect upload_last_monday(boss, [("09:30", 0), ("10:00", 0), ("16:00", 0)]).status() == 200
+    expect upload_shifts(boss, monday, working(["al", "bea"], "09:00", "17:00")).status() == 200
+    expect upload_counts(boss, last_monday, [("09:30", 0), ("10:00", 0), ("16:00", 0)]).status()
+      == 200
     for (name, start) in [("dot", "09:30"), ("flo", "09:30"), ("gus", "10:00"), ("hal", "10:00")] {
-      expect book_at(sign_up(name), "forms", "2027-03-01T{start}").status() == 201
+      expect book(sign_up(name), "forms", monday.at(start)).status() == 201
     }
 
     wait(1h)
-    listed = boss.get("/callbacks?{all_monday}")
+    listed = boss.get("/callbacks?{monday.whole()}")
     for row, outcome in ["reached", "no_answer", "not_made"] {
       post_for_row(boss, listed, "callbacks.{row}", outcome)
     }
@@ -1976,21 +2008,21 @@ fn set_up_customer(name: Str) -> Customer {
 
   // The first books later, so that the second's set-up doesn't move their appointment.
   (start, end) = if name == access_test.names[0] { ("10:30", "11:00") } else { ("10:00", "10:30") }
-  expect book(claimant, "forms", start).status() == 201
+  expect book(claimant, "forms", tuesday.at(start)).status() == 201
   for (from, to) in [("forms", "address"), ("address", "forms")] {
     expect change_subject(claimant, from, to).status() == 200
   }
 
   // The searches copy these, which pass through a sick call and a shortfall.
-  expect boss.put("/absences/al?{tuesday(start, end)}", "").status() == 200
-  expect boss.delete("/absences/al?{tuesday(start, end)}").status() == 200
-  expect upload_count(boss, "2027-02-23T{start}", 10).status() == 200
-  expect boss.post("/rebalance?{tuesday(start, end)}", "").status() == 200
-  expect upload_count(boss, "2027-02-23T{start}", 1).status() == 200
+  expect report_sick(boss, "al", tuesday.between(start, end)).status() == 200
+  expect boss.delete("/absences/al?{tuesday.between(start, end)}").status() == 200
+  expect upload_counts(boss, last_tuesday, [(start, 10)]).status() == 200
+  expect boss.post("/rebalance?{tuesday.between(start, end)}", "").status() == 200
+  expect upload_counts(boss, last_tuesday, [(start, 1)]).status() == 200
 
   // The admin is Al too, so that the agents' routes have a caller.
   expect link(boss, "al", "boss").status() == 204
-  rung = boss.get("/outcomes?{all_monday}")
+  rung = boss.get("/outcomes?{monday.whole()}")
   for row in 0..3 {
     post_for_row(boss, rung, "outcomes.{row}", rung.text_at("outcomes.{row}.outcome"))
   }

@@ -1,10 +1,10 @@
 // The offices that the scenes start from.
-import server/scenarios { Reply, TestClient, wait }
-import ./days { all_monday }
+import server/scenarios { Reply, TestClient, start, wait }
+import ./days { last_monday, last_tuesday, monday, tuesday }
 import ./replies { rows }
 import ./requests {
-  book_at, link, log_in, post_outcome, report_al_sick, sign_up, staff_monday, upload_count,
-  upload_last_monday, upload_shifts,
+  Shift, book, link, log_in, post_outcome, report_sick, sign_up, upload_counts, upload_shifts,
+  working,
 }
 
 // ## Tuesday
@@ -18,18 +18,15 @@ pub fn open_office(agents: Str = three_agents) -> TestClient {
   boss = log_in("boss")
   expect boss.put("/subjects/payment", `{"title":"Payment","urgency":5}`).status() == 204
   expect boss.put("/subjects/forms", `{"title":"Forms","urgency":1}`).status() == 204
-  for start in ["10:00", "10:30", "11:00"] {
-    expect upload_count(boss, "2027-02-23T{start}", 1).status() == 200
-  }
-
+  counts = [("10:00", 1), ("10:30", 1), ("11:00", 1)]
+  expect upload_counts(boss, last_tuesday, counts).status() == 200
   expect boss.post("/agents", agents).status() == 200
-  expect upload_shifts(boss, all_until("11:00")).status() == 200
+  expect upload_shifts(boss, tuesday, all_until("11:00")).status() == 200
   boss
 }
 
-pub fn all_until(end: Str) -> List<(Str, Str, Str)> {
-  [("al", "10:00", end), ("bea", "10:00", end), ("cy", "10:00", end)]
-}
+// Returns a shift from 10:00 for each of those three.
+pub fn all_until(end: Str) -> List<Shift> { working(["al", "bea", "cy"], "10:00", end) }
 
 // ## Monday
 
@@ -43,16 +40,16 @@ pub fn open_monday() -> Monday {
   expect boss.put("/subjects/address", `{"title":"Address","urgency":1}`).status() == 204
   agents = `{"agents":[{"agent":"al","skills":["payment"]},{"agent":"bea","skills":["address"]}]}`
   expect boss.post("/agents", agents).status() == 200
-  expect staff_monday(boss, ["al", "bea"]).status() == 200
-  quiet = List.filled_by(16, nth => ("{(9 + nth / 2).zero_pad(2)}:{nth % 2 * 3}0", 0))
-  expect upload_last_monday(boss, quiet).status() == 200
+  expect upload_shifts(boss, monday, working(["al", "bea"], "09:00", "17:00")).status() == 200
+  starts = List.filled_by(16, nth => "{(9 + nth / 2).zero_pad(2)}:{nth % 2 * 3}0")
+  expect upload_counts(boss, last_monday, starts.map(start => (start[..], 0))).status() == 200
 
   wait(5m)
-  expect book_at(ann, "payment", "2027-03-01T10:00").status() == 201
+  expect book(ann, "payment", monday.at("10:00")).status() == 201
   wait(1s)
-  expect book_at(bob, "address", "2027-03-01T10:00").status() == 201
+  expect book(bob, "address", monday.at("10:00")).status() == 201
   wait(1s)
-  expect book_at(cat, "payment", "2027-03-01T10:30").status() == 201
+  expect book(cat, "payment", monday.at("10:30")).status() == 201
   wait(5m)
   Monday { boss, ann, bob, cat }
 }
@@ -76,7 +73,7 @@ pub data Calls {
 // It's 09:10 when this returns.
 pub fn open_calls() -> Calls {
   Monday { boss, ann, bob, cat } = open_monday()
-  listed = boss.get("/callbacks?{all_monday}")
+  listed = boss.get("/callbacks?{monday.whole()}")
   ids = Map.of([0, 1, 2], row => {
     (listed.text_at("callbacks.{row}.name"), listed.text_at("callbacks.{row}.claimant"))
   })
@@ -87,7 +84,7 @@ pub fn open_calls() -> Calls {
 // Records an outcome on Monday, for the subject that this claimant booked.
 pub fn Calls.record_as(self, by: TestClient, name: Str, start: Str, outcome: Str) -> Reply {
   subject = if name == "bob" { "address" } else { "payment" }
-  post_outcome(by, @ids[name], subject, "2027-03-01T{start}", outcome)
+  post_outcome(by, @ids[name], subject, monday.at(start), outcome)
 }
 
 pub fn Calls.record(self, name: Str, start: Str, outcome: Str) -> Reply {
@@ -95,11 +92,11 @@ pub fn Calls.record(self, name: Str, start: Str, outcome: Str) -> Reply {
 }
 
 pub fn Calls.outcomes(self) -> List<Text> {
-  rows(@boss.get("/outcomes?{all_monday}"), "outcomes", "start agent name subject outcome")
+  rows(@boss.get("/outcomes?{monday.whole()}"), "outcomes", "start agent name subject outcome")
 }
 
 // Only Cat's 10:30 could go to Ann.
 pub fn leave_ann_waiting(boss: TestClient) {
-  expect report_al_sick(boss, "11:00", "17:00").int_at("waiting") == 0
-  expect report_al_sick(boss, "10:00", "10:30").int_at("waiting") == 1
+  expect report_sick(boss, "al", monday.between("11:00", "17:00")).int_at("waiting") == 0
+  expect report_sick(boss, "al", monday.between("10:00", "10:30")).int_at("waiting") == 1
 }

@@ -1,6 +1,6 @@
 // Reads replies and lists as short texts, for a scene to compare.
 import server/scenarios { Reply, TestClient }
-import ./days { all_monday }
+import ./days { monday }
 
 // Returns a refusal's status and code.
 pub fn refusal(reply: Reply) -> Text { "{reply.status()} {reply.text_at("error")}" }
@@ -41,11 +41,11 @@ pub fn first_start(claimant: TestClient) -> Text {
 }
 
 pub fn all_callbacks(boss: TestClient) -> List<Text> {
-  rows(boss.get("/callbacks?{all_monday}"), "callbacks", "start agent name subject").sorted()
+  rows(boss.get("/callbacks?{monday.whole()}"), "callbacks", "start agent name subject").sorted()
 }
 
 pub fn own_callbacks(agent: TestClient) -> List<Text> {
-  rows(agent.get("/my-callbacks?{all_monday}"), "callbacks", "start name")
+  rows(agent.get("/my-callbacks?{monday.whole()}"), "callbacks", "start name")
 }
 
 pub fn links(boss: TestClient) -> List<Text> {

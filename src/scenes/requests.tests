@@ -1,7 +1,7 @@
 // The requests that several scenes send.
 import json
 import server/scenarios { Reply, TestClient, anonymous, as_user, start }
-import ./days { monday }
+import ./days { Day }
 
 // ## Accounts
 
@@ -38,40 +38,31 @@ pub fn set_policy(boss: TestClient, time_zone: Str, percent: Int) -> Reply {
   boss.put("/policy", policy.put("within_seconds", 20).finish())
 }
 
-// Each call takes three minutes, so 100 of them need 14 agents, and 1 needs one.
-pub fn upload_count(boss: TestClient, start: Str, calls: Int) -> Reply {
-  count = json.object().put("start", start).put("calls", calls).put("handle_seconds", 180).finish()
-  boss.post("/call-counts", "\{\"counts\":[{count}]}")
-}
-
-// Each count is a time of day on the Monday before, and a number of three-minute calls.
-pub fn upload_last_monday(boss: TestClient, counts: [(Text, Int)]) -> Reply {
+// Each count is a time of day, and a number of three-minute calls. One of those needs one agent,
+// 4 need two, and 100 need 14.
+pub fn upload_counts(boss: TestClient, date: Day, counts: [(Str, Int)]) -> Reply {
   rows = counts.map(((start, calls)) => {
-    count = json.object().put("start", "2027-02-22T{start}").put("calls", calls)
+    count = json.object().put("start", date.at(start)).put("calls", calls)
     count.put("handle_seconds", 180).finish()
   })
 
   boss.post("/call-counts", "\{\"counts\":[{rows.join(",")}]}")
 }
 
-// Replaces Tuesday's shifts. Each is an agent, a start and an end.
-pub fn upload_shifts(boss: TestClient, shifts: [(Str, Str, Str)]) -> Reply {
-  rows = shifts.map(((agent, from, to)) => {
-    shift = json.object().put("agent", agent).put("from", "2027-03-02T{from}")
-    shift.put("to", "2027-03-02T{to}").finish()
-  })
+// An agent, and the times of day at which they start and end.
+pub type Shift = (Str, Str, Str)
 
-  boss.put("/shifts?from=2027-03-02&to=2027-03-03", "\{\"shifts\":[{rows.join(",")}]}")
+pub fn working(agents: [Str], from: Str, to: Str) -> List<Shift> {
+  agents.map(agent => (agent, from, to))
 }
 
-// Replaces Monday's shifts. These agents work from 09:00 to 17:00.
-pub fn staff_monday(boss: TestClient, agents: [Str]) -> Reply {
-  rows = agents.map(agent => {
-    shift = json.object().put("agent", agent).put("from", "2027-03-01T09:00")
-    shift.put("to", "2027-03-01T17:00").finish()
+// Replaces that day's shifts.
+pub fn upload_shifts(boss: TestClient, date: Day, shifts: [Shift]) -> Reply {
+  rows = shifts.map(((agent, from, to)) => {
+    json.object().put("agent", agent).put("from", date.at(from)).put("to", date.at(to)).finish()
   })
 
-  boss.put("/shifts?from=2027-03-01&to=2027-03-02", "\{\"shifts\":[{rows.join(",")}]}")
+  boss.put("/shifts?{date.whole()}", "\{\"shifts\":[{rows.join(",")}]}")
 }
 
 pub fn set_skills(boss: TestClient, agent: Str, skills: List<Text>) {
@@ -81,30 +72,19 @@ pub fn set_skills(boss: TestClient, agent: Str, skills: List<Text>) {
 
 pub fn learn_both(boss: TestClient, agent: Str) { set_skills(boss, agent, ["payment", "address"]) }
 
-pub fn report_al_sick(boss: TestClient, from: Str, to: Str) -> Reply {
-  boss.put("/absences/al?{monday(from, to)}", "")
+pub fn report_sick(boss: TestClient, agent: Str, period: Str) -> Reply {
+  boss.put("/absences/{agent}?{period}", "")
 }
 
 // ## Claimants and agents
 
-pub fn book(claimant: TestClient, subject: Str, time_of_day: Str) -> Reply {
-  book_at(claimant, subject, "2027-03-02T{time_of_day}")
-}
-
-pub fn book_at(claimant: TestClient, subject: Str, start: Str) -> Reply {
+pub fn book(claimant: TestClient, subject: Str, start: Str, phone: Str = "555 0100") -> Reply {
   form = json.object().put("subject", subject).put("start", start)
-  claimant.post("/appointments", form.put("phone", "555 0100").finish())
+  claimant.post("/appointments", form.put("phone", phone).finish())
 }
 
 pub fn reschedule(claimant: TestClient, subject: Str, start: Str) -> Reply {
-  claimant.patch(
-    "/appointments/{subject}",
-    json.object().put("start", "2027-03-02T{start}").finish(),
-  )
-}
-
-pub fn pick(claimant: TestClient, start: Str) -> Reply {
-  claimant.patch("/appointments/payment", json.object().put("start", "2027-03-01T{start}").finish())
+  claimant.patch("/appointments/{subject}", json.object().put("start", start).finish())
 }
 
 pub fn change_subject(claimant: TestClient, from: Str, to: Str) -> Reply {
