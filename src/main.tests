@@ -9,8 +9,7 @@ import server/two_worlds
 import ./sample
 import ./scenes/days { Day, last_monday, last_tuesday, monday, tuesday }
 import ./scenes/offices {
-  Calls, Monday, all_until, leave_ann_waiting, link_alan, open_calls, open_monday, open_office,
-  three_agents,
+  Monday, all_until, leave_ann_waiting, open_monday, open_office, three_agents,
 }
 import ./scenes/replies {
   all_callbacks, appointments_of, first_start, half_hours_in, links, moves_in, own_callbacks,
@@ -629,7 +628,7 @@ test "with no opening they're held and wait, and withdrawing it gives them new t
 
 test "there's nothing to move for someone who has booked again, deleted it or left" with scenarios {
   with_server(() => {
-    Monday { boss, ann, bob, cat } = open_monday()
+    Monday { boss, ann, bob, cat, .. } = open_monday()
     wait(115m)
     expect book(ann, "payment", monday.at("15:00")).status() == 201
     expect cat.delete("/appointments/payment").status() == 204
@@ -764,8 +763,7 @@ test "of two links to one account at the same time, one is refused" with scenari
 
 test "an agent's list has their own rows of the supervisors' list" with scenarios {
   with_server(() => {
-    Monday { boss, ann, .. } = open_monday()
-    alan = link_alan(boss)
+    Monday { boss, alan, ann, .. } = open_monday()
     own = alan.get("/my-callbacks?{monday.whole()}&agent=bea")
     expect rows(own, "callbacks", "name phone") == ["ann 555 0100", "cat 555 0100"]
     expect own.body == boss.get("/callbacks?{monday.whole()}&agent=al").body
@@ -787,8 +785,9 @@ test "an account loses the list with its link, and whoever takes its name doesn'
     with scenarios {
   way = each("unlinked", "replaced", "closed")
   with_server(() => {
-    Monday { boss, .. } = open_monday()
-    var alan = link_alan(boss)
+    office = open_monday()
+    boss = office.boss
+    var alan = office.alan
     expect own_callbacks(alan) == ["10:00 ann", "10:30 cat"]
     match way {
       "unlinked" => expect boss.delete("/agent-accounts/al").status() == 204
@@ -807,79 +806,79 @@ test "an account loses the list with its link, and whoever takes its name doesn'
 
 test "an agent records only their own calls, once they have begun" with scenarios {
   with_server(() => {
-    calls = open_calls()
-    expect calls.record_as(calls.ann, "ann", "10:00", "reached").status() == 403
-    expect calls.ann.post("/outcomes", "\{}").status() == 403
-    expect calls.alan.get("/outcomes?{monday.whole()}").status() == 403
+    office = open_monday()
+    expect office.record_as(office.ann, "ann", "10:00", "reached").status() == 403
+    expect office.ann.post("/outcomes", "\{}").status() == 403
+    expect office.alan.get("/outcomes?{monday.whole()}").status() == 403
 
     // Bob's call is hidden before it begins, while it runs and once it has an outcome.
-    missing = calls.record("ann", "14:00", "reached")
+    missing = office.record("ann", "14:00", "reached")
     expect refusal(missing) == "404 no_callback"
-    expect calls.record("bob", "10:00", "reached").body == missing.body
+    expect office.record("bob", "10:00", "reached").body == missing.body
     wait(1h)
-    expect calls.record("bob", "10:00", "reached").body == missing.body
-    expect calls.record("ann", "14:00", "reached").body == missing.body
-    expect calls.record_as(calls.boss, "bob", "10:00", "reached").status() == 204
-    expect calls.record("bob", "10:00", "reached").body == missing.body
+    expect office.record("bob", "10:00", "reached").body == missing.body
+    expect office.record("ann", "14:00", "reached").body == missing.body
+    expect office.record_as(office.boss, "bob", "10:00", "reached").status() == 204
+    expect office.record("bob", "10:00", "reached").body == missing.body
     for claimant in ["", "ann", "x".repeat(60_000)] {
-      expect post_outcome(calls.alan, claimant, "payment", monday.at("10:00"), "reached").body
+      expect post_outcome(office.alan, claimant, "payment", monday.at("10:00"), "reached").body
         == missing.body
     }
 
-    expect refusal(calls.record("cat", "10:30", "reached")) == "409 too_early"
-    expect calls.record("ann", "10:00", "busy").status() == 400
-    expect calls.outcomes() == ["10:00 bea bob address reached"]
+    expect refusal(office.record("cat", "10:30", "reached")) == "409 too_early"
+    expect office.record("ann", "10:00", "busy").status() == 400
+    expect office.outcomes() == ["10:00 bea bob address reached"]
   })
 }
 
 test "an account that has lost its link can't even repeat an outcome" with scenarios {
   with_server(() => {
-    calls = open_calls()
+    office = open_monday()
     wait(1h)
-    keyed = calls.alan.with_header("idempotency-key", "first-call")
-    expect calls.record_as(keyed, "ann", "10:00", "reached").status() == 204
-    expect calls.boss.delete("/agent-accounts/al").status() == 204
-    expect calls.record_as(keyed, "ann", "10:00", "reached").status() == 403
+    keyed = office.alan.with_header("idempotency-key", "first-call")
+    expect office.record_as(keyed, "ann", "10:00", "reached").status() == 204
+    expect office.boss.delete("/agent-accounts/al").status() == 204
+    expect office.record_as(keyed, "ann", "10:00", "reached").status() == 403
   })
 }
 
 test "someone who was reached is done, and the outcome lasts until they leave" with scenarios {
   with_server(() => {
-    calls = open_calls()
-    Calls { boss, ann, .. } = calls
+    office = open_monday()
+    Monday { boss, ann, .. } = office
     wait(1h)
     for _ in 0..2 {
-      expect calls.record("ann", "10:00", "reached").status() == 204
+      expect office.record("ann", "10:00", "reached").status() == 204
     }
 
     expect appointments_of(ann) == ["done 10:00 null 0"]
     expect boss.get("/plan?{monday.between("10:00", "10:30")}").int_at("half_hours.0.callbacks")
       == 1
-    expect own_callbacks(calls.alan) == ["10:30 cat"]
-    expect refusal(calls.record("ann", "10:00", "no_answer")) == "409 already_recorded"
+    expect own_callbacks(office.alan) == ["10:30 cat"]
+    expect refusal(office.record("ann", "10:00", "no_answer")) == "409 already_recorded"
 
     wait(1h)
     expect moves_in(report_sick(boss, "al", monday.between("10:00", "11:00")))
       == ["payment 10:30 12:30 120"]
-    expect refusal(calls.record("cat", "10:30", "reached")) == "404 no_callback"
+    expect refusal(office.record("cat", "10:30", "reached")) == "404 no_callback"
     expect book(ann, "payment", monday.at("15:00")).status() == 201
-    expect calls.outcomes() == ["10:00 al ann payment reached"]
+    expect office.outcomes() == ["10:00 al ann payment reached"]
     expect ann.delete("/appointments/payment").status() == 204
-    expect calls.record("ann", "10:00", "reached").status() == 204
-    expect calls.outcomes() == ["10:00 al ann payment reached"]
+    expect office.record("ann", "10:00", "reached").status() == 204
+    expect office.outcomes() == ["10:00 al ann payment reached"]
     close_account("ann", ann)
-    expect becomes_true(1m, () => calls.outcomes() == [])
+    expect becomes_true(1m, () => office.outcomes() == [])
   })
 }
 
 test "one that was moved and is then done isn't waiting, and can only be deleted" with scenarios {
   with_server(() => {
-    calls = open_calls()
-    Calls { boss, cat, .. } = calls
+    office = open_monday()
+    Monday { boss, cat, .. } = office
     expect moves_in(report_sick(boss, "al", monday.between("10:30", "11:00")))
       == ["payment 10:30 11:00 30"]
     wait(2h)
-    expect calls.record("cat", "11:00", "reached").status() == 204
+    expect office.record("cat", "11:00", "reached").status() == 204
     expect upload_shifts(boss, monday, working(["al", "bea"], "09:00", "17:00")).body
       == `{"moves":[],"waiting":0,"half_hours":[]}`
     expect refusal(reschedule(cat, "payment", monday.at("15:00"))) == "404 no_appointment"
@@ -890,14 +889,14 @@ test "one that was moved and is then done isn't waiting, and can only be deleted
 
 test "an agent whose call has an outcome is free for another in that half hour" with scenarios {
   with_server(() => {
-    calls = open_calls()
-    Calls { boss, ann, .. } = calls
+    office = open_monday()
+    Monday { boss, ann, .. } = office
     wait(55m)
     learn_both(boss, "al")
     wait(5m)
-    expect calls.record("ann", "10:00", "reached").status() == 204
+    expect office.record("ann", "10:00", "reached").status() == 204
     expect moves_in(report_sick(boss, "bea", monday.between("10:00", "10:30"))) == []
-    expect own_callbacks(calls.alan) == ["10:00 bob", "10:30 cat"]
+    expect own_callbacks(office.alan) == ["10:00 bob", "10:30 cat"]
     expect moves_in(report_sick(boss, "al", monday.between("10:00", "10:30")))
       == ["address 10:00 11:30 90"]
     expect appointments_of(ann) == ["done 10:00 null 0"]
@@ -906,11 +905,11 @@ test "an agent whose call has an outcome is free for another in that half hour" 
 
 test "one unanswered call is tried again, and after two the appointment is missed" with scenarios {
   with_server(() => {
-    calls = open_calls()
-    ann = calls.ann
+    office = open_monday()
+    ann = office.ann
     wait(1h)
     for _ in 0..2 {
-      expect calls.record("ann", "10:00", "no_answer").status() == 204
+      expect office.record("ann", "10:00", "no_answer").status() == 204
     }
 
     expect tries_of(ann) == ["booked 11:30 10:00 0 1"]
@@ -918,11 +917,11 @@ test "one unanswered call is tried again, and after two the appointment is misse
     expect reschedule(ann, "payment", monday.at("14:00")).int_at("unanswered") == 1
 
     wait(3h + 55m)
-    expect calls.record("ann", "14:00", "no_answer").status() == 204
+    expect office.record("ann", "14:00", "no_answer").status() == 204
     expect tries_of(ann) == ["missed 14:00 null 0 2"]
     expect refusal(reschedule(ann, "payment", monday.at("15:00"))) == "404 no_appointment"
     expect book(ann, "payment", monday.at("15:00")).int_at("unanswered") == 0
-    expect calls.outcomes() == ["10:00 al ann payment no_answer", "14:00 al ann payment no_answer"]
+    expect office.outcomes() == ["10:00 al ann payment no_answer", "14:00 al ann payment no_answer"]
   })
 }
 
@@ -930,57 +929,57 @@ test "a retry that ends either way stays ended through a sick call" with scenari
   (outcome, expected) =
     each(("reached", "done 11:30 10:00 0 1"), ("no_answer", "missed 11:30 10:00 0 2"))
   with_server(() => {
-    calls = open_calls()
+    office = open_monday()
     wait(1h)
-    expect calls.record("ann", "10:00", "no_answer").status() == 204
+    expect office.record("ann", "10:00", "no_answer").status() == 204
     wait(2h)
-    expect calls.record("ann", "11:30", outcome).status() == 204
-    expect rows(report_sick(calls.boss, "al", monday.between("09:00", "17:00")), "moves", "name")
+    expect office.record("ann", "11:30", outcome).status() == 204
+    expect rows(report_sick(office.boss, "al", monday.between("09:00", "17:00")), "moves", "name")
       == ["cat"]
-    expect rows(calls.boss.get("/waiting"), "waiting", "name") == ["cat"]
-    expect tries_of(calls.ann) == [expected]
+    expect rows(office.boss.get("/waiting"), "waiting", "name") == ["cat"]
+    expect tries_of(office.ann) == [expected]
   })
 }
 
 test "a late sick call moves a retry that has no outcome, and keeps its count" with scenarios {
   with_server(() => {
-    calls = open_calls()
+    office = open_monday()
     wait(1h)
-    expect calls.record("ann", "10:00", "no_answer").status() == 204
-    expect moves_in(report_sick(calls.boss, "al", monday.between("10:00", "10:30"))) == []
+    expect office.record("ann", "10:00", "no_answer").status() == 204
+    expect moves_in(report_sick(office.boss, "al", monday.between("10:00", "10:30"))) == []
     wait(2h)
-    expect tries_of(calls.ann) == ["past 11:30 10:00 0 1"]
-    expect moves_in(report_sick(calls.boss, "al", monday.between("11:30", "12:00")))
+    expect tries_of(office.ann) == ["past 11:30 10:00 0 1"]
+    expect moves_in(report_sick(office.boss, "al", monday.between("11:30", "12:00")))
       == ["payment 11:30 13:30 120"]
-    expect tries_of(calls.ann) == ["booked 13:30 11:30 1 1"]
+    expect tries_of(office.ann) == ["booked 13:30 11:30 1 1"]
   })
 }
 
 test "an outcome can be recorded until the end of the next day, and repeated after" with scenarios {
   with_server(() => {
-    calls = open_calls()
+    office = open_monday()
     wait(day + 14h + 40m)  // It's Tuesday at 23:50.
-    expect calls.record("ann", "10:00", "no_answer").status() == 204
-    expect tries_of(calls.ann) == ["waiting null 10:00 0 1"]
+    expect office.record("ann", "10:00", "no_answer").status() == 204
+    expect tries_of(office.ann) == ["waiting null 10:00 0 1"]
     wait(20m)
-    expect calls.record("ann", "10:00", "no_answer").status() == 204
-    expect refusal(calls.record("ann", "10:00", "reached")) == "409 already_recorded"
-    expect tries_of(calls.ann) == ["waiting null 10:00 0 1"]
-    expect refusal(calls.record("cat", "10:30", "no_answer")) == "409 too_late"
-    expect refusal(calls.record("bob", "10:00", "no_answer")) == "404 no_callback"
-    expect tries_of(calls.cat) == ["past 10:30 null 0 0"]
+    expect office.record("ann", "10:00", "no_answer").status() == 204
+    expect refusal(office.record("ann", "10:00", "reached")) == "409 already_recorded"
+    expect tries_of(office.ann) == ["waiting null 10:00 0 1"]
+    expect refusal(office.record("cat", "10:30", "no_answer")) == "409 too_late"
+    expect refusal(office.record("bob", "10:00", "no_answer")) == "404 no_callback"
+    expect tries_of(office.cat) == ["past 10:30 null 0 0"]
   })
 }
 
 test "a call that wasn't made is a counted move, and a retry isn't" with scenarios {
   with_server(() => {
-    calls = open_calls()
-    Calls { boss, ann, bob, cat, .. } = calls
+    office = open_monday()
+    Monday { boss, ann, bob, cat, .. } = office
     wait(2h)
     expect [ann, bob, cat].flat_map(tries_of)
       == ["past 10:00 null 0 0", "past 10:00 null 0 0", "past 10:30 null 0 0"]
-    expect calls.record_as(boss, "ann", "10:00", "not_made").status() == 204
-    expect calls.record("cat", "10:30", "no_answer").status() == 204
+    expect office.record_as(boss, "ann", "10:00", "not_made").status() == 204
+    expect office.record("cat", "10:30", "no_answer").status() == 204
     expect [ann, bob, cat].flat_map(tries_of)
       == ["booked 12:30 10:00 1 0", "past 10:00 null 0 0", "booked 13:00 10:30 0 1"]
     expect rows(boss.get("/callbacks?{monday.between("09:00", "11:00")}"), "callbacks", "name")
@@ -991,21 +990,21 @@ test "a call that wasn't made is a counted move, and a retry isn't" with scenari
 test "no colleague takes over a call that wasn't made, even in the running half hour"
     with scenarios {
   with_server(() => {
-    calls = open_calls()
-    learn_both(calls.boss, "bea")
+    office = open_monday()
+    learn_both(office.boss, "bea")
     wait(90m)
-    expect calls.record("cat", "10:30", "not_made").status() == 204
-    expect tries_of(calls.cat) == ["booked 12:00 10:30 1 0"]
+    expect office.record("cat", "10:30", "not_made").status() == 204
+    expect tries_of(office.cat) == ["booked 12:00 10:30 1 0"]
   })
 }
 
 test "a retry waits behind someone who has been moved" with scenarios {
   with_server(() => {
-    calls = open_calls()
-    Calls { boss, ann, cat, .. } = calls
+    office = open_monday()
+    Monday { boss, ann, cat, .. } = office
     wait(7h)
-    expect calls.record("ann", "10:00", "no_answer").status() == 204
-    expect calls.record("cat", "10:30", "not_made").status() == 204
+    expect office.record("ann", "10:00", "no_answer").status() == 204
+    expect office.record("cat", "10:30", "not_made").status() == 204
     expect [ann, cat].flat_map(tries_of) == ["waiting null 10:00 0 1", "waiting null 10:30 1 0"]
     expect rows(boss.get("/waiting"), "waiting", "name from") == ["ann 10:00", "cat 10:30"]
 
@@ -1018,13 +1017,13 @@ test "a retry waits behind someone who has been moved" with scenarios {
 
 test "a retry is moved before someone who has been, and keeps its count" with scenarios {
   with_server(() => {
-    calls = open_calls()
-    Calls { boss, ann, cat, .. } = calls
+    office = open_monday()
+    Monday { boss, ann, cat, .. } = office
     wait(115m)
     learn_both(boss, "bea")
     wait(5m)
-    expect calls.record("ann", "10:00", "no_answer").status() == 204
-    expect calls.record("cat", "10:30", "not_made").status() == 204
+    expect office.record("ann", "10:00", "no_answer").status() == 204
+    expect office.record("cat", "10:30", "not_made").status() == 204
     expect [ann, cat].flat_map(tries_of) == ["booked 12:30 10:00 0 1", "booked 12:30 10:30 1 0"]
     expect report_sick(boss, "bea", monday.between("12:30", "13:00")).status() == 200
     expect [ann, cat].flat_map(tries_of) == ["booked 13:00 12:30 1 1", "booked 12:30 10:30 1 0"]
@@ -1033,11 +1032,11 @@ test "a retry is moved before someone who has been, and keeps its count" with sc
 
 test "a new time zone that brings a half hour back doesn't repeat a call in it" with scenarios {
   with_server(() => {
-    calls = open_calls()
-    Calls { boss, ann, cat, .. } = calls
+    office = open_monday()
+    Monday { boss, ann, cat, .. } = office
     wait(7h)
-    expect calls.record("ann", "10:00", "no_answer").status() == 204
-    expect calls.record("cat", "10:30", "reached").status() == 204
+    expect office.record("ann", "10:00", "no_answer").status() == 204
+    expect office.record("cat", "10:30", "reached").status() == 204
 
     // It's 06:10 in Honolulu.
     expect moves_in(set_policy(boss, "Pacific/Honolulu", 80)) == ["payment 10:00 10:30 30"]
@@ -1050,30 +1049,30 @@ test "a new time zone that brings a half hour back doesn't repeat a call in it" 
 
 test "of different outcomes sent at the same time, one is recorded" with scenarios {
   with_server(() => {
-    calls = open_calls()
+    office = open_monday()
     wait(1h)
     sent = ["reached", "no_answer", "not_made"]
     replies = simulate(only: [], () => tasks.map_index(3, i => {
-      calls.record_as(if i == 0 { calls.boss } else { calls.alan }, "ann", "10:00", sent[i])
+      office.record_as(if i == 0 { office.boss } else { office.alan }, "ann", "10:00", sent[i])
     }))
 
     won = replies.find_where(reply => reply.status() == 204) else panic("one is accepted")
     expect replies.filter(reply => reply.status() != 204).map(refusal)
       == ["409 already_recorded", "409 already_recorded"]
-    expect calls.outcomes() == ["10:00 al ann payment {sent[won]}"]
-    expect tries_of(calls.ann)
+    expect office.outcomes() == ["10:00 al ann payment {sent[won]}"]
+    expect tries_of(office.ann)
       == [["done 10:00 null 0 0", "booked 11:30 10:00 0 1", "booked 11:30 10:00 1 0"][won]]
   })
 }
 
 test "an outcome that races with a sick call and a booking gives one new time" with scenarios {
   with_server(() => {
-    calls = open_calls()
+    office = open_monday()
     wait(2h)
     statuses = simulate(only: [], () => tasks.map_index(3, i => match i {
-      0 => calls.record("ann", "10:00", "no_answer").status()
-      1 => report_sick(calls.boss, "al", monday.between("10:00", "10:30")).status()
-      else => book(calls.ann, "payment", monday.at("15:00")).status()
+      0 => office.record("ann", "10:00", "no_answer").status()
+      1 => report_sick(office.boss, "al", monday.between("10:00", "10:30")).status()
+      else => book(office.ann, "payment", monday.at("15:00")).status()
     }))
 
     expect [
@@ -1081,7 +1080,7 @@ test "an outcome that races with a sick call and a booking gives one new time" w
       ([404, 200, 409], "booked 12:30 10:00 1 0", 0),
       ([404, 200, 201], "booked 15:00 null 0 0", 0),
     ].any(((due, row, recorded)) => {
-      statuses == due and tries_of(calls.ann) == [row] and calls.outcomes().size == recorded
+      statuses == due and tries_of(office.ann) == [row] and office.outcomes().size == recorded
     })
   })
 }
@@ -1089,15 +1088,15 @@ test "an outcome that races with a sick call and a booking gives one new time" w
 test "whatever fails, an outcome is saved with its retry, and sending it again earns no second"
     with scenarios {
   with_server(() => {
-    calls = open_calls()
+    office = open_monday()
     wait(1h)
-    reply = simulate(() => calls.record("ann", "10:00", "no_answer"))
-    is_saved = calls.outcomes().size == 1
+    reply = simulate(() => office.record("ann", "10:00", "no_answer"))
+    is_saved = office.outcomes().size == 1
     if reply.end is :status(204) { expect is_saved }
-    expect is_saved == (calls.ann.get("/appointments").int_at("appointments.0.unanswered") == 1)
+    expect is_saved == (office.ann.get("/appointments").int_at("appointments.0.unanswered") == 1)
 
-    expect calls.record("ann", "10:00", "no_answer").status() == 204
-    expect tries_of(calls.ann) == ["booked 11:30 10:00 0 1"]
+    expect office.record("ann", "10:00", "no_answer").status() == 204
+    expect tries_of(office.ann) == ["booked 11:30 10:00 0 1"]
   })
 }
 
@@ -1136,7 +1135,8 @@ test "an agent's callbacks and the outcomes come in pages" with scenarios {
       expect book(claimants[nth % 6], subjects[nth / 6], start).status() == 201
     }
 
-    alan = link_alan(boss)
+    alan = sign_up("alan")
+    expect link(boss, "al", "alan").status() == 204
     expect_two_pages(alan, "/my-callbacks", "callbacks", starts)
 
     listed = alan.get("/my-callbacks?{tuesday.between("00:00", "03:00")}")
@@ -1153,16 +1153,16 @@ test "an agent's callbacks and the outcomes come in pages" with scenarios {
 
 // ## Changing a subject
 
-// This is `open_calls`, with a third subject that nobody knows.
-fn open_with_tax() -> Calls {
-  calls = open_calls()
-  expect calls.boss.put("/subjects/tax", `{"title":"Tax","urgency":1}`).status() == 204
-  calls
+// This is `open_monday`, with a third subject that nobody knows.
+fn open_with_tax() -> Monday {
+  office = open_monday()
+  expect office.boss.put("/subjects/tax", `{"title":"Tax","urgency":1}`).status() == 204
+  office
 }
 
 test "an appointment keeps its time under a new subject, and the old one is free" with scenarios {
   with_server(() => {
-    Calls { boss, alan, cat, .. } = open_with_tax()
+    Monday { boss, alan, cat, .. } = open_with_tax()
     changed = change_subject(cat, "payment", "address")
     expect changed.status() == 200
     expect changed.body
@@ -1178,7 +1178,7 @@ test "an appointment keeps its time under a new subject, and the old one is free
 
 test "a new subject needs an agent who knows it, and no more room" with scenarios {
   with_server(() => {
-    Calls { boss, ann, .. } = open_with_tax()
+    Monday { boss, ann, .. } = open_with_tax()
     expect refusal(change_subject(ann, "payment", "address")) == "409 not_open"
     expect subjects_of(ann) == ["payment booked 10:00 null 0 0"]
     learn_both(boss, "al")
@@ -1189,7 +1189,7 @@ test "a new subject needs an agent who knows it, and no more room" with scenario
 
 test "agents swap callbacks to make a new subject work" with scenarios {
   with_server(() => {
-    Calls { boss, ann, bob, .. } = open_with_tax()
+    Monday { boss, ann, bob, .. } = open_with_tax()
     learn_both(boss, "al")
     set_skills(boss, "bea", ["address", "tax"])
     expect change_subject(ann, "payment", "tax").status() == 200
@@ -1203,7 +1203,7 @@ test "agents swap callbacks to make a new subject work" with scenarios {
 test "a change needs a known subject, an appointment, and a half hour that hasn't begun"
     with scenarios {
   with_server(() => {
-    Calls { boss, ann, bob, cat, .. } = open_with_tax()
+    Monday { boss, ann, bob, cat, .. } = open_with_tax()
     callbacks = all_callbacks(boss)
     for claimant in [cat, bob] {
       expect refusal(change_subject(claimant, "payment", "pensions")) == "404 unknown_subject"
@@ -1228,25 +1228,26 @@ test "a change needs a known subject, an appointment, and a half hour that hasn'
 test "an unanswered call still counts under a new subject, and its outcome keeps the old one"
     with scenarios {
   with_server(() => {
-    calls = open_with_tax()
-    Calls { boss, ann, .. } = calls
+    office = open_with_tax()
+    Monday { boss, ann, .. } = office
     wait(1h)
-    expect calls.record("ann", "10:00", "no_answer").status() == 204
+    expect office.record("ann", "10:00", "no_answer").status() == 204
     expect change_subject(ann, "payment", "address").status() == 200
     expect subjects_of(ann) == ["address booked 11:30 10:00 0 1"]
 
     wait(85m)
-    second = post_outcome(boss, calls.ids["ann"], "address", monday.at("11:30"), "no_answer")
+    second = post_outcome(boss, office.ids["ann"], "address", monday.at("11:30"), "no_answer")
     expect second.status() == 204
     expect subjects_of(ann) == ["address missed 11:30 10:00 0 2"]
-    expect calls.outcomes() == ["10:00 al ann payment no_answer", "11:30 bea ann address no_answer"]
+    expect office.outcomes()
+      == ["10:00 al ann payment no_answer", "11:30 bea ann address no_answer"]
     expect refusal(change_subject(ann, "address", "payment")) == "404 no_appointment"
   })
 }
 
 test "a waiting appointment takes an opening for its new subject" with scenarios {
   with_server(() => {
-    Calls { boss, ann, cat, .. } = open_with_tax()
+    Monday { boss, ann, cat, .. } = open_with_tax()
     expect report_sick(boss, "al", monday.between("09:30", "17:00")).int_at("waiting") == 2
     changed = change_subject(ann, "payment", "address")
     expect ann.get("/appointments").json_at("appointments") == "[{changed.body}]"
@@ -1257,7 +1258,7 @@ test "a waiting appointment takes an opening for its new subject" with scenarios
 
 test "someone who waits gets the agent whom a change of subject frees" with scenarios {
   with_server(() => {
-    Calls { boss, alan, ann, cat, .. } = open_with_tax()
+    Monday { boss, alan, ann, cat, .. } = open_with_tax()
     expect report_sick(boss, "al", monday.between("11:00", "17:00")).int_at("waiting") == 0
     expect report_sick(boss, "al", monday.between("10:00", "10:30")).int_at("waiting") == 1
     expect change_subject(cat, "payment", "address").status() == 200
@@ -1269,7 +1270,7 @@ test "someone who waits gets the agent whom a change of subject frees" with scen
 
 test "a change of subject keeps the place in the order of booking" with scenarios {
   with_server(() => {
-    Calls { boss, ann, bob, .. } = open_with_tax()
+    Monday { boss, ann, bob, .. } = open_with_tax()
     learn_both(boss, "al")
     expect change_subject(ann, "payment", "address").status() == 200
     expect report_sick(boss, "al", monday.between("10:00", "10:30")).status() == 200
@@ -1280,7 +1281,7 @@ test "a change of subject keeps the place in the order of booking" with scenario
 
 test "an appointment has the urgency of its new subject" with scenarios {
   with_server(() => {
-    Calls { boss, ann, bob, .. } = open_with_tax()
+    Monday { boss, ann, bob, .. } = open_with_tax()
     for agent in ["al", "bea"] { learn_both(boss, agent) }
 
     expect change_subject(ann, "payment", "address").status() == 200
@@ -1293,7 +1294,7 @@ test "an appointment has the urgency of its new subject" with scenarios {
 
 test "a change never replaces an appointment that's booked or waiting" with scenarios {
   with_server(() => {
-    Calls { boss, ann, .. } = open_with_tax()
+    Monday { boss, ann, .. } = open_with_tax()
     expect book(ann, "address", monday.at("15:00")).status() == 201
     for (from, to) in [("payment", "address"), ("address", "payment")] {
       expect refusal(change_subject(ann, from, to)) == "409 already_booked"
@@ -1311,29 +1312,29 @@ test "a change never replaces an appointment that's booked or waiting" with scen
 test "it replaces one that's past, done or missed, and keeps its own counts" with scenarios {
   outcomes = each("", "reached", "no_answer no_answer").words().list()
   with_server(() => {
-    calls = open_with_tax()
-    Calls { boss, ann, .. } = calls
+    office = open_with_tax()
+    Monday { boss, ann, .. } = office
     expect book(ann, "address", monday.at("15:00")).status() == 201
     expect report_sick(boss, "bea", monday.between("15:00", "15:30")).int_at("moves.size") == 1
     wait(1h)
     for nth, start in ["10:00", "11:30"] {
       if outcomes.get(nth) is some(outcome) {
-        expect calls.record("ann", start, outcome).status() == 204
+        expect office.record("ann", start, outcome).status() == 204
       }
 
       wait(90m)
     }
 
-    recorded = calls.outcomes()
+    recorded = office.outcomes()
     expect change_subject(ann, "address", "payment").status() == 200
     expect subjects_of(ann) == ["payment booked 15:30 15:00 1 0"]
-    expect calls.outcomes() == recorded
+    expect office.outcomes() == recorded
   })
 }
 
 test "a subject can be changed where the line is short, or has no forecast" with scenarios {
   with_server(() => {
-    Calls { boss, cat, .. } = open_with_tax()
+    Monday { boss, cat, .. } = open_with_tax()
     expect half_hours_in(upload_counts(boss, last_monday, [("10:30", 4)])) == ["10:30 2 1"]
     expect change_subject(cat, "payment", "address").status() == 200
     expect boss.get("/plan?{monday.between("10:30", "11:00")}").int_at("half_hours.0.shortfall")
@@ -1347,7 +1348,7 @@ test "a subject can be changed where the line is short, or has no forecast" with
 test "a waiting one can be changed after the time that it lost, and with no opening"
     with scenarios {
   with_server(() => {
-    Calls { boss, ann, .. } = open_with_tax()
+    Monday { boss, ann, .. } = open_with_tax()
     expect report_sick(boss, "al", monday.between("09:30", "17:00")).status() == 200
     wait(2h)
     expect change_subject(ann, "payment", "tax").text_at("status") == "waiting"
@@ -1360,10 +1361,10 @@ test "a waiting one can be changed after the time that it lost, and with no open
 test "a new subject doesn't repeat a call in a half hour that a time zone brought back"
     with scenarios {
   with_server(() => {
-    calls = open_with_tax()
-    Calls { boss, cat, .. } = calls
+    office = open_with_tax()
+    Monday { boss, cat, .. } = office
     wait(7h)
-    expect calls.record("cat", "10:30", "reached").status() == 204
+    expect office.record("cat", "10:30", "reached").status() == 204
     expect set_policy(boss, "Pacific/Honolulu", 80).status() == 200  // It's 06:10 there.
     expect book(cat, "address", monday.at("10:30")).status() == 201
     expect refusal(change_subject(cat, "address", "payment")) == "409 too_late"
@@ -1421,7 +1422,7 @@ test "a change that races with a booking of its new subject loses neither" with 
 test "whatever fails, a change of subject is saved whole, and a retry with its key gets 200"
     with scenarios {
   with_server(() => {
-    Calls { boss, ann, cat, .. } = open_with_tax()
+    Monday { boss, ann, cat, .. } = open_with_tax()
     expect report_sick(boss, "al", monday.between("11:00", "17:00")).status() == 200
     expect report_sick(boss, "al", monday.between("10:00", "10:30")).status() == 200
     unchanged = [ann, cat].flat_map(subjects_of)
@@ -1440,7 +1441,7 @@ test "whatever fails, a change of subject is saved whole, and a retry with its k
 
 test "a new admin shuts out one whose password has leaked" with scenarios {
   with_server(() => {
-    Calls { boss, ann, bob, .. } = open_calls()
+    Monday { boss, ann, bob, .. } = open_monday()
     expect boss.put("/supervisors/bob", "").status() == 204
     restart_with_admin("chief")
     chief = log_in("chief")
@@ -1464,7 +1465,7 @@ test "a new admin shuts out one whose password has leaked" with scenarios {
 
 test "restarting with an earlier admin's name doesn't put them back on top" with scenarios {
   with_server(() => {
-    _ = open_calls()
+    _ = open_monday()
     for name in ["chief", "head", "chief"] { restart_with_admin(name) }
 
     expect refusal(log_in("chief").delete("/supervisors/head")) == "403 outranked"
@@ -1578,7 +1579,7 @@ test "whatever has happened, an admin outranks everyone but themselves and later
 
 test "an admin closes an account, and someone who waits gets its time" with scenarios {
   with_server(() => {
-    Calls { boss, ann, bob, cat, ids, .. } = open_calls()
+    Monday { boss, ann, bob, cat, ids, .. } = open_monday()
     leave_ann_waiting(boss)
     cats = "/accounts/{ids["cat"]}"
     expect boss.put("/supervisors/bob", "").status() == 204
@@ -1600,7 +1601,7 @@ test "an admin closes an account, and someone who waits gets its time" with scen
 
 test "a booking that races with the closing of its account leaves no time taken" with scenarios {
   with_server(() => {
-    Calls { boss, cat, ids, .. } = open_calls()
+    Monday { boss, cat, ids, .. } = open_monday()
     statuses = simulate(only: [], () => tasks.map_index(3, i => {
       if i == 0 { return book(cat, "address", monday.at("15:00")).status() }
       boss.delete("/accounts/{ids["cat"]}").status()
@@ -1628,7 +1629,7 @@ test "of two admins who try to close each other at once, the later one stays" wi
 
 test "whatever fails, an account that an admin has closed gives up its time" with scenarios {
   with_server(() => {
-    Calls { boss, ann, cat, ids, .. } = open_calls()
+    Monday { boss, ann, cat, ids, .. } = open_monday()
     leave_ann_waiting(boss)
     reply = simulate(() => boss.delete("/accounts/{ids["cat"]}"))
     if reply.end is :status(204) or cat.get("/appointments").status() != 200 {
@@ -1689,7 +1690,7 @@ test "whatever a stranger holds, closing their accounts leaves the office nothin
 ) with scenarios {
   set_time_limit(120s)
   with_server(() => {
-    Monday { boss, ann, bob, cat } = open_monday()
+    Monday { boss, ann, bob, cat, .. } = open_monday()
     for (claimant, subject) in [(ann, "payment"), (bob, "address"), (cat, "payment")] {
       expect claimant.delete("/appointments/{subject}").status() == 204
     }
@@ -1713,7 +1714,7 @@ test "whatever a stranger holds, closing their accounts leaves the office nothin
       })
     })
 
-    expect links(boss) == [] and supervisors(boss) == ["boss true"]
+    expect links(boss) == ["al alan"] and supervisors(boss) == ["boss true"]
     expect appointments_of(sign_up("eve0")) == []
   })
 }
@@ -1725,14 +1726,14 @@ const beas_shift = `{"shifts":[{"agent":"bea","from":"2027-03-01T09:00","to":"20
 fn refusal_and_field(reply: Reply) -> Text { "{refusal(reply)} {reply.text_at("field")}" }
 
 // The plan, and everyone's appointments.
-fn Calls.snapshot(self) -> List<Text> {
+fn Monday.snapshot(self) -> List<Text> {
   [@boss.get("/plan?{monday.whole()}").body] + [@ann, @bob, @cat].flat_map(appointments_of)
 }
 
 test "one agent's shifts don't replace everyone's, and a preview isn't carried out" with scenarios {
   with_server(() => {
-    calls = open_calls()
-    (boss, before) = (calls.boss, calls.snapshot())
+    office = open_monday()
+    (boss, before) = (office.boss, office.snapshot())
     expect refusal_and_field(boss.put("/shifts?{monday.whole()}&agent=bea", beas_shift))
       == "400 unknown_name agent"
     for (method, path) in [
@@ -1745,7 +1746,7 @@ test "one agent's shifts don't replace everyone's, and a preview isn't carried o
         == "400 unknown_name preview"
     }
 
-    expect calls.snapshot() == before
+    expect office.snapshot() == before
     expect boss.get("/callbacks?{monday.whole()}&preview=true").status() == 200
   })
 }
@@ -1759,12 +1760,12 @@ const writes_with_a_period: List<(Text, Text, Text, Text)> = [
   ("POST", "/rebalance", monday.whole(), ""),
 ]
 
-// This is `open_calls`, with a sick call to withdraw and a shortfall to relieve.
-fn open_for_writes() -> Calls {
-  calls = open_calls()
-  expect report_sick(calls.boss, "al", monday.between("16:00", "17:00")).status() == 200
-  expect half_hours_in(upload_counts(calls.boss, last_monday, [("10:00", 1)])) == ["10:00 1 1"]
-  calls
+// This is `open_monday`, with a sick call to withdraw and a shortfall to relieve.
+fn open_for_writes() -> Monday {
+  office = open_monday()
+  expect report_sick(office.boss, "al", monday.between("16:00", "17:00")).status() == 200
+  expect half_hours_in(upload_counts(office.boss, last_monday, [("10:00", 1)])) == ["10:00 1 1"]
+  office
 }
 
 // The server refuses a very long address before it looks at the route.
@@ -1775,8 +1776,8 @@ test "every write with a period names any other parameter, however it's sent, an
 ) with scenarios {
   set_time_limit(120s)
   with_server(() => {
-    calls = open_for_writes()
-    (boss, before, name) = (calls.boss, calls.snapshot(), "x{drawn}")
+    office = open_for_writes()
+    (boss, before, name) = (office.boss, office.snapshot(), "x{drawn}")
     as_in_a_body = boss.post("/agents", `{"extra":1}`)
     for (method, path, period, body) in writes_with_a_period {
       sent = name.percent_encode()
@@ -1802,30 +1803,30 @@ test "every write with a period names any other parameter, however it's sent, an
       }
     }
 
-    expect calls.snapshot() == before
+    expect office.snapshot() == before
   })
 }
 
 test "each of those writes takes its period however that's spelled" with scenarios {
   (method, path, period, body) = each(writes_with_a_period)
   with_server(() => {
-    calls = open_for_writes()
-    before = calls.snapshot()
+    office = open_for_writes()
+    before = office.snapshot()
     query = "&{period.replace("to=", "&%74o=")}&"
-    expect calls.boss.call(method, "{path}?{query}", body).status() == 200
-    expect calls.snapshot() != before
+    expect office.boss.call(method, "{path}?{query}", body).status() == 200
+    expect office.snapshot() != before
   })
 }
 
 // ## Handing over a callback in the running half hour
 
 // Bea knows payment too, and has no callback. It's `later` than 09:10 when this returns.
-fn open_with_bea_spare(later: Duration) -> Calls {
-  calls = open_calls()
-  expect calls.bob.delete("/appointments/address").status() == 204
-  learn_both(calls.boss, "bea")
+fn open_with_bea_spare(later: Duration) -> Monday {
+  office = open_monday()
+  expect office.bob.delete("/appointments/address").status() == 204
+  learn_both(office.boss, "bea")
   wait(later)
-  calls
+  office
 }
 
 test "at 10:14 a spare colleague takes over a 10:00 callback" with scenarios {
@@ -1839,7 +1840,7 @@ test "at 10:14 a spare colleague takes over a 10:00 callback" with scenarios {
 test "from 10:15 it's moved instead, once" with scenarios {
   later = each(65m, 79m + 35s)
   with_server(() => {
-    Calls { boss, ann, cat, .. } = open_with_bea_spare(later)
+    Monday { boss, ann, cat, .. } = open_with_bea_spare(later)
     expect moves_in(report_sick(boss, "al", monday.between("10:00", "10:30")))
       == ["payment 10:00 11:30 90"]
     wait(90m - later)
@@ -1851,7 +1852,7 @@ test "from 10:15 it's moved instead, once" with scenarios {
 test "so is one whose agent loses the skill then, but a later callback is handed over"
     with scenarios {
   with_server(() => {
-    Calls { boss, ann, cat, .. } = open_with_bea_spare(70m)
+    Monday { boss, ann, cat, .. } = open_with_bea_spare(70m)
     set_skills(boss, "al", [])
     expect all_callbacks(boss) == ["10:30 bea cat payment", "11:30 bea ann payment"]
     expect [ann, cat].flat_map(appointments_of) == ["booked 11:30 10:00 1", "booked 10:30 null 0"]
@@ -1867,7 +1868,7 @@ fn moves_listed(client: TestClient, path: Str) -> List<Text> {
 test "the call lists show who got a time from a cancellation, until they pick their own"
     with scenarios {
   with_server(() => {
-    Calls { boss, alan, ann, cat, .. } = open_calls()
+    Monday { boss, alan, ann, cat, .. } = open_monday()
     leave_ann_waiting(boss)
     expect cat.delete("/appointments/payment").status() == 204
     expect moves_listed(boss, "/callbacks") == ["10:00 bob null", "10:30 ann 10:00"]
@@ -1882,12 +1883,12 @@ test "the call lists show who got a time from a cancellation, until they pick th
 
 test "both lists show the time that a retry is from" with scenarios {
   with_server(() => {
-    calls = open_calls()
+    office = open_monday()
     wait(1h)
-    expect calls.record("ann", "10:00", "no_answer").status() == 204
+    expect office.record("ann", "10:00", "no_answer").status() == 204
     als: List<Text> = ["10:30 cat null", "11:30 ann 10:00"]
-    expect moves_listed(calls.alan, "/my-callbacks") == als
-    expect moves_listed(calls.boss, "/callbacks")[1..] == als
+    expect moves_listed(office.alan, "/my-callbacks") == als
+    expect moves_listed(office.boss, "/callbacks")[1..] == als
   })
 }
 
@@ -1896,7 +1897,7 @@ test "through any day, the call lists have each time and move just as its claima
 ) with scenarios {
   set_time_limit(120s)
   with_server(() => {
-    Calls { boss, alan, ann, bob, cat, .. } = open_calls()
+    Monday { boss, alan, ann, bob, cat, .. } = open_monday()
     accounts = List.filled_by(3, nth => sign_up("eve{nth}"))
     (names, claimants) = (["ann", "bob", "cat", "eve0", "eve1", "eve2"], [ann, bob, cat] + accounts)
     for step in steps {

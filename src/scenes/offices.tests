@@ -30,10 +30,18 @@ pub fn all_until(end: Str) -> List<Shift> { working(["al", "bea", "cy"], "10:00"
 
 // ## Monday
 
-pub data Monday { boss: TestClient, ann: TestClient, bob: TestClient, cat: TestClient }
+pub data Monday {
+  boss: TestClient,
+  alan: TestClient,
+  ann: TestClient,
+  bob: TestClient,
+  cat: TestClient,
+  ids: Map<Text, Text>,  // by name, as the lists give them in `claimant`
+}
 
-// Al knows only payment and Bea only address, and the line needs neither of them. Ann has payment
-// at 10:00, Bob address at 10:00, and Cat payment at 10:30. It's 09:10 when this returns.
+// Al knows only payment and Bea only address. Both work from 09:00 to 17:00, and the line needs
+// neither of them. The account alan is linked to Al. Ann has payment at 10:00, Bob address at
+// 10:00, and Cat payment at 10:30. It's 09:10 when this returns.
 pub fn open_monday() -> Monday {
   (boss, ann, bob, cat) = (log_in("boss"), sign_up("ann"), sign_up("bob"), sign_up("cat"))
   expect boss.put("/subjects/payment", `{"title":"Payment","urgency":5}`).status() == 204
@@ -51,47 +59,29 @@ pub fn open_monday() -> Monday {
   wait(1s)
   expect book(cat, "payment", monday.at("10:30")).status() == 201
   wait(5m)
-  Monday { boss, ann, bob, cat }
-}
 
-pub fn link_alan(boss: TestClient) -> TestClient {
   alan = sign_up("alan")
   expect link(boss, "al", "alan").status() == 204
-  alan
-}
-
-// Alan is linked to Al. The ids are those that the lists give as `claimant`.
-pub data Calls {
-  boss: TestClient,
-  alan: TestClient,
-  ann: TestClient,
-  bob: TestClient,
-  cat: TestClient,
-  ids: Map<Text, Text>,
-}
-
-// It's 09:10 when this returns.
-pub fn open_calls() -> Calls {
-  Monday { boss, ann, bob, cat } = open_monday()
   listed = boss.get("/callbacks?{monday.whole()}")
   ids = Map.of([0, 1, 2], row => {
     (listed.text_at("callbacks.{row}.name"), listed.text_at("callbacks.{row}.claimant"))
   })
 
-  Calls { boss, alan: link_alan(boss), ann, bob, cat, ids }
+  Monday { boss, alan, ann, bob, cat, ids }
 }
 
 // Records an outcome on Monday, for the subject that this claimant booked.
-pub fn Calls.record_as(self, by: TestClient, name: Str, start: Str, outcome: Str) -> Reply {
+pub fn Monday.record_as(self, by: TestClient, name: Str, start: Str, outcome: Str) -> Reply {
   subject = if name == "bob" { "address" } else { "payment" }
   post_outcome(by, @ids[name], subject, monday.at(start), outcome)
 }
 
-pub fn Calls.record(self, name: Str, start: Str, outcome: Str) -> Reply {
+// Records it as Alan.
+pub fn Monday.record(self, name: Str, start: Str, outcome: Str) -> Reply {
   @record_as(@alan, name, start, outcome)
 }
 
-pub fn Calls.outcomes(self) -> List<Text> {
+pub fn Monday.outcomes(self) -> List<Text> {
   rows(@boss.get("/outcomes?{monday.whole()}"), "outcomes", "start agent name subject outcome")
 }
 
