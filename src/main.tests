@@ -13,7 +13,7 @@ import ./scenes/offices {
 }
 import ./scenes/replies {
   all_callbacks, appointments_of, first_start, half_hours_in, links, moves_in, own_callbacks,
-  refusal, rows, subjects_of, supervisors, tries_of,
+  refusal, rows, supervisors,
 }
 import ./scenes/requests {
   book, change_subject, close_account, id_of, learn_both, link, log_in, post_outcome, report_sick,
@@ -555,13 +555,13 @@ test "an upload reports the half hours with a callback that it leaves short, and
     Monday { boss, bob, .. } = open_monday()
     counts = [("10:00", 1), ("10:30", 1), ("14:00", 100)]
     report = upload_counts(boss, last_monday, counts)
-    expect moves_in(report) == [] and half_hours_in(report) == ["10:00 1 1"]
+    expect moves_in(report) == [] and half_hours_in(report) == ["10:00 needs 1, lacks 1"]
     expect half_hours_in(upload_counts(boss, last_monday, counts)) == []
 
     rebalanced = boss.post("/rebalance?{monday.between("10:00", "11:00")}", "")
-    expect moves_in(rebalanced) == ["address 10:00 11:00 60"]
-    expect half_hours_in(rebalanced) == ["10:00 1 0", "11:00 0 0"]
-    expect appointments_of(bob) == ["booked 11:00 10:00 1"]
+    expect moves_in(rebalanced) == ["address from 10:00 to 11:00, 60 minutes later"]
+    expect half_hours_in(rebalanced) == ["10:00 needs 1, lacks 0", "11:00 needs 0, lacks 0"]
+    expect appointments_of(bob) == ["address booked at 11:00, was 10:00, 1 move"]
   })
 }
 
@@ -570,8 +570,8 @@ test "so does a stricter target" with scenarios {
     Monday { boss, cat, .. } = open_monday()
     expect half_hours_in(upload_counts(boss, last_monday, [("10:30", 1)])) == []
     report = set_policy(boss, "UTC", 95)
-    expect moves_in(report) == [] and half_hours_in(report) == ["10:30 2 1"]
-    expect appointments_of(cat) == ["booked 10:30 null 0"]
+    expect moves_in(report) == [] and half_hours_in(report) == ["10:30 needs 2, lacks 1"]
+    expect appointments_of(cat) == ["payment booked at 10:30"]
   })
 }
 
@@ -583,11 +583,12 @@ test "so does deleting a quiet week, for the running half hour and for years ahe
     expect book(bob, "payment", years_ahead.at("10:00")).status() == 201
     expect half_hours_in(upload_counts(boss, Day("2027-02-15"), [("10:30", 4)])) == []
     expect half_hours_in(upload_counts(boss, Day("2027-02-15"), [("10:00", 4)]))
-      == ["10:00 1 1", "2037-03-02T10:00 1 1"]
+      == ["10:00 needs 1, lacks 1", "2037-03-02T10:00 needs 1, lacks 1"]
 
     wait(90m)  // It's 10:40, so 10:00 is over.
     report = boss.delete("/call-counts?{last_monday.whole()}")
-    expect moves_in(report) == [] and half_hours_in(report) == ["10:30 2 1", "2037-03-02T10:00 2 2"]
+    expect moves_in(report) == []
+      and half_hours_in(report) == ["10:30 needs 2, lacks 1", "2037-03-02T10:00 needs 2, lacks 2"]
 
     // A shortfall that shrinks isn't news.
     expect half_hours_in(upload_counts(boss, last_monday, [("10:00", 0)])) == []
@@ -601,11 +602,14 @@ test "a late sick call moves that agent's callbacks, and only once" with scenari
     Monday { boss, ann, bob, .. } = open_monday()
     wait(2h)
     report = report_sick(boss, "al", monday.between("10:00", "11:00"))
-    expect moves_in(report) == ["payment 10:00 12:30 150", "payment 10:30 13:00 150"]
-    expect half_hours_in(report) == ["12:30 0 0", "13:00 0 0"]
+    expect moves_in(report) == [
+      "payment from 10:00 to 12:30, 150 minutes later",
+      "payment from 10:30 to 13:00, 150 minutes later",
+    ]
+    expect half_hours_in(report) == ["12:30 needs 0, lacks 0", "13:00 needs 0, lacks 0"]
     expect moves_in(report_sick(boss, "al", monday.between("10:00", "11:00"))) == []
-    expect appointments_of(ann) == ["booked 12:30 10:00 1"]
-    expect appointments_of(bob) == ["past 10:00 null 0"]
+    expect appointments_of(ann) == ["payment booked at 12:30, was 10:00, 1 move"]
+    expect appointments_of(bob) == ["address past at 10:00"]
   })
 }
 
@@ -615,14 +619,14 @@ test "with no opening they're held and wait, and withdrawing it gives them new t
     Monday { boss, ann, cat, .. } = open_monday()
     wait(2h)
     report = report_sick(boss, "al", monday.between("10:00", "17:00"))
-    expect moves_in(report) == ["payment 10:00 null null", "payment 10:30 null null"]
+    expect moves_in(report) == ["payment from 10:00, waiting", "payment from 10:30, waiting"]
     expect report.int_at("waiting") == 2
     again = book(ann, "payment", monday.at("15:00"))
     expect again.status() == 409 and again.text_at("error") == "already_booked"
 
     expect boss.delete("/absences/al?{monday.between("10:00", "17:00")}").status() == 200
-    expect appointments_of(ann) == ["booked 12:30 10:00 1"]
-    expect appointments_of(cat) == ["booked 13:00 10:30 1"]
+    expect appointments_of(ann) == ["payment booked at 12:30, was 10:00, 1 move"]
+    expect appointments_of(cat) == ["payment booked at 13:00, was 10:30, 1 move"]
   })
 }
 
@@ -634,7 +638,7 @@ test "there's nothing to move for someone who has booked again, deleted it or le
     expect cat.delete("/appointments/payment").status() == 204
     wait(5m)
     expect moves_in(report_sick(boss, "al", monday.between("10:00", "11:00"))) == []
-    expect appointments_of(ann) == ["booked 15:00 null 0"] and appointments_of(cat) == []
+    expect appointments_of(ann) == ["payment booked at 15:00"] and appointments_of(cat) == []
 
     // This sick call comes before the background task has removed Bob's appointment.
     expect bob.call("DELETE", "/me", `{"password":"bob password"}`).status() == 204
@@ -645,8 +649,8 @@ test "there's nothing to move for someone who has booked again, deleted it or le
 test "a sick call reaches back to the start of yesterday" with scenarios {
   // These are Tuesday at 23:50, and Wednesday at 00:10.
   (later, anns, cats) = each(
-    (day + 14h + 40m, "waiting null 10:00 1", "waiting null 10:30 1"),
-    (day + 15h, "past 10:00 null 0", "past 10:30 null 0"),
+    (day + 14h + 40m, "payment waiting, was 10:00, 1 move", "payment waiting, was 10:30, 1 move"),
+    (day + 15h, "payment past at 10:00", "payment past at 10:30"),
   )
 
   with_server(() => {
@@ -665,11 +669,11 @@ test "new shifts, skills and a rebalance move nothing that's over, but a sick ca
     expect moves_in(upload_shifts(boss, monday, working(["bea"], "09:00", "17:00"))) == []
     expect moves_in(boss.post("/agents", `{"agents":[{"agent":"al","skills":[]}]}`)) == []
     expect moves_in(boss.post("/rebalance?{monday.whole()}", "")) == []
-    expect appointments_of(ann) == ["past 10:00 null 0"]
-    expect appointments_of(cat) == ["past 10:30 null 0"]
+    expect appointments_of(ann) == ["payment past at 10:00"]
+    expect appointments_of(cat) == ["payment past at 10:30"]
 
     expect moves_in(report_sick(boss, "al", monday.between("10:30", "11:00")))
-      == ["payment 10:30 null null"]
+      == ["payment from 10:30, waiting"]
   })
 }
 
@@ -684,11 +688,14 @@ test "late sick calls that race with a new booking move each callback at most on
 
     reported = moves_in(replies[1]) + moves_in(replies[2])
     if replies[0].status() == 201 {
-      expect reported == ["payment 10:30 12:30 120"]
-      expect appointments_of(ann) == ["booked 15:00 null 0"]
+      expect reported == ["payment from 10:30 to 12:30, 120 minutes later"]
+      expect appointments_of(ann) == ["payment booked at 15:00"]
     } else {
       expect replies[0].text_at("error") == "already_booked"
-      expect reported == ["payment 10:00 12:30 150", "payment 10:30 13:00 150"]
+      expect reported == [
+        "payment from 10:00 to 12:30, 150 minutes later",
+        "payment from 10:30 to 13:00, 150 minutes later",
+      ]
     }
 
     expect cat.get("/appointments").int_at("appointments.0.times_moved") == 1
@@ -851,7 +858,7 @@ test "someone who was reached is done, and the outcome lasts until they leave" w
       expect office.record("ann", "10:00", "reached").status() == 204
     }
 
-    expect appointments_of(ann) == ["done 10:00 null 0"]
+    expect appointments_of(ann) == ["payment done at 10:00"]
     expect boss.get("/plan?{monday.between("10:00", "10:30")}").int_at("half_hours.0.callbacks")
       == 1
     expect own_callbacks(office.alan) == ["10:30 cat"]
@@ -859,7 +866,7 @@ test "someone who was reached is done, and the outcome lasts until they leave" w
 
     wait(1h)
     expect moves_in(report_sick(boss, "al", monday.between("10:00", "11:00")))
-      == ["payment 10:30 12:30 120"]
+      == ["payment from 10:30 to 12:30, 120 minutes later"]
     expect refusal(office.record("cat", "10:30", "reached")) == "404 no_callback"
     expect book(ann, "payment", monday.at("15:00")).status() == 201
     expect office.outcomes() == ["10:00 al ann payment reached"]
@@ -876,13 +883,13 @@ test "one that was moved and is then done isn't waiting, and can only be deleted
     office = open_monday()
     Monday { boss, cat, .. } = office
     expect moves_in(report_sick(boss, "al", monday.between("10:30", "11:00")))
-      == ["payment 10:30 11:00 30"]
+      == ["payment from 10:30 to 11:00, 30 minutes later"]
     wait(2h)
     expect office.record("cat", "11:00", "reached").status() == 204
     expect upload_shifts(boss, monday, working(["al", "bea"], "09:00", "17:00")).body
       == `{"moves":[],"waiting":0,"half_hours":[]}`
     expect refusal(reschedule(cat, "payment", monday.at("15:00"))) == "404 no_appointment"
-    expect appointments_of(cat) == ["done 11:00 10:30 1"]
+    expect appointments_of(cat) == ["payment done at 11:00, was 10:30, 1 move"]
     expect cat.delete("/appointments/payment").status() == 204 and appointments_of(cat) == []
   })
 }
@@ -898,8 +905,8 @@ test "an agent whose call has an outcome is free for another in that half hour" 
     expect moves_in(report_sick(boss, "bea", monday.between("10:00", "10:30"))) == []
     expect own_callbacks(office.alan) == ["10:00 bob", "10:30 cat"]
     expect moves_in(report_sick(boss, "al", monday.between("10:00", "10:30")))
-      == ["address 10:00 11:30 90"]
-    expect appointments_of(ann) == ["done 10:00 null 0"]
+      == ["address from 10:00 to 11:30, 90 minutes later"]
+    expect appointments_of(ann) == ["payment done at 10:00"]
   })
 }
 
@@ -912,13 +919,13 @@ test "one unanswered call is tried again, and after two the appointment is misse
       expect office.record("ann", "10:00", "no_answer").status() == 204
     }
 
-    expect tries_of(ann) == ["booked 11:30 10:00 0 1"]
+    expect appointments_of(ann) == ["payment booked at 11:30, was 10:00, 1 unanswered"]
     expect refusal(book(ann, "payment", monday.at("15:00"))) == "409 already_booked"
     expect reschedule(ann, "payment", monday.at("14:00")).int_at("unanswered") == 1
 
     wait(3h + 55m)
     expect office.record("ann", "14:00", "no_answer").status() == 204
-    expect tries_of(ann) == ["missed 14:00 null 0 2"]
+    expect appointments_of(ann) == ["payment missed at 14:00, 2 unanswered"]
     expect refusal(reschedule(ann, "payment", monday.at("15:00"))) == "404 no_appointment"
     expect book(ann, "payment", monday.at("15:00")).int_at("unanswered") == 0
     expect office.outcomes() == ["10:00 al ann payment no_answer", "14:00 al ann payment no_answer"]
@@ -926,8 +933,10 @@ test "one unanswered call is tried again, and after two the appointment is misse
 }
 
 test "a retry that ends either way stays ended through a sick call" with scenarios {
-  (outcome, expected) =
-    each(("reached", "done 11:30 10:00 0 1"), ("no_answer", "missed 11:30 10:00 0 2"))
+  (outcome, expected) = each(
+    ("reached", "payment done at 11:30, was 10:00, 1 unanswered"),
+    ("no_answer", "payment missed at 11:30, was 10:00, 2 unanswered"),
+  )
   with_server(() => {
     office = open_monday()
     wait(1h)
@@ -937,7 +946,7 @@ test "a retry that ends either way stays ended through a sick call" with scenari
     expect rows(report_sick(office.boss, "al", monday.between("09:00", "17:00")), "moves", "name")
       == ["cat"]
     expect rows(office.boss.get("/waiting"), "waiting", "name") == ["cat"]
-    expect tries_of(office.ann) == [expected]
+    expect appointments_of(office.ann) == [expected]
   })
 }
 
@@ -948,10 +957,11 @@ test "a late sick call moves a retry that has no outcome, and keeps its count" w
     expect office.record("ann", "10:00", "no_answer").status() == 204
     expect moves_in(report_sick(office.boss, "al", monday.between("10:00", "10:30"))) == []
     wait(2h)
-    expect tries_of(office.ann) == ["past 11:30 10:00 0 1"]
+    expect appointments_of(office.ann) == ["payment past at 11:30, was 10:00, 1 unanswered"]
     expect moves_in(report_sick(office.boss, "al", monday.between("11:30", "12:00")))
-      == ["payment 11:30 13:30 120"]
-    expect tries_of(office.ann) == ["booked 13:30 11:30 1 1"]
+      == ["payment from 11:30 to 13:30, 120 minutes later"]
+    expect appointments_of(office.ann)
+      == ["payment booked at 13:30, was 11:30, 1 move, 1 unanswered"]
   })
 }
 
@@ -960,14 +970,14 @@ test "an outcome can be recorded until the end of the next day, and repeated aft
     office = open_monday()
     wait(day + 14h + 40m)  // It's Tuesday at 23:50.
     expect office.record("ann", "10:00", "no_answer").status() == 204
-    expect tries_of(office.ann) == ["waiting null 10:00 0 1"]
+    expect appointments_of(office.ann) == ["payment waiting, was 10:00, 1 unanswered"]
     wait(20m)
     expect office.record("ann", "10:00", "no_answer").status() == 204
     expect refusal(office.record("ann", "10:00", "reached")) == "409 already_recorded"
-    expect tries_of(office.ann) == ["waiting null 10:00 0 1"]
+    expect appointments_of(office.ann) == ["payment waiting, was 10:00, 1 unanswered"]
     expect refusal(office.record("cat", "10:30", "no_answer")) == "409 too_late"
     expect refusal(office.record("bob", "10:00", "no_answer")) == "404 no_callback"
-    expect tries_of(office.cat) == ["past 10:30 null 0 0"]
+    expect appointments_of(office.cat) == ["payment past at 10:30"]
   })
 }
 
@@ -976,12 +986,15 @@ test "a call that wasn't made is a counted move, and a retry isn't" with scenari
     office = open_monday()
     Monday { boss, ann, bob, cat, .. } = office
     wait(2h)
-    expect [ann, bob, cat].flat_map(tries_of)
-      == ["past 10:00 null 0 0", "past 10:00 null 0 0", "past 10:30 null 0 0"]
+    expect [ann, bob, cat].flat_map(appointments_of)
+      == ["payment past at 10:00", "address past at 10:00", "payment past at 10:30"]
     expect office.record_as(boss, "ann", "10:00", "not_made").status() == 204
     expect office.record("cat", "10:30", "no_answer").status() == 204
-    expect [ann, bob, cat].flat_map(tries_of)
-      == ["booked 12:30 10:00 1 0", "past 10:00 null 0 0", "booked 13:00 10:30 0 1"]
+    expect [ann, bob, cat].flat_map(appointments_of) == [
+      "payment booked at 12:30, was 10:00, 1 move",
+      "address past at 10:00",
+      "payment booked at 13:00, was 10:30, 1 unanswered",
+    ]
     expect rows(boss.get("/callbacks?{monday.between("09:00", "11:00")}"), "callbacks", "name")
       == ["bob"]
   })
@@ -994,7 +1007,7 @@ test "no colleague takes over a call that wasn't made, even in the running half 
     learn_both(office.boss, "bea")
     wait(90m)
     expect office.record("cat", "10:30", "not_made").status() == 204
-    expect tries_of(office.cat) == ["booked 12:00 10:30 1 0"]
+    expect appointments_of(office.cat) == ["payment booked at 12:00, was 10:30, 1 move"]
   })
 }
 
@@ -1005,13 +1018,15 @@ test "a retry waits behind someone who has been moved" with scenarios {
     wait(7h)
     expect office.record("ann", "10:00", "no_answer").status() == 204
     expect office.record("cat", "10:30", "not_made").status() == 204
-    expect [ann, cat].flat_map(tries_of) == ["waiting null 10:00 0 1", "waiting null 10:30 1 0"]
+    expect [ann, cat].flat_map(appointments_of)
+      == ["payment waiting, was 10:00, 1 unanswered", "payment waiting, was 10:30, 1 move"]
     expect rows(boss.get("/waiting"), "waiting", "name from") == ["ann 10:00", "cat 10:30"]
 
     expect upload_counts(boss, last_tuesday, [("09:00", 0)]).status() == 200
     report = upload_shifts(boss, tuesday, [("al", "09:00", "09:30")])
     expect rows(report, "moves", "name to") == ["cat 2027-03-02T09:00"]
-    expect report.int_at("waiting") == 1 and tries_of(ann) == ["waiting null 10:00 0 1"]
+    expect report.int_at("waiting") == 1
+      and appointments_of(ann) == ["payment waiting, was 10:00, 1 unanswered"]
   })
 }
 
@@ -1024,9 +1039,15 @@ test "a retry is moved before someone who has been, and keeps its count" with sc
     wait(5m)
     expect office.record("ann", "10:00", "no_answer").status() == 204
     expect office.record("cat", "10:30", "not_made").status() == 204
-    expect [ann, cat].flat_map(tries_of) == ["booked 12:30 10:00 0 1", "booked 12:30 10:30 1 0"]
+    expect [ann, cat].flat_map(appointments_of) == [
+      "payment booked at 12:30, was 10:00, 1 unanswered",
+      "payment booked at 12:30, was 10:30, 1 move",
+    ]
     expect report_sick(boss, "bea", monday.between("12:30", "13:00")).status() == 200
-    expect [ann, cat].flat_map(tries_of) == ["booked 13:00 12:30 1 1", "booked 12:30 10:30 1 0"]
+    expect [ann, cat].flat_map(appointments_of) == [
+      "payment booked at 13:00, was 12:30, 1 move, 1 unanswered",
+      "payment booked at 12:30, was 10:30, 1 move",
+    ]
   })
 }
 
@@ -1039,9 +1060,10 @@ test "a new time zone that brings a half hour back doesn't repeat a call in it" 
     expect office.record("cat", "10:30", "reached").status() == 204
 
     // It's 06:10 in Honolulu.
-    expect moves_in(set_policy(boss, "Pacific/Honolulu", 80)) == ["payment 10:00 10:30 30"]
+    expect moves_in(set_policy(boss, "Pacific/Honolulu", 80))
+      == ["payment from 10:00 to 10:30, 30 minutes later"]
     expect refusal(reschedule(ann, "payment", monday.at("10:00"))) == "409 too_late"
-    expect tries_of(cat) == ["done 10:30 null 0 0"]
+    expect appointments_of(cat) == ["payment done at 10:30"]
     expect refusal(book(cat, "payment", monday.at("10:30"))) == "409 too_late"
     expect book(cat, "payment", monday.at("10:00")).status() == 201
   })
@@ -1060,8 +1082,13 @@ test "of different outcomes sent at the same time, one is recorded" with scenari
     expect replies.filter(reply => reply.status() != 204).map(refusal)
       == ["409 already_recorded", "409 already_recorded"]
     expect office.outcomes() == ["10:00 al ann payment {sent[won]}"]
-    expect tries_of(office.ann)
-      == [["done 10:00 null 0 0", "booked 11:30 10:00 0 1", "booked 11:30 10:00 1 0"][won]]
+    expect appointments_of(office.ann) == [
+      [
+        "payment done at 10:00",
+        "payment booked at 11:30, was 10:00, 1 unanswered",
+        "payment booked at 11:30, was 10:00, 1 move",
+      ][won],
+    ]
   })
 }
 
@@ -1076,11 +1103,13 @@ test "an outcome that races with a sick call and a booking gives one new time" w
     }))
 
     expect [
-      ([204, 200, 409], "booked 12:30 10:00 0 1", 1),
-      ([404, 200, 409], "booked 12:30 10:00 1 0", 0),
-      ([404, 200, 201], "booked 15:00 null 0 0", 0),
+      ([204, 200, 409], "payment booked at 12:30, was 10:00, 1 unanswered", 1),
+      ([404, 200, 409], "payment booked at 12:30, was 10:00, 1 move", 0),
+      ([404, 200, 201], "payment booked at 15:00", 0),
     ].any(((due, row, recorded)) => {
-      statuses == due and tries_of(office.ann) == [row] and office.outcomes().size == recorded
+      statuses == due
+        and appointments_of(office.ann) == [row]
+        and office.outcomes().size == recorded
     })
   })
 }
@@ -1096,7 +1125,7 @@ test "whatever fails, an outcome is saved with its retry, and sending it again e
     expect is_saved == (office.ann.get("/appointments").int_at("appointments.0.unanswered") == 1)
 
     expect office.record("ann", "10:00", "no_answer").status() == 204
-    expect tries_of(office.ann) == ["booked 11:30 10:00 0 1"]
+    expect appointments_of(office.ann) == ["payment booked at 11:30, was 10:00, 1 unanswered"]
   })
 }
 
@@ -1180,10 +1209,10 @@ test "a new subject needs an agent who knows it, and no more room" with scenario
   with_server(() => {
     Monday { boss, ann, .. } = open_with_tax()
     expect refusal(change_subject(ann, "payment", "address")) == "409 not_open"
-    expect subjects_of(ann) == ["payment booked 10:00 null 0 0"]
+    expect appointments_of(ann) == ["payment booked at 10:00"]
     learn_both(boss, "al")
     expect change_subject(ann, "payment", "address").status() == 200
-    expect subjects_of(ann) == ["address booked 10:00 null 0 0"]
+    expect appointments_of(ann) == ["address booked at 10:00"]
   })
 }
 
@@ -1195,8 +1224,8 @@ test "agents swap callbacks to make a new subject work" with scenarios {
     expect change_subject(ann, "payment", "tax").status() == 200
     expect all_callbacks(boss)
       == ["10:00 al bob address", "10:00 bea ann tax", "10:30 al cat payment"]
-    expect [ann, bob].flat_map(subjects_of)
-      == ["tax booked 10:00 null 0 0", "address booked 10:00 null 0 0"]
+    expect [ann, bob].flat_map(appointments_of)
+      == ["tax booked at 10:00", "address booked at 10:00"]
   })
 }
 
@@ -1233,12 +1262,12 @@ test "an unanswered call still counts under a new subject, and its outcome keeps
     wait(1h)
     expect office.record("ann", "10:00", "no_answer").status() == 204
     expect change_subject(ann, "payment", "address").status() == 200
-    expect subjects_of(ann) == ["address booked 11:30 10:00 0 1"]
+    expect appointments_of(ann) == ["address booked at 11:30, was 10:00, 1 unanswered"]
 
     wait(85m)
     second = post_outcome(boss, office.ids["ann"], "address", monday.at("11:30"), "no_answer")
     expect second.status() == 204
-    expect subjects_of(ann) == ["address missed 11:30 10:00 0 2"]
+    expect appointments_of(ann) == ["address missed at 11:30, was 10:00, 2 unanswered"]
     expect office.outcomes()
       == ["10:00 al ann payment no_answer", "11:30 bea ann address no_answer"]
     expect refusal(change_subject(ann, "address", "payment")) == "404 no_appointment"
@@ -1251,8 +1280,8 @@ test "a waiting appointment takes an opening for its new subject" with scenarios
     expect report_sick(boss, "al", monday.between("09:30", "17:00")).int_at("waiting") == 2
     changed = change_subject(ann, "payment", "address")
     expect ann.get("/appointments").json_at("appointments") == "[{changed.body}]"
-    expect [ann, cat].flat_map(subjects_of)
-      == ["address booked 10:30 10:00 1 0", "payment waiting null 10:30 1 0"]
+    expect [ann, cat].flat_map(appointments_of)
+      == ["address booked at 10:30, was 10:00, 1 move", "payment waiting, was 10:30, 1 move"]
   })
 }
 
@@ -1262,8 +1291,8 @@ test "someone who waits gets the agent whom a change of subject frees" with scen
     expect report_sick(boss, "al", monday.between("11:00", "17:00")).int_at("waiting") == 0
     expect report_sick(boss, "al", monday.between("10:00", "10:30")).int_at("waiting") == 1
     expect change_subject(cat, "payment", "address").status() == 200
-    expect [ann, cat].flat_map(subjects_of)
-      == ["payment booked 10:30 10:00 1 0", "address booked 10:30 null 0 0"]
+    expect [ann, cat].flat_map(appointments_of)
+      == ["payment booked at 10:30, was 10:00, 1 move", "address booked at 10:30"]
     expect own_callbacks(alan) == ["10:30 ann"]
   })
 }
@@ -1274,8 +1303,8 @@ test "a change of subject keeps the place in the order of booking" with scenario
     learn_both(boss, "al")
     expect change_subject(ann, "payment", "address").status() == 200
     expect report_sick(boss, "al", monday.between("10:00", "10:30")).status() == 200
-    expect [ann, bob].flat_map(subjects_of)
-      == ["address booked 10:00 null 0 0", "address booked 10:30 10:00 1 0"]
+    expect [ann, bob].flat_map(appointments_of)
+      == ["address booked at 10:00", "address booked at 10:30, was 10:00, 1 move"]
   })
 }
 
@@ -1287,8 +1316,8 @@ test "an appointment has the urgency of its new subject" with scenarios {
     expect change_subject(ann, "payment", "address").status() == 200
     expect change_subject(bob, "address", "payment").status() == 200
     expect report_sick(boss, "al", monday.between("10:00", "10:30")).status() == 200
-    expect [ann, bob].flat_map(subjects_of)
-      == ["address booked 10:30 10:00 1 0", "payment booked 10:00 null 0 0"]
+    expect [ann, bob].flat_map(appointments_of)
+      == ["address booked at 10:30, was 10:00, 1 move", "payment booked at 10:00"]
   })
 }
 
@@ -1305,7 +1334,7 @@ test "a change never replaces an appointment that's booked or waiting" with scen
       expect refusal(change_subject(ann, from, to)) == "409 already_booked"
     }
 
-    expect subjects_of(ann) == ["address booked 15:00 null 0 0", "payment waiting null 10:00 1 0"]
+    expect appointments_of(ann) == ["address booked at 15:00", "payment waiting, was 10:00, 1 move"]
   })
 }
 
@@ -1327,7 +1356,7 @@ test "it replaces one that's past, done or missed, and keeps its own counts" wit
 
     recorded = office.outcomes()
     expect change_subject(ann, "address", "payment").status() == 200
-    expect subjects_of(ann) == ["payment booked 15:30 15:00 1 0"]
+    expect appointments_of(ann) == ["payment booked at 15:30, was 15:00, 1 move"]
     expect office.outcomes() == recorded
   })
 }
@@ -1335,13 +1364,14 @@ test "it replaces one that's past, done or missed, and keeps its own counts" wit
 test "a subject can be changed where the line is short, or has no forecast" with scenarios {
   with_server(() => {
     Monday { boss, cat, .. } = open_with_tax()
-    expect half_hours_in(upload_counts(boss, last_monday, [("10:30", 4)])) == ["10:30 2 1"]
+    expect half_hours_in(upload_counts(boss, last_monday, [("10:30", 4)]))
+      == ["10:30 needs 2, lacks 1"]
     expect change_subject(cat, "payment", "address").status() == 200
     expect boss.get("/plan?{monday.between("10:30", "11:00")}").int_at("half_hours.0.shortfall")
       == 1
     expect boss.delete("/call-counts?{last_monday.whole()}").status() == 200
     expect change_subject(cat, "address", "payment").status() == 200
-    expect subjects_of(cat) == ["payment booked 10:30 null 0 0"]
+    expect appointments_of(cat) == ["payment booked at 10:30"]
   })
 }
 
@@ -1354,7 +1384,7 @@ test "a waiting one can be changed after the time that it lost, and with no open
     expect change_subject(ann, "payment", "tax").text_at("status") == "waiting"
     expect rows(boss.get("/waiting"), "waiting", "name subject") == ["ann tax", "cat payment"]
     set_skills(boss, "bea", ["address", "tax"])
-    expect subjects_of(ann) == ["tax booked 12:30 10:00 1 0"]
+    expect appointments_of(ann) == ["tax booked at 12:30, was 10:00, 1 move"]
   })
 }
 
@@ -1411,10 +1441,10 @@ test "a change that races with a booking of its new subject loses neither" with 
     }))
 
     if statuses == [200, 409] {
-      expect subjects_of(cat) == ["address booked 10:30 null 0 0"]
+      expect appointments_of(cat) == ["address booked at 10:30"]
     } else {
       expect statuses == [409, 201]
-      expect subjects_of(cat) == ["address booked 15:00 null 0 0", "payment booked 10:30 null 0 0"]
+      expect appointments_of(cat) == ["address booked at 15:00", "payment booked at 10:30"]
     }
   })
 }
@@ -1425,15 +1455,15 @@ test "whatever fails, a change of subject is saved whole, and a retry with its k
     Monday { boss, ann, cat, .. } = open_with_tax()
     expect report_sick(boss, "al", monday.between("11:00", "17:00")).status() == 200
     expect report_sick(boss, "al", monday.between("10:00", "10:30")).status() == 200
-    unchanged = [ann, cat].flat_map(subjects_of)
-    changed: List<Text> = ["payment booked 10:30 10:00 1 0", "address booked 10:30 null 0 0"]
+    unchanged = [ann, cat].flat_map(appointments_of)
+    changed: List<Text> = ["payment booked at 10:30, was 10:00, 1 move", "address booked at 10:30"]
     keyed = cat.with_header("idempotency-key", "wrong-subject")
     reply = simulate(() => change_subject(keyed, "payment", "address"))
-    saved = [ann, cat].flat_map(subjects_of)
+    saved = [ann, cat].flat_map(appointments_of)
     expect saved == changed or (saved == unchanged and reply.end is not :status(200))
 
     expect change_subject(keyed, "payment", "address").status() == 200
-    expect [ann, cat].flat_map(subjects_of) == changed
+    expect [ann, cat].flat_map(appointments_of) == changed
   })
 }
 
@@ -1587,7 +1617,10 @@ test "an admin closes an account, and someone who waits gets its time" with scen
     expect ann.delete(cats).status() == 403 and cat.delete(cats).status() == 403
     expect boss.delete(cats).status() == 204
     expect cat.get("/appointments").status() == 401
-    expect becomes_true(1m, () => appointments_of(ann) == ["booked 10:30 10:00 1"])
+    expect becomes_true(
+      1m,
+      () => appointments_of(ann) == ["payment booked at 10:30, was 10:00, 1 move"],
+    )
     for path in [cats, "/accounts/ann", "/accounts/{"x".repeat(2_000)}"] {
       expect boss.delete(path).status() == 404
       expect refusal(bob.delete(path)) == "403 admin_only"
@@ -1634,9 +1667,13 @@ test "whatever fails, an account that an admin has closed gives up its time" wit
     reply = simulate(() => boss.delete("/accounts/{ids["cat"]}"))
     if reply.end is :status(204) or cat.get("/appointments").status() != 200 {
       expect cat.get("/appointments").status() == 401
-      expect becomes_true(10m, () => appointments_of(ann) == ["booked 10:30 10:00 1"])
+      expect becomes_true(
+        10m,
+        () => appointments_of(ann) == ["payment booked at 10:30, was 10:00, 1 move"],
+      )
     } else {
-      expect [ann, cat].flat_map(appointments_of) == ["waiting null 10:00 1", "booked 10:30 null 0"]
+      expect [ann, cat].flat_map(appointments_of)
+        == ["payment waiting, was 10:00, 1 move", "payment booked at 10:30"]
     }
   })
 }
@@ -1764,7 +1801,8 @@ const writes_with_a_period: List<(Text, Text, Text, Text)> = [
 fn open_for_writes() -> Monday {
   office = open_monday()
   expect report_sick(office.boss, "al", monday.between("16:00", "17:00")).status() == 200
-  expect half_hours_in(upload_counts(office.boss, last_monday, [("10:00", 1)])) == ["10:00 1 1"]
+  expect half_hours_in(upload_counts(office.boss, last_monday, [("10:00", 1)]))
+    == ["10:00 needs 1, lacks 1"]
   office
 }
 
@@ -1842,10 +1880,11 @@ test "from 10:15 it's moved instead, once" with scenarios {
   with_server(() => {
     Monday { boss, ann, cat, .. } = open_with_bea_spare(later)
     expect moves_in(report_sick(boss, "al", monday.between("10:00", "10:30")))
-      == ["payment 10:00 11:30 90"]
+      == ["payment from 10:00 to 11:30, 90 minutes later"]
     wait(90m - later)
     expect moves_in(report_sick(boss, "al", monday.between("10:00", "10:30"))) == []
-    expect [ann, cat].flat_map(appointments_of) == ["booked 11:30 10:00 1", "booked 10:30 null 0"]
+    expect [ann, cat].flat_map(appointments_of)
+      == ["payment booked at 11:30, was 10:00, 1 move", "payment booked at 10:30"]
   })
 }
 
@@ -1855,7 +1894,8 @@ test "so is one whose agent loses the skill then, but a later callback is handed
     Monday { boss, ann, cat, .. } = open_with_bea_spare(70m)
     set_skills(boss, "al", [])
     expect all_callbacks(boss) == ["10:30 bea cat payment", "11:30 bea ann payment"]
-    expect [ann, cat].flat_map(appointments_of) == ["booked 11:30 10:00 1", "booked 10:30 null 0"]
+    expect [ann, cat].flat_map(appointments_of)
+      == ["payment booked at 11:30, was 10:00, 1 move", "payment booked at 10:30"]
   })
 }
 

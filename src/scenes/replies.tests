@@ -14,26 +14,41 @@ pub fn rows(reply: Reply, list: Str, fields: Str) -> List<Text> {
   })
 }
 
+// Describes each move, as "payment from 10:00 to 11:30, 90 minutes later" or "payment from 10:00,
+// waiting".
 pub fn moves_in(report: Reply) -> List<Text> {
-  rows(report, "moves", "subject from to delay_minutes")
+  rows(report, "moves", "subject from to delay_minutes").map(row => {
+    [subject, from, to, delay] = row.words().list() else panic("it has four fields")
+    if to == "null" and delay == "null" { return "{subject} from {from}, waiting" }
+    "{subject} from {from} to {to}, {delay} minutes later"
+  })
 }
 
+// Describes each of a report's half hours, as "10:30 needs 2, lacks 1".
 pub fn half_hours_in(report: Reply) -> List<Text> {
-  rows(report, "half_hours", "start need shortfall")
+  rows(report, "half_hours", "start need shortfall").map(row => {
+    [start, need, shortfall] = row.words().list() else panic("it has three fields")
+    "{start} needs {need}, lacks {shortfall}"
+  })
 }
 
+// Describes each appointment, as "payment booked at 11:30, was 10:00, 1 move, 1 unanswered". It
+// leaves out a time that's null and a count that's 0.
 pub fn appointments_of(claimant: TestClient) -> List<Text> {
-  rows(claimant.get("/appointments"), "appointments", "status start moved_from times_moved")
-}
-
-pub fn tries_of(claimant: TestClient) -> List<Text> {
-  fields = "status start moved_from times_moved unanswered"
-  rows(claimant.get("/appointments"), "appointments", fields)
-}
-
-pub fn subjects_of(claimant: TestClient) -> List<Text> {
   fields = "subject status start moved_from times_moved unanswered"
-  rows(claimant.get("/appointments"), "appointments", fields)
+  rows(claimant.get("/appointments"), "appointments", fields).map(row => {
+    [subject, status, start, moved_from, moves, unanswered] =
+      row.words().list() else panic("it has six fields")
+    var text = "{subject} {status}"
+    if start != "null" { text.add(" at {start}") }
+    if moved_from != "null" { text.add(", was {moved_from}") }
+    if moves != "0" {
+      text.add(if moves == "1" { ", 1 move" } else { ", {moves} moves" })
+    }
+
+    if unanswered != "0" { text.add(", {unanswered} unanswered") }
+    text
+  })
 }
 
 pub fn first_start(claimant: TestClient) -> Text {
