@@ -4,7 +4,7 @@ import json
 import tasks
 import server/access_test { Customer }
 import server/request_search
-import server/scenarios { Reply, TestClient, becomes_true, day, kill, move_clock, start, wait }
+import server/scenarios { Reply, TestClient, becomes_true, day, move_clock, wait }
 import server/two_worlds
 import ./sample
 import ./scenes/days { Day, last_monday, last_tuesday, monday, tuesday }
@@ -24,115 +24,7 @@ pub fn with_server(scene: fn()) {
   scenarios.run(main, settings: ["ADMIN_NAME=boss", "ADMIN_PASSWORD=boss password"], scene)
 }
 
-// ## The office's data
-
-test "a supervisor's subjects are listed for claimants, and survive a crash" with scenarios {
-  with_server(() => {
-    (boss, ann) = (log_in("boss"), sign_up("ann"))
-    payment = `{"title":"A missing payment","urgency":5}`
-    expect ann.put("/subjects/payment", payment).status() == 403
-    expect boss.put("/subjects/payment", payment).status() == 204
-    expect boss.put("/subjects/forms", `{"title":"Forms","urgency":6}`).status() == 400
-
-    kill()
-    start([])
-    expect ann.get("/subjects").json_at("subjects")
-      == `[{"subject":"payment","title":"A missing payment","urgency":5}]`
-  })
-}
-
-test "a half hour is forecast from the latest eight weeks at the same weekday and time"
-    with scenarios {
-  with_server(() => {
-    boss = log_in("boss")
-    expect upload_counts(boss, Day("2026-12-29"), [("10:00", 900)]).status() == 200
-    for date in ["01-05", "01-12", "01-19", "01-26", "02-02", "02-09", "02-16", "02-23"] {
-      expect upload_counts(boss, Day("2027-{date}"), [("10:00", 100)]).status() == 200
-    }
-
-    expect upload_counts(boss, Day("2027-02-24"), [("10:00", 900)]).status() == 200
-    expect boss.get("/forecast?{tuesday.whole()}").json_at("half_hours")
-      == `[{"start":"2027-03-02T10:00","calls":100,"handle_seconds":180,"need":14}]`
-
-    // Without February, the busy week in December is one of five, and weighs a fifteenth.
-    expect boss.delete("/call-counts?from=2027-02-01&to=2027-03-01").status() == 200
-    expect boss.get("/forecast?{tuesday.between("10:00", "10:30")}").json_at("half_hours.0.calls")
-      == "153.3"
-  })
-}
-
-test "a stricter target raises the need" with scenarios {
-  with_server(() => {
-    boss = log_in("boss")
-    expect upload_counts(boss, last_tuesday, [("10:00", 100)]).status() == 200
-    expect set_policy(boss, "UTC", 100).status() == 400
-    expect set_policy(boss, "Mars/Olympus", 90).status() == 400
-    expect set_policy(boss, "UTC", 90).status() == 200
-    expect boss.get("/policy").int_at("answer_percent") == 90
-    expect boss.get("/forecast?{tuesday.between("10:00", "10:30")}").int_at("half_hours.0.need")
-      == 15
-  })
-}
-
-test "a count has to be whole, single, and for a half hour that's over at the office"
-    with scenarios {
-  with_server(() => {
-    boss = log_in("boss")
-    count = `{"start":"2027-02-23T10:00","calls":5,"handle_seconds":60}`
-    for counts in [count.replace(":60", ":0"), "{count},{count}"] {
-      expect boss.post("/call-counts", "\{\"counts\":[{counts}]}").status() == 400
-    }
-
-    expect upload_counts(boss, monday, [("09:00", 5)]).text_at("error") == "not_over"
-    expect set_policy(boss, "Europe/Berlin", 80).status() == 200
-    expect upload_counts(boss, monday, [("09:30", 5)]).status() == 200
-  })
-}
-
 // ## Staff
-
-test "the plan opens what's left once the line's need is met" with scenarios {
-  with_server(() => {
-    boss = open_office()
-    expect boss.get("/agents").body == three_agents
-
-    // Shifts that overlap count once, and with no forecast nothing is opened.
-    shifts = all_until("10:30") + [("al", "10:00", "11:00"), ("al", "11:30", "12:00")]
-    expect upload_shifts(boss, tuesday, shifts).status() == 200
-    plan = boss.get("/plan?{tuesday.between("09:00", "13:00")}")
-    expect plan.int_at("half_hours.size") == 4
-    for row, (on_duty, open, shortfall) in [(3, 2, 0), (1, 0, 0), (0, 0, 1), (1, 0, 0)] {
-      expect plan.int_at("half_hours.{row}.on_duty") == on_duty
-      expect plan.int_at("half_hours.{row}.open") == open
-      expect plan.int_at("half_hours.{row}.shortfall") == shortfall
-    }
-
-    expect plan.json_at("half_hours.1.line")
-      == `{"agents":1,"is_overloaded":false,"mean_wait_seconds":20,"percent_in_target":91}`
-    expect plan.json_at("half_hours.2.line")
-      == `{"agents":0,"is_overloaded":true,"mean_wait_seconds":null,"percent_in_target":0}`
-    expect plan.json_at("half_hours.3.need") == "null"
-  })
-}
-
-test "an upload with an unknown name or a stray shift is refused whole" with scenarios {
-  with_server(() => {
-    boss = open_office()
-    (agents, plan) =
-      (boss.get("/agents").body, boss.get("/plan?{tuesday.between("10:00", "12:00")}").body)
-    unknown_skill = `{"agents":[{"agent":"al","skills":[]},{"agent":"di","skills":["tax"]}]}`
-    expect boss.post("/agents", unknown_skill).text_at("error") == "unknown_subject"
-    expect boss.post("/agents", unknown_skill.replace("di", "al")).text_at("error") == "duplicate"
-    expect upload_shifts(boss, tuesday, [("di", "10:00", "11:00")]).text_at("error")
-      == "unknown_agent"
-    expect upload_shifts(boss, tuesday, [("al", "11:00", "10:00")]).text_at("error") == "bad_shift"
-    stray = `{"shifts":[{"agent":"al","from":"2027-03-02T10:00","to":"2027-03-02T12:00"}]}`
-    expect boss.put("/shifts?{tuesday.between("10:00", "11:00")}", stray).text_at("error")
-      == "bad_shift"
-    expect boss.get("/agents").body == agents
-    expect boss.get("/plan?{tuesday.between("10:00", "12:00")}").body == plan
-  })
-}
 
 test "nobody works in the hour that the clocks skip" with scenarios {
   with_server(() => {
@@ -142,138 +34,6 @@ test "nobody works in the hour that the clocks skip" with scenarios {
     plan = boss.get("/plan?{spring_night.whole()}")
     expect plan.int_at("half_hours.size") == 2
     expect plan.text_at("half_hours.1.start") == "2027-03-14T03:00"
-  })
-}
-
-// ## Booking
-
-fn openings(claimant: TestClient, subject: Str) -> Text {
-  claimant.get("/subjects/{subject}/openings?{tuesday.between("00:00", "23:30")}")
-    .json_at("openings")
-}
-
-test "a claimant books an opening, which a supervisor then finds on the agent's list"
-    with scenarios {
-  with_server(() => {
-    (boss, ann, bo) = (open_office(), sign_up("ann"), sign_up("bo"))
-    expect openings(ann, "payment") == `["2027-03-02T10:00","2027-03-02T10:30"]`
-    expect book(ann, "payment", tuesday.at("10:00")).status() == 201
-    expect book(ann, "payment", tuesday.at("10:30")).text_at("error") == "already_booked"
-    expect book(ann, "forms", tuesday.at("10:00")).text_at("error") == "clash"
-    expect book(ann, "tax", tuesday.at("10:30")).text_at("error") == "unknown_subject"
-    expect book(ann, "forms", tuesday.at("10:15")).status() == 400
-    expect book(bo, "payment", tuesday.at("10:00")).text_at("error") == "not_open"
-    expect openings(bo, "payment") == `["2027-03-02T10:30"]`
-    expect book(bo, "forms", tuesday.at("10:00")).status() == 201
-
-    expect ann.get("/appointments").int_at("appointments.size") == 1
-    expect ann.get("/appointments").text_at("appointments.0.status") == "booked"
-    callbacks = boss.get("/callbacks?{tuesday.between("10:00", "11:00")}&agent=al")
-    expect callbacks.int_at("callbacks.size") == 1
-    expect callbacks.text_at("callbacks.0.subject") == "payment"
-    expect callbacks.text_at("callbacks.0.phone") == "555 0100"
-    plan = boss.get("/plan?{tuesday.between("10:00", "10:30")}")
-    expect plan.int_at("half_hours.0.callbacks") == 2 and plan.int_at("half_hours.0.open") == 0
-    expect plan.int_at("half_hours.0.line.agents") == 1
-
-    wait(2 * day)
-    expect ann.get("/appointments").text_at("appointments.0.status") == "past"
-  })
-}
-
-test "claimants who book at the same time get only what the line can spare" with scenarios {
-  with_server(() => {
-    boss = open_office()
-
-    // These need two agents.
-    expect upload_counts(boss, last_tuesday, [("10:00", 4)]).status() == 200
-    claimants = [sign_up("ann"), sign_up("bo"), sign_up("col")]
-    statuses = simulate(only: [], () => {
-      tasks.map_index(3, i => book(claimants[i], "forms", tuesday.at("10:00")).status())
-    })
-
-    expect statuses.sorted() == [201, 409, 409]
-  })
-}
-
-test "two bookings for one issue at the same time give one appointment" with scenarios {
-  with_server(() => {
-    (_, ann) = (open_office(), sign_up("ann"))
-    statuses = simulate(only: [], () => {
-      tasks.map_index(2, i => book(ann, "forms", tuesday.at(["10:00", "10:30"][i])).status())
-    })
-
-    expect statuses.sorted() == [201, 409]
-  })
-}
-
-test "rescheduling frees the old time, unless the new one is refused" with scenarios {
-  with_server(() => {
-    (_, ann, bo) = (open_office(), sign_up("ann"), sign_up("bo"))
-    expect book(ann, "payment", tuesday.at("10:00")).status() == 201
-    expect reschedule(bo, "payment", tuesday.at("10:30")).text_at("error") == "no_appointment"
-    expect reschedule(ann, "payment", tuesday.at("10:00")).status() == 200
-    expect reschedule(ann, "payment", tuesday.at("10:30")).text_at("start") == "2027-03-02T10:30"
-    expect book(bo, "payment", tuesday.at("10:00")).status() == 201
-    expect reschedule(ann, "payment", tuesday.at("10:00")).text_at("error") == "not_open"
-    expect first_start(ann) == "2027-03-02T10:30"
-  })
-}
-
-test "canceling or closing the account frees the time" with scenarios {
-  with_server(() => {
-    (_, ann, bo) = (open_office(), sign_up("ann"), sign_up("bo"))
-    expect book(ann, "payment", tuesday.at("10:00")).status() == 201
-    expect bo.delete("/appointments/payment").status() == 404
-    expect ann.delete("/appointments/payment").status() == 204
-    expect book(bo, "payment", tuesday.at("10:00")).status() == 201
-    expect bo.delete("/me").status() == 204
-    expect becomes_true(1m, () => openings(ann, "payment").contains("T10:00"))
-  })
-}
-
-test "one claimant can't fill the store with replies that are kept for retries" with scenarios {
-  with_server(() => {
-    (_, eve, ann) = (open_office(), sign_up("eve"), sign_up("ann"))
-    expect book(eve, "forms", tuesday.at("10:00")).status() == 201
-    statuses = List.filled_by(300, nth => {
-      keyed = eve.with_header("idempotency-key", "key-{nth}")
-      reschedule(keyed, "forms", tuesday.at("10:00")).status()
-    })
-
-    expect statuses.last() == 429
-    expect book(ann, "forms", tuesday.at("10:00")).status() == 201
-  })
-}
-
-test "however a claimant keeps changing an appointment, they get 200 times and then ten an hour"
-    with scenarios {
-  // Each is sent over and over. A time is a booking, or a new time if there's an appointment.
-  cycle = each("10:00", "10:00 10:30", "10:00 cancel", "10:00 10:30 cancel").words().list()
-  with_server(() => {
-    (_, eve) = (open_office(), sign_up("eve"))
-    var is_booked = false
-    for allowed in [200, 10] {
-      var accepted = 0
-      for nth in 0..2 * allowed + 20 {
-        step = cycle[nth % cycle.size]
-        if step == "cancel" {
-          // This is never refused, and there can't be more of these than bookings.
-          expect eve.delete("/appointments/forms").status() == if is_booked { 204 } else { 404 }
-          is_booked = false
-          continue
-        }
-
-        when = tuesday.at(step)
-        reply = if is_booked { reschedule(eve, "forms", when) } else { book(eve, "forms", when) }
-        if reply.status() == 429 { continue }
-        expect reply.status() == if is_booked { 200 } else { 201 }
-        (is_booked, accepted) = (true, accepted + 1)
-      }
-
-      expect accepted == allowed
-      wait(1h)
-    }
   })
 }
 
@@ -1437,106 +1197,6 @@ test "whatever fails, a change of subject is saved whole, and a retry with its k
 
     expect change_subject(keyed, "payment", "address").status() == 200
     expect [ann, cat].flat_map(appointments_of) == changed
-  })
-}
-
-// ## Unknown query parameters
-
-const beas_shift = `{"shifts":[{"agent":"bea","from":"2027-03-01T09:00","to":"2027-03-01T17:00"}]}`
-
-fn refusal_and_field(reply: Reply) -> Text { "{refusal(reply)} {reply.text_at("field")}" }
-
-// The plan, and everyone's appointments.
-fn Monday.snapshot(self) -> List<Text> {
-  [@boss.get("/plan?{monday.whole()}").body] + [@ann, @bob, @cat].flat_map(appointments_of)
-}
-
-test "one agent's shifts don't replace everyone's, and a preview isn't carried out" with scenarios {
-  with_server(() => {
-    office = open_monday()
-    (boss, before) = (office.boss, office.snapshot())
-    expect refusal_and_field(boss.put("/shifts?{monday.whole()}&agent=bea", beas_shift))
-      == "400 unknown_name agent"
-    for (method, path) in [
-      ("PUT", "/absences/al"),
-      ("DELETE", "/absences/al"),
-      ("DELETE", "/call-counts"),
-      ("POST", "/rebalance"),
-    ] {
-      expect refusal_and_field(boss.call(method, "{path}?{monday.whole()}&preview=true", ""))
-        == "400 unknown_name preview"
-    }
-
-    expect office.snapshot() == before
-    expect boss.get("/callbacks?{monday.whole()}&preview=true").status() == 200
-  })
-}
-
-// Each is a method, a path, a period and a body. With just that period, each changes the snapshot.
-const writes_with_a_period: List<(Text, Text, Text, Text)> = [
-  ("PUT", "/shifts", monday.whole(), beas_shift),
-  ("PUT", "/absences/al", monday.whole(), ""),
-  ("DELETE", "/absences/al", monday.whole(), ""),
-  ("DELETE", "/call-counts", last_monday.whole(), ""),
-  ("POST", "/rebalance", monday.whole(), ""),
-]
-
-// This is `open_monday`, with a sick call to withdraw and a shortfall to relieve.
-fn open_for_writes() -> Monday {
-  office = open_monday()
-  expect report_sick(office.boss, "al", monday.between("16:00", "17:00")).status() == 200
-  expect half_hours_in(upload_counts(office.boss, last_monday, [("10:00", 1)]))
-    == ["10:00 needs 1, lacks 1"]
-  office
-}
-
-// The server refuses a very long address before it looks at the route.
-type ShortText = Text where it.size <= 500
-
-test "every write with a period names any other parameter, however it's sent, and changes nothing" (
-  drawn: ShortText,
-) with scenarios {
-  set_time_limit(120s)
-  with_server(() => {
-    office = open_for_writes()
-    (boss, before, name) = (office.boss, office.snapshot(), "x{drawn}")
-    as_in_a_body = boss.post("/agents", `{"extra":1}`)
-    for (method, path, period, body) in writes_with_a_period {
-      sent = name.percent_encode()
-      for query in ["{sent}=1&{period}", "{period}&{sent}=", period.replace("&", "&{sent}&")] {
-        expect refusal_and_field(boss.call(method, "{path}?{query}", body))
-          == "400 unknown_name {name}"
-      }
-
-      expect boss.call(method, "{path}?{period}&extra=1", body).body == as_in_a_body.body
-
-      for (query, field) in [
-        ("{period}&cursor=", "cursor"),
-        ("{period}&TO=2027-03-03", "TO"),
-        ("{period}&{"a".repeat(101)}%0A=1", "{"a".repeat(101)}\n"),
-        (period.replace("to=", "too="), "too"),
-      ] {
-        expect refusal_and_field(boss.call(method, "{path}?{query}", body))
-          == "400 unknown_name {field}"
-      }
-
-      for odd in ["=1", "%ff=1", "%zz"] {
-        expect refusal(boss.call(method, "{path}?{period}&{odd}", body)) == "400 unknown_name"
-      }
-    }
-
-    expect office.snapshot() == before
-  })
-}
-
-test "each of those writes takes its period however that's spelled" with scenarios {
-  (method, path, period, body) = each(writes_with_a_period)
-  with_server(() => {
-    office = open_for_writes()
-    before = office.snapshot()
-    query = "&{period.replace("to=", "&%74o=")}&"
-    expect office.boss.call(method, "{path}?{query}", body).status() == 200
-    expect office.snapshot() != before
   })
 }
 

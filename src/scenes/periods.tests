@@ -1,0 +1,105 @@
+// The period that a request names in its query.
+import server/scenarios { Reply }
+import ../main { with_server }
+import ./days { last_monday, monday }
+import ./offices { Monday, open_monday }
+import ./replies { appointments_of, half_hours_in, refusal }
+import ./requests { report_sick, upload_counts }
+
+const beas_shift = `{"shifts":[{"agent":"bea","from":"2027-03-01T09:00","to":"2027-03-01T17:00"}]}`
+
+// Each is a method, a path, a period and a body. With just that period, each changes the snapshot.
+const writes_with_a_period: List<(Text, Text, Text, Text)> = [
+  ("PUT", "/shifts", monday.whole(), beas_shift),
+  ("PUT", "/absences/al", monday.whole(), ""),
+  ("DELETE", "/absences/al", monday.whole(), ""),
+  ("DELETE", "/call-counts", last_monday.whole(), ""),
+  ("POST", "/rebalance", monday.whole(), ""),
+]
+
+// This is `open_monday`, with a sick call to withdraw and a shortfall to relieve.
+fn open_for_writes() -> Monday {
+  office = open_monday()
+  expect report_sick(office.boss, "al", monday.between("16:00", "17:00")).status() == 200
+  expect half_hours_in(upload_counts(office.boss, last_monday, [("10:00", 1)]))
+    == ["10:00 needs 1, lacks 1"]
+  office
+}
+
+// The plan, and everyone's appointments.
+fn Monday.snapshot(self) -> List<Text> {
+  [@boss.get("/plan?{monday.whole()}").body] + [@ann, @bob, @cat].flat_map(appointments_of)
+}
+
+fn refusal_and_field(reply: Reply) -> Text { "{refusal(reply)} {reply.text_at("field")}" }
+
+test "one agent's shifts don't replace everyone's, and a preview isn't carried out" with scenarios {
+  with_server(() => {
+    office = open_monday()
+    (boss, before) = (office.boss, office.snapshot())
+    expect refusal_and_field(boss.put("/shifts?{monday.whole()}&agent=bea", beas_shift))
+      == "400 unknown_name agent"
+    for (method, path) in [
+      ("PUT", "/absences/al"),
+      ("DELETE", "/absences/al"),
+      ("DELETE", "/call-counts"),
+      ("POST", "/rebalance"),
+    ] {
+      expect refusal_and_field(boss.call(method, "{path}?{monday.whole()}&preview=true", ""))
+        == "400 unknown_name preview"
+    }
+
+    expect office.snapshot() == before
+    expect boss.get("/callbacks?{monday.whole()}&preview=true").status() == 200
+  })
+}
+
+// The server refuses a very long address before it looks at the route.
+type ShortText = Text where it.size <= 500
+
+test "every write with a period names any other parameter, however it's sent, and changes nothing" (
+  drawn: ShortText,
+) with scenarios {
+  set_time_limit(120s)
+  with_server(() => {
+    office = open_for_writes()
+    (boss, before, name) = (office.boss, office.snapshot(), "x{drawn}")
+    as_in_a_body = boss.post("/agents", `{"extra":1}`)
+    for (method, path, period, body) in writes_with_a_period {
+      sent = name.percent_encode()
+      for query in ["{sent}=1&{period}", "{period}&{sent}=", period.replace("&", "&{sent}&")] {
+        expect refusal_and_field(boss.call(method, "{path}?{query}", body))
+          == "400 unknown_name {name}"
+      }
+
+      expect boss.call(method, "{path}?{period}&extra=1", body).body == as_in_a_body.body
+
+      for (query, field) in [
+        ("{period}&cursor=", "cursor"),
+        ("{period}&TO=2027-03-03", "TO"),
+        ("{period}&{"a".repeat(101)}%0A=1", "{"a".repeat(101)}\n"),
+        (period.replace("to=", "too="), "too"),
+      ] {
+        expect refusal_and_field(boss.call(method, "{path}?{query}", body))
+          == "400 unknown_name {field}"
+      }
+
+      for odd in ["=1", "%ff=1", "%zz"] {
+        expect refusal(boss.call(method, "{path}?{period}&{odd}", body)) == "400 unknown_name"
+      }
+    }
+
+    expect office.snapshot() == before
+  })
+}
+
+test "every write with a period takes it however it's spelled" with scenarios {
+  (method, path, period, body) = each(writes_with_a_period)
+  with_server(() => {
+    office = open_for_writes()
+    before = office.snapshot()
+    query = "&{period.replace("to=", "&%74o=")}&"
+    expect office.boss.call(method, "{path}?{query}", body).status() == 200
+    expect office.snapshot() != before
+  })
+}
