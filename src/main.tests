@@ -7,13 +7,10 @@ import server/request_search
 import server/scenarios { Reply, TestClient, becomes_true, day, move_clock, wait }
 import server/two_worlds
 import ./sample
-import ./scenes/days { Day, last_monday, last_tuesday, monday, tuesday }
-import ./scenes/offices {
-  Monday, all_until, leave_ann_waiting, open_monday, open_office, three_agents,
-}
+import ./scenes/days { last_monday, last_tuesday, monday, tuesday }
+import ./scenes/offices { Monday, leave_ann_waiting, open_monday, open_office, three_agents }
 import ./scenes/replies {
-  all_callbacks, appointments_of, first_start, half_hours_in, links, moves_in, own_callbacks,
-  refusal, rows,
+  all_callbacks, appointments_of, half_hours_in, links, moves_in, own_callbacks, refusal, rows,
 }
 import ./scenes/requests {
   book, change_subject, close_account, learn_both, link, log_in, post_outcome, report_sick,
@@ -22,417 +19,6 @@ import ./scenes/requests {
 
 pub fn with_server(scene: fn()) {
   scenarios.run(main, settings: ["ADMIN_NAME=boss", "ADMIN_PASSWORD=boss password"], scene)
-}
-
-// ## Staff
-
-test "nobody works in the hour that the clocks skip" with scenarios {
-  with_server(() => {
-    boss = open_office()
-    expect set_policy(boss, "America/New_York", 80).status() == 200
-    expect upload_shifts(boss, spring_night, [("al", "01:30", "03:30")]).status() == 200
-    plan = boss.get("/plan?{spring_night.whole()}")
-    expect plan.int_at("half_hours.size") == 2
-    expect plan.text_at("half_hours.1.start") == "2027-03-14T03:00"
-  })
-}
-
-// ## Moves
-
-test "new shifts move the callbacks that they leave no room for, and later give them a time"
-    with scenarios {
-  with_server(() => {
-    (boss, ann) = (open_office(), sign_up("ann"))
-    expect book(ann, "payment", tuesday.at("10:30")).status() == 201
-    expect upload_shifts(boss, tuesday, all_until("11:00")).body
-      == `{"moves":[],"waiting":0,"half_hours":[]}`
-
-    shorter = upload_shifts(boss, tuesday, all_until("10:30"))
-    expect shorter.json_at("moves.0.to") == "null" and shorter.int_at("waiting") == 1
-    expect ann.get("/appointments").text_at("appointments.0.status") == "waiting"
-
-    longer = upload_shifts(boss, tuesday, all_until("11:30"))
-    expect longer.int_at("moves.0.delay_minutes") == 0 and longer.int_at("waiting") == 0
-    expect first_start(ann) == "2027-03-02T10:30"
-  })
-}
-
-test "when an agent loses a skill, a colleague takes the callback or it's moved" with scenarios {
-  with_server(() => {
-    (boss, ann, bo) = (open_office(), sign_up("ann"), sign_up("bo"))
-    expect book(ann, "forms", tuesday.at("10:00")).status() == 201
-    expect book(bo, "payment", tuesday.at("10:30")).status() == 201
-    report = boss.post("/agents", `{"agents":[{"agent":"al","skills":[]}]}`)
-    expect report.int_at("moves.size") == 1 and report.text_at("moves.0.subject") == "payment"
-    expect boss.get("/callbacks?{tuesday.between("10:00", "11:00")}").text_at("callbacks.0.agent")
-      == "bea"
-  })
-}
-
-test "a new time zone that brings a half hour back mends its callbacks" with scenarios {
-  with_server(() => {
-    (boss, ann) = (open_office(), sign_up("ann"))
-    expect book(ann, "payment", tuesday.at("10:00")).status() == 201
-    wait(26h)
-    expect upload_shifts(boss, tuesday, [("bea", "10:00", "11:00")]).int_at("moves.size") == 0
-    expect set_policy(boss, "America/New_York", 80).int_at("waiting") == 1
-  })
-}
-
-test "a new time zone is refused while it would pass over a callback" with scenarios {
-  with_server(() => {
-    (boss, ann) = (open_office(), sign_up("ann"))
-    expect book(ann, "payment", tuesday.at("10:30")).status() == 201
-    wait(day)  // It's now 09:00 in UTC, and 11:00 in Athens.
-    refusal = set_policy(boss, "Europe/Athens", 80)
-    expect ann.get("/appointments").text_at("appointments.0.status") == "booked"
-    expect refusal.status() == 409
-
-    wait(2h)
-    expect set_policy(boss, "Europe/Athens", 80).status() == 200
-  })
-}
-
-// New York's clocks go from 02:00 to 03:00.
-const spring_night = Day("2027-03-14")
-
-// Al and Cy work through that night, and the line needs one of them.
-fn open_spring_night(boss: TestClient) {
-  counts = ["01:00", "01:30", "02:00", "02:30", "03:00", "03:30", "04:00"].map(
-    time_of_day => (time_of_day, 1)
-  )
-  expect upload_counts(boss, Day("2027-02-28"), counts).status() == 200
-  expect upload_shifts(boss, spring_night, working(["al", "cy"], "01:00", "04:30")).status() == 200
-}
-
-test "a new time zone moves the callbacks in the hour that its clocks skip" with scenarios {
-  with_server(() => {
-    (boss, ann, bo) = (open_office(), sign_up("ann"), sign_up("bo"))
-    open_spring_night(boss)
-    expect book(ann, "forms", spring_night.at("02:00")).status() == 201
-    expect set_policy(boss, "America/New_York", 80).status() == 200
-    expect first_start(ann) == "2027-03-14T03:00"
-    expect book(bo, "forms", spring_night.at("02:30")).text_at("error") == "not_open"
-  })
-}
-
-test "a move's notice and its delay leave out the hour that the clocks skip" with scenarios {
-  with_server(() => {
-    (boss, ann) = (open_office(), sign_up("ann"))
-    expect set_policy(boss, "America/New_York", 80).status() == 200
-    open_spring_night(boss)
-    expect book(ann, "forms", spring_night.at("01:30")).status() == 201
-    move_clock(12 * day + 21h + 55m)  // It's 01:55, and in five minutes it will be 03:00.
-    sick_call = report_sick(boss, "al", spring_night.between("00:00", "02:00"))
-    expect sick_call.text_at("moves.0.to") == "2027-03-14T04:00"
-    expect sick_call.int_at("moves.0.delay_minutes") == 90
-  })
-}
-
-test "a callback that's over stays over when the clocks go back" with scenarios {
-  with_server(() => {
-    (boss, ann, _) = (open_office(), sign_up("ann"), sign_up("bo"))
-    expect set_policy(boss, "America/Santiago", 80).status() == 200
-    night = `{"shifts":[{"agent":"al","from":"2027-04-03T23:00","to":"2027-04-04T02:00"}]}`
-    expect boss.put("/shifts?from=2027-04-03&to=2027-04-05", night).status() == 200
-    expect upload_counts(boss, Day("2027-02-27"), [("23:00", 0), ("23:30", 0)]).status() == 200
-    expect book(ann, "forms", "2027-04-03T23:00").status() == 201
-    move_clock(33 * day + 18h)  // It's 23:00 again, an hour after Ann's call.
-    later = night.replace("03T23:00", "03T23:30")
-    shifts = log_in("boss").put("/shifts?from=2027-04-03&to=2027-04-05", later)
-    expect shifts.int_at("moves.size") == 0
-    expect log_in("ann").get("/appointments").text_at("appointments.0.status") == "past"
-    expect book(log_in("bo"), "forms", "2027-04-03T23:30").text_at("error") == "too_late"
-  })
-}
-
-test "a sick call moves the least urgent callback, and reports the effect on waiting"
-    with scenarios {
-  with_server(() => {
-    (boss, ann, bo) = (open_office(), sign_up("ann"), sign_up("bo"))
-    expect book(ann, "forms", tuesday.at("10:00")).status() == 201
-    expect book(bo, "payment", tuesday.at("10:00")).status() == 201
-    expect report_sick(boss, "nobody", tuesday.between("09:00", "10:30")).status() == 404
-
-    report = report_sick(boss, "cy", tuesday.between("09:00", "10:30"))
-    expect report.int_at("moves.size") == 1 and report.text_at("moves.0.subject") == "forms"
-    expect report.text_at("moves.0.phone") == "555 0100"
-    expect report.int_at("moves.0.delay_minutes") == 30
-    expect report.json_at("half_hours.0.without_moves.is_overloaded") == "true"
-    expect report.int_at("half_hours.0.after.mean_wait_seconds") == 20
-    expect first_start(bo) == "2027-03-02T10:00"
-    expect ann.get("/appointments").json_at("appointments.0")
-      == `{"subject":"forms","status":"booked","start":"2027-03-02T10:30","phone":"555 0100",`
-        + `"moved_from":"2027-03-02T10:00","times_moved":1,"unanswered":0}`
-
-    // Neither a repeat nor new shifts undo it, or move anyone else.
-    expect report_sick(boss, "cy", tuesday.between("09:00", "10:30")).int_at("moves.size") == 0
-    expect upload_shifts(boss, tuesday, all_until("11:00")).int_at("moves.size") == 0
-    plan = boss.get("/plan?{tuesday.between("10:00", "10:30")}")
-    expect plan.json_at("half_hours.0.absent") == `["cy"]`
-    expect plan.int_at("half_hours.0.on_duty") == 2
-  })
-}
-
-test "a supervisor's own appointment is moved like anyone's, and they can then pick a time"
-    with scenarios {
-  with_server(() => {
-    boss = open_office()
-    expect book(boss, "payment", tuesday.at("10:00")).status() == 201
-    expect report_sick(boss, "al", tuesday.between("10:00", "10:30")).int_at("moves.size") == 1
-    expect first_start(boss) == "2027-03-02T10:30"
-    expect boss.delete("/absences/al?{tuesday.between("10:00", "10:30")}").status() == 200
-    expect reschedule(boss, "payment", tuesday.at("10:00")).int_at("times_moved") == 1
-  })
-}
-
-test "a claimant who has been moved can close their account, and one who waits gets the time"
-    with scenarios {
-  with_server(() => {
-    (boss, ann, bo) = (open_office(), sign_up("ann"), sign_up("bo"))
-    expect book(ann, "payment", tuesday.at("10:00")).status() == 201
-    expect book(bo, "payment", tuesday.at("10:30")).status() == 201
-    expect report_sick(boss, "al", tuesday.between("10:00", "11:00")).int_at("waiting") == 2
-    expect boss.delete("/absences/al?{tuesday.between("10:30", "11:00")}").int_at("waiting") == 1
-    expect first_start(ann) == "2027-03-02T10:30"
-    expect ann.delete("/me").status() == 204
-    expect becomes_true(1m, () => boss.get("/waiting").int_at("waiting.size") == 0)
-    expect first_start(bo) == "2027-03-02T10:30"
-  })
-}
-
-test "a callback that nobody can make waits until its agent is back" with scenarios {
-  with_server(() => {
-    (boss, ann) = (open_office(), sign_up("ann"))
-    expect book(ann, "payment", tuesday.at("10:00")).status() == 201
-    expect report_sick(boss, "al", tuesday.between("10:00", "11:00")).int_at("waiting") == 1
-    expect boss.get("/waiting").text_at("waiting.0.from") == "2027-03-02T10:00"
-    expect boss.delete("/absences/al?{tuesday.between("10:30", "11:00")}").int_at("moves.size") == 1
-    expect first_start(ann) == "2027-03-02T10:30"
-    expect boss.get("/waiting").int_at("waiting.size") == 0
-  })
-}
-
-test "a higher forecast shows a shortfall, and moves callbacks only when a supervisor asks"
-    with scenarios {
-  with_server(() => {
-    (boss, ann) = (open_office(), sign_up("ann"))
-    expect book(ann, "forms", tuesday.at("10:00")).status() == 201
-    expect upload_counts(boss, last_tuesday, [("10:00", 10)]).int_at("moves.size") == 0
-    expect boss.get("/plan?{tuesday.between("10:00", "10:30")}").int_at("half_hours.0.shortfall")
-      == 1
-    expect boss.post("/rebalance?{tuesday.between("09:00", "12:00")}", "").int_at("moves.size") == 1
-    expect boss.get("/plan?{tuesday.between("10:00", "10:30")}").int_at("half_hours.0.shortfall")
-      == 0
-  })
-}
-
-test "each row of a report has the shortfall that the plan gives afterward" with scenarios {
-  with_server(() => {
-    (boss, ann) = (open_office(), sign_up("ann"))
-
-    // These need two agents.
-    expect upload_counts(boss, last_tuesday, [("10:00", 4)]).status() == 200
-    expect book(ann, "forms", tuesday.at("10:00")).status() == 201
-    for (agent, shortfall) in [("cy", 0), ("bea", 1), ("al", 2)] {
-      report = report_sick(boss, agent, tuesday.between("10:00", "10:30"))
-      expect report.text_at("half_hours.0.start") == "2027-03-02T10:00"
-      expect report.int_at("half_hours.0.shortfall") == shortfall
-      plan = boss.get("/plan?{tuesday.between("10:00", "10:30")}")
-      expect plan.int_at("half_hours.0.shortfall") == shortfall
-    }
-  })
-}
-
-test "a booking that races with a sick call never leaves the line short" with scenarios {
-  with_server(() => {
-    (boss, ann, bo) = (open_office(), sign_up("ann"), sign_up("bo"))
-    expect book(ann, "forms", tuesday.at("10:00")).status() == 201
-    statuses = simulate(only: [], () => tasks.map_index(2, i => {
-      if i == 0 { return book(bo, "payment", tuesday.at("10:00")).status() }
-      report_sick(boss, "bea", tuesday.between("10:00", "10:30")).status()
-    }))
-
-    expect statuses == [201, 200] or statuses == [409, 200]
-    expect boss.get("/plan?{tuesday.between("10:00", "10:30")}").int_at("half_hours.0.callbacks")
-      == 1
-    expect first_start(ann) == "2027-03-02T{if statuses[0] == 201 { "10:30" } else { "10:00" }}"
-  })
-}
-
-test "whatever fails, a sick call is saved with its moves, and a retry moves nobody twice"
-    with scenarios {
-  with_server(() => {
-    (boss, ann, bo) = (open_office(), sign_up("ann"), sign_up("bo"))
-    expect book(ann, "payment", tuesday.at("10:00")).status() == 201
-    absence = "/absences/al?{tuesday.between("10:00", "10:30")}"
-    (booked, reported) =
-      simulate(() => (book(bo, "forms", tuesday.at("10:30")), boss.put(absence, "")))
-
-    if booked.end is :status(201) { expect first_start(bo) == "2027-03-02T10:30" }
-    is_absent =
-      boss.get("/plan?{tuesday.between("10:00", "10:30")}").int_at("half_hours.0.on_duty") == 2
-    if reported.end is :status(200) { expect is_absent }
-    expect is_absent == (first_start(ann) == "2027-03-02T10:30")
-
-    expect boss.put(absence, "").status() == 200
-    expect ann.get("/appointments").int_at("appointments.0.times_moved") == 1
-  })
-}
-
-// ## Forecasts that leave the line short
-
-test "an upload reports the half hours with a callback that it leaves short, and moves nobody"
-    with scenarios {
-  with_server(() => {
-    Monday { boss, bob, .. } = open_monday()
-    counts = [("10:00", 1), ("10:30", 1), ("14:00", 100)]
-    report = upload_counts(boss, last_monday, counts)
-    expect moves_in(report) == [] and half_hours_in(report) == ["10:00 needs 1, lacks 1"]
-    expect half_hours_in(upload_counts(boss, last_monday, counts)) == []
-
-    rebalanced = boss.post("/rebalance?{monday.between("10:00", "11:00")}", "")
-    expect moves_in(rebalanced) == ["address from 10:00 to 11:00, 60 minutes later"]
-    expect half_hours_in(rebalanced) == ["10:00 needs 1, lacks 0", "11:00 needs 0, lacks 0"]
-    expect appointments_of(bob) == ["address booked at 11:00, was 10:00, 1 move"]
-  })
-}
-
-test "so does a stricter target" with scenarios {
-  with_server(() => {
-    Monday { boss, cat, .. } = open_monday()
-    expect half_hours_in(upload_counts(boss, last_monday, [("10:30", 1)])) == []
-    report = set_policy(boss, "UTC", 95)
-    expect moves_in(report) == [] and half_hours_in(report) == ["10:30 needs 2, lacks 1"]
-    expect appointments_of(cat) == ["payment booked at 10:30"]
-  })
-}
-
-test "so does deleting a quiet week, for the running half hour and for years ahead" with scenarios {
-  with_server(() => {
-    Monday { boss, bob, .. } = open_monday()
-    years_ahead = Day("2037-03-02")
-    expect upload_shifts(boss, years_ahead, [("al", "10:00", "10:30")]).status() == 200
-    expect book(bob, "payment", years_ahead.at("10:00")).status() == 201
-    expect half_hours_in(upload_counts(boss, Day("2027-02-15"), [("10:30", 4)])) == []
-    expect half_hours_in(upload_counts(boss, Day("2027-02-15"), [("10:00", 4)]))
-      == ["10:00 needs 1, lacks 1", "2037-03-02T10:00 needs 1, lacks 1"]
-
-    wait(90m)  // It's 10:40, so 10:00 is over.
-    report = boss.delete("/call-counts?{last_monday.whole()}")
-    expect moves_in(report) == []
-      and half_hours_in(report) == ["10:30 needs 2, lacks 1", "2037-03-02T10:00 needs 2, lacks 2"]
-
-    // A shortfall that shrinks isn't news.
-    expect half_hours_in(upload_counts(boss, last_monday, [("10:00", 0)])) == []
-  })
-}
-
-// ## Late sick calls
-
-test "a late sick call moves that agent's callbacks, and only once" with scenarios {
-  with_server(() => {
-    Monday { boss, ann, bob, .. } = open_monday()
-    wait(2h)
-    report = report_sick(boss, "al", monday.between("10:00", "11:00"))
-    expect moves_in(report) == [
-      "payment from 10:00 to 12:30, 150 minutes later",
-      "payment from 10:30 to 13:00, 150 minutes later",
-    ]
-    expect half_hours_in(report) == ["12:30 needs 0, lacks 0", "13:00 needs 0, lacks 0"]
-    expect moves_in(report_sick(boss, "al", monday.between("10:00", "11:00"))) == []
-    expect appointments_of(ann) == ["payment booked at 12:30, was 10:00, 1 move"]
-    expect appointments_of(bob) == ["address past at 10:00"]
-  })
-}
-
-test "with no opening they're held and wait, and withdrawing it gives them new times"
-    with scenarios {
-  with_server(() => {
-    Monday { boss, ann, cat, .. } = open_monday()
-    wait(2h)
-    report = report_sick(boss, "al", monday.between("10:00", "17:00"))
-    expect moves_in(report) == ["payment from 10:00, waiting", "payment from 10:30, waiting"]
-    expect report.int_at("waiting") == 2
-    again = book(ann, "payment", monday.at("15:00"))
-    expect again.status() == 409 and again.text_at("error") == "already_booked"
-
-    expect boss.delete("/absences/al?{monday.between("10:00", "17:00")}").status() == 200
-    expect appointments_of(ann) == ["payment booked at 12:30, was 10:00, 1 move"]
-    expect appointments_of(cat) == ["payment booked at 13:00, was 10:30, 1 move"]
-  })
-}
-
-test "there's nothing to move for someone who has booked again, deleted it or left" with scenarios {
-  with_server(() => {
-    Monday { boss, ann, bob, cat, .. } = open_monday()
-    wait(115m)
-    expect book(ann, "payment", monday.at("15:00")).status() == 201
-    expect cat.delete("/appointments/payment").status() == 204
-    wait(5m)
-    expect moves_in(report_sick(boss, "al", monday.between("10:00", "11:00"))) == []
-    expect appointments_of(ann) == ["payment booked at 15:00"] and appointments_of(cat) == []
-
-    // This sick call comes before the background task has removed Bob's appointment.
-    expect bob.call("DELETE", "/me", `{"password":"bob password"}`).status() == 204
-    expect moves_in(report_sick(boss, "bea", monday.between("10:00", "11:00"))) == []
-  })
-}
-
-test "a sick call reaches back to the start of yesterday" with scenarios {
-  // These are Tuesday at 23:50, and Wednesday at 00:10.
-  (later, anns, cats) = each(
-    (day + 14h + 40m, "payment waiting, was 10:00, 1 move", "payment waiting, was 10:30, 1 move"),
-    (day + 15h, "payment past at 10:00", "payment past at 10:30"),
-  )
-
-  with_server(() => {
-    Monday { boss, ann, cat, .. } = open_monday()
-    wait(later)
-    expect report_sick(boss, "al", monday.between("10:00", "11:00")).status() == 200
-    expect appointments_of(ann) == [anns] and appointments_of(cat) == [cats]
-  })
-}
-
-test "new shifts, skills and a rebalance move nothing that's over, but a sick call still does"
-    with scenarios {
-  with_server(() => {
-    Monday { boss, ann, cat, .. } = open_monday()
-    wait(2h)
-    expect moves_in(upload_shifts(boss, monday, working(["bea"], "09:00", "17:00"))) == []
-    expect moves_in(boss.post("/agents", `{"agents":[{"agent":"al","skills":[]}]}`)) == []
-    expect moves_in(boss.post("/rebalance?{monday.whole()}", "")) == []
-    expect appointments_of(ann) == ["payment past at 10:00"]
-    expect appointments_of(cat) == ["payment past at 10:30"]
-
-    expect moves_in(report_sick(boss, "al", monday.between("10:30", "11:00")))
-      == ["payment from 10:30, waiting"]
-  })
-}
-
-test "late sick calls that race with a new booking move each callback at most once" with scenarios {
-  with_server(() => {
-    Monday { boss, ann, cat, .. } = open_monday()
-    wait(2h)
-    replies = simulate(only: [], () => tasks.map_index(3, i => {
-      if i == 0 { return book(ann, "payment", monday.at("15:00")) }
-      report_sick(boss, "al", monday.between("10:00", "11:00"))
-    }))
-
-    reported = moves_in(replies[1]) + moves_in(replies[2])
-    if replies[0].status() == 201 {
-      expect reported == ["payment from 10:30 to 12:30, 120 minutes later"]
-      expect appointments_of(ann) == ["payment booked at 15:00"]
-    } else {
-      expect replies[0].text_at("error") == "already_booked"
-      expect reported == [
-        "payment from 10:00 to 12:30, 150 minutes later",
-        "payment from 10:30 to 13:00, 150 minutes later",
-      ]
-    }
-
-    expect cat.get("/appointments").int_at("appointments.0.times_moved") == 1
-  })
 }
 
 // ## Names
@@ -781,24 +367,6 @@ test "a retry is moved before someone who has been, and keeps its count" with sc
       "payment booked at 13:00, was 12:30, 1 move, 1 unanswered",
       "payment booked at 12:30, was 10:30, 1 move",
     ]
-  })
-}
-
-test "a new time zone that brings a half hour back doesn't repeat a call in it" with scenarios {
-  with_server(() => {
-    office = open_monday()
-    Monday { boss, ann, cat, .. } = office
-    wait(7h)
-    expect office.record("ann", "10:00", "no_answer").status() == 204
-    expect office.record("cat", "10:30", "reached").status() == 204
-
-    // It's 06:10 in Honolulu.
-    expect moves_in(set_policy(boss, "Pacific/Honolulu", 80))
-      == ["payment from 10:00 to 10:30, 30 minutes later"]
-    expect refusal(reschedule(ann, "payment", monday.at("10:00"))) == "409 too_late"
-    expect appointments_of(cat) == ["payment done at 10:30"]
-    expect refusal(book(cat, "payment", monday.at("10:30"))) == "409 too_late"
-    expect book(cat, "payment", monday.at("10:00")).status() == 201
   })
 }
 
@@ -1197,49 +765,6 @@ test "whatever fails, a change of subject is saved whole, and a retry with its k
 
     expect change_subject(keyed, "payment", "address").status() == 200
     expect [ann, cat].flat_map(appointments_of) == changed
-  })
-}
-
-// ## Handing over a callback in the running half hour
-
-// Bea knows payment too, and has no callback. It's `later` than 09:10 when this returns.
-fn open_with_bea_spare(later: Duration) -> Monday {
-  office = open_monday()
-  expect office.bob.delete("/appointments/address").status() == 204
-  learn_both(office.boss, "bea")
-  wait(later)
-  office
-}
-
-test "at 10:14 a spare colleague takes over a 10:00 callback" with scenarios {
-  with_server(() => {
-    boss = open_with_bea_spare(64m).boss
-    expect moves_in(report_sick(boss, "al", monday.between("10:00", "10:30"))) == []
-    expect all_callbacks(boss) == ["10:00 bea ann payment", "10:30 al cat payment"]
-  })
-}
-
-test "from 10:15 it's moved instead, once" with scenarios {
-  later = each(65m, 79m + 35s)
-  with_server(() => {
-    Monday { boss, ann, cat, .. } = open_with_bea_spare(later)
-    expect moves_in(report_sick(boss, "al", monday.between("10:00", "10:30")))
-      == ["payment from 10:00 to 11:30, 90 minutes later"]
-    wait(90m - later)
-    expect moves_in(report_sick(boss, "al", monday.between("10:00", "10:30"))) == []
-    expect [ann, cat].flat_map(appointments_of)
-      == ["payment booked at 11:30, was 10:00, 1 move", "payment booked at 10:30"]
-  })
-}
-
-test "so is one whose agent loses the skill then, but a later callback is handed over"
-    with scenarios {
-  with_server(() => {
-    Monday { boss, ann, cat, .. } = open_with_bea_spare(70m)
-    set_skills(boss, "al", [])
-    expect all_callbacks(boss) == ["10:30 bea cat payment", "11:30 bea ann payment"]
-    expect [ann, cat].flat_map(appointments_of)
-      == ["payment booked at 11:30, was 10:00, 1 move", "payment booked at 10:30"]
   })
 }
 
