@@ -4,7 +4,7 @@ import server/scenarios { Reply, TestClient, becomes_true, day, move_clock, wait
 import ../main { with_server }
 import ./days { monday }
 import ./offices { Monday, leave_ann_waiting, open_monday }
-import ./replies { all_callbacks, appointments_of, refusal, supervisors }
+import ./replies { all_callbacks, appointments_of, refusal, rows, supervisors }
 import ./requests { book, close_account, id_of, log_in, restart_with_admin, sign_up }
 
 // ## Supervisors and admins
@@ -21,6 +21,21 @@ test "only an admin appoints and dismisses supervisors" with scenarios {
     expect boss.delete("/supervisors/boss").status() == 403
     expect boss.delete("/supervisors/sue").status() == 204
     expect sue.put("/subjects/forms", forms).status() == 403
+  })
+}
+
+test "supervisors are listed capitals first, and a dismissed one keeps their agent's list"
+    with scenarios {
+  with_server(() => {
+    Monday { boss, alan, .. } = open_monday()
+    _ = sign_up("Zoe")
+    for name in ["alan", "Zoe"] { expect boss.put("/supervisors/{name}", "").status() == 204 }
+
+    expect supervisors(boss) == ["Zoe false", "alan false", "boss true"]
+    expect boss.delete("/supervisors/alan").status() == 204
+    expect alan.get("/callbacks?{monday.whole()}").status() == 403
+    own = alan.get("/my-callbacks?{monday.whole()}")
+    expect rows(own, "callbacks", "name phone") == ["ann 555 0100", "cat 555 0100"]
   })
 }
 

@@ -2,9 +2,9 @@
 import tasks
 import server/scenarios { TestClient, becomes_true, day, wait }
 import ../main { with_server }
-import ./days { last_tuesday, tuesday }
-import ./offices { open_office }
-import ./replies { first_start }
+import ./days { last_tuesday, monday, tuesday }
+import ./offices { Monday, open_monday, open_office }
+import ./replies { first_start, refusal_and_field, rows }
 import ./requests { book, reschedule, sign_up, upload_counts }
 
 fn openings(claimant: TestClient, subject: Str) -> Text {
@@ -38,6 +38,21 @@ test "a claimant books an opening, which a supervisor then finds on the agent's 
 
     wait(2 * day)
     expect ann.get("/appointments").text_at("appointments.0.status") == "past"
+  })
+}
+
+test "a phone number has 3 to 20 digits in 40 characters, and is kept as it's typed"
+    with scenarios {
+  with_server(() => {
+    Monday { boss, cat, .. } = open_monday()
+    for phone in ["12", "1".repeat(21), "555 0100 x12", "555".pad_end(41)] {
+      expect refusal_and_field(book(cat, "address", monday.at("15:00"), phone))
+        == "400 bad_request phone"
+    }
+
+    expect book(cat, "address", monday.at("15:00"), "+1 (555) 010-01.00").status() == 201
+    listed = boss.get("/callbacks?{monday.between("15:00", "15:30")}")
+    expect rows(listed, "callbacks", "phone") == ["+1 (555) 010-01.00"]
   })
 }
 

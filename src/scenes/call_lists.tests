@@ -69,6 +69,13 @@ test "an agent's list has their own rows of the supervisors' list" with scenario
   })
 }
 
+test "the supervisors' list for an unknown agent is empty" with scenarios {
+  with_server(() => {
+    listed = open_monday().boss.get("/callbacks?{monday.whole()}&agent=nobody")
+    expect listed.status() == 200 and listed.body == `{"callbacks":[],"next":null}`
+  })
+}
+
 test "an account loses the list with its link, and whoever takes its name doesn't get it"
     with scenarios {
   way = each("unlinked", "replaced", "closed")

@@ -4,7 +4,7 @@ import server/scenarios { day, wait }
 import ../main { with_server }
 import ./days { monday }
 import ./offices { Monday, open_monday }
-import ./replies { all_callbacks, appointments_of, half_hours_in, moves_in }
+import ./replies { all_callbacks, appointments_of, half_hours_in, moves_in, rows }
 import ./requests { book, learn_both, report_sick, set_skills, upload_shifts, working }
 
 // ## Handing over in the running half hour
@@ -47,6 +47,18 @@ test "losing a skill at 10:20 moves the running callback, and hands over a later
     expect all_callbacks(boss) == ["10:30 bea cat payment", "11:30 bea ann payment"]
     expect [ann, cat].flat_map(appointments_of)
       == ["payment booked at 11:30, was 10:00, 1 move", "payment booked at 10:30"]
+  })
+}
+
+test "losing a shift at 10:20 moves the running callback, and hands over a later one"
+    with scenarios {
+  with_server(() => {
+    boss = open_with_bea_spare(0s).boss
+    learn_both(boss, "al")
+    wait(70m)
+    report = upload_shifts(boss, monday, [("bea", "09:00", "17:00")])
+    expect rows(report, "moves", "name from to") == ["ann 10:00 11:30"]
+    expect all_callbacks(boss) == ["10:30 bea cat payment", "11:30 bea ann payment"]
   })
 }
 

@@ -1,10 +1,10 @@
 // The office moves callbacks that are still to come, and finds them new times.
 import tasks
-import server/scenarios { becomes_true }
+import server/scenarios { becomes_true, wait }
 import ../main { with_server }
-import ./days { last_tuesday, tuesday }
-import ./offices { all_until, open_office }
-import ./replies { first_start }
+import ./days { last_monday, last_tuesday, monday, tuesday }
+import ./offices { Monday, all_until, open_monday, open_office }
+import ./replies { appointments_of, first_start, rows }
 import ./requests { book, report_sick, reschedule, sign_up, upload_counts, upload_shifts }
 
 // ## Sick calls
@@ -46,6 +46,21 @@ test "a callback that nobody can make waits until its agent is back" with scenar
     expect boss.delete("/absences/al?{tuesday.between("10:30", "11:00")}").int_at("moves.size") == 1
     expect first_start(ann) == "2027-03-02T10:30"
     expect boss.get("/waiting").int_at("waiting.size") == 0
+  })
+}
+
+test "someone who waits can pick a time before the one that they lost" with scenarios {
+  with_server(() => {
+    Monday { boss, cat, .. } = open_monday()
+    expect report_sick(boss, "al", monday.between("10:00", "17:00")).status() == 200
+    expect rows(boss.get("/waiting"), "waiting", "name from phone to delay_minutes")
+      == ["ann 10:00 555 0100 null null", "cat 10:30 555 0100 null null"]
+
+    picked = reschedule(cat, "payment", monday.at("09:30"))
+    expect picked.status() == 200
+    expect cat.get("/appointments").json_at("appointments") == "[{picked.body}]"
+    expect appointments_of(cat) == ["payment booked at 09:30, 1 move"]
+    expect rows(boss.get("/waiting"), "waiting", "name") == ["ann"]
   })
 }
 
@@ -119,6 +134,22 @@ test "a higher forecast shows a shortfall, and moves callbacks only when a super
     expect boss.post("/rebalance?{tuesday.between("09:00", "12:00")}", "").int_at("moves.size") == 1
     expect boss.get("/plan?{tuesday.between("10:00", "10:30")}").int_at("half_hours.0.shortfall")
       == 0
+  })
+}
+
+test "a rebalance leaves the running half hour's callbacks, though the line is short"
+    with scenarios {
+  with_server(() => {
+    Monday { boss, ann, bob, .. } = open_monday()
+    expect upload_counts(boss, last_monday, [("10:00", 4), ("10:30", 4)]).status() == 200
+    wait(55m)  // It's 10:05.
+    report = boss.post("/rebalance?{monday.whole()}", "")
+    expect rows(report, "moves", "name from to") == ["cat 10:30 11:30"]
+    expect rows(report, "half_hours", "start") == ["10:30", "11:30"]
+    expect [ann, bob].flat_map(appointments_of)
+      == ["payment booked at 10:00", "address booked at 10:00"]
+    expect boss.get("/plan?{monday.between("10:00", "10:30")}").int_at("half_hours.0.shortfall")
+      == 2
   })
 }
 

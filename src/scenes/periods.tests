@@ -1,10 +1,12 @@
 // The period that a request names in its query.
-import server/scenarios { Reply }
+import server/scenarios
 import ../main { with_server }
 import ./days { last_monday, monday }
 import ./offices { Monday, open_monday }
-import ./replies { appointments_of, half_hours_in, refusal }
+import ./replies { appointments_of, half_hours_in, refusal, refusal_and_field }
 import ./requests { report_sick, upload_counts }
+
+// ## Unknown parameters
 
 const beas_shift = `{"shifts":[{"agent":"bea","from":"2027-03-01T09:00","to":"2027-03-01T17:00"}]}`
 
@@ -30,8 +32,6 @@ fn open_for_writes() -> Monday {
 fn Monday.snapshot(self) -> List<Text> {
   [@boss.get("/plan?{monday.whole()}").body] + [@ann, @bob, @cat].flat_map(appointments_of)
 }
-
-fn refusal_and_field(reply: Reply) -> Text { "{refusal(reply)} {reply.text_at("field")}" }
 
 test "one agent's shifts don't replace everyone's, and a preview isn't carried out" with scenarios {
   with_server(() => {
@@ -101,5 +101,38 @@ test "every write with a period takes it however it's spelled" with scenarios {
     query = "&{period.replace("to=", "&%74o=")}&"
     expect office.boss.call(method, "{path}?{query}", body).status() == 200
     expect office.snapshot() != before
+  })
+}
+
+// ## The order of refusals
+
+const too_long = "from=2027-03-01&to=2027-04-02"
+
+test "a write checks its parameters, then its body, then its period, and then its agent"
+    with scenarios {
+  with_server(() => {
+    boss = open_monday().boss
+    with_extra = `{"shifts":[],"extra":1}`
+    expect refusal_and_field(boss.put("/shifts?{too_long}&agent=bea", with_extra))
+      == "400 unknown_name agent"
+    expect refusal_and_field(boss.put("/shifts?{too_long}", with_extra)) == "400 unknown_name extra"
+    expect refusal(boss.put("/shifts?{too_long}", `{"shifts":[]}`)) == "400 bad_period"
+
+    expect refusal(report_sick(boss, "nobody", "{monday.whole()}&preview=true"))
+      == "400 unknown_name"
+    expect refusal(report_sick(boss, "nobody", too_long)) == "400 bad_period"
+    expect report_sick(boss, "nobody", monday.whole()).status() == 404
+  })
+}
+
+test "every read refuses a period that's too long, once it has checked the caller" with scenarios {
+  with_server(() => {
+    Monday { boss, alan, ann, .. } = open_monday()
+    for path in ["/callbacks", "/outcomes", "/plan", "/forecast", "/subjects/payment/openings"] {
+      expect refusal(boss.get("{path}?{too_long}")) == "400 bad_period"
+    }
+
+    expect refusal(alan.get("/my-callbacks?{too_long}")) == "400 bad_period"
+    expect ann.get("/my-callbacks?{too_long}").status() == 403
   })
 }

@@ -5,6 +5,9 @@ import ./days { monday }
 // Returns a refusal's status and code.
 pub fn refusal(reply: Reply) -> Text { "{reply.status()} {reply.text_at("error")}" }
 
+// The same, and the field that it's about.
+pub fn refusal_and_field(reply: Reply) -> Text { "{refusal(reply)} {reply.text_at("field")}" }
+
 // Returns these fields of each row in one of the reply's lists, with spaces between them. It drops
 // quotes, and the date from Monday's times.
 pub fn rows(reply: Reply, list: Str, fields: Str) -> List<Text> {

@@ -4,7 +4,9 @@ import server/scenarios { wait }
 import ../main { with_server }
 import ./days { last_monday, monday, tuesday }
 import ./offices { Monday, open_monday, open_office }
-import ./replies { all_callbacks, appointments_of, half_hours_in, own_callbacks, refusal, rows }
+import ./replies {
+  all_callbacks, appointments_of, half_hours_in, moves_in, own_callbacks, refusal, rows,
+}
 import ./requests {
   book, change_subject, learn_both, post_outcome, report_sick, reschedule, set_policy, set_skills,
   sign_up, upload_counts,
@@ -100,6 +102,18 @@ test "a change of subject replaces a past, done or missed appointment, and keeps
     expect change_subject(ann, "address", "payment").status() == 200
     expect appointments_of(ann) == ["payment booked at 15:30, was 15:00, 1 move"]
     expect office.outcomes() == recorded
+  })
+}
+
+test "a late sick call doesn't restore a past call that a change of subject replaced"
+    with scenarios {
+  with_server(() => {
+    Monday { boss, ann, .. } = open_monday()
+    expect book(ann, "address", monday.at("15:00")).status() == 201
+    wait(85m)  // It's 10:35.
+    expect change_subject(ann, "address", "payment").status() == 200
+    expect moves_in(report_sick(boss, "al", monday.between("10:00", "10:30"))) == []
+    expect appointments_of(ann) == ["payment booked at 15:00"]
   })
 }
 
