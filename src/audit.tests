@@ -1,6 +1,5 @@
 import server/private_rows { Private }
-import ./appointment { Slot }
-import ./office
+import ./office { Subject }
 import ./sample { at, between, moment, office_with }
 
 // Each callback is a claimant, a subject and an agent. They're booked a second apart, in this
@@ -91,7 +90,7 @@ test "a routine callback can't stay while the agent for an urgent one is put on 
 test "a routine callback can't stay if moving it frees an agent by way of a colleague" {
   var state =
     office_with([("al", "payment address"), ("bea", "address forms"), ("cy", ""), ("di", "")])
-  state.office.subjects.put("address", office.Subject { title: "Address", urgency: 5 })
+  state.office.subjects.put("address", Subject { title: "Address", urgency: 5 })
   put_all(edit state, "10:00", [
     ("ann", "address", "al"),
     ("bo", "forms", "bea"),

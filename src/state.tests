@@ -2,7 +2,7 @@
 // would notice if a rule were weakened or removed.
 import server/members
 import server/private_rows { Private }
-import ./appointment { Appointment, Slot, Unanswered }
+import ./appointment { Slot, Unanswered }
 import ./moves { SickCall }
 import ./office { Policy, Subject }
 import ./outcome { Recorded }
