@@ -30,8 +30,9 @@ pub fn are_links_allowed(before: State, after: State, tx: Tx) -> Bool {
 
 // A clock that's put forward ends the half hours on its way, and lands partway through the last.
 pub fn passes_over_nobody(before: State, after: State, moment: Moment) -> Bool {
-  (was, now) = (before.office.half_hour_at(moment), after.office.half_hour_at(moment))
-  now <= was or before.appointments.all_by(it => it.start).from(was).through(now).count() == 0
+  (now_before, now) = (before.office.half_hour_at(moment), after.office.half_hour_at(moment))
+  now <= now_before
+    or before.appointments.all_by(it => it.start).from(now_before).through(now).count() == 0
 }
 
 pub fn are_booked_by_holders(before: State, after: State, tx: Tx) -> Bool {
@@ -113,30 +114,31 @@ pub fn all_appointment_changes(
 
 // An appointment that has just had an outcome is left to `are_outcomes_followed`.
 pub fn are_only_postponed(before: State, after: State, tx: Tx, now: HalfHour) -> Bool {
-  is_same_office = after.office.is_same_as(before.office)
   all_appointment_changes(before, after, now, (issue, old_row, new_row) => {
     (some(was), some(row)) = (old_row, new_row) else return true
     new_outcome(before, after, issue, was) is not none
-      or (issue.0 == tx.user_id and is_same_office and is_picked_by_holder(was, row))
+      or (issue.0 == tx.user_id
+        and is_picked_by_holder(was, row)
+        and after.office.is_same_as(before.office))
       or keeps_time_or_is_postponed(was, row, access.is_by_supervisor(tx))
   })
 }
 
 // A supervisor may hold an appointment, so who made a change doesn't say whether it's a move.
-fn is_picked_by_holder(was: Appointment, now: Appointment) -> Bool {
-  now.slot is not none and now.moved_from is none and now.moves <= was.moves
+fn is_picked_by_holder(was: Appointment, row: Appointment) -> Bool {
+  row.slot is not none and row.moved_from is none and row.moves <= was.moves
 }
 
 // Anyone's change may free a time for an appointment that's waiting, but only a supervisor's may
 // take one away.
-fn keeps_time_or_is_postponed(was: Appointment, now: Appointment, by_supervisor: Bool) -> Bool {
+fn keeps_time_or_is_postponed(was: Appointment, row: Appointment, by_supervisor: Bool) -> Bool {
   earliest = was.start() else was.moved_from else return false
-  if now.start() is some(start) and start < earliest { return false }
+  if row.start() is some(start) and start < earliest { return false }
 
-  if was.slot is none or now.start() == was.start() {
-    now.moves == was.moves and now.moved_from == was.moved_from
+  if was.slot is none or row.start() == was.start() {
+    row.moves == was.moves and row.moved_from == was.moved_from
   } else {
-    by_supervisor and now.moves == was.moves + 1 and now.moved_from == was.start()
+    by_supervisor and row.moves == was.moves + 1 and row.moved_from == was.start()
   }
 }
 
@@ -188,12 +190,12 @@ pub fn new_outcome(before: State, after: State, issue: Issue, was: Appointment) 
   if before.outcome_of(issue, start) is none { after.outcome_of(issue, start) } else { none }
 }
 
-fn follows(outcome: Outcome, was: Appointment, now: Appointment) -> Bool {
-  if now.start() is some(start) and was.start() is some(lost) and start < lost { return false }
+fn follows(outcome: Outcome, was: Appointment, row: Appointment) -> Bool {
+  if row.start() is some(start) and was.start() is some(lost) and start < lost { return false }
 
   ended = Appointment { ..was, slot: none, ended_at: was.start() }
-  postponed = Appointment { ..was, slot: now.slot, moved_from: was.start() }
-  now == match outcome {
+  postponed = Appointment { ..was, slot: row.slot, moved_from: was.start() }
+  row == match outcome {
     :reached => ended
     :no_answer if was.unanswered == 0 => Appointment { ..postponed, unanswered: 1 }
     :no_answer => Appointment { ..ended, unanswered: 2 }
@@ -227,7 +229,7 @@ pub fn strands_nobody(before: State, after: State, tx: Tx) -> Bool {
   if not access.is_by_supervisor(tx) { return true }
 
   State { office, appointments, .. } = after
-  (was, now) = (before.office.half_hour_at(tx.now), office.half_hour_at(tx.now))
+  (now_before, now) = (before.office.half_hour_at(tx.now), office.half_hour_at(tx.now))
   by_shifts = office.rosters.all_changes(before.office.rosters, (start, _, _) => {
     callbacks = appointments.all_with_key(it => it.start, start).to_list()
     start < now or none_stranded(before.office, office, callbacks)
@@ -245,7 +247,7 @@ pub fn strands_nobody(before: State, after: State, tx: Tx) -> Bool {
   })
 
   // A new time zone may bring back half hours whose agents went once they were over.
-  brought_back = appointments.all_by(it => it.start).from(now).before(was).to_list()
+  brought_back = appointments.all_by(it => it.start).from(now).before(now_before).to_list()
   by_zone = brought_back.all((((_, subject), row)) => {
     row.slot is some(slot) and office.can_call(slot.agent, subject, slot.start)
   })
@@ -280,11 +282,11 @@ pub fn moves_missed_callbacks(before: State, after: State, tx: Tx) -> Bool {
 }
 
 pub fn hands_over_in_time(before: State, after: State, moment: Moment) -> Bool {
-  running = after.office.half_hour_at(moment)
+  now = after.office.half_hour_at(moment)
   after.appointments.all_changes(before.appointments, (_, old_row, new_row) => {
-    (some(was), some(now)) = (old_row?.slot, new_row?.slot) else return true
-    if now.start != was.start or now.agent == was.agent { return true }
-    now.start > running or after.office.can_hand_over(now.start, moment)
+    (some(was), some(slot)) = (old_row?.slot, new_row?.slot) else return true
+    if slot.start != was.start or slot.agent == was.agent { return true }
+    slot.start > now or after.office.can_hand_over(slot.start, moment)
   })
 }
 
@@ -333,7 +335,7 @@ pub fn are_moves_fair(before: State, after: State, moment: Moment) -> Bool {
 
   var new_moves = Map<Text, Int>()
   for start in lost.keys().sorted() {
-    if not is_fair_in(before, after, start, now, moment, lost[start], new_moves) { return false }
+    if not is_fair_in(before, after, start, moment, lost[start], new_moves) { return false }
     for ((claimant, _), _) in lost[start] { new_moves.increment(claimant) }
   }
 
@@ -344,11 +346,12 @@ fn is_fair_in(
   before: State,
   after: State,
   start: HalfHour,
-  now: HalfHour,
   moment: Moment,
   lost: [(Issue, Appointment)],
   new_moves: Map<Text, Int>,
 ) -> Bool {
+  now = after.office.half_hour_at(moment)
+
   // Once a half hour is over, only a sick agent's callback can go, and none is compared with it.
   if start < now {
     sick = after.office.off_sick(start)

@@ -15,7 +15,7 @@ fn put_all(edit state: State, start: Str, callbacks: [(Str, Str, Str)]) {
 }
 
 // Judges a change that takes these callbacks' times, and does nothing else.
-fn allows(before: State, moved: [(Str, Str)], now: Str = "08:00") -> Bool {
+fn allows(before: State, moved: [(Str, Str)], clock: Str = "08:00") -> Bool {
   var after = copy before
   for (claimant, subject) in moved {
     expect after.appointments.update((claimant, subject), row => {
@@ -24,7 +24,7 @@ fn allows(before: State, moved: [(Str, Str)], now: Str = "08:00") -> Bool {
     })
   }
 
-  are_moves_fair(before, after, moment(now))
+  are_moves_fair(before, after, moment(clock))
 }
 
 // At 10:00 the line can spare one agent, and there are two callbacks.
@@ -52,24 +52,24 @@ test "the one who is moved is the less urgent, the less moved, or else the later
 
 test "no more are moved than have to be, and none that's over or may be under way" {
   expect not allows(one_too_many(), [("ann", "forms"), ("bo", "forms")])
-  expect not allows(one_too_many(), [("bo", "forms")], now: each("10:00", "10:30"))
+  expect not allows(one_too_many(), [("bo", "forms")], clock: each("10:00", "10:30"))
 }
 
 test "one that has lost its agent goes past a spare colleague only from 15 minutes in" {
   var state = office_with([("al", "forms"), ("bea", "forms"), ("cy", "forms"), ("di", "forms")])
   put_all(edit state, "10:00", [("ann", "forms", "al"), ("bo", "forms", "bea")])
   state.office.add_absence("al", between("10:00", "10:30"))
-  expect not allows(state, [("ann", "forms")], now: "10:14")
-  expect allows(state, [("ann", "forms")], now: "10:15")
-  expect not allows(state, [("ann", "forms"), ("bo", "forms")], now: "10:15")
+  expect not allows(state, [("ann", "forms")], clock: "10:14")
+  expect allows(state, [("ann", "forms")], clock: "10:15")
+  expect not allows(state, [("ann", "forms"), ("bo", "forms")], clock: "10:15")
 }
 
 test "one that's over can go only if its agent was off sick, today or yesterday" {
   var state = one_too_many(first: "payment")
   state.office.add_absence("al", between("10:00", "10:30"))
-  expect allows(state, [("ann", "payment")], now: "10:30")
-  expect not allows(state, [("bo", "forms")], now: "10:30")
-  expect not allows(state, [("ann", "payment"), ("bo", "forms")], now: "10:30")
+  expect allows(state, [("ann", "payment")], clock: "10:30")
+  expect not allows(state, [("bo", "forms")], clock: "10:30")
+  expect not allows(state, [("ann", "payment"), ("bo", "forms")], clock: "10:30")
 
   var after = copy state
   expect after.appointments.update(("ann", "payment"), row => {

@@ -70,12 +70,12 @@ pub fn book(edit state: State, issue: Issue, start: HalfHour, phone: Str, moment
 
   claim if succeeds { diary.slot_of(state, issue)?.start == start }
 
-  spec running = (old state).office.half_hour_at(moment)
+  spec now_before = (old state).office.half_hour_at(moment)
   claim if (old state).office.subjects.row(issue.1) is none {
     fails Refusal.unknown_subject
-  } else if holds(old state, issue, running) {
+  } else if holds(old state, issue, now_before) {
     fails Refusal.already_booked
-  } else if refusal_of_time(old state, issue, start, running) is some(refusal) {
+  } else if refusal_of_time(old state, issue, start, now_before) is some(refusal) {
     fails refusal
   } else {
     succeeds or fails Refusal.not_open

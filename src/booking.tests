@@ -1,8 +1,8 @@
 import ./appointment { Slot }
 import ./sample { at, between, moment, office_with }
 
-fn book_at(edit state: State, claimant: Str, subject: Str, start: Str, now: Str = "08:00") {
-  book(edit state, (claimant, subject), at(start), "555 0100", moment(now))
+fn book_at(edit state: State, claimant: Str, subject: Str, start: Str, clock: Str = "08:00") {
+  book(edit state, (claimant, subject), at(start), "555 0100", moment(clock))
 }
 
 test "the last agent whom the line needs can't be booked" {
@@ -32,16 +32,16 @@ test "a specialist hands a routine callback to a colleague, to take one that onl
 test "an issue can be booked again only once its appointment is over" {
   var state = office_with([("al", "forms"), ("bea", "")])
   book_at(edit state, "ann", "forms", "10:00")
-  expect book_at(edit state, "ann", "forms", "11:00", now: "10:29") fails :already_booked
-  book_at(edit state, "ann", "forms", "11:00", now: "10:30")
+  expect book_at(edit state, "ann", "forms", "11:00", clock: "10:29") fails :already_booked
+  book_at(edit state, "ann", "forms", "11:00", clock: "10:30")
   expect state.appointments.size() == 1
 }
 
 test "a booking needs a known subject, a half hour that hasn't begun, and a free claimant" {
   var state = office_with([("al", "forms"), ("bea", "payment"), ("cy", "")])
   expect book_at(edit state, "ann", "tax", "10:00") fails :unknown_subject
-  expect book_at(edit state, "ann", "forms", "10:00", now: "10:00") fails :too_late
-  book_at(edit state, "ann", "forms", "10:00", now: "09:59")
+  expect book_at(edit state, "ann", "forms", "10:00", clock: "10:00") fails :too_late
+  book_at(edit state, "ann", "forms", "10:00", clock: "09:59")
   expect book_at(edit state, "ann", "payment", "10:00") fails :clash
 }
 

@@ -58,8 +58,8 @@ pub fn give_time(edit state: State, issue: Issue, start: HalfHour, sheet: Sheet)
   claim slot_of(state, issue)?.start == start
   claim state.appointments.differs_only_at(old state.appointments, issue)
   claim (old state).appointments.row(issue) is some(was)
-    and state.appointments.row(issue) is some(now)
-    and has_same_history(was, now)
+    and state.appointments.row(issue) is some(placed)
+    and has_same_history(was, placed)
 
   at = sheet.calls.find(Callback { claimant: issue.0, subject: issue.1 })
     else panic("the callback has just been added")
@@ -168,7 +168,7 @@ pub spec fn keeps_records(before: State, after: State) -> Bool {
   every claimant: Text { after.times_moved(claimant) >= before.times_moved(claimant) }
     and every issue: Issue {
       if before.appointments.row(issue) is some(was) {
-        after.appointments.row(issue) is some(now) and now.continues(was)
+        after.appointments.row(issue) is some(row) and row.continues(was)
       } else {
         after.appointments.row(issue) is none
       }
@@ -176,24 +176,24 @@ pub spec fn keeps_records(before: State, after: State) -> Bool {
 }
 
 // They differ in nothing but their slots.
-pub spec fn has_same_history(was: Appointment, now: Appointment) -> Bool {
-  now.phone == was.phone
-    and now.booked_at == was.booked_at
-    and now.moved_from == was.moved_from
-    and now.moves == was.moves
-    and now.unanswered == was.unanswered
-    and now.ended_at == was.ended_at
+pub spec fn has_same_history(was: Appointment, row: Appointment) -> Bool {
+  row.phone == was.phone
+    and row.booked_at == was.booked_at
+    and row.moved_from == was.moved_from
+    and row.moves == was.moves
+    and row.unanswered == was.unanswered
+    and row.ended_at == was.ended_at
 }
 
-// `now` differs from `was` by at most a new agent, or a time if that had none.
-pub spec fn is_undisturbed(was: Appointment, now: Appointment) -> Bool {
-  has_same_history(was, now) and (was.slot is none or now.slot?.start == was.slot?.start)
+// `row` differs from `was` by at most a new agent, or a time if that had none.
+pub spec fn is_undisturbed(was: Appointment, row: Appointment) -> Bool {
+  has_same_history(was, row) and (was.slot is none or row.slot?.start == was.slot?.start)
 }
 
 pub spec fn disturbs_nobody(before: State, after: State) -> Bool {
   every issue: Issue {
     if before.appointments.row(issue) is some(was) {
-      after.appointments.row(issue) is some(now) and is_undisturbed(was, now)
+      after.appointments.row(issue) is some(row) and is_undisturbed(was, row)
     }
   }
 }

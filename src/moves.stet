@@ -2,10 +2,9 @@
 import ./appointment { Issue, Slot }
 import ./diary { disturbs_nobody, keeps_records, slot_of, spares_the_line }
 import ./half_hour { HalfHour, Period }
-import ./sheet { Callback }
 import ./shortage { Shortage, is_movable }
 import ./state { State }
-import ./triage { Candidate, Outcome }
+import ./triage { Candidate, Choice }
 
 // A new time begins at least this long after the running half hour has ended.
 const notice = 1h
@@ -100,10 +99,8 @@ pub fn take_missed(
     }
 
     start = HalfHour { number }
-    ((claimant, subject), _) = state.appointments.find(it => it.agent, (agent, start)) else continue
-    if not has_left(claimant) {
-      take_time_from(edit state, Callback { claimant, subject }, start)
-    }
+    (issue, _) = state.appointments.find(it => it.agent, (agent, start)) else continue
+    if not has_left(issue.0) { take_time_from(edit state, issue, start) }
   }
 }
 
@@ -152,8 +149,7 @@ fn relieve(edit state: State, start: HalfHour, now: HalfHour, can_hand_over: Boo
   Shortage { agents, candidates, limit } = shortage.gather(state, start, now)
 
   // In the running half hour, every candidate has lost its agent, and could only stay with another.
-  Outcome { sheet, moved } =
-    triage.choose(agents, candidates, if can_hand_over { limit } else { 0 })
+  Choice { sheet, moved } = triage.choose(agents, candidates, if can_hand_over { limit } else { 0 })
   for done, loser in moved {
     invariant every nth in 0..done { slot_of(state, moved[nth].callback.issue()) is none }
     invariant every issue: Issue {
@@ -161,7 +157,7 @@ fn relieve(edit state: State, start: HalfHour, now: HalfHour, can_hand_over: Boo
         or (slot_of(state, issue) is none and moved.any(one => one.callback.issue() == issue))
     }
 
-    take_time_from(edit state, loser.callback, start)
+    take_time_from(edit state, loser.callback.issue(), start)
   }
 
   diary.save_agents(edit state, sheet)
@@ -183,16 +179,15 @@ fn relieve(edit state: State, start: HalfHour, now: HalfHour, can_hand_over: Boo
   }
 }
 
-// Leaves the callback waiting for a new time, and counts the move.
-pub fn take_time_from(edit state: State, callback: Callback, start: HalfHour) {
+// Leaves the issue's callback waiting for a new time, and counts the move.
+pub fn take_time_from(edit state: State, issue: Issue, start: HalfHour) {
   claim spares_the_line(old state, state)
   claim keeps_records(old state, state)
-  claim slot_of(state, callback.issue()) is none
-  claim state.appointments.differs_only_at(old state.appointments, callback.issue())
+  claim slot_of(state, issue) is none
+  claim state.appointments.differs_only_at(old state.appointments, issue)
 
-  Callback { claimant, subject, .. } = callback
-  state.claimant_moves.put(claimant, state.times_moved(claimant) + 1)
-  is_found = state.appointments.update((claimant, subject), row => {
+  state.claimant_moves.put(issue.0, state.times_moved(issue.0) + 1)
+  is_found = state.appointments.update(issue, row => {
     row.slot = none
     row.moved_from = start
     row.moves += 1
@@ -232,9 +227,9 @@ fn fill(edit state: State, start: HalfHour, edit waiting: List<(Candidate, HalfH
   claim every entry in waiting { (old waiting).has(entry) }
   claim every issue: Issue {
     if (old state).appointments.row(issue) is some(was) {
-      state.appointments.row(issue) is some(now)
-        and diary.has_same_history(was, now)
-        and (now.slot?.start == was.slot?.start
+      state.appointments.row(issue) is some(row)
+        and diary.has_same_history(was, row)
+        and (row.slot?.start == was.slot?.start
           or (old waiting).any(entry => entry.0.callback.issue() == issue))
     }
   }

@@ -13,11 +13,11 @@ fn book_all(edit state: State, bookings: [(Str, Str, Str)]) {
 }
 
 // Puts a smaller team on duty for a while, and moves what has to be moved.
-fn leave_only(edit state: State, agents: [Text], from: Str, to: Str, now: Str = "08:00") {
+fn leave_only(edit state: State, agents: [Text], from: Str, to: Str, clock: Str = "08:00") {
   starts = between(from, to).half_hours()
   for start in starts { state.office.rosters.put(start, Frozen.of(Set.of(agents))) }
 
-  rebalance(edit state, starts, moment(now))
+  rebalance(edit state, starts, moment(clock))
 }
 
 fn time_of(state: State, claimant: Str, subject: Str) -> Text {
@@ -72,7 +72,7 @@ test "a new time gives an hour's notice, and isn't during the claimant's other c
   var state = three_all_rounders()
   book_all(edit state, [("ann", "forms", "10:00"), ("bo", "forms", "10:00")])
   book_all(edit state, [("bo", "payment", "11:00")])
-  leave_only(edit state, ["al"], "10:00", "10:30", now: "09:30")
+  leave_only(edit state, ["al"], "10:00", "10:30", clock: "09:30")
   expect time_of(state, "ann", "forms") == "11:00" and time_of(state, "bo", "forms") == "11:30"
 }
 
@@ -87,9 +87,9 @@ test "a call that may be under way stays, and one that's over is left alone" {
   var state = three_all_rounders()
   book_all(edit state, [("ann", "forms", "10:00"), ("bo", "payment", "10:00")])
   var later = copy state
-  leave_only(edit state, ["al", "cy"], "10:00", "10:30", now: "10:00")
+  leave_only(edit state, ["al", "cy"], "10:00", "10:30", clock: "10:00")
   expect time_of(state, "ann", "forms") == "10:00" and time_of(state, "bo", "payment") == "11:30"
-  leave_only(edit later, [], "10:00", "10:30", now: "10:30")
+  leave_only(edit later, [], "10:00", "10:30", clock: "10:30")
   expect time_of(later, "ann", "forms") == "10:00" and time_of(later, "bo", "payment") == "10:00"
 }
 

@@ -2,6 +2,7 @@
 // step. The model is written from the spec, and calls nothing of the scheduler's.
 import server/saved_state
 import ./access { Recorder }
+import ./appointment { Issue }
 import ./booking
 import ./forecast { CallCount }
 import ./half_hour { Period }
@@ -134,7 +135,7 @@ fn start_of(hour: Int) -> HalfHour { at("10:00").plus(hour) }
 fn hour_of(start: HalfHour) -> Int { start.number - at("10:00").number }
 fn hours(from: Int, to: Int) -> Period { Period { from: start_of(from), to: start_of(to) } }
 fn only(hour: Int) -> Period { hours(hour, hour + 1) }
-fn issue(claimant: Int, subject: Int) -> (Text, Text) { ("{claimant}", subjects[subject]) }
+fn issue(claimant: Int, subject: Int) -> Issue { ("{claimant}", subjects[subject]) }
 
 fn read_back(state: State) -> List<Held> {
   state.appointments.all().to_list().map((((name, topic), row)) => Held {
@@ -294,13 +295,13 @@ fn act_as_recorder(edit state: State, edit model: Model, step: Step) -> Text? {
   if agent is some(number) { "account of {agents[number]}" } else { "sue" }
 }
 
-fn check_outcome(was: Held, now: Held, outcome: Outcome) {
-  expect now.unanswered == was.unanswered + if outcome is :no_answer { 1 } else { 0 }
-  expect now.moves == was.moves + if outcome is :not_made { 1 } else { 0 }
-  if outcome is :reached or now.unanswered == 2 {
-    expect now.ended == was.hour and now.hour is none
+fn check_outcome(was: Held, one: Held, outcome: Outcome) {
+  expect one.unanswered == was.unanswered + if outcome is :no_answer { 1 } else { 0 }
+  expect one.moves == was.moves + if outcome is :not_made { 1 } else { 0 }
+  if outcome is :reached or one.unanswered == 2 {
+    expect one.ended == was.hour and one.hour is none
   } else {
-    expect now.ended is none and now.lost == was.hour
+    expect one.ended is none and one.lost == was.hour
   }
 }
 
@@ -420,10 +421,10 @@ fn check_moves(
   }
 
   for one in were_here {
-    now = find(after, one.claimant, one.subject) else panic("the appointment is lost")
-    expect now.moves == one.moves + if moved.has(one) { 1 } else { 0 }
-    if model.is_under_way(one) { expect now == one }
-    if kept.has(one) and model.is_too_late_for_colleague(one) { expect now == one }
+    saved = find(after, one.claimant, one.subject) else panic("the appointment is lost")
+    expect saved.moves == one.moves + if moved.has(one) { 1 } else { 0 }
+    if model.is_under_way(one) { expect saved == one }
+    if kept.has(one) and model.is_too_late_for_colleague(one) { expect saved == one }
   }
 
   for gone in moved {

@@ -5,7 +5,6 @@ import ./diary
 import ./half_hour { HalfHour }
 import ./moves
 import ./outcome { Call, Outcome, Recorded }
-import ./sheet { Callback }
 import ./state { State }
 
 pub type Refusal = no_callback | already_recorded | too_early | too_late
@@ -67,7 +66,7 @@ pub fn record(edit state: State, by: Recorder, call: Call, outcome: Outcome, now
   match outcome {
     :reached => state.appointments.put(issue, Appointment { ..row, slot: none, ended_at: start })
     :no_answer => state.appointments.put(issue, after_no_answer(row, start))
-    :not_made => moves.take_time_from(edit state, Callback { claimant, subject }, start)
+    :not_made => moves.take_time_from(edit state, issue, start)
   }
 
   // The room that an outcome frees is too soon for anyone who was already waiting.

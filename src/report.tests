@@ -26,10 +26,10 @@ test "the report has each move, and the wait with and without it" {
   expect report.waiting == 0
   expect report.half_hours.map(effect => effect.start) == [at("10:00"), at("10:30")]
 
-  Effect { before: was, without_moves, after: now, .. } = report.half_hours[0]
+  Effect { before: was, without_moves, after: with_moves, .. } = report.half_hours[0]
   expect was?.agents == 14 and was?.mean_wait_seconds == 7.8
   expect without_moves?.agents == 13 and without_moves?.mean_wait_seconds == 17.1
-  expect now == was
+  expect with_moves == was
   expect report.half_hours[1].before?.agents == 16 and report.half_hours[1].after?.agents == 15
 }
 

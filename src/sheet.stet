@@ -1,4 +1,5 @@
 // The call sheet of one half hour, which says who makes each callback. An agent makes at most one.
+import ./appointment { Issue }
 import ./office { Skills }
 
 pub data Agent { name: Text, skills: Skills }
@@ -6,7 +7,7 @@ pub data Agent { name: Text, skills: Skills }
 // `agent` is who has had the callback so far, and keeps it where that's possible.
 pub data Callback { claimant: Text, subject: Text, agent: Text? = none }
 
-pub fn Callback.issue(self) -> (Text, Text) { (@claimant, @subject) }
+pub fn Callback.issue(self) -> Issue { (@claimant, @subject) }
 
 pub type Sheet {
   pub readonly agents: List<Agent>,

@@ -7,7 +7,6 @@ import ./moves { SickCall }
 import ./office { Policy, Subject }
 import ./outcome { Recorded }
 import ./sample { at, between, moment, office_with }
-import ./sheet { Callback }
 
 // Returns the name of the rule that refuses this edit, or "" if it's allowed.
 fn broken_rule(before: State, user_id: Str, role: Int, make_edit: fn(edit State)) -> Text {
@@ -375,7 +374,7 @@ test "a call that wasn't made is one move, which nobody else's outcome excuses" 
   verdict = broken_rule(before, "alan", 0, state => {
     add_outcome(edit state, :not_made)
     move_ann(edit state, "11:00", 1)
-    moves.take_time_from(edit state, Callback { claimant: "bo", subject: "forms" }, at("10:00"))
+    moves.take_time_from(edit state, ("bo", "forms"), at("10:00"))
   })
 
   expect verdict == "the office only postpones an appointment, and counts each move"

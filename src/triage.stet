@@ -70,11 +70,11 @@ pub spec fn all_stay_fairly(sheet: Sheet, candidates: [Candidate], moved: Candid
   }
 }
 
-pub data Outcome { sheet: Sheet, moved: List<Candidate> }
+pub data Choice { sheet: Sheet, moved: List<Candidate> }
 
 // Keeps at most `limit` callbacks. Each stays if it can be made along with those that rank ahead of
 // it. No other choice keeps more, since the sets of callbacks that can be made form a matroid.
-pub fn choose(take agents: List<Agent>, candidates: [Candidate], limit: Size) -> Outcome {
+pub fn choose(take agents: List<Agent>, candidates: [Candidate], limit: Size) -> Choice {
   spec made = result.sheet
   spec losers = result.moved
   spec staying = made.calls.count(call => call is not none)
@@ -161,7 +161,7 @@ pub fn choose(take agents: List<Agent>, candidates: [Candidate], limit: Size) ->
     }
   }
 
-  Outcome { sheet, moved }
+  Choice { sheet, moved }
 }
 
 proof fn stay_taken(

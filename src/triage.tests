@@ -76,7 +76,7 @@ test "as few as possible are moved, and none in place of one that should have go
   })
 
   for limit in 0..=5 {
-    Outcome { sheet, moved } = choose(agents, candidates, limit)
+    Choice { sheet, moved } = choose(agents, candidates, limit)
     kept = candidates.filter(one => sheet.calls.has(one.callback))
     expect kept.size == min(limit, most_that_can_stay(agents, [], candidates))
     expect moved.size == 6 - kept.size and moved.all(one => not kept.has(one))
