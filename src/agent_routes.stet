@@ -1,16 +1,43 @@
-// The links between agents and their accounts.
+// The agents, their skills, and the accounts that they're linked to.
 import error
 import json { Json }
 import server/http { Request, Response, Staff }
 import server/verbs { Verbs }
+import ./limits
 import ./office { Name }
+import ./office_change
 import ./state { database }
 import ./views
 
 pub fn add_routes(edit router: http.Router<Text>) {
+  router.read("GET /agents", list_agents)
+  router.with(limits.office_changes, group => { group.write("POST /agents", save_agents) })
   router.read("GET /agent-accounts", list_links)
   router.write("PUT /agent-accounts/:agent", link)
   router.write("DELETE /agent-accounts/:agent", unlink)
+}
+
+data AgentForm is Json { agent: Name, skills: List<Text> }
+data AgentList is Json { agents: List<AgentForm> }
+
+fn list_agents(_: Staff<Text>, request: Request) -> AgentList {
+  database.read(request, state => {
+    rows = state.office.skills.all().to_list()
+    AgentList { agents: rows.map(((agent, skills)) => AgentForm { agent, skills: skills.keys() }) }
+  })
+}
+
+// Adds these agents, or replaces their skills. Those who aren't listed stay as they are.
+fn save_agents(caller: Staff<Text>, request: Request, upload: AgentList) -> Response {
+  names = Set.of(upload.agents.map(row => row.agent))
+  error.check(names.size == upload.agents.size, "an agent is listed twice", code: "duplicate")
+  office_change.write(caller, request, (office, _) => {
+    for row in upload.agents {
+      are_known = row.skills.all(skill => office.subjects.has(skill))
+      error.check(are_known, "a skill isn't one of the subjects", code: "unknown_subject")
+      office.skills.put(row.agent, Frozen.of(Set.of(row.skills)))
+    }
+  })
 }
 
 data LinkRow is Json { agent: Text, name: Text }

@@ -12,15 +12,17 @@ import server/private_rows
 import server/saved_state
 import ./absence_routes
 import ./access
-import ./accounts
+import ./account_routes
 import ./admins
 import ./agent_routes
 import ./appointment_routes
+import ./call_list_routes
 import ./forecast_routes
 import ./half_hour
 import ./outcome_routes
+import ./plan_routes
 import ./privacy
-import ./staff_routes
+import ./shift_routes
 import ./state { database }
 import ./subject_routes
 
@@ -32,7 +34,7 @@ claim never uses private_rows.read_as except [
 ]
 
 // An account is only closed by its holder or an admin.
-claim never uses members.remove_account except [accounts.leave, accounts.close]
+claim never uses members.remove_account except [account_routes.leave, account_routes.close]
 
 // A route that takes a period only writes once it has found no other parameter in its query.
 claim before saved_state.Database.write(_, _, _, _) inside http.run_route {
@@ -64,13 +66,15 @@ fn add_routes(edit router: http.Router<Text>) {
     route.entry is :staff or claimants_routes.has(route.text) or agents_routes.has(route.text)
   }
 
-  accounts.add_routes(edit router)
+  account_routes.add_routes(edit router)
   subject_routes.add_routes(edit router)
   forecast_routes.add_routes(edit router)
-  staff_routes.add_routes(edit router)
-  absence_routes.add_routes(edit router)
-  appointment_routes.add_routes(edit router)
   agent_routes.add_routes(edit router)
+  shift_routes.add_routes(edit router)
+  absence_routes.add_routes(edit router)
+  plan_routes.add_routes(edit router)
+  appointment_routes.add_routes(edit router)
+  call_list_routes.add_routes(edit router)
   outcome_routes.add_routes(edit router)
   router.health("/healthz", () => true)
 }

@@ -1,0 +1,122 @@
+// The lists of who is to be called: everyone's callbacks and those who are waiting for a time, for
+// supervisors, and an agent's own callbacks.
+import json { Json }
+import server/http { Request, SignedIn, Staff }
+import server/store { Page }
+import server/verbs { Verbs }
+import ./access
+import ./appointment { Issue, Slot }
+import ./diary
+import ./half_hour { HalfHour, PagedPeriod, Period }
+import ./limits
+import ./office { Name }
+import ./report { Move }
+import ./state { State, database }
+import ./views
+
+pub fn add_routes(edit router: http.Router<Text>) {
+  router.read("GET /callbacks", list_callbacks)
+  router.read("GET /my-callbacks", list_own_callbacks)
+  router.read("GET /waiting", list_waiting)
+}
+
+data CallbackQuery is http.Query { from: HalfHour, to: HalfHour, agent: Name?, cursor: Text = "" }
+
+data CallbackRow {
+  start: HalfHour,
+  agent: Text,
+  claimant: Text,
+  name: Text? = none,
+  subject: Text,
+  phone: Text,
+  moved_from: HalfHour?,
+}
+
+CallbackRow is Json { writes_null = true }
+
+data CallbackPage { callbacks: List<CallbackRow>, next: Text? }
+CallbackPage is Json { writes_null = true }
+
+// Lists who is to call whom, in order of time.
+fn list_callbacks(caller: Staff<Text>, request: Request, query: CallbackQuery) -> CallbackPage {
+  period = half_hour.period(query.from, query.to)
+  page = database.read(request, state => {
+    rows = state.appointments.all_by(it => it.start).from(period.from).before(period.to)
+    rows.page(query.cursor, limits.page_size, (issue, row) => {
+      slot = try row.slot
+      if query.agent is some(wanted) and wanted != slot.agent { return none }
+      callback_row(issue, slot, row.moved_from, access.any_phone(caller, row))
+    })
+  })
+
+  with_names(page)
+}
+
+// The query is read late, so that other accounts get 403 whatever they send.
+fn list_own_callbacks(
+  caller: SignedIn<Text>,
+  request: Request,
+  later: http.Later<PagedPeriod>,
+) -> CallbackPage {
+  _ = access.require_agent(database.state(), caller)
+  query = later.read()
+  period = half_hour.period(query.from, query.to)
+  with_names(database.read(request, state => own_callbacks(state, caller, period, query.cursor)))
+}
+
+fn own_callbacks(
+  state: State,
+  caller: SignedIn<Text>,
+  period: Period,
+  cursor: Str,
+) -> Page<CallbackRow> {
+  // Each row is a stored callback of the agent whom the caller is linked to.
+  claim if succeeds {
+    every row in result.items {
+      diary.slot_of(state, (row.claimant, row.subject)) is some(slot)
+        and slot.start == row.start
+        and state.agent_accounts.row(slot.agent) == caller.id
+        and state.appointments.row((row.claimant, row.subject))?.moved_from == row.moved_from
+    }
+  }
+
+  agent = access.require_agent(state, caller)
+  own = state.appointments.all_by(it => it.agent).under(agent)
+  in_period = own.from((agent, period.from)).before((agent, period.to))
+  in_period.page(cursor, limits.page_size, (issue, row) => {
+    callback_row(issue, try row.slot, row.moved_from, try access.phone_to_ring(state, caller, row))
+  })
+}
+
+fn callback_row(issue: Issue, slot: Slot, moved_from: HalfHour?, phone: Str) -> CallbackRow {
+  (claimant, subject) = issue
+  CallbackRow { start: slot.start, agent: slot.agent, claimant, subject, phone, moved_from }
+}
+
+fn with_names(page: Page<CallbackRow>) -> CallbackPage {
+  accounts = database.members()
+  rows = page.items.map(row => CallbackRow { ..row, name: views.name_of(accounts, row.claimant) })
+  CallbackPage { callbacks: rows, next: page.next }
+}
+
+data PageQuery is http.Query { cursor: Text = "" }
+
+data WaitingPage { waiting: List<Move>, next: Text? }
+WaitingPage is Json { writes_null = true }
+
+fn list_waiting(caller: Staff<Text>, request: Request, query: PageQuery) -> WaitingPage {
+  (page, office_zone) = database.read(request, state => {
+    rows = state.appointments.all_by(it => it.waiting)
+    (
+      rows.page(query.cursor, limits.page_size, (issue, row) => (issue, row)),
+      state.office.time_zone(),
+    )
+  })
+
+  accounts = database.members()
+  waiting = page.items.map(((issue, row)) => {
+    report.move_of(issue, row, accounts, access.any_phone(caller, row), office_zone)
+  })
+
+  WaitingPage { waiting, next: page.next }
+}
