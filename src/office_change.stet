@@ -1,6 +1,7 @@
 // The one way that supervisors change staffing or forecasts, so that appointments always follow.
 import error
 import server/http { Request, Response, Staff }
+import server/saved_state { Tx }
 import ./access
 import ./diary
 import ./half_hour { HalfHour }
@@ -20,16 +21,28 @@ pub inline fn write(
   database.write(request, caller, (state, tx) => {
     before = copy state
     make_edit(edit state.office, before.office.half_hour_at(tx.now))
-    now = state.office.half_hour_at(tx.now)
     if sick_call is some(reported) {
+      now = state.office.half_hour_at(tx.now)
       moves.take_missed(edit state, reported, now, claimant => access.has_left(tx, claimant))
     }
 
     starts = follow_office(edit state, before.office, tx.now)
-    reply =
-      report.compare(before, state, starts, now, tx.members, row => access.any_phone(caller, row))
-    http.json_of(200, reply)
+    respond(caller, before, state, starts, tx)
   })
+}
+
+// Responds with the report of a change that relieved the half hours in `starts`.
+pub fn respond(
+  caller: Staff<Text>,
+  before: State,
+  after: State,
+  starts: [HalfHour],
+  tx: Tx,
+) -> Response {
+  now = after.office.half_hour_at(tx.now)
+  reply =
+    report.compare(before, after, starts, now, tx.members, row => access.any_phone(caller, row))
+  http.json_of(200, reply)
 }
 
 // Brings the appointments into line with an office that has changed, and returns the half hours

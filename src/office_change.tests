@@ -1,6 +1,5 @@
 // Plays generated days against a plain model of the office, and checks NOTES.md's rules after each
 // step. The model is written from the spec, and calls nothing of the scheduler's.
-import server/saved_state
 import ./access { Recorder }
 import ./appointment { Issue }
 import ./booking

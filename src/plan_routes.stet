@@ -3,12 +3,11 @@
 import json { Json }
 import server/http { Request, Response, Staff }
 import server/verbs { Verbs }
-import ./access
 import ./diary
 import ./half_hour { HalfHour, PeriodQuery }
 import ./limits
 import ./moves
-import ./report
+import ./office_change
 import ./state { State, database }
 import ./views { LineView }
 
@@ -64,10 +63,8 @@ fn plan_row(state: State, start: HalfHour) -> PlanRow? {
 fn rebalance(caller: Staff<Text>, request: Request, later: http.Later<PeriodQuery>) -> Response {
   period = half_hour.query_of_write(request, later).checked()
   database.write(request, caller, (state, tx) => {
-    (before, now) = (copy state, state.office.half_hour_at(tx.now))
+    before = copy state
     starts = moves.relieve_shortfalls(edit state, period, tx.now)
-    reply =
-      report.compare(before, state, starts, now, tx.members, row => access.any_phone(caller, row))
-    http.json_of(200, reply)
+    office_change.respond(caller, before, state, starts, tx)
   })
 }
