@@ -2,6 +2,7 @@
 // supervisors, and an agent's own callbacks.
 import json { Json }
 import server/http { Request, SignedIn, Staff }
+import server/members { Members }
 import server/store { Page }
 import server/verbs { Verbs }
 import ./access
@@ -22,11 +23,14 @@ pub fn add_routes(edit router: http.Router<Text>) {
 
 data CallbackQuery is http.Query { from: HalfHour, to: HalfHour, agent: Name?, cursor: Text = "" }
 
+// What a list reads of a stored callback.
+data Listed { issue: Issue, slot: Slot, moved_from: HalfHour?, phone: Text }
+
 data CallbackRow {
   start: HalfHour,
   agent: Text,
   claimant: Text,
-  name: Text? = none,
+  name: Text?,
   subject: Text,
   phone: Text,
   moved_from: HalfHour?,
@@ -45,11 +49,11 @@ fn list_callbacks(caller: Staff<Text>, request: Request, query: CallbackQuery) -
     rows.page(query.cursor, limits.page_size, (issue, row) => {
       slot = try row.slot
       if query.agent is some(wanted) and wanted != slot.agent { return none }
-      callback_row(issue, slot, row.moved_from, access.any_phone(caller, row))
+      Listed { issue, slot, moved_from: row.moved_from, phone: access.any_phone(caller, row) }
     })
   })
 
-  with_names(page)
+  callback_page(page)
 }
 
 // The query is read late, so that other accounts get 403 whatever they send.
@@ -61,7 +65,7 @@ fn list_own_callbacks(
   _ = access.require_agent(database.state(), caller)
   query = later.read()
   period = half_hour.period(query.from, query.to)
-  with_names(database.read(request, state => own_callbacks(state, caller, period, query.cursor)))
+  callback_page(database.read(request, state => own_callbacks(state, caller, period, query.cursor)))
 }
 
 fn own_callbacks(
@@ -69,14 +73,13 @@ fn own_callbacks(
   caller: SignedIn<Text>,
   period: Period,
   cursor: Str,
-) -> Page<CallbackRow> {
-  // Each row is a stored callback of the agent whom the caller is linked to.
+) -> Page<Listed> {
+  // Each is a stored callback of the agent whom the caller is linked to.
   claim if succeeds {
-    every row in result.items {
-      diary.slot_of(state, (row.claimant, row.subject)) is some(slot)
-        and slot.start == row.start
-        and state.agent_accounts.row(slot.agent) == caller.id
-        and state.appointments.row((row.claimant, row.subject))?.moved_from == row.moved_from
+    every one in result.items {
+      diary.slot_of(state, one.issue) == one.slot
+        and state.agent_accounts.row(one.slot.agent) == caller.id
+        and state.appointments.row(one.issue)?.moved_from == one.moved_from
     }
   }
 
@@ -84,19 +87,30 @@ fn own_callbacks(
   own = state.appointments.all_by(it => it.agent).under(agent)
   in_period = own.from((agent, period.from)).before((agent, period.to))
   in_period.page(cursor, limits.page_size, (issue, row) => {
-    callback_row(issue, try row.slot, row.moved_from, try access.phone_to_ring(state, caller, row))
+    phone = try access.phone_to_ring(state, caller, row)
+    Listed { issue, slot: try row.slot, moved_from: row.moved_from, phone }
   })
 }
 
-fn callback_row(issue: Issue, slot: Slot, moved_from: HalfHour?, phone: Str) -> CallbackRow {
-  (claimant, subject) = issue
-  CallbackRow { start: slot.start, agent: slot.agent, claimant, subject, phone, moved_from }
+fn callback_page(page: Page<Listed>) -> CallbackPage {
+  accounts = database.members()
+  CallbackPage { callbacks: page.items.map(one => callback_row(one, accounts)), next: page.next }
 }
 
-fn with_names(page: Page<CallbackRow>) -> CallbackPage {
-  accounts = database.members()
-  rows = page.items.map(row => CallbackRow { ..row, name: views.name_of(accounts, row.claimant) })
-  CallbackPage { callbacks: rows, next: page.next }
+fn callback_row(one: Listed, accounts: Members) -> CallbackRow {
+  claim (result.claimant, result.subject) == one.issue
+  claim result.start == one.slot.start and result.moved_from == one.moved_from
+
+  (claimant, subject) = one.issue
+  CallbackRow {
+    start: one.slot.start,
+    agent: one.slot.agent,
+    claimant,
+    name: views.name_of(accounts, claimant),
+    subject,
+    phone: one.phone,
+    moved_from: one.moved_from,
+  }
 }
 
 data PageQuery is http.Query { cursor: Text = "" }
