@@ -2,11 +2,11 @@
 import error
 import server/http { Request, Response, Staff }
 import server/verbs { Verbs }
-import ./half_hour { PeriodQuery }
 import ./limits
 import ./moves { SickCall }
 import ./office { Name }
 import ./office_change
+import ./query { PeriodQuery }
 
 pub fn add_routes(edit router: http.Router<Text>) {
   router.with(limits.office_changes, group => {
@@ -21,7 +21,7 @@ fn add_absence(
   agent: Name,
   later: http.Later<PeriodQuery>,
 ) -> Response {
-  period = half_hour.query_of_write(request, later).checked()
+  period = query.period_of_write(request, later)
   office_change.write(caller, request, sick_call: SickCall { agent, period }, (office, _) => {
     _ = error.found(office.skills.get(agent))
     office.add_absence(agent, period)
@@ -34,7 +34,7 @@ fn withdraw_absence(
   agent: Name,
   later: http.Later<PeriodQuery>,
 ) -> Response {
-  period = half_hour.query_of_write(request, later).checked()
+  period = query.period_of_write(request, later)
   office_change.write(caller, request, (office, _) => {
     _ = error.found(office.skills.get(agent))
     office.withdraw_absence(agent, period)

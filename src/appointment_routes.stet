@@ -6,10 +6,11 @@ import server/rate
 import server/verbs { Verbs }
 import ./appointment { Issue, Phone }
 import ./booking { Refusal }
-import ./half_hour { HalfHour, PeriodQuery }
+import ./half_hour { HalfHour }
 import ./limits
 import ./office { Name }
 import ./own_views
+import ./query { PeriodQuery }
 import ./state { database }
 
 pub fn add_routes(edit router: http.Router<Text>) {
@@ -41,9 +42,9 @@ fn list_openings(
   caller: SignedIn<Text>,
   request: Request,
   subject: Name,
-  query: PeriodQuery,
+  dates: PeriodQuery,
 ) -> Openings {
-  (period, moment) = (query.checked(), Clock.now())
+  (period, moment) = (dates.checked(), Clock.now())
   database.read(request, state => {
     now = state.office.half_hour_at(moment)
     openings = booking.openings(state, (caller.id, subject), period, now) catch e {

@@ -16,7 +16,7 @@ test "the last agent whom the line needs can't be booked" {
 
 test "nothing can be booked without a forecast" {
   var state = office_with([("al", "forms"), ("bea", "forms")])
-  state.office.remove_counts(half_hour.period(at("00:00").plus(-7 * 48), at("00:00")))
+  state.office.remove_counts(Period { from: at("00:00").plus(-7 * 48), to: at("00:00") })
   expect book_at(edit state, "ann", "forms", "10:00") fails :not_open
 }
 

@@ -8,9 +8,10 @@ import server/verbs { Verbs }
 import ./access
 import ./appointment { Issue, Slot }
 import ./diary
-import ./half_hour { HalfHour, PagedPeriod, Period }
+import ./half_hour { HalfHour, Period }
 import ./limits
 import ./office { Name }
+import ./query { PageQuery, PeriodQuery }
 import ./report { Move }
 import ./state { State, database }
 import ./views
@@ -20,8 +21,6 @@ pub fn add_routes(edit router: http.Router<Text>) {
   router.read("GET /my-callbacks", list_own_callbacks)
   router.read("GET /waiting", list_waiting)
 }
-
-data CallbackQuery is http.Query { from: HalfHour, to: HalfHour, agent: Name?, cursor: Text = "" }
 
 // What a list reads of a stored callback.
 data Listed { issue: Issue, slot: Slot, moved_from: HalfHour?, phone: Text }
@@ -41,14 +40,22 @@ CallbackRow is Json { writes_null = true }
 data CallbackPage { callbacks: List<CallbackRow>, next: Text? }
 CallbackPage is Json { writes_null = true }
 
+data AgentQuery is http.Query { agent: Name? }
+
 // Lists who is to call whom, in order of time.
-fn list_callbacks(caller: Staff<Text>, request: Request, query: CallbackQuery) -> CallbackPage {
-  period = half_hour.period(query.from, query.to)
+fn list_callbacks(
+  caller: Staff<Text>,
+  request: Request,
+  dates: PeriodQuery,
+  only: AgentQuery,
+  paging: PageQuery,
+) -> CallbackPage {
+  period = dates.checked()
   page = database.read(request, state => {
     rows = state.appointments.all_by(it => it.start).from(period.from).before(period.to)
-    rows.page(query.cursor, limits.page_size, (issue, row) => {
+    rows.page(paging.cursor, limits.page_size, (issue, row) => {
       slot = try row.slot
-      if query.agent is some(wanted) and wanted != slot.agent { return none }
+      if only.agent is some(wanted) and wanted != slot.agent { return none }
       Listed { issue, slot, moved_from: row.moved_from, phone: access.any_phone(caller, row) }
     })
   })
@@ -60,12 +67,15 @@ fn list_callbacks(caller: Staff<Text>, request: Request, query: CallbackQuery) -
 fn list_own_callbacks(
   caller: SignedIn<Text>,
   request: Request,
-  later: http.Later<PagedPeriod>,
+  later_dates: http.Later<PeriodQuery>,
+  later_paging: http.Later<PageQuery>,
 ) -> CallbackPage {
   _ = access.require_agent(database.state(), caller)
-  query = later.read()
-  period = half_hour.period(query.from, query.to)
-  callback_page(database.read(request, state => own_callbacks(state, caller, period, query.cursor)))
+  (dates, paging) = (later_dates.read(), later_paging.read())
+  period = dates.checked()
+  callback_page(
+    database.read(request, state => own_callbacks(state, caller, period, paging.cursor))
+  )
 }
 
 fn own_callbacks(
@@ -113,16 +123,14 @@ fn callback_row(one: Listed, accounts: Members) -> CallbackRow {
   }
 }
 
-data PageQuery is http.Query { cursor: Text = "" }
-
 data WaitingPage { waiting: List<Move>, next: Text? }
 WaitingPage is Json { writes_null = true }
 
-fn list_waiting(caller: Staff<Text>, request: Request, query: PageQuery) -> WaitingPage {
+fn list_waiting(caller: Staff<Text>, request: Request, paging: PageQuery) -> WaitingPage {
   (page, office_zone) = database.read(request, state => {
     rows = state.appointments.all_by(it => it.waiting)
     (
-      rows.page(query.cursor, limits.page_size, (issue, row) => (issue, row)),
+      rows.page(paging.cursor, limits.page_size, (issue, row) => (issue, row)),
       state.office.time_zone(),
     )
   })

@@ -6,10 +6,11 @@ import server/http { Request, Response, Staff }
 import server/verbs { Verbs }
 import ./erlang { Target, TargetPercent, TargetSeconds }
 import ./forecast { CallCount, Calls, Forecast, HandleSeconds }
-import ./half_hour { HalfHour, PeriodQuery }
+import ./half_hour { HalfHour }
 import ./limits
 import ./office { Policy }
 import ./office_change
+import ./query { PeriodQuery }
 import ./state { database }
 import ./views { to_tenths }
 
@@ -67,15 +68,15 @@ fn remove_counts(
   request: Request,
   later: http.Later<PeriodQuery>,
 ) -> Response {
-  period = half_hour.query_of_write(request, later).checked()
+  period = query.period_of_write(request, later)
   office_change.write(caller, request, (office, _) => { office.remove_counts(period) })
 }
 
 data ForecastView is Json { start: HalfHour, calls: F64, handle_seconds: F64, need: Int }
 data ForecastList is Json { half_hours: List<ForecastView> }
 
-fn show_forecast(_: Staff<Text>, request: Request, query: PeriodQuery) -> ForecastList {
-  period = query.checked()
+fn show_forecast(_: Staff<Text>, request: Request, dates: PeriodQuery) -> ForecastList {
+  period = dates.checked()
   database.read(request, state => {
     half_hours = period.half_hours().filter_map(start => {
       Forecast { traffic, need } = try state.office.forecast(start)

@@ -1,10 +1,7 @@
 // Half hours on the office's own clock. Shifts, call counts and appointments all follow that clock,
 // so Monday at nine is the same half hour of the week in summer and in winter.
-import error
 import time
-import url
 import zone { LocalTime, Zone }
-import server/http
 
 pub const per_day = 48
 pub const per_week = 7 * per_day
@@ -78,19 +75,6 @@ fn HalfHour.as_utc(self) -> Moment { Moment.from_ms(@number * length_ms) }
 // The half hours from `from` up to `to`, which isn't included.
 pub data Period { from: HalfHour, to: HalfHour }
 
-pub const max_period_days = 31
-
-// Checks a period that a request names.
-pub fn period(from: HalfHour, to: HalfHour) -> Period {
-  error.check(
-    from < to <= from.plus(max_period_days * per_day),
-    "`to` must be after `from`, by at most 31 days",
-    code: "bad_period",
-  )
-
-  Period { from, to }
-}
-
 pub fn Period.covers(self, part: Period) -> Bool { @from <= part.from and part.to <= @to }
 
 // Like any range, a period that ends before it begins is empty.
@@ -99,24 +83,4 @@ pub fn Period.half_hours(self) -> List<HalfHour> {
   for number in @from.number..@to.number { starts.push(HalfHour { number }) }
 
   starts
-}
-
-// A period as it's given in a query string.
-pub data PeriodQuery is http.Query { from: HalfHour, to: HalfHour }
-
-pub fn PeriodQuery.checked(self) -> Period { period(@from, @to) }
-
-// The same, for a list that comes in pages.
-pub data PagedPeriod is http.Query { from: HalfHour, to: HalfHour, cursor: Text = "" }
-
-// Reads a write's period. The library ignores any other parameter, so one that was meant to narrow
-// the write would let it reach further than its sender thought.
-pub fn query_of_write(request: http.Request, later: http.Later<PeriodQuery>) -> PeriodQuery {
-  for url.Param { name, .. } in url.parse_query(request.target().cut('?').1 else "") {
-    if name is not "from" | "to" {
-      fail error.with_field(error.bad_request("isn't a known field", code: "unknown_name"), name)
-    }
-  }
-
-  later.read()
 }

@@ -40,10 +40,9 @@ test "yesterday starts at the same midnight all day" {
   expect at("2027-03-01").plus(each(0..48)).start_of_yesterday() == at("2027-02-28")
 }
 
-test "a period runs forward, for up to 31 days" {
+test "a period leaves out its end, and is empty if it runs backward" {
   march = at("2027-03-01")
-  expect period(march, march.plus(2)).half_hours() == [march, march.plus(1)]
-  expect period(march, at("2027-04-01")).half_hours().size == 31 * 48
+  expect Period { from: march, to: march.plus(2) }.half_hours() == [march, march.plus(1)]
+  expect Period { from: march, to: at("2027-04-01") }.half_hours().size == 31 * 48
   expect Period { from: march.plus(1), to: march }.half_hours().is_empty()
-  expect period(march, march.plus(each(-1, 0, 31 * 48 + 1))) fails error.Error { status: 400, .. }
 }

@@ -18,10 +18,10 @@ import ./agent_routes
 import ./appointment_routes
 import ./call_list_routes
 import ./forecast_routes
-import ./half_hour
 import ./outcome_routes
 import ./plan_routes
 import ./privacy
+import ./query
 import ./shift_routes
 import ./state { database }
 import ./subject_routes
@@ -38,7 +38,7 @@ claim never uses members.remove_account except [account_routes.leave, account_ro
 
 // A route that takes a period only writes once it has found no other parameter in its query.
 claim before saved_state.Database.write(_, _, _, _) inside http.run_route {
-  if half_hour.period called { half_hour.query_of_write returned _ }
+  if query.PeriodQuery.checked called { query.refuse_other_parameters returned _ }
 }
 
 const claimants_routes: List<Text> = [

@@ -4,10 +4,11 @@ import json { Json }
 import server/http { Request, Response, SignedIn, Staff }
 import server/verbs { Verbs }
 import ./access
-import ./half_hour { HalfHour, PagedPeriod }
+import ./half_hour { HalfHour }
 import ./limits
 import ./office { Name }
 import ./outcome { Outcome, Recorded }
+import ./query { PageQuery, PeriodQuery }
 import ./recording { Refusal }
 import ./state { database }
 import ./views
@@ -58,11 +59,11 @@ OutcomeRow is Json { writes_null = true }
 data OutcomePage { outcomes: List<OutcomeRow>, next: Text? }
 OutcomePage is Json { writes_null = true }
 
-fn list(_: Staff<Text>, request: Request, query: PagedPeriod) -> OutcomePage {
-  period = half_hour.period(query.from, query.to)
+fn list(_: Staff<Text>, request: Request, dates: PeriodQuery, paging: PageQuery) -> OutcomePage {
+  period = dates.checked()
   page = database.read(request, state => {
     rows = state.outcomes.all_by(it => it.start).from(period.from).before(period.to)
-    rows.page(query.cursor, limits.page_size, (call, recorded) => (call, recorded))
+    rows.page(paging.cursor, limits.page_size, (call, recorded) => (call, recorded))
   })
 
   accounts = database.members()

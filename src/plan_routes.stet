@@ -4,10 +4,11 @@ import json { Json }
 import server/http { Request, Response, Staff }
 import server/verbs { Verbs }
 import ./diary
-import ./half_hour { HalfHour, PeriodQuery }
+import ./half_hour { HalfHour }
 import ./limits
 import ./moves
 import ./office_change
+import ./query { PeriodQuery }
 import ./state { State, database }
 import ./views { LineView }
 
@@ -33,8 +34,8 @@ PlanRow is Json { writes_null = true }
 
 data Plan is Json { half_hours: List<PlanRow> }
 
-fn show_plan(_: Staff<Text>, request: Request, query: PeriodQuery) -> Plan {
-  (period, moment) = (query.checked(), Clock.now())
+fn show_plan(_: Staff<Text>, request: Request, dates: PeriodQuery) -> Plan {
+  (period, moment) = (dates.checked(), Clock.now())
   database.read(request, state => {
     now = state.office.half_hour_at(moment)
     not_over = period.half_hours().filter(start => start >= now)
@@ -61,7 +62,7 @@ fn plan_row(state: State, start: HalfHour) -> PlanRow? {
 }
 
 fn rebalance(caller: Staff<Text>, request: Request, later: http.Later<PeriodQuery>) -> Response {
-  period = half_hour.query_of_write(request, later).checked()
+  period = query.period_of_write(request, later)
   database.write(request, caller, (state, tx) => {
     before = copy state
     starts = moves.relieve_shortfalls(edit state, period, tx.now)

@@ -48,7 +48,7 @@ test "around any clock change, a move's notice and its delay are in real time" {
     var before = copy empty
     booking.book(edit before, ("ann", "forms"), start, "555", began - 24h)
     var after = copy before
-    after.office.add_absence("al", half_hour.period(start, start.plus(1)))
+    after.office.add_absence("al", half_hour.Period { from: start, to: start.plus(1) })
     lost_staff = office_change.follow_office(edit after, before.office, began)
     report = compare(before, after, lost_staff, start, no_accounts(), _ => "555")
     [move] = report.moves else panic("Ann is moved")

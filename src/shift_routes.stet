@@ -3,10 +3,11 @@ import error
 import json { Json }
 import server/http { Request, Response, Staff }
 import server/verbs { Verbs }
-import ./half_hour { HalfHour, Period, PeriodQuery }
+import ./half_hour { HalfHour, Period }
 import ./limits
 import ./office { Name, Shift }
 import ./office_change
+import ./query { PeriodQuery }
 
 pub fn add_routes(edit router: http.Router<Text>) {
   router.with(limits.office_changes, group => { group.write("PUT /shifts", set_shifts) })
@@ -18,11 +19,10 @@ data ShiftUpload is Json { shifts: List<ShiftForm> }
 fn set_shifts(
   caller: Staff<Text>,
   request: Request,
-  later_query: http.Later<PeriodQuery>,
+  later_dates: http.Later<PeriodQuery>,
   later_upload: http.Later<ShiftUpload>,
 ) -> Response {
-  (query, upload) = (half_hour.query_of_write(request, later_query), later_upload.read())
-  period = query.checked()
+  (period, upload) = query.period_and_body(request, later_dates, later_upload)
   shifts = upload.shifts.map(form => {
     Shift { agent: form.agent, period: Period { from: form.from, to: form.to } }
   })
