@@ -42,9 +42,9 @@ fn list_openings(
   caller: SignedIn<Text>,
   request: Request,
   subject: Name,
-  dates: PeriodQuery,
+  asked: PeriodQuery,
 ) -> Openings {
-  (period, moment) = (dates.checked(), Clock.now())
+  (period, moment) = (asked.checked(), Clock.now())
   database.read(request, state => {
     now = state.office.half_hour_at(moment)
     openings = booking.openings(state, (caller.id, subject), period, now) catch e {

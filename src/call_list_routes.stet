@@ -10,8 +10,7 @@ import ./appointment { Issue, Slot }
 import ./diary
 import ./half_hour { HalfHour, Period }
 import ./limits
-import ./office { Name }
-import ./query { PageQuery, PeriodQuery }
+import ./query { CallbackQuery, PagedQuery }
 import ./report { Move }
 import ./state { State, database }
 import ./views
@@ -40,22 +39,14 @@ CallbackRow is Json { writes_null = true }
 data CallbackPage { callbacks: List<CallbackRow>, next: Text? }
 CallbackPage is Json { writes_null = true }
 
-data AgentQuery is http.Query { agent: Name? }
-
 // Lists who is to call whom, in order of time.
-fn list_callbacks(
-  caller: Staff<Text>,
-  request: Request,
-  dates: PeriodQuery,
-  only: AgentQuery,
-  paging: PageQuery,
-) -> CallbackPage {
-  period = dates.checked()
+fn list_callbacks(caller: Staff<Text>, request: Request, asked: CallbackQuery) -> CallbackPage {
+  period = asked.checked()
   page = database.read(request, state => {
     rows = state.appointments.all_by(it => it.start).from(period.from).before(period.to)
-    rows.page(paging.cursor, limits.page_size, (issue, row) => {
+    rows.page(asked.cursor, limits.page_size, (issue, row) => {
       slot = try row.slot
-      if only.agent is some(wanted) and wanted != slot.agent { return none }
+      if asked.agent is some(wanted) and wanted != slot.agent { return none }
       Listed { issue, slot, moved_from: row.moved_from, phone: access.any_phone(caller, row) }
     })
   })
@@ -67,15 +58,12 @@ fn list_callbacks(
 fn list_own_callbacks(
   caller: SignedIn<Text>,
   request: Request,
-  later_dates: http.Later<PeriodQuery>,
-  later_paging: http.Later<PageQuery>,
+  later: http.Later<PagedQuery>,
 ) -> CallbackPage {
   _ = access.require_agent(database.state(), caller)
-  (dates, paging) = (later_dates.read(), later_paging.read())
-  period = dates.checked()
-  callback_page(
-    database.read(request, state => own_callbacks(state, caller, period, paging.cursor))
-  )
+  asked = later.read()
+  period = asked.checked()
+  callback_page(database.read(request, state => own_callbacks(state, caller, period, asked.cursor)))
 }
 
 fn own_callbacks(
@@ -123,14 +111,16 @@ fn callback_row(one: Listed, accounts: Members) -> CallbackRow {
   }
 }
 
+data WaitingQuery is http.Query { cursor: Text = "" }
+
 data WaitingPage { waiting: List<Move>, next: Text? }
 WaitingPage is Json { writes_null = true }
 
-fn list_waiting(caller: Staff<Text>, request: Request, paging: PageQuery) -> WaitingPage {
+fn list_waiting(caller: Staff<Text>, request: Request, asked: WaitingQuery) -> WaitingPage {
   (page, office_zone) = database.read(request, state => {
     rows = state.appointments.all_by(it => it.waiting)
     (
-      rows.page(paging.cursor, limits.page_size, (issue, row) => (issue, row)),
+      rows.page(asked.cursor, limits.page_size, (issue, row) => (issue, row)),
       state.office.time_zone(),
     )
   })

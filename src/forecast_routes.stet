@@ -75,8 +75,8 @@ fn remove_counts(
 data ForecastView is Json { start: HalfHour, calls: F64, handle_seconds: F64, need: Int }
 data ForecastList is Json { half_hours: List<ForecastView> }
 
-fn show_forecast(_: Staff<Text>, request: Request, dates: PeriodQuery) -> ForecastList {
-  period = dates.checked()
+fn show_forecast(_: Staff<Text>, request: Request, asked: PeriodQuery) -> ForecastList {
+  period = asked.checked()
   database.read(request, state => {
     half_hours = period.half_hours().filter_map(start => {
       Forecast { traffic, need } = try state.office.forecast(start)

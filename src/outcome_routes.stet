@@ -8,7 +8,7 @@ import ./half_hour { HalfHour }
 import ./limits
 import ./office { Name }
 import ./outcome { Outcome, Recorded }
-import ./query { PageQuery, PeriodQuery }
+import ./query { PagedQuery }
 import ./recording { Refusal }
 import ./state { database }
 import ./views
@@ -59,11 +59,11 @@ OutcomeRow is Json { writes_null = true }
 data OutcomePage { outcomes: List<OutcomeRow>, next: Text? }
 OutcomePage is Json { writes_null = true }
 
-fn list(_: Staff<Text>, request: Request, dates: PeriodQuery, paging: PageQuery) -> OutcomePage {
-  period = dates.checked()
+fn list(_: Staff<Text>, request: Request, asked: PagedQuery) -> OutcomePage {
+  period = asked.checked()
   page = database.read(request, state => {
     rows = state.outcomes.all_by(it => it.start).from(period.from).before(period.to)
-    rows.page(paging.cursor, limits.page_size, (call, recorded) => (call, recorded))
+    rows.page(asked.cursor, limits.page_size, (call, recorded) => (call, recorded))
   })
 
   accounts = database.members()

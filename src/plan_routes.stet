@@ -34,8 +34,8 @@ PlanRow is Json { writes_null = true }
 
 data Plan is Json { half_hours: List<PlanRow> }
 
-fn show_plan(_: Staff<Text>, request: Request, dates: PeriodQuery) -> Plan {
-  (period, moment) = (dates.checked(), Clock.now())
+fn show_plan(_: Staff<Text>, request: Request, asked: PeriodQuery) -> Plan {
+  (period, moment) = (asked.checked(), Clock.now())
   database.read(request, state => {
     now = state.office.half_hour_at(moment)
     not_over = period.half_hours().filter(start => start >= now)

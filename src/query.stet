@@ -1,13 +1,24 @@
-// The parts of a query string that several routes share. A handler takes each part that it needs.
+// The queries that name a period. Each gives it through `checked`, so no route checks one by hand.
 import error
 import url
 import server/http { Later, Request }
 import ./half_hour { HalfHour, Period }
+import ./office { Name }
 
-// Which page of a list to send.
-pub data PageQuery is http.Query { cursor: Text = "" }
-
+// Each of these has its own `from` and `to`. With a `Flat` field, or as two inputs, the library
+// would report a different field when a query has several faults.
 pub data PeriodQuery is http.Query { from: HalfHour, to: HalfHour }
+pub data PagedQuery is http.Query { from: HalfHour, to: HalfHour, cursor: Text = "" }
+
+pub data CallbackQuery is http.Query {
+  from: HalfHour,
+  to: HalfHour,
+  agent: Name?,
+  cursor: Text = "",
+}
+
+pub fn PagedQuery.checked(self) -> Period { PeriodQuery { from: @from, to: @to }.checked() }
+pub fn CallbackQuery.checked(self) -> Period { PeriodQuery { from: @from, to: @to }.checked() }
 
 const max_period_days = 31
 
@@ -34,8 +45,8 @@ pub fn period_and_body<T: http.Input>(
   later_body: Later<T>,
 ) -> (Period, T) {
   refuse_other_parameters(request)
-  (dates, body) = (later.read(), later_body.read())
-  (dates.checked(), body)
+  (asked, body) = (later.read(), later_body.read())
+  (asked.checked(), body)
 }
 
 // The library ignores an unknown parameter, so one that was meant to narrow a write would let it

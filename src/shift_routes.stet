@@ -19,10 +19,10 @@ data ShiftUpload is Json { shifts: List<ShiftForm> }
 fn set_shifts(
   caller: Staff<Text>,
   request: Request,
-  later_dates: http.Later<PeriodQuery>,
+  later_query: http.Later<PeriodQuery>,
   later_upload: http.Later<ShiftUpload>,
 ) -> Response {
-  (period, upload) = query.period_and_body(request, later_dates, later_upload)
+  (period, upload) = query.period_and_body(request, later_query, later_upload)
   shifts = upload.shifts.map(form => {
     Shift { agent: form.agent, period: Period { from: form.from, to: form.to } }
   })

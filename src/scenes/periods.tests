@@ -136,3 +136,16 @@ test "every read refuses a period that's too long, once it has checked the calle
     expect ann.get("/my-callbacks?{too_long}").status() == 403
   })
 }
+
+test "a list names an undecodable cursor, then a missing period, and then a repeated cursor"
+    with scenarios {
+  with_server(() => {
+    Monday { boss, alan, .. } = open_monday()
+    for (client, path) in [(boss, "/callbacks"), (boss, "/outcomes"), (alan, "/my-callbacks")] {
+      expect refusal_and_field(client.get("{path}?cursor=%ff")) == "400 bad_request cursor"
+      expect refusal_and_field(client.get("{path}?cursor=a&cursor=b")) == "400 bad_request from"
+      expect refusal_and_field(client.get("{path}?{monday.whole()}&cursor=a&cursor=b"))
+        == "400 bad_request cursor"
+    }
+  })
+}
