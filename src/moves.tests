@@ -1,7 +1,5 @@
 import server/saved_state
 import ./booking
-import ./forecast { CallCount }
-import ./office { Policy, Shift }
 import ./office_change
 import ./sample { at, between, clock_changes, moment, office_with }
 
@@ -134,11 +132,7 @@ test "an absence that's already saved moves a callback that's over only when it'
 test "around any clock change, a sick call reaches today and yesterday by the office's clock" {
   change = each(clock_changes())
   (period, starts) = (change.period(), change.starts())
-  var booked = office_with([("al", "forms")])
-  booked.office.set_policy(Policy { time_zone: change.time_zone })
-  booked.office.set_shifts(period, [Shift { agent: "al", period }], at("00:00"))
-  no_calls = CallCount { calls: 0, handle_seconds: 0 }
-  booked.office.add_counts(starts.keys().map(start => (start.plus(-half_hour.per_week), no_calls)))
+  var booked = change.office(["al"])
   for start, began in starts {
     booking.book(edit booked, ("{start}", "forms"), start, "555", began - 24h)
   }
@@ -159,12 +153,8 @@ test "around any clock change, a sick call reaches today and yesterday by the of
 
 test "around any clock change, a colleague takes over only in a half hour's first 15 minutes" {
   change = each(clock_changes())
-  (period, starts) = (change.period(), change.starts())
-  var empty = office_with([("al", "forms"), ("bea", "forms")])
-  empty.office.set_policy(Policy { time_zone: change.time_zone })
-  empty.office.set_shifts(period, ["al", "bea"].map(agent => Shift { agent, period }), at("00:00"))
-  no_calls = CallCount { calls: 0, handle_seconds: 0 }
-  empty.office.add_counts(starts.keys().map(start => (start.plus(-half_hour.per_week), no_calls)))
+  starts = change.starts()
+  empty = change.office(["al", "bea"])
 
   for start, began in starts {
     if not (change.moment - 3h <= began <= change.moment + 3h) { continue }

@@ -1,7 +1,6 @@
 import ./booking
 import ./forecast { CallCount }
 import ./moves
-import ./office { Policy, Shift }
 import ./office_change
 import ./sample { at, clock_changes, moment, no_accounts, office_with }
 
@@ -35,12 +34,8 @@ test "the report has each move, and the wait with and without it" {
 
 test "around any clock change, a move's notice and its delay are in real time" {
   change = each(clock_changes())
-  (period, starts) = (change.period(), change.starts())
-  var empty = office_with([("al", "forms")])
-  empty.office.set_policy(Policy { time_zone: change.time_zone })
-  empty.office.set_shifts(period, [Shift { agent: "al", period }], at("00:00"))
-  no_calls = CallCount { calls: 0, handle_seconds: 0 }
-  empty.office.add_counts(starts.keys().map(start => (start.plus(-half_hour.per_week), no_calls)))
+  starts = change.starts()
+  empty = change.office(["al"])
 
   // Al goes off sick as Ann's half hour begins.
   for start, began in starts {

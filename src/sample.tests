@@ -6,7 +6,7 @@ import server/members { Members }
 import server/saved_state
 import ./forecast { CallCount }
 import ./half_hour { HalfHour, Period }
-import ./office { Shift, Subject }
+import ./office { Policy, Shift, Subject }
 import ./state { State }
 
 pub fn at(time_of_day: Str) -> HalfHour {
@@ -80,4 +80,17 @@ pub fn ClockChange.starts(self) -> Map<HalfHour, Moment> {
 pub fn ClockChange.period(self) -> Period {
   starts = @starts().keys()
   Period { from: starts[0], to: starts[starts.size - 1].plus(1) }
+}
+
+// These agents know forms, and work all through that period. The line needs none of them.
+pub fn ClockChange.office(self, agents: [Str]) -> State {
+  var state = office_with(agents.map(agent => (agent, "forms")))
+  state.office.set_policy(Policy { time_zone: @time_zone })
+  period = @period()
+  state.office.set_shifts(period, agents.map(agent => Shift { agent, period }), at("00:00"))
+  no_calls = CallCount { calls: 0, handle_seconds: 0 }
+  state.office.add_counts(
+    @starts().keys().map(start => (start.plus(-half_hour.per_week), no_calls))
+  )
+  state
 }
