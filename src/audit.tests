@@ -55,7 +55,7 @@ test "no more are moved than have to be, and none that's over or may be under wa
   expect not allows(one_too_many(), [("bo", "forms")], clock: each("10:00", "10:30"))
 }
 
-test "one that has lost its agent goes past a spare colleague only from 15 minutes in" {
+test "a callback that has lost its agent goes past a spare colleague only from 15 minutes in" {
   var state = office_with([("al", "forms"), ("bea", "forms"), ("cy", "forms"), ("di", "forms")])
   put_all(edit state, "10:00", [("ann", "forms", "al"), ("bo", "forms", "bea")])
   state.office.add_absence("al", between("10:00", "10:30"))
@@ -64,7 +64,7 @@ test "one that has lost its agent goes past a spare colleague only from 15 minut
   expect not allows(state, [("ann", "forms"), ("bo", "forms")], clock: "10:15")
 }
 
-test "one that's over can go only if its agent was off sick, today or yesterday" {
+test "a callback that's over can be moved only if its agent was off sick, today or yesterday" {
   var state = one_too_many(first: "payment")
   state.office.add_absence("al", between("10:00", "10:30"))
   expect allows(state, [("ann", "payment")], clock: "10:30")

@@ -1,7 +1,6 @@
-import server/saved_state
 import ./booking
 import ./office_change
-import ./sample { at, between, clock_changes, moment, office_with }
+import ./sample { at, between, broken_rule, clock_changes, moment, office_with }
 
 // Each booking is a claimant, a subject and a time. They're made a second apart, in this order.
 fn book_all(edit state: State, bookings: [(Str, Str, Str)]) {
@@ -44,7 +43,7 @@ test "someone who was moved stays while a comparable callback hasn't been" {
   expect time_of(state, "bo", "forms") == "10:30" and time_of(state, "ann", "forms") == "11:00"
 }
 
-test "canceling and booking again doesn't lose that protection" {
+test "someone who was moved is still protected after canceling and booking again" {
   var state = three_all_rounders()
   book_all(edit state, [("bo", "forms", "10:00")])
   leave_only(edit state, ["al"], "10:00", "10:30")
@@ -99,9 +98,7 @@ fn report_sick(edit state: State, agent: Str, period: Period, clock: Moment) {
   state.office.add_absence(agent, period)
   take_missed(edit state, SickCall { agent, period }, state.office.half_hour_at(clock), _ => false)
   _ = office_change.follow_office(edit state, before.office, clock)
-  var tx = saved_state.fake_tx("sue", clock, role: 1)
-  saved_state.run_rules(before, state, edit tx)
-  expect tx.broken_rule is none
+  expect broken_rule(before, "sue", 1, clock, after => after = copy state) == ""
 }
 
 test "a missed call counts for its claimant in the same change's later half hours" {

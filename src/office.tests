@@ -1,21 +1,17 @@
-import server/saved_state
-import ./sample { at, clock_changes, moment, office_with }
+import ./sample { at, broken_rule, clock_changes, office_with }
 
 // This is here, and not with the other rules' tests, since only this module can break the rule.
 test "the need follows from the present counts and target" {
   before = office_with([("al", "forms")])
   (place, last_week) = (at("10:00").place_in_week(), at("10:00").plus(-half_hour.per_week))
-  var after = copy before, tx = saved_state.fake_tx("sue", moment("08:00"), role: 1)
-  match each(0..4) {
-    0 => after.office.counts.put((place, last_week), CallCount { calls: 100, handle_seconds: 180 })
-    1 => after.office.counts.remove((place, last_week))
-    2 => after.office.policy.target.percent = 99
-    else => _ = after.office.forecasts.update(place, made => { made.need = 0 })
-  }
+  verdict = broken_rule(before, "sue", 1, state => match each(0..4) {
+    0 => state.office.counts.put((place, last_week), CallCount { calls: 100, handle_seconds: 180 })
+    1 => state.office.counts.remove((place, last_week))
+    2 => state.office.policy.target.percent = 99
+    else => _ = state.office.forecasts.update(place, made => { made.need = 0 })
+  })
 
-  saved_state.run_rules(before, after, edit tx)
-  expect tx.broken_rule is some(broken)
-    and "{broken.text()}" == "the need follows from the present counts and target"
+  expect verdict == "the need follows from the present counts and target"
 }
 
 test "agents work just the half hours that the clock shows, whenever the zone was set" {

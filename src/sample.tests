@@ -21,6 +21,23 @@ pub fn between(from: Str, to: Str) -> Period { Period { from: at(from), to: at(t
 
 pub fn no_accounts() -> Members { saved_state.fake_tx("", moment("00:00")).members }
 
+// Returns the name of the first stored rule that refuses this edit, or "" if it's allowed. Anyone
+// who isn't among `accounts` counts as having left.
+pub fn broken_rule(
+  before: State,
+  user_id: Str,
+  role: Int,
+  clock: Moment = moment("08:00"),
+  accounts: Members? = none,
+  make_edit: fn(edit State),
+) -> Text {
+  var after = copy before, tx = saved_state.fake_tx(user_id, clock, role: role)
+  if accounts is some(open) { tx.members = copy open }
+  make_edit(edit after)
+  saved_state.run_rules(before, after, edit tx)
+  if tx.broken_rule is some(broken) { "{broken.text()}" } else { "" }
+}
+
 // The agents are on duty from 10:00 to 12:00, and the line needs one of them. Each has a name, and
 // skills with spaces between them.
 pub fn office_with(agents: [(Str, Str)]) -> State {

@@ -1,19 +1,18 @@
 // These tests break each rule in `State.rules` on purpose. The routes never do, so nothing else
 // would notice if a rule were weakened or removed.
-import server/members
+import server/members { Members }
 import server/private_rows { Private }
 import ./appointment { Slot, Unanswered }
 import ./moves { SickCall }
 import ./office { Policy, Subject }
 import ./outcome { Recorded }
-import ./sample { at, between, moment, office_with }
+import ./sample { at, between, broken_rule, moment, office_with }
 
-// Returns the name of the rule that refuses this edit, or "" if it's allowed.
-fn broken_rule(before: State, user_id: Str, role: Int, make_edit: fn(edit State)) -> Text {
-  var after = copy before, tx = saved_state.fake_tx(user_id, moment("08:00"), role: role)
-  make_edit(edit after)
-  saved_state.run_rules(before, after, edit tx)
-  if tx.broken_rule is some(broken) { "{broken.text()}" } else { "" }
+// Returns the id of an account that's open, and the members that have it.
+fn open_account() -> (Text, Members) {
+  var tx = saved_state.fake_tx("", moment("07:00"))
+  id = members.add_account(edit tx, "ann", members.no_password(), database).to_member().id
+  (id, tx.members)
 }
 
 test "only a supervisor changes the office's data" {
@@ -32,7 +31,7 @@ test "only a supervisor links or unlinks an account that's open" {
   expect broken_rule(linked, "alan", 0, state => state.agent_accounts.put("al", "ann")) == rule
   expect broken_rule(linked, "ann", 0, state => state.agent_accounts.clear()) == rule
 
-  // `broken_rule` has no members, so Alan has left.
+  // With no accounts, Alan has left.
   expect broken_rule(linked, "alan", 0, state => state.agent_accounts.clear()) == ""
 }
 
@@ -135,7 +134,7 @@ test "the office only postpones an appointment, and counts each move" {
   expect broken_rule(before, "sue", 1, state => move_ann(edit state, "11:30", 0)) == rule
 }
 
-test "that goes for a supervisor's own appointment too" {
+test "the office only postpones a supervisor's own appointment, though they may pick a time" {
   rule = "the office only postpones an appointment, and counts each move"
   var before = with_ann()
   put(edit before, "ann", "11:00", "al")
@@ -154,20 +153,16 @@ test "that goes for a supervisor's own appointment too" {
 
 test "a claimant's count of moves lasts as long as their account" {
   rule = "a claimant's count of moves lasts as long as their account"
-  var signing_up = saved_state.fake_tx("", moment("07:00"))
-  ann = members.add_account(edit signing_up, "ann", members.no_password(), database).to_member().id
+  (ann, accounts) = open_account()
   var before = State {}
   before.claimant_moves.put(ann, 2)
   expect broken_rule(before, "sue", 2, state => state.claimant_moves.put(ann, 1)) == rule
   expect broken_rule(before, "sue", 2, state => state.claimant_moves.remove(ann)) == rule
 
-  // `broken_rule` has no members, so there she has left. Here she hasn't.
+  // With no accounts, she has left.
   expect broken_rule(before, ann, 0, state => state.claimant_moves.remove(ann)) == ""
-  var after = copy before, tx = saved_state.fake_tx(ann, moment("08:00"))
-  tx.members = copy signing_up.members
-  after.claimant_moves.remove(ann)
-  saved_state.run_rules(before, after, edit tx)
-  expect tx.broken_rule is some(broken) and "{broken.text()}" == rule
+  expect broken_rule(before, ann, 0, accounts: accounts, state => state.claimant_moves.remove(ann))
+    == rule
 }
 
 test "a claimant's count goes up by their moves" {
@@ -192,7 +187,7 @@ test "a change of staff leaves no callback without its agent" {
     == rule
 }
 
-test "nor does a time zone bring back a callback that has lost its agent" {
+test "a new time zone doesn't bring back a callback that has lost its agent" {
   var before = office_with([("al", "forms"), ("bea", "forms")])
   before.office.set_policy(Policy { time_zone: "Africa/Nairobi" })  // It's 11:00 there.
   put(edit before, "ann", "10:00", "al")
@@ -206,10 +201,9 @@ test "nor does a time zone bring back a callback that has lost its agent" {
 test "a colleague is handed a callback in time to make it" {
   rule = "a colleague is handed a callback in time to make it"
   (later, expected) = each((-1h, ""), (15m - 1ms, ""), (15m, rule), (30m, rule))
-  var after = with_ann(), tx = saved_state.fake_tx("sue", moment("10:00") + later, role: 1)
-  put(edit after, "ann", "10:00", "bea")
-  saved_state.run_rules(with_ann(), after, edit tx)
-  expect expected == if tx.broken_rule is some(broken) { "{broken.text()}" } else { "" }
+  expect expected == broken_rule(with_ann(), "sue", 1, moment("10:00") + later, state => {
+    put(edit state, "ann", "10:00", "bea")
+  })
 }
 
 test "a late sick call moves the callbacks that were missed" {
@@ -224,21 +218,18 @@ test "a late sick call moves the callbacks that were missed" {
     (38h, "al", ""),
   )
 
-  var tx = saved_state.fake_tx("sue", moment("10:00") + later, role: 1)
-  ann = members.add_account(edit tx, "ann", members.no_password(), database).to_member().id
+  (ann, accounts) = open_account()
   var before = office_with([("al", "forms"), ("bea", "forms")])
   put(edit before, ann, "10:00", "al")
-  var after = copy before
   sick_call = SickCall { agent: "al", period: between("10:00", "10:30") }
-  after.office.add_absence("al", sick_call.period)
-  if agent == "" {
-    moves.take_missed(edit after, sick_call, at("10:30"), _ => false)
-  } else {
-    put(edit after, ann, "10:00", agent)
-  }
-
-  saved_state.run_rules(before, after, edit tx)
-  expect expected == if tx.broken_rule is some(broken) { "{broken.text()}" } else { "" }
+  expect expected == broken_rule(before, "sue", 1, moment("10:00") + later, accounts, state => {
+    state.office.add_absence("al", sick_call.period)
+    if agent == "" {
+      moves.take_missed(edit state, sick_call, at("10:30"), _ => false)
+    } else {
+      put(edit state, ann, "10:00", agent)
+    }
+  })
 }
 
 test "a callback is moved only if one has to be, and after those that should go first" {
@@ -294,7 +285,7 @@ test "an outcome never changes, and lasts as long as its claimant's account" {
     == rule
   expect broken_rule(done, "sue", 2, state => state.outcomes.clear()) == rule
 
-  // `broken_rule` has no members, so Ann has left.
+  // With no accounts, Ann has left.
   expect broken_rule(done, "ann", 0, state => state.outcomes.clear()) == ""
 }
 
@@ -396,16 +387,14 @@ test "an appointment that has ended isn't brought back" {
 }
 
 test "an account that's still open can't drop its own link or outcomes" {
-  var tx = saved_state.fake_tx("", moment("07:00"))
-  id = members.add_account(edit tx, "ann", members.no_password(), database).to_member().id
+  (id, accounts) = open_account()
   var before = State {}
   before.agent_accounts.put("al", id)
   before.outcomes.put((id, "forms", at("07:00")), Recorded { agent: "al", outcome: :no_answer })
-  var after = copy before, as_ann = saved_state.fake_tx(id, moment("08:00"))
-  as_ann.members = copy tx.members
-  if each(true, false) { after.agent_accounts.clear() } else { after.outcomes.clear() }
-  saved_state.run_rules(before, after, edit as_ann)
-  expect as_ann.broken_rule is not none
+  expect broken_rule(before, id, 0, accounts: copy accounts, state => state.agent_accounts.clear())
+    == "only a supervisor links or unlinks an account that's open"
+  expect broken_rule(before, id, 0, accounts: accounts, state => state.outcomes.clear())
+    == "an outcome never changes, and lasts as long as its claimant's account"
 }
 
 // ## Changes of subject
@@ -451,7 +440,7 @@ test "a change of subject comes in time, and keeps the rest of the appointment" 
   }
 }
 
-test "it replaces an appointment that's over, even one that was booked at the same moment" {
+test "a change of subject replaces an appointment that's over, even one booked at the same moment" {
   (start, expected) = each(
     ("07:30", ""),
     ("08:00", "an appointment and its moves are kept until it's over or canceled"),
@@ -466,7 +455,7 @@ test "it replaces an appointment that's over, even one that was booked at the sa
   expect broken_rule(before, "ann", 0, state => make_it_payment(edit state)) == expected
 }
 
-test "it's no new callback for the line, unless the appointment was waiting" {
+test "a change of subject is no new callback for the line, unless the appointment was waiting" {
   rule = "a new callback leaves the line the agents that it needs"
   var short = with_history()
   short.office.add_absence("bea", between("11:00", "11:30"))
