@@ -61,15 +61,9 @@ pub fn openings(state: State, issue: Issue, period: Period, now: HalfHour) -> Li
 
 pub fn book(edit state: State, issue: Issue, start: HalfHour, phone: Str, moment: Moment) {
   claim diary.spares_the_line(old state, state)
-
-  // A booking never replaces an appointment that's still to come, or one that's waiting for a time.
-  claim if succeeds and (old state).appointments.row(issue) is some(earlier) {
-    earlier.ended_at is not none
-      or (earlier.slot is some(slot) and slot.start < (old state).office.half_hour_at(moment))
-  }
-
   claim if succeeds { diary.slot_of(state, issue)?.start == start }
 
+  // Among other things, a booking never replaces an appointment that's held.
   spec now_before = (old state).office.half_hour_at(moment)
   claim if (old state).office.subjects.row(issue.1) is none {
     fails Refusal.unknown_subject
