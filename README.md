@@ -340,8 +340,19 @@ caller, and send its answer with the right status and code, is only tested.
 
 ## The code
 
-Start at src/state.stet, which has the stored data and its rules. erlang, forecast and office work
-out what can be spared. sheet matches callbacks to agents, shortage gathers a half hour's, triage
-chooses who is moved, and booking and moves save the results through diary. recording saves a call's
-outcome, and audit checks each change's moves, outcomes and new subjects. admins adds and ranks the
-admins, own_views has what claimants are shown, and the files named `…_routes` are the HTTP layer.
+The program is in src/. Start at state.stet, which has the stored data and lists the rules that every
+change has to pass.
+
+| Files | Their job |
+|-|-|
+| erlang, forecast, office | Work out how many agents the line can spare |
+| sheet, diary | Match a half hour's callbacks to agents, and save the result |
+| booking, recording | Carry out a claimant's request, and record a call's outcome |
+| office_change, moves, shortage, triage, report | Apply a supervisor's change, choose who is moved, and report it |
+| audit | Decides each stored rule, as a second opinion on all of those |
+| access, admins, own_views, privacy | Say who may do what, and what a claimant is shown |
+| query, views, limits, and those named `…_routes` | Make up the HTTP layer |
+
+A module's tests are beside it, in a .tests file. Those in src/scenes run the whole server on a
+simulated clock and disk, and the scripts in test/ run the built program. `stet prove --list-claims`
+lists the claims behind what's proved.

@@ -88,9 +88,9 @@ pub State is saved_state.Stored {
   // A change that breaks a rule isn't saved, and the first that it breaks is the one reported. Each
   // heading names the rules of NOTES.md that are kept under it, and audit.stet decides each one.
   //
-  // `guard_rule` tests a rule on every change. `keeps_rule` does too, and the `proved require`
-  // after it also has the prover show that no route can break it. The rules with no such proof are
-  // only guarded, so README.md lists them as checked and not as proved.
+  // `guard_rule` tests a rule on every change. `keeps_rule` does too, and its `proved require` also
+  // has the prover show that no route can break it. The others have no such proof, mostly because
+  // they rest on a search for an agent or a time, so README.md lists them as checked.
   fn rules(before: State, after: State, edit tx: Tx) {
     // A new table won't compile until it's listed here.
     State { office, appointments: _, claimant_moves: _, agent_accounts: _, outcomes: _ } = after

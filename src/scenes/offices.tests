@@ -1,5 +1,5 @@
 // The offices that the scenes start from.
-import server/scenarios { Reply, TestClient, start, wait }
+import server/scenarios { Reply, TestClient, wait }
 import ./days { last_monday, last_tuesday, monday, tuesday }
 import ./replies { rows }
 import ./requests {
