@@ -113,7 +113,8 @@ These are the finer points, which README.md leaves out.
 - A claimant is anyone who signs up. Nothing ties an account to a claim, so one person with two
   accounts counts as two claimants.
 - An admin may close their own account by `DELETE /me`. To get another, restart with a new ADMIN_NAME.
-  A name that an account had when it was tried counts as used, even once that account has closed.
+- An ADMIN_NAME only works once. One that an account had when it was tried adds no admin, even after
+  that account has closed.
 - Nothing makes an account an admin again once it has been dismissed or made a supervisor.
 - Admins whom an earlier release added are ranked at the next start, by when the machine's clock said
   that they were added.
